@@ -1,0 +1,17 @@
+import test_tabs { css, open_tab }
+import server/scenarios
+import ./account { join_by_form, joined }
+import ./main { play }
+
+with scenarios
+
+test "a writer joins and starts a memoir, which nobody else is shown" with test_tabs {
+  play(() => {
+    tab = open_tab("/")
+    join_by_form(tab, "Wren")
+    tab.type("Title", "Salt and Oranges")
+    tab.click("Start")
+    expect tab.texts(css("li")) == ["Salt and Oranges"]
+    expect joined("Mal").send(Server.memoirs.mine()).is_empty()
+  })
+}
