@@ -1,14 +1,45 @@
 // Starting a memoir, and listing one's own.
-import server/backend { Tx, User }
-import ./access
-import ./state { Memoir, State, Title }
+import calls
+import email { Email }
+import server/backend { User }
+import server/private_rows { Private }
+import ./access { Cover }
+import ./account
+import ./saved/outline { Memoir, Title }
+import ./saved/persons { Name, Person, Role, client_id, writer_id }
+import ./state { State }
 
-pub data Listed { key id: Text, title: Text }
+// `role` is the user's own.
+pub data Listed { key id: Text, cover: Cover, role: Role }
 
 export query mine(user: User, db: State) -> List<Listed> {
-  access.own_memoirs(db, user).map(((id, memoir)) => Listed { id, title: memoir.title })
+  listed = access.memoir_ids(db, user).map(id => {
+    viewer = access.viewer_for(db, user, id)
+    Listed { id, cover: access.cover(db, viewer), role: viewer.role() }
+  })
+
+  listed.sorted_by(memoir => memoir.cover.title.lower_ascii())
 }
 
-export mutation start(user: User, edit db: State, edit tx: Tx, title: Title) {
-  db.memoirs.insert(tx.new_id(), Memoir { title, writer_id: user.id })
+// Whoever starts a memoir is its writer. Returns its id.
+export mutation start(
+  user: User,
+  edit db: State,
+  title: Title,
+  client_name: Name,
+  client_email: Email,
+) -> Text {
+  own = account.of(db, user.id)
+  client = Person { name: client_name, email: "{client_email}" }
+  if client.email == own.email {
+    fail calls.invalid("That's your address. Your client needs their own.", field: "client_email")
+  }
+
+  id = state.random_id()
+  writer = Person { name: own.name, email: own.email, invitation: :accepted(user.id) }
+  db.memoirs.insert(id, Private(id, Memoir { title }))
+  db.people.insert((id, writer_id), writer)
+  db.people.insert((id, client_id), client)
+  db.seats.insert((user.id, id), writer_id)
+  id
 }

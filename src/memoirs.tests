@@ -10,6 +10,12 @@ test "a writer joins and starts a memoir, which nobody else is shown" with test_
     tab = open_tab("/")
     join_by_form(tab, "Wren")
     tab.type("Title", "Salt and Oranges")
+    tab.type("Client's name", "Cora")
+    tab.type("Client's email", "WREN@example.com")
+    tab.click("Start")
+    expect tab.is_visible("That's your address. Your client needs their own.")
+
+    tab.type("Client's email", "cora@example.com")
     tab.click("Start")
     expect tab.texts(css("li")) == ["Salt and Oranges"]
     expect joined("Mal").send(Server.memoirs.mine()).is_empty()

@@ -1,23 +1,27 @@
-// What the server saves, and the rules that it follows. Rows are held in memory, and each change is
-// synced to a log on disk before the reply is sent.
+// What the server saves. Rows are held in memory, and each change is synced to a log on disk before
+// the reply is sent.
+part rules
+
+import codec
 import server/members
-import server/saved_state
+import server/private_rows { Private }
+import server/saved_state { Tx }
 import server/store
-import ./roles { Role }
-
-// A form shows the message that follows each `where`.
-pub type UserName = Text
-  where not it.is_blank() and it.char_count() <= 100, "Enter a name of up to 100 characters."
-
-pub type Title = Text
-  where not it.is_blank() and it.char_count() <= 120, "Enter a title of up to 120 characters."
-
-pub data Memoir { title: Title, writer_id: Text }
+import ./roles
+import ./saved/outline { Memoir }
+import ./saved/persons { Account, Person, PersonIndexes, client_id, writer_id }
 
 pub type State {
-  // By user id. Show these to others, and not email addresses.
-  pub names: store.Table<Text, UserName> = store.Table(),
-  pub memoirs: store.Table<Text, Memoir> = store.Table(),  // by id
+  pub accounts: store.Table<Text, Account> = store.Table(),
+
+  // Each private row's owner is the id of its memoir.
+  pub memoirs: store.Table<Text, Private<Memoir>> = store.Table(),
+
+  // By memoir and person.
+  pub people: store.Table<(Text, Text), Person, store.InMemory, PersonIndexes> = store.Table(),
+
+  // Which person each account is, by account and memoir.
+  pub seats: store.Table<(Text, Text), Text> = store.Table(),
 }
 
 pub State is store.Tables
@@ -29,31 +33,48 @@ pub const store_options: saved_state.Options = saved_state.Options {
   members: members.Options {
     token_transport: :cookie,
     names: :confirmed_emails,
-    // So that an admin who leaves can be removed by another. Any admin can then demote or disable
-    // the rest, so say that in your README.
-    top_role: Role.admin.rank(),
+    // So that an admin who leaves can be removed by another.
+    top_role: roles.Role.admin.rank(),
   },
 }
+
+// The store's own ids count up, so their gaps would tell a relative how much is hidden from them.
+pub fn random_id() -> Text { codec.hex(Random.bytes(12)) }
 
 pub State is saved_state.Stored {
   keeps_members = true
   keeps_jobs = true
-  staff_role = Role.staff.rank()  // The lowest rank for an export that takes `Staff`.
+  staff_role = roles.Role.staff.rank()  // The lowest rank for an export that takes `Staff`.
 
-  // This runs after every change, whichever mutation, job or sign-up made it. If a rule is broken,
-  // nothing is saved. To add a rule, copy one of these, and test it in state.tests.
-  fn rules(before: State, after: State, edit tx: saved_state.Tx) {
-    // A new table won't compile until it's listed here. Give it a rule, or write `name: _`.
-    State { names, memoirs } = after
+  // This runs after every change, and nothing is saved if a rule is broken. `proved require` has
+  // the prover show that no mutation breaks it. The rules are spelled out in rules.stet.
+  fn rules(before: State, after: State, edit tx: Tx) {
+    // A new table won't compile until it's listed here.
+    State { accounts, memoirs: _, people: _, seats: _ } = after
+    user_id = copy tx.user_id
 
-    only_own_name = names.all_changes(before.names, (member_id, _, _) => member_id == tx.user_id)
+    is_own_account = accounts.all_changes(before.accounts, (id, _, _) => id == user_id)
     tx.guard_rule(
-      "only staff can set someone else's name",
-      only_own_name or tx.role >= Role.staff.rank(),
+      "only staff can change someone else's account",
+      is_own_account or tx.role >= roles.Role.staff.rank(),
     )
 
-    only_own_memoirs =
-      memoirs.all_old_rows(before.memoirs, memoir => memoir.writer_id == tx.user_id)
-    tx.guard_rule("only its writer changes a memoir", only_own_memoirs)
+    kept_seats = tx.keeps_rule(
+      "nobody gets into a memoir without an invitation",
+      only_invited_enter(before, after, user_id),
+    )
+    proved require kept_seats
+
+    kept_people = tx.keeps_rule(
+      "only the client can redirect or remove an invited relative",
+      only_client_replaces(before, after, user_id),
+    )
+    proved require kept_people
+
+    kept_outline = tx.keeps_rule(
+      "only the writer arranges a memoir",
+      only_writer_arranges(before, after, user_id),
+    )
+    proved require kept_outline
   }
 }

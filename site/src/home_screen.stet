@@ -10,10 +10,12 @@ view Home() at "/" in Layout {
     <button on.click={Server.sign_out("/")}>"Sign out"</button>
   </header>
   <ul class="list">
-    for memoir in @mine { <li>{memoir.title}</li> }
+    for memoir in @mine { <li>{memoir.cover.title}</li> }
   </ul>
-  <form on.submit={await Server.memoirs.start(form)}>
+  <form on.submit={_ = await Server.memoirs.start(form)}>
     <Field label="Title" name="title" required/>
+    <Field label="Client's name" name="client_name" required/>
+    <Field label="Client's email" name="client_email" type="email" required/>
     <button class="primary">"Start"</button>
   </form>
 }

@@ -1,0 +1,42 @@
+// The people in a memoir, and the accounts that they sign in with.
+import server/store
+
+// A form shows the message that follows each `where`.
+pub type Name = Text
+  where not it.is_blank() and it.char_count() <= 100, "Enter a name of up to 100 characters."
+
+pub type Relation = Text where it.char_count() <= 60, "Keep this to 60 characters."
+
+// Its owner has shown that the address is theirs. It's kept in lower case.
+pub data Account { name: Name, email: Text }
+
+pub type Invitation = unsent | sent | declined | accepted(account_id: Text)
+
+// Someone in one memoir. They can be tagged long before they have an account.
+pub data Person {
+  name: Name,
+  relation: Relation = "",
+  email: Text,
+  invitation: Invitation = :unsent,
+}
+
+pub fn Person.has_joined(self) -> Bool { @invitation is :accepted(_) }
+
+pub data PersonIndexes { invited_address: store.Index<Text> }
+
+pub PersonIndexes is store.Indexes<(Text, Text), Person> {
+  fn add_keys(edit self, _key: (Text, Text), person: Person) {
+    if person.invitation is :sent { @invited_address.add(person.email) }
+  }
+}
+
+// The writer and the client have fixed ids, so a memoir can't have two of either.
+pub const writer_id = "writer"
+pub const client_id = "client"
+
+pub type Role = writer | client | relative
+
+pub fn role_of(person_id: Str) -> Role {
+  if person_id == writer_id { return :writer }
+  if person_id == client_id { :client } else { :relative }
+}
