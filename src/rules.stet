@@ -36,3 +36,36 @@ fn only_writer_arranges(before: State, after: State, user_id: Str) -> Bool {
     old_memoir is none or before.is_seated_as(user_id, memoir_id, writer_id)
   })
 }
+
+fn writer_words_and_client_releases(before: State, after: State, user_id: Str) -> Bool {
+  after.passages.all_changes(before.passages, ((memoir_id, _), old_row, new_row) => {
+    is_writer = before.is_seated_as(user_id, memoir_id, writer_id)
+    passage = opened(new_row) else return is_writer
+    earlier = opened(old_row) else return is_writer and not passage.is_released
+    if is_writer {
+      return passage.revision > earlier.revision and not passage.is_released
+    }
+
+    before.is_seated_as(user_id, memoir_id, client_id)
+      and passage == Passage { ..earlier, is_released: passage.is_released }
+  })
+}
+
+// A reply only goes when its passage or its author does. So no rewording can touch one.
+fn replies_are_their_own(before: State, after: State, user_id: Str) -> Bool {
+  after.replies.all_changes(before.replies, ((memoir_id, passage_id, person_id), _, new_row) => {
+    reply = opened(new_row)
+      else return not after.passages.has((memoir_id, passage_id))
+        or not after.people.has((memoir_id, person_id))
+
+    passage = opened(before.passages.get((memoir_id, passage_id))) else return false
+    is_asked = person_id == client_id or (passage.is_released and passage.tagged.has(person_id))
+    is_current = reply.text == passage.text and reply.revision == passage.revision
+    before.is_seated_as(user_id, memoir_id, person_id) and is_asked and is_current
+  })
+}
+
+fn opened<T: Copy + Owned>(row: Private<T>?) -> T? {
+  stored = try row
+  stored.read(private_rows.read_as(stored.owner))
+}

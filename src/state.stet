@@ -10,6 +10,7 @@ import server/store
 import ./roles
 import ./saved/outline { Memoir }
 import ./saved/persons { Account, Person, PersonIndexes, client_id, writer_id }
+import ./saved/wording { Passage, Reply }
 
 pub type State {
   pub accounts: store.Table<Text, Account> = store.Table(),
@@ -22,6 +23,12 @@ pub type State {
 
   // Which person each account is, by account and memoir.
   pub seats: store.Table<(Text, Text), Text> = store.Table(),
+
+  // By memoir and passage.
+  pub passages: store.Table<(Text, Text), Private<Passage>> = store.Table(),
+
+  // By memoir, passage and person.
+  pub replies: store.Table<(Text, Text, Text), Private<Reply>> = store.Table(),
 }
 
 pub State is store.Tables
@@ -50,7 +57,7 @@ pub State is saved_state.Stored {
   // the prover show that no mutation breaks it. The rules are spelled out in rules.stet.
   fn rules(before: State, after: State, edit tx: Tx) {
     // A new table won't compile until it's listed here.
-    State { accounts, memoirs: _, people: _, seats: _ } = after
+    State { accounts, memoirs: _, people: _, seats: _, passages: _, replies: _ } = after
     user_id = copy tx.user_id
 
     is_own_account = accounts.all_changes(before.accounts, (id, _, _) => id == user_id)
@@ -76,5 +83,17 @@ pub State is saved_state.Stored {
       only_writer_arranges(before, after, user_id),
     )
     proved require kept_outline
+
+    kept_passages = tx.keeps_rule(
+      "only the writer words a passage, and only the client releases that wording",
+      writer_words_and_client_releases(before, after, user_id),
+    )
+    proved require kept_passages
+
+    kept_replies = tx.keeps_rule(
+      "a reply is its author's own, is to words that they can see, and stays until they change it",
+      replies_are_their_own(before, after, user_id),
+    )
+    proved require kept_replies
   }
 }

@@ -2,6 +2,7 @@
 // rule were weakened or removed.
 
 // Wren is writing memoir "m" for Cora. Rosa has joined it, Tom is invited, and Uma isn't yet.
+// Rosa is tagged in a released passage and a held one, and Tom in another that's released.
 fn sample_state() -> State {
   var db = State {}
   db.memoirs.put("m", Private("m", Memoir { title: "Salt" }))
@@ -16,7 +17,29 @@ fn sample_state() -> State {
     db.accounts.put(id, Account { name: "Someone", email: "{id}@example.com" })
   }
 
+  put_passage(edit db, "released", released)
+  put_passage(edit db, "held", held)
+  put_passage(edit db, "toms", Passage { ..released, tagged: ["tom"] })
+  put_agreement(edit db, "released", client_id)
   db
+}
+
+const held = Passage { text: "Rosa sang.", tagged: ["rosa"] }
+const released = Passage { ..held, is_released: true }
+
+fn put_passage(edit db: State, id: Str, passage: Passage) {
+  db.passages.put(("m", id), Private("m", passage))
+}
+
+fn put_agreement(
+  edit db: State,
+  id: Str,
+  person_id: Str,
+  text: Str = "Rosa sang.",
+  revision: Int = 1,
+) {
+  reply = Reply { verdict: :agreed, text, revision, at: Moment.epoch() }
+  db.replies.put(("m", id, person_id), Private("m", reply))
 }
 
 fn put_person(edit db: State, id: Str, mailbox: Str, invitation: persons.Invitation) {
@@ -57,4 +80,53 @@ test "only the writer arranges a memoir" {
   renamed = Private("m", Memoir { title: "Pepper" })
   expect is_allowed("wren", db => db.memoirs.put("m", renamed))
   expect not is_allowed(each("cora", "rosa", "mal"), db => db.memoirs.put("m", renamed))
+}
+
+test "only the writer adds, rewords, retags or deletes a passage" {
+  user_id = each("wren", "cora", "rosa", "mal")
+  revised = each(
+    Passage { ..held, text: "Rosa hummed.", revision: 2 },
+    Passage { ..held, tagged: [], revision: 2 },
+  )
+  is_writer = user_id == "wren"
+  expect is_allowed(user_id, db => put_passage(edit db, "new", held)) == is_writer
+  expect is_allowed(user_id, db => put_passage(edit db, "released", revised)) == is_writer
+  expect is_allowed(user_id, db => db.passages.remove(("m", "held"))) == is_writer
+}
+
+test "only the client releases a passage or takes it back" {
+  user_id = each("wren", "cora", "rosa", "mal")
+  expect is_allowed(user_id, db => put_passage(edit db, "held", released)) == (user_id == "cora")
+  expect is_allowed(user_id, db => put_passage(edit db, "released", held)) == (user_id == "cora")
+  expect not is_allowed(user_id, db => put_passage(edit db, "new", released))
+}
+
+test "a passage that's reworded or retagged goes back to the client" {
+  still_released = Passage { ..released, text: "Rosa hummed.", revision: 2 }
+  expect not is_allowed("wren", db => put_passage(edit db, "released", still_released))
+  expect not is_allowed("wren", db => put_passage(edit db, "held", Passage { ..held, tagged: [] }))
+}
+
+test "nobody replies for someone else, or to words that they haven't been shown" {
+  expect is_allowed("rosa", db => put_agreement(edit db, "released", "rosa"))
+  expect is_allowed("cora", db => put_agreement(edit db, "held", client_id))
+  expect not is_allowed(
+    each("wren", "cora", "mal"),
+    db => put_agreement(edit db, "released", "rosa"),
+  )
+  expect not is_allowed("wren", db => put_agreement(edit db, "held", client_id))
+  expect not is_allowed("rosa", db => put_agreement(edit db, each("held", "toms", "gone"), "rosa"))
+  expect not is_allowed(
+    "rosa",
+    db => put_agreement(edit db, "released", "rosa", text: "Rosa hummed."),
+  )
+  expect not is_allowed("cora", db => put_agreement(edit db, "held", client_id, revision: 2))
+}
+
+test "a reply stays for as long as its passage does" {
+  expect not is_allowed("wren", db => db.replies.remove(("m", "released", client_id)))
+  expect is_allowed("wren", db => {
+    db.passages.remove(("m", "released"))
+    db.replies.remove(("m", "released", client_id))
+  })
 }
