@@ -9,6 +9,7 @@ test "a writer joins and starts a memoir, which nobody else is shown" with test_
   play(() => {
     tab = open_tab("/")
     join_by_form(tab, "Wren")
+    tab.click("Start a memoir")
     tab.type("Title", "Salt and Oranges")
     tab.type("Client's name", "Cora")
     tab.type("Client's email", "WREN@example.com")
@@ -17,7 +18,16 @@ test "a writer joins and starts a memoir, which nobody else is shown" with test_
 
     tab.type("Client's email", "cora@example.com")
     tab.click("Start")
-    expect tab.texts(css("li")) == ["Salt and Oranges"]
+    expect tab.texts(css(".cover h2")) == ["Salt and Oranges"]
     expect joined("Mal").send(Server.memoirs.mine()).is_empty()
+  })
+}
+
+test "signing out leads to the welcome screen" with test_tabs {
+  play(() => {
+    tab = joined("Wren").open_tab("/")
+    tab.click("Your account")
+    tab.click("Sign out")
+    expect tab.is_visible("One life story, with everyone's blessing.")
   })
 }

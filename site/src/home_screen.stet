@@ -1,21 +1,63 @@
-// The first screen, which lists the user's memoirs.
-import ../../src/memoirs
-import ./layout { Field, Layout }
+// The first screen, which lists the user's memoirs and lets them start one.
+import icons { Icon }
+import widgets/dialog
+import ../../src/memoirs { Listed }
+import ./layout { Field, FormButtons, MemberLayout }
 
-view Home() at "/" in Layout {
+view Home() at "/" in MemberLayout {
   live mine = await Server.memoirs.mine()
+  var is_starting = false
 
+  <title>"Your memoirs"</title>
   <header>
     <h1>"Your memoirs"</h1>
-    <button on.click={Server.sign_out("/")}>"Sign out"</button>
+    <button on.click={@is_starting = true}><Icon name={icons.plus}/>"Start a memoir"</button>
   </header>
-  <ul class="list">
-    for memoir in @mine { <li>{memoir.cover.title}</li> }
-  </ul>
-  <form on.submit={_ = await Server.memoirs.start(form)}>
-    <Field label="Title" name="title" required/>
-    <Field label="Client's name" name="client_name" required/>
-    <Field label="Client's email" name="client_email" type="email" required/>
-    <button class="primary">"Start"</button>
-  </form>
+  if @mine.is_empty() {
+    <p class="empty">
+      "There's nothing here yet. When you're invited to read a memoir, it will appear on this page. If you're a writer, start one for your client."
+    </p>
+  }
+  <div class="shelf">
+    for memoir in @mine { <BookCover memoir={memoir}/> }
+  </div>
+  if @is_starting { <StartDialog on.close={@is_starting = false}/> }
+}
+
+view BookCover(memoir: Listed) {
+  <a class="cover" href="/">
+    <h2>{memoir.cover.title}</h2>
+    <p>{memoir.cover.client}</p>
+    <small>
+      match memoir.role {
+        :writer => "You're the writer"
+        :client => "It's your story"
+        :relative => "You're in it"
+      }
+    </small>
+  </a>
+}
+
+view StartDialog(on.close) {
+  <dialog.Dialog aria-label="Start a memoir" on.close={on.close()}>
+    <form
+      on.submit={
+        _ = await Server.memoirs.start(form)
+        on.close()
+      }
+    >
+      <h2>"Start a memoir"</h2>
+      <Field label="Title" name="title" required autofocus autocomplete="off"/>
+      <Field label="Client's name" name="client_name" required autocomplete="off"/>
+      <Field
+        label="Client's email"
+        hint="We'll invite them now. They'll be able to read everything that you write."
+        name="client_email"
+        type="email"
+        required
+        autocomplete="off"
+      />
+      <FormButtons submit="Start" on.cancel={on.close()}/>
+    </form>
+  </dialog.Dialog>
 }
