@@ -29,5 +29,6 @@ test "signing out leads to the welcome screen" with test_tabs {
     tab.click("Your account")
     tab.click("Sign out")
     expect tab.is_visible("One life story, with everyone's blessing.")
+    expect not tab.is_visible("Your account")
   })
 }

@@ -26,13 +26,13 @@ pub view VisitorLayout(children: view()) in Layout { <main class="flow narrow">c
 
 // Goes around the screens that need an account, and have no navigation of their own.
 pub view MemberLayout(children: view()) in Layout {
-  <Frame><main class="flow narrow">children()</main></Frame>
+  live name = await Server.account.my_name()
+
+  <Frame name={@name}><main class="flow narrow">children()</main></Frame>
 }
 
 // The bar along the top, and the screen under it, which follows other people's changes.
-pub view Frame(navigation: view(), children: view()) {
-  live name = Server.account.my_name()
-
+pub view Frame(name: Str, navigation: view(), children: view()) {
   task live { await Server.follow_changes() }
 
   <div class="shell">
@@ -41,8 +41,8 @@ pub view Frame(navigation: view(), children: view()) {
       navigation()
       <menus.Menu class="ghost end" aria-label="Your account">
         view label() {
-          <Avatar name={@name else ""}/>
-          <span class="wide-only">{@name else ""}</span>
+          <Avatar name={name}/>
+          <span class="wide-only">{name}</span>
         }
         <menus.MenuLink href="/">"Your memoirs"</menus.MenuLink>
         <menus.MenuLink href="/account">"Account settings"</menus.MenuLink>
