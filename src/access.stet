@@ -3,8 +3,9 @@
 import calls
 import server/backend { User }
 import server/private_rows { Reader }
+import ./account
 import ./saved/outline { Memoir }
-import ./saved/persons { Role, client_id, writer_id }
+import ./saved/persons { Person, Role, client_id, writer_id }
 import ./state { State }
 
 // A user who has a seat in one memoir. Only this module can make one, or use its Reader.
@@ -49,3 +50,38 @@ fn read_memoir(db: State, reader: Reader) -> Memoir {
   stored = db.memoirs.get(reader.owner) else fail calls.not_found(no_such_memoir)
   stored.read(reader) else fail calls.not_found(no_such_memoir)
 }
+
+// ## Invitations
+
+// The memoir and the person that each of the user's open invitations is for.
+pub fn invitations(db: State, user: User) -> List<(Text, Text)> {
+  db.people.all_with_key(it => it.invited_address, account.of(db, user.id).email).keys()
+}
+
+// Whom the user has been invited as, and that person's id.
+pub fn invitee(db: State, user: User, memoir_id: Str) -> (Text, Person) {
+  (_, person_id) = invitations(db, user).first_where(key => key.0 == memoir_id)
+    else fail calls.not_found(no_such_invitation)
+
+  (person_id, invited_person(db, user, memoir_id, person_id))
+}
+
+// The cover is all that someone may see until they accept.
+pub fn cover_for_invitee(db: State, user: User, memoir_id: Str, person_id: Str) -> Cover {
+  claim if succeeds {
+    db.people.get((memoir_id, person_id)) is some(person)
+      and person.invitation is :sent
+      and db.accounts.get(user.id)?.email == person.email
+  }
+
+  _ = invited_person(db, user, memoir_id, person_id)
+  read_cover(db, private_rows.read_as(memoir_id))
+}
+
+fn invited_person(db: State, user: User, memoir_id: Str, person_id: Str) -> Person {
+  person = db.people.get((memoir_id, person_id)) else fail calls.not_found(no_such_invitation)
+  if person.invitation is :sent and person.email == account.of(db, user.id).email { return person }
+  fail calls.not_found(no_such_invitation)
+}
+
+const no_such_invitation = "That invitation is no longer open."

@@ -1,10 +1,11 @@
 // Starting a memoir, and listing one's own.
 import calls
 import email { Email }
-import server/backend { User }
+import server/backend { Tx, User }
 import server/private_rows { Private }
 import ./access { Cover }
 import ./account
+import ./letters
 import ./saved/outline { Memoir, Title }
 import ./saved/persons { Name, Person, Role, client_id, writer_id }
 import ./state { State }
@@ -25,6 +26,7 @@ export query mine(user: User, db: State) -> List<Listed> {
 export mutation start(
   user: User,
   edit db: State,
+  edit tx: Tx,
   title: Title,
   client_name: Name,
   client_email: Email,
@@ -41,5 +43,6 @@ export mutation start(
   db.people.insert((id, writer_id), writer)
   db.people.insert((id, client_id), client)
   db.seats.insert((user.id, id), writer_id)
+  letters.send(edit db, edit tx, id, client_id)
   id
 }

@@ -9,11 +9,12 @@ import server/saved_state { Tx }
 import server/store
 import ./roles
 import ./saved/outline { Memoir }
-import ./saved/persons { Account, Person, PersonIndexes, client_id, writer_id }
+import ./saved/persons { Account, LetterCount, Person, PersonIndexes, client_id, writer_id }
 import ./saved/wording { Passage, Reply }
 
 pub type State {
   pub accounts: store.Table<Text, Account> = store.Table(),
+  pub letter_counts: store.Table<Text, LetterCount> = store.Table(),  // by account
 
   // Each private row's owner is the id of its memoir.
   pub memoirs: store.Table<Text, Private<Memoir>> = store.Table(),
@@ -57,7 +58,8 @@ pub State is saved_state.Stored {
   // the prover show that no mutation breaks it. The rules are spelled out in rules.stet.
   fn rules(before: State, after: State, edit tx: Tx) {
     // A new table won't compile until it's listed here.
-    State { accounts, memoirs: _, people: _, seats: _, passages: _, replies: _ } = after
+    State { accounts, letter_counts: _, memoirs: _, people: _, seats: _, passages: _, replies: _ } =
+      after
     user_id = copy tx.user_id
 
     is_own_account = accounts.all_changes(before.accounts, (id, _, _) => id == user_id)

@@ -1,11 +1,13 @@
-// The first screen, which lists the user's memoirs and lets them start one.
+// The first screen, which lists the user's memoirs and invitations, and lets them start one.
 import icons { Icon }
 import widgets/dialog
+import ../../src/invitations { Invitation }
 import ../../src/memoirs { Listed }
 import ./layout { Field, FormButtons, MemberLayout }
 
 view Home() at "/" in MemberLayout {
   live mine = await Server.memoirs.mine()
+  live invited_to = await Server.invitations.mine()
   var is_starting = false
 
   <title>"Your memoirs"</title>
@@ -13,7 +15,8 @@ view Home() at "/" in MemberLayout {
     <h1>"Your memoirs"</h1>
     <button on.click={@is_starting = true}><Icon name={icons.plus}/>"Start a memoir"</button>
   </header>
-  if @mine.is_empty() {
+  for invitation in @invited_to { <InvitationCard invitation={invitation}/> }
+  if @mine.is_empty() and @invited_to.is_empty() {
     <p class="empty">
       "There's nothing here yet. When you're invited to read a memoir, it will appear on this page. If you're a writer, start one for your client."
     </p>
@@ -22,6 +25,45 @@ view Home() at "/" in MemberLayout {
     for memoir in @mine { <BookCover memoir={memoir}/> }
   </div>
   if @is_starting { <StartDialog on.close={@is_starting = false}/> }
+}
+
+view InvitationCard(invitation: Invitation) {
+  live cover = invitation.cover
+
+  fn accept() { await Server.invitations.accept(invitation.memoir_id) }
+
+  fn decline() {
+    detail = "{@cover.writer} will see that you've declined, and can invite you again."
+    if await dialog.confirm("Decline this invitation?", detail, accept: "Yes, decline") {
+      await Server.invitations.decline(invitation.memoir_id)
+    }
+  }
+
+  <article class="card stack">
+    <p class="eyebrow">"You're invited"</p>
+    <h2>{@cover.title}</h2>
+    if invitation.role is :client {
+      <p>"{@cover.writer} is writing your life story, and invites you to read it."</p>
+    } else {
+      <p>"You're in {@cover.client}'s memoir. Please check what it says about you."</p>
+    }
+    <div class="row">
+      <button
+        class="primary"
+        aria-label="Accept the invitation to {@cover.title}"
+        on.click={await accept()}
+      >
+        "Accept"
+      </button>
+      <button
+        class="ghost"
+        aria-label="Decline the invitation to {@cover.title}"
+        on.click={await decline()}
+      >
+        "Decline"
+      </button>
+    </div>
+  </article>
 }
 
 view BookCover(memoir: Listed) {

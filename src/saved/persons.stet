@@ -1,4 +1,5 @@
 // The people in a memoir, and the accounts that they sign in with.
+import time
 import server/store
 
 // A form shows the message that follows each `where`.
@@ -10,6 +11,9 @@ pub type Relation = Text where it.char_count() <= 60, "Keep this to 60 character
 // Its owner has shown that the address is theirs. It's kept in lower case.
 pub data Account { name: Name, email: Text }
 
+// How many letters an account had us send, on the last day that it sent any.
+pub data LetterCount { day: time.Date, count: Int }
+
 pub type Invitation = unsent | sent | declined | accepted(account_id: Text)
 
 // Someone in one memoir. They can be tagged long before they have an account.
@@ -18,6 +22,7 @@ pub data Person {
   relation: Relation = "",
   email: Text,
   invitation: Invitation = :unsent,
+  mailed_at: Moment? = none,
 }
 
 pub fn Person.has_joined(self) -> Bool { @invitation is :accepted(_) }
