@@ -6,6 +6,7 @@ import server/private_rows { Reader }
 import ./account
 import ./saved/outline { Memoir }
 import ./saved/persons { Person, Role, client_id, writer_id }
+import ./saved/wording { Passage }
 import ./state { State }
 
 // A user who has a seat in one memoir. Only this module can make one, or use its Reader.
@@ -27,6 +28,23 @@ const no_such_memoir = "That memoir doesn't exist, or you aren't part of it."
 
 pub fn Viewer.role(self) -> Role { persons.role_of(@person_id) }
 
+pub type Action = read_everything | write | reply | release
+
+table refusal(action: Action, role: Role) -> Str? {
+  :read_everything | :writer or :client   => none
+  :read_everything | :relative            => "Only the writer and the client have the whole memoir."
+  :write           | :writer              => none
+  :write           | _                    => "Only the writer can change the manuscript."
+  :reply           | :client or :relative => none
+  :reply           | :writer              => "Only the client and their relatives can reply."
+  :release         | :client              => none
+  :release         | _                    => "Only the client decides what's released."
+}
+
+pub fn Viewer.permit(self, action: Action) {
+  if refusal(action, @role()) is some(reason) { fail calls.forbidden(reason) }
+}
+
 // ## Memoirs
 
 pub fn memoir_ids(db: State, user: User) -> List<Text> {
@@ -46,9 +64,66 @@ fn read_cover(db: State, reader: Reader) -> Cover {
   }
 }
 
+pub fn outline(db: State, viewer: Viewer) -> Memoir {
+  claim if succeeds {
+    viewer.person_id == writer_id or viewer.person_id == client_id
+  }
+
+  viewer.permit(:read_everything)
+  read_memoir(db, viewer.reader)
+}
+
 fn read_memoir(db: State, reader: Reader) -> Memoir {
   stored = db.memoirs.get(reader.owner) else fail calls.not_found(no_such_memoir)
   stored.read(reader) else fail calls.not_found(no_such_memoir)
+}
+
+// ## Passages
+
+pub fn passage(db: State, viewer: Viewer, id: Str) -> Passage {
+  claim if succeeds {
+    viewer.person_id == writer_id or viewer.person_id == client_id
+  }
+
+  viewer.permit(:read_everything)
+  read_passage(db, viewer, id) else fail calls.not_found("That passage has been deleted.")
+}
+
+fn read_passage(db: State, viewer: Viewer, id: Str) -> Passage? {
+  stored = try db.passages.get((viewer.memoir_id, id))
+  stored.read(viewer.reader)
+}
+
+// ## People
+
+// Everyone in the memoir, by id.
+pub fn people(db: State, viewer: Viewer) -> Map<Text, Person> {
+  viewer.permit(:read_everything)
+  Map.of(db.people.all().under(viewer.memoir_id).to_list(), ((key, person)) => (key.1, person))
+}
+
+pub fn family_member(db: State, viewer: Viewer, id: Str) -> Person {
+  viewer.permit(:read_everything)
+  if id != writer_id and db.people.get((viewer.memoir_id, id)) is some(person) { return person }
+  fail calls.not_found("That person isn't in this memoir's family.")
+}
+
+// The writer sets people up, and the client takes over once they've been brought in.
+pub fn Viewer.may_change(self, id: Str, person: Person) -> Bool {
+  match @role() {
+    :client => true
+    :writer => if id == client_id { not person.has_joined() } else { person.invitation is :unsent }
+    :relative => false
+  }
+}
+
+pub fn person_to_change(db: State, viewer: Viewer, id: Str) -> Person {
+  person = family_member(db, viewer, id)
+  if not viewer.may_change(id, person) {
+    fail calls.forbidden("Only the client can change {person.name}'s details now.")
+  }
+
+  person
 }
 
 // ## Invitations

@@ -3,6 +3,7 @@ import server/backend
 import server/http
 import ./account
 import ./account_mail
+import ./family
 import ./invitations
 import ./letters
 import ./memoirs
@@ -20,6 +21,7 @@ pub fn config() -> http.Config {
 // A file's add_routes serves its queries and mutations.
 pub fn add(edit router: backend.Router) {
   account.add_routes(edit router)
+  family.add_routes(edit router)
   invitations.add_routes(edit router)
   memoirs.add_routes(edit router)
   people.add_routes(edit router)

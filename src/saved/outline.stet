@@ -5,3 +5,6 @@ pub type Title = Text
 
 pub data Chapter { id: Text, title: Title, passage_ids: List<Text> = [] }
 pub data Memoir { title: Title, chapters: List<Chapter> = [] }
+
+// In the order of the book.
+pub fn Memoir.passage_ids(self) -> List<Text> { @chapters.flat_map(chapter => chapter.passage_ids) }

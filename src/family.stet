@@ -1,0 +1,117 @@
+// The client and their relatives, as the writer and the client see them.
+import calls { Edit, Seen }
+import email { Email }
+import server/backend { Tx, User }
+import ./access { Viewer }
+import ./letters
+import ./saved/persons { Name, Person, Relation, Role, writer_id }
+import ./state { State }
+
+pub type Status = not_invited | invited | declined | joined
+pub data Details { name: Name, relation: Relation, email: Email }
+
+// `may_change` says whether the user may edit or remove them.
+pub data Member { key id: Text, details: Details, role: Role, status: Status, may_change: Bool }
+
+// The client comes first, and then the relatives by name.
+export query list(user: User, db: State, memoir_id: Text) -> List<Member> {
+  members(db, access.viewer_for(db, user, memoir_id))
+}
+
+pub fn members(db: State, viewer: Viewer) -> List<Member> {
+  var found = List<Member>()
+  for id, person in access.people(db, viewer) {
+    if id != writer_id { found.push(describe(viewer, id, person)) }
+  }
+
+  found.sorted_by(member => (member.role is :relative, member.details.name.lower_ascii()))
+}
+
+fn describe(viewer: Viewer, id: Str, person: Person) -> Member {
+  Member {
+    id,
+    details: details_of(person),
+    role: persons.role_of(id),
+    status: match person.invitation {
+      :unsent => :not_invited
+      :sent => :invited
+      :declined => :declined
+      :accepted(_) => :joined
+    },
+    may_change: viewer.may_change(id, person),
+  }
+}
+
+fn details_of(person: Person) -> Details {
+  address = Email.read(person.email) else panic("a client's or a relative's address was an Email")
+  Details { name: person.name, relation: person.relation, email: address }
+}
+
+// They aren't told until the client releases a passage to them. Returns their id.
+export mutation add(user: User, edit db: State, memoir_id: Text, details: Details) -> Text {
+  viewer = access.viewer_for(db, user, memoir_id)
+  check_address_is_free(db, viewer, details.email)
+
+  id = state.random_id()
+  relative = Person { name: details.name, relation: details.relation, email: "{details.email}" }
+  db.people.insert((memoir_id, id), relative)
+  id
+}
+
+export mutation correct(
+  user: User,
+  edit db: State,
+  edit tx: Tx,
+  memoir_id: Text,
+  id: Text,
+  change: Edit<Details>,
+) -> Details {
+  viewer = access.viewer_for(db, user, memoir_id)
+  person = access.person_to_change(db, viewer, id)
+  details = change.over(details_of(person))
+  corrected = Person {
+    ..person,
+    name: details.name,
+    relation: details.relation,
+    email: "{details.email}",
+  }
+
+  is_new_address = corrected.email != person.email
+  if is_new_address and person.has_joined() {
+    fail calls.invalid("They've joined with that address, so it can't be changed.", field: "email")
+  }
+
+  if is_new_address { check_address_is_free(db, viewer, details.email) }
+  db.people.put((memoir_id, id), corrected)
+  if is_new_address and person.invitation is not :unsent {
+    letters.send(edit db, edit tx, memoir_id, id)
+  }
+
+  details
+}
+
+export mutation remove(user: User, edit db: State, memoir_id: Text, id: Text, seen: Seen<Details>) {
+  viewer = access.viewer_for(db, user, memoir_id)
+  person = access.person_to_change(db, viewer, id)
+  seen.check_unchanged(details_of(person))
+  if persons.role_of(id) is :client { fail calls.invalid("A memoir can't do without its client.") }
+
+  passage_ids = access.outline(db, viewer).passage_ids()
+  if passage_ids.any(passage_id => access.passage(db, viewer, passage_id).tagged.has(id)) {
+    fail calls.invalid("{person.name} can't be removed while they're tagged in a passage.")
+  }
+
+  db.people.remove((memoir_id, id))
+  if person.invitation is :accepted(account_id) { db.seats.remove((account_id, memoir_id)) }
+  for passage_id in passage_ids { db.replies.remove((memoir_id, passage_id, id)) }
+}
+
+// Whoever has an address answers for it, so two people can't share one.
+fn check_address_is_free(db: State, viewer: Viewer, address: Email) {
+  if access.people(db, viewer).values().first_where(it => it.email == "{address}") is some(other) {
+    fail calls.invalid(
+      "That's {other.name}'s address. Each person needs their own.",
+      field: "email",
+    )
+  }
+}

@@ -1,0 +1,48 @@
+import server/scenarios { checkpoint }
+import ./account { joined }
+import ./helpers { Story, address, letters_to }
+import ./main { play }
+import ./invitations
+import ./memoirs
+
+with scenarios
+
+test "a relative hears nothing when they're added" {
+  play(() => {
+    (story, rosa) = (Story(), joined("Rosa"))
+    since = checkpoint()
+    _ = story.add_relative("Rosa")
+    expect letters_to("rosa", since).is_empty()
+    expect rosa.send(Server.invitations.mine()).is_empty()
+    expect rosa.send(Server.invitations.accept(story.id)) fails e and e.kind is :not_found
+  })
+}
+
+test "nobody can be given the address of someone else in the memoir" {
+  play(() => {
+    story = Story()
+    (rosa, _) = (story.add_relative("Rosa"), story.add_relative("Tom"))
+    for name in ["Wren", "Cora", "Tom"] {
+      refusal = "That's {name}'s address. Each person needs their own."
+      expect story.add_relative(name.upper_ascii()) fails e and e.message == refusal
+      expect story.wren.send(story.readdressing(rosa, name)) fails e and e.message == refusal
+    }
+  })
+}
+
+test "correcting the client's address moves the invitation, until they've joined" {
+  play(() => {
+    (wren, cora, mal) = (joined("Wren"), joined("Cora"), joined("Mal"))
+    id = wren.send(Server.memoirs.start("Salt", "Cora", address("mal")))
+    (story, since) = (Story { id, wren, cora }, checkpoint())
+    _ = wren.send(story.readdressing("client", "cora"))
+    expect letters_to("cora", since).size == 1
+    expect mal.send(Server.invitations.accept(id)) fails e and e.kind is :not_found
+
+    cora.send(Server.invitations.accept(id))
+    expect wren.send(story.readdressing("client", "mal")) fails e and e.kind is :forbidden
+    expect cora.send(story.readdressing("client", "mal")) fails e and e.field == "email"
+    expect cora.send(story.removing("client")) fails e
+      and e.message == "A memoir can't do without its client."
+  })
+}
