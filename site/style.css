@@ -26,6 +26,8 @@ main.flow.narrow { max-width: 46rem }
 /* A passage's words, wherever they appear. */
 .wording { font: 1.2rem/1.6 var(--font-book); white-space: pre-line; overflow-wrap: anywhere }
 
+.dead-end { max-width: 36rem; margin: 4rem auto; padding-inline: 1.25rem; text-align: center }
+
 .sign-in { width: 100%; max-width: 24rem; margin-inline: auto }
 .signed-out { visibility: hidden }
 .sign-in-again { width: 26rem; border: 0; background: none; box-shadow: none }

@@ -1,3 +1,4 @@
+import test_tabs { css, role }
 import server/scenarios { checkpoint }
 import ./account { joined }
 import ./helpers { Story, address, letters_to }
@@ -44,5 +45,29 @@ test "correcting the client's address moves the invitation, until they've joined
     expect cora.send(story.readdressing("client", "mal")) fails e and e.field == "email"
     expect cora.send(story.removing("client")) fails e
       and e.message == "A memoir can't do without its client."
+  })
+}
+
+test "the writer adds, corrects and removes relatives on the page" with test_tabs {
+  play(() => {
+    story = Story()
+    _ = story.add_relative("Tom")
+    tab = story.wren.open_tab("/memoirs/{story.id}/family")
+    tab.click("Add a relative")
+    tab.type(role(:field, "Name"), "Abi")
+    tab.type("Email", "abi@example.com")
+    tab.click("Add")
+    expect tab.texts(css("td strong")) == ["Cora", "Abi", "Tom"]
+    expect tab.texts(css("td .status")) == ["Joined", "Not told yet", "Not told yet"]
+    expect not tab.is_visible("Edit Cora")
+
+    tab.click("Edit Abi")
+    tab.type("Email", "abigail@example.com")
+    tab.click("Save")
+    expect tab.is_visible("abigail@example.com")
+
+    tab.click("Remove Tom")
+    tab.click("Remove")
+    expect tab.texts(css("td strong")) == ["Cora", "Abi"]
   })
 }

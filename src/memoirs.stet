@@ -3,7 +3,7 @@ import calls
 import email { Email }
 import server/backend { Tx, User }
 import server/private_rows { Private }
-import ./access { Cover }
+import ./access { Cover, Viewer }
 import ./account
 import ./letters
 import ./saved/outline { Memoir, Title }
@@ -14,12 +14,19 @@ import ./state { State }
 pub data Listed { key id: Text, cover: Cover, role: Role }
 
 export query mine(user: User, db: State) -> List<Listed> {
-  listed = access.memoir_ids(db, user).map(id => {
-    viewer = access.viewer_for(db, user, id)
-    Listed { id, cover: access.cover(db, viewer), role: viewer.role() }
-  })
-
+  listed = access.memoir_ids(db, user).map(id => describe(db, access.viewer_for(db, user, id)))
   listed.sorted_by(memoir => memoir.cover.title.lower_ascii())
+}
+
+// For the screens that show a whole memoir, so a relative is refused.
+export query one(user: User, db: State, memoir_id: Text) -> Listed {
+  viewer = access.viewer_for(db, user, memoir_id)
+  viewer.permit(:read_everything)
+  describe(db, viewer)
+}
+
+fn describe(db: State, viewer: Viewer) -> Listed {
+  Listed { id: viewer.memoir_id, cover: access.cover(db, viewer), role: viewer.role() }
 }
 
 // Whoever starts a memoir is its writer. Returns its id.

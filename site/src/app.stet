@@ -4,6 +4,7 @@ import calls { CallError }
 import site
 import ./layout { Layout }
 import ./account_screen
+import ./family_screen
 import ./home_screen
 import ./people_screen
 import ./reset_screens
@@ -19,9 +20,9 @@ view ErrorPage(error: CallError) at else in Layout {
   if error.kind is :signed_out and not Server.session_ended {
     <Welcome/>
   } else {
-    <main class="flow narrow">
+    <div class="stack dead-end">
       <h1>{error.message}</h1>
       <a href="/">"Go to your memoirs"</a>
-    </main>
+    </div>
   }
 }

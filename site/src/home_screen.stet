@@ -67,7 +67,7 @@ view InvitationCard(invitation: Invitation) {
 }
 
 view BookCover(memoir: Listed) {
-  <a class="cover" href="/">
+  <a class="cover" href="/memoirs/{memoir.id}/family">
     <h2>{memoir.cover.title}</h2>
     <p>{memoir.cover.client}</p>
     <small>
