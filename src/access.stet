@@ -6,7 +6,7 @@ import server/private_rows { Reader }
 import ./account
 import ./saved/outline { Memoir }
 import ./saved/persons { Person, Role, client_id, writer_id }
-import ./saved/wording { Passage }
+import ./saved/wording { Passage, Reply }
 import ./state { State }
 
 // A user who has a seat in one memoir. Only this module can make one, or use its Reader.
@@ -43,6 +43,12 @@ table refusal(action: Action, role: Role) -> Str? {
 
 pub fn Viewer.permit(self, action: Action) {
   if refusal(action, @role()) is some(reason) { fail calls.forbidden(reason) }
+}
+
+pub fn writer(db: State, user: User, memoir_id: Str) -> Viewer {
+  viewer = viewer_for(db, user, memoir_id)
+  viewer.permit(:write)
+  viewer
 }
 
 // ## Memoirs
@@ -92,6 +98,25 @@ pub fn passage(db: State, viewer: Viewer, id: Str) -> Passage {
 fn read_passage(db: State, viewer: Viewer, id: Str) -> Passage? {
   stored = try db.passages.get((viewer.memoir_id, id))
   stored.read(viewer.reader)
+}
+
+// ## Replies
+
+// A relative gets only their own.
+pub fn reply(db: State, viewer: Viewer, passage_id: Str, person_id: Str) -> Reply? {
+  claim if result is not none {
+    viewer.person_id == person_id or viewer.person_id == writer_id or viewer.person_id == client_id
+  }
+
+  if viewer.role() is :relative and person_id != viewer.person_id { return none }
+  stored = try db.replies.get((viewer.memoir_id, passage_id, person_id))
+  stored.read(viewer.reader)
+}
+
+// The ids of the people whose latest reply to a passage asks for a change.
+pub fn objectors(db: State, viewer: Viewer, passage_id: Str) -> List<Text> {
+  authors = db.replies.all().under((viewer.memoir_id, passage_id)).keys().map(key => key.2)
+  authors.filter(id => reply(db, viewer, passage_id, id)?.verdict is some(:wants_change(_)))
 }
 
 // ## People

@@ -3,9 +3,12 @@ import calls { Edit, ExportCall, Seen }
 import email { Email }
 import server/scenarios { Checkpoint, TestClient, wait }
 import ./account { joined }
+import ./chapters
 import ./family { Details, Member }
 import ./invitations
+import ./manuscript { Entry }
 import ./memoirs
+import ./passages { Content }
 
 pub fn address(name: Str) -> Email {
   Email.read("{name}@example.com") else panic("not an address")
@@ -45,4 +48,41 @@ pub fn Story.readdressing(self, id: Str, mailbox: Str) -> ExportCall<Details> {
 
 pub fn Story.removing(self, id: Str) -> ExportCall<()> {
   Server.family.remove(@id, id, Seen.of(@member(id).details))
+}
+
+// ## Passages
+
+pub data Written { chapter_id: Text, id: Text }
+
+pub fn Story.add_chapter(self, title: Str) -> Text { @wren.send(Server.chapters.add(@id, title)) }
+
+pub fn Story.write(self, chapter_id: Str, text: Str, tagged: List<Text>) -> Written {
+  id = @wren.send(Server.passages.add(@id, chapter_id, Content { text, tagged }))
+  Written { chapter_id, id }
+}
+
+pub fn Story.entries(self, chapter_id: Str) -> List<Entry> {
+  @wren.send(Server.manuscript.chapter(@id, chapter_id)).entries
+}
+
+pub fn Story.entry(self, passage: Written) -> Entry {
+  @entries(passage.chapter_id).first_where(it => it.id == passage.id) else panic("not listed")
+}
+
+pub fn Story.revising(
+  self,
+  passage: Written,
+  text: Str,
+  tagged: List<Text>,
+) -> ExportCall<Content> {
+  change = Edit.of(@entry(passage).version.content, Content { text, tagged })
+  Server.passages.revise(@id, passage.id, change)
+}
+
+pub fn Story.reword(self, passage: Written, text: Str) {
+  _ = @wren.send(@revising(passage, text, @entry(passage).version.content.tagged))
+}
+
+pub fn Story.deleting(self, passage: Written) -> ExportCall<()> {
+  Server.passages.delete(@id, passage.id, Seen.of(@entry(passage).version.content))
 }

@@ -3,10 +3,13 @@ import server/backend
 import server/http
 import ./account
 import ./account_mail
+import ./chapters
 import ./family
 import ./invitations
 import ./letters
+import ./manuscript
 import ./memoirs
+import ./passages
 import ./people
 import ./reset
 import ./state { database }
@@ -21,9 +24,12 @@ pub fn config() -> http.Config {
 // A file's add_routes serves its queries and mutations.
 pub fn add(edit router: backend.Router) {
   account.add_routes(edit router)
+  chapters.add_routes(edit router)
   family.add_routes(edit router)
   invitations.add_routes(edit router)
+  manuscript.add_routes(edit router)
   memoirs.add_routes(edit router)
+  passages.add_routes(edit router)
   people.add_routes(edit router)
   reset.add_routes(edit router)
   backend.add_sign_out(edit router, database)

@@ -34,6 +34,14 @@ pub type State {
 
 pub State is store.Tables
 
+pub fn State.put_memoir(edit self, id: Str, take memoir: Memoir) {
+  @memoirs.put(id, Private(id, memoir))
+}
+
+pub fn State.put_passage(edit self, memoir_id: Str, id: Str, take passage: Passage) {
+  @passages.put((memoir_id, id), Private(memoir_id, passage))
+}
+
 pub const database = saved_state.Database<State>.new()
 
 // Users sign in with an email address that they've shown is theirs. Their session is in a cookie.

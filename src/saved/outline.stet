@@ -8,3 +8,7 @@ pub data Memoir { title: Title, chapters: List<Chapter> = [] }
 
 // In the order of the book.
 pub fn Memoir.passage_ids(self) -> List<Text> { @chapters.flat_map(chapter => chapter.passage_ids) }
+
+pub fn Memoir.drop_passage(edit self, id: Str) {
+  for edit chapter in @chapters { chapter.passage_ids.retain(other => other != id) }
+}

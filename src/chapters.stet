@@ -1,0 +1,45 @@
+// The writer's changes to a memoir's chapters.
+import calls { Edit }
+import server/backend { User }
+import ./access
+import ./saved/outline { Chapter, Memoir, Title }
+import ./state { State }
+
+// Returns its id.
+export mutation add(user: User, edit db: State, memoir_id: Text, title: Title) -> Text {
+  var memoir = access.outline(db, access.writer(db, user, memoir_id))
+  id = state.random_id()
+  memoir.chapters.push(Chapter { id, title })
+  db.put_memoir(memoir_id, memoir)
+  id
+}
+
+export mutation rename(
+  user: User,
+  edit db: State,
+  memoir_id: Text,
+  id: Text,
+  change: Edit<Title>,
+) -> Title {
+  var memoir = access.outline(db, access.writer(db, user, memoir_id))
+  at = position(memoir, id)
+  title = change.over(memoir.chapters[at].title)
+  memoir.chapters[at].title = title
+  db.put_memoir(memoir_id, memoir)
+  title
+}
+
+export mutation delete(user: User, edit db: State, memoir_id: Text, id: Text) {
+  var memoir = access.outline(db, access.writer(db, user, memoir_id))
+  chapter = memoir.chapters.remove(position(memoir, id))
+  if not chapter.passage_ids.is_empty() {
+    fail calls.invalid("That chapter still has passages. Move or delete them first.")
+  }
+
+  db.put_memoir(memoir_id, memoir)
+}
+
+pub fn position(memoir: Memoir, id: Str) -> Size {
+  memoir.chapters.find_where(chapter => chapter.id == id)
+    else fail calls.not_found("That chapter has been deleted.")
+}

@@ -1,0 +1,79 @@
+// The writer's changes to a memoir's passages.
+import calls { Edit, Seen }
+import server/backend { User }
+import ./access { Viewer }
+import ./chapters
+import ./saved/persons
+import ./saved/wording { Passage, PassageText }
+import ./state { State }
+
+// What the writer enters: the words, and the ids of the relatives that they mention.
+pub data Content { text: PassageText, tagged: List<Text> = [] }
+
+pub fn content_of(passage: Passage) -> Content {
+  Content { text: passage.text, tagged: passage.tagged }
+}
+
+// Adds a passage at the end of a chapter, and returns its id.
+export mutation add(
+  user: User,
+  edit db: State,
+  memoir_id: Text,
+  chapter_id: Text,
+  content: Content,
+) -> Text {
+  writer = access.writer(db, user, memoir_id)
+  Content { text, tagged } = tidied(db, writer, content)
+  id = state.random_id()
+  if db.passages.has((memoir_id, id)) { panic("random ids don't repeat") }
+
+  var memoir = access.outline(db, writer)
+  at = chapters.position(memoir, chapter_id)
+  memoir.chapters[at].passage_ids.push(id)
+  db.put_memoir(memoir_id, memoir)
+  db.put_passage(memoir_id, id, Passage { text, tagged })
+  id
+}
+
+// A revised passage goes back to the client, so saving the form as it was mustn't count as one.
+export mutation revise(
+  user: User,
+  edit db: State,
+  memoir_id: Text,
+  id: Text,
+  change: Edit<Content>,
+) -> Content {
+  writer = access.writer(db, user, memoir_id)
+  passage = access.passage(db, writer, id)
+  content = tidied(db, writer, change.over(content_of(passage)))
+  if content != content_of(passage) {
+    revised = Passage { text: content.text, tagged: content.tagged, revision: passage.revision + 1 }
+    db.put_passage(memoir_id, id, revised)
+  }
+
+  content
+}
+
+export mutation delete(user: User, edit db: State, memoir_id: Text, id: Text, seen: Seen<Content>) {
+  writer = access.writer(db, user, memoir_id)
+  seen.check_unchanged(content_of(access.passage(db, writer, id)))
+
+  var memoir = access.outline(db, writer)
+  memoir.drop_passage(id)
+  db.put_memoir(memoir_id, memoir)
+  db.passages.remove((memoir_id, id))
+  for key in db.replies.all().under((memoir_id, id)).keys() { db.replies.remove(key) }
+}
+
+// A stray space or another order of tags shouldn't cost anyone's agreement.
+fn tidied(db: State, writer: Viewer, content: Content) -> Content {
+  relative_ids = access.people(db, writer).keys().filter(id => persons.role_of(id) is :relative)
+  if not content.tagged.all(id => relative_ids.has(id)) {
+    fail calls.invalid("Only the relatives on the Family page can be tagged.")
+  }
+
+  Content {
+    text: PassageText.of(content.text.trim()) else fail calls.invalid("Write something first."),
+    tagged: relative_ids.filter(id => content.tagged.has(id)),
+  }
+}

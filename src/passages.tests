@@ -1,0 +1,56 @@
+import server/scenarios
+import ./helpers { Story }
+import ./main { play }
+
+with scenarios
+
+test "passages are numbered in order, and a deleted one leaves no gap" {
+  play(() => {
+    story = Story()
+    chapter = story.add_chapter("The Harbor")
+    ids = ["One.", "Two.", "Three."].map(text => story.write(chapter, text, []))
+    story.wren.send(story.deleting(ids[1]))
+    expect story.entries(chapter).map(it => "{it.number} {it.version.content.text}")
+      == ["1.1 One.", "1.2 Three."]
+  })
+}
+
+test "only this memoir's relatives can be tagged, and each only once" {
+  play(() => {
+    story = Story()
+    (chapter, rosa) = (story.add_chapter("The Harbor"), story.add_relative("Rosa"))
+    expect story.write(chapter, "Hello.", [each("writer", "client", "nobody")]) fails e
+      and e.message == "Only the relatives on the Family page can be tagged."
+
+    song = story.write(chapter, "Rosa sang.", [rosa, rosa])
+    expect story.entry(song).relatives.map(it => it.name) == ["Rosa"]
+    expect story.wren.send(story.removing(rosa)) fails e
+      and e.message == "Rosa can't be removed while they're tagged in a passage."
+  })
+}
+
+test "a screen that's out of date can't overwrite or delete newer words" {
+  play(() => {
+    story = Story()
+    song = story.write(story.add_chapter("The Harbor"), "We sang.", [])
+    (late_edit, late_delete) = (story.revising(song, "We hummed.", []), story.deleting(song))
+    story.reword(song, "We danced.")
+    expect story.wren.send(late_edit) fails e and e.code == "changed_elsewhere"
+    expect story.wren.send(late_delete) fails e and e.code == "changed_elsewhere"
+  })
+}
+
+test "a chapter can only be deleted once it's empty" {
+  play(() => {
+    story = Story()
+    chapter = story.add_chapter("The Harbor")
+    song = story.write(chapter, "We sang.", [])
+    expect story.wren.send(Server.chapters.delete(story.id, chapter)) fails e
+      and e.message.contains("still has passages")
+
+    story.wren.send(story.deleting(song))
+    story.wren.send(Server.chapters.delete(story.id, chapter))
+    expect story.write(chapter, "Too late.", []) fails e
+      and e.message == "That chapter has been deleted."
+  })
+}
