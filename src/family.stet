@@ -103,7 +103,7 @@ export mutation remove(user: User, edit db: State, memoir_id: Text, id: Text, se
 
   db.people.remove((memoir_id, id))
   if person.invitation is :accepted(account_id) { db.seats.remove((account_id, memoir_id)) }
-  for passage_id in passage_ids { db.replies.remove((memoir_id, passage_id, id)) }
+  db.remove_replies(db.replies.all().under(memoir_id).keys().filter(key => key.2 == id))
 }
 
 // Whoever has an address answers for it, so two people can't share one.

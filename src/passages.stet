@@ -62,7 +62,7 @@ export mutation delete(user: User, edit db: State, memoir_id: Text, id: Text, se
   memoir.drop_passage(id)
   db.put_memoir(memoir_id, memoir)
   db.passages.remove((memoir_id, id))
-  for key in db.replies.all().under((memoir_id, id)).keys() { db.replies.remove(key) }
+  db.remove_replies(db.replies.all().under((memoir_id, id)).keys())
 }
 
 // A stray space or another order of tags shouldn't cost anyone's agreement.

@@ -42,6 +42,23 @@ pub fn State.put_passage(edit self, memoir_id: Str, id: Str, take passage: Passa
   @passages.put((memoir_id, id), Private(memoir_id, passage))
 }
 
+pub fn State.remove_replies(edit self, keys: [(Text, Text, Text)]) {
+  claim every key: (Text, Text, Text) {
+    identical(@replies.row(key), old @replies.row(key))
+      or (keys.has(key) and @replies.row(key) is none)
+  }
+
+  spec before = @replies
+  for key in keys {
+    invariant every other: (Text, Text, Text) {
+      identical(@replies.row(other), before.row(other))
+        or (keys.has(other) and @replies.row(other) is none)
+    }
+
+    @replies.remove(key)
+  }
+}
+
 pub const database = saved_state.Database<State>.new()
 
 // Users sign in with an email address that they've shown is theirs. Their session is in a cookie.
