@@ -28,17 +28,15 @@ const no_such_memoir = "That memoir doesn't exist, or you aren't part of it."
 
 pub fn Viewer.role(self) -> Role { persons.role_of(@person_id) }
 
-pub type Action = read_everything | write | reply | release
+pub type Action = read_everything | write | decide
 
 table refusal(action: Action, role: Role) -> Str? {
-  :read_everything | :writer or :client   => none
-  :read_everything | :relative            => "Only the writer and the client have the whole memoir."
-  :write           | :writer              => none
-  :write           | _                    => "Only the writer can change the manuscript."
-  :reply           | :client or :relative => none
-  :reply           | :writer              => "Only the client and their relatives can reply."
-  :release         | :client              => none
-  :release         | _                    => "Only the client decides what's released."
+  :read_everything | :writer or :client => none
+  :read_everything | :relative          => "Only the writer and the client have the whole memoir."
+  :write           | :writer            => none
+  :write           | _                  => "Only the writer can change the manuscript."
+  :decide          | :client            => none
+  :decide          | _                  => "Only the client can decide that."
 }
 
 pub fn Viewer.permit(self, action: Action) {
@@ -48,6 +46,12 @@ pub fn Viewer.permit(self, action: Action) {
 pub fn writer(db: State, user: User, memoir_id: Str) -> Viewer {
   viewer = viewer_for(db, user, memoir_id)
   viewer.permit(:write)
+  viewer
+}
+
+pub fn client(db: State, user: User, memoir_id: Str) -> Viewer {
+  viewer = viewer_for(db, user, memoir_id)
+  viewer.permit(:decide)
   viewer
 }
 
@@ -93,6 +97,19 @@ pub fn passage(db: State, viewer: Viewer, id: Str) -> Passage {
 
   viewer.permit(:read_everything)
   read_passage(db, viewer, id) else fail calls.not_found("That passage has been deleted.")
+}
+
+// In the order of the book. These are for looking passages up, and mustn't be sent to a relative.
+pub fn passage_ids(db: State, viewer: Viewer) -> List<Text> {
+  read_memoir(db, viewer.reader).passage_ids()
+}
+
+// The only way that a relative gets a passage.
+pub fn released_passage(db: State, viewer: Viewer, id: Str) -> Passage? {
+  claim if result is some(found) { found.is_released and found.tagged.has(viewer.person_id) }
+
+  saved = try read_passage(db, viewer, id)
+  if saved.is_released and saved.tagged.has(viewer.person_id) { saved } else { none }
 }
 
 fn read_passage(db: State, viewer: Viewer, id: Str) -> Passage? {

@@ -4,11 +4,14 @@ import email { Email }
 import server/scenarios { Checkpoint, TestClient, wait }
 import ./account { joined }
 import ./chapters
+import ./decisions
 import ./family { Details, Member }
 import ./invitations
 import ./manuscript { Entry }
 import ./memoirs
 import ./passages { Content }
+import ./reading { Excerpt }
+import ./saved/wording { Verdict }
 
 pub fn address(name: Str) -> Email {
   Email.read("{name}@example.com") else panic("not an address")
@@ -85,4 +88,54 @@ pub fn Story.reword(self, passage: Written, text: Str) {
 
 pub fn Story.deleting(self, passage: Written) -> ExportCall<()> {
   Server.passages.delete(@id, passage.id, Seen.of(@entry(passage).version.content))
+}
+
+// ## The client's decisions
+
+pub fn Story.answering(self, passage: Written, verdict: Verdict) -> ExportCall<()> {
+  Server.decisions.answer(@id, passage.id, Seen.of(@entry(passage).version), verdict)
+}
+
+pub fn Story.releasing(self, passage: Written, also_agree: Bool = true) -> ExportCall<()> {
+  Server.decisions.release(@id, passage.id, Seen.of(@entry(passage).version), also_agree)
+}
+
+pub fn Story.release(self, passage: Written) { @cora.send(@releasing(passage)) }
+
+// ## Relatives' replies
+
+pub data Relative { id: Text, user: TestClient }
+
+// Has a relative who's been invited create an account and accept.
+pub fn Story.bring_in(self, id: Str) -> Relative {
+  user = joined(@member(id).details.name)
+  user.send(Server.invitations.accept(@id))
+  Relative { id, user }
+}
+
+pub fn Story.excerpts(self, relative: Relative) -> List<Excerpt> {
+  relative.user.send(Server.reading.mine(@id)).excerpts
+}
+
+pub fn Story.replying(
+  self,
+  relative: Relative,
+  passage: Written,
+  verdict: Verdict,
+) -> ExportCall<()> {
+  excerpt = @excerpts(relative).first_where(it => it.id == passage.id) else panic("not shown")
+  Server.reading.answer(@id, Seen.of(excerpt), verdict)
+}
+
+pub fn Story.reply(self, relative: Relative, passage: Written, verdict: Verdict) {
+  relative.user.send(@replying(relative, passage, verdict))
+}
+
+// Cora has agreed to one passage and released it to Rosa and Tom, who have joined but not replied.
+pub fn story_with_song() -> (Story, Written, Relative, Relative) {
+  story = Story()
+  (rosa, tom) = (story.add_relative("Rosa", "Sister"), story.add_relative("Tom", "Brother"))
+  song = story.write(story.add_chapter("The Harbor"), "Rosa and Tom sang.", [rosa, tom])
+  story.release(song)
+  (story, song, story.bring_in(rosa), story.bring_in(tom))
 }

@@ -45,23 +45,27 @@ fn section(db: State, viewer: Viewer, saved: outline.Chapter, number: Int) -> Se
 
 fn entry(db: State, viewer: Viewer, id: Str, number: Str) -> Entry {
   passage = access.passage(db, viewer, id)
-  standing = clearance_of(db, viewer, id)
   untagged =
     access.objectors(db, viewer, id).filter(it => it != client_id and not passage.tagged.has(it))
   Entry {
     id,
     number,
-    version: Version {
-      content: passages.content_of(passage),
-      is_released: passage.is_released,
-      client_answer: standing.client,
-    },
-    stage: standing.stage(),
+    version: version(db, viewer, id),
+    stage: clearance_of(db, viewer, id).stage(),
     client: signoff(db, viewer, id, client_id),
     relatives: passage.tagged
       .map(it => signoff(db, viewer, id, it))
       .sorted_by(it => it.name.lower_ascii()),
     untagged: untagged.map(it => signoff(db, viewer, id, it)),
+  }
+}
+
+pub fn version(db: State, viewer: Viewer, id: Str) -> Version {
+  passage = access.passage(db, viewer, id)
+  Version {
+    content: passages.content_of(passage),
+    is_released: passage.is_released,
+    client_answer: clearance.answer(passage, client_id, access.reply(db, viewer, id, client_id)),
   }
 }
 

@@ -4,6 +4,7 @@ import server/http
 import ./account
 import ./account_mail
 import ./chapters
+import ./decisions
 import ./family
 import ./invitations
 import ./letters
@@ -11,6 +12,7 @@ import ./manuscript
 import ./memoirs
 import ./passages
 import ./people
+import ./reading
 import ./reset
 import ./state { database }
 
@@ -25,12 +27,14 @@ pub fn config() -> http.Config {
 pub fn add(edit router: backend.Router) {
   account.add_routes(edit router)
   chapters.add_routes(edit router)
+  decisions.add_routes(edit router)
   family.add_routes(edit router)
   invitations.add_routes(edit router)
   manuscript.add_routes(edit router)
   memoirs.add_routes(edit router)
   passages.add_routes(edit router)
   people.add_routes(edit router)
+  reading.add_routes(edit router)
   reset.add_routes(edit router)
   backend.add_sign_out(edit router, database)
   router.background(() => account_mail.send_codes(database))

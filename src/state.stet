@@ -42,6 +42,16 @@ pub fn State.put_passage(edit self, memoir_id: Str, id: Str, take passage: Passa
   @passages.put((memoir_id, id), Private(memoir_id, passage))
 }
 
+pub fn State.put_reply(
+  edit self,
+  memoir_id: Str,
+  passage_id: Str,
+  person_id: Str,
+  take reply: Reply,
+) {
+  @replies.put((memoir_id, passage_id, person_id), Private(memoir_id, reply))
+}
+
 pub fn State.remove_replies(edit self, keys: [(Text, Text, Text)]) {
   claim every key: (Text, Text, Text) {
     identical(@replies.row(key), old @replies.row(key))

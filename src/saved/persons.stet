@@ -27,6 +27,10 @@ pub data Person {
 
 pub fn Person.has_joined(self) -> Bool { @invitation is :accepted(_) }
 
+pub fn Person.was_mailed_since(self, start: Moment) -> Bool {
+  @mailed_at is some(at) and at > start
+}
+
 pub data PersonIndexes { invited_address: store.Index<Text> }
 
 pub PersonIndexes is store.Indexes<(Text, Text), Person> {

@@ -22,3 +22,7 @@ pub type Verdict = agreed | wants_change(note: Note)
 // Someone's latest reply to a passage. It keeps the words that they were shown, so that it can
 // never count for any others.
 pub data Reply { verdict: Verdict, text: Text, revision: Int, at: Moment }
+
+pub fn Reply.new(passage: Passage, verdict: Verdict, at: Moment) -> Reply {
+  Reply { verdict, text: passage.text, revision: passage.revision, at }
+}

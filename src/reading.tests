@@ -1,0 +1,86 @@
+import server/scenarios
+import ./helpers { story_with_song }
+import ./main { play }
+import ./decisions
+
+with scenarios
+
+test "a relative gets just the released passages that they're tagged in" {
+  play(() => {
+    (story, song, rosa, tom) = story_with_song()
+    held = story.write(song.chapter_id, "Rosa left.", [rosa.id])
+    toms = story.write(song.chapter_id, "Tom stayed.", [tom.id])
+    story.release(toms)
+    expect story.excerpts(rosa).map(it => it.text) == ["Rosa and Tom sang."]
+    expect story.excerpts(tom).map(it => it.text) == ["Rosa and Tom sang.", "Tom stayed."]
+
+    // Even a right guess at a hidden passage is refused as if there were no such thing.
+    for (id, text) in [(held.id, "Rosa left."), (toms.id, "Tom stayed."), ("none", "")] {
+      guess = Seen.of(Excerpt { id, text, answer: :awaited, last_reply: none })
+      expect rosa.user.send(Server.reading.answer(story.id, guess, :agreed)) fails e
+        and e.message.starts_with("That passage isn't open for your reply.")
+    }
+  })
+}
+
+test "a passage needs everyone's agreement, and anyone can change their mind" {
+  play(() => {
+    (story, song, rosa, tom) = story_with_song()
+    story.reply(rosa, song, :agreed)
+    expect story.entry(song).stage is :with_relatives
+    story.reply(tom, song, :agreed)
+    expect story.entry(song).stage is :printable
+
+    story.cora.send(Server.decisions.take_back(story.id, song.id))
+    expect story.entry(song).stage is :with_client and story.excerpts(rosa).is_empty()
+    story.release(song)
+    expect story.entry(song).stage is :printable
+
+    story.reply(rosa, song, :wants_change("On second thoughts, no."))
+    expect story.entry(song).stage is :needs_change
+  })
+}
+
+test "rewording a passage asks everyone again about that one, and no other" {
+  play(() => {
+    (story, song, rosa, tom) = story_with_song()
+    dance = story.write(song.chapter_id, "Rosa and Tom danced.", [rosa.id, tom.id])
+    story.release(dance)
+    for passage in [copy song, copy dance] {
+      for relative in [copy rosa, copy tom] { story.reply(relative, passage, :agreed) }
+    }
+
+    untouched = story.entry(dance)
+    story.reword(song, "Rosa and Tom hummed.")
+    expect story.entry(dance) == untouched and untouched.stage is :printable
+    expect story.entry(song).stage is :with_client
+    expect story.excerpts(rosa).map(it => it.id) == [dance.id]
+
+    story.release(song)
+    expect story.excerpts(rosa).map(it => it.answer) == [:awaited, :agreed]
+  })
+}
+
+test "saving a passage as it was costs nobody's agreement" {
+  play(() => {
+    (story, song, rosa, tom) = story_with_song()
+    before = story.entry(song)
+    _ = story.wren.send(story.revising(song, " Rosa and Tom sang.\n", [tom.id, rosa.id]))
+    _ = story.wren.send(story.revising(song, "Rosa and Tom sang.", [rosa.id, tom.id]))
+    expect story.entry(song) == before
+  })
+}
+
+test "a late agreement doesn't count for newer words, or undo a newer objection" {
+  play(() => {
+    (story, song, rosa, tom) = story_with_song()
+    (rosas, toms) = (story.replying(rosa, song, :agreed), story.replying(tom, song, :agreed))
+    story.reply(tom, song, :wants_change("I never sang."))
+    expect tom.user.send(toms) fails e and e.code == "changed_elsewhere"
+
+    story.reword(song, "Rosa sang, badly.")
+    expect rosa.user.send(rosas) fails e and e.kind is :not_found
+    story.release(song)
+    expect rosa.user.send(rosas) fails e and e.code == "changed_elsewhere"
+  })
+}
