@@ -18,6 +18,8 @@ test "a writer joins and starts a memoir, which nobody else is shown" with test_
 
     tab.type("Client's email", "cora@example.com")
     tab.click("Start")
+    expect tab.is_visible("Cora's story, written with Wren")
+    tab.visit("/")
     expect tab.texts(css(".cover h2")) == ["Salt and Oranges"]
     expect joined("Mal").send(Server.memoirs.mine()).is_empty()
   })

@@ -12,6 +12,7 @@ import ./manuscript
 import ./memoirs
 import ./passages
 import ./people
+import ./progress
 import ./reading
 import ./reset
 import ./state { database }
@@ -34,6 +35,7 @@ pub fn add(edit router: backend.Router) {
   memoirs.add_routes(edit router)
   passages.add_routes(edit router)
   people.add_routes(edit router)
+  progress.add_routes(edit router)
   reading.add_routes(edit router)
   reset.add_routes(edit router)
   backend.add_sign_out(edit router, database)

@@ -1,5 +1,6 @@
 // The first screen, which lists the user's memoirs and invitations, and lets them start one.
 import icons { Icon }
+import router
 import widgets/dialog
 import ../../src/invitations { Invitation }
 import ../../src/memoirs { Listed }
@@ -67,7 +68,7 @@ view InvitationCard(invitation: Invitation) {
 }
 
 view BookCover(memoir: Listed) {
-  <a class="cover" href="/memoirs/{memoir.id}/family">
+  <a class="cover" href="/memoirs/{memoir.id}">
     <h2>{memoir.cover.title}</h2>
     <p>{memoir.cover.client}</p>
     <small>
@@ -84,8 +85,8 @@ view StartDialog(on.close) {
   <dialog.Dialog aria-label="Start a memoir" on.close={on.close()}>
     <form
       on.submit={
-        _ = await Server.memoirs.start(form)
-        on.close()
+        id = await Server.memoirs.start(form)
+        router.push("/memoirs/{id}")
       }
     >
       <h2>"Start a memoir"</h2>

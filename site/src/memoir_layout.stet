@@ -14,6 +14,9 @@ pub view MemoirLayout(memoir_id: Text, children: view()) at "/memoirs/{memoir_id
   <Frame name={@name}>
     view navigation() {
       <nav>
+        <a href="/memoirs/{memoir_id}" aria-current={if @section == "" { "page" }}>
+          <Icon name={icons.list_checks}/>"Overview"
+        </a>
         <a href="/memoirs/{memoir_id}/family" aria-current={if @section == "family" { "page" }}>
           <Icon name={icons.users}/>"Family"
         </a>

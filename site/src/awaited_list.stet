@@ -1,0 +1,62 @@
+// Whose reply would free the most passages.
+import avatar { Avatar }
+import widgets/relative_time { RelativeTime }
+import widgets/toasts
+import ../../src/memoirs { Listed }
+import ../../src/progress { Awaited }
+
+pub view AwaitedList(memoir: Listed, awaited: List<Awaited>) {
+  <hgroup>
+    <h2>"Whose reply would help most"</h2>
+    <p>{headline(memoir, awaited)}</p>
+  </hgroup>
+  <ol class="list awaited">
+    for person in awaited key person.member.id { <AwaitedRow memoir={memoir} person={person}/> }
+  </ol>
+}
+
+fn headline(memoir: Listed, awaited: [Awaited]) -> Text {
+  first = awaited.first() else return "Nobody owes a reply."
+  if first.frees == 0 { return "No single reply would free a passage yet." }
+
+  passages = first.frees.with_noun("passage", "passages")
+  tied = awaited.count(it => it.frees == first.frees)
+  if tied > 1 { return "{tied} people could each free {passages}." }
+
+  who: Text = if first.member.role == memoir.role { "you" } else { first.member.details.name }
+  "A yes from {who} would free {passages}."
+}
+
+view AwaitedRow(memoir: Listed, person: Awaited) {
+  live name = person.member.details.name
+
+  <li>
+    <Avatar name={@name}/>
+    <div>
+      <strong>{@name}</strong>
+      <p>"Frees {person.frees} of {person.waiting} waiting"</p>
+      <small>
+        match person.member.status {
+          :invited => "Hasn't joined yet. "
+          :declined => "Declined the invitation. "
+          else => ""
+        }
+        if person.mailed_at is some(at) { "Emailed " <RelativeTime at={at} is_past={true}/> }
+      </small>
+    </div>
+    if person.member.role != memoir.role {
+      <button
+        class="small"
+        aria-label="Remind {@name}"
+        on.click={await remind(memoir.id, person.member.id, @name)}
+      >
+        "Remind"
+      </button>
+    }
+  </li>
+}
+
+pub fn remind(memoir_id: Str, person_id: Str, name: Str) {
+  await Server.progress.remind(memoir_id, person_id)
+  toasts.show("An email is on its way to {name}.", kind: :success)
+}

@@ -1,0 +1,91 @@
+// How near a memoir is to being printed.
+import icons { Icon }
+import router
+import ../../src/chapters
+import ../../src/clearance { Stage }
+import ../../src/memoirs
+import ../../src/progress { ChapterProgress }
+import ./awaited_list { AwaitedList }
+import ./memoir_layout { MemoirLayout }
+import ./stages { StageLabel, StageStrip }
+
+view OverviewScreen(memoir_id: Text) at "/memoirs/{memoir_id}" in MemoirLayout {
+  live memoir = await Server.memoirs.one(memoir_id)
+  live overview = await Server.progress.overview(memoir_id)
+  live all_stages = @overview.chapters.flat_map(chapter => chapter.stages)
+
+  <header>
+    <hgroup>
+      <h1>{@memoir.cover.title}</h1>
+      <p>"{@memoir.cover.client}'s story, written with {@memoir.cover.writer}"</p>
+    </hgroup>
+  </header>
+  <dl class="stats">
+    for stage in Stage.all {
+      <div>
+        <dt><StageLabel stage={stage}/></dt>
+        <dd>"{@all_stages.count(it => it == stage)}"</dd>
+      </div>
+    }
+  </dl>
+  <div class="columns">
+    <section class="wide stack">
+      <hgroup>
+        <h2>"Chapters"</h2>
+        <p>{readiness(@overview.chapters)}</p>
+      </hgroup>
+      <ol class="chapters">
+        for i, chapter in @overview.chapters {
+          <ChapterRow memoir_id={memoir_id} number={i + 1} chapter={chapter}/>
+        }
+      </ol>
+      if @memoir.role is :writer { <NewChapterForm memoir_id={memoir_id}/> }
+    </section>
+    <section class="stack"><AwaitedList memoir={@memoir} awaited={@overview.awaited}/></section>
+  </div>
+}
+
+fn readiness(all: [ChapterProgress]) -> Text {
+  if all.is_empty() { return "There are no chapters yet." }
+  "{all.count(chapter => chapter.is_ready)} of {all.size} ready to print"
+}
+
+view ChapterRow(memoir_id: Text, number: Int, chapter: ChapterProgress) {
+  <li>
+    <a href="/memoirs/{memoir_id}/chapters/{chapter.id}" aria-label="Open {chapter.title}">
+      <span class="numeral">"{number}"</span>
+      <h3>{chapter.title}</h3>
+      <span class="tally">
+        if chapter.is_ready {
+          <span class="badge success"><Icon name={icons.check}/>"Ready"</span>
+        } else if chapter.stages.is_empty() {
+          "No passages yet"
+        } else {
+          "{chapter.stages.count(stage => stage is :printable)} of {chapter.stages.size} cleared"
+        }
+      </span>
+      <div class="progress"><StageStrip stages={chapter.stages}/></div>
+    </a>
+  </li>
+}
+
+view NewChapterForm(memoir_id: Text) {
+  <form
+    class="row"
+    on.submit={
+      id = await Server.chapters.add(memoir_id, form)
+      form.reset()
+      router.push("/memoirs/{memoir_id}/chapters/{id}")
+    }
+  >
+    <div>
+      <input
+        name="title"
+        aria-label="New chapter's title"
+        placeholder="New chapter's title"
+        required
+      />
+    </div>
+    <button><Icon name={icons.plus}/>"Add chapter"</button>
+  </form>
+}

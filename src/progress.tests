@@ -1,0 +1,70 @@
+import test_tabs { css }
+import server/scenarios { checkpoint, wait }
+import ./helpers { Story, letters_to, story_with_song }
+import ./main { play }
+
+with scenarios
+
+test "the overview counts each stage, and ranks people by what they'd free" with test_tabs {
+  play(() => {
+    (story, song, rosa, tom) = story_with_song()
+    (school, sea, _) =
+      (story.add_chapter("School"), story.add_chapter("Sea"), story.add_chapter("Home"))
+    story.cora.send(story.answering(story.write(school, "I read.", []), :agreed))
+    _ = story.write(sea, "Rosa sailed.", [rosa.id])
+    story.release(story.write(sea, "Tom swam.", [tom.id]))
+    for _ in 0..3 {
+      disputed = story.write(sea, "Rosa and Tom fought.", [rosa.id, tom.id])
+      story.release(disputed)
+      story.reply(tom, disputed, :wants_change("We didn't."))
+    }
+
+    // Rosa has the most waiting, but her replies alone would free nothing.
+    tab = story.cora.open_tab("/memoirs/{story.id}")
+    expect tab.texts(css(".stats dt"))
+      == ["Cleared", "With relatives", "With the client", "Change asked for"]
+    expect tab.texts(css(".stats dd")) == ["1", "2", "1", "3"]
+    expect Stage.all.map(it => tab.count(css(".strip [data-stage={it.name}]"))) == [1, 2, 1, 3]
+    expect tab.texts(css(".tally"))
+      == ["0 of 1 cleared", "Ready", "0 of 5 cleared", "No passages yet"]
+    expect tab.is_visible("1 of 4 ready to print")
+    expect tab.texts(css(".awaited strong")) == ["Tom", "Rosa", "Cora"]
+    expect tab.texts(css(".awaited p"))
+      == ["Frees 1 of 2 waiting", "Frees 0 of 4 waiting", "Frees 0 of 1 waiting"]
+    expect tab.is_visible("A yes from Tom would free 1 passage.")
+
+    story.reply(tom, song, :agreed)
+    wait(5s)
+    expect tab.is_visible("2 people could each free 1 passage.")
+    story.reply(rosa, song, :agreed)
+    story.cora.send(story.answering(story.write(sea, "I rowed.", []), :agreed))
+    wait(5s)
+    expect tab.texts(css(".tally")) == ["Ready", "Ready", "1 of 6 cleared", "No passages yet"]
+  })
+}
+
+test "a new memoir has nothing ready, and nobody to wait for" with test_tabs {
+  play(() => {
+    story = Story()
+    tab = story.cora.open_tab("/memoirs/{story.id}")
+    expect tab.is_visible("There are no chapters yet.") and tab.is_visible("Nobody owes a reply.")
+    expect not tab.is_visible("Add chapter")
+  })
+}
+
+test "someone is reminded at most once a day, and only if they're awaited" with test_tabs {
+  play(() => {
+    (story, song, _, tom) = story_with_song()
+    story.reply(tom, song, :agreed)
+    wait(25h)
+    (tab, since) = (story.wren.open_tab("/memoirs/{story.id}"), checkpoint())
+    tab.click("Remind Rosa")
+    expect tab.is_visible("An email is on its way to Rosa.")
+    wait(10s)
+    tab.click("Remind Rosa")
+    expect tab.is_visible("We wrote to Rosa less than a day ago. Give them a little longer.")
+    expect letters_to("rosa", since).size == 1
+    expect story.cora.send(Server.progress.remind(story.id, tom.id)) fails e
+      and e.message == "Nothing is waiting for Tom."
+  })
+}
