@@ -26,6 +26,18 @@ main.flow.narrow { max-width: 46rem }
 /* A passage's words, wherever they appear. */
 .wording { font: 1.2rem/1.6 var(--font-book); white-space: pre-line; overflow-wrap: anywhere }
 
+/* What someone would like changed. */
+.note {
+  margin: 0.3rem 0;
+  padding: 0.5rem 0.7rem;
+  border: 0;
+  border-radius: var(--radius);
+  background: light-dark(#fbf0e6, #33271f);
+  color: var(--foreground);
+  white-space: pre-line;
+  overflow-wrap: anywhere;
+}
+
 .dead-end { max-width: 36rem; margin: 4rem auto; padding-inline: 1.25rem; text-align: center }
 
 .sign-in { width: 100%; max-width: 24rem; margin-inline: auto }

@@ -1,9 +1,16 @@
-// The writer's changes to a memoir's chapters.
+// A memoir's chapters, and the writer's changes to them.
 import calls { Edit }
 import server/backend { User }
 import ./access
 import ./saved/outline { Chapter, Memoir, Title }
 import ./state { State }
+
+pub data Heading { key id: Text, title: Text }
+
+export query list(user: User, db: State, memoir_id: Text) -> List<Heading> {
+  memoir = access.outline(db, access.viewer_for(db, user, memoir_id))
+  memoir.chapters.map(chapter => Heading { id: chapter.id, title: chapter.title })
+}
 
 // Returns its id.
 export mutation add(user: User, edit db: State, memoir_id: Text, title: Title) -> Text {

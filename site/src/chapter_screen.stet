@@ -1,0 +1,92 @@
+// One chapter, for the writer to write and the client to read.
+import editing { Draft }
+import icons { Icon }
+import router
+import widgets/menus
+import ../../src/chapters { Heading }
+import ../../src/family
+import ../../src/manuscript { Section }
+import ../../src/memoirs
+import ./layout { FormButtons }
+import ./memoir_layout { MemoirLayout }
+import ./passage_card { PassageCard }
+import ./passage_forms { NewPassageForm }
+import ./stages { StageStrip }
+
+view ChapterScreen(
+  memoir_id: Text,
+  id: Text,
+) at "/memoirs/{memoir_id}/chapters/{id}" in MemoirLayout {
+  live memoir = await Server.memoirs.one(memoir_id)
+  live chapter = await Server.manuscript.chapter(memoir_id, id)
+  live headings = await Server.chapters.list(memoir_id)
+  live members = await Server.family.list(memoir_id)
+  var is_renaming = false
+
+  <title>{@chapter.title}</title>
+  <header>
+    <div>
+      <p class="eyebrow">"Chapter {@chapter.number} of {@memoir.cover.title}"</p>
+      <h1>{@chapter.title}</h1>
+    </div>
+    if @memoir.role is :writer {
+      <ChapterMenu memoir_id={memoir_id} id={id} on.rename={@is_renaming = true}/>
+    }
+  </header>
+  if @is_renaming {
+    <RenameForm memoir_id={memoir_id} chapter={@chapter} on.close={@is_renaming = false}/>
+  }
+  if @chapter.entries.is_empty() {
+    <p class="empty">"This chapter has no passages yet."</p>
+  } else {
+    <StageStrip stages={@chapter.entries.map(entry => entry.stage)}/>
+  }
+  for entry in @chapter.entries {
+    <PassageCard memoir={@memoir} members={@members} entry={entry}/>
+  }
+  if @memoir.role is :writer {
+    <NewPassageForm memoir_id={memoir_id} chapter_id={id} members={@members}/>
+  }
+  <Neighbors memoir_id={memoir_id} headings={@headings} number={@chapter.number}/>
+}
+
+view ChapterMenu(memoir_id: Text, id: Text, on.rename) {
+  fn delete() {
+    await Server.chapters.delete(memoir_id, id)
+    router.replace("/memoirs/{memoir_id}")
+  }
+
+  <menus.Menu class="ghost icon" aria-label="Chapter options">
+    view label() { <Icon name={icons.ellipsis}/> }
+    <menus.MenuItem on.click={on.rename()}>"Rename chapter"</menus.MenuItem>
+    <menus.MenuItem on.click={await delete()}>"Delete chapter"</menus.MenuItem>
+  </menus.Menu>
+}
+
+view RenameForm(memoir_id: Text, chapter: Section, on.close) {
+  var draft = Draft.of(chapter.title)
+
+  <form
+    class="card"
+    edits={edit @draft}
+    key={chapter.id}
+    on.submit={
+      await Server.chapters.rename(memoir_id, chapter.id, form)
+      on.close()
+    }
+  >
+    <label>"Chapter's title" <input value={edit @draft} required autofocus/></label>
+    <FormButtons submit="Rename" on.cancel={on.close()}/>
+  </form>
+}
+
+view Neighbors(memoir_id: Text, headings: List<Heading>, number: Int) {
+  <div class="row">
+    if headings.get(number - 2) is some(previous) {
+      <a href="/memoirs/{memoir_id}/chapters/{previous.id}">"← {previous.title}"</a>
+    }
+    if headings.get(number) is some(next) {
+      <a class="end" href="/memoirs/{memoir_id}/chapters/{next.id}">"{next.title} →"</a>
+    }
+  </div>
+}

@@ -1,0 +1,62 @@
+// A passage as the writer and the client see it, with everyone's replies in its margin.
+import calls
+import icons { Icon }
+import widgets/dialog
+import ../../src/family { Member }
+import ../../src/manuscript { Entry }
+import ../../src/memoirs { Listed }
+import ../../src/passages
+import ./passage_forms { PassageEditor }
+import ./signoffs { Signoffs }
+import ./stages { StageLabel }
+
+pub view PassageCard(memoir: Listed, members: List<Member>, entry: Entry) {
+  var is_editing = false
+
+  <article class="card passage" aria-label="Passage {entry.number}" tabindex="-1">
+    <div class="stack body">
+      <div class="row eyebrow">
+        <span class="place">{entry.number}</span><StageLabel stage={entry.stage}/>
+      </div>
+      if @is_editing {
+        <PassageEditor
+          memoir_id={memoir.id}
+          members={members}
+          entry={entry}
+          on.close={@is_editing = false}
+        />
+      } else {
+        <p class="wording">{entry.version.content.text}</p>
+        if memoir.role is :writer {
+          <WriterButtons memoir_id={memoir.id} entry={entry} on.revise={@is_editing = true}/>
+        }
+      }
+    </div>
+    <div class="stack margin"><Signoffs entry={entry}/></div>
+  </article>
+}
+
+view WriterButtons(memoir_id: Text, entry: Entry, on.revise) {
+  live decision = calls.deciding_on(entry.version.content)
+
+  fn delete() {
+    detail = "Its replies go with it, and this can't be undone."
+    if await dialog.confirm(
+      "Delete passage {entry.number}?",
+      detail,
+      accept: "Delete it",
+      is_destructive: true,
+    ) {
+      await Server.passages.delete(memoir_id, entry.id, @decision.seen)
+    }
+  }
+
+  <div class="row">
+    <button class="small" aria-label="Edit {entry.number}" on.click={on.revise()}>
+      <Icon name={icons.pencil}/>"Edit"
+    </button>
+    <button class="small ghost" aria-label="Delete {entry.number}" on.click={await delete()}>
+      "Delete"
+    </button>
+  </div>
+}

@@ -1,0 +1,73 @@
+// The writer's forms, which add a passage and revise one.
+import editing { Draft }
+import text_search
+import widgets/combobox { MultiSelect, Option }
+import ../../src/family { Member }
+import ../../src/manuscript { Entry }
+import ../../src/passages { Content }
+import ./layout { FormButtons }
+
+pub view NewPassageForm(memoir_id: Text, chapter_id: Text, members: List<Member>) {
+  var draft = Draft<Content>.blank()
+
+  <form
+    class="card"
+    edits={edit @draft}
+    key={chapter_id}
+    on.submit={
+      _ = await Server.passages.add(memoir_id, chapter_id, form)
+      form.reset()
+    }
+  >
+    <ContentFields label="New passage" content={edit @draft} members={members}/>
+    <footer><button class="primary">"Add passage"</button></footer>
+  </form>
+}
+
+pub view PassageEditor(memoir_id: Text, members: List<Member>, entry: Entry, on.close) {
+  var draft = Draft.of(entry.version.content)
+
+  <form
+    edits={edit @draft}
+    key={entry.id}
+    on.submit={
+      await Server.passages.revise(memoir_id, entry.id, form)
+      on.close()
+    }
+  >
+    <ContentFields label="Wording of {entry.number}" content={edit @draft} members={members}/>
+    <small class="muted">
+      "Any change sends this passage back to {entry.client.name}. New words need each relative's agreement again too."
+    </small>
+    <FormButtons submit="Save" on.cancel={on.close()}/>
+  </form>
+}
+
+view ContentFields(label: Str, edit content: Draft<Content>, members: List<Member>) {
+  live relatives = members.filter(member => member.role is :relative)
+  live tagged = @content.tagged.value() else []
+  var search = ""
+
+  <label>
+    {label} <textarea class="wording" rows="4" value={edit @content.text} required></textarea>
+  </label>
+  <MultiSelect
+    aria-label="{label}: relatives mentioned"
+    placeholder="Tag the relatives that it mentions"
+    no_options="Add relatives on the Family page."
+    chosen={@tagged.map(id => option_for(@relatives, id))}
+    options={@relatives
+      .map(it => option_for(@relatives, it.id))
+      .filter(it => text_search.contains(it.label, @search))}
+    on.search={@search = value}
+    on.change={@content.tagged.set(value.map(option => option.value))}
+  />
+}
+
+fn option_for(relatives: [Member], id: Str) -> Option {
+  details = relatives.first_where(it => it.id == id)?.details
+    else return Option { value: id, label: "A removed relative" }
+
+  if details.relation.is_blank() { return Option { value: id, label: details.name } }
+  Option { value: id, label: "{details.name} ({details.relation})" }
+}

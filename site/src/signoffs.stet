@@ -1,0 +1,60 @@
+// Where each person stands on a passage.
+import icons { Icon }
+import widgets/relative_time { RelativeTime }
+import ../../src/manuscript { Entry, Signoff }
+
+pub view Signoffs(entry: Entry) {
+  <ul>
+    <SignoffRow signoff={entry.client} words={standing(entry.client, can_read: true)}/>
+    for relative in entry.relatives {
+      <SignoffRow
+        signoff={relative}
+        words={standing(relative, can_read: entry.version.is_released)}
+      />
+    }
+    for relative in entry.untagged {
+      <SignoffRow signoff={relative} words="objected, and is no longer tagged"/>
+    }
+  </ul>
+  <small class="row muted">
+    if entry.relatives.is_empty() {
+      "No relatives are tagged"
+    } else if entry.version.is_released {
+      <Icon name={icons.eye}/>"Released for checking"
+    } else {
+      <Icon name={icons.lock}/>"Hidden from relatives"
+    }
+  </small>
+}
+
+fn standing(signoff: Signoff, can_read: Bool) -> Text {
+  match signoff.answer {
+    :agreed => "agreed"
+    :wants_change => "asked for a change"
+    :awaited if not can_read => "can't see it yet"
+    :awaited if signoff.last_reply is none => "hasn't replied"
+    :awaited => "hasn't replied to this version"
+  }
+}
+
+view SignoffRow(signoff: Signoff, words: Str) {
+  <li>
+    match signoff.answer {
+      :agreed => <span class="success"><Icon name={icons.circle_check}/></span>
+      :wants_change => <span class="danger"><Icon name={icons.message_circle_warning}/></span>
+      :awaited => <span class="muted"><Icon name={icons.circle_dashed}/></span>
+    }
+    <div>
+      <p class="signoff"><strong>{signoff.name}</strong>" {words}"</p>
+      if signoff.last_reply is some(reply) {
+        if reply.verdict is :wants_change(note) {
+          if signoff.answer is :awaited { <small class="muted">"On an earlier version:"</small> }
+          <blockquote class="note">{note}</blockquote>
+        }
+        if signoff.answer is not :awaited {
+          <small class="muted"><RelativeTime at={reply.at} is_past={true}/></small>
+        }
+      }
+    </div>
+  </li>
+}

@@ -1,0 +1,71 @@
+import test_tabs { css, role }
+import server/scenarios
+import ./helpers { Story, story_with_song }
+import ./main { play }
+
+with scenarios, test_tabs
+
+test "the writer starts a chapter, and writes, tags, rewords and deletes a passage" {
+  play(() => {
+    story = Story()
+    _ = (story.add_relative("Rosa", "Sister"), story.add_relative("Tom"))
+    tab = story.wren.open_tab("/memoirs/{story.id}")
+    tab.type("New chapter's title", "The Harbor")
+    tab.click("Add chapter")
+    tab.type("New passage", "My sister sang.")
+    tab.type("New passage: relatives mentioned", "sis")
+    tab.click(role(:option, "Rosa (Sister)"))
+    tab.click("Add passage")
+    expect tab.texts(css(".signoff")) == ["Cora hasn't replied", "Rosa can't see it yet"]
+    expect tab.value("New passage") == "" and tab.count(css(".chip")) == 0
+
+    tab.click("Edit 1.1")
+    tab.type("Wording of 1.1", " ")
+    tab.click("Save")
+    expect tab.is_visible("Write a passage of up to 10,000 characters.")
+    tab.type("Wording of 1.1", "My sister hummed.")
+    tab.click("Save")
+    expect tab.texts(css("p.wording")) == ["My sister hummed."]
+
+    tab.click("Delete 1.1")
+    tab.click("Delete it")
+    expect tab.is_visible("This chapter has no passages yet.")
+  })
+}
+
+test "the margin has everyone's reply, and keeps a request in view after a rewording" {
+  play(() => {
+    (story, song, rosa, tom) = story_with_song()
+    story.reply(rosa, song, :agreed)
+    story.reply(tom, song, :wants_change("I never sang."))
+    tab = story.wren.open_tab("/memoirs/{story.id}/chapters/{song.chapter_id}")
+    expect tab.texts(css(".signoff")) == ["Cora agreed", "Rosa agreed", "Tom asked for a change"]
+    expect tab.texts(css(".stage")) == ["Change asked for"]
+      and tab.is_visible("Released for checking")
+
+    tab.click("Edit 1.1")
+    tab.type("Wording of 1.1", "Rosa sang to Tom.")
+    tab.click("Save")
+    expect tab.texts(css(".signoff"))
+      == ["Cora hasn't replied to this version", "Rosa can't see it yet", "Tom can't see it yet"]
+    expect tab.is_visible("I never sang.") and tab.is_visible("Hidden from relatives")
+  })
+}
+
+test "the writer turns to the next chapter, renames it and deletes it" {
+  play(() => {
+    story = Story()
+    (first, _) = (story.add_chapter("The Harbor"), story.add_chapter("Shcool"))
+    tab = story.wren.open_tab("/memoirs/{story.id}/chapters/{first}")
+    tab.click("Shcool →")
+    tab.click("Chapter options")
+    tab.click("Rename chapter")
+    tab.type("Chapter's title", "School")
+    tab.click("Rename")
+    expect tab.texts(css("h1")) == ["School"] and tab.is_visible("← The Harbor")
+
+    tab.click("Chapter options")
+    tab.click("Delete chapter")
+    expect tab.texts(css(".chapters h3")) == ["The Harbor"]
+  })
+}
