@@ -1,3 +1,4 @@
+import test_tabs { css }
 import server/scenarios { checkpoint, wait }
 import ./account { joined }
 import ./helpers { Story, letters_to, story_with_song }
@@ -78,5 +79,48 @@ test "removing an objector's tag needs the client's agreement, and they see the 
     story.cora.send(story.removing(tom.id))
     expect story.entry(song).untagged.is_empty()
     expect story.excerpts(tom) fails e and e.kind is :not_found
+  })
+}
+
+// ## Through the page
+
+test "the client agrees, releases, takes back and asks for a change" with test_tabs {
+  play(() => {
+    story = Story()
+    (chapter, rosa) = (story.add_chapter("One"), story.add_relative("Rosa"))
+    _ = (story.write(chapter, "I read.", []), story.write(chapter, "Rosa sang.", [rosa]))
+    tab = story.cora.open_tab("/memoirs/{story.id}/chapters/{chapter}")
+    expect tab.is_visible("Releasing this will invite Rosa at rosa@example.com.")
+    expect not tab.is_visible("Edit 1.1") and not tab.is_visible("Add passage")
+
+    tab.click("Agree to 1.1")
+    tab.click("Release 1.2, and decide later")
+    expect tab.texts(css(".signoff"))
+      == ["Cora agreed", "Cora hasn't replied", "Rosa hasn't replied"]
+    tab.click("Take back 1.2")
+    expect tab.is_visible("Hidden from relatives")
+    tab.click("Agree and release 1.2")
+    expect tab.texts(css(".stage")) == ["Cleared", "With relatives"]
+
+    tab.click("Ask for a change to 1.1")
+    tab.type("What would you like changed?", "Say which book.")
+    tab.click("Send request")
+    expect tab.texts(css(".stage")) == ["Change asked for", "With relatives"]
+    expect tab.texts(css(".note")) == ["Say which book."] and not tab.is_visible("Send request")
+  })
+}
+
+test "if a passage changes under the client's eyes, their next press is stopped" with test_tabs {
+  play(() => {
+    story = Story()
+    passage = story.write(story.add_chapter("One"), "I read.", [])
+    tab = story.cora.open_tab("/memoirs/{story.id}/chapters/{passage.chapter_id}")
+    story.reword(passage, "I never read.")
+    wait(5s)
+    tab.click("Agree to 1.1")
+    expect tab.has_text(css("body"), "has changed since")
+      and story.entry(passage).stage is :with_client
+    tab.click("Agree to 1.1")
+    expect story.entry(passage).stage is :printable
   })
 }

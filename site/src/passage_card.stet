@@ -6,6 +6,7 @@ import ../../src/family { Member }
 import ../../src/manuscript { Entry }
 import ../../src/memoirs { Listed }
 import ../../src/passages
+import ./client_controls { ClientControls }
 import ./passage_forms { PassageEditor }
 import ./signoffs { Signoffs }
 import ./stages { StageLabel }
@@ -29,6 +30,8 @@ pub view PassageCard(memoir: Listed, members: List<Member>, entry: Entry) {
         <p class="wording">{entry.version.content.text}</p>
         if memoir.role is :writer {
           <WriterButtons memoir_id={memoir.id} entry={entry} on.revise={@is_editing = true}/>
+        } else {
+          <ClientControls memoir={memoir} members={members} entry={entry}/>
         }
       }
     </div>

@@ -1,0 +1,83 @@
+// The client's buttons under a passage.
+import calls
+import icons { Icon }
+import ../../src/decisions
+import ../../src/family { Member }
+import ../../src/manuscript { Entry }
+import ../../src/memoirs { Listed }
+import ../../src/saved/wording { Verdict }
+import ./reply_parts { ChangeRequestForm, ChangesSince }
+
+pub view ClientControls(memoir: Listed, members: List<Member>, entry: Entry) {
+  live version = entry.version
+  live decision = calls.deciding_on(@version)
+  live is_held = not @version.is_released and not entry.relatives.is_empty()
+  live has_agreed = @version.client_answer is :agreed
+  var is_asking = false
+
+  fn answer(verdict: Verdict) {
+    await Server.decisions.answer(memoir.id, entry.id, @decision.seen, verdict)
+  }
+
+  fn release(also_agree: Bool) {
+    await Server.decisions.release(memoir.id, entry.id, @decision.seen, also_agree)
+  }
+
+  <ChangesSince reply={entry.client.last_reply} text={@version.content.text}/>
+  if @is_asking {
+    <ChangeRequestForm
+      hint="Only {memoir.cover.writer} will read this."
+      on.request={await answer(:wants_change(value))}
+      on.close={@is_asking = false}
+    />
+  } else {
+    <div class="row">
+      if @is_held {
+        label = if @has_agreed { "Release" } else { "Agree and release" }
+        <button class="primary" aria-label="{label} {entry.number}" on.click={await release(true)}>
+          <Icon name={icons.send}/>{label}
+        </button>
+      } else if not @has_agreed {
+        <button
+          class="primary"
+          aria-label="Agree to {entry.number}"
+          on.click={await answer(:agreed)}
+        >
+          <Icon name={icons.check}/>"Agree"
+        </button>
+      }
+      <button aria-label="Ask for a change to {entry.number}" on.click={@is_asking = true}>
+        "Ask for a change"
+      </button>
+      if @version.is_released {
+        <button
+          class="ghost"
+          aria-label="Take back {entry.number}"
+          on.click={await Server.decisions.take_back(memoir.id, entry.id)}
+        >
+          "Take back"
+        </button>
+      } else if @is_held and not @has_agreed {
+        <button
+          class="ghost"
+          aria-label="Release {entry.number}, and decide later"
+          on.click={await release(false)}
+        >
+          "Release, and decide later"
+        </button>
+      }
+    </div>
+    if @is_held {
+      <FirstInvitations members={members} tagged={@version.content.tagged}/>
+    }
+  }
+}
+
+// This is the client's chance to notice a wrong address.
+view FirstInvitations(members: List<Member>, tagged: List<Text>) {
+  for member in members if member.status is :not_invited and tagged.has(member.id) {
+    <small class="muted">
+      "Releasing this will invite {member.details.name} at {member.details.email}."
+    </small>
+  }
+}
