@@ -1,5 +1,7 @@
-import server/scenarios
-import ./helpers { story_with_song }
+import test_tabs { css }
+import server/scenarios { wait }
+import ./account { joined }
+import ./helpers { Story, story_with_song }
 import ./main { play }
 import ./decisions
 
@@ -82,5 +84,52 @@ test "a late agreement doesn't count for newer words, or undo a newer objection"
     expect rosa.user.send(rosas) fails e and e.kind is :not_found
     story.release(song)
     expect rosa.user.send(rosas) fails e and e.code == "changed_elsewhere"
+  })
+}
+
+// ## Through the page
+
+test "a relative accepts, asks for a change, sees it made, and agrees" with test_tabs {
+  play(() => {
+    story = Story()
+    (chapter, rosa) = (story.add_chapter("The Feud"), story.add_relative("Rosa"))
+    [song, _, dance] = ["Rosa sang badly.", "Rosa eloped.", "Rosa danced."].map(
+      text => story.write(chapter, text, [rosa])
+    ) else never
+    story.release(song)
+    story.release(dance)
+
+    tab = joined("Rosa").open_tab("/")
+    tab.click("Accept the invitation to Salt and Oranges")
+    expect tab.texts(css("p.wording")) == ["Rosa sang badly.", "Rosa danced."]
+    expect tab.is_visible("You've replied to 0 of 2.")
+    tab.click("I agree to passage 2")
+    tab.click("Ask for a change to passage 1")
+    tab.type("What would you like changed?", "I sang well.")
+    tab.click("Send request")
+    expect tab.texts(css("article .status")) == ["You asked for a change.", "You agreed to this."]
+    expect tab.is_visible("You've replied to 2 of 2. Thank you!")
+
+    story.reword(song, "Rosa sang loudly.")
+    wait(5s)
+    expect tab.texts(css("p.wording")) == ["Rosa danced."]
+    story.release(song)
+    wait(5s)
+    expect tab.is_visible("You've replied to 1 of 2.")
+    tab.click("See what's changed since you replied")
+    expect tab.has_text(css("del"), "badly") and tab.has_text(css("ins"), "loudly")
+    tab.click("I agree to passage 1")
+    expect story.entry(song).stage is :printable
+
+    received = tab.received_text()
+    expect ["danced", "eloped", "Feud"].map(word => received.contains(word)) == [true, false, false]
+  })
+}
+
+test "a relative who opens the client's address is told why they can't" with test_tabs {
+  play(() => {
+    (story, _, rosa, _) = story_with_song()
+    tab = rosa.user.open_tab("/memoirs/{story.id}")
+    expect tab.is_visible("Only the writer and the client have the whole memoir.")
   })
 }

@@ -9,6 +9,7 @@ import ./family_screen
 import ./home_screen
 import ./overview_screen
 import ./people_screen
+import ./reading_screen
 import ./reset_screens
 import ./welcome { Welcome }
 

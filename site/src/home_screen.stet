@@ -4,6 +4,7 @@ import router
 import widgets/dialog
 import ../../src/invitations { Invitation }
 import ../../src/memoirs { Listed }
+import ../../src/saved/persons { Role }
 import ./layout { Field, FormButtons, MemberLayout }
 
 view Home() at "/" in MemberLayout {
@@ -28,10 +29,17 @@ view Home() at "/" in MemberLayout {
   if @is_starting { <StartDialog on.close={@is_starting = false}/> }
 }
 
+fn address(memoir_id: Str, role: Role) -> Href {
+  if role is :relative { "/reading/{memoir_id}" } else { "/memoirs/{memoir_id}" }
+}
+
 view InvitationCard(invitation: Invitation) {
   live cover = invitation.cover
 
-  fn accept() { await Server.invitations.accept(invitation.memoir_id) }
+  fn accept() {
+    await Server.invitations.accept(invitation.memoir_id)
+    router.push(address(invitation.memoir_id, invitation.role))
+  }
 
   fn decline() {
     detail = "{@cover.writer} will see that you've declined, and can invite you again."
@@ -68,7 +76,7 @@ view InvitationCard(invitation: Invitation) {
 }
 
 view BookCover(memoir: Listed) {
-  <a class="cover" href="/memoirs/{memoir.id}">
+  <a class="cover" href={address(memoir.id, memoir.role)}>
     <h2>{memoir.cover.title}</h2>
     <p>{memoir.cover.client}</p>
     <small>

@@ -1,0 +1,94 @@
+// A relative's one screen: the passages about them, and their own replies.
+import calls
+import icons { Icon }
+import ../../src/access { Cover }
+import ../../src/reading { Excerpt }
+import ../../src/saved/wording { Verdict }
+import ./layout { MemberLayout }
+import ./reply_parts { ChangeRequestForm, ChangesSince }
+
+view ReadingScreen(memoir_id: Text) at "/reading/{memoir_id}" in MemberLayout {
+  live mine = await Server.reading.mine(memoir_id)
+  live cover = @mine.cover
+  live total = @mine.excerpts.size
+  live answered = @mine.excerpts.count(excerpt => excerpt.answer is not :awaited)
+
+  <title>{@cover.title}</title>
+  <div class="stack">
+    <div>
+      <p class="eyebrow">{@cover.title}</p>
+      <h1>"You're in {@cover.client}'s memoir"</h1>
+    </div>
+    <p class="muted">
+      "A passage here goes into the book only if you agree to it, and you can change your mind. Only {@cover.client} and the writer, {@cover.writer}, see your replies."
+    </p>
+  </div>
+  if @total == 0 {
+    <p class="empty">"There's nothing for you to read just now."</p>
+  } else {
+    <label>
+      <span role="status">
+        "You've replied to {@answered} of {@total}."
+        if @answered == @total { " Thank you!" }
+      </span>
+      <progress value="{@answered}" max="{@total}"></progress>
+    </label>
+  }
+  for i, excerpt in @mine.excerpts {
+    <ExcerptCard memoir_id={memoir_id} cover={@cover} number={i + 1} excerpt={excerpt}/>
+  }
+  <small class="muted">
+    "A passage that's being reworded leaves this page until {@cover.client} releases it again."
+  </small>
+}
+
+// `number` is its place on this screen, since its place in the book would show how much is hidden.
+view ExcerptCard(memoir_id: Text, cover: Cover, number: Int, excerpt: Excerpt) {
+  live decision = calls.deciding_on(excerpt)
+  var is_asking = false
+
+  fn answer(verdict: Verdict) {
+    await Server.reading.answer(memoir_id, @decision.seen, verdict)
+  }
+
+  <article class="card stack" aria-label="Passage {number}" tabindex="-1">
+    <p class="wording">{excerpt.text}</p>
+    <ChangesSince reply={excerpt.last_reply} text={excerpt.text}/>
+    <OwnReply excerpt={excerpt}/>
+    if @is_asking {
+      <ChangeRequestForm
+        hint="Only {cover.client} and {cover.writer} will read this."
+        on.request={await answer(:wants_change(value))}
+        on.close={@is_asking = false}
+      />
+    } else {
+      <div class="row">
+        if excerpt.answer is not :agreed {
+          <button
+            class.primary={excerpt.answer is :awaited}
+            aria-label="I agree to passage {number}"
+            on.click={await answer(:agreed)}
+          >
+            <Icon name={icons.check}/>"I agree"
+          </button>
+        }
+        <button aria-label="Ask for a change to passage {number}" on.click={@is_asking = true}>
+          "Ask for a change"
+        </button>
+      </div>
+    }
+  </article>
+}
+
+view OwnReply(excerpt: Excerpt) {
+  reply = excerpt.last_reply else return
+
+  match excerpt.answer {
+    :agreed => <p class="status success">"You agreed to this."</p>
+    :wants_change => <p class="status danger">"You asked for a change."</p>
+    :awaited => <p class="status warning">"This has been reworded. Please read it again."</p>
+  }
+  if reply.verdict is :wants_change(note) {
+    <blockquote class="note">"You wrote: {note}"</blockquote>
+  }
+}
