@@ -38,6 +38,9 @@ main.flow.narrow { max-width: 46rem }
   overflow-wrap: anywhere;
 }
 
+@media print { .screen-only { display: none } }
+@page { margin: 2.5cm }
+
 .dead-end { max-width: 36rem; margin: 4rem auto; padding-inline: 1.25rem; text-align: center }
 
 .sign-in { width: 100%; max-width: 24rem; margin-inline: auto }

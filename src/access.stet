@@ -2,7 +2,7 @@
 // test the user themselves.
 import calls
 import server/backend { User }
-import server/private_rows { Reader }
+import server/private_rows { Private, Reader }
 import ./account
 import ./saved/outline { Memoir }
 import ./saved/persons { Person, Role, client_id, writer_id }
@@ -27,6 +27,13 @@ pub fn viewer_for(db: State, user: User, memoir_id: Str) -> Viewer {
 const no_such_memoir = "That memoir doesn't exist, or you aren't part of it."
 
 pub fn Viewer.role(self) -> Role { persons.role_of(@person_id) }
+
+// What's in one of the memoir's rows, whether or not the viewer may see it. Only claims can call
+// this.
+pub spec fn Viewer.stored<T: Copy + Owned>(self, row: Private<T>?) -> T? {
+  found = try row
+  found.read(@reader)
+}
 
 pub type Action = read_everything | write | decide
 

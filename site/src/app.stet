@@ -4,6 +4,7 @@ import calls { CallError }
 import site
 import ./layout { Layout }
 import ./account_screen
+import ./book_screen
 import ./chapter_screen
 import ./family_screen
 import ./home_screen

@@ -36,7 +36,7 @@ pub view Frame(name: Str, navigation: view(), children: view()) {
   task live { await Server.follow_changes() }
 
   <div class="shell">
-    <header>
+    <header class="screen-only">
       <a class="brand" href="/"><Icon name={icons.feather}/>"Am I in Your Memoir"</a>
       navigation()
       <menus.Menu class="ghost end" aria-label="Your account">

@@ -20,6 +20,9 @@ pub view MemoirLayout(memoir_id: Text, children: view()) at "/memoirs/{memoir_id
         <a href="/memoirs/{memoir_id}/family" aria-current={if @section == "family" { "page" }}>
           <Icon name={icons.users}/>"Family"
         </a>
+        <a href="/memoirs/{memoir_id}/book" aria-current={if @section == "book" { "page" }}>
+          <Icon name={icons.book_open}/>"Book"
+        </a>
       </nav>
     }
     <main class="flow">children()</main>
