@@ -10,9 +10,11 @@
 }
 
 h1 { font-size: 2.1rem; font-weight: 500; letter-spacing: -0.01em }
-h2 { font-size: 1.35rem; font-weight: 600 }
+h2 { font-family: var(--font-book); font-size: 1.5rem; font-weight: 500 }
 h1, h2, h3 { overflow-wrap: anywhere }
-main.flow { max-width: 72rem }
+article :where(p, h2) { margin-block: 0 }
+form.card { max-width: none }
+main.flow { max-width: 76rem }
 main.flow.narrow { max-width: 46rem }
 
 .eyebrow {

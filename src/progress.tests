@@ -30,7 +30,8 @@ test "the overview counts each stage, and ranks people by what they'd free" with
     expect tab.is_visible("1 of 4 ready to print")
     expect tab.texts(css(".awaited strong")) == ["Tom", "Rosa", "Cora"]
     expect tab.texts(css(".awaited p"))
-      == ["Frees 1 of 2 waiting", "Frees 0 of 4 waiting", "Frees 0 of 1 waiting"]
+      == ["2 passages waiting", "4 passages waiting", "1 passage waiting"]
+    expect tab.texts(css(".awaited .badge")) == ["Would free 1"]
     expect tab.is_visible("A yes from Tom would free 1 passage.")
 
     story.reply(tom, song, :agreed)

@@ -10,7 +10,7 @@ pub view AwaitedList(memoir: Listed, awaited: List<Awaited>) {
     <h2>"Whose reply would help most"</h2>
     <p>{headline(memoir, awaited)}</p>
   </hgroup>
-  <ol class="list awaited">
+  <ol class="awaited">
     for person in awaited key person.member.id { <AwaitedRow memoir={memoir} person={person}/> }
   </ol>
 }
@@ -33,8 +33,13 @@ view AwaitedRow(memoir: Listed, person: Awaited) {
   <li>
     <Avatar name={@name}/>
     <div>
-      <strong>{@name}</strong>
-      <p>"Frees {person.frees} of {person.waiting} waiting"</p>
+      <div class="row">
+        <strong>{@name}</strong>
+        if person.frees > 0 {
+          <span class="badge primary">"Would free {person.frees}"</span>
+        }
+      </div>
+      <p>"{person.waiting.with_noun("passage", "passages")} waiting"</p>
       <small>
         match person.member.status {
           :invited => "Hasn't joined yet. "

@@ -25,10 +25,10 @@ view ChapterScreen(
 
   <title>{@chapter.title}</title>
   <header>
-    <div>
+    <hgroup>
       <p class="eyebrow">"Chapter {@chapter.number} of {@memoir.cover.title}"</p>
       <h1>{@chapter.title}</h1>
-    </div>
+    </hgroup>
     if @memoir.role is :writer {
       <ChapterMenu memoir_id={memoir_id} id={id} on.rename={@is_renaming = true}/>
     }

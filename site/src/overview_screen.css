@@ -1,3 +1,6 @@
+.panels { display: grid; grid-template-columns: minmax(0, 1fr); align-items: start; gap: 2rem 3rem }
+@media (width >= 56rem) { .panels { grid-template-columns: minmax(0, 1fr) 25rem } }
+
 .chapters { margin: 0; padding: 0; list-style: none }
 .chapters li { margin: 0 }
 
@@ -14,7 +17,7 @@
 }
 
 .chapters a:hover { background: var(--muted) }
-.chapters h3 { font: 1.2rem var(--font-book) }
+.chapters h3 { margin: 0; font: 1.2rem var(--font-book) }
 .numeral { grid-row: span 2; color: var(--muted-foreground); font: 1.7rem var(--font-book) }
 .tally { color: var(--muted-foreground); font-size: 0.875rem }
 .progress { grid-column: 2 / -1 }

@@ -28,8 +28,8 @@ view OverviewScreen(memoir_id: Text) at "/memoirs/{memoir_id}" in MemoirLayout {
       </div>
     }
   </dl>
-  <div class="columns">
-    <section class="wide stack">
+  <div class="panels">
+    <section class="stack">
       <hgroup>
         <h2>"Chapters"</h2>
         <p>{readiness(@overview.chapters)}</p>

@@ -15,10 +15,10 @@ view ReadingScreen(memoir_id: Text) at "/reading/{memoir_id}" in MemberLayout {
 
   <title>{@cover.title}</title>
   <div class="stack">
-    <div>
+    <hgroup>
       <p class="eyebrow">{@cover.title}</p>
       <h1>"You're in {@cover.client}'s memoir"</h1>
-    </div>
+    </hgroup>
     <p class="muted">
       "A passage here goes into the book only if you agree to it, and you can change your mind. Only {@cover.client} and the writer, {@cover.writer}, see your replies."
     </p>
@@ -26,7 +26,7 @@ view ReadingScreen(memoir_id: Text) at "/reading/{memoir_id}" in MemberLayout {
   if @total == 0 {
     <p class="empty">"There's nothing for you to read just now."</p>
   } else {
-    <label>
+    <label style.max-width="none">
       <span role="status">
         "You've replied to {@answered} of {@total}."
         if @answered == @total { " Thank you!" }
@@ -35,7 +35,7 @@ view ReadingScreen(memoir_id: Text) at "/reading/{memoir_id}" in MemberLayout {
     </label>
   }
   for i, excerpt in @mine.excerpts {
-    <ExcerptCard memoir_id={memoir_id} cover={@cover} number={i + 1} excerpt={excerpt}/>
+    <ExcerptCard memoir_id={memoir_id} cover={@cover} number="{i + 1}" excerpt={excerpt}/>
   }
   <small class="muted">
     "A passage that's being reworded leaves this page until {@cover.client} releases it again."
@@ -43,7 +43,7 @@ view ReadingScreen(memoir_id: Text) at "/reading/{memoir_id}" in MemberLayout {
 }
 
 // `number` is its place on this screen, since its place in the book would show how much is hidden.
-view ExcerptCard(memoir_id: Text, cover: Cover, number: Int, excerpt: Excerpt) {
+view ExcerptCard(memoir_id: Text, cover: Cover, number: Str, excerpt: Excerpt) {
   live decision = calls.deciding_on(excerpt)
   var is_asking = false
 
