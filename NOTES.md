@@ -28,3 +28,15 @@ Each memoir has one writer, one client and any number of relatives. One account 
 8. Nobody gets into someone else's memoir without an invitation to their own address.
 
 ## Other rules
+- Releasing and agreeing are separate, though the client can do both with one press. A passage with no tags needs only the client's agreement.
+- Anyone can change their reply for as long as they can see the passage. Only their latest counts.
+- A relative's reply is to the words, so it still counts after a change of tags, or if the same words are put back. The client is asked again after every change.
+- Saving a passage with the same words and tags changes nothing. Space at either end of it is ignored.
+- A chapter is ready when it has passages and all of them are cleared. The book has every cleared passage, and leaves out a chapter that has none.
+- Someone's reply would free a passage if they can see it, haven't answered it, and theirs is the only yes that's missing. The client's yes includes a release. In the ranking, a tie goes to whoever has more waiting.
+- The client is invited when the memoir is started. A relative hears nothing until the first passage about them is released. An invitation doesn't expire.
+- A release mails each tagged relative, unless they've declined or were mailed in the last hour. A reminder needs a day since the last mail, and reopens a declined invitation. No mail quotes the memoir.
+- One account can have at most 100 of those mails sent in a day (UTC). Whatever would send more is refused.
+- Each person in a memoir needs their own address, which can be corrected until they join.
+- The writer can edit or remove a relative until they're invited, and edit the client until they join. After that only the client can. Nobody is removed while they're tagged.
+- A chapter can only be deleted once it's empty. Deleting a passage deletes its replies.
