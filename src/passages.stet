@@ -43,6 +43,10 @@ export mutation revise(
   id: Text,
   change: Edit<Content>,
 ) -> Content {
+  // Rewording one passage leaves agreement on the others untouched.
+  claim identical(db.replies, old db.replies)
+  claim db.passages.differs_only_at(old db.passages, (memoir_id, id))
+
   writer = access.writer(db, user, memoir_id)
   passage = access.passage(db, writer, id)
   content = tidied(db, writer, change.over(content_of(passage)))

@@ -17,6 +17,15 @@ export query mine(user: User, db: State, memoir_id: Text) -> Reading {
 }
 
 pub fn excerpts(db: State, viewer: Viewer) -> List<Excerpt> {
+  claim if succeeds {
+    every shown in result {
+      viewer.stored(db.passages.row((viewer.memoir_id, shown.id))) is some(passage)
+        and passage.text == shown.text
+        and passage.is_released
+        and passage.tagged.has(viewer.person_id)
+    }
+  }
+
   access.passage_ids(db, viewer).map(id => excerpt(db, viewer, id)).filter_map(found => found)
 }
 
