@@ -69,3 +69,20 @@ test "the writer turns to the next chapter, renames it and deletes it" {
     expect tab.texts(css(".chapters h3")) == ["The Harbor"]
   })
 }
+
+test "a relative who is named but not tagged is pointed out, and one press tags them" {
+  play(() => {
+    story = Story()
+    (chapter, tom, _) =
+      (story.add_chapter("One"), story.add_relative("Tom"), story.add_relative("Rosa"))
+    song = story.write(chapter, "Rosa and Tom sang to Cora.", [tom])
+    tab = story.wren.open_tab("/memoirs/{story.id}/chapters/{chapter}")
+    expect tab.texts(css("article .alert"))
+      == ["Rosa is named here but not tagged, so won't be asked."]
+    tab.click("Edit 1.1")
+    tab.click("Tag Rosa")
+    tab.click("Save")
+    expect story.entry(song).relatives.map(it => it.name) == ["Rosa", "Tom"]
+    expect tab.count(css("article .alert")) == 0
+  })
+}

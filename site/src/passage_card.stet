@@ -7,6 +7,7 @@ import ../../src/manuscript { Entry }
 import ../../src/memoirs { Listed }
 import ../../src/passages
 import ./client_controls { ClientControls }
+import ./mentions
 import ./passage_forms { PassageEditor }
 import ./signoffs { Signoffs }
 import ./stages { StageLabel }
@@ -28,6 +29,13 @@ pub view PassageCard(memoir: Listed, members: List<Member>, entry: Entry) {
         />
       } else {
         <p class="wording">{entry.version.content.text}</p>
+        for member in mentions.untagged(
+          entry.version.content.text, entry.version.content.tagged, members,
+        ) {
+          <p class="alert warning">
+            "{member.details.name} is named here but not tagged, so won't be asked."
+          </p>
+        }
         if memoir.role is :writer {
           <WriterButtons memoir_id={memoir.id} entry={entry} on.revise={@is_editing = true}/>
         } else {

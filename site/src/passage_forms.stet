@@ -6,6 +6,7 @@ import ../../src/family { Member }
 import ../../src/manuscript { Entry }
 import ../../src/passages { Content }
 import ./layout { FormButtons }
+import ./mentions
 
 pub view NewPassageForm(memoir_id: Text, chapter_id: Text, members: List<Member>) {
   var draft = Draft<Content>.blank()
@@ -62,6 +63,14 @@ view ContentFields(label: Str, edit content: Draft<Content>, members: List<Membe
     on.search={@search = value}
     on.change={@content.tagged.set(value.map(option => option.value))}
   />
+  for member in mentions.untagged(@content.text.text(), @tagged, members) {
+    <div class="row muted">
+      "This seems to mention {member.details.name}."
+      <button type="button" class="small" on.click={@content.tagged.add().set(member.id)}>
+        "Tag {member.details.name}"
+      </button>
+    </div>
+  }
 }
 
 fn option_for(relatives: [Member], id: Str) -> Option {

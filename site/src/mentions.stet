@@ -1,0 +1,36 @@
+// Notices a relative who is named in a passage but not tagged, and so would never be asked.
+import text_search
+import ../../src/family { Member }
+
+pub fn untagged(text: Str, tagged: [Text], members: [Member]) -> List<Member> {
+  members.filter(
+    it => it.role is :relative and not tagged.has(it.id) and is_named(it.details.name, text)
+  )
+}
+
+const titles: List<Text> = [
+  "aunt", "auntie", "uncle", "cousin", "grandma", "grandpa", "dr", "mr", "mrs", "ms",
+]
+
+// This goes by first names, since a family shares its last.
+fn is_named(name: Str, text: Str) -> Bool {
+  parts = words(name)
+  first_name = parts.first_where(word => not titles.has(word)) else (parts.first() else "")
+  words(text).has(first_name)
+}
+
+const separators: List<Text> = [
+  ".", ",", ";", ":", "!", "?", "(", ")", "'", "\"", "-", "‘", "’", "“", "”", "–", "—", "…",
+]
+
+fn words(text: Str) -> List<Text> {
+  var plain = text_search.fold(text)
+  for separator in separators { plain = plain.replace(separator, " ") }
+
+  plain.words().list().map(word => Text(word))
+}
+
+expect is_named("Rosa Almeida", "It was “Rosa’s” coat.")
+expect is_named("Aunt Inês", "Then—Ines!") and is_named("Grandma", "Grandma wept.")
+expect not is_named("Tom Almeida", "The Almeida tomatoes ripen tomorrow.")
+expect not is_named("Aunt Inês", "My aunt wept.")
