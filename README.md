@@ -9,6 +9,19 @@ It's written in Stet, and starts with no settings. Create an account and start a
     stet accept         # records the stored types, before the first release and after they change
     stet release        # writes a release of the server, with the page in it, to out/
 
+## What's proved, and what's tested
+These are proved of the server:
+- Each passage that's put in a chapter of the book has a yes to just those words from the client and everyone tagged. That no cleared passage is left out, and their order, are only tested.
+- A relative's screen is sent only released passages that they're tagged in, and is the same whatever anyone else has replied.
+- Rewording a passage changes no reply and no other passage.
+- No mutation lets someone reply for another, or to a passage that isn't open to them. Only the writer changes the manuscript, only the client releases, and a changed passage is no longer released. Refusing a reply from a screen that's out of date is only tested.
+- Nobody enters another's memoir without an invitation to their address, and only the client can redirect or remove an invited relative.
+- A passage counts as one that an awaited person would free just when their yes would clear it. Adding those up is only tested.
+
+The page and the mail are only tested.
+
+The page uses Stet's data table, diff view, dialogs, menus, toasts and MultiSelect. It leaves out tabs, since each screen has an address, and extra/sortable, since chapters and passages can't be reordered yet.
+
 ## Where things are
 - src/ is the server. Start with src/saved/ for the data, rules.stet for how it may change, access.stet for who may see it, and clearance.stet for what may be printed.
 - site/ is the page, which starts in site/src/app.stet.
