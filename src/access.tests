@@ -1,9 +1,17 @@
+import calls { Edit }
 import server/access_test { Customer }
-import server/scenarios { anonymous }
+import server/scenarios { anonymous, wait }
 import server/two_worlds
 import ./account { joined, signed_in }
+import ./helpers { Relative, Story, address }
 import ./main { play }
 import ./people { invited }
+import ./saved/outline { Title }
+import ./chapters
+import ./decisions
+import ./invitations
+import ./memoirs
+import ./progress
 
 // This fails if a user can see or change what's another's, or use what's only for staff. It finds
 // each export by itself.
@@ -37,18 +45,87 @@ const only_for_admins = """
   /_calls/people/set_disabled
   """
 
-// This is called for each of two users, on one server. If the test can't make an export work, it
+// These need no part in a memoir.
+const open_to_all = """
+  /_calls/account/* /_calls/reset/* /_calls/session /_calls/sign_out /_calls/invitations/*
+  /_calls/memoirs/mine /_calls/memoirs/start
+  """
+
+const not_for_relatives = "/_calls/* except /_calls/reading/* {open_to_all}"
+const not_for_staff = "/_calls/* except /_calls/people/* {open_to_all}"
+const not_for_writers = "/_calls/decisions/* /_calls/reading/answer"
+
+const not_for_clients =
+  "/_calls/passages/* /_calls/chapters/* /_calls/reading/answer except /_calls/chapters/list"
+
+// This is called for each of two memoirs, on one server. If the test can't make an export work, it
 // prints a line to add here, and a release waits for that.
 fn set_up_users(name: Str) -> Customer {
-  (user, signed_out, admin) = (joined(name), joined("old-{name}"), signed_in("admin"))
+  (signed_out, admin) = (joined("old-{name}"), signed_in("admin"))
   expect signed_out.post("/_calls/sign_out", "").status() == 204
   ((clerk, _), (leaver, leaver_id)) =
     (invited("clerk-{name}", :staff), invited("left-{name}", :staff))
+
+  (wren, cora) = (joined("wren-{name}"), joined("cora-{name}"))
+  id = wren.send(Server.memoirs.start("Salt {name}", "cora-{name}", address("cora-{name}")))
+  cora.send(Server.invitations.accept(id))
+  story = Story { id, wren, cora }
+
+  // A release invites the relatives. Uma's invitation stays open, and so does one to the writer.
+  [rosa_id, tom_id, uma_id, left_id] =
+    ["rosa", "tom", "uma", "left"].map(it => story.add_relative("{it}-{name}")) else never
+  home = story.add_chapter("Home {name}")
+  story.release(story.write(home, "We ate {name}.", [rosa_id, uma_id, left_id]))
+  toms = story.write(home, "Tom came {name}.", [tom_id])
+  story.release(toms)
+  (rosa, tom, uma) = (story.bring_in(rosa_id), story.bring_in(tom_id), joined("uma-{name}"))
+  leaver.send(Server.invitations.accept(id))
+  _ = uma.send(Server.memoirs.start("Pepper {name}", "wren-{name}", address("wren-{name}")))
+
+  // The test only tries a role on a call that's sent after that client's last. So each role has a
+  // second session, which stays idle.
+  [idle_wren, idle_cora, idle_rosa] =
+    ["wren", "cora", "rosa"].map(it => signed_in("{it}-{name}")) else never
+  removing_tom = cora.new_call(story.removing(tom_id))
+  wren.send(story.deleting(toms))
+  change_everything(story, name, rosa)
   Customer {
-    people: [user],
-    staff: [copy admin, copy clerk],  // They may see every user's data.
+    people: [wren, cora, rosa.user, uma],
+    staff: [copy admin, copy clerk],
     staff_only: ["/_calls/people/*"],
-    refused: [(signed_out, "/_calls/account/my_name"), (clerk, only_for_admins)],
-    leavers: [(leaver, admin.new_call(Server.people.set_disabled(leaver_id, true)))],
+    refused: [
+      (signed_out, "/_calls/account/my_name"),
+      (copy clerk, only_for_admins),
+      (clerk, not_for_staff),
+      (copy admin, not_for_staff),
+      (idle_wren, not_for_writers),
+      (idle_cora, not_for_clients),
+      (idle_rosa, not_for_relatives),
+    ],
+    leavers: [
+      (leaver, admin.new_call(Server.people.set_disabled(leaver_id, true))),
+      (tom.user, removing_tom),
+    ],
   }
+}
+
+// Most of these only work once, so the test has the others try each before it's sent.
+fn change_everything(story: Story, name: Str, rosa: Relative) {
+  vic_id = story.add_relative("vic-{name}")
+  _ = story.wren.send(story.readdressing(vic_id, "victor-{name}"))
+  story.wren.send(story.removing(vic_id))
+
+  chapter = story.add_chapter("Port {name}")
+  renaming = Edit<Title>.of("Port {name}", "Harbor {name}")
+  _ = story.wren.send(Server.chapters.rename(story.id, chapter, renaming))
+
+  song = story.write(chapter, "We hummed {name}.", [rosa.id])
+  story.reword(song, "We sang {name}.")
+  story.cora.send(story.releasing(song, also_agree: false))
+  story.cora.send(Server.decisions.take_back(story.id, song.id))
+  story.cora.send(story.answering(song, :agreed))
+  story.release(song)
+  wait(25h)
+  story.cora.send(Server.progress.remind(story.id, rosa.id))
+  story.reply(rosa, song, :agreed)
 }

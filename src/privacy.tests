@@ -36,6 +36,28 @@ test "neither a relative nor the site's admin can read or change the whole memoi
   })
 }
 
+// access.tests can't try a release as these people, since it takes one to invite a relative.
+test "only the client releases a passage, and a removed relative can do nothing" {
+  play(() => {
+    (story, song, rosa, tom) = story_with_song()
+    toms_yes = story.replying(tom, song, :agreed)
+    _ = story.wren.send(story.revising(song, "Rosa and Tom sang.", [rosa.id]))
+    story.cora.send(story.removing(tom.id))
+    for user in [copy story.wren, copy rosa.user] {
+      expect user.send(story.releasing(song)) fails e and e.kind is :forbidden
+    }
+
+    replies = [
+      tom.user.post_call(story.releasing(song)),
+      tom.user.post_call(story.revising(song, "Mine.", [])),
+      tom.user.post_call(story.deleting(song)),
+      tom.user.post_call(toms_yes),
+    ]
+
+    for reply in replies { expect reply.status() == 404 }
+  })
+}
+
 test "two relatives agree at once, and both replies outlast a restart" {
   play(() => {
     (story, song, rosa, tom) = story_with_song()
