@@ -1,10 +1,16 @@
-// Calls that the page never offers, and people who act at once.
+// What's hidden from a relative, calls that the page never offers, and people who act at once.
+import calls { Seen }
 import tasks
 import test_tabs
 import server/scenarios { kill, start }
+import server/two_worlds
 import ./account { signed_in }
-import ./helpers { story_with_song }
+import ./helpers { Relative, Story, Written, story_with_song }
 import ./main { play }
+import ./passages { Content }
+import ./reading { Excerpt }
+import ./saved/wording { Verdict }
+import ./decisions
 import ./manuscript
 import ./progress
 import ./book
@@ -12,6 +18,93 @@ import ./family
 import ./chapters
 
 with scenarios
+
+// ## Two worlds
+// Each of these plays a scene with a secret and without it, and fails if any route then sends Rosa
+// something different. They find the routes by themselves, so they cover one that's added later.
+
+test "a relative can't tell that a passage about them is being held back" {
+  set_time_limit(5m)
+  two_worlds.run(play, worlds => {
+    (story, song, rosa, _) = story_with_song()
+    content = Content { text: "Rosa eloped.", tagged: [rosa.id] }
+    added = worlds.secretly(
+      owner: story.cora,
+      outsiders: [copy rosa.user],
+      () => story.wren.post_call(Server.passages.add(story.id, song.chapter_id, content)),
+    )
+
+    // Nor from what's released after it, or by guessing it word for word.
+    story.release(story.write(song.chapter_id, "Rosa came home.", [rosa.id]))
+    guess = Excerpt {
+      id: added.text_at(""),
+      text: content.text,
+      answer: :awaited,
+      last_reply: none,
+    }
+
+    _ = rosa.user.post_call(Server.reading.answer(story.id, Seen.of(guess), :agreed))
+    try_each_write(story, rosa, song)
+  })
+}
+
+test "a relative can't tell what's done to a passage about someone else" {
+  set_time_limit(5m)
+  deed = each(Deed.all)
+  two_worlds.run(play, worlds => {
+    (story, song, rosa, tom) = story_with_song()
+    toms = story.write(song.chapter_id, "Tom stayed.", [tom.id])
+    _ = worlds.secretly(owner: story.cora, outsiders: [copy rosa.user], () => match deed {
+      :release => story.cora.post_call(story.releasing(toms))
+      :reword => story.wren.post_call(story.revising(toms, "Tom left.", [tom.id]))
+      :delete => story.wren.post_call(story.deleting(toms))
+    })
+
+    guess = Excerpt { id: toms.id, text: "Tom stayed.", answer: :awaited, last_reply: none }
+    _ = rosa.user.post_call(Server.reading.answer(story.id, Seen.of(guess), :agreed))
+    try_each_write(story, rosa, song)
+  })
+}
+
+type Deed = release | reword | delete
+
+test "a relative can't tell whether another has replied, or how" {
+  set_time_limit(5m)
+  verdict: Verdict = each(:agreed, :wants_change("I never sang."))
+  two_worlds.run(play, worlds => {
+    (story, song, rosa, tom) = story_with_song()
+    _ = worlds.secretly(
+      owner: story.cora,
+      outsiders: [copy rosa.user],
+      () => tom.user.post_call(story.replying(tom, song, verdict)),
+    )
+
+    try_each_write(story, rosa, song)
+  })
+}
+
+test "a relative can't tell that the client has asked for a change" {
+  set_time_limit(5m)
+  two_worlds.run(play, worlds => {
+    (story, song, rosa, _) = story_with_song()
+    _ = worlds.secretly(
+      owner: story.wren,
+      outsiders: [copy rosa.user],
+      () => story.cora.post_call(story.answering(song, :wants_change("Rosa never sang."))),
+    )
+    try_each_write(story, rosa, song)
+  })
+}
+
+// These need arguments that agree with one another, which the test can't always make up.
+fn try_each_write(story: Story, rosa: Relative, song: Written) {
+  _ = rosa.user.post_call(story.answering(song, :agreed))
+  _ = rosa.user.post_call(story.revising(song, "Mine.", []))
+  _ = rosa.user.post_call(story.deleting(song))
+  _ = rosa.user.post_call(story.replying(rosa, song, :agreed))
+}
+
+// ## Direct calls
 
 test "neither a relative nor the site's admin can read or change the whole memoir" {
   play(() => {
@@ -57,6 +150,8 @@ test "only the client releases a passage, and a removed relative can do nothing"
     for reply in replies { expect reply.status() == 404 }
   })
 }
+
+// ## At once
 
 test "two relatives agree at once, and both replies outlast a restart" {
   play(() => {
