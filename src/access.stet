@@ -11,6 +11,7 @@ import ./state { State }
 
 // A user who has a seat in one memoir. Only this module can make one, or use its Reader.
 pub check Viewer { pub readonly memoir_id: Text, pub readonly person_id: Text, reader: Reader }
+  where reader.owner == memoir_id
 
 pub fn viewer_for(db: State, user: User, memoir_id: Str) -> Viewer {
   claim succeeds == db.seats.has((user.id, memoir_id))

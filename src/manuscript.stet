@@ -3,6 +3,7 @@ import server/backend { User }
 import ./access { Viewer }
 import ./chapters
 import ./clearance { Answer, Clearance, Stage, Tagged }
+import ./facts
 import ./passages { Content }
 import ./saved/outline { Title }
 import ./saved/persons { client_id }
@@ -86,6 +87,10 @@ pub fn LastReply.new(passage: Passage, reply: Reply) -> LastReply {
 }
 
 pub fn clearance_of(db: State, viewer: Viewer, id: Str) -> Clearance {
+  claim if succeeds {
+    (result.stage() is :printable) == facts.is_cleared(db, viewer.memoir_id, id)
+  }
+
   passage = access.passage(db, viewer, id)
   Clearance {
     is_released: passage.is_released,

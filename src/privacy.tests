@@ -10,7 +10,6 @@ import ./main { play }
 import ./passages { Content }
 import ./reading { Excerpt }
 import ./saved/wording { Verdict }
-import ./decisions
 import ./manuscript
 import ./progress
 import ./book

@@ -1,0 +1,67 @@
+// What the saved rows say about a memoir, in the words of NOTES.md. Only claims can call these.
+// They read the tables for themselves, and share no code with what they check, so that one slip
+// can't change both.
+import server/private_rows { Private }
+import ./saved/outline { Memoir }
+import ./saved/persons { client_id, writer_id }
+import ./saved/wording { Passage, Reply }
+import ./state { State }
+
+// ## Rows
+
+spec fn opened<T: Copy + Owned>(row: Private<T>?, memoir_id: Str) -> T? {
+  stored = try row
+  stored.read(private_rows.read_as(memoir_id))
+}
+
+pub spec fn memoir(db: State, memoir_id: Str) -> Memoir? {
+  opened(db.memoirs.row(memoir_id), memoir_id)
+}
+
+pub spec fn passage(db: State, memoir_id: Str, id: Str) -> Passage? {
+  opened(db.passages.row((memoir_id, id)), memoir_id)
+}
+
+pub spec fn reply(db: State, memoir_id: Str, id: Str, person_id: Str) -> Reply? {
+  opened(db.replies.row((memoir_id, id, person_id)), memoir_id)
+}
+
+// The memoir is there, and so is each passage that its chapters list.
+pub spec fn is_whole(db: State, memoir_id: Str) -> Bool {
+  memoir(db, memoir_id) is some(saved) and every chapter in saved.chapters {
+    every id in chapter.passage_ids { passage(db, memoir_id, id) is not none }
+  }
+}
+
+// ## People
+
+pub spec fn is_writer_or_client(db: State, user_id: Str, memoir_id: Str) -> Bool {
+  db.seats.row((user_id, memoir_id)) is some(seat) and (seat == writer_id or seat == client_id)
+}
+
+// ## Agreement
+
+// Their latest reply, if it's to the passage's present words. The client's also has to be from
+// since the last change of tags.
+pub spec fn standing_reply(db: State, memoir_id: Str, id: Str, person_id: Str) -> Reply? {
+  (saved, latest) = (try passage(db, memoir_id, id), try reply(db, memoir_id, id, person_id))
+  is_current =
+    latest.text == saved.text and (person_id != client_id or latest.revision == saved.revision)
+  if is_current { latest } else { none }
+}
+
+pub spec fn has_agreed(db: State, memoir_id: Str, id: Str, person_id: Str) -> Bool {
+  standing_reply(db, memoir_id, id, person_id) is some(latest) and latest.verdict is :agreed
+}
+
+// The client and everyone tagged have agreed, and those who are tagged can still read it.
+pub spec fn is_cleared(db: State, memoir_id: Str, id: Str) -> Bool {
+  passage(db, memoir_id, id) is some(saved)
+    and has_agreed(db, memoir_id, id, client_id)
+    and (saved.is_released or saved.tagged.is_empty())
+    and every person_id in saved.tagged { has_agreed(db, memoir_id, id, person_id) }
+}
+
+pub spec fn cleared_text(db: State, memoir_id: Str, id: Str) -> Text? {
+  if is_cleared(db, memoir_id, id) { Text((try passage(db, memoir_id, id)).text) } else { none }
+}
