@@ -29,13 +29,6 @@ const no_such_memoir = "That memoir doesn't exist, or you aren't part of it."
 
 pub fn Viewer.role(self) -> Role { persons.role_of(@person_id) }
 
-// What's in one of the memoir's rows, whether or not the viewer may see it. Only claims can call
-// this.
-pub spec fn Viewer.stored<T: Copy + Owned>(self, row: Private<T>?) -> T? {
-  found = try row
-  found.read(@reader)
-}
-
 pub type Action = read_everything | write | decide
 
 table refusal(action: Action, role: Role) -> Str? {

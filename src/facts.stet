@@ -2,6 +2,7 @@
 // They read the tables for themselves, and share no code with what they check, so that one slip
 // can't change both.
 import server/private_rows { Private }
+import ./clearance { Answer }
 import ./saved/outline { Memoir }
 import ./saved/persons { client_id, writer_id }
 import ./saved/wording { Passage, Reply }
@@ -26,6 +27,12 @@ pub spec fn reply(db: State, memoir_id: Str, id: Str, person_id: Str) -> Reply? 
   opened(db.replies.row((memoir_id, id, person_id)), memoir_id)
 }
 
+// In the order of the book.
+pub spec fn passage_ids(db: State, memoir_id: Str) -> [Text] {
+  saved = memoir(db, memoir_id) else return []
+  saved.chapters.flat_map(chapter => chapter.passage_ids)
+}
+
 // The memoir is there, and so is each passage that its chapters list.
 pub spec fn is_whole(db: State, memoir_id: Str) -> Bool {
   memoir(db, memoir_id) is some(saved) and every chapter in saved.chapters {
@@ -39,19 +46,28 @@ pub spec fn is_writer_or_client(db: State, user_id: Str, memoir_id: Str) -> Bool
   db.seats.row((user_id, memoir_id)) is some(seat) and (seat == writer_id or seat == client_id)
 }
 
-// ## Agreement
-
-// Their latest reply, if it's to the passage's present words. The client's also has to be from
-// since the last change of tags.
-pub spec fn standing_reply(db: State, memoir_id: Str, id: Str, person_id: Str) -> Reply? {
-  (saved, latest) = (try passage(db, memoir_id, id), try reply(db, memoir_id, id, person_id))
-  is_current =
-    latest.text == saved.text and (person_id != client_id or latest.revision == saved.revision)
-  if is_current { latest } else { none }
+pub spec fn is_released_to(db: State, memoir_id: Str, id: Str, person_id: Str) -> Bool {
+  passage(db, memoir_id, id) is some(saved) and saved.is_released and saved.tagged.has(person_id)
 }
 
-pub spec fn has_agreed(db: State, memoir_id: Str, id: Str, person_id: Str) -> Bool {
-  standing_reply(db, memoir_id, id, person_id) is some(latest) and latest.verdict is :agreed
+// ## Agreement
+
+// Their latest reply only counts if it's to the passage's present words. The client's also has to
+// be from since the last change of tags.
+pub spec fn answer(db: State, memoir_id: Str, id: Str, person_id: Str) -> Answer {
+  saved = passage(db, memoir_id, id) else return :awaited
+  latest = reply(db, memoir_id, id, person_id) else return :awaited
+  is_current =
+    latest.text == saved.text and (person_id != client_id or latest.revision == saved.revision)
+  match latest.verdict {
+    :agreed if is_current => :agreed
+    :wants_change(_) if is_current => :wants_change
+    else => :awaited
+  }
+}
+
+spec fn has_agreed(db: State, memoir_id: Str, id: Str, person_id: Str) -> Bool {
+  answer(db, memoir_id, id, person_id) is :agreed
 }
 
 // The client and everyone tagged have agreed, and those who are tagged can still read it.

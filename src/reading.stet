@@ -3,6 +3,7 @@ import calls { Seen }
 import server/backend { Tx, User }
 import ./access { Cover, Viewer }
 import ./clearance { Answer }
+import ./facts
 import ./manuscript { LastReply }
 import ./saved/wording { Reply, Verdict }
 import ./state { State }
@@ -12,24 +13,45 @@ pub data Excerpt { key id: Text, text: Text, answer: Answer, last_reply: LastRep
 pub data Reading { cover: Cover, excerpts: List<Excerpt> }
 
 export query mine(user: User, db: State, memoir_id: Text) -> Reading {
+  claim succeeds == (db.seats.has((user.id, memoir_id)) and facts.memoir(db, memoir_id) is not none)
+
+  // They get each passage that's been released to them, in order, with their own reply.
+  claim if succeeds {
+    db.seats.row((user.id, memoir_id)) is some(person_id)
+      and result.excerpts == due_excerpts(db, memoir_id, person_id)
+  }
+
+  // They never get words that are held back, or aren't about them.
+  claim if succeeds {
+    db.seats.row((user.id, memoir_id)) is some(person_id)
+      and every shown in result.excerpts { may_read(db, memoir_id, person_id, shown) }
+  }
+
   viewer = access.viewer_for(db, user, memoir_id)
   Reading { cover: access.cover(db, viewer), excerpts: excerpts(db, viewer) }
 }
 
-pub fn excerpts(db: State, viewer: Viewer) -> List<Excerpt> {
+fn excerpts(db: State, viewer: Viewer) -> List<Excerpt> {
   claim if succeeds {
-    every shown in result {
-      viewer.stored(db.passages.row((viewer.memoir_id, shown.id))) is some(passage)
-        and passage.text == shown.text
-        and passage.is_released
-        and passage.tagged.has(viewer.person_id)
-    }
+    result == due_excerpts(db, viewer.memoir_id, viewer.person_id)
   }
 
-  access.passage_ids(db, viewer).map(id => excerpt(db, viewer, id)).filter_map(found => found)
+  claim if succeeds {
+    every shown in result { may_read(db, viewer.memoir_id, viewer.person_id, shown) }
+  }
+
+  found = access.passage_ids(db, viewer).map(id => excerpt(db, viewer, id))
+  prove identical(
+    found,
+    facts.passage_ids(db, viewer.memoir_id)
+      .map(id => due_excerpt(db, viewer.memoir_id, id, viewer.person_id)),
+  )
+  found.filter_map(it => it)
 }
 
 fn excerpt(db: State, viewer: Viewer, id: Str) -> Excerpt? {
+  claim identical(result, due_excerpt(db, viewer.memoir_id, id, viewer.person_id))
+
   passage = try access.released_passage(db, viewer, id)
   reply = access.reply(db, viewer, id, viewer.person_id)
   Excerpt {
@@ -58,4 +80,34 @@ export mutation answer(
 
   seen.check_unchanged(current, "This passage has changed since you saw it. Please read it again.")
   db.put_reply(memoir_id, id, viewer.person_id, Reply(passage, verdict, tx.now))
+}
+
+// ## What the claims mean
+
+spec fn may_read(db: State, memoir_id: Str, person_id: Str, shown: Excerpt) -> Bool {
+  facts.passage(db, memoir_id, shown.id) is some(passage)
+    and passage.text == shown.text
+    and passage.is_released
+    and passage.tagged.has(person_id)
+}
+
+spec fn due_excerpts(db: State, memoir_id: Str, person_id: Str) -> [Excerpt] {
+  facts.passage_ids(db, memoir_id)
+    .map(id => due_excerpt(db, memoir_id, id, person_id))
+    .filter_map(it => it)
+}
+
+spec fn due_excerpt(db: State, memoir_id: Str, id: Text, person_id: Str) -> Excerpt? {
+  if not facts.is_released_to(db, memoir_id, id, person_id) { return none }
+  text = (try facts.passage(db, memoir_id, id)).text
+  Excerpt {
+    id,
+    text,
+    answer: facts.answer(db, memoir_id, id, person_id),
+    last_reply: facts.reply(db, memoir_id, id, person_id).map(it => LastReply {
+      verdict: it.verdict,
+      at: it.at,
+      earlier_text: if it.text == text { none } else { some(it.text) },
+    }),
+  }
 }
