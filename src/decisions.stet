@@ -2,8 +2,11 @@
 import calls { Seen }
 import server/backend { Tx, User }
 import ./access { Viewer }
+import ./facts
 import ./letters
 import ./manuscript { Version }
+import ./passages { Content }
+import ./saved/persons { client_id }
 import ./saved/wording { Passage, Reply, Verdict }
 import ./state { State }
 
@@ -19,6 +22,20 @@ export mutation answer(
   seen: Seen<Version>,
   verdict: Verdict,
 ) {
+  // An answer is taken just when it's the client's, and their screen was up to date.
+  claim succeeds
+    == (db.seats.row((user.id, memoir_id)) == client_id
+      and has_content(old db, memoir_id, id, seen.value.content)
+      and facts.passage(old db, memoir_id, id)?.is_released == seen.value.is_released
+      and facts.answer(old db, memoir_id, id, client_id) == seen.value.client_answer)
+
+  // It's saved with the verdict that they gave, for the words that they were shown, and it counts.
+  claim if succeeds {
+    facts.said(db, memoir_id, id, client_id, verdict, seen.value.content.text)
+      and facts.answer(db, memoir_id, id, client_id) is not :awaited
+      and db.replies.differs_only_at(old db.replies, (memoir_id, id, client_id))
+  }
+
   client = access.client(db, user, memoir_id)
   passage = as_seen(db, client, id, seen)
   db.put_reply(memoir_id, id, client.person_id, Reply(passage, verdict, tx.now))
@@ -34,6 +51,22 @@ export mutation release(
   seen: Seen<Version>,
   also_agree: Bool,
 ) {
+  // Only the words that the client was shown are released, and only to those they saw tagged.
+  claim if succeeds {
+    has_content(db, memoir_id, id, seen.value.content)
+      and facts.passage(db, memoir_id, id)?.is_released == true
+      and db.passages.differs_only_at(old db.passages, (memoir_id, id))
+  }
+
+  claim if succeeds and also_agree {
+    facts.said(db, memoir_id, id, client_id, :agreed, seen.value.content.text)
+      and facts.answer(db, memoir_id, id, client_id) is :agreed
+      and db.replies.differs_only_at(old db.replies, (memoir_id, id, client_id))
+  }
+
+  // Releasing isn't agreeing.
+  claim also_agree or identical(db.replies, old db.replies)
+
   client = access.client(db, user, memoir_id)
   passage = as_seen(db, client, id, seen)
   if passage.tagged.is_empty() {
@@ -62,6 +95,11 @@ export mutation release(
 
 // Hiding a passage is always safe, so this works from a screen that's out of date.
 export mutation take_back(user: User, edit db: State, memoir_id: Text, id: Text) {
+  claim succeeds
+    == (db.seats.row((user.id, memoir_id)) == client_id
+      and facts.passage(old db, memoir_id, id) is not none)
+  claim if succeeds { facts.passage(db, memoir_id, id)?.is_released == false }
+
   passage = access.passage(db, access.client(db, user, memoir_id), id)
   db.put_passage(memoir_id, id, Passage { ..passage, is_released: false })
 }
@@ -72,4 +110,10 @@ fn as_seen(db: State, client: Viewer, id: Str, seen: Seen<Version>) -> Passage {
     "This passage has changed since you saw it. Please read it again.",
   )
   access.passage(db, client, id)
+}
+
+spec fn has_content(db: State, memoir_id: Str, id: Str, content: Content) -> Bool {
+  facts.passage(db, memoir_id, id) is some(saved)
+    and saved.text == content.text
+    and saved.tagged == content.tagged
 }

@@ -5,7 +5,7 @@ import server/private_rows { Private }
 import ./clearance { Answer }
 import ./saved/outline { Memoir }
 import ./saved/persons { client_id, writer_id }
-import ./saved/wording { Passage, Reply }
+import ./saved/wording { Passage, Reply, Verdict }
 import ./state { State }
 
 // ## Rows
@@ -51,6 +51,19 @@ pub spec fn is_released_to(db: State, memoir_id: Str, id: Str, person_id: Str) -
 }
 
 // ## Agreement
+
+pub spec fn said(
+  db: State,
+  memoir_id: Str,
+  id: Str,
+  person_id: Str,
+  verdict: Verdict,
+  text: Str,
+) -> Bool {
+  reply(db, memoir_id, id, person_id) is some(latest)
+    and latest.verdict == verdict
+    and latest.text == text
+}
 
 // Their latest reply only counts if it's to the passage's present words. The client's also has to
 // be from since the last change of tags.

@@ -13,8 +13,10 @@ import server/http
 import server/private_rows
 import server/saved_state
 import ./access
+import ./decisions
 import ./people
 import ./privacy  // so that its claims are proved
+import ./reading
 import ./routes
 import ./state { database }
 
@@ -24,6 +26,9 @@ claim never uses private_rows.read_as except [
   access.cover_for_invitee,
   state.State.rules,
 ]
+
+// Each of these claims that the reply is to the words that its author was shown.
+claim never uses state.State.put_reply except [decisions.answer, decisions.release, reading.answer]
 
 fn main() {
   system.private_file_modes()  // so that this machine's other users can't read what it saves

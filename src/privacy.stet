@@ -1,7 +1,6 @@
 // A proof that what a relative is sent doesn't depend on anyone else's reply. It reads their
 // screen, adds or replaces another person's reply, and reads it again. Nothing calls it.
 import server/backend { User }
-import server/private_rows { Private }
 import ./reading
 import ./saved/wording { Reply }
 import ./state { State }
@@ -19,14 +18,14 @@ pub fn others_replies_make_no_difference(
   memoir_id: Text,
   passage_id: Text,
   author_id: Text,
-  other_reply: Private<Reply>,
+  other_reply: Reply,
 ) -> ProofOnly<Bool> fails nothing {
   claim result
 
   if db.seats.get((user.id, memoir_id)) == author_id { return proof_only(true) }
 
   before = outcome(() => reading.mine(user, db, memoir_id))
-  db.replies.put((memoir_id, passage_id, author_id), other_reply)
+  db.put_reply(memoir_id, passage_id, author_id, other_reply)
   after = outcome(() => reading.mine(user, db, memoir_id))
   proof_only(identical(before, after))
 }

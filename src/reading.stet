@@ -70,6 +70,18 @@ export mutation answer(
   seen: Seen<Excerpt>,
   verdict: Verdict,
 ) {
+  // A reply is taken just when their screen was up to date.
+  claim succeeds
+    == (db.seats.row((user.id, memoir_id)) is some(person_id)
+      and due_excerpt(old db, memoir_id, seen.value.id, person_id) == seen.value)
+
+  // It's saved as their own, with the verdict that they gave, for the words that they were shown.
+  claim if succeeds {
+    db.seats.row((user.id, memoir_id)) is some(person_id)
+      and facts.said(db, memoir_id, seen.value.id, person_id, verdict, seen.value.text)
+      and db.replies.differs_only_at(old db.replies, (memoir_id, seen.value.id, person_id))
+  }
+
   (viewer, id) = (access.viewer_for(db, user, memoir_id), seen.value.id)
 
   // The refusal is the same whether the passage is hidden or doesn't exist.

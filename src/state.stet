@@ -28,8 +28,8 @@ pub type State {
   // By memoir and passage.
   pub passages: store.Table<(Text, Text), Private<Passage>> = store.Table(),
 
-  // By memoir, passage and person.
-  pub replies: store.Table<(Text, Text, Text), Private<Reply>> = store.Table(),
+  // By memoir, passage and person. It's readonly so that main.stet can list the ways to reply.
+  pub readonly replies: store.Table<(Text, Text, Text), Private<Reply>> = store.Table(),
 }
 
 pub State is store.Tables

@@ -1,6 +1,9 @@
 // These tests break each rule on purpose. The mutations never do, so nothing else would notice if a
 // rule were weakened or removed.
 
+// Only this module can build a State.
+pub fn empty_state() -> State { State {} }
+
 // Wren is writing memoir "m" for Cora. Rosa has joined it, Tom is invited, and Uma isn't yet.
 // Rosa is tagged in a released passage and a held one, and Tom in another that's released.
 fn sample_state() -> State {
