@@ -141,6 +141,10 @@ pub fn objectors(db: State, viewer: Viewer, passage_id: Str) -> List<Text> {
 
 // Everyone in the memoir, by id.
 pub fn people(db: State, viewer: Viewer) -> Map<Text, Person> {
+  claim if succeeds {
+    every id: Text { result.has(id) == db.people.has((viewer.memoir_id, id)) }
+  }
+
   viewer.permit(:read_everything)
   Map.of(db.people.all().under(viewer.memoir_id).to_list(), ((key, person)) => (key.1, person))
 }

@@ -36,6 +36,13 @@ export mutation answer(
       and db.replies.differs_only_at(old db.replies, (memoir_id, id, client_id))
   }
 
+  // If it still has to be released, the client's yes is `release`.
+  claim if succeeds
+      and verdict is :agreed
+      and (seen.value.is_released or seen.value.content.tagged.is_empty()) {
+    facts.is_freed_as_promised(old db, db, memoir_id, id, client_id)
+  }
+
   client = access.client(db, user, memoir_id)
   passage = as_seen(db, client, id, seen)
   db.put_reply(memoir_id, id, client.person_id, Reply(passage, verdict, tx.now))
@@ -61,6 +68,7 @@ export mutation release(
   claim if succeeds and also_agree {
     facts.said(db, memoir_id, id, client_id, :agreed, seen.value.content.text)
       and facts.answer(db, memoir_id, id, client_id) is :agreed
+      and facts.is_freed_as_promised(old db, db, memoir_id, id, client_id)
       and db.replies.differs_only_at(old db.replies, (memoir_id, id, client_id))
   }
 

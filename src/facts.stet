@@ -94,3 +94,42 @@ pub spec fn is_cleared(db: State, memoir_id: Str, id: Str) -> Bool {
 pub spec fn cleared_text(db: State, memoir_id: Str, id: Str) -> Text? {
   if is_cleared(db, memoir_id, id) { Text((try passage(db, memoir_id, id)).text) } else { none }
 }
+
+// ## Whose reply is needed
+
+// They can see the passage and haven't answered it. The client is also awaited for a release.
+pub spec fn is_awaited(db: State, memoir_id: Str, id: Str, person_id: Str) -> Bool {
+  saved = passage(db, memoir_id, id) else return false
+  given = answer(db, memoir_id, id, person_id)
+  if person_id != client_id {
+    return given is :awaited and is_released_to(db, memoir_id, id, person_id)
+  }
+
+  given is :awaited or (given is :agreed and not saved.is_released and not saved.tagged.is_empty())
+}
+
+// They're awaited, and theirs is the only yes that's missing.
+pub spec fn would_free(db: State, memoir_id: Str, id: Str, person_id: Str) -> Bool {
+  passage(db, memoir_id, id) is some(saved)
+    and is_awaited(db, memoir_id, id, person_id)
+    and (person_id == client_id or has_agreed(db, memoir_id, id, client_id))
+    and every tagged_id in saved.tagged {
+      has_agreed(db, memoir_id, id, tagged_id)
+        or (tagged_id == person_id and person_id != client_id)
+    }
+}
+
+// If they were awaited before their yes, then it cleared the passage just if `would_free` said so.
+// That rests on the client's never being tagged, since only relatives are.
+pub spec fn is_freed_as_promised(
+  before: State,
+  after: State,
+  memoir_id: Str,
+  id: Str,
+  person_id: Str,
+) -> Bool {
+  saved = passage(before, memoir_id, id) else return false
+  if is_awaited(before, memoir_id, id, person_id) and not saved.tagged.has(client_id) {
+    is_cleared(after, memoir_id, id) == would_free(before, memoir_id, id, person_id)
+  }
+}

@@ -19,12 +19,37 @@ export query list(user: User, db: State, memoir_id: Text) -> List<Member> {
 }
 
 pub fn members(db: State, viewer: Viewer) -> List<Member> {
+  claim succeeds == (viewer.role() is not :relative)
+  claim if succeeds {
+    every id: Text {
+      if is_family(db, viewer, id) {
+        any it in result { it.id == id }
+      }
+    }
+  }
+
+  claim if succeeds {
+    every it in result { is_family(db, viewer, it.id) }
+  }
+
   var found = List<Member>()
-  for id, person in access.people(db, viewer) {
+  everyone = access.people(db, viewer)
+  for id, person in everyone {
+    invariant every it in found { is_family(db, viewer, it.id) }
+    invariant every done, _ in everyone {
+      if done != writer_id and not _rest.has(done) {
+        any it in found { it.id == done }
+      }
+    }
+
     if id != writer_id { found.push(describe(viewer, id, person)) }
   }
 
   found.sorted_by(member => (member.role is :relative, member.details.name.lower_ascii()))
+}
+
+spec fn is_family(db: State, viewer: Viewer, id: Str) -> Bool {
+  id != writer_id and db.people.has((viewer.memoir_id, id))
 }
 
 fn describe(viewer: Viewer, id: Str, person: Person) -> Member {

@@ -91,6 +91,13 @@ pub fn clearance_of(db: State, viewer: Viewer, id: Str) -> Clearance {
     (result.stage() is :printable) == facts.is_cleared(db, viewer.memoir_id, id)
   }
 
+  claim if succeeds {
+    every person_id: Text {
+      result.awaits(person_id) == facts.is_awaited(db, viewer.memoir_id, id, person_id)
+        and result.is_freed_by(person_id) == facts.would_free(db, viewer.memoir_id, id, person_id)
+    }
+  }
+
   passage = access.passage(db, viewer, id)
   Clearance {
     is_released: passage.is_released,

@@ -2,12 +2,14 @@
 import calls
 import server/backend { Tx, User }
 import ./access { Viewer }
+import ./book
 import ./clearance { Clearance, Stage }
+import ./facts
 import ./family { Member }
 import ./letters
 import ./manuscript
 import ./saved/outline { Chapter }
-import ./saved/persons { client_id }
+import ./saved/persons { client_id, writer_id }
 import ./state { State }
 
 // `stages` has one for each of its passages, in order.
@@ -19,6 +21,35 @@ pub data Awaited { member: Member, frees: Int, waiting: Int, mailed_at: Moment? 
 pub data Overview { chapters: List<ChapterProgress>, awaited: List<Awaited> }
 
 export query overview(user: User, db: State, memoir_id: Text) -> Overview {
+  claim succeeds
+    == (facts.is_writer_or_client(db, user.id, memoir_id) and facts.is_whole(db, memoir_id))
+
+  claim if succeeds {
+    facts.memoir(db, memoir_id) is some(memoir)
+      and result.chapters.size == memoir.chapters.size
+      and every i, chapter in memoir.chapters {
+        is_progress_of(db, memoir_id, chapter, result.chapters[i])
+      }
+  }
+
+  // Each count is right, and whoever would free the most comes first.
+  claim if succeeds {
+    every it in result.awaited { it.waiting > 0 and is_tally(db, memoir_id, it) }
+  }
+
+  claim if succeeds { is_in_order(result.awaited) }
+
+  // Nobody who is awaited is left out.
+  claim if succeeds {
+    every id: Text {
+      if id != writer_id
+          and db.people.has((memoir_id, id))
+          and waiting_count(db, memoir_id, id) > 0 {
+        any it in result.awaited { it.member.id == id }
+      }
+    }
+  }
+
   viewer = access.viewer_for(db, user, memoir_id)
   Overview {
     chapters: access.outline(db, viewer).chapters.map(it => chapter_progress(db, viewer, it)),
@@ -27,12 +58,27 @@ export query overview(user: User, db: State, memoir_id: Text) -> Overview {
 }
 
 fn chapter_progress(db: State, viewer: Viewer, chapter: Chapter) -> ChapterProgress {
+  claim if succeeds { is_progress_of(db, viewer.memoir_id, chapter, result) }
+
   stages = chapter.passage_ids.map(id => manuscript.clearance_of(db, viewer, id).stage())
   is_ready = not stages.is_empty() and stages.all(stage => stage is :printable)
   ChapterProgress { id: chapter.id, title: chapter.title, stages, is_ready }
 }
 
 fn tallies(db: State, viewer: Viewer) -> List<Awaited> {
+  claim succeeds == (viewer.role() is not :relative and facts.is_whole(db, viewer.memoir_id))
+  claim if succeeds {
+    every it in result { is_tally(db, viewer.memoir_id, it) }
+  }
+
+  claim if succeeds {
+    every id: Text {
+      if id != writer_id and db.people.has((viewer.memoir_id, id)) {
+        any it in result { it.member.id == id }
+      }
+    }
+  }
+
   all = clearances(db, viewer)
   family.members(db, viewer).map(member => Awaited {
     member,
@@ -43,12 +89,22 @@ fn tallies(db: State, viewer: Viewer) -> List<Awaited> {
 }
 
 fn ranked(everyone: [Awaited]) -> List<Awaited> {
-  claim every i in 1..result.size { result[i - 1].frees >= result[i].frees }
+  claim is_in_order(result)
+  claim is_permutation(result, everyone.filter(it => it.waiting > 0))
 
   everyone.filter(it => it.waiting > 0).sorted_by(it => (-it.frees, -it.waiting))
 }
 
 fn clearances(db: State, viewer: Viewer) -> List<Clearance> {
+  claim succeeds == (viewer.role() is not :relative and facts.is_whole(db, viewer.memoir_id))
+  claim if succeeds {
+    every person_id: Text {
+      result.count(it => it.awaits(person_id)) == waiting_count(db, viewer.memoir_id, person_id)
+        and result.count(it => it.is_freed_by(person_id))
+          == freed_count(db, viewer.memoir_id, person_id)
+    }
+  }
+
   access.outline(db, viewer).passage_ids().map(id => manuscript.clearance_of(db, viewer, id))
 }
 
@@ -66,4 +122,58 @@ export mutation remind(user: User, edit db: State, edit tx: Tx, memoir_id: Text,
   }
 
   letters.send(edit db, edit tx, memoir_id, id)
+}
+
+// ## What the claims mean
+
+// A chapter is called ready just when the book prints it, with every one of its passages. Nothing
+// calls this.
+pub fn ready_means_printed_whole(user: User, db: State, memoir_id: Text, at: Size) -> Bool
+    fails nothing {
+  claim result
+
+  shown = overview(user, db, memoir_id) catch _ { return true }
+  printed = book.today(user, db, memoir_id) catch _ { return false }
+  chapter = shown.chapters.get(at) else return printed.chapters.size <= at
+  in_book = printed.chapters.get(at) else return false
+  is_whole = in_book.passages.size == chapter.stages.size and in_book.left_out == 0
+  in_book.id == chapter.id and chapter.is_ready == (is_whole and not in_book.passages.is_empty())
+}
+
+// A chapter is ready when it has passages, and all of them are cleared.
+spec fn is_progress_of(
+  db: State,
+  memoir_id: Str,
+  chapter: Chapter,
+  shown: ChapterProgress,
+) -> Bool {
+  ids = chapter.passage_ids
+  shown.id == chapter.id
+    and shown.title == chapter.title
+    and shown.is_ready == (ids.size > 0 and every id in ids { facts.is_cleared(db, memoir_id, id) })
+    and shown.stages.size == ids.size
+    and every i, id in ids {
+      (shown.stages[i] is :printable) == facts.is_cleared(db, memoir_id, id)
+    }
+}
+
+spec fn is_tally(db: State, memoir_id: Str, shown: Awaited) -> Bool {
+  shown.waiting == waiting_count(db, memoir_id, shown.member.id)
+    and shown.frees == freed_count(db, memoir_id, shown.member.id)
+}
+
+spec fn freed_count(db: State, memoir_id: Str, person_id: Str) -> Int {
+  facts.passage_ids(db, memoir_id).count(id => facts.would_free(db, memoir_id, id, person_id))
+}
+
+spec fn waiting_count(db: State, memoir_id: Str, person_id: Str) -> Int {
+  facts.passage_ids(db, memoir_id).count(id => facts.is_awaited(db, memoir_id, id, person_id))
+}
+
+// A tie goes to whoever has more waiting.
+spec fn is_in_order(ranking: [Awaited]) -> Bool {
+  every i in 1..ranking.size {
+    (above, below) = (ranking[i - 1], ranking[i])
+    above.frees > below.frees or (above.frees == below.frees and above.waiting >= below.waiting)
+  }
 }

@@ -82,6 +82,12 @@ export mutation answer(
       and db.replies.differs_only_at(old db.replies, (memoir_id, seen.value.id, person_id))
   }
 
+  // A relative's yes clears the passage just when the ranking said that it would.
+  claim if succeeds and verdict is :agreed {
+    db.seats.row((user.id, memoir_id)) is some(person_id)
+      and facts.is_freed_as_promised(old db, db, memoir_id, seen.value.id, person_id)
+  }
+
   (viewer, id) = (access.viewer_for(db, user, memoir_id), seen.value.id)
 
   // The refusal is the same whether the passage is hidden or doesn't exist.
