@@ -106,7 +106,11 @@ export mutation take_back(user: User, edit db: State, memoir_id: Text, id: Text)
   claim succeeds
     == (db.seats.row((user.id, memoir_id)) == client_id
       and facts.passage(old db, memoir_id, id) is not none)
-  claim if succeeds { facts.passage(db, memoir_id, id)?.is_released == false }
+  claim if succeeds {
+    facts.passage(old db, memoir_id, id) is some(earlier)
+      and facts.passage(db, memoir_id, id) == Passage { ..earlier, is_released: false }
+      and db.passages.differs_only_at(old db.passages, (memoir_id, id))
+  }
 
   passage = access.passage(db, access.client(db, user, memoir_id), id)
   db.put_passage(memoir_id, id, Passage { ..passage, is_released: false })

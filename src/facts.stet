@@ -120,7 +120,7 @@ pub spec fn would_free(db: State, memoir_id: Str, id: Str, person_id: Str) -> Bo
 }
 
 // If they were awaited before their yes, then it cleared the passage just if `would_free` said so.
-// That rests on the client's never being tagged, since only relatives are.
+// The client is never tagged (`soundness.tags_only_relatives`).
 pub spec fn is_freed_as_promised(
   before: State,
   after: State,

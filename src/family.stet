@@ -5,6 +5,7 @@ import server/backend { Tx, User }
 import ./access { Viewer }
 import ./letters
 import ./saved/persons { Name, Person, Relation, Role, writer_id }
+import ./soundness
 import ./state { State }
 
 pub type Status = not_invited | invited | declined | joined
@@ -120,6 +121,10 @@ export mutation remove(user: User, edit db: State, memoir_id: Text, id: Text, se
   person = access.person_to_change(db, viewer, id)
   seen.check_unchanged(details_of(person))
   if persons.role_of(id) is :client { fail calls.invalid("A memoir can't do without its client.") }
+
+  proof if soundness.lists_each_passage_once(db) {
+    soundness.chapters_have_the_saved_passages(db, memoir_id)
+  }
 
   passage_ids = access.outline(db, viewer).passage_ids()
   if passage_ids.any(passage_id => access.passage(db, viewer, passage_id).tagged.has(id)) {

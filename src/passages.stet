@@ -3,8 +3,10 @@ import calls { Edit, Seen }
 import server/backend { User }
 import ./access { Viewer }
 import ./chapters
+import ./facts
 import ./saved/persons
 import ./saved/wording { Passage, PassageText }
+import ./soundness
 import ./state { State }
 
 // What the writer enters: the words, and the ids of the relatives that they mention.
@@ -28,8 +30,7 @@ export mutation add(
   if db.passages.has((memoir_id, id)) { panic("random ids don't repeat") }
 
   var memoir = access.outline(db, writer)
-  at = chapters.position(memoir, chapter_id)
-  memoir.chapters[at].passage_ids.push(id)
+  memoir.add_passage(chapters.position(memoir, chapter_id), id)
   db.put_memoir(memoir_id, memoir)
   db.put_passage(memoir_id, id, Passage { text, tagged })
   id
@@ -46,6 +47,16 @@ export mutation revise(
   // Rewording one passage leaves agreement on the others untouched.
   claim identical(db.replies, old db.replies)
   claim db.passages.differs_only_at(old db.passages, (memoir_id, id))
+  claim every other: Text {
+    other == id
+      or facts.is_cleared(db, memoir_id, other) == facts.is_cleared(old db, memoir_id, other)
+  }
+
+  // New words or tags are never printed on the strength of earlier replies.
+  claim if soundness.no_reply_is_ahead(old db) {
+    facts.passage(db, memoir_id, id) == facts.passage(old db, memoir_id, id)
+      or not facts.is_cleared(db, memoir_id, id)
+  }
 
   writer = access.writer(db, user, memoir_id)
   passage = access.passage(db, writer, id)
@@ -71,6 +82,12 @@ export mutation delete(user: User, edit db: State, memoir_id: Text, id: Text, se
 
 // A stray space or another order of tags shouldn't cost anyone's agreement.
 fn tidied(db: State, writer: Viewer, content: Content) -> Content {
+  claim if succeeds {
+    every id in result.tagged {
+      persons.role_of(id) is :relative and db.people.has((writer.memoir_id, id))
+    }
+  }
+
   relative_ids = access.people(db, writer).keys().filter(id => persons.role_of(id) is :relative)
   if not content.tagged.all(id => relative_ids.has(id)) {
     fail calls.invalid("Only the relatives on the Family page can be tagged.")

@@ -8,6 +8,7 @@ import server/private_rows { Private }
 import server/saved_state { Tx }
 import server/store
 import ./roles
+import ./soundness
 import ./saved/outline { Memoir }
 import ./saved/persons { Account, LetterCount, Person, PersonIndexes, client_id, writer_id }
 import ./saved/wording { Passage, Reply }
@@ -34,6 +35,8 @@ pub type State {
 
 pub State is store.Tables
 
+pub spec fn empty() -> State { State {} }
+
 pub fn State.put_memoir(edit self, id: Str, take memoir: Memoir) {
   @memoirs.put(id, Private(id, memoir))
 }
@@ -58,8 +61,11 @@ pub fn State.remove_replies(edit self, keys: [(Text, Text, Text)]) {
       or (keys.has(key) and @replies.row(key) is none)
   }
 
+  claim every key in keys { @replies.row(key) is none }
+
   spec before = @replies
-  for key in keys {
+  for done, key in keys {
+    invariant every i in 0..done { @replies.row(keys[i]) is none }
     invariant every other: (Text, Text, Text) {
       identical(@replies.row(other), before.row(other))
         or (keys.has(other) and @replies.row(other) is none)
@@ -132,5 +138,20 @@ pub State is saved_state.Stored {
       replies_are_their_own(before, after, user_id),
     )
     proved require kept_replies
+
+    // This leaves out only the tests that break a rule on purpose.
+    if not tx.skips_proof {
+      proved require if soundness.lists_each_passage_once(before) {
+        soundness.lists_each_passage_once(after)
+      }
+
+      proved require if soundness.lists_each_passage_once(before)
+          and soundness.tags_only_relatives(before) {
+        soundness.tags_only_relatives(after)
+      }
+
+      proved require if soundness.seats_match_people(before) { soundness.seats_match_people(after) }
+      proved require if soundness.no_reply_is_ahead(before) { soundness.no_reply_is_ahead(after) }
+    }
   }
 }
