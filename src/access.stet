@@ -31,7 +31,7 @@ pub fn Viewer.role(self) -> Role { persons.role_of(@person_id) }
 
 pub type Action = read_everything | write | decide
 
-table refusal(action: Action, role: Role) -> Str? {
+pub table refusal(action: Action, role: Role) -> Str? {
   :read_everything | :writer or :client => none
   :read_everything | :relative          => "Only the writer and the client have the whole memoir."
   :write           | :writer            => none

@@ -34,9 +34,10 @@ export query today(user: User, db: State, memoir_id: Text) -> Book {
   }
 
   viewer = access.viewer_for(db, user, memoir_id)
+  memoir = access.outline(db, viewer)
   Book {
     cover: access.cover(db, viewer),
-    chapters: access.outline(db, viewer).chapters.map(it => printed_chapter(db, viewer, it)),
+    chapters: memoir.chapters.map(it => printed_chapter(db, viewer, it)),
   }
 }
 

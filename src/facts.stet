@@ -50,6 +50,10 @@ pub spec fn is_released_to(db: State, memoir_id: Str, id: Str, person_id: Str) -
   passage(db, memoir_id, id) is some(saved) and saved.is_released and saved.tagged.has(person_id)
 }
 
+pub spec fn released_ids(db: State, memoir_id: Str, person_id: Str) -> [Text] {
+  passage_ids(db, memoir_id).filter(id => is_released_to(db, memoir_id, id, person_id))
+}
+
 // ## Agreement
 
 pub spec fn said(

@@ -1,8 +1,23 @@
-// A proof that what a relative is sent doesn't depend on anyone else's reply. It reads their
-// screen, adds or replaces another person's reply, and reads it again. Nothing calls it.
-import server/backend { User }
-import ./reading
-import ./saved/wording { Reply }
+// Proofs that what's hidden from a relative makes no difference to what they're sent. Each makes
+// one call in two States, and compares the answers or the refusals. Nothing calls this code.
+import calls { CallError, Edit, Seen }
+import error
+import server/backend { Tx, User }
+import ./access { Action }
+import ./book
+import ./chapters
+import ./decisions
+import ./facts
+import ./family { Details }
+import ./invitations
+import ./manuscript { Version }
+import ./memoirs
+import ./passages { Content }
+import ./progress
+import ./reading { Excerpt }
+import ./saved/outline { Title }
+import ./saved/persons { client_id, writer_id }
+import ./saved/wording { Reply, Verdict }
 import ./state { State }
 
 // A refusal could give a secret away too, so it's compared as well.
@@ -10,6 +25,195 @@ type Outcome<T, E> = shown(T) | refused(E)
 
 fn outcome<T, E>(query: fn() -> T fails E) -> Outcome<T, E> {
   :shown(query() catch refusal { return :refused(refusal) })
+}
+
+// The user is a relative, and the two States agree on all that NOTES.md lets them see of this
+// memoir. Everything else may differ: the chapters, the family, any passage that isn't released to
+// them, who else is tagged in one that is, and everyone else's replies.
+spec fn look_alike(a: State, b: State, user_id: Str, memoir_id: Str) -> Bool {
+  a.seats.row((user_id, memoir_id)) is some(person_id)
+    and b.seats.row((user_id, memoir_id)) == person_id
+    and person_id != writer_id
+    and person_id != client_id
+    and have_same_cover(a, b, memoir_id)
+    and facts.released_ids(a, memoir_id, person_id) == facts.released_ids(b, memoir_id, person_id)
+    and every id: Text { passage_looks_alike(a, b, memoir_id, id, person_id) }
+}
+
+spec fn have_same_cover(a: State, b: State, memoir_id: Str) -> Bool {
+  facts.memoir(a, memoir_id)?.title == facts.memoir(b, memoir_id)?.title
+    and a.people.row((memoir_id, writer_id))?.name == b.people.row((memoir_id, writer_id))?.name
+    and a.people.row((memoir_id, client_id))?.name == b.people.row((memoir_id, client_id))?.name
+}
+
+spec fn passage_looks_alike(a: State, b: State, memoir_id: Str, id: Str, person_id: Str) -> Bool {
+  if not facts.is_released_to(a, memoir_id, id, person_id) {
+    return not facts.is_released_to(b, memoir_id, id, person_id)
+  }
+
+  facts.is_released_to(b, memoir_id, id, person_id)
+    and facts.passage(a, memoir_id, id)?.text == facts.passage(b, memoir_id, id)?.text
+    and own_reply(a, memoir_id, id, person_id) == own_reply(b, memoir_id, id, person_id)
+}
+
+// This leaves out its revision, which counts the wordings that they weren't shown.
+spec fn own_reply(db: State, memoir_id: Str, id: Str, person_id: Str) -> (Verdict, Text, Moment)? {
+  reply = try facts.reply(db, memoir_id, id, person_id)
+  (reply.verdict, reply.text, reply.at)
+}
+
+// ## A relative's own screen
+
+pub fn their_screen_is_the_same(a: State, b: State, user: User, memoir_id: Text) -> ProofOnly<Bool>
+    fails nothing {
+  proved require look_alike(a, b, user.id, memoir_id)
+  claim result
+
+  prove a.seats.row((user.id, memoir_id)) is some(person_id)
+    and identical(
+      reading.due_excerpts(a, memoir_id, person_id),
+      reading.due_excerpts(b, memoir_id, person_id),
+    )
+  in_a = outcome(() => reading.mine(user, a, memoir_id))
+  in_b = outcome(() => reading.mine(user, b, memoir_id))
+  proof_only(identical(in_a, in_b))
+}
+
+// The States still look alike afterward, so the same goes for whatever the relative does next.
+pub fn their_reply_fares_the_same(
+  edit a: State,
+  edit b: State,
+  edit tx: Tx,
+  user: User,
+  memoir_id: Text,
+  seen: Seen<Excerpt>,
+  verdict: Verdict,
+) -> ProofOnly<Bool> fails nothing {
+  proved require look_alike(a, b, user.id, memoir_id)
+  claim result
+  claim look_alike(a, b, user.id, memoir_id)
+
+  in_a = ending_of_reply(user, edit a, edit tx, memoir_id, seen, verdict)
+  in_b = ending_of_reply(user, edit b, edit tx, memoir_id, seen, verdict)
+  proof_only(identical(in_a, in_b))
+}
+
+type Ending = saved | refused(CallError) | failed(error.Error)
+
+fn ending_of_reply(
+  user: User,
+  edit db: State,
+  edit tx: Tx,
+  memoir_id: Text,
+  seen: Seen<Excerpt>,
+  verdict: Verdict,
+) -> Ending {
+  reading.answer(user, edit db, edit tx, memoir_id, seen, verdict) catch refusal {
+    return match refusal {
+      CallError(e) => :refused(e)
+      error.Error(e) => :failed(e)
+    }
+  }
+
+  :saved
+}
+
+// ## The home screen
+
+// Here the States may differ in every passage and reply of every memoir.
+pub fn their_home_is_the_same(a: State, b: State, user: User) -> ProofOnly<Bool> fails nothing {
+  proved require identical(a.accounts, b.accounts) and identical(a.memoirs, b.memoirs)
+  proved require identical(a.people, b.people) and identical(a.seats, b.seats)
+  claim result
+
+  in_a = (outcome(() => memoirs.mine(user, a)), outcome(() => invitations.mine(user, a)))
+  in_b = (outcome(() => memoirs.mine(user, b)), outcome(() => invitations.mine(user, b)))
+  proof_only(identical(in_a, in_b))
+}
+
+// ## The routes that aren't for relatives
+
+// Each of the other routes that takes a memoir's id, with its other arguments. Add a case for each
+// new one.
+pub type Call =
+  | book_today
+  | chapters_list
+  | chapters_add(Title)
+  | chapters_rename(Text, Edit<Title>)
+  | chapters_delete(Text)
+  | decisions_answer(Text, Seen<Version>, Verdict)
+  | decisions_release(Text, Seen<Version>, Bool)
+  | decisions_take_back(Text)
+  | family_list
+  | family_add(Details)
+  | family_correct(Text, Edit<Details>)
+  | family_remove(Text, Seen<Details>)
+  | manuscript_chapter(Text)
+  | memoirs_one
+  | passages_add(Text, Content)
+  | passages_revise(Text, Edit<Content>)
+  | passages_delete(Text, Seen<Content>)
+  | progress_overview
+  | progress_remind(Text)
+
+fn make(call: Call, user: User, edit db: State, edit tx: Tx, memoir_id: Text) {
+  match call {
+    :book_today => _ = book.today(user, db, memoir_id)
+    :chapters_list => _ = chapters.list(user, db, memoir_id)
+    :chapters_add(title) => _ = chapters.add(user, edit db, memoir_id, title)
+    :chapters_rename(id, change) => _ = chapters.rename(user, edit db, memoir_id, id, change)
+    :chapters_delete(id) => chapters.delete(user, edit db, memoir_id, id)
+    :decisions_answer(id, seen, verdict) =>
+      decisions.answer(user, edit db, edit tx, memoir_id, id, seen, verdict)
+    :decisions_release(id, seen, agree) =>
+      decisions.release(user, edit db, edit tx, memoir_id, id, seen, agree)
+    :decisions_take_back(id) => decisions.take_back(user, edit db, memoir_id, id)
+    :family_list => _ = family.list(user, db, memoir_id)
+    :family_add(details) => _ = family.add(user, edit db, memoir_id, details)
+    :family_correct(id, change) => _ = family.correct(user, edit db, edit tx, memoir_id, id, change)
+    :family_remove(id, seen) => family.remove(user, edit db, memoir_id, id, seen)
+    :manuscript_chapter(id) => _ = manuscript.chapter(user, db, memoir_id, id)
+    :memoirs_one => _ = memoirs.one(user, db, memoir_id)
+    :passages_add(id, content) => _ = passages.add(user, edit db, memoir_id, id, content)
+    :passages_revise(id, change) => _ = passages.revise(user, edit db, memoir_id, id, change)
+    :passages_delete(id, seen) => passages.delete(user, edit db, memoir_id, id, seen)
+    :progress_overview => _ = progress.overview(user, db, memoir_id)
+    :progress_remind(id) => progress.remind(user, edit db, edit tx, memoir_id, id)
+  }
+}
+
+fn Call.action(self) -> Action {
+  match self {
+    :chapters_add(_)
+      | :chapters_rename(_, _)
+      | :chapters_delete(_)
+      | :passages_add(_, _)
+      | :passages_revise(_, _)
+      | :passages_delete(_, _) => :write
+    :decisions_answer(_, _, _) | :decisions_release(_, _, _) | :decisions_take_back(_) => :decide
+    else => :read_everything
+  }
+}
+
+// The refusal depends on the route alone, and not on its arguments or on anything that's saved.
+pub fn other_routes_give_a_fixed_refusal(
+  call: Call,
+  user: User,
+  edit db: State,
+  edit tx: Tx,
+  memoir_id: Text,
+) -> ProofOnly<Bool> fails nothing {
+  proved require db.seats.row((user.id, memoir_id)) is some(person_id)
+    and person_id != writer_id
+    and person_id != client_id
+  claim result
+
+  reason = access.refusal(call.action(), :relative) else return proof_only(false)
+  make(call, user, edit db, edit tx, memoir_id) catch refusal {
+    return proof_only(refusal is CallError(e) and identical(e, calls.forbidden(reason)))
+  }
+
+  proof_only(false)
 }
 
 pub fn others_replies_make_no_difference(

@@ -18,7 +18,7 @@ export query mine(user: User, db: State, memoir_id: Text) -> Reading {
   // They get each passage that's been released to them, in order, with their own reply.
   claim if succeeds {
     db.seats.row((user.id, memoir_id)) is some(person_id)
-      and result.excerpts == due_excerpts(db, memoir_id, person_id)
+      and identical(result.excerpts, due_excerpts(db, memoir_id, person_id))
   }
 
   // They never get words that are held back, or aren't about them.
@@ -33,7 +33,7 @@ export query mine(user: User, db: State, memoir_id: Text) -> Reading {
 
 fn excerpts(db: State, viewer: Viewer) -> List<Excerpt> {
   claim if succeeds {
-    result == due_excerpts(db, viewer.memoir_id, viewer.person_id)
+    identical(result, due_excerpts(db, viewer.memoir_id, viewer.person_id))
   }
 
   claim if succeeds {
@@ -45,6 +45,12 @@ fn excerpts(db: State, viewer: Viewer) -> List<Excerpt> {
     found,
     facts.passage_ids(db, viewer.memoir_id)
       .map(id => due_excerpt(db, viewer.memoir_id, id, viewer.person_id)),
+  )
+  proof skipping_is_filtering(
+    db,
+    viewer.memoir_id,
+    facts.passage_ids(db, viewer.memoir_id),
+    viewer.person_id,
   )
   found.filter_map(it => it)
 }
@@ -79,6 +85,7 @@ export mutation answer(
   claim if succeeds {
     db.seats.row((user.id, memoir_id)) is some(person_id)
       and facts.said(db, memoir_id, seen.value.id, person_id, verdict, seen.value.text)
+      and facts.reply(db, memoir_id, seen.value.id, person_id)?.at == tx.now
       and db.replies.differs_only_at(old db.replies, (memoir_id, seen.value.id, person_id))
   }
 
@@ -109,15 +116,17 @@ spec fn may_read(db: State, memoir_id: Str, person_id: Str, shown: Excerpt) -> B
     and passage.tagged.has(person_id)
 }
 
-spec fn due_excerpts(db: State, memoir_id: Str, person_id: Str) -> [Excerpt] {
-  facts.passage_ids(db, memoir_id)
-    .map(id => due_excerpt(db, memoir_id, id, person_id))
-    .filter_map(it => it)
+pub spec fn due_excerpts(db: State, memoir_id: Str, person_id: Str) -> [Excerpt] {
+  facts.released_ids(db, memoir_id, person_id).map(id => excerpt_of(db, memoir_id, id, person_id))
 }
 
 spec fn due_excerpt(db: State, memoir_id: Str, id: Text, person_id: Str) -> Excerpt? {
   if not facts.is_released_to(db, memoir_id, id, person_id) { return none }
-  text = (try facts.passage(db, memoir_id, id)).text
+  excerpt_of(db, memoir_id, id, person_id)
+}
+
+pub spec fn excerpt_of(db: State, memoir_id: Str, id: Text, person_id: Str) -> Excerpt {
+  text = Text(facts.passage(db, memoir_id, id)?.text else "")
   Excerpt {
     id,
     text,
@@ -127,5 +136,19 @@ spec fn due_excerpt(db: State, memoir_id: Str, id: Text, person_id: Str) -> Exce
       at: it.at,
       earlier_text: if it.text == text { none } else { some(it.text) },
     }),
+  }
+}
+
+// Skipping each hidden passage comes to the same as picking the released ones first.
+proof fn skipping_is_filtering(db: State, memoir_id: Str, ids: [Text], person_id: Str) {
+  claim identical(
+    ids.map(id => due_excerpt(db, memoir_id, id, person_id)).filter_map(it => it),
+    ids
+      .filter(id => facts.is_released_to(db, memoir_id, id, person_id))
+      .map(id => excerpt_of(db, memoir_id, id, person_id)),
+  )
+
+  if ids.size > 0 {
+    skipping_is_filtering(db, memoir_id, ids[..ids.size - 1], person_id)
   }
 }
