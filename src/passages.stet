@@ -24,6 +24,19 @@ export mutation add(
   chapter_id: Text,
   content: Content,
 ) -> Text {
+  claim if succeeds {
+    facts.passage(old db, memoir_id, result) is none
+      and facts.passage(db, memoir_id, result)?.is_released == false
+      and db.passages.differs_only_at(old db.passages, (memoir_id, result))
+  }
+
+  // Only the new id is added to the outline.
+  claim if succeeds {
+    facts.memoir(old db, memoir_id) is some(before)
+      and facts.memoir(db, memoir_id) is some(after)
+      and after.is_same_without(before, result)
+  }
+
   writer = access.writer(db, user, memoir_id)
   Content { text, tagged } = tidied(db, writer, content)
   id = state.random_id()
@@ -51,6 +64,10 @@ export mutation revise(
     other == id
       or facts.is_cleared(db, memoir_id, other) == facts.is_cleared(old db, memoir_id, other)
   }
+
+  // A passage that changes goes back to the client.
+  claim identical(db.passages, old db.passages)
+    or facts.passage(db, memoir_id, id)?.is_released == false
 
   // New words or tags are never printed on the strength of earlier replies.
   claim if soundness.no_reply_is_ahead(old db) {

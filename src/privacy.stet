@@ -1,5 +1,5 @@
-// Proofs that what's hidden from a relative makes no difference to what they're sent. Each makes
-// one call in two States, and compares the answers or the refusals. Nothing calls this code.
+// Proofs that what's hidden from a relative makes no difference to what they're sent. Most make
+// one call in two States, and compare the answers or the refusals. Nothing calls this code.
 import calls { CallError, Edit, Seen }
 import error
 import server/backend { Tx, User }
@@ -15,7 +15,7 @@ import ./memoirs
 import ./passages { Content }
 import ./progress
 import ./reading { Excerpt }
-import ./saved/outline { Title }
+import ./saved/outline { Chapter, Title }
 import ./saved/persons { client_id, writer_id }
 import ./saved/wording { Reply, Verdict }
 import ./state { State }
@@ -77,6 +77,25 @@ pub fn their_screen_is_the_same(a: State, b: State, user: User, memoir_id: Text)
   in_a = outcome(() => reading.mine(user, a, memoir_id))
   in_b = outcome(() => reading.mine(user, b, memoir_id))
   proof_only(identical(in_a, in_b))
+}
+
+// The simplest case: someone else's reply is added or replaced.
+pub fn others_replies_make_no_difference(
+  edit db: State,
+  user: User,
+  memoir_id: Text,
+  passage_id: Text,
+  author_id: Text,
+  other_reply: Reply,
+) -> ProofOnly<Bool> fails nothing {
+  claim result
+
+  if db.seats.get((user.id, memoir_id)) == author_id { return proof_only(true) }
+
+  before = outcome(() => reading.mine(user, db, memoir_id))
+  db.put_reply(memoir_id, passage_id, author_id, other_reply)
+  after = outcome(() => reading.mine(user, db, memoir_id))
+  proof_only(identical(before, after))
 }
 
 // The States still look alike afterward, so the same goes for whatever the relative does next.
@@ -216,20 +235,114 @@ pub fn other_routes_give_a_fixed_refusal(
   proof_only(false)
 }
 
-pub fn others_replies_make_no_difference(
-  edit db: State,
+// ## What others do
+// The proofs above are about States that look alike. These show that the real mutations leave them
+// so, and don't copy a secret to where a relative could see it. `watcher` is that relative's
+// account.
+
+pub fn another_relatives_reply_leaves_no_trace(
+  watcher: Text,
   user: User,
+  edit db: State,
+  edit tx: Tx,
   memoir_id: Text,
-  passage_id: Text,
-  author_id: Text,
-  other_reply: Reply,
-) -> ProofOnly<Bool> fails nothing {
-  claim result
+  seen: Seen<Excerpt>,
+  verdict: Verdict,
+) {
+  proved require look_alike(db, db, watcher, memoir_id)
+  proved require db.seats.row((user.id, memoir_id)) != db.seats.row((watcher, memoir_id))
+  claim if succeeds { look_alike(old db, db, watcher, memoir_id) }
 
-  if db.seats.get((user.id, memoir_id)) == author_id { return proof_only(true) }
+  reading.answer(user, edit db, edit tx, memoir_id, seen, verdict)
+}
 
-  before = outcome(() => reading.mine(user, db, memoir_id))
-  db.put_reply(memoir_id, passage_id, author_id, other_reply)
-  after = outcome(() => reading.mine(user, db, memoir_id))
-  proof_only(identical(before, after))
+pub fn the_clients_reply_leaves_no_trace(
+  watcher: Text,
+  user: User,
+  edit db: State,
+  edit tx: Tx,
+  memoir_id: Text,
+  id: Text,
+  seen: Seen<Version>,
+  verdict: Verdict,
+) {
+  proved require look_alike(db, db, watcher, memoir_id)
+  claim if succeeds { look_alike(old db, db, watcher, memoir_id) }
+
+  decisions.answer(user, edit db, edit tx, memoir_id, id, seen, verdict)
+}
+
+pub fn revising_a_hidden_passage_leaves_no_trace(
+  watcher: Text,
+  user: User,
+  edit db: State,
+  memoir_id: Text,
+  id: Text,
+  change: Edit<Content>,
+) {
+  proved require look_alike(db, db, watcher, memoir_id)
+  proved require db.seats.row((watcher, memoir_id)) is some(person_id)
+    and not facts.is_released_to(db, memoir_id, id, person_id)
+  claim if succeeds { look_alike(old db, db, watcher, memoir_id) }
+
+  spec before = db
+  _ = passages.revise(user, edit db, memoir_id, id, change)
+  proof if db.seats.row((watcher, memoir_id)) is some(person_id) {
+    same_released_ids(before, db, memoir_id, person_id)
+  }
+}
+
+pub fn a_new_passage_leaves_no_trace(
+  watcher: Text,
+  user: User,
+  edit db: State,
+  memoir_id: Text,
+  chapter_id: Text,
+  content: Content,
+) {
+  proved require look_alike(db, db, watcher, memoir_id)
+  claim if succeeds { look_alike(old db, db, watcher, memoir_id) }
+
+  spec before = db
+  _ = passages.add(user, edit db, memoir_id, chapter_id, content)
+  proof if db.seats.row((watcher, memoir_id)) is some(person_id) {
+    same_released_ids(before, db, memoir_id, person_id)
+  }
+}
+
+proof fn same_released_ids(a: State, b: State, memoir_id: Str, person_id: Str) {
+  spec (in_a, in_b) =
+    (facts.memoir(a, memoir_id)?.chapters else [], facts.memoir(b, memoir_id)?.chapters else [])
+
+  require every id: Text {
+    facts.is_released_to(a, memoir_id, id, person_id)
+      == facts.is_released_to(b, memoir_id, id, person_id)
+  }
+
+  require in_a.size == in_b.size
+  require every i in 0..in_a.size {
+    in_a[i].passage_ids.filter(id => facts.is_released_to(a, memoir_id, id, person_id))
+      == in_b[i].passage_ids.filter(id => facts.is_released_to(a, memoir_id, id, person_id))
+  }
+
+  claim facts.released_ids(a, memoir_id, person_id) == facts.released_ids(b, memoir_id, person_id)
+
+  filters_agree(in_a, in_b, id => facts.is_released_to(a, memoir_id, id, person_id))
+  filter_same(
+    facts.passage_ids(b, memoir_id),
+    id => facts.is_released_to(a, memoir_id, id, person_id),
+    id => facts.is_released_to(b, memoir_id, id, person_id),
+  )
+}
+
+proof fn filters_agree(a: [Chapter], b: [Chapter], keep: fn(Text) -> Bool) {
+  require a.size == b.size
+  require every i in 0..a.size {
+    a[i].passage_ids.filter(keep) == b[i].passage_ids.filter(keep)
+  }
+
+  claim a.flat_map(chapter => chapter.passage_ids).filter(keep)
+    == b.flat_map(chapter => chapter.passage_ids).filter(keep)
+
+  if a.size > 0 { filters_agree(a[1..], b[1..], keep) }
 }
