@@ -6,7 +6,7 @@ import ./facts
 import ./letters
 import ./manuscript { Version }
 import ./passages { Content }
-import ./saved/persons { client_id }
+import ./saved/persons { client_id, writer_id }
 import ./saved/wording { Passage, Reply, Verdict }
 import ./state { State }
 
@@ -26,6 +26,7 @@ export mutation answer(
   claim succeeds
     == (db.seats.row((user.id, memoir_id)) == client_id
       and has_content(old db, memoir_id, id, seen.value.content)
+      and has_addresses(old db, memoir_id, seen.value)
       and facts.passage(old db, memoir_id, id)?.is_released == seen.value.is_released
       and facts.answer(old db, memoir_id, id, client_id) == seen.value.client_answer)
 
@@ -58,9 +59,11 @@ export mutation release(
   seen: Seen<Version>,
   also_agree: Bool,
 ) {
-  // Only the words that the client was shown are released, and only to those they saw tagged.
+  // Only the words that the client was shown are released, and only to the people and addresses
+  // that they were shown.
   claim if succeeds {
     has_content(db, memoir_id, id, seen.value.content)
+      and has_addresses(old db, memoir_id, seen.value)
       and facts.passage(db, memoir_id, id)?.is_released == true
       and db.passages.differs_only_at(old db.passages, (memoir_id, id))
   }
@@ -128,4 +131,10 @@ spec fn has_content(db: State, memoir_id: Str, id: Str, content: Content) -> Boo
   facts.passage(db, memoir_id, id) is some(saved)
     and saved.text == content.text
     and saved.tagged == content.tagged
+}
+
+spec fn has_addresses(db: State, memoir_id: Str, version: Version) -> Bool {
+  version.addresses.size == version.content.tagged.size and every i, id in version.content.tagged {
+    id != writer_id and db.people.row((memoir_id, id))?.email == version.addresses[i]
+  }
 }

@@ -62,6 +62,18 @@ test "the client can't agree to or release words or tags that they haven't seen"
   })
 }
 
+test "a release doesn't go to an address that the writer has changed since the client looked" {
+  play(() => {
+    story = Story()
+    (rosa, mal) = (story.add_relative("Rosa"), joined("Mal"))
+    song = story.write(story.add_chapter("One"), "Rosa sang.", [rosa])
+    late_release = story.releasing(song)
+    _ = story.wren.send(story.readdressing(rosa, "mal"))
+    expect story.cora.send(late_release) fails e and e.code == "changed_elsewhere"
+    expect mal.send(Server.invitations.mine()).is_empty()
+  })
+}
+
 test "removing an objector's tag needs the client's agreement, and they see the objection" {
   play(() => {
     (story, song, rosa, tom) = story_with_song()

@@ -14,8 +14,14 @@ import ./state { State }
 pub data LastReply { verdict: Verdict, at: Moment, earlier_text: Text? }
 pub data Signoff { key person_id: Text, name: Text, answer: Answer, last_reply: LastReply? }
 
-// Everything that the client's decisions about a passage depend on.
-pub data Version { content: Content, is_released: Bool, client_answer: Answer }
+// Everything that the client's decisions about a passage depend on. `addresses` are those of the
+// relatives who are tagged, which the writer can change until a release has invited them.
+pub data Version {
+  content: Content,
+  addresses: List<Text>,
+  is_released: Bool,
+  client_answer: Answer,
+}
 
 // `untagged` has those who asked for a change, and whose tags have since been removed.
 pub data Entry {
@@ -65,6 +71,7 @@ pub fn version(db: State, viewer: Viewer, id: Str) -> Version {
   passage = access.passage(db, viewer, id)
   Version {
     content: passages.content_of(passage),
+    addresses: passage.tagged.map(it => access.family_member(db, viewer, it).email),
     is_released: passage.is_released,
     client_answer: clearance.answer(passage, client_id, access.reply(db, viewer, id, client_id)),
   }
