@@ -1,5 +1,6 @@
 import calls { Edit }
 import server/access_test { Customer }
+import server/request_search
 import server/scenarios { anonymous, wait }
 import server/two_worlds
 import ./account { joined, signed_in }
@@ -37,6 +38,13 @@ test "only staff can tell what a member's email address is" with scenarios {
       () => admin.post_call(Server.people.invite("Ann", "amy@example.com", :member)),
     )
   })
+}
+
+// The proofs say nothing of a call that panics. This looks for one, with the same set-up. Each
+// seed takes most of a minute, so it tries four of the 128.
+test "no request panics or breaks a rule" with scenarios {
+  set_time_limit(10m)
+  request_search.run(play, each(0, 1, 2, 3), set_up_users)
 }
 
 // List what a lower role may use after `except`, so that a route that's added later is refused too.

@@ -165,6 +165,28 @@ test "two relatives agree at once, and both replies outlast a restart" {
   })
 }
 
+test "agreements that race a rewording never count for the new words" {
+  play(() => {
+    (story, song, rosa, tom) = story_with_song()
+    (rosas, toms) = (story.replying(rosa, song, :agreed), story.replying(tom, song, :agreed))
+    rewording = story.revising(song, "Rosa and Tom stole.", [rosa.id, tom.id])
+    writers_turn = each(0..3)
+    statuses = tasks.map_index(3, i => match (i + 3 - writers_turn) % 3 {
+      0 => story.wren.post_call(rewording).status()
+      1 => rosa.user.post_call(rosas).status()
+      else => tom.user.post_call(toms).status()
+    })
+
+    // Each relative either got in first, or is told that the passage is no longer open.
+    expect statuses[writers_turn] == 200 and statuses.all(it => it is 200 | 404)
+    story.release(song)
+    entry = story.entry(song)
+    expect entry.relatives.map(it => it.answer) == [:awaited, :awaited]
+    expect entry.relatives.count(it => it.last_reply?.earlier_text == "Rosa and Tom sang.")
+      == statuses.count(it => it == 200) - 1
+  })
+}
+
 test "an agreement is saved even if the network loses a message" with test_tabs {
   play(() => {
     (story, _, rosa, _) = story_with_song()
