@@ -34,7 +34,16 @@ export mutation add(
   claim if succeeds {
     facts.memoir(old db, memoir_id) is some(before)
       and facts.memoir(db, memoir_id) is some(after)
-      and after.is_same_without(before, result)
+      and after.has_only_added(before, result)
+  }
+
+  claim if succeeds {
+    facts.memoir(old db, memoir_id) is some(before)
+      and facts.memoir(db, memoir_id) is some(after)
+      and db.memoirs.differs_only_at(old db.memoirs, memoir_id)
+      and every id: Text {
+        after.times_listed(id) == before.times_listed(id) + if id == result { 1 } else { 0 }
+      }
   }
 
   writer = access.writer(db, user, memoir_id)

@@ -13,7 +13,7 @@ pub spec fn Memoir.times_listed(self, id: Str) -> Int {
   @chapters.sum(chapter => chapter.passage_ids.count(it => it == id))
 }
 
-pub spec fn Memoir.is_same_without(self, other: Memoir, id: Str) -> Bool {
+pub spec fn Memoir.has_only_added(self, other: Memoir, id: Str) -> Bool {
   @title == other.title
     and @chapters.size == other.chapters.size
     and every i, chapter in @chapters {
@@ -23,7 +23,7 @@ pub spec fn Memoir.is_same_without(self, other: Memoir, id: Str) -> Bool {
 }
 
 pub fn Memoir.add_passage(edit self, chapter_at: Size, id: Str) {
-  claim @is_same_without(old self, id)
+  claim @has_only_added(old self, id)
   claim every other: Text {
     @times_listed(other) == old @times_listed(other) + if other == id { 1 } else { 0 }
   }
