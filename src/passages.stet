@@ -30,16 +30,11 @@ export mutation add(
       and db.passages.differs_only_at(old db.passages, (memoir_id, result))
   }
 
-  // Only the new id is added to the outline.
+  // Only the new id is added to the outline, and only once.
   claim if succeeds {
     facts.memoir(old db, memoir_id) is some(before)
       and facts.memoir(db, memoir_id) is some(after)
       and after.has_only_added(before, result)
-  }
-
-  claim if succeeds {
-    facts.memoir(old db, memoir_id) is some(before)
-      and facts.memoir(db, memoir_id) is some(after)
       and db.memoirs.differs_only_at(old db.memoirs, memoir_id)
       and every id: Text {
         after.times_listed(id) == before.times_listed(id) + if id == result { 1 } else { 0 }

@@ -13,6 +13,7 @@ pub spec fn Memoir.times_listed(self, id: Str) -> Int {
   @chapters.sum(chapter => chapter.passage_ids.count(it => it == id))
 }
 
+// Whether this has `other`'s title and passages, except that a chapter may also end with `id`.
 pub spec fn Memoir.has_only_added(self, other: Memoir, id: Str) -> Bool {
   @title == other.title
     and @chapters.size == other.chapters.size
