@@ -10,20 +10,42 @@ It's written in Stet, and starts with no settings. Create an account and start a
     stet release        # writes a release of the server, with the page in it, to out/
 
 ## What's proved, and what's tested
-These are proved of the server:
-- Each passage that's put in a chapter of the book has a yes to just those words from the client and everyone tagged. That no cleared passage is left out, and their order, are only tested.
-- A relative's screen is sent only released passages that they're tagged in, and is the same whatever anyone else has replied.
-- Rewording a passage changes no reply and no other passage.
-- No mutation lets someone reply for another, or to a passage that isn't open to them. Only the writer changes the manuscript, only the client releases, and a changed passage is no longer released. Refusing a reply from a screen that's out of date is only tested.
-- Nobody enters another's memoir without an invitation to their address, and only the client can redirect or remove an invited relative.
-- A passage counts as one that an awaited person would free just when their yes would clear it. Adding those up is only tested.
+These are proved of the server. Each says where its proof stops.
 
-The page and the mail are only tested.
+**The book and the overview**
+- The book has every cleared passage, in order, and no other. A cleared passage has a yes to just those words from the client and everyone tagged. The client's yes is from since the last change of words or tags, and if anyone is tagged, the passage is still released.
+- A chapter is called ready just when it has passages and the book prints them all. For a passage that isn't cleared, which stage it's said to be at is only tested.
+- The ranking lists everyone who is awaited, in order, with the right counts of the saved passages. An awaited yes clears a passage just when it was counted as one that it would free.
+- For as long as a memoir exists, its writer and client get the book and the overview, and nobody else does. The cover, and the names in the ranking, are only tested.
+
+**What a relative is sent**
+- Their screen has just the released passages that they're tagged in, in order, each with their own reply.
+- Their screen, and whether and why a reply of theirs is refused, are the same whatever is in any other passage, anyone else's reply, the chapters or another relative's details. Their lists of memoirs and invitations are the same whatever the saved passages and replies are.
+- The memoir's other 19 routes each give them a fixed refusal. src/privacy.stet lists those by hand, so a new route is only tested until it's added there.
+- Someone else's reply, a new passage, or a revision of one that's hidden from them changes nothing on their screen. The same for releasing or deleting a hidden passage is only tested. So is that the routes for accounts, starting a memoir and answering an invitation give nothing away, and that one memoir gives away nothing of another.
+
+**Replies and changes**
+- A reply is saved as its author's own, with their verdict, and only if the words that their browser says it showed are the passage's. A release also needs the tags and addresses to be the ones shown. A reply from a screen that's up to date is always taken, but that such a release is taken is only tested. So is that the page sends what it really showed.
+- Rewording or retagging a passage changes no reply and no other passage, and leaves that one uncleared and unreleased.
+- No mutation lets someone reply for another, or to a passage that isn't open to them. Only the writer changes the manuscript, and only the client releases.
+- Nobody enters another's memoir without an invitation to their account's address, and only the client can redirect or remove an invited relative. That the address is really theirs is only tested.
+- Each saved passage is in just one place in the chapters, and only the memoir's relatives are tagged. Each person has at most one account, and each account at most one part in a memoir.
+
+That last point, and that no saved reply is to a revision that its passage hasn't reached, are proved of a new server and of every change. The proofs above rely on them to cover every saved passage. They aren't checked at run time, so they'd say nothing of rows that an upgrade had converted wrongly.
+
+The proofs trust Stet's store, and its sign-in to say who is calling. They say nothing of how long a call takes, or of one that panics.
+
+**Checked at run time, on every change:** only staff can change someone else's account. The proved rules about who may enter, write, release and reply are checked then too.
+
+**Only tested:** the page, the mail and its limits, accounts, and the writer's and the client's view of a chapter. Besides scenes of each screen:
+- src/access.tests tries every route from another memoir, and as each role that may not use it, apart from a release, which src/privacy.tests tries as each role. It also searches for a request that panics.
+- src/privacy.tests plays scenes with and without a hidden passage or reply, and compares what each route sends a relative. It also has people act at once.
+- src/facts.tests compares the server with a plain model of the rules, over generated steps and restarts.
 
 The page uses Stet's data table, diff view, dialogs, menus, toasts and MultiSelect. It leaves out tabs, since each screen has an address, and extra/sortable, since chapters and passages can't be reordered yet.
 
 ## Where things are
-- src/ is the server. Start with src/saved/ for the data, rules.stet for how it may change, access.stet for who may see it, and clearance.stet for what may be printed.
+- src/ is the server. Start with src/saved/ for the data, rules.stet for how it may change, access.stet for who may see it, and clearance.stet for what may be printed. facts.stet, soundness.stet and privacy.stet are only for the proofs.
 - site/ is the page, which starts in site/src/app.stet.
 - Anyone can join, with a code that's mailed to their address. An admin is optional. Admins and staff can disable accounts, and admins can demote or disable each other, but neither role opens any memoir.
 
