@@ -39,7 +39,7 @@ The proofs trust Stet's store, and its sign-in to say who is calling. They say n
 
 **Only tested:** the page, the mail and its limits, accounts, and the writer's and the client's view of a chapter. Besides scenes of each screen:
 - src/access.tests tries every route from another memoir, and as each role that may not use it, apart from a release, which src/privacy.tests tries as each role. It also searches for a request that panics.
-- src/privacy.tests plays scenes with and without a hidden passage or reply, and compares what each route sends a relative. It also has people act at once.
+- src/privacy.tests plays scenes with and without a hidden passage or reply, and compares what each route sends a relative, apart from the one that sets a password. It also has people act at once.
 - src/facts.tests compares the server with a plain model of the rules, over generated steps and restarts.
 
 The page uses Stet's data table, diff view, dialogs, menus, toasts and MultiSelect. It leaves out tabs, since each screen has an address, and extra/sortable, since chapters and passages can't be reordered yet.
