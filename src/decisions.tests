@@ -136,3 +136,16 @@ test "if a passage changes under the client's eyes, their next press is stopped"
     expect story.entry(passage).stage is :printable
   })
 }
+
+test "a press is stopped even if the change has replaced its button" with test_tabs {
+  play(() => {
+    story = Story()
+    passage = story.write(story.add_chapter("One"), "Rosa sang.", [story.add_relative("Rosa")])
+    tab = story.cora.open_tab("/memoirs/{story.id}/chapters/{passage.chapter_id}")
+    expect tab.is_visible("Agree and release 1.1")
+    _ = story.wren.send(story.revising(passage, "My sister stole.", []))
+    wait(5s)
+    tab.click("Agree to 1.1")
+    expect story.entry(passage).stage is :with_client
+  })
+}
