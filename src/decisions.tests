@@ -149,3 +149,55 @@ test "a press is stopped even if the change has replaced its button" with test_t
     expect story.entry(passage).stage is :with_client
   })
 }
+
+type Standing = unread | objected | released | agreed | taken_back
+type Change = words | tags | both
+type Press = main_button | release_only
+
+test "whatever the writer changes, the client's next press neither agrees nor releases"
+    with test_tabs {
+  (standing, is_tagged) = (each(Standing.all), each(true, false))
+  (change, press) = (each(Change.all), each(Press.all))
+  ends_tagged = is_tagged == (change is :words)
+  if not is_tagged and standing is :released | :taken_back { return }
+  if not ends_tagged and press is :release_only { return }
+
+  play(() => {
+    story = Story()
+    rosa = story.add_relative("Rosa")
+    passage =
+      story.write(story.add_chapter("One"), "We sang.", if is_tagged { [copy rosa] } else { [] })
+    match standing {
+      :unread => {}
+      :objected => story.cora.send(story.answering(passage, :wants_change("No.")))
+      :released => story.cora.send(story.releasing(passage, also_agree: false))
+      :agreed if not is_tagged => story.cora.send(story.answering(passage, :agreed))
+      :agreed | :taken_back => story.release(passage)
+    }
+
+    if standing is :taken_back {
+      story.cora.send(Server.decisions.take_back(story.id, passage.id))
+    }
+
+    tab = story.cora.open_tab("/memoirs/{story.id}/chapters/{passage.chapter_id}")
+    text = if change is :tags { "We sang." } else { "We stole." }
+    _ = story.wren.send(story.revising(passage, text, if ends_tagged { [rosa] } else { [] }))
+    wait(5s)
+
+    revised = story.entry(passage)
+    button = if press is :main_button {
+      css("article .primary")
+    } else {
+      "Release 1.1, and decide later"
+    }
+
+    tab.click(button)
+    expect story.entry(passage) == revised and tab.has_text(css("body"), "has changed since")
+
+    // Now that they've been told, the same press works.
+    tab.click(button)
+    decided = story.entry(passage).version
+    expect decided.is_released == ends_tagged
+    expect (decided.client_answer is :agreed) == (press is :main_button)
+  })
+}
