@@ -37,7 +37,7 @@ Each memoir has one writer, one client and any number of relatives. One account 
 - The client is invited when the memoir is started. A relative hears nothing until the first passage about them is released. An invitation doesn't expire.
 - A release mails each tagged relative, unless they've declined or were mailed in the last hour. A reminder needs a day since the last mail, and reopens a declined invitation. No mail quotes the memoir.
 - One account can have at most 100 of those mails sent in a day (UTC). Whatever would send more is refused.
-- The client's answer or release is refused if a tagged relative's address has changed since their screen showed the passage. They can look, and press again.
+- If a passage's words, tags or tagged addresses change while the client has it on their screen, their next answer or release is refused. They can look, and press again.
 - Each person in a memoir needs their own address, which can be corrected until they join.
 - The writer can edit or remove a relative until they're invited, and edit the client until they join. After that only the client can. Nobody is removed while they're tagged.
 - A chapter can only be deleted once it's empty. Deleting a passage deletes its replies.

@@ -201,3 +201,25 @@ test "whatever the writer changes, the client's next press neither agrees nor re
     expect (decided.client_answer is :agreed) == (press is :main_button)
   })
 }
+
+test "a double click doesn't get past the stop, and a request for a change survives it"
+    with test_tabs {
+  play(() => {
+    story = Story()
+    passage = story.write(story.add_chapter("One"), "I read.", [])
+    tab = story.cora.open_tab("/memoirs/{story.id}/chapters/{passage.chapter_id}")
+    story.reword(passage, "I never read.")
+    wait(5s)
+    tab.double_click("Agree to 1.1")
+    expect story.entry(passage).stage is :with_client
+
+    tab.click("Ask for a change to 1.1")
+    tab.type("What would you like changed?", "Say why.")
+    story.reword(passage, "I seldom read.")
+    wait(5s)
+    tab.click("Send request")
+    expect story.entry(passage).stage is :with_client
+    tab.click("Send request")
+    expect story.entry(passage).client.last_reply?.verdict == some(:wants_change("Say why."))
+  })
+}

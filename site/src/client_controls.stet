@@ -1,26 +1,41 @@
 // The client's buttons under a passage.
-import calls
+import calls { CallError, Seen }
 import icons { Icon }
 import ../../src/decisions
 import ../../src/family { Member }
-import ../../src/manuscript { Entry }
+import ../../src/manuscript { Entry, Version }
 import ../../src/memoirs { Listed }
 import ../../src/saved/wording { Verdict }
 import ./reply_parts { ChangeRequestForm, ChangesSince }
 
 pub view ClientControls(memoir: Listed, members: List<Member>, entry: Entry) {
   live version = entry.version
-  live decision = calls.deciding_on(@version)
   live is_held = not @version.is_released and not entry.relatives.is_empty()
   live has_agreed = @version.client_answer is :agreed
   var is_asking = false
 
+  // A decision is on the passage as it was when the screen opened, until the server has refused one
+  // and so told them of a change. `calls.deciding_on` won't do, since it lets through a button that
+  // the change has brought, and a revision swaps these buttons for one another.
+  var noticed = entry.version
+  live seen = Seen.of(Version { ..@version, content: @noticed.content, addresses: @noticed.addresses })
+
+  fn take_note(refusal: CallError) {
+    if refusal.code == "changed_elsewhere" { @noticed = @version }
+  }
+
   fn answer(verdict: Verdict) {
-    await Server.decisions.answer(memoir.id, entry.id, @decision.seen, verdict)
+    await Server.decisions.answer(memoir.id, entry.id, @seen, verdict) catch refusal {
+      take_note(refusal)
+      fail refusal
+    }
   }
 
   fn release(also_agree: Bool) {
-    await Server.decisions.release(memoir.id, entry.id, @decision.seen, also_agree)
+    await Server.decisions.release(memoir.id, entry.id, @seen, also_agree) catch refusal {
+      take_note(refusal)
+      fail refusal
+    }
   }
 
   <ChangesSince reply={entry.client.last_reply} text={@version.content.text}/>
