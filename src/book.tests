@@ -32,3 +32,14 @@ test "the book and its download have just the cleared passages, in order" {
     expect tab.texts(css(".chapter p")) == ["I read.", "I wrote too."]
   })
 }
+
+test "the printed book doesn't say that passages were left out" {
+  play(() => {
+    (story, song, _, _) = story_with_song()
+    story.cora.send(story.answering(story.write(song.chapter_id, "I read.", []), :agreed))
+    tab = story.cora.open_tab("/memoirs/{story.id}/book")
+    expect tab.is_visible("1 passage is left out of this chapter")
+    tab.set_printing(true)
+    expect not tab.is_visible("1 passage is left out of this chapter")
+  })
+}
