@@ -2,6 +2,7 @@ import test_tabs { css }
 import server/scenarios { wait }
 import ./helpers { story_with_song }
 import ./main { play }
+import ./screens
 
 with scenarios, test_tabs
 
@@ -41,5 +42,21 @@ test "the printed book doesn't say that passages were left out" {
     expect tab.is_visible("1 passage is left out of this chapter")
     tab.set_printing(true)
     expect not tab.is_visible("1 passage is left out of this chapter")
+  })
+}
+
+test "a printout has the cover, the chapters' titles and the cleared words, and nothing else" {
+  play(() => {
+    // One chapter is then whole, one is partly cleared, and two have nothing to print.
+    (story, crossing, _) = screens.lifelike()
+    story.cora.send(story.answering(story.write(crossing, "We landed.", []), :agreed))
+    tab = each(copy story.wren, copy story.cora).open_tab("/memoirs/{story.id}/book")
+    tab.set_printing(true)
+    chapters = story.cora.send(Server.book.today(story.id)).chapters
+    pages = chapters
+      .filter(it => not it.passages.is_empty())
+      .flat_map(it => [copy it.title] + it.passages)
+    expect tab.screen().words().list()[2..].join(" ")
+      == "Salt and Oranges Cora with Wren {pages.join(" ")}"
   })
 }
