@@ -40,7 +40,8 @@ main.flow.narrow { max-width: 46rem }
   overflow-wrap: anywhere;
 }
 
-@media print { .screen-only { display: none } }
+/* This has to outrank an element's own display, whichever style sheet gives it. */
+@media print { .screen-only { display: none !important } }
 @page { margin: 2.5cm }
 
 .dead-end { max-width: 36rem; margin: 4rem auto; padding-inline: 1.25rem; text-align: center }
