@@ -1,5 +1,5 @@
 import test_tabs { css, role }
-import server/scenarios
+import server/scenarios { wait }
 import ./helpers { Story, story_with_song }
 import ./main { play }
 
@@ -84,5 +84,19 @@ test "a relative who is named but not tagged is pointed out, and one press tags 
     tab.click("Save")
     expect story.entry(song).relatives.map(it => it.name) == ["Rosa", "Tom"]
     expect tab.count(css("article .alert")) == 0
+  })
+}
+
+// ## Unsaved writing
+
+test "a passage that the writer hadn't added is still there after the weekend" {
+  play(() => {
+    story = Story()
+    address: Text = "/memoirs/{story.id}/chapters/{story.add_chapter("One")}"
+    friday = story.wren.open_tab(address)
+    friday.type("New passage", "An hour's work.")
+    friday.close()
+    wait(60h)
+    expect story.wren.open_tab(address).value("New passage") == "An hour's work."
   })
 }
