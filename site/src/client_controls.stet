@@ -1,24 +1,27 @@
 // The client's buttons under a passage.
 import calls { CallError, Seen }
+import drafts
 import icons { Icon }
 import ../../src/decisions
 import ../../src/family { Member }
 import ../../src/manuscript { Entry, Version }
 import ../../src/memoirs { Listed }
 import ../../src/saved/wording { Verdict }
-import ./reply_parts { ChangeRequestForm, ChangesSince }
+import ./reply_parts { ChangeRequestForm, ChangesSince, request_draft }
 
 pub view ClientControls(memoir: Listed, members: List<Member>, entry: Entry) {
   live version = entry.version
   live is_held = not @version.is_released and not entry.relatives.is_empty()
   live has_agreed = @version.client_answer is :agreed
-  var is_asking = false
+  var is_asking = drafts.exists(request_draft(entry.id))
 
   // A decision is on the passage as it was when the screen opened, until the server has refused one
   // and so told them of a change. `calls.deciding_on` won't do, since it lets through a button that
   // the change has brought, and a revision swaps these buttons for one another.
   var noticed = entry.version
-  live seen = Seen.of(Version { ..@version, content: @noticed.content, addresses: @noticed.addresses })
+  live known = Version { ..@version, content: @noticed.content, addresses: @noticed.addresses }
+  // allow(unchecked-edit): a refresh doesn't change `noticed`
+  live seen = Seen.of(@known)
 
   fn take_note(refusal: CallError) {
     if refusal.code == "changed_elsewhere" { @noticed = @version }
@@ -41,6 +44,7 @@ pub view ClientControls(memoir: Listed, members: List<Member>, entry: Entry) {
   <ChangesSince reply={entry.client.last_reply} text={@version.content.text}/>
   if @is_asking {
     <ChangeRequestForm
+      passage_id={entry.id}
       hint="Only {memoir.cover.writer} will read this."
       on.request={await answer(:wants_change(value))}
       on.close={@is_asking = false}

@@ -1,5 +1,6 @@
 // What the screens share.
 import avatar { Avatar }
+import drafts
 import icons { Icon }
 import widgets/dialog
 import widgets/menus
@@ -28,7 +29,12 @@ pub view VisitorLayout(children: view()) in Layout { <main class="flow narrow">c
 pub view MemberLayout(children: view()) in Layout {
   live name = await Server.account.my_name()
 
-  <Frame name={@name}><main class="flow narrow">children()</main></Frame>
+  <Frame name={@name}>
+    <main class="flow narrow">
+      children()
+      <drafts.UnsavedDrafts/>
+    </main>
+  </Frame>
 }
 
 // The bar along the top, and the screen under it, which follows other people's changes.
@@ -62,9 +68,19 @@ pub view Field(label: Str, hint: Str = "", ...input) {
   </div>
 }
 
+// Cancel resets the form, which erases its draft.
 pub view FormButtons(submit: Str, on.cancel) {
   <footer>
     <button class="primary">{submit}</button>
-    <button type="button" class="ghost" on.click={on.cancel()}>"Cancel"</button>
+    <button
+      type="button"
+      class="ghost"
+      on.click={
+        form.reset()
+        on.cancel()
+      }
+    >
+      "Cancel"
+    </button>
   </footer>
 }

@@ -1,4 +1,5 @@
 // Goes around the screens where the writer and the client work on a memoir.
+import drafts
 import icons { Icon }
 import router
 import ../../src/account
@@ -25,6 +26,9 @@ pub view MemoirLayout(memoir_id: Text, children: view()) at "/memoirs/{memoir_id
         </a>
       </nav>
     }
-    <main class="flow">children()</main>
+    <main class="flow">
+      children()
+      <div class="screen-only"><drafts.UnsavedDrafts/></div>
+    </main>
   </Frame>
 }

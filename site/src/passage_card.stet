@@ -1,5 +1,6 @@
 // A passage as the writer and the client see it, with everyone's replies in its margin.
 import calls
+import drafts
 import icons { Icon }
 import widgets/dialog
 import ../../src/family { Member }
@@ -8,12 +9,12 @@ import ../../src/memoirs { Listed }
 import ../../src/passages
 import ./client_controls { ClientControls }
 import ./mentions
-import ./passage_forms { PassageEditor }
+import ./passage_forms { PassageEditor, revision_draft }
 import ./signoffs { Signoffs }
 import ./stages { StageLabel }
 
 pub view PassageCard(memoir: Listed, members: List<Member>, entry: Entry) {
-  var is_editing = false
+  var is_editing = drafts.exists(revision_draft(entry.id))
 
   <article class="card passage" aria-label="Passage {entry.number}" tabindex="-1">
     <div class="stack body">

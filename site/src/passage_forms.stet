@@ -1,4 +1,5 @@
 // The writer's forms, which add a passage and revise one.
+import drafts
 import editing { Draft }
 import text_search
 import widgets/combobox { MultiSelect, Option }
@@ -21,9 +22,12 @@ pub view NewPassageForm(memoir_id: Text, chapter_id: Text, members: List<Member>
     }
   >
     <ContentFields label="New passage" content={edit @draft} members={members}/>
+    <drafts.Autosave name="new passage"/>
     <footer><button class="primary">"Add passage"</button></footer>
   </form>
 }
+
+pub fn revision_draft(passage_id: Str) -> Text { "revision of {passage_id}" }
 
 pub view PassageEditor(memoir_id: Text, members: List<Member>, entry: Entry, on.close) {
   var draft = Draft.of(entry.version.content)
@@ -40,6 +44,7 @@ pub view PassageEditor(memoir_id: Text, members: List<Member>, entry: Entry, on.
     <small class="muted">
       "Any change sends this passage back to {entry.client.name}. New words need each relative's agreement again too."
     </small>
+    <drafts.Autosave name={revision_draft(entry.id)}/>
     <FormButtons submit="Save" on.cancel={on.close()}/>
   </form>
 }

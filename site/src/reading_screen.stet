@@ -1,11 +1,12 @@
 // A relative's one screen: the passages about them, and their own replies.
 import calls
+import drafts
 import icons { Icon }
 import ../../src/access { Cover }
 import ../../src/reading { Excerpt }
 import ../../src/saved/wording { Verdict }
 import ./layout { MemberLayout }
-import ./reply_parts { ChangeRequestForm, ChangesSince }
+import ./reply_parts { ChangeRequestForm, ChangesSince, request_draft }
 
 view ReadingScreen(memoir_id: Text) at "/reading/{memoir_id}" in MemberLayout {
   live mine = await Server.reading.mine(memoir_id)
@@ -45,7 +46,7 @@ view ReadingScreen(memoir_id: Text) at "/reading/{memoir_id}" in MemberLayout {
 // `number` is its place on this screen, since its place in the book would show how much is hidden.
 view ExcerptCard(memoir_id: Text, cover: Cover, number: Str, excerpt: Excerpt) {
   live decision = calls.deciding_on(excerpt)
-  var is_asking = false
+  var is_asking = drafts.exists(request_draft(excerpt.id))
 
   fn answer(verdict: Verdict) {
     await Server.reading.answer(memoir_id, @decision.seen, verdict)
@@ -57,6 +58,7 @@ view ExcerptCard(memoir_id: Text, cover: Cover, number: Str, excerpt: Excerpt) {
     <OwnReply excerpt={excerpt}/>
     if @is_asking {
       <ChangeRequestForm
+        passage_id={excerpt.id}
         hint="Only {cover.client} and {cover.writer} will read this."
         on.request={await answer(:wants_change(value))}
         on.close={@is_asking = false}
