@@ -71,3 +71,27 @@ test "the writer adds, corrects and removes relatives on the page" with test_tab
     expect tab.texts(css("td strong")) == ["Cora", "Abi"]
   })
 }
+
+// ## Namesakes
+
+// Cora's brother and her son are both called John.
+fn story_with_two_johns() -> (Story, Text, Text) {
+  story = Story()
+  [brother, son] = ["brother", "son"].map(mailbox => {
+    john = Details { name: "John", relation: "", email: address(mailbox) }
+    story.wren.send(Server.family.add(story.id, john))
+  }) else never
+
+  (story, brother, son)
+}
+
+test "the client can see which John a release would go to" with test_tabs {
+  play(() => {
+    (story, brother, son) = story_with_two_johns()
+    story.release(story.write(story.add_chapter("One"), "We ate.", [brother, copy son]))
+    chapter = story.add_chapter("Two")
+    _ = story.write(chapter, "John went to prison, and my son never knew.", [son])
+    tab = story.cora.open_tab("/memoirs/{story.id}/chapters/{chapter}")
+    expect tab.has_text(css(".margin"), "son@example.com")
+  })
+}
