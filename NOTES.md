@@ -39,6 +39,7 @@ Each memoir has one writer, one client and any number of relatives. One account 
 - One account can have at most 100 of those mails sent in a day (UTC). Whatever would send more is refused.
 - If a passage's words, tags or tagged addresses change while the client has it on their screen, their next answer or release is refused. They can look, and press again.
 - Each person in a memoir needs their own address, which can be corrected until they join.
+- If two people in a memoir have the same name, the writer and the client see each one's address after it.
 - The writer can edit or remove a relative until they're invited, and edit the client until they join. After that only the client can. Nobody is removed while they're tagged.
 - A passage or a request that's been typed but not saved is kept on that device, until it's saved or canceled, or its author signs out or their session ends.
 - A chapter can only be deleted once it's empty. Deleting a passage deletes its replies.

@@ -2,20 +2,24 @@
 import avatar { Avatar }
 import widgets/relative_time { RelativeTime }
 import widgets/toasts
+import ../../src/family { Member }
 import ../../src/memoirs { Listed }
 import ../../src/progress { Awaited }
+import ./names
 
-pub view AwaitedList(memoir: Listed, awaited: List<Awaited>) {
+pub view AwaitedList(memoir: Listed, members: List<Member>, awaited: List<Awaited>) {
   <hgroup>
     <h2>"Whose reply would help most"</h2>
-    <p>{headline(memoir, awaited)}</p>
+    <p>{headline(memoir, members, awaited)}</p>
   </hgroup>
   <ol class="awaited">
-    for person in awaited key person.member.id { <AwaitedRow memoir={memoir} person={person}/> }
+    for person in awaited key person.member.id {
+      <AwaitedRow memoir={memoir} members={members} person={person}/>
+    }
   </ol>
 }
 
-fn headline(memoir: Listed, awaited: [Awaited]) -> Text {
+fn headline(memoir: Listed, members: [Member], awaited: [Awaited]) -> Text {
   first = awaited.first() else return "Nobody owes a reply."
   if first.frees == 0 { return "No single reply would free a passage yet." }
 
@@ -23,15 +27,15 @@ fn headline(memoir: Listed, awaited: [Awaited]) -> Text {
   tied = awaited.count(it => it.frees == first.frees)
   if tied > 1 { return "{tied} people could each free {passages}." }
 
-  who: Text = if first.member.role == memoir.role { "you" } else { first.member.details.name }
+  who: Text = if first.member.role == memoir.role { "you" } else { names.of(first.member, members) }
   "A yes from {who} would free {passages}."
 }
 
-view AwaitedRow(memoir: Listed, person: Awaited) {
-  live name = person.member.details.name
+view AwaitedRow(memoir: Listed, members: List<Member>, person: Awaited) {
+  live name = names.of(person.member, members)
 
   <li>
-    <Avatar name={@name}/>
+    <Avatar name={person.member.details.name}/>
     <div>
       <div class="row">
         <strong>{@name}</strong>

@@ -20,6 +20,7 @@ pub view ClientControls(memoir: Listed, members: List<Member>, entry: Entry) {
   // the change has brought, and a revision swaps these buttons for one another.
   var noticed = entry.version
   live known = Version { ..@version, content: @noticed.content, addresses: @noticed.addresses }
+
   // allow(unchecked-edit): a refresh doesn't change `noticed`
   live seen = Seen.of(@known)
 

@@ -3,6 +3,7 @@ import icons { Icon }
 import router
 import ../../src/chapters
 import ../../src/clearance { Stage }
+import ../../src/family
 import ../../src/memoirs
 import ../../src/progress { ChapterProgress }
 import ./awaited_list { AwaitedList }
@@ -12,6 +13,7 @@ import ./stages { StageLabel, StageStrip }
 view OverviewScreen(memoir_id: Text) at "/memoirs/{memoir_id}" in MemoirLayout {
   live memoir = await Server.memoirs.one(memoir_id)
   live overview = await Server.progress.overview(memoir_id)
+  live members = await Server.family.list(memoir_id)
   live all_stages = @overview.chapters.flat_map(chapter => chapter.stages)
 
   <header>
@@ -41,7 +43,9 @@ view OverviewScreen(memoir_id: Text) at "/memoirs/{memoir_id}" in MemoirLayout {
       </ol>
       if @memoir.role is :writer { <NewChapterForm memoir_id={memoir_id}/> }
     </section>
-    <section class="stack"><AwaitedList memoir={@memoir} awaited={@overview.awaited}/></section>
+    <section class="stack">
+      <AwaitedList memoir={@memoir} members={@members} awaited={@overview.awaited}/>
+    </section>
   </div>
 }
 

@@ -9,6 +9,7 @@ import ../../src/memoirs { Listed }
 import ../../src/passages
 import ./client_controls { ClientControls }
 import ./mentions
+import ./names
 import ./passage_forms { PassageEditor, revision_draft }
 import ./signoffs { Signoffs }
 import ./stages { StageLabel }
@@ -34,7 +35,7 @@ pub view PassageCard(memoir: Listed, members: List<Member>, entry: Entry) {
           entry.version.content.text, entry.version.content.tagged, members,
         ) {
           <p class="alert warning">
-            "{member.details.name} is named here but not tagged, so won't be asked."
+            "{names.of(member, members)} is named here but not tagged, so won't be asked."
           </p>
         }
         if memoir.role is :writer {
@@ -44,7 +45,7 @@ pub view PassageCard(memoir: Listed, members: List<Member>, entry: Entry) {
         }
       }
     </div>
-    <div class="stack margin"><Signoffs entry={entry}/></div>
+    <div class="stack margin"><Signoffs members={members} entry={entry}/></div>
   </article>
 }
 

@@ -8,6 +8,7 @@ import ../../src/manuscript { Entry }
 import ../../src/passages { Content }
 import ./layout { FormButtons }
 import ./mentions
+import ./names
 
 pub view NewPassageForm(memoir_id: Text, chapter_id: Text, members: List<Member>) {
   var draft = Draft<Content>.blank()
@@ -61,27 +62,28 @@ view ContentFields(label: Str, edit content: Draft<Content>, members: List<Membe
     aria-label="{label}: relatives mentioned"
     placeholder="Tag the relatives that it mentions"
     no_options="Add relatives on the Family page."
-    chosen={@tagged.map(id => option_for(@relatives, id))}
+    chosen={@tagged.map(id => option_for(members, id))}
     options={@relatives
-      .map(it => option_for(@relatives, it.id))
+      .map(it => option_for(members, it.id))
       .filter(it => text_search.contains(it.label, @search))}
     on.search={@search = value}
     on.change={@content.tagged.set(value.map(option => option.value))}
   />
   for member in mentions.untagged(@content.text.text(), @tagged, members) {
+    name = names.of(member, members)
     <div class="row muted">
-      "This seems to mention {member.details.name}."
+      "This seems to mention {name}."
       <button type="button" class="small" on.click={@content.tagged.add().set(member.id)}>
-        "Tag {member.details.name}"
+        "Tag {name}"
       </button>
     </div>
   }
 }
 
-fn option_for(relatives: [Member], id: Str) -> Option {
-  details = relatives.first_where(it => it.id == id)?.details
+fn option_for(members: [Member], id: Str) -> Option {
+  member = members.first_where(it => it.id == id)
     else return Option { value: id, label: "A removed relative" }
 
-  if details.relation.is_blank() { return Option { value: id, label: details.name } }
-  Option { value: id, label: "{details.name} ({details.relation})" }
+  (name, relation) = (names.of(member, members), member.details.relation)
+  Option { value: id, label: if relation.is_blank() { name } else { "{name} ({relation})" } }
 }

@@ -1,19 +1,26 @@
 // Where each person stands on a passage.
 import icons { Icon }
 import widgets/relative_time { RelativeTime }
+import ../../src/family { Member }
 import ../../src/manuscript { Entry, Signoff }
+import ./names
 
-pub view Signoffs(entry: Entry) {
+pub view Signoffs(members: List<Member>, entry: Entry) {
   <ul>
-    <SignoffRow signoff={entry.client} words={standing(entry.client, can_read: true)}/>
+    <SignoffRow
+      members={members}
+      signoff={entry.client}
+      words={standing(entry.client, can_read: true)}
+    />
     for relative in entry.relatives {
       <SignoffRow
+        members={members}
         signoff={relative}
         words={standing(relative, can_read: entry.version.is_released)}
       />
     }
     for relative in entry.untagged {
-      <SignoffRow signoff={relative} words="objected, and is no longer tagged"/>
+      <SignoffRow members={members} signoff={relative} words="objected, and is no longer tagged"/>
     }
   </ul>
   <small class="row muted">
@@ -37,7 +44,9 @@ fn standing(signoff: Signoff, can_read: Bool) -> Text {
   }
 }
 
-view SignoffRow(signoff: Signoff, words: Str) {
+view SignoffRow(members: List<Member>, signoff: Signoff, words: Str) {
+  live name = names.told_apart(signoff.person_id, signoff.name, members)
+
   <li>
     match signoff.answer {
       :agreed => <span class="success"><Icon name={icons.circle_check}/></span>
@@ -45,7 +54,7 @@ view SignoffRow(signoff: Signoff, words: Str) {
       :awaited => <span class="muted"><Icon name={icons.circle_dashed}/></span>
     }
     <div>
-      <p class="signoff"><strong>{signoff.name}</strong>" {words}"</p>
+      <p class="signoff"><strong>{@name}</strong>" {words}"</p>
       if signoff.last_reply is some(reply) {
         if reply.verdict is :wants_change(note) {
           if signoff.answer is :awaited { <small class="muted">"On an earlier version:"</small> }
