@@ -69,6 +69,7 @@ test "saving a passage as it was costs nobody's agreement" {
     before = story.entry(song)
     _ = story.wren.send(story.revising(song, " Rosa and Tom sang.\n", [tom.id, rosa.id]))
     _ = story.wren.send(story.revising(song, "Rosa and Tom sang.", [rosa.id, tom.id]))
+    story.reword(song, "\u{3000}Rosa and Tom sang.\u{a0}")
     expect story.entry(song) == before
   })
 }
