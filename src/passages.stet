@@ -1,5 +1,6 @@
 // The writer's changes to a memoir's passages.
 import calls { Edit, Seen }
+import unicode
 import server/backend { User }
 import ./access { Viewer }
 import ./chapters
@@ -115,7 +116,7 @@ fn tidied(db: State, writer: Viewer, content: Content) -> Content {
   }
 
   Content {
-    text: PassageText.of(content.text.trim()) else fail calls.invalid("Write something first."),
+    text: PassageText.of(unicode.trim(content.text)) else fail calls.invalid("Write something first."),
     tagged: relative_ids.filter(id => content.tagged.has(id)),
   }
 }
