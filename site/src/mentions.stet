@@ -34,3 +34,4 @@ expect is_named("Rosa Almeida", "It was “Rosa’s” coat.")
 expect is_named("Aunt Inês", "Then—Ines!") and is_named("Grandma", "Grandma wept.")
 expect not is_named("Tom Almeida", "The Almeida tomatoes ripen tomorrow.")
 expect not is_named("Aunt Inês", "My aunt wept.")
+expect is_named("Rosa", "«Rosa», he said.") and is_named("Rosa", "My sister [Rosa] left.")
