@@ -1,5 +1,6 @@
 // Notices a relative who is named in a passage but not tagged, and so would never be asked.
 import text_search
+import unicode
 import ../../src/family { Member }
 
 pub fn untagged(text: Str, tagged: [Text], members: [Member]) -> List<Member> {
@@ -19,15 +20,10 @@ fn is_named(name: Str, text: Str) -> Bool {
   words(text).has(first_name)
 }
 
-const separators: List<Text> = [
-  ".", ",", ";", ":", "!", "?", "(", ")", "'", "\"", "-", "‘", "’", "“", "”", "–", "—", "…",
-]
-
 fn words(text: Str) -> List<Text> {
-  var plain = text_search.fold(text)
-  for separator in separators { plain = plain.replace(separator, " ") }
-
-  plain.words().list().map(word => Text(word))
+  plain = text_search.fold(text)
+  parts = unicode.split_where(plain, c => not unicode.is_word_char(c))
+  parts.filter(part => not part.is_empty()).map(word => Text(word))
 }
 
 expect is_named("Rosa Almeida", "It was “Rosa’s” coat.")
