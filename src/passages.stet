@@ -116,7 +116,8 @@ fn tidied(db: State, writer: Viewer, content: Content) -> Content {
   }
 
   Content {
-    text: PassageText.of(unicode.trim(content.text)) else fail calls.invalid("Write something first."),
+    text: PassageText.of(unicode.trim(content.text))
+      else fail calls.invalid("Write something first."),
     tagged: relative_ids.filter(id => content.tagged.has(id)),
   }
 }

@@ -46,7 +46,7 @@ test "a chapter can only be deleted once it's empty" {
     chapter = story.add_chapter("The Harbor")
     song = story.write(chapter, "We sang.", [])
     expect story.wren.send(Server.chapters.delete(story.id, chapter)) fails e
-      and e.message.contains("still has passages")
+      and e.message == "That chapter still has passages. Delete them first."
 
     story.wren.send(story.deleting(song))
     story.wren.send(Server.chapters.delete(story.id, chapter))
