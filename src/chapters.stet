@@ -40,7 +40,7 @@ export mutation delete(user: User, edit db: State, memoir_id: Text, id: Text) {
   var memoir = access.outline(db, access.writer(db, user, memoir_id))
   chapter = memoir.chapters.remove(position(memoir, id))
   if not chapter.passage_ids.is_empty() {
-    fail calls.invalid("That chapter still has passages. Move or delete them first.")
+    fail calls.invalid("That chapter still has passages. Delete them first.")
   }
 
   db.put_memoir(memoir_id, memoir)
