@@ -65,6 +65,24 @@ fn replies_are_their_own(before: State, after: State, user_id: Str) -> Bool {
   })
 }
 
+fn growth_is_within_limit(before: State, after: State, user_id: Str) -> Bool {
+  is_counted =
+    after.bytes_stored.total_change(before.bytes_stored, it => it) == growth(before, after)
+  is_counted and after.bytes_stored.all_changes(before.bytes_stored, (id, old_total, new_total) => {
+    id == user_id and (new_total else 0) <= max(storage.max_bytes, old_total else 0)
+  })
+}
+
+fn growth(before: State, after: State) -> i128 {
+  after.memoirs.total_change(before.memoirs, row => storage.outline_bytes(contents(row)))
+    + after.passages.total_change(before.passages, row => storage.passage_bytes(contents(row)))
+    + after.people.total_change(before.people, _ => storage.person_bytes)
+}
+
+fn contents<T: Copy + Owned>(row: Private<T>) -> T {
+  row.read(private_rows.read_as(row.owner)) else panic("a row's owner can read it")
+}
+
 fn opened<T: Copy + Owned>(row: Private<T>?) -> T? {
   stored = try row
   stored.read(private_rows.read_as(stored.owner))

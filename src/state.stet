@@ -9,6 +9,7 @@ import server/saved_state { Tx }
 import server/store
 import ./roles
 import ./soundness
+import ./storage
 import ./saved/outline { Memoir }
 import ./saved/persons { Account, LetterCount, Person, PersonIndexes, client_id, writer_id }
 import ./saved/wording { Passage, Reply }
@@ -16,6 +17,9 @@ import ./saved/wording { Passage, Reply }
 pub type State {
   pub accounts: store.Table<Text, Account> = store.Table(),
   pub letter_counts: store.Table<Text, LetterCount> = store.Table(),  // by account
+
+  // What each account has added, less what it has removed.
+  pub bytes_stored: store.Table<Text, Int> = store.Table(),
 
   // Each private row's owner is the id of its memoir.
   pub memoirs: store.Table<Text, Private<Memoir>> = store.Table(),
@@ -99,8 +103,17 @@ pub State is saved_state.Stored {
   // the prover show that no mutation breaks it. The rules are spelled out in rules.stet.
   fn rules(before: State, after: State, edit tx: Tx) {
     // A new table won't compile until it's listed here.
-    State { accounts, letter_counts: _, memoirs: _, people: _, seats: _, passages: _, replies: _ } =
-      after
+    State {
+      accounts,
+      letter_counts: _,
+      bytes_stored: _,
+      memoirs: _,
+      people: _,
+      seats: _,
+      passages: _,
+      replies: _,
+    } = after
+
     user_id = copy tx.user_id
 
     is_own_account = accounts.all_changes(before.accounts, (id, _, _) => id == user_id)
@@ -138,6 +151,11 @@ pub State is saved_state.Stored {
       replies_are_their_own(before, after, user_id),
     )
     proved require kept_replies
+
+    tx.guard_rule(
+      "whatever is added counts toward its author's limit",
+      growth_is_within_limit(before, after, user_id),
+    )
 
     // This leaves out only the tests that break a rule on purpose.
     if not tx.skips_proof {

@@ -49,10 +49,17 @@ fn put_person(edit db: State, id: Str, mailbox: Str, invitation: persons.Invitat
   db.people.put(("m", id), Person { name: "Someone", email: "{mailbox}@example.com", invitation })
 }
 
+// The user is charged for whatever the edit adds.
 fn is_allowed(user_id: Str, role: Int = 0, make_edit: fn(edit State)) -> Bool {
   before = sample_state()
-  var after = copy before, tx = saved_state.fake_tx(user_id, Moment.epoch(), role)
+  var after = copy before
   make_edit(edit after)
+  after.bytes_stored.put(user_id, Int(growth(before, after)))
+  keeps_rules(before, after, user_id, role)
+}
+
+fn keeps_rules(before: State, after: State, user_id: Str, role: Int = 0) -> Bool {
+  var tx = saved_state.fake_tx(user_id, Moment.epoch(), role)
   saved_state.run_rules(before, after, edit tx)
   tx.broken_rule is none
 }
@@ -132,4 +139,29 @@ test "a reply stays for as long as its passage does" {
     db.passages.remove(("m", "released"))
     db.replies.remove(("m", "released", client_id))
   })
+}
+
+test "whatever is added counts toward its author's limit" {
+  var before = sample_state()
+  earlier = each(0, storage.max_bytes)
+  before.bytes_stored.put("wren", earlier)
+  var after = copy before
+  match each(0..4) {
+    0 => put_passage(edit after, "new", held)
+    1 => put_passage(edit after, "held", Passage { ..held, text: "Rosa sang on.", revision: 2 })
+    2 => put_person(edit after, "vic", "vic", :unsent)
+    else => after.put_memoir("m", Memoir {
+      title: "Salt",
+      chapters: [outline.Chapter { id: "c", title: "One" }],
+    })
+  }
+
+  expect not keeps_rules(before, after, "wren")
+
+  payer = each("wren", "cora")
+  after.bytes_stored.put(
+    payer,
+    (before.bytes_stored.get(payer) else 0) + Int(growth(before, after)),
+  )
+  expect keeps_rules(before, after, "wren") == (payer == "wren" and earlier == 0)
 }
