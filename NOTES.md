@@ -36,6 +36,7 @@ Each memoir has one writer, one client and any number of relatives. One account 
 - Someone's reply would free a passage if they can see it, haven't answered it, and theirs is the only yes that's missing. The client's yes includes a release. In the ranking, a tie goes to whoever has more waiting.
 - The client is invited when the memoir is started. A relative hears nothing until the first passage about them is released. An invitation doesn't expire.
 - A release mails each tagged relative, unless they've declined or were mailed in the last hour. A reminder needs a day since the last mail, and reopens a declined invitation. No mail quotes the memoir.
+- One account can store 30 MB of passages, chapters and people, which is over thirty books of 80,000 words. Whatever would add more is refused. A reply or a release never is, for that reason.
 - One account can have at most 100 of those mails sent in a day (UTC). Whatever would send more is refused.
 - If a passage's words, tags or tagged addresses change while the client has it on their screen, their next answer or release is refused. They can look, and press again.
 - Each person in a memoir needs their own address, which can be corrected until they join.

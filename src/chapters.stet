@@ -4,6 +4,7 @@ import server/backend { User }
 import ./access
 import ./saved/outline { Chapter, Memoir, Title }
 import ./state { State }
+import ./storage
 
 pub data Heading { key id: Text, title: Text }
 
@@ -15,6 +16,7 @@ export query list(user: User, db: State, memoir_id: Text) -> List<Heading> {
 // Returns its id.
 export mutation add(user: User, edit db: State, memoir_id: Text, title: Title) -> Text {
   var memoir = access.outline(db, access.writer(db, user, memoir_id))
+  storage.charge(edit db, user.id, storage.title_bytes)
   id = state.random_id()
   memoir.chapters.push(Chapter { id, title })
   db.put_memoir(memoir_id, memoir)
@@ -43,6 +45,7 @@ export mutation delete(user: User, edit db: State, memoir_id: Text, id: Text) {
     fail calls.invalid("That chapter still has passages. Delete them first.")
   }
 
+  storage.charge(edit db, user.id, -storage.title_bytes)
   db.put_memoir(memoir_id, memoir)
 }
 

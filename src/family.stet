@@ -7,6 +7,7 @@ import ./letters
 import ./saved/persons { Name, Person, Relation, Role, writer_id }
 import ./soundness
 import ./state { State }
+import ./storage
 
 pub type Status = not_invited | invited | declined | joined
 pub data Details { name: Name, relation: Relation, email: Email }
@@ -77,6 +78,7 @@ fn details_of(person: Person) -> Details {
 export mutation add(user: User, edit db: State, memoir_id: Text, details: Details) -> Text {
   viewer = access.viewer_for(db, user, memoir_id)
   check_address_is_free(db, viewer, details.email)
+  storage.charge(edit db, user.id, storage.person_bytes)
 
   id = state.random_id()
   relative = Person { name: details.name, relation: details.relation, email: "{details.email}" }
@@ -131,6 +133,7 @@ export mutation remove(user: User, edit db: State, memoir_id: Text, id: Text, se
     fail calls.invalid("{person.name} can't be removed while they're tagged in a passage.")
   }
 
+  storage.charge(edit db, user.id, -storage.person_bytes)
   db.people.remove((memoir_id, id))
   if person.invitation is :accepted(account_id) { db.seats.remove((account_id, memoir_id)) }
   db.remove_replies(db.replies.all().under(memoir_id).keys().filter(key => key.2 == id))

@@ -9,6 +9,7 @@ import ./letters
 import ./saved/outline { Memoir, Title }
 import ./saved/persons { Name, Person, Role, client_id, writer_id }
 import ./state { State }
+import ./storage
 
 // `role` is the user's own.
 pub data Listed { key id: Text, cover: Cover, role: Role }
@@ -44,6 +45,7 @@ export mutation start(
     fail calls.invalid("That's your address. Your client needs their own.", field: "client_email")
   }
 
+  storage.charge(edit db, user.id, storage.title_bytes + 2 * storage.person_bytes)
   id = state.random_id()
   writer = Person { name: own.name, email: own.email, invitation: :accepted(user.id) }
   db.memoirs.insert(id, Private(id, Memoir { title }))

@@ -9,6 +9,7 @@ import ./saved/persons
 import ./saved/wording { Passage, PassageText }
 import ./soundness
 import ./state { State }
+import ./storage { passage_bytes }
 
 // What the writer enters: the words, and the ids of the relatives that they mention.
 pub data Content { text: PassageText, tagged: List<Text> = [] }
@@ -50,7 +51,9 @@ export mutation add(
   var memoir = access.outline(db, writer)
   memoir.add_passage(chapters.position(memoir, chapter_id), id)
   db.put_memoir(memoir_id, memoir)
-  db.put_passage(memoir_id, id, Passage { text, tagged })
+  passage = Passage { text, tagged }
+  storage.charge(edit db, user.id, passage_bytes(passage))
+  db.put_passage(memoir_id, id, passage)
   id
 }
 
@@ -85,6 +88,7 @@ export mutation revise(
   content = tidied(db, writer, change.over(content_of(passage)))
   if content != content_of(passage) {
     revised = Passage { text: content.text, tagged: content.tagged, revision: passage.revision + 1 }
+    storage.charge(edit db, user.id, passage_bytes(revised) - passage_bytes(passage))
     db.put_passage(memoir_id, id, revised)
   }
 
@@ -93,7 +97,9 @@ export mutation revise(
 
 export mutation delete(user: User, edit db: State, memoir_id: Text, id: Text, seen: Seen<Content>) {
   writer = access.writer(db, user, memoir_id)
-  seen.check_unchanged(content_of(access.passage(db, writer, id)))
+  passage = access.passage(db, writer, id)
+  seen.check_unchanged(content_of(passage))
+  storage.charge(edit db, user.id, -passage_bytes(passage))
 
   var memoir = access.outline(db, writer)
   memoir.drop_passage(id)

@@ -1,7 +1,9 @@
 // How much one account may store. Anyone can join, and a full server refuses everyone's changes.
 // Replies aren't counted, so that an objection is never refused for want of room.
+import calls
 import ./saved/outline { Memoir }
 import ./saved/wording { Passage }
+import ./state { State }
 
 pub const max_bytes = 30_000_000
 
@@ -13,3 +15,15 @@ pub fn outline_bytes(memoir: Memoir) -> Int { title_bytes * (1 + memoir.chapters
 
 // Besides its words, it has its keys, a place in the outline, and an id for each tag.
 pub fn passage_bytes(passage: Passage) -> Int { 200 + passage.text.size + 40 * passage.tagged.size }
+
+// `bytes` is negative for a removal. A total can be too, if others added what was removed.
+pub fn charge(edit db: State, user_id: Str, bytes: Int) {
+  total = (db.bytes_stored.get(user_id) else 0) + bytes
+  if bytes > 0 and total > max_bytes {
+    fail calls.invalid(
+      "Your account has no room for that. Delete some passages that you no longer need."
+    )
+  }
+
+  db.bytes_stored.put(user_id, total)
+}

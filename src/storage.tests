@@ -5,19 +5,37 @@ import ./passages { Content }
 
 with scenarios
 
-// Has the writer add passages of 40 KB until one is refused, or they've added 40 MB.
-fn fill(story: Story) -> Int {
-  (chapter, largest) = (story.add_chapter("More"), Content { text: "😀".repeat(10_000) })
-  for added in 0..1_000 {
-    if story.wren.post_call(Server.passages.add(story.id, chapter, largest)).status() != 200 {
-      return added
-    }
+// Has the writer add this passage until it's refused, but at most 1,000 times.
+fn fill(story: Story, chapter_id: Str, text: Str) {
+  for _ in 0..1_000 {
+    reply = story.wren.post_call(Server.passages.add(story.id, chapter_id, Content { text }))
+    if reply.status() != 200 { return }
   }
-
-  1_000
 }
 
-test "one account can't fill the server" {
+test "one account can't fill the server, and a full one holds up nobody's reply" {
   set_time_limit(5m)
-  play(() => { expect fill(Story()) < 1_000 })
+  play(() => {
+    (story, song, rosa, _) = story_with_song()
+    (more, largest) = (story.add_chapter("More"), "😀".repeat(10_000))
+    first = story.write(song.chapter_id, largest, [])
+    fill(story, more, largest)
+    fill(story, more, "x".repeat(500))
+    expect story.write(more, largest, []) fails e and e.message.contains("has no room")
+    expect story.add_chapter("Again") fails e and e.message.contains("has no room")
+    expect story.add_relative("Uma") fails e and e.message.contains("has no room")
+
+    story.reply(rosa, song, :wants_change("No."))
+    story.reword(song, "Rosa sang.")
+    story.release(song)
+
+    story.wren.send(story.deleting(first))
+    _ = story.write(more, largest, [])
+  })
+}
+
+test "there's room for thirty books of 80,000 words" {
+  passage = Passage { text: "memoir ".repeat(100), tagged: ["rosa", "tom", "uma"] }
+  book = 800 * passage_bytes(passage) + 31 * title_bytes + 42 * person_bytes
+  expect 30 * book <= max_bytes
 }
