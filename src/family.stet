@@ -3,6 +3,7 @@ import calls { Edit, Seen }
 import email { Email }
 import server/backend { Tx, User }
 import ./access { Viewer }
+import ./facts
 import ./letters
 import ./saved/persons { Name, Person, Relation, Role, writer_id }
 import ./soundness
@@ -133,10 +134,16 @@ export mutation remove(user: User, edit db: State, memoir_id: Text, id: Text, se
     fail calls.invalid("{person.name} can't be removed while they're tagged in a passage.")
   }
 
-  storage.charge(edit db, user.id, -storage.person_bytes)
+  prove if soundness.lists_each_passage_once(db) {
+    every passage_id: Text {
+      if facts.passage(db, memoir_id, passage_id) is not none { passage_ids.has(passage_id) }
+    }
+  }
+
   db.people.remove((memoir_id, id))
   if person.invitation is :accepted(account_id) { db.seats.remove((account_id, memoir_id)) }
   db.remove_replies(db.replies.all().under(memoir_id).keys().filter(key => key.2 == id))
+  storage.charge(edit db, user.id, -storage.person_bytes)
 }
 
 // Whoever has an address answers for it, so two people can't share one.
