@@ -93,7 +93,10 @@ export mutation release(
     db.put_reply(memoir_id, id, client.person_id, Reply(passage, :agreed, tx.now))
   }
 
+  spec before = db
   for relative_id in passage.tagged {
+    invariant letters.has_only_mailed(before, db, memoir_id)
+
     relative = access.family_member(db, client, relative_id)
     if relative.invitation is :declined
         or relative.was_mailed_since(tx.now - time_between_notices) {

@@ -36,6 +36,19 @@ pub fn send(edit db: State, edit tx: Tx, memoir_id: Str, person_id: Str) {
   Outbox {}.add(edit tx, memoir_id, Letter { memoir_id, person_id })
 }
 
+// Whether people's rows differ only by what `send` does in this memoir.
+pub spec fn has_only_mailed(before: State, after: State, memoir_id: Str) -> Bool {
+  every key: (Text, Text) {
+    identical(after.people.row(key), before.people.row(key))
+      or (key.0 == memoir_id
+        and before.people.row(key) is some(earlier)
+        and after.people.row(key) is some(person)
+        and person.name == earlier.name
+        and person.email == earlier.email
+        and person.invitation == if earlier.has_joined() { earlier.invitation } else { :sent })
+  }
+}
+
 fn count_letter(edit db: State, user_id: Str, today: time.Date) {
   sent = if db.letter_counts.get(user_id) is some(last) and last.day == today {
     last.count

@@ -20,6 +20,32 @@ fn only_invited_enter(before: State, after: State, user_id: Str) -> Bool {
   })
 }
 
+// Otherwise an outsider could invite themselves, or be given the part of someone who has joined.
+fn only_hosts_invite(before: State, after: State, user_id: Str) -> Bool {
+  after.people.all_changes(before.people, ((memoir_id, person_id), old_person, new_person) => {
+    is_host = before.is_seated_as(user_id, memoir_id, writer_id)
+      or before.is_seated_as(user_id, memoir_id, client_id)
+    person = new_person else return is_host and persons.role_of(person_id) is :relative
+    earlier = old_person
+      else return not before.memoirs.has(memoir_id) or (is_host and not person.has_joined())
+    is_addressee =
+      earlier.invitation is :sent and before.accounts.get(user_id)?.email == earlier.email
+    is_answer = person.invitation is :declined or person.invitation == :accepted(user_id)
+    if is_addressee
+        and is_answer
+        and person == Person { ..earlier, invitation: person.invitation } {
+      return true
+    }
+
+    is_host
+      and if earlier.has_joined() {
+        person.invitation == earlier.invitation and person.email == earlier.email
+      } else {
+        person.invitation == earlier.invitation or person.invitation is :sent
+      }
+  })
+}
+
 // Otherwise the writer could send released passages to a new address, or hide an objection.
 fn only_client_replaces(before: State, after: State, user_id: Str) -> Bool {
   after.people.all_changes(before.people, ((memoir_id, person_id), old_person, new_person) => {

@@ -128,6 +128,12 @@ pub State is saved_state.Stored {
     )
     proved require kept_seats
 
+    kept_invitations = tx.keeps_rule(
+      "only the writer and the client invite someone, and only that person answers",
+      only_hosts_invite(before, after, user_id),
+    )
+    proved require kept_invitations
+
     kept_people = tx.keeps_rule(
       "only the client can redirect or remove an invited relative",
       only_client_replaces(before, after, user_id),

@@ -79,6 +79,29 @@ test "nobody gets into a memoir without an invitation" {
   expect not is_allowed("wren", db => db.seats.put(("wren", "m"), client_id))
 }
 
+test "only the writer and the client invite someone, and only that person answers" {
+  user_id = each("wren", "cora", "rosa", "tom", "mal")
+  is_host = user_id == "wren" or user_id == "cora"
+  expect is_allowed(user_id, db => put_person(edit db, each("new", "uma"), "mal", :sent)) == is_host
+  expect is_allowed(
+    user_id,
+    db => put_person(edit db, "tom", "tom", each(:declined, :accepted(user_id))),
+  ) == (user_id == "tom")
+}
+
+// Either would be a first step toward handing their part to someone else.
+test "an invitation isn't unsent, and someone who has joined keeps their account and address" {
+  user_id = each("wren", "cora")
+  expect not is_allowed(user_id, db => put_person(edit db, "tom", "tom", :unsent))
+  expect not is_allowed(
+    user_id,
+    db => put_person(edit db, "rosa", "rosa", each(:sent, :accepted("mal"))),
+  )
+  expect not is_allowed(user_id, db => put_person(edit db, each("rosa", client_id), "mal", :sent))
+  expect not is_allowed(user_id, db => put_person(edit db, client_id, "mal", :accepted("cora")))
+  expect not is_allowed(user_id, db => db.people.remove(("m", each(writer_id, client_id))))
+}
+
 test "only the client can redirect or remove an invited relative" {
   expect is_allowed("cora", db => put_person(edit db, "tom", "mal", :sent))
   expect is_allowed("wren", db => put_person(edit db, "uma", "mal", :unsent))
