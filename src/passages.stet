@@ -32,6 +32,11 @@ export mutation add(
       and db.passages.differs_only_at(old db.passages, (memoir_id, result))
   }
 
+  claim if succeeds {
+    facts.passage(db, memoir_id, result) is some(saved)
+      and is_as_entered(content_of(saved), content)
+  }
+
   // Only the new id is added to the outline, and only once.
   claim if succeeds {
     facts.memoir(old db, memoir_id) is some(before)
@@ -73,6 +78,14 @@ export mutation revise(
       or facts.is_cleared(db, memoir_id, other) == facts.is_cleared(old db, memoir_id, other)
   }
 
+  // What's saved is what the writer entered.
+  claim if succeeds {
+    facts.passage(old db, memoir_id, id) is some(earlier)
+      and facts.passage(db, memoir_id, id) is some(saved)
+      and content_of(saved) == result
+      and is_as_entered(result, entered(change, content_of(earlier)))
+  }
+
   // A passage that changes goes back to the client.
   claim identical(db.passages, old db.passages)
     or facts.passage(db, memoir_id, id)?.is_released == false
@@ -96,6 +109,26 @@ export mutation revise(
 }
 
 export mutation delete(user: User, edit db: State, memoir_id: Text, id: Text, seen: Seen<Content>) {
+  claim if succeeds {
+    facts.passage(db, memoir_id, id) is none
+      and db.passages.differs_only_at(old db.passages, (memoir_id, id))
+  }
+
+  // The other passages keep their replies.
+  claim every key: (Text, Text, Text) {
+    (key.0 == memoir_id and key.1 == id) or identical(db.replies.row(key), old db.replies.row(key))
+  }
+
+  claim if succeeds {
+    facts.memoir(old db, memoir_id) is some(before)
+      and facts.memoir(db, memoir_id) is some(after)
+      and after.has_only_dropped(before, id)
+      and db.memoirs.differs_only_at(old db.memoirs, memoir_id)
+      and every other: Text {
+        after.times_listed(other) == if other == id { 0 } else { before.times_listed(other) }
+      }
+  }
+
   writer = access.writer(db, user, memoir_id)
   passage = access.passage(db, writer, id)
   seen.check_unchanged(content_of(passage))
@@ -110,6 +143,7 @@ export mutation delete(user: User, edit db: State, memoir_id: Text, id: Text, se
 
 // A stray space or another order of tags shouldn't cost anyone's agreement.
 fn tidied(db: State, writer: Viewer, content: Content) -> Content {
+  claim if succeeds { is_as_entered(result, content) }
   claim if succeeds {
     every id in result.tagged {
       persons.role_of(id) is :relative and db.people.has((writer.memoir_id, id))
@@ -126,4 +160,14 @@ fn tidied(db: State, writer: Viewer, content: Content) -> Content {
       else fail calls.invalid("Write something first."),
     tagged: relative_ids.filter(id => content.tagged.has(id)),
   }
+}
+
+// A tag that went missing would let the passage be printed without that relative being asked.
+spec fn is_as_entered(saved: Content, content: Content) -> Bool {
+  saved.text == unicode.trim(content.text)
+    and every id: Text { saved.tagged.has(id) == content.tagged.has(id) }
+}
+
+spec fn entered(change: Edit<Content>, saved: Content) -> Content {
+  change.over(saved) catch _ { saved }
 }

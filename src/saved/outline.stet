@@ -32,7 +32,17 @@ pub fn Memoir.add_passage(edit self, chapter_at: Size, id: Str) {
   @chapters[chapter_at].passage_ids.push(id)
 }
 
+// Whether this has `other`'s title and passages, apart from `id`.
+pub spec fn Memoir.has_only_dropped(self, other: Memoir, id: Str) -> Bool {
+  @title == other.title
+    and @chapters.size == other.chapters.size
+    and every i, chapter in @chapters {
+      chapter.passage_ids == other.chapters[i].passage_ids.filter(it => it != id)
+    }
+}
+
 pub fn Memoir.drop_passage(edit self, id: Str) {
+  claim @has_only_dropped(old self, id)
   claim every other: Text {
     @times_listed(other) == if other == id { 0 } else { old @times_listed(other) }
   }
@@ -41,6 +51,7 @@ pub fn Memoir.drop_passage(edit self, id: Str) {
 }
 
 fn Chapter.without(self, id: Str) -> Chapter {
+  claim result.passage_ids == @passage_ids.filter(it => it != id)
   claim every other: Text {
     result.passage_ids.count(it => it == other)
       == if other == id { 0 } else { @passage_ids.count(it => it == other) }
