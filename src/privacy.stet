@@ -310,6 +310,61 @@ pub fn a_new_passage_leaves_no_trace(
   }
 }
 
+pub fn releasing_to_others_leaves_no_trace(
+  watcher: Text,
+  user: User,
+  edit db: State,
+  edit tx: Tx,
+  memoir_id: Text,
+  id: Text,
+  seen: Seen<Version>,
+  also_agree: Bool,
+) {
+  proved require look_alike(db, db, watcher, memoir_id)
+  proved require db.seats.row((watcher, memoir_id)) is some(person_id)
+    and not seen.value.content.tagged.has(person_id)
+  claim if succeeds { look_alike(old db, db, watcher, memoir_id) }
+
+  spec before = db
+  decisions.release(user, edit db, edit tx, memoir_id, id, seen, also_agree)
+  proof if db.seats.row((watcher, memoir_id)) is some(person_id) {
+    same_released_ids(before, db, memoir_id, person_id)
+  }
+}
+
+pub fn deleting_a_hidden_passage_leaves_no_trace(
+  watcher: Text,
+  user: User,
+  edit db: State,
+  memoir_id: Text,
+  id: Text,
+  seen: Seen<Content>,
+) {
+  proved require look_alike(db, db, watcher, memoir_id)
+  proved require db.seats.row((watcher, memoir_id)) is some(person_id)
+    and not facts.is_released_to(db, memoir_id, id, person_id)
+  claim if succeeds { look_alike(old db, db, watcher, memoir_id) }
+
+  spec before = db
+  passages.delete(user, edit db, memoir_id, id, seen)
+  proof if db.seats.row((watcher, memoir_id)) is some(person_id) {
+    prove every ids: List<Text> {
+      ids
+          .filter(it => it != id)
+          .filter(it => facts.is_released_to(before, memoir_id, it, person_id))
+        == ids.filter(it => facts.is_released_to(before, memoir_id, it, person_id))
+    } by {
+      dropping_what_is_filtered_out(
+        ids,
+        id,
+        it => facts.is_released_to(before, memoir_id, it, person_id),
+      )
+    }
+
+    same_released_ids(before, db, memoir_id, person_id)
+  }
+}
+
 proof fn same_released_ids(a: State, b: State, memoir_id: Str, person_id: Str) {
   spec (in_a, in_b) =
     (facts.memoir(a, memoir_id)?.chapters else [], facts.memoir(b, memoir_id)?.chapters else [])
@@ -345,4 +400,11 @@ proof fn filters_agree(a: [Chapter], b: [Chapter], keep: fn(Text) -> Bool) {
     == b.flat_map(chapter => chapter.passage_ids).filter(keep)
 
   if a.size > 0 { filters_agree(a[1..], b[1..], keep) }
+}
+
+proof fn dropping_what_is_filtered_out(ids: [Text], id: Text, keep: fn(Text) -> Bool) {
+  require not keep(id)
+  claim ids.filter(it => it != id).filter(keep) == ids.filter(keep)
+
+  if ids.size > 0 { dropping_what_is_filtered_out(ids[1..], id, keep) }
 }
