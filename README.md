@@ -22,27 +22,29 @@ These are proved of the server. Each says where its proof stops.
 - Their screen has just the released passages that they're tagged in, in order, each with their own reply.
 - Their screen, and whether and why a reply of theirs is refused, are the same whatever is in any other passage, anyone else's reply, the chapters or another relative's details. Their lists of memoirs and invitations are the same whatever the saved passages and replies are.
 - The memoir's other 19 routes each give them a fixed refusal. src/privacy.stet lists those by hand, so a new route is only tested until it's added there.
-- Someone else's reply, a new passage, or a revision of one that's hidden from them changes nothing on their screen. The same for releasing or deleting a hidden passage is only tested. So is that the routes for accounts, starting a memoir and answering an invitation give nothing away, and that one memoir gives away nothing of another.
+- Someone else's reply, a new passage, a release to others, or revising or deleting a passage that's hidden from them changes nothing on their screen. It's only tested that the routes for accounts, starting a memoir and answering an invitation give nothing away, and that one memoir gives away nothing of another.
 
 **Replies and changes**
-- A reply is saved as its author's own, with their verdict, and only if the words that their browser says it showed are the passage's. A release also needs the tags and addresses to be the ones shown. A reply from a screen that's up to date is always taken, but that such a release is taken is only tested. So is that the page sends what it really showed.
+- A reply is saved as its author's own, with their verdict, and only if the words that their browser says it showed are the passage's. A release also needs the tags and addresses to be the ones that the browser says it had. A reply from a screen that's up to date is always taken, but that such a release is taken is only tested. So is that the page sends what it really showed.
+- A passage is saved with just the words and tags that the writer sent, less any space at its ends. Deleting one changes no other passage or its replies.
 - Rewording or retagging a passage changes no reply and no other passage, and leaves that one uncleared and unreleased.
 - No mutation lets someone reply for another, or to a passage that isn't open to them. Only the writer changes the manuscript, and only the client releases.
-- Nobody enters another's memoir without an invitation to their account's address, and only the client can redirect or remove an invited relative. That the address is really theirs is only tested.
+- Nobody enters another's memoir without an invitation to their account's address. Only its writer and its client can invite, and only the client can redirect or remove an invited relative. Nobody who has joined is replaced by another account. That the address is really theirs, and that a release invites everyone who is tagged, are only tested.
 - Each saved passage is in just one place in the chapters, and only the memoir's relatives are tagged. Each person has at most one account, and each account at most one part in a memoir.
 
 That last point, and that no saved reply is to a revision that its passage hasn't reached, are proved of a new server and of every change. The proofs above rely on them to cover every saved passage. They aren't checked at run time, so they'd say nothing of rows that an upgrade had converted wrongly.
 
 The proofs trust Stet's store, and its sign-in to say who is calling. They say nothing of how long a call takes, or of one that panics.
 
-**Checked at run time, on every change:** only staff can change someone else's account. The proved rules about who may enter, write, release and reply are checked then too.
+**Checked at run time, on every change:** only staff can change someone else's account, and whatever is added to the passages, chapters or people counts toward its author's limit. The proved rules about who may enter, write, release and reply are checked then too.
 
 **Only tested:** the page, the mail and its limits, accounts, and the writer's and the client's view of a chapter. Besides scenes of each screen:
 - src/access.tests tries every route from another memoir, and as each role that may not use it, apart from a release, which src/privacy.tests tries as each role. It also searches for a request that panics.
 - src/privacy.tests plays scenes with and without a hidden passage or reply, and compares what each route sends a relative, apart from the one that sets a password. It also has people act at once.
+- src/writing.tests leaves each form for long text in each way, and checks that the writing comes back.
 - src/facts.tests compares the server with a plain model of the rules, over generated steps and restarts.
 
-The page uses Stet's data table, diff view, dialogs, menus, toasts and MultiSelect. It leaves out tabs, since each screen has an address, and extra/sortable, since chapters and passages can't be reordered yet.
+The page uses Stet's data table, diff view, dialogs, menus, toasts, drafts and MultiSelect. It leaves out tabs, since each screen has an address, and extra/sortable, since chapters and passages can't be reordered yet.
 
 ## Where things are
 - src/ is the server. Start with src/saved/ for the data, rules.stet for how it may change, access.stet for who may see it, and clearance.stet for what may be printed. facts.stet, soundness.stet and privacy.stet are only for the proofs.
@@ -55,6 +57,7 @@ Stet's pages are experimental, and `stet doc KNOWN.pages` lists their known bugs
 For a hosting service, run `stet release --verify --target x86_64-linux-gnu` and then `stet deploy docker`, which adds a Dockerfile and out/backup. Ship everything in out/, and give it these settings. `stet doc DEPLOY BACKUPS` has the rest.
 - HOST=0.0.0.0 serves other machines, and PORT is 8080 by default. HOSTS lists the names that people call it by, separated by commas, such as notes.example.com or a router's nas.lan or nas.fritz.box. The server refuses any other, apart from an address or a local name such as localhost.
 - STET_BEHIND_PROXY=https says that a proxy in front of it handles TLS. With no proxy, as on a local network, set it to `none`. Passwords and cookies then travel unencrypted.
+- STET_MEMORY is the memory that it may use, and the saved rows have to fit in half of it. Each account can store 30 MB (src/storage.stet), besides its replies.
 - DATA is the folder that it saves in, which has to be on a disk that lasts. After the first start, set DATA_THERE=1, so that it won't start empty if that disk is missing. Back it up with `out/backup --from FOLDER --to NEW_FOLDER`, and never with cp.
 - ADMIN_EMAIL and ADMIN_PASSWORD add an admin. Use an address that's yours, since its mail can reset the password. If no admin can sign in, a new address adds another.
 - SMTP is the mail relay's HOST:PORT, and SMTP_LOGIN is user:password@HOST if it needs a login. MAIL_FROM is the sender's address, and SITE_URL is where a mail's links lead.

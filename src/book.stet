@@ -24,7 +24,7 @@ export query today(user: User, db: State, memoir_id: Text) -> Book {
       }
   }
 
-  // Nobody is printed against their will.
+  // Nothing is printed against the will of the client, or of anyone who is tagged in it.
   claim if succeeds {
     facts.memoir(db, memoir_id) is some(memoir) and every i, chapter in memoir.chapters {
       every text in result.chapters[i].passages {
