@@ -223,3 +223,28 @@ test "a double click doesn't get past the stop, and a request for a change survi
     expect story.entry(passage).client.last_reply?.verdict == some(:wants_change("Say why."))
   })
 }
+
+test "a press is stopped if the words or an address are changed and then changed back"
+    with test_tabs {
+  is_address = each(false, true)
+  play(() => {
+    story = Story()
+    rosa = story.add_relative("Rosa")
+    passage = story.write(story.add_chapter("One"), "Rosa stole.", [copy rosa])
+    tab = story.cora.open_tab("/memoirs/{story.id}/chapters/{passage.chapter_id}")
+    for (text, mailbox) in [("Rosa sang.", "rose"), ("Rosa stole.", "rosa")] {
+      if is_address {
+        _ = story.wren.send(story.readdressing(rosa, mailbox))
+      } else {
+        story.reword(passage, text)
+      }
+
+      wait(5s)
+    }
+
+    tab.click("Agree and release 1.1")
+    expect story.entry(passage).stage is :with_client
+    tab.click("Agree and release 1.1")
+    expect story.entry(passage).stage is :with_relatives
+  })
+}
