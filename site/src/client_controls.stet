@@ -15,17 +15,27 @@ pub view ClientControls(memoir: Listed, members: List<Member>, entry: Entry) {
   live has_agreed = @version.client_answer is :agreed
   var is_asking = drafts.exists(request_draft(entry.id))
 
-  // A decision is on the passage as it was when the screen opened, until the server has refused one
-  // and so told them of a change. `calls.deciding_on` won't do, since it lets through a button that
-  // the change has brought, and a revision swaps these buttons for one another.
-  var noticed = entry.version
-  live known = Version { ..@version, content: @noticed.content, addresses: @noticed.addresses }
+  // After the writer's change, a decision is sent for the version before it, so that the server
+  // refuses it and says why. `calls.deciding_on` won't do, since it lets through a button that the
+  // change has brought, and a revision swaps these buttons for one another.
+  var latest = entry.version
+  var superseded: Version? = none
 
-  // allow(unchecked-edit): a refresh doesn't change `noticed`
-  live seen = Seen.of(@known)
+  // allow(unchecked-edit): `superseded` catches a refresh
+  live seen = Seen.of(@superseded else @version)
+
+  task watch_for_changes {
+    restart on @version
+
+    if @latest.content != @version.content or @latest.addresses != @version.addresses {
+      @superseded = @latest
+    }
+
+    @latest = @version
+  }
 
   fn take_note(refusal: CallError) {
-    if refusal.code == "changed_elsewhere" { @noticed = @version }
+    if refusal.code == "changed_elsewhere" { @superseded = none }
   }
 
   fn answer(verdict: Verdict) {
