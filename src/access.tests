@@ -41,10 +41,11 @@ test "only staff can tell what a member's email address is" with scenarios {
 }
 
 // The proofs say nothing of a call that panics. This looks for one, with the same set-up. Each
-// seed takes most of a minute, so it tries four of the 128.
+// seed takes most of a minute, so it tries six of the 128. The first four never save a
+// relative's reply.
 test "no request panics or breaks a rule" with scenarios {
   set_time_limit(10m)
-  request_search.run(play, each(0, 1, 2, 3), set_up_users)
+  request_search.run(play, each(0, 1, 2, 3, 6, 7), set_up_users)
 }
 
 // List what a lower role may use after `except`, so that a route that's added later is refused too.
