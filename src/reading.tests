@@ -3,6 +3,7 @@ import server/scenarios { wait }
 import ./account { joined }
 import ./helpers { Story, story_with_song }
 import ./main { play }
+import ./book
 import ./decisions
 
 with scenarios
@@ -133,4 +134,36 @@ test "a relative who opens the client's address is told why they can't" with tes
     tab = rosa.user.open_tab("/memoirs/{story.id}")
     expect tab.is_visible("Only the writer and the client have the whole memoir.")
   })
+}
+
+// ## What a relative is promised
+
+const explanation =
+  "A passage needs your agreement for as long as it's on this page, and you can change your mind. "
+    + "Cora and the writer, Wren, choose what's on this page, and a passage that leaves it may be printed without your agreement. "
+    + "Only they see your replies."
+
+test "a relative has been told that a passage which leaves their page may be printed"
+    with test_tabs {
+  play(() => {
+    (story, song, rosa, tom) = story_with_song()
+    ring = story.write(song.chapter_id, "Rosa sold the ring.", [rosa.id])
+    story.release(ring)
+    story.reply(rosa, ring, :wants_change("I didn't."))
+    tab = rosa.user.open_tab("/reading/{story.id}")
+    expect tab.is_visible(explanation)
+
+    _ = story.wren.send(story.revising(ring, "Rosa sold the ring.", []))
+    coras = story.cora.open_tab("/memoirs/{story.id}/chapters/{song.chapter_id}")
+    expect coras.is_visible("Rosa objected, and is no longer tagged")
+    coras.click("Agree to 1.2")
+    expect printed(story) == ["Rosa sold the ring."]
+    wait(5s)
+    expect tab.is_visible(explanation) and not tab.is_visible("Rosa sold the ring.")
+    expect tom.user.open_tab("/reading/{story.id}").is_visible(explanation)
+  })
+}
+
+fn printed(story: Story) -> List<Text> {
+  story.cora.send(Server.book.today(story.id)).chapters.flat_map(chapter => chapter.passages)
 }
