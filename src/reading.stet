@@ -27,6 +27,13 @@ export query mine(user: User, db: State, memoir_id: Text) -> Reading {
       and every shown in result.excerpts { may_read(db, memoir_id, person_id, shown) }
   }
 
+  // What their screen promises: a passage needs their agreement for as long as it's there.
+  claim if succeeds {
+    every shown in result.excerpts {
+      shown.answer is :agreed or not facts.is_cleared(db, memoir_id, shown.id)
+    }
+  }
+
   viewer = access.viewer_for(db, user, memoir_id)
   Reading { cover: access.cover(db, viewer), excerpts: excerpts(db, viewer) }
 }

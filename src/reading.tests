@@ -1,4 +1,4 @@
-import test_tabs { css }
+import test_tabs { css, open_tab }
 import server/scenarios { wait }
 import ./account { joined }
 import ./helpers { Story, story_with_song }
@@ -161,6 +161,49 @@ test "a relative has been told that a passage which leaves their page may be pri
     wait(5s)
     expect tab.is_visible(explanation) and not tab.is_visible("Rosa sold the ring.")
     expect tom.user.open_tab("/reading/{story.id}").is_visible(explanation)
+  })
+}
+
+type Leaving = untagged | retyped | reworded_without_her | taken_back
+
+// These are all of the screen's words about the rule, so that a new promise has to be tried here.
+test "however a passage leaves a relative's page, what they were told comes true" with test_tabs {
+  (leaving, has_objected) = (each(Leaving.all), each(false, true))
+  told = [explanation, "A passage leaves this page when it's reworded, and may not come back."]
+  play(() => {
+    (story, song, rosa, tom) = story_with_song()
+    story.reply(tom, song, :agreed)
+    if has_objected { story.reply(rosa, song, :wants_change("No.")) }
+    tab = rosa.user.open_tab("/reading/{story.id}")
+    expect tab.texts(css("main .muted")) == told and printed(story).is_empty()
+
+    var latest = copy song
+    match leaving {
+      :untagged => _ = story.wren.send(story.revising(song, "Rosa and Tom sang.", []))
+      :reworded_without_her => _ = story.wren.send(story.revising(song, "We sang.", []))
+      :taken_back => story.cora.send(Server.decisions.take_back(story.id, song.id))
+      :retyped => {
+        story.wren.send(story.deleting(song))
+        latest = story.write(song.chapter_id, "Rosa and Tom sang.", [])
+      }
+    }
+
+    story.cora.send(story.answering(latest, :agreed))
+    wait(5s)
+    expect printed(story).is_empty() == (leaving is :taken_back)
+    expect tab.texts(css("main .muted")) == told and tab.count(css("article")) == 0
+  })
+}
+
+test "the welcome page promises a relative no more than their own page does" with test_tabs {
+  play(() => {
+    tab = open_tab("/")
+    expect tab.texts(css(".headline, li p")) == [
+      "One life story, checked with the family.",
+      "The writer sets it down in passages, and tags the relatives in each.",
+      "The client reads it all, and chooses what to release for checking.",
+      "Each relative reads only the passages that the writer and the client put on their page. A passage needs their agreement for as long as it's there.",
+    ]
   })
 }
 
