@@ -1,7 +1,6 @@
 # Notes
 
 ## Open questions
-- **Should an objection outlast its tag?** The brief only asks those who are tagged, so today it doesn't, though a relative's screen says that a passage "goes into the book only if you agree". If the writer removes an objector's tag, the client is shown the objection and can print the same words. If the writer deletes the passage and types it again, the client isn't even shown it. The relative is told of neither. The alternative is to keep those words out of the book until the objector agrees.
 - **Does a release cover later rewordings?** We say no. A reworded passage goes back to the client, so that no relative reads words that the client hasn't chosen to show them.
 - **Is a passage still printable once the client takes its release back?** We say no, since its relatives can no longer read it or change their minds.
 - **What about a relative who has died, or never answers?** Nobody can answer for them. Their passages stay out until the tag is removed.
@@ -33,6 +32,7 @@ Each memoir has one writer, one client and any number of relatives. One account 
 ## Other rules
 - Releasing and agreeing are separate, though the client can do both with one press. A passage with no tags needs only the client's agreement.
 - Anyone can change their reply for as long as they can see the passage. Only their latest counts.
+- An objection doesn't outlast its tag, since a wrong tag must be removable. The client is still shown it, unless the passage was deleted and typed again. Every relative is told, in the same words, that a passage needs their agreement for as long as it's on their page, that the writer and the client choose what's there, and that one which leaves may be printed without them.
 - A relative's reply is to the words, so it still counts after a change of tags, or if the same words are put back. The client is asked again after every change.
 - Saving a passage with the same words and tags changes nothing. Space at either end of it is ignored.
 - A chapter is ready when it has passages and all of them are cleared. The book has every cleared passage, and leaves out a chapter that has none. A printout doesn't show that anything was left out.

@@ -30,7 +30,7 @@ test "signing out leads to the welcome screen" with test_tabs {
     tab = joined("Wren").open_tab("/")
     tab.click("Your account")
     tab.click("Sign out")
-    expect tab.is_visible("One life story, with everyone's blessing.")
+    expect tab.is_visible("One life story, checked with the family.")
     expect not tab.is_visible("Your account")
   })
 }

@@ -20,8 +20,11 @@ view ReadingScreen(memoir_id: Text) at "/reading/{memoir_id}" in MemberLayout {
       <p class="eyebrow">{@cover.title}</p>
       <h1>"You're in {@cover.client}'s memoir"</h1>
     </hgroup>
+    // These words never vary, since a change in them could give away what's hidden.
     <p class="muted">
-      "A passage here goes into the book only if you agree to it, and you can change your mind. Only {@cover.client} and the writer, {@cover.writer}, see your replies."
+      "A passage needs your agreement for as long as it's on this page, and you can change your mind. "
+      "{@cover.client} and the writer, {@cover.writer}, choose what's on this page, and a passage that leaves it may be printed without your agreement. "
+      "Only they see your replies."
     </p>
   </div>
   if @total == 0 {
@@ -39,7 +42,7 @@ view ReadingScreen(memoir_id: Text) at "/reading/{memoir_id}" in MemberLayout {
     <ExcerptCard memoir_id={memoir_id} cover={@cover} number="{i + 1}" excerpt={excerpt}/>
   }
   <small class="muted">
-    "A passage that's being reworded leaves this page until {@cover.client} releases it again."
+    "A passage leaves this page when it's reworded, and may not come back."
   </small>
 }
 

@@ -6,7 +6,7 @@ pub view Welcome() {
   <main>
     <div class="stack">
       <p class="eyebrow">"Am I in Your Memoir"</p>
-      <p class="headline">"One life story, with everyone's blessing."</p>
+      <p class="headline">"One life story, checked with the family."</p>
       <ol>
         <li>
           <Icon name={icons.feather}/>
@@ -25,7 +25,7 @@ pub view Welcome() {
           <Icon name={icons.heart_handshake}/>
           <p>
             <strong>"Each relative"</strong>
-            " reads only the passages about them, which aren't printed until they agree."
+            " reads only the passages that the writer and the client put on their page. A passage needs their agreement for as long as it's there."
           </p>
         </li>
       </ol>
