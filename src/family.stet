@@ -82,7 +82,7 @@ export mutation add(user: User, edit db: State, memoir_id: Text, details: Detail
   storage.charge(edit db, user.id, storage.person_bytes)
 
   id = state.random_id()
-  relative = Person { name: details.name, relation: details.relation, email: "{details.email}" }
+  relative = Person { name: details.name, relation: details.relation, email: "{details.email}", added_by: user.id }
   db.people.insert((memoir_id, id), relative)
   id
 }
@@ -143,7 +143,7 @@ export mutation remove(user: User, edit db: State, memoir_id: Text, id: Text, se
   db.people.remove((memoir_id, id))
   if person.invitation is :accepted(account_id) { db.seats.remove((account_id, memoir_id)) }
   db.remove_replies(db.replies.all().under(memoir_id).keys().filter(key => key.2 == id))
-  storage.charge(edit db, user.id, -storage.person_bytes)
+  storage.refund_person(edit db, user.id, person)
 }
 
 // Whoever has an address answers for it, so two people can't share one.

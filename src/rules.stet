@@ -95,7 +95,17 @@ fn growth_is_within_limit(before: State, after: State, user_id: Str) -> Bool {
   is_counted =
     after.bytes_stored.total_change(before.bytes_stored, it => it) == growth(before, after)
   is_counted and after.bytes_stored.all_changes(before.bytes_stored, (id, old_total, new_total) => {
-    id == user_id and (new_total else 0) <= max(storage.max_bytes, old_total else 0)
+    (earlier, total) = (old_total else 0, new_total else 0)
+    if id == user_id { return total <= max(storage.max_bytes, earlier) }
+
+    // Anyone else only gets back the room of the relatives that they added.
+    freed = -after.people.total_change(before.people, it => if it.added_by == id {
+      storage.person_bytes
+    } else {
+      0
+    })
+
+    freed >= 0 and i128(total) == i128(earlier) - freed
   })
 }
 

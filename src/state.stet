@@ -18,7 +18,7 @@ pub type State {
   pub accounts: store.Table<Text, Account> = store.Table(),
   pub letter_counts: store.Table<Text, LetterCount> = store.Table(),  // by account
 
-  // What each account has added, less what it has removed.
+  // What each account has added, less what has been removed of that.
   pub bytes_stored: store.Table<Text, Int> = store.Table(),
 
   // Each private row's owner is the id of its memoir.

@@ -188,3 +188,13 @@ test "whatever is added counts toward its author's limit" {
   )
   expect keeps_rules(before, after, "wren") == (payer == "wren" and earlier == 0)
 }
+
+test "someone else's total only falls by the relatives that they added" {
+  var before = sample_state()
+  _ = before.people.update(("m", "uma"), uma => { uma.added_by = "cora" })
+  var after = copy before
+  after.people.remove(("m", "uma"))
+  refunded = each("cora", "rosa")
+  after.bytes_stored.put(refunded, -storage.person_bytes)
+  expect keeps_rules(before, after, "wren") == (refunded == "cora")
+}

@@ -2,6 +2,7 @@
 // Replies aren't counted, so that an objection is never refused for want of room.
 import calls
 import ./saved/outline { Memoir }
+import ./saved/persons { Person }
 import ./saved/wording { Passage }
 import ./state { State }
 
@@ -16,7 +17,7 @@ pub fn outline_bytes(memoir: Memoir) -> Int { title_bytes * (1 + memoir.chapters
 // Besides its words, it has its keys, a place in the outline, and an id for each tag.
 pub fn passage_bytes(passage: Passage) -> Int { 200 + passage.text.size + 40 * passage.tagged.size }
 
-// `bytes` is negative for a removal. A total can be too, if others added what was removed.
+// `bytes` is negative for a removal. A total can be too, if it's for rows from an early release.
 pub fn charge(edit db: State, user_id: Str, bytes: Int) {
   total = (db.bytes_stored.get(user_id) else 0) + bytes
   if bytes > 0 and total > max_bytes {
@@ -26,4 +27,9 @@ pub fn charge(edit db: State, user_id: Str, bytes: Int) {
   }
 
   db.bytes_stored.put(user_id, total)
+}
+
+// The writer and the client can each remove a relative that the other added.
+pub fn refund_person(edit db: State, remover_id: Str, person: Person) {
+  charge(edit db, person.added_by else remover_id, -person_bytes)
 }

@@ -1,4 +1,4 @@
-import server/scenarios
+import server/scenarios { stored_rows }
 import ./helpers { Story, story_with_song }
 import ./main { play }
 import ./passages { Content }
@@ -31,6 +31,16 @@ test "one account can't fill the server, and a full one holds up nobody's reply"
 
     story.wren.send(story.deleting(first))
     _ = story.write(more, largest, [])
+  })
+}
+
+test "a relative's room goes back to whoever added them" {
+  play(() => {
+    story = Story()
+    before = stored_rows("bytes_stored").map(row => copy row.value)
+    uma = story.add_relative("Uma")
+    story.cora.send(story.removing(uma))
+    expect stored_rows("bytes_stored").map(row => copy row.value) == before
   })
 }
 

@@ -23,6 +23,9 @@ pub data Person {
   email: Text,
   invitation: Invitation = :unsent,
   mailed_at: Moment? = none,
+
+  // The account that added a relative. Early releases didn't record it.
+  added_by: Text? = none,
 }
 
 pub fn Person.has_joined(self) -> Bool { @invitation is :accepted(_) }
