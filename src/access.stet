@@ -29,7 +29,7 @@ const no_such_memoir = "That memoir doesn't exist, or you aren't part of it."
 
 pub fn Viewer.role(self) -> Role { persons.role_of(@person_id) }
 
-pub type Action = read_everything | write | decide
+pub type Action = read_everything | write | decide | delete
 
 pub table refusal(action: Action, role: Role) -> Str? {
   :read_everything | :writer or :client => none
@@ -38,6 +38,8 @@ pub table refusal(action: Action, role: Role) -> Str? {
   :write           | _                  => "Only the writer can change the manuscript."
   :decide          | :client            => none
   :decide          | _                  => "Only the client can decide that."
+  :delete          | :writer            => none
+  :delete          | _                  => "Only the writer can delete the memoir."
 }
 
 pub fn Viewer.permit(self, action: Action) {

@@ -64,8 +64,10 @@ const not_for_relatives = "/_calls/* except /_calls/reading/* {open_to_all}"
 const not_for_staff = "/_calls/* except /_calls/people/* {open_to_all}"
 const not_for_writers = "/_calls/decisions/* /_calls/reading/answer"
 
-const not_for_clients =
-  "/_calls/passages/* /_calls/chapters/* /_calls/reading/answer except /_calls/chapters/list"
+const not_for_clients = """
+  /_calls/passages/* /_calls/chapters/* /_calls/reading/answer /_calls/memoirs/delete
+  except /_calls/chapters/list
+  """
 
 // This is called for each of two memoirs, on one server. If the test can't make an export work, it
 // prints a line to add here, and a release waits for that.
@@ -137,4 +139,8 @@ fn change_everything(story: Story, name: Str, rosa: Relative) {
   wait(25h)
   story.cora.send(Server.progress.remind(story.id, rosa.id))
   story.reply(rosa, song, :agreed)
+
+  spare = story.wren.send(Server.memoirs.start("Spare {name}", "cora-{name}", address("cora-{name}")))
+  story.cora.send(Server.invitations.accept(spare))
+  story.wren.send(Server.memoirs.delete(spare, "Spare {name}"))
 }

@@ -27,9 +27,13 @@ pub fn letters_to(mailbox: Str, since: Checkpoint) -> List<Text> {
 // what's saved now, for a test to send when it likes, as anyone.
 pub data Story { id: Text, wren: TestClient, cora: TestClient }
 
-pub fn Story.new() -> Story {
-  (wren, cora) = (joined("Wren"), joined("Cora"))
-  id = wren.send(Server.memoirs.start("Salt and Oranges", "Cora", address("cora")))
+pub fn Story.new() -> Story { begin(joined("Wren"), joined("Cora"), "Salt and Oranges") }
+
+// Another memoir, by the same two.
+pub fn Story.sequel(self, title: Str) -> Story { begin(@wren, @cora, title) }
+
+fn begin(wren: TestClient, cora: TestClient, title: Str) -> Story {
+  id = wren.send(Server.memoirs.start(title, "Cora", address("cora")))
   cora.send(Server.invitations.accept(id))
   Story { id, wren, cora }
 }

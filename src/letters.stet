@@ -36,6 +36,9 @@ pub fn send(edit db: State, edit tx: Tx, memoir_id: Str, person_id: Str) {
   Outbox {}.add(edit tx, memoir_id, Letter { memoir_id, person_id })
 }
 
+// A letter that the relay is already taking may still arrive.
+pub fn cancel_all(edit tx: Tx, memoir_id: Str) { Outbox {}.remove_for(edit tx, memoir_id) }
+
 // Whether people's rows differ only by what `send` does in this memoir.
 pub spec fn has_only_mailed(before: State, after: State, memoir_id: Str) -> Bool {
   every key: (Text, Text) {

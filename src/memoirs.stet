@@ -1,6 +1,7 @@
-// Starting a memoir, and listing one's own.
+// Starting and deleting a memoir, and listing one's own.
 import calls
 import email { Email }
+import unicode
 import server/backend { Tx, User }
 import server/private_rows { Private }
 import ./access { Cover, Viewer }
@@ -55,3 +56,25 @@ export mutation start(
   letters.send(edit db, edit tx, id, client_id)
   id
 }
+
+// A client who has joined can't be replaced, so this is how the writer shuts out the wrong one.
+export mutation delete(user: User, edit db: State, edit tx: Tx, memoir_id: Text, title: Text) {
+  writer = access.viewer_for(db, user, memoir_id)
+  writer.permit(:delete)
+  memoir = access.outline(db, writer)
+  if as_shown(title) != as_shown(memoir.title) {
+    fail calls.invalid("That isn't the memoir's title, so nothing was deleted.", field: "title")
+  }
+
+  written = memoir.passage_ids().sum(id => storage.passage_bytes(access.passage(db, writer, id)))
+  storage.charge(edit db, user.id, -(storage.outline_bytes(memoir) + written))
+  for person in access.people(db, writer).values() {
+    storage.refund_person(edit db, user.id, person)
+  }
+
+  db.remove_memoir(memoir_id)
+  letters.cancel_all(edit tx, memoir_id)
+}
+
+// A page doesn't show a title's extra spaces or how its accents were typed, so those can't matter.
+fn as_shown(title: Str) -> Text { unicode.nfc(unicode.trim(title)).words().list().join(" ") }

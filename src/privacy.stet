@@ -169,6 +169,7 @@ pub type Call =
   | family_remove(Text, Seen<Details>)
   | manuscript_chapter(Text)
   | memoirs_one
+  | memoirs_delete(Text)
   | passages_add(Text, Content)
   | passages_revise(Text, Edit<Content>)
   | passages_delete(Text, Seen<Content>)
@@ -193,6 +194,7 @@ fn make(call: Call, user: User, edit db: State, edit tx: Tx, memoir_id: Text) {
     :family_remove(id, seen) => family.remove(user, edit db, memoir_id, id, seen)
     :manuscript_chapter(id) => _ = manuscript.chapter(user, db, memoir_id, id)
     :memoirs_one => _ = memoirs.one(user, db, memoir_id)
+    :memoirs_delete(title) => memoirs.delete(user, edit db, edit tx, memoir_id, title)
     :passages_add(id, content) => _ = passages.add(user, edit db, memoir_id, id, content)
     :passages_revise(id, change) => _ = passages.revise(user, edit db, memoir_id, id, change)
     :passages_delete(id, seen) => passages.delete(user, edit db, memoir_id, id, seen)
@@ -210,6 +212,7 @@ fn Call.action(self) -> Action {
       | :passages_revise(_, _)
       | :passages_delete(_, _) => :write
     :decisions_answer(_, _, _) | :decisions_release(_, _, _) | :decisions_take_back(_) => :decide
+    :memoirs_delete(_) => :delete
     else => :read_everything
   }
 }

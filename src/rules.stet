@@ -25,7 +25,9 @@ fn only_hosts_invite(before: State, after: State, user_id: Str) -> Bool {
   after.people.all_changes(before.people, ((memoir_id, person_id), old_person, new_person) => {
     is_host = before.is_seated_as(user_id, memoir_id, writer_id)
       or before.is_seated_as(user_id, memoir_id, client_id)
-    person = new_person else return is_host and persons.role_of(person_id) is :relative
+    person = new_person
+      else return is_host
+        and (persons.role_of(person_id) is :relative or not after.memoirs.has(memoir_id))
     earlier = old_person
       else return not before.memoirs.has(memoir_id) or (is_host and not person.has_joined())
     is_addressee =
@@ -60,6 +62,16 @@ fn only_client_replaces(before: State, after: State, user_id: Str) -> Bool {
 fn only_writer_arranges(before: State, after: State, user_id: Str) -> Bool {
   after.memoirs.all_changes(before.memoirs, (memoir_id, old_memoir, _) => {
     old_memoir is none or before.is_seated_as(user_id, memoir_id, writer_id)
+  })
+}
+
+// Otherwise the writer could start it again with another client, and keep the first one's replies.
+fn is_deleted_whole(before: State, after: State) -> Bool {
+  after.memoirs.all_changes(before.memoirs, (memoir_id, _, new_memoir) => {
+    new_memoir is not none
+      or (after.people.count_under(memoir_id) == 0
+        and after.passages.count_under(memoir_id) == 0
+        and after.replies.count_under(memoir_id) == 0)
   })
 }
 

@@ -79,6 +79,17 @@ pub fn State.remove_replies(edit self, keys: [(Text, Text, Text)]) {
   }
 }
 
+pub fn State.remove_memoir(edit self, id: Str) {
+  for person in @people.all().under(id).values() {
+    if person.invitation is :accepted(account_id) { @seats.remove((account_id, id)) }
+  }
+
+  @memoirs.remove(id)
+  _ = @people.remove_range(:under(id))
+  _ = @passages.remove_range(:under(id))
+  _ = @replies.remove_range(:under(id))
+}
+
 pub const database = saved_state.Database<State>.new()
 
 // Users sign in with an email address that they've shown is theirs. Their session is in a cookie.
@@ -145,6 +156,9 @@ pub State is saved_state.Stored {
       only_writer_arranges(before, after, user_id),
     )
     proved require kept_outline
+
+    kept_whole = tx.keeps_rule("a memoir is only deleted whole", is_deleted_whole(before, after))
+    proved require kept_whole
 
     kept_passages = tx.keeps_rule(
       "only the writer words a passage, and only the client releases that wording",

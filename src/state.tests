@@ -115,6 +115,21 @@ test "only the writer arranges a memoir" {
   expect not is_allowed(each("cora", "rosa", "mal"), db => db.memoirs.put("m", renamed))
 }
 
+test "only the writer deletes a memoir, and only whole" {
+  user_id = each("wren", "cora", "rosa", "mal")
+  expect is_allowed(user_id, db => db.remove_memoir("m")) == (user_id == "wren")
+
+  left = each(0..3)
+  expect not is_allowed(user_id, db => {
+    db.remove_memoir("m")
+    match left {
+      0 => put_person(edit db, "tom", "tom", :sent)
+      1 => put_passage(edit db, "held", held)
+      else => put_agreement(edit db, "released", client_id)
+    }
+  })
+}
+
 test "only the writer adds, rewords, retags or deletes a passage" {
   user_id = each("wren", "cora", "rosa", "mal")
   revised = each(

@@ -1,6 +1,7 @@
 import server/scenarios { stored_rows }
 import ./helpers { Story, story_with_song }
 import ./main { play }
+import ./memoirs
 import ./passages { Content }
 
 with scenarios
@@ -13,7 +14,7 @@ fn fill(story: Story, chapter_id: Str, text: Str) {
   }
 }
 
-test "one account can't fill the server, and a full one holds up nobody's reply" {
+test "one account can't fill the server, and a full one holds up no reply or deletion" {
   set_time_limit(5m)
   play(() => {
     (story, song, rosa, _) = story_with_song()
@@ -31,6 +32,11 @@ test "one account can't fill the server, and a full one holds up nobody's reply"
 
     story.wren.send(story.deleting(first))
     _ = story.write(more, largest, [])
+
+    expect story.sequel("Pepper") fails e and e.message.contains("has no room")
+    story.wren.send(Server.memoirs.delete(story.id, "Salt and Oranges"))
+    sequel = story.sequel("Pepper")
+    _ = sequel.write(sequel.add_chapter("One"), largest, [])
   })
 }
 
