@@ -59,6 +59,46 @@ test "only the writer can delete a memoir, and only with its title" {
   })
 }
 
+test "the writer shuts out a stranger who accepted as the client" with test_tabs {
+  play(() => {
+    (wren, stranger) = (joined("Wren"), joined("Core"))
+    id = wren.send(Server.memoirs.start("Salt", "Cora", address("core")))
+    story = Story { id, wren, cora: stranger }
+    chapter = story.write(story.add_chapter("One"), "I eloped.", []).chapter_id
+    story.cora.send(Server.invitations.accept(id))
+    theirs = story.cora.open_tab("/memoirs/{id}")
+    expect not theirs.is_visible("Memoir options")
+    expect story.cora.send(Server.memoirs.delete(id, "Salt")) fails e
+      and e.message == "Only the writer can delete the memoir."
+    theirs.click("Open One")
+
+    tab = story.wren.open_tab("/memoirs/{id}")
+    tab.click("Memoir options")
+    tab.click("Delete memoir")
+    expect tab.is_visible("This can't be undone.")
+    tab.type("Type its title to confirm", "Slat")
+    tab.click("Delete for good")
+    expect tab.is_visible("That isn't the memoir's title, so nothing was deleted.")
+    wait(5s)
+    expect theirs.is_visible("I eloped.")
+
+    tab.type("Type its title to confirm", "Salt")
+    tab.click("Delete for good")
+    wait(5s)
+    expect tab.address() == "/" and not tab.screen().contains("Salt")
+    expect story.cora.send(Server.memoirs.mine()).is_empty()
+
+    other_id = "0123456789abcdef01234567"
+    other = story.cora.open_tab("/memoirs/{other_id}/chapters/{chapter}")
+    made_up = other.screen().replace(other_id, id)  // It begins with the address.
+    expect made_up.contains("That memoir doesn't exist") and theirs.screen() == made_up
+    kill()
+    start([])
+    theirs.reload()
+    expect theirs.screen() == made_up
+  })
+}
+
 expect as_shown(" Salt  e Cafe\u{301}\u{a0}") == as_shown("Salt e Caf\u{e9}")
 
 // Every row that isn't the library's, apart from the counts of mail.

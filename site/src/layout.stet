@@ -69,9 +69,9 @@ pub view Field(label: Str, hint: Str = "", ...input) {
 }
 
 // Cancel resets the form, which erases its draft.
-pub view FormButtons(submit: Str, on.cancel) {
+pub view FormButtons(submit: Str, is_destructive: Bool = false, on.cancel) {
   <footer>
-    <button class="primary">{submit}</button>
+    <button class="primary" class.danger={is_destructive}>{submit}</button>
     <button
       type="button"
       class="ghost"

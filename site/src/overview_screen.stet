@@ -1,12 +1,15 @@
 // How near a memoir is to being printed.
 import icons { Icon }
 import router
+import widgets/dialog
+import widgets/menus
 import ../../src/chapters
 import ../../src/clearance { Stage }
 import ../../src/family
-import ../../src/memoirs
+import ../../src/memoirs { Listed }
 import ../../src/progress { ChapterProgress }
 import ./awaited_list { AwaitedList }
+import ./layout { Field, FormButtons }
 import ./memoir_layout { MemoirLayout }
 import ./stages { StageLabel, StageStrip }
 
@@ -21,6 +24,7 @@ view OverviewScreen(memoir_id: Text) at "/memoirs/{memoir_id}" in MemoirLayout {
       <h1>{@memoir.cover.title}</h1>
       <p>"{@memoir.cover.client}'s story, written with {@memoir.cover.writer}"</p>
     </hgroup>
+    if @memoir.role is :writer { <MemoirMenu memoir={@memoir}/> }
   </header>
   <dl class="stats">
     for stage in Stage.all {
@@ -47,6 +51,35 @@ view OverviewScreen(memoir_id: Text) at "/memoirs/{memoir_id}" in MemoirLayout {
       <AwaitedList memoir={@memoir} members={@members} awaited={@overview.awaited}/>
     </section>
   </div>
+}
+
+view MemoirMenu(memoir: Listed) {
+  var is_deleting = false
+
+  <menus.Menu class="ghost icon" aria-label="Memoir options">
+    view label() { <Icon name={icons.ellipsis}/> }
+    <menus.MenuItem on.click={@is_deleting = true}>"Delete memoir"</menus.MenuItem>
+  </menus.Menu>
+  if @is_deleting { <DeleteDialog memoir={memoir} on.close={@is_deleting = false}/> }
+}
+
+view DeleteDialog(memoir: Listed, on.close) {
+  <dialog.Dialog aria-label="Delete this memoir" on.close={on.close()}>
+    <form
+      on.submit={
+        await Server.memoirs.delete(memoir.id, form)
+        router.replace("/")
+      }
+    >
+      <h2>"Delete {memoir.cover.title}?"</h2>
+      <p>
+        "Its chapters, passages, replies, people and invitations will be gone for everyone, and nobody will be emailed. "
+        <strong>"This can't be undone."</strong>
+      </p>
+      <Field label="Type its title to confirm" name="title" autofocus autocomplete="off" data-never-store=""/>
+      <FormButtons submit="Delete for good" is_destructive={true} on.cancel={on.close()}/>
+    </form>
+  </dialog.Dialog>
 }
 
 fn readiness(all: [ChapterProgress]) -> Text {
