@@ -13,8 +13,18 @@ import ./storage
 pub type Status = not_invited | invited | declined | joined
 pub data Details { name: Name, relation: Relation, email: Email }
 
-// `may_change` says whether the user may edit or remove them.
-pub data Member { key id: Text, details: Details, role: Role, status: Status, may_change: Bool }
+pub data FirstAddress { email: Text, was_declined: Bool }
+
+// `may_change` says whether the user may edit or remove them. A relative has a `first_address` if
+// their invitation has been moved, since the client could then be answering in their name.
+pub data Member {
+  key id: Text,
+  details: Details,
+  role: Role,
+  status: Status,
+  may_change: Bool,
+  first_address: FirstAddress?,
+}
 
 // The client comes first, and then the relatives by name.
 export query list(user: User, db: State, memoir_id: Text) -> List<Member> {
@@ -67,7 +77,14 @@ fn describe(viewer: Viewer, id: Str, person: Person) -> Member {
       :accepted(_) => :joined
     },
     may_change: viewer.may_change(id, person),
+    first_address: if persons.role_of(id) is :relative { first_address(person) } else { none },
   }
+}
+
+fn first_address(person: Person) -> FirstAddress? {
+  first = try person.first_invitation()
+  if first.email == person.email { return none }
+  FirstAddress { email: first.email, was_declined: first.was_declined }
 }
 
 fn details_of(person: Person) -> Details {
@@ -82,7 +99,13 @@ export mutation add(user: User, edit db: State, memoir_id: Text, details: Detail
   storage.charge(edit db, user.id, storage.person_bytes)
 
   id = state.random_id()
-  relative = Person { name: details.name, relation: details.relation, email: "{details.email}", added_by: user.id }
+  relative = Person {
+    name: details.name,
+    relation: details.relation,
+    email: "{details.email}",
+    added_by: user.id,
+  }
+
   db.people.insert((memoir_id, id), relative)
   id
 }
@@ -98,23 +121,19 @@ export mutation correct(
   viewer = access.viewer_for(db, user, memoir_id)
   person = access.person_to_change(db, viewer, id)
   details = change.over(details_of(person))
-  corrected = Person {
-    ..person,
-    name: details.name,
-    relation: details.relation,
-    email: "{details.email}",
-  }
-
-  is_new_address = corrected.email != person.email
+  address: Text = "{details.email}"
+  is_new_address = address != person.email
   if is_new_address and person.has_joined() {
     fail calls.invalid("They've joined with that address, so it can't be changed.", field: "email")
   }
 
   if is_new_address { check_address_is_free(db, viewer, details.email) }
+
+  is_moved = is_new_address and person.invitation is not :unsent
+  var corrected = Person { ..person, name: details.name, relation: details.relation }
+  if is_moved { corrected.invite_at(address) } else { corrected.email = address }
   db.people.put((memoir_id, id), corrected)
-  if is_new_address and person.invitation is not :unsent {
-    letters.send(edit db, edit tx, memoir_id, id)
-  }
+  if is_moved { letters.send(edit db, edit tx, memoir_id, id) }
 
   details
 }

@@ -1,10 +1,11 @@
 import test_tabs { css, role }
-import server/scenarios { checkpoint }
+import server/scenarios { checkpoint, wait }
 import ./account { joined }
 import ./helpers { Story, address, letters_to }
 import ./main { play }
 import ./invitations
 import ./memoirs
+import ./progress
 
 with scenarios
 
@@ -69,6 +70,103 @@ test "the writer adds, corrects and removes relatives on the page" with test_tab
     tab.click("Remove Tom")
     tab.click("Remove")
     expect tab.texts(css("td strong")) == ["Cora", "Abi"]
+  })
+}
+
+// ## Moved invitations
+
+test "the writer and the client see where a relative was first invited, and that he declined"
+    with test_tabs {
+  play(() => {
+    story = Story()
+    [davi, ines, tom] = ["Davi", "Ines", "Tom"].map(name => story.add_relative(name)) else never
+    _ = story.wren.send(story.readdressing(davi, "david"))
+    story.release(story.write(story.add_chapter("One"), "We sang.", [davi, copy ines, copy tom]))
+    joined("Tom").send(Server.invitations.decline(story.id))
+    _ = story.cora.send(story.readdressing(ines, "inez"))
+    for mailbox in ["cora2", "cora3"] { _ = story.cora.send(story.readdressing(tom, mailbox)) }
+
+    toms = joined("Cora3").open_tab("/")
+    toms.click("Accept the invitation to Salt and Oranges")
+    expect toms.is_visible("We sang.") and not toms.received_text().contains("tom@")
+    for user in [copy story.wren, copy story.cora] {
+      tab = user.open_tab("/memoirs/{story.id}/family")
+      expect tab.texts(css("td .status")) == ["Joined", "Invited", "Invited", "Joined"]
+      expect ["david", "inez", "cora3"].all(mailbox => tab.is_visible("{mailbox}@example.com"))
+      expect tab.texts(css("td small")) == [
+        "First invited at ines@example.com, and didn't decline there",
+        "First invited at tom@example.com, and declined there",
+      ]
+    }
+  })
+}
+
+type Mailbox = tom | other
+type Move = release | remind | decline | accept | rename | readdress(Mailbox)
+type Moves = List<Move> where it.size <= 12
+
+test "whatever happens to an invitation, its first address is shown as a plain model says" (
+  moves: Moves,
+) {
+  set_time_limit(5m)
+  play(() => {
+    story = Story()
+    (chapter, tom) = (story.add_chapter("One"), story.add_relative("Tom"))
+    users = Mailbox.all.map(mailbox => joined(mailbox.name))
+    var current = Mailbox.tom, first: Mailbox? = none, declined_at = List<Mailbox>()
+    for move in moves {
+      addressee = users[Int(current)]
+      match move {
+        :release => {
+          story.release(story.write(chapter, "Tom sang.", [copy tom]))
+          first = first else current
+        }
+        :remind => {
+          wait(25h)
+          _ = story.cora.post_call(Server.progress.remind(story.id, tom))
+        }
+        :decline => if addressee.post_call(Server.invitations.decline(story.id)).status() == 200 {
+          declined_at.push(current)
+        }
+        :accept => _ = addressee.post_call(Server.invitations.accept(story.id))
+        :rename => {
+          details = story.member(tom).details
+          renaming = Edit.of(details, Details { ..details, name: "Thomas" })
+          _ = story.cora.send(Server.family.correct(story.id, tom, renaming))
+        }
+        :readdress(mailbox) => if story.cora.post_call(story.readdressing(tom, mailbox.name))
+              .status()
+            == 200 {
+          current = mailbox
+        }
+      }
+
+      expect story.member(tom).first_address
+        == if first is some(mailbox) and mailbox != current {
+          some(FirstAddress {
+            email: "{mailbox.name}@example.com",
+            was_declined: declined_at.has(mailbox),
+          })
+        } else {
+          none
+        }
+    }
+  })
+}
+
+test "neither a reminder nor a move there and back erases a refusal" {
+  play(() => {
+    story = Story()
+    tom = story.add_relative("Tom")
+    story.release(story.write(story.add_chapter("One"), "Tom sang.", [copy tom]))
+    joined("Tom").send(Server.invitations.decline(story.id))
+    wait(25h)
+    story.cora.send(Server.progress.remind(story.id, tom))
+    declined = some(FirstAddress { email: "tom@example.com", was_declined: true })
+    for (mailbox, shown) in [("cora2", copy declined), ("tom", none), ("cora2", declined)] {
+      _ = story.cora.send(story.readdressing(tom, mailbox))
+      expect story.member(tom).first_address == shown
+    }
   })
 }
 

@@ -28,7 +28,7 @@ Outbox is jobs.Queue {
 // Queues a letter, which is an invitation if they haven't joined.
 pub fn send(edit db: State, edit tx: Tx, memoir_id: Str, person_id: Str) {
   var person = db.people.get((memoir_id, person_id)) else panic("the caller has found them")
-  if not person.has_joined() { person.invitation = :sent }
+  person.invite_at(copy person.email)
   person.mailed_at = tx.now
   db.people.put((memoir_id, person_id), person)
 

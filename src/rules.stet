@@ -59,6 +59,18 @@ fn only_client_replaces(before: State, after: State, user_id: Str) -> Bool {
   })
 }
 
+// Otherwise the client could move a relative's invitation, and answer in their name unnoticed.
+fn first_invitations_stay(before: State, after: State) -> Bool {
+  after.people.all_changes(before.people, (_, old_person, new_person) => {
+    person = new_person else return true
+    was = old_person?.first_invitation()
+    now = person.first_invitation() else return was is none and person.invitation is :unsent
+    declines_there = person.invitation is :declined and person.email == now.email
+    now.email == (was?.email else person.email)
+      and now.was_declined == (was?.was_declined == true or declines_there)
+  })
+}
+
 fn only_writer_arranges(before: State, after: State, user_id: Str) -> Bool {
   after.memoirs.all_changes(before.memoirs, (memoir_id, old_memoir, _) => {
     old_memoir is none or before.is_seated_as(user_id, memoir_id, writer_id)

@@ -151,6 +151,12 @@ pub State is saved_state.Stored {
     )
     proved require kept_people
 
+    kept_history = tx.keeps_rule(
+      "where someone was first invited, and that they declined there, are never erased",
+      first_invitations_stay(before, after),
+    )
+    proved require kept_history
+
     kept_outline = tx.keeps_rule(
       "only the writer arranges a memoir",
       only_writer_arranges(before, after, user_id),

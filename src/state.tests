@@ -103,10 +103,34 @@ test "an invitation isn't unsent, and someone who has joined keeps their account
 }
 
 test "only the client can redirect or remove an invited relative" {
-  expect is_allowed("cora", db => put_person(edit db, "tom", "mal", :sent))
+  expect is_allowed("cora", db => redirect(edit db, "tom", "mal"))
   expect is_allowed("wren", db => put_person(edit db, "uma", "mal", :unsent))
-  expect not is_allowed("wren", db => put_person(edit db, "tom", "mal", :sent))
+  expect not is_allowed("wren", db => redirect(edit db, "tom", "mal"))
   expect not is_allowed("wren", db => db.people.remove(("m", each("tom", "rosa"))))
+}
+
+fn redirect(edit db: State, id: Str, mailbox: Str) {
+  _ = db.people.update(("m", id), person => person.invite_at("{mailbox}@example.com"))
+}
+
+// Tom's row has no history, like one from an early release.
+test "where someone was first invited, and that they declined there, are never erased" {
+  var before = sample_state()
+  put_person(edit before, "tom", "tom", :declined)
+  var moved = copy before
+  redirect(edit moved, "tom", "mal")
+  expect keeps_rules(before, moved, "cora")
+  expect moved.people.get(("m", "tom"))?.history
+    == persons.FirstInvitation { email: "tom@example.com", was_declined: true }
+
+  var erased = copy moved
+  forged: persons.FirstInvitation? = each(
+    none,
+    some(persons.FirstInvitation { email: "tom@example.com" }),
+    some(persons.FirstInvitation { email: "uma@example.com", was_declined: true }),
+  )
+  _ = erased.people.update(("m", "tom"), tom => { tom.history = forged })
+  expect not keeps_rules(each(before, moved), erased, "cora")
 }
 
 test "only the writer arranges a memoir" {

@@ -55,6 +55,7 @@ view FamilyScreen(memoir_id: Text) at "/memoirs/{memoir_id}/family" in MemoirLay
       member = @members.first_where(it => it.id == row.id) else return
       match field {
         "name" => <span class="row"><Avatar name={row.name}/><strong>{row.name}</strong></span>
+        "email" => <Addresses member={member}/>
         "status" => <InvitationStatus status={member.status}/>
         "actions" => if member.may_change { <MemberButtons memoir_id={memoir_id} member={member}/> }
         else => "{@table.cell_text(row, field)}"
@@ -64,6 +65,16 @@ view FamilyScreen(memoir_id: Text) at "/memoirs/{memoir_id}/family" in MemoirLay
   if @is_adding {
     <NewRelativeDialog memoir_id={memoir_id} on.close={@is_adding = false}/>
   }
+}
+
+view Addresses(member: Member) {
+  <div style.white-space="normal" style.overflow-wrap="anywhere">
+    <div>"{member.details.email}"</div>
+    if member.first_address is some(first) {
+      outcome = if first.was_declined { "and declined there" } else { "and didn't decline there" }
+      <small class="warning">"First invited at {first.email}, {outcome}"</small>
+    }
+  </div>
 }
 
 view InvitationStatus(status: Status) {

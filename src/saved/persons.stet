@@ -16,6 +16,9 @@ pub data LetterCount { day: time.Date, count: Int }
 
 pub type Invitation = unsent | sent | declined | accepted(account_id: Text)
 
+// Where someone was first invited, and whether they've ever declined at that address.
+pub data FirstInvitation { email: Text, was_declined: Bool = false }
+
 // Someone in one memoir. They can be tagged long before they have an account.
 pub data Person {
   name: Name,
@@ -26,6 +29,24 @@ pub data Person {
 
   // The account that added a relative. Early releases didn't record it.
   added_by: Text? = none,
+
+  // `first_invitation()` as it was before their address or their answer was last overwritten.
+  history: FirstInvitation? = none,
+}
+
+pub fn Person.first_invitation(self) -> FirstInvitation? {
+  if @invitation is :unsent { return none }
+
+  first = @history else FirstInvitation { email: @email }
+  is_declined_there = @invitation is :declined and @email == first.email
+  FirstInvitation { email: first.email, was_declined: first.was_declined or is_declined_there }
+}
+
+// Opens an invitation at this address, or reopens one. Someone who has joined needs none.
+pub fn Person.invite_at(edit self, address: Str) {
+  if @has_joined() { return }
+  @history = @first_invitation()
+  (@email, @invitation) = (address, :sent)
 }
 
 pub fn Person.has_joined(self) -> Bool { @invitation is :accepted(_) }
