@@ -103,7 +103,7 @@ export mutation release(
       continue
     }
 
-    letters.send(edit db, edit tx, memoir_id, relative_id)
+    letters.send_or_hold(edit db, edit tx, memoir_id, relative_id)
   }
 }
 

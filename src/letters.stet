@@ -9,7 +9,7 @@ import server/backend { Tx }
 import server/jobs
 import server/mail
 import ./mail_settings
-import ./saved/persons { LetterCount, Person, client_id, writer_id }
+import ./saved/persons { LetterCount, Person, WaitingLetter, client_id, writer_id }
 import ./state { database, State }
 
 // Anyone can start a memoir, so this limits how much mail they can have us send to strangers.
@@ -25,21 +25,95 @@ Outbox is jobs.Queue {
   Value = Letter
 }
 
-// Queues a letter, which is an invitation if they haven't joined.
+// Sends a letter, which is an invitation if they haven't joined, and fails at the day's limit. If
+// one is waiting for them already, that serves.
 pub fn send(edit db: State, edit tx: Tx, memoir_id: Str, person_id: Str) {
+  if db.people.get((memoir_id, person_id))?.waiting_letter is none
+      and not has_room(db, tx.user_id, tx.now) {
+    fail calls.invalid("You've sent as much email as we allow in a day. Try again tomorrow.")
+  }
+
+  send_or_hold(edit db, edit tx, memoir_id, person_id)
+}
+
+// Like `send`, but at the limit the letter waits for a later day. Their invitation is open at once.
+pub fn send_or_hold(edit db: State, edit tx: Tx, memoir_id: Str, person_id: Str) {
   var person = db.people.get((memoir_id, person_id)) else panic("the caller has found them")
   person.invite_at(copy person.email)
-  person.mailed_at = tx.now
-  db.people.put((memoir_id, person_id), person)
+  sender_id = copy tx.user_id
+  if person.waiting_letter is none {
+    if has_room(db, sender_id, tx.now) {
+      post(edit db, edit tx, sender_id, Letter { memoir_id, person_id })
+      person.mailed_at = tx.now
+    } else {
+      person.waiting_letter = WaitingLetter { sender_id, since: tx.now }
 
-  count_letter(edit db, tx.user_id, time.date(tx.now))
-  Outbox {}.add(edit tx, memoir_id, Letter { memoir_id, person_id })
+      // Today's turn may be still to come, just after midnight or a restart.
+      resumes_at = db.letter_counts.get(sender_id)?.resumes_at else next_midnight(tx.now)
+      set_resumption(edit db, sender_id, resumes_at)
+    }
+  }
+
+  db.people.put((memoir_id, person_id), person)
 }
+
+// Letters that are waiting have first call on the day's limit, even before their turn has come.
+pub fn has_room(db: State, sender_id: Str, now: Moment) -> Bool {
+  waiting = db.people.all_by(it => it.waiting_letter).under(sender_id).count()
+  count_on(db, sender_id, time.date(now)) + waiting < max_letters_a_day
+}
+
+fn count_on(db: State, sender_id: Str, day: time.Date) -> Int {
+  if db.letter_counts.get(sender_id) is some(last) and last.day == day { last.count } else { 0 }
+}
+
+// Every letter leaves through here.
+fn post(edit db: State, edit tx: Tx, sender_id: Str, letter: Letter) {
+  proved require count_on(db, sender_id, time.date(tx.now)) < max_letters_a_day
+
+  day = time.date(tx.now)
+  resumes_at = db.letter_counts.get(sender_id)?.resumes_at
+  db.letter_counts.put(sender_id, LetterCount {
+    day,
+    count: count_on(db, sender_id, day) + 1,
+    resumes_at,
+  })
+
+  Outbox {}.add(edit tx, letter.memoir_id, letter)
+}
+
+// Runs until the server stops.
+pub fn send_waiting_each_day() {
+  jobs.when_due(database, db => db.letter_counts.times(it => it.resumes), send_oldest)
+}
+
+// This sends one at a time, since the outbox takes a batch in any order.
+fn send_oldest(edit db: State, edit tx: Tx, sender_id: Str) {
+  [key] = db.people.all_by(it => it.waiting_letter).under(sender_id).limit(1).keys()
+    else return set_resumption(edit db, sender_id, none)
+
+  if count_on(db, sender_id, time.date(tx.now)) >= max_letters_a_day {
+    return set_resumption(edit db, sender_id, next_midnight(tx.now))
+  }
+
+  person = db.people.get(key) else panic("the index has found them")
+  db.people.put(key, Person { ..person, mailed_at: tx.now, waiting_letter: none })
+  post(edit db, edit tx, sender_id, Letter { memoir_id: key.0, person_id: key.1 })
+  set_resumption(edit db, sender_id, tx.now + 100ms)
+}
+
+fn set_resumption(edit db: State, sender_id: Str, at: Moment?) {
+  letters =
+    db.letter_counts.get(sender_id) else panic("only an account that has sent mail has any waiting")
+  db.letter_counts.put(sender_id, LetterCount { ..letters, resumes_at: at })
+}
+
+fn next_midnight(now: Moment) -> Moment { time.date(now).start_of_day() + 24h }
 
 // A letter that the relay is already taking may still arrive.
 pub fn cancel_all(edit tx: Tx, memoir_id: Str) { Outbox {}.remove_for(edit tx, memoir_id) }
 
-// Whether people's rows differ only by what `send` does in this memoir.
+// Whether people's rows differ only by what `send_or_hold` does in this memoir.
 pub spec fn has_only_mailed(before: State, after: State, memoir_id: Str) -> Bool {
   every key: (Text, Text) {
     identical(after.people.row(key), before.people.row(key))
@@ -50,20 +124,6 @@ pub spec fn has_only_mailed(before: State, after: State, memoir_id: Str) -> Bool
         and person.email == earlier.email
         and person.invitation == if earlier.has_joined() { earlier.invitation } else { :sent })
   }
-}
-
-fn count_letter(edit db: State, user_id: Str, today: time.Date) {
-  sent = if db.letter_counts.get(user_id) is some(last) and last.day == today {
-    last.count
-  } else {
-    0
-  }
-
-  if sent >= max_letters_a_day {
-    fail calls.invalid("You've sent as much email as we allow in a day. Try again tomorrow.")
-  }
-
-  db.letter_counts.put(user_id, LetterCount { day: today, count: sent + 1 })
 }
 
 // Runs until the server stops.

@@ -1,9 +1,144 @@
-test "an account can send 100 letters a day, whatever others have sent" {
-  (today, tomorrow) = (time.date(Moment.epoch()), time.date(Moment.epoch() + 24h))
-  var db = state.empty_state()
-  for _ in 0..100 { count_letter(edit db, "wren", today) }
+import test_tabs { css }
+import server/saved_state
+import server/scenarios { Checkpoint, checkpoint, kill, start, wait }
+import ./account { joined }
+import ./helpers { Relative, Story, Written, address, letters_to }
+import ./main { play }
+import ./invitations
+import ./memoirs
+import ./progress
 
-  expect count_letter(edit db, "wren", today) fails e and e.message.contains("Try again tomorrow")
-  count_letter(edit db, "cora", today)
-  count_letter(edit db, "wren", tomorrow)
+test "an account can send 100 letters a day, whatever others have sent" {
+  var db = state.empty_state()
+  db.people.put(("m", "rosa"), Person { name: "Rosa", email: "rosa@example.com" })
+  for _ in 0..100 { send_as(edit db, "wren", 0s) }
+
+  expect send_as(edit db, "wren", 24h - 1ms) fails e and e.message.contains("Try again tomorrow")
+  send_as(edit db, "cora", 0s)
+  send_as(edit db, "wren", 24h)
+}
+
+fn send_as(edit db: State, sender_id: Str, after: Duration) {
+  var tx = saved_state.fake_tx(sender_id, Moment.epoch() + after)
+  send(edit db, edit tx, "m", "rosa")
+}
+
+// Has the writer add this many relatives, and tag them all in a passage.
+pub fn crowd_scene(story: Story, size: Int) -> Written {
+  ids = List.filled_by(size, i => story.add_relative("kin{i}"))
+  story.write(story.add_chapter("The Wedding"), "Everyone came.", ids)
+}
+
+// Whom each mail was to, in the order that they were sent.
+fn mailed(since: Checkpoint) -> List<Text> {
+  wait(1m)
+  since.outgoing_calls("MAIL").map(call => Text(call.text.cut(' ').1?.cut('@').0 else ""))
+}
+
+fn waiting_names(story: Story) -> List<Text> {
+  awaited = story.cora.send(Server.progress.overview(story.id)).awaited
+  awaited.filter(it => it.mail is :waiting).map(it => Text(it.member.details.name))
+}
+
+test "mail beyond the limit waits, and goes oldest first on the days after"
+    with scenarios, test_tabs {
+  set_time_limit(3m)
+  play(() => {
+    story = Story()
+    wedding = crowd_scene(story, 101)
+    wait(1m)
+    since = checkpoint()
+    story.release(wedding)
+    [left_over] = waiting_names(story) else panic("one should be waiting")
+    expect mailed(since).size == 100 and not mailed(since).has(left_over)
+
+    wait(2h)
+    tab = story.cora.open_tab("/memoirs/{story.id}")
+    notes = tab.texts(css(".awaited small"))
+    expect notes.count(it => it.contains("email is waiting")) == 1
+    expect notes.count(it => it.contains("Emailed")) == 100
+
+    everyone = story.entry(wedding).version.content.tagged
+    story.release(story.write(wedding.chapter_id, "Everyone left.", everyone))
+    expect mailed(since).size == 100 and waiting_names(story).size == 101
+    expect not tab.has_text(css(".awaited"), "Emailed")
+    tab.close()
+
+    kill()
+    start([])
+    wait(12h)
+    expect mailed(since).size == 100
+    wait(1h)  // It's now just after midnight.
+    [last] = waiting_names(story) else panic("one should be waiting")
+    expect mailed(since).size == 200 and mailed(since)[100] == left_over
+
+    wait(24h)
+    expect mailed(since)[200..] == [last] and waiting_names(story).is_empty()
+    wait(48h)
+    expect mailed(since).size == 201
+  })
+}
+
+test "someone whose mail is waiting can accept, reply or decline, and other mail is refused"
+    with scenarios {
+  set_time_limit(3m)
+  play(() => {
+    story = Story()
+    [ines, davi, uma, vic, tom] =
+      ["Ines", "Davi", "Uma", "Vic", "Tom"].map(name => story.add_relative(name)) else never
+    chapter = story.add_chapter("One")
+    story.release(story.write(chapter, "Tom sang.", [copy tom]))
+    wait(168h)
+    story.release(crowd_scene(story, 100))
+    song = story.write(chapter, "We sang.", [copy ines, copy davi, copy uma, copy vic])
+    story.release(song)
+
+    story.reply(story.bring_in(ines), song, :agreed)
+    joined("Davi").send(Server.invitations.decline(story.id))
+    _ = story.cora.send(story.readdressing(uma, "una"))
+    expect story.wren.send(Server.progress.remind(story.id, uma)) fails e
+      and e.message == "An email to Uma is already waiting to be sent."
+    _ = story.wren.send(story.revising(song, "We sang.", [ines, davi, uma]))
+    story.cora.send(story.removing(vic))
+
+    refusals = [
+      story.cora.post_call(Server.progress.remind(story.id, tom)),
+      story.cora.post_call(story.readdressing(tom, "thomas")),
+      story.cora.post_call(Server.memoirs.start("Mine", "Mal", address("mal"))),
+    ]
+
+    for reply in refusals {
+      expect reply.status() == 400 and reply.contains("Try again tomorrow")
+    }
+
+    // The server is down at midnight.
+    wait(1m)
+    since = checkpoint()
+    kill()
+    wait(24h)
+    start([])
+    expect mailed(since).sorted() == ["ines", "una"]
+  })
+}
+
+test "deleting a memoir drops its waiting mail, and neither frees today's limit nor stops another's"
+    with scenarios {
+  set_time_limit(3m)
+  play(() => {
+    story = Story()
+    sequel = story.sequel("Pepper")
+    story.release(crowd_scene(story, 101))
+    wait(1m)
+    since = checkpoint()
+    sequel.release(sequel.write(sequel.add_chapter("One"), "Rosa sang.", [
+      sequel.add_relative("Rosa"),
+    ]))
+    story.wren.send(Server.memoirs.delete(story.id, "Salt and Oranges"))
+    sequel.release(sequel.write(sequel.add_chapter("Two"), "Tom sang.", [
+      sequel.add_relative("Tom"),
+    ]))
+    expect mailed(since).is_empty()
+    wait(48h)
+    expect mailed(since).sorted() == ["rosa", "tom"]
+  })
 }

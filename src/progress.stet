@@ -9,14 +9,16 @@ import ./family { Member }
 import ./letters
 import ./manuscript
 import ./saved/outline { Chapter }
-import ./saved/persons { client_id, writer_id }
+import ./saved/persons { Person, client_id, writer_id }
 import ./state { State }
 
 // `stages` has one for each of its passages, in order.
 pub data ChapterProgress { key id: Text, title: Text, stages: List<Stage>, is_ready: Bool }
 
+pub type LatestMail = unsent | waiting | sent(at: Moment)
+
 // `waiting` passages need this person, and `frees` of those need nobody else.
-pub data Awaited { member: Member, frees: Int, waiting: Int, mailed_at: Moment? }
+pub data Awaited { member: Member, frees: Int, waiting: Int, mail: LatestMail }
 
 pub data Overview { chapters: List<ChapterProgress>, awaited: List<Awaited> }
 
@@ -84,8 +86,13 @@ fn tallies(db: State, viewer: Viewer) -> List<Awaited> {
     member,
     frees: all.count(it => it.is_freed_by(member.id)),
     waiting: all.count(it => it.awaits(member.id)),
-    mailed_at: access.family_member(db, viewer, member.id).mailed_at,
+    mail: latest_mail(access.family_member(db, viewer, member.id)),
   })
+}
+
+fn latest_mail(person: Person) -> LatestMail {
+  if person.waiting_letter is not none { return :waiting }
+  if person.mailed_at is some(at) { :sent(at) } else { :unsent }
 }
 
 fn ranked(everyone: [Awaited]) -> List<Awaited> {
@@ -115,6 +122,10 @@ export mutation remind(user: User, edit db: State, edit tx: Tx, memoir_id: Text,
   is_missing_client = id == client_id and not person.has_joined()
   if not is_missing_client and not clearances(db, viewer).any(it => it.awaits(id)) {
     fail calls.invalid("Nothing is waiting for {person.name}.")
+  }
+
+  if person.waiting_letter is not none {
+    fail calls.invalid("An email to {person.name} is already waiting to be sent.")
   }
 
   if person.was_mailed_since(tx.now - 24h) {

@@ -44,6 +44,7 @@ pub fn add(edit router: backend.Router) {
   router.background(() => account_mail.send_codes(database))
   router.background(() => account_mail.send_links(database))
   router.background(() => letters.deliver_all())
+  router.background(() => letters.send_waiting_each_day())
 }
 
 // Says who sent each request.

@@ -32,10 +32,13 @@ fn only_hosts_invite(before: State, after: State, user_id: Str) -> Bool {
       else return not before.memoirs.has(memoir_id) or (is_host and not person.has_joined())
     is_addressee =
       earlier.invitation is :sent and before.accounts.get(user_id)?.email == earlier.email
-    is_answer = person.invitation is :declined or person.invitation == :accepted(user_id)
-    if is_addressee
-        and is_answer
-        and person == Person { ..earlier, invitation: person.invitation } {
+    is_answer = person == Person { ..earlier, invitation: :accepted(user_id) }
+      or person == Person { ..earlier, invitation: :declined, waiting_letter: none }
+    if is_addressee and is_answer { return true }
+
+    // A letter that's waiting goes by itself.
+    if earlier.waiting_letter is not none
+        and person == Person { ..earlier, mailed_at: person.mailed_at, waiting_letter: none } {
       return true
     }
 

@@ -11,12 +11,17 @@ import ./roles
 import ./soundness
 import ./storage
 import ./saved/outline { Memoir }
-import ./saved/persons { Account, LetterCount, Person, PersonIndexes, client_id, writer_id }
+import ./saved/persons {
+  Account, LetterCount, LetterCountIndexes, Person, PersonIndexes, client_id, writer_id,
+}
 import ./saved/wording { Passage, Reply }
 
 pub type State {
   pub accounts: store.Table<Text, Account> = store.Table(),
-  pub letter_counts: store.Table<Text, LetterCount> = store.Table(),  // by account
+
+  // By account.
+  pub letter_counts: store.Table<Text, LetterCount, store.InMemory, LetterCountIndexes> =
+    store.Table(),
 
   // What each account has added, less what has been removed of that.
   pub bytes_stored: store.Table<Text, Int> = store.Table(),

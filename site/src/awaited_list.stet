@@ -50,7 +50,11 @@ view AwaitedRow(memoir: Listed, members: List<Member>, person: Awaited) {
           :declined => "Declined the invitation. "
           else => ""
         }
-        if person.mailed_at is some(at) { "Emailed " <RelativeTime at={at} is_past={true}/> }
+        match person.mail {
+          :unsent => ""
+          :waiting => "Their email is waiting to be sent"
+          :sent(at) => { "Emailed " <RelativeTime at={at} is_past={true}/> }
+        }
       </small>
     </div>
     if person.member.role != memoir.role {

@@ -11,8 +11,18 @@ pub type Relation = Text where it.char_count() <= 60, "Keep this to 60 character
 // Its owner has shown that the address is theirs. It's kept in lower case.
 pub data Account { name: Name, email: Text }
 
-// How many letters an account had us send, on the last day that it sent any.
-pub data LetterCount { day: time.Date, count: Int }
+// How many letters an account had us send, on the last day that it sent any. `resumes_at` is when
+// to send those that are waiting.
+pub data LetterCount { day: time.Date, count: Int, resumes_at: Moment? = none }
+
+pub data LetterCountIndexes { resumes: store.Due }
+
+pub LetterCountIndexes is store.Indexes<Text, LetterCount> {
+  fn add_keys(edit self, _account_id: Text, letters: LetterCount) { @resumes.add(letters.resumes_at) }
+}
+
+// A letter that was over its sender's limit for the day.
+pub data WaitingLetter { sender_id: Text, since: Moment }
 
 pub type Invitation = unsent | sent | declined | accepted(account_id: Text)
 
@@ -26,6 +36,7 @@ pub data Person {
   email: Text,
   invitation: Invitation = :unsent,
   mailed_at: Moment? = none,
+  waiting_letter: WaitingLetter? = none,
 
   // The account that added a relative. Early releases didn't record it.
   added_by: Text? = none,
@@ -55,11 +66,12 @@ pub fn Person.was_mailed_since(self, start: Moment) -> Bool {
   @mailed_at is some(at) and at > start
 }
 
-pub data PersonIndexes { invited_address: store.Index<Text> }
+pub data PersonIndexes { invited_address: store.Index<Text>, waiting_letter: store.Index<(Text, Moment)> }
 
 pub PersonIndexes is store.Indexes<(Text, Text), Person> {
   fn add_keys(edit self, _key: (Text, Text), person: Person) {
     if person.invitation is :sent { @invited_address.add(person.email) }
+    if person.waiting_letter is some(letter) { @waiting_letter.add((letter.sender_id, letter.since)) }
   }
 }
 
