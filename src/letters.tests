@@ -23,6 +23,114 @@ fn send_as(edit db: State, sender_id: Str, after: Duration) {
   send(edit db, edit tx, "m", "rosa")
 }
 
+// ## A plain model
+
+// Cora is the client of two memoirs, and Mal of one. Each has 120 relatives.
+table Book | sender: Str {
+  salt     | "cora"
+  pepper   | "cora"
+  other    | "mal"
+}
+
+type Place = Int where 0 <= it < 120
+
+// The server may be slow to take its turn, so time can pass without `catch_up`.
+type Step =
+  | release(Book, from: Place)
+  | remind(Book, Place)
+  | drop(Book, Place)
+  | next_day
+  | catch_up
+
+type Steps = List<Step> where it.size <= 15
+
+// `queue` has the waiting letters, oldest first, and `sent` has today's.
+data Post { queue: List<(Book, Int)> = [], sent: List<(Book, Int)> = [] }
+
+fn Post.has_room(self, book: Book) -> Bool {
+  (@queue + @sent).count(it => it.0.sender == book.sender) < 100
+}
+
+fn Post.catch_up(edit self) {
+  for letter in replace(edit @queue, []) {
+    is_full = @sent.count(it => it.0.sender == letter.0.sender) == 100
+    if is_full { @queue.push(letter) } else { @sent.push(letter) }
+  }
+}
+
+fn key_of(book: Book, place: Int) -> (Text, Text) { (book.name, place.zero_pad(3)) }
+
+test "letters go and wait as a plain model says, even if the server's turn comes late" (
+  steps: Steps,
+) {
+  set_time_limit(3m)
+  var db = state.empty_state(), model = Post {}, now = Moment.epoch()
+  relative = Person { name: "Kin", email: "kin@example.com" }
+  for book in Book.all {
+    for place in 0..120 { db.people.put(key_of(book, place), relative) }
+  }
+
+  for step in steps + [:next_day, :catch_up] {
+    now += 1m
+    match step {
+      :release(book, from) => for place in from..120 {
+        var tx = saved_state.fake_tx(book.sender, now)
+        send_or_hold(edit db, edit tx, book.name, key_of(book, place).1)
+        if model.queue.has((book, place)) { continue }
+        if model.has_room(book) {
+          model.sent.push((book, place))
+        } else {
+          model.queue.push((book, place))
+        }
+      }
+      :remind(book, place) => {
+        if model.queue.has((book, place)) { continue }
+        var tx = saved_state.fake_tx(book.sender, now)
+        if model.has_room(book) {
+          send(edit db, edit tx, book.name, key_of(book, place).1)
+          model.sent.push((book, place))
+        } else {
+          expect send(edit db, edit tx, book.name, key_of(book, place).1) fails _
+        }
+      }
+      :drop(book, place) => {
+        db.people.put(key_of(book, place), Person {
+          ..relative,
+          mailed_at: db.people.get(key_of(book, place))?.mailed_at,
+        })
+
+        model.queue.retain(it => it != (book, place))
+      }
+      :next_day => (now, model.sent) = (next_midnight(now), [])
+      :catch_up => {
+        for sender in ["cora", "mal"] {
+          while db.letter_counts.get(sender)?.resumes_at is some(due) and due <= now + 1s {
+            now = max(now, due)
+            var tx = saved_state.fake_tx("", now)
+            send_oldest(edit db, edit tx, sender)
+          }
+        }
+
+        model.catch_up()
+      }
+    }
+
+    rows = db.people.all().to_list()
+    waiting = rows.filter(it => it.1.waiting_letter is not none).map(it => copy it.0)
+    expect waiting == model.queue.map(it => key_of(it.0, it.1)).sorted()
+    mailed_today = rows.filter(it => it.1.mailed_at is some(at) and time.date(at) == time.date(now))
+    expect Set.of(mailed_today.map(it => copy it.0))
+      == Set.of(model.sent.map(it => key_of(it.0, it.1)))
+    for sender in ["cora", "mal"] {
+      expect count_on(db, sender, time.date(now))
+        == model.sent.count(it => it.0.sender == sender)
+        <= 100
+    }
+  }
+}
+
+// ## Scenes
+
 // Has the writer add this many relatives, and tag them all in a passage.
 pub fn crowd_scene(story: Story, size: Int) -> Written {
   ids = List.filled_by(size, i => story.add_relative("kin{i}"))

@@ -118,6 +118,17 @@ fn replies_are_their_own(before: State, after: State, user_id: Str) -> Bool {
   })
 }
 
+fn letters_are_within_limit(before: State, after: State, today: time.Date) -> Bool {
+  after.letter_counts.all_changes(before.letter_counts, (_, old_letters, new_letters) => {
+    letters = new_letters else return false
+    if old_letters is some(earlier) and earlier.day == letters.day {
+      return letters.count == earlier.count or earlier.count < letters.count <= 100
+    }
+
+    letters.day == today and letters.count <= 100
+  })
+}
+
 fn growth_is_within_limit(before: State, after: State, user_id: Str) -> Bool {
   is_counted =
     after.bytes_stored.total_change(before.bytes_stored, it => it) == growth(before, after)

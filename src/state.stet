@@ -3,6 +3,7 @@
 part rules
 
 import codec
+import time
 import server/members
 import server/private_rows { Private }
 import server/saved_state { Tx }
@@ -182,6 +183,12 @@ pub State is saved_state.Stored {
       replies_are_their_own(before, after, user_id),
     )
     proved require kept_replies
+
+    kept_mail = tx.keeps_rule(
+      "an account's count of letters for a day never falls, or passes 100",
+      letters_are_within_limit(before, after, time.date(tx.now)),
+    )
+    proved require kept_mail
 
     tx.guard_rule(
       "whatever is added counts toward its author's limit",

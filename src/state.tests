@@ -237,3 +237,16 @@ test "someone else's total only falls by the relatives that they added" {
   after.bytes_stored.put(refunded, -storage.person_bytes)
   expect keeps_rules(before, after, "wren") == (refunded == "cora")
 }
+
+test "an account's count of letters for a day never falls, or passes 100" {
+  (today, tomorrow) = (time.date(Moment.epoch()), time.date(Moment.epoch() + 24h))
+  var before = sample_state()
+  before.letter_counts.put("cora", LetterCount { day: today, count: 99 })
+  var after = copy before
+  (day, count) = (each(today, tomorrow), each(0, 100, 101))
+  after.letter_counts.put("cora", LetterCount { day, count })
+  expect keeps_rules(before, after, "cora") == (day == today and count == 100)
+
+  after.letter_counts.remove("cora")
+  expect not keeps_rules(before, after, "cora")
+}
