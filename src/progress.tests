@@ -1,7 +1,10 @@
 import test_tabs { css }
 import server/scenarios { checkpoint, wait }
-import ./helpers { Story, letters_to, story_with_song }
+import ./account { joined }
+import ./helpers { Story, address, letters_to, story_with_song }
 import ./main { play }
+import ./invitations
+import ./memoirs
 
 with scenarios
 
@@ -67,5 +70,34 @@ test "someone is reminded at most once a day, and only if they're awaited" with 
     expect letters_to("rosa", since).size == 1
     expect story.cora.send(Server.progress.remind(story.id, tom.id)) fails e
       and e.message == "Nothing is waiting for Tom."
+  })
+}
+
+test "with no passages, a client who has declined can be invited again after a day" with test_tabs {
+  play(() => {
+    (wren, cora) = (joined("Wren"), joined("Cora"))
+    id = wren.send(Server.memoirs.start("Salt", "Cora", address("cora")))
+    cora.send(Server.invitations.decline(id))
+    first_tab = wren.open_tab("/memoirs/{id}")
+    expect first_tab.has_text(css(".awaited"), "Declined the invitation.")
+    expect first_tab.is_visible("Emailed too recently to be reminded")
+    expect not first_tab.is_visible("Remind Cora")
+    first_tab.close()
+
+    wait(24h + 1m)
+    (tab, since) = (wren.open_tab("/memoirs/{id}"), checkpoint())
+    tab.click("Remind Cora")
+    expect letters_to("cora", since).size == 1
+    cora.send(Server.invitations.accept(id))
+    wait(5s)
+    expect tab.count(css(".awaited li")) == 0
+  })
+}
+
+test "someone who has just been mailed has no Remind button" with test_tabs {
+  play(() => {
+    (story, _, _, _) = story_with_song()
+    tab = story.wren.open_tab("/memoirs/{story.id}")
+    expect not tab.is_visible("Remind Rosa") and tab.is_visible("Emailed just now")
   })
 }
