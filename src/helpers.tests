@@ -106,6 +106,14 @@ pub fn Story.releasing(self, passage: Written, also_agree: Bool = true) -> Expor
 
 pub fn Story.release(self, passage: Written) { @cora.send(@releasing(passage)) }
 
+// Adds this many relatives, and releases a passage that tags them all.
+pub fn Story.release_to_crowd(self, size: Int) -> ignorable Written {
+  ids = List.filled_by(size, i => @add_relative("kin{i}"))
+  wedding = @write(@add_chapter("The Wedding"), "Everyone came.", ids)
+  @release(wedding)
+  wedding
+}
+
 // ## Relatives' replies
 
 pub data Relative { id: Text, user: TestClient }

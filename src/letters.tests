@@ -2,7 +2,7 @@ import test_tabs { css }
 import server/saved_state
 import server/scenarios { Checkpoint, checkpoint, kill, start, wait }
 import ./account { joined }
-import ./helpers { Relative, Story, Written, address, letters_to }
+import ./helpers { Story, address }
 import ./main { play }
 import ./invitations
 import ./memoirs
@@ -131,12 +131,6 @@ test "letters go and wait as a plain model says, even if the server's turn comes
 
 // ## Scenes
 
-// Has the writer add this many relatives, and tag them all in a passage.
-pub fn crowd_scene(story: Story, size: Int) -> Written {
-  ids = List.filled_by(size, i => story.add_relative("kin{i}"))
-  story.write(story.add_chapter("The Wedding"), "Everyone came.", ids)
-}
-
 // Whom each mail was to, in the order that they were sent.
 fn mailed(since: Checkpoint) -> List<Text> {
   wait(1m)
@@ -153,10 +147,9 @@ test "mail beyond the limit waits, and goes oldest first on the days after"
   set_time_limit(3m)
   play(() => {
     story = Story()
-    wedding = crowd_scene(story, 101)
     wait(1m)
     since = checkpoint()
-    story.release(wedding)
+    wedding = story.release_to_crowd(101)
     [left_over] = waiting_names(story) else panic("one should be waiting")
     expect mailed(since).size == 100 and not mailed(since).has(left_over)
 
@@ -197,7 +190,7 @@ test "someone whose mail is waiting can accept, reply or decline, and other mail
     chapter = story.add_chapter("One")
     story.release(story.write(chapter, "Tom sang.", [copy tom]))
     wait(168h)
-    story.release(crowd_scene(story, 100))
+    story.release_to_crowd(100)
     song = story.write(chapter, "We sang.", [copy ines, copy davi, copy uma, copy vic])
     story.release(song)
 
@@ -235,7 +228,7 @@ test "deleting a memoir drops its waiting mail, and neither frees today's limit 
   play(() => {
     story = Story()
     sequel = story.sequel("Pepper")
-    story.release(crowd_scene(story, 101))
+    story.release_to_crowd(101)
     wait(1m)
     since = checkpoint()
     sequel.release(sequel.write(sequel.add_chapter("One"), "Rosa sang.", [

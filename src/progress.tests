@@ -101,3 +101,65 @@ test "someone who has just been mailed has no Remind button" with test_tabs {
     expect not tab.is_visible("Remind Rosa") and tab.is_visible("Emailed just now")
   })
 }
+
+type Standing = invited | declined | joined
+
+// Whoever is looking has a Remind button for just those others whom the server would mail.
+fn expect_buttons_to_match(story: Story, viewer: Str, people: [(Str, Str)]) {
+  user = if viewer == "Wren" { story.wren } else { story.cora }
+  tab = user.open_tab("/memoirs/{story.id}")
+  offered = people.map(((name, _)) => tab.is_visible("Remind {name}"))
+  tab.close()
+  expect offered
+    == people.map(((_, id)) => user.post_call(Server.progress.remind(story.id, id)).status() == 200)
+}
+
+test "Remind is offered for the client just when it would work" with test_tabs {
+  (standing, has_passage) = (each(Standing.all), each(false, true))
+  elapsed = each(0s, 24h - 1m, 24h + 1m)
+  play(() => {
+    (wren, cora) = (joined("Wren"), joined("Cora"))
+    id = wren.send(Server.memoirs.start("Salt", "Cora", address("cora")))
+    story = Story { id, wren, cora }
+    if standing is :declined { story.cora.send(Server.invitations.decline(id)) }
+    if standing is :joined { story.cora.send(Server.invitations.accept(id)) }
+    if has_passage { _ = story.write(story.add_chapter("One"), "I read.", []) }
+    wait(elapsed)
+    expect_buttons_to_match(story, "Wren", [("Cora", "client")])
+  })
+}
+
+type Release = never_made | yesterday | today | over_the_limit | before_the_limit
+
+test "Remind is offered for a relative just when it would work" with test_tabs {
+  set_time_limit(3m)
+  (release, viewer) = (each(Release.all), each("Wren", "Cora"))
+  play(() => {
+    story = Story()
+    rosa = story.add_relative("Rosa")
+    song = story.write(story.add_chapter("One"), "Rosa sang.", [copy rosa])
+    if release is :over_the_limit { story.sequel("Pepper").release_to_crowd(100) }
+    if release is not :never_made { story.release(song) }
+    if release is :yesterday | :before_the_limit { wait(25h) }
+    if release is :before_the_limit { story.sequel("Pepper").release_to_crowd(100) }
+    expect_buttons_to_match(story, viewer, [("Rosa", rosa)])
+  })
+}
+
+test "no screen says that something happened \"now\"" with test_tabs {
+  play(() => {
+    (story, song, _, _) = story_with_song()
+    pages = ["", "/chapters/{song.chapter_id}"]
+    tabs = pages.map(page => story.wren.open_tab("/memoirs/{story.id}{page}"))
+    var seen = Set<Text>()
+    for _ in 0..50 {
+      for tab in tabs {
+        for text in tab.texts(css("time")) { _ = seen.add(text) }
+      }
+
+      wait(2s)
+    }
+
+    expect seen == Set.of([Text("just now"), "1 minute ago"])
+  })
+}
