@@ -15,6 +15,8 @@ import ./state { database, State }
 // Anyone can start a memoir, so this limits how much mail they can have us send to strangers.
 const max_letters_a_day = 100
 
+pub const limit_reached = "You've sent as much email as we allow in a day. Try again tomorrow."
+
 data Letter { memoir_id: Text, person_id: Text }
 Letter is Json { is_saved = true }
 
@@ -30,7 +32,7 @@ Outbox is jobs.Queue {
 pub fn send(edit db: State, edit tx: Tx, memoir_id: Str, person_id: Str) {
   if db.people.get((memoir_id, person_id))?.waiting_letter is none
       and not has_room(db, tx.user_id, tx.now) {
-    fail calls.invalid("You've sent as much email as we allow in a day. Try again tomorrow.")
+    fail calls.invalid(limit_reached)
   }
 
   send_or_hold(edit db, edit tx, memoir_id, person_id)

@@ -139,7 +139,7 @@ fn mailed(since: Checkpoint) -> List<Text> {
 
 fn waiting_names(story: Story) -> List<Text> {
   awaited = story.cora.send(Server.progress.overview(story.id)).awaited
-  awaited.filter(it => it.mail is :waiting).map(it => Text(it.member.details.name))
+  awaited.filter(it => it.obstacle == :mail_waiting).map(it => Text(it.member.details.name))
 }
 
 test "mail beyond the limit waits, and goes oldest first on the days after"
@@ -155,14 +155,13 @@ test "mail beyond the limit waits, and goes oldest first on the days after"
 
     wait(2h)
     tab = story.cora.open_tab("/memoirs/{story.id}")
-    notes = tab.texts(css(".awaited small"))
-    expect notes.count(it => it.contains("email is waiting")) == 1
-    expect notes.count(it => it.contains("Emailed")) == 100
+    expect tab.count(css(".obstacle", text: "Their email is waiting to be sent")) == 1
+    expect tab.count(css(".awaited time")) == 100
 
     everyone = story.entry(wedding).version.content.tagged
     story.release(story.write(wedding.chapter_id, "Everyone left.", everyone))
     expect mailed(since).size == 100 and waiting_names(story).size == 101
-    expect not tab.has_text(css(".awaited"), "Emailed")
+    expect not tab.has_text(css(".awaited"), "Emailed") and tab.count(css(".awaited button")) == 0
     tab.close()
 
     kill()

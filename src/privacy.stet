@@ -198,7 +198,7 @@ fn make(call: Call, user: User, edit db: State, edit tx: Tx, memoir_id: Text) {
     :passages_add(id, content) => _ = passages.add(user, edit db, memoir_id, id, content)
     :passages_revise(id, change) => _ = passages.revise(user, edit db, memoir_id, id, change)
     :passages_delete(id, seen) => passages.delete(user, edit db, memoir_id, id, seen)
-    :progress_overview => _ = progress.overview(user, db, memoir_id)
+    :progress_overview => _ = progress.overview(user, db, tx.now, memoir_id)
     :progress_remind(id) => progress.remind(user, edit db, edit tx, memoir_id, id)
   }
 }

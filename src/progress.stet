@@ -1,6 +1,6 @@
 // Which chapters are ready, and whose reply would free the most passages.
 import calls
-import server/backend { Tx, User }
+import server/backend { Now, Tx, User }
 import ./access { Viewer }
 import ./book
 import ./clearance { Clearance, Stage }
@@ -15,14 +15,26 @@ import ./state { State }
 // `stages` has one for each of its passages, in order.
 pub data ChapterProgress { key id: Text, title: Text, stages: List<Stage>, is_ready: Bool }
 
-pub type LatestMail = unsent | waiting | sent(at: Moment)
+// Why a reminder would be refused just now.
+pub type Obstacle = mail_waiting | mailed_recently | daily_limit
 
 // `waiting` passages need this person, and `frees` of those need nobody else.
-pub data Awaited { member: Member, frees: Int, waiting: Int, mail: LatestMail }
+pub data Awaited {
+  member: Member,
+  frees: Int,
+  waiting: Int,
+  mailed_at: Moment?,
+  obstacle: Obstacle?,
+}
 
-pub data Overview { chapters: List<ChapterProgress>, awaited: List<Awaited> }
+// A client who hasn't joined is in `missing_client` while no passage is waiting for them.
+pub data Overview {
+  chapters: List<ChapterProgress>,
+  awaited: List<Awaited>,
+  missing_client: Awaited?,
+}
 
-export query overview(user: User, db: State, memoir_id: Text) -> Overview {
+export query overview(user: User, db: State, now: Now, memoir_id: Text) -> Overview {
   claim succeeds
     == (facts.is_writer_or_client(db, user.id, memoir_id) and facts.is_whole(db, memoir_id))
 
@@ -53,9 +65,14 @@ export query overview(user: User, db: State, memoir_id: Text) -> Overview {
   }
 
   viewer = access.viewer_for(db, user, memoir_id)
+  chapters = access.outline(db, viewer).chapters.map(it => chapter_progress(db, viewer, it))
+  everyone = tallies(db, viewer, user.id, now)
   Overview {
-    chapters: access.outline(db, viewer).chapters.map(it => chapter_progress(db, viewer, it)),
-    awaited: ranked(tallies(db, viewer)),
+    chapters,
+    awaited: ranked(everyone),
+    missing_client: everyone.first_where(
+      it => it.member.role is :client and it.member.status is not :joined and it.waiting == 0
+    ),
   }
 }
 
@@ -67,7 +84,7 @@ fn chapter_progress(db: State, viewer: Viewer, chapter: Chapter) -> ChapterProgr
   ChapterProgress { id: chapter.id, title: chapter.title, stages, is_ready }
 }
 
-fn tallies(db: State, viewer: Viewer) -> List<Awaited> {
+fn tallies(db: State, viewer: Viewer, user_id: Str, now: Moment) -> List<Awaited> {
   claim succeeds == (viewer.role() is not :relative and facts.is_whole(db, viewer.memoir_id))
   claim if succeeds {
     every it in result { is_tally(db, viewer.memoir_id, it) }
@@ -82,17 +99,16 @@ fn tallies(db: State, viewer: Viewer) -> List<Awaited> {
   }
 
   all = clearances(db, viewer)
-  family.members(db, viewer).map(member => Awaited {
-    member,
-    frees: all.count(it => it.is_freed_by(member.id)),
-    waiting: all.count(it => it.awaits(member.id)),
-    mail: latest_mail(access.family_member(db, viewer, member.id)),
+  family.members(db, viewer).map(member => {
+    person = access.family_member(db, viewer, member.id)
+    Awaited {
+      member,
+      frees: all.count(it => it.is_freed_by(member.id)),
+      waiting: all.count(it => it.awaits(member.id)),
+      mailed_at: person.mailed_at,
+      obstacle: obstacle(db, user_id, person, now),
+    }
   })
-}
-
-fn latest_mail(person: Person) -> LatestMail {
-  if person.waiting_letter is not none { return :waiting }
-  if person.mailed_at is some(at) { :sent(at) } else { :unsent }
 }
 
 fn ranked(everyone: [Awaited]) -> List<Awaited> {
@@ -124,26 +140,33 @@ export mutation remind(user: User, edit db: State, edit tx: Tx, memoir_id: Text,
     fail calls.invalid("Nothing is waiting for {person.name}.")
   }
 
-  if person.waiting_letter is not none {
-    fail calls.invalid("An email to {person.name} is already waiting to be sent.")
-  }
-
-  if person.was_mailed_since(tx.now - 24h) {
-    fail calls.invalid("We wrote to {person.name} less than a day ago. Give them a little longer.")
+  if obstacle(db, user.id, person, tx.now) is some(reason) {
+    fail calls.invalid(match reason {
+      :mail_waiting => "An email to {person.name} is already waiting to be sent."
+      :mailed_recently =>
+        "We wrote to {person.name} less than a day ago. Give them a little longer."
+      :daily_limit => letters.limit_reached
+    })
   }
 
   letters.send(edit db, edit tx, memoir_id, id)
+}
+
+fn obstacle(db: State, sender_id: Str, person: Person, now: Moment) -> Obstacle? {
+  if person.waiting_letter is not none { return :mail_waiting }
+  if person.was_mailed_since(now - 24h) { return :mailed_recently }
+  if letters.has_room(db, sender_id, now) { none } else { :daily_limit }
 }
 
 // ## What the claims mean
 
 // A chapter is called ready just when the book prints it, with every one of its passages. Nothing
 // calls this.
-pub fn ready_means_printed_whole(user: User, db: State, memoir_id: Text, at: Size) -> Bool
+pub fn ready_means_printed_whole(user: User, db: State, now: Now, memoir_id: Text, at: Size) -> Bool
     fails nothing {
   claim result
 
-  shown = overview(user, db, memoir_id) catch _ { return true }
+  shown = overview(user, db, now, memoir_id) catch _ { return true }
   printed = book.today(user, db, memoir_id) catch _ { return false }
   chapter = shown.chapters.get(at) else return printed.chapters.size <= at
   in_book = printed.chapters.get(at) else return false

@@ -58,15 +58,16 @@ test "a new memoir has nothing ready, and nobody to wait for" with test_tabs {
 
 test "someone is reminded at most once a day, and only if they're awaited" with test_tabs {
   play(() => {
-    (story, song, _, tom) = story_with_song()
+    (story, song, rosa, tom) = story_with_song()
     story.reply(tom, song, :agreed)
     wait(25h)
     (tab, since) = (story.wren.open_tab("/memoirs/{story.id}"), checkpoint())
     tab.click("Remind Rosa")
     expect tab.is_visible("An email is on its way to Rosa.")
     wait(10s)
-    tab.click("Remind Rosa")
-    expect tab.is_visible("We wrote to Rosa less than a day ago. Give them a little longer.")
+    expect not tab.is_visible("Remind Rosa")
+    expect story.wren.send(Server.progress.remind(story.id, rosa.id)) fails e
+      and e.message == "We wrote to Rosa less than a day ago. Give them a little longer."
     expect letters_to("rosa", since).size == 1
     expect story.cora.send(Server.progress.remind(story.id, tom.id)) fails e
       and e.message == "Nothing is waiting for Tom."
@@ -99,6 +100,17 @@ test "someone who has just been mailed has no Remind button" with test_tabs {
     (story, _, _, _) = story_with_song()
     tab = story.wren.open_tab("/memoirs/{story.id}")
     expect not tab.is_visible("Remind Rosa") and tab.is_visible("Emailed just now")
+  })
+}
+
+test "Remind appears on an open overview once the day has passed" with test_tabs {
+  play(() => {
+    (story, _, _, _) = story_with_song()
+    wait(24h - 3m)
+    tab = story.wren.open_tab("/memoirs/{story.id}")
+    expect not tab.is_visible("Remind Rosa")
+    wait(5m)
+    expect tab.is_visible("Remind Rosa")
   })
 }
 

@@ -1,19 +1,31 @@
 // Whose reply would free the most passages.
 import avatar { Avatar }
-import widgets/relative_time { RelativeTime }
 import widgets/toasts
 import ../../src/family { Member }
 import ../../src/memoirs { Listed }
-import ../../src/progress { Awaited }
+import ../../src/progress { Awaited, Obstacle, Overview }
+import ./ago { Ago }
 import ./names
 
-pub view AwaitedList(memoir: Listed, members: List<Member>, awaited: List<Awaited>) {
+pub view AwaitedList(memoir: Listed, members: List<Member>, overview: Overview) {
+  live rows = if overview.missing_client is some(client) { overview.awaited + [client] } else { overview.awaited }
+
+  // An obstacle can end with nothing being saved, and then no live update would come.
+  task watch_obstacles {
+    run while @rows.any(person => person.obstacle is not none)
+
+    loop {
+      await sleep(1m)
+      Server.refresh()
+    }
+  }
+
   <hgroup>
     <h2>"Whose reply would help most"</h2>
-    <p>{headline(memoir, members, awaited)}</p>
+    <p>{headline(memoir, members, overview.awaited)}</p>
   </hgroup>
   <ol class="awaited">
-    for person in awaited key person.member.id {
+    for person in @rows key person.member.id {
       <AwaitedRow memoir={memoir} members={members} person={person}/>
     }
   </ol>
@@ -43,30 +55,36 @@ view AwaitedRow(memoir: Listed, members: List<Member>, person: Awaited) {
           <span class="badge primary">"Would free {person.frees}"</span>
         }
       </div>
-      <p>"{person.waiting.with_noun("passage", "passages")} waiting"</p>
+      if person.waiting > 0 { <p>"{person.waiting.with_noun("passage", "passages")} waiting"</p> }
       <small>
         match person.member.status {
           :invited => "Hasn't joined yet. "
           :declined => "Declined the invitation. "
           else => ""
         }
-        match person.mail {
-          :unsent => ""
-          :waiting => "Their email is waiting to be sent"
-          :sent(at) => { "Emailed " <RelativeTime at={at} is_past={true}/> }
-        }
+        if person.obstacle != :mail_waiting and person.mailed_at is some(at) { "Emailed " <Ago at={at}/> }
       </small>
     </div>
     if person.member.role != memoir.role {
-      <button
-        class="small"
-        aria-label="Remind {@name}"
-        on.click={await remind(memoir.id, person.member.id, @name)}
-      >
-        "Remind"
-      </button>
+      if person.obstacle is some(obstacle) {
+        <small class="obstacle muted">{explanation(obstacle)}</small>
+      } else {
+        <button
+          class="small"
+          aria-label="Remind {@name}"
+          on.click={await remind(memoir.id, person.member.id, @name)}
+        >
+          "Remind"
+        </button>
+      }
     }
   </li>
+}
+
+table explanation(obstacle: Obstacle) -> Str {
+  :mail_waiting    => "Their email is waiting to be sent"
+  :mailed_recently => "Emailed too recently to be reminded"
+  :daily_limit     => "You can't send more email today"
 }
 
 pub fn remind(memoir_id: Str, person_id: Str, name: Str) {

@@ -48,7 +48,7 @@ view OverviewScreen(memoir_id: Text) at "/memoirs/{memoir_id}" in MemoirLayout {
       if @memoir.role is :writer { <NewChapterForm memoir_id={memoir_id}/> }
     </section>
     <section class="stack">
-      <AwaitedList memoir={@memoir} members={@members} awaited={@overview.awaited}/>
+      <AwaitedList memoir={@memoir} members={@members} overview={@overview}/>
     </section>
   </div>
 }

@@ -1,8 +1,8 @@
 // Where each person stands on a passage.
 import icons { Icon }
-import widgets/relative_time { RelativeTime }
 import ../../src/family { Member }
 import ../../src/manuscript { Entry, Signoff }
+import ./ago { Ago }
 import ./names
 
 pub view Signoffs(members: List<Member>, entry: Entry) {
@@ -61,7 +61,7 @@ view SignoffRow(members: List<Member>, signoff: Signoff, words: Str) {
           <blockquote class="note">{note}</blockquote>
         }
         if signoff.answer is not :awaited {
-          <small class="muted"><RelativeTime at={reply.at} is_past={true}/></small>
+          <small class="muted"><Ago at={reply.at}/></small>
         }
       }
     </div>
