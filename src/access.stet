@@ -25,7 +25,7 @@ pub fn viewer_for(db: State, user: User, memoir_id: Str) -> Viewer {
   Viewer { memoir_id, person_id, reader: private_rows.read_as(memoir_id) }
 }
 
-const no_such_memoir = "That memoir doesn't exist, or you aren't part of it."
+pub const no_such_memoir = "That memoir doesn't exist, or you aren't part of it."
 
 pub fn Viewer.role(self) -> Role { persons.role_of(@person_id) }
 
@@ -143,8 +143,13 @@ pub fn objectors(db: State, viewer: Viewer, passage_id: Str) -> List<Text> {
 
 // Everyone in the memoir, by id.
 pub fn people(db: State, viewer: Viewer) -> Map<Text, Person> {
+  claim succeeds == (viewer.role() is not :relative)
   claim if succeeds {
     every id: Text { result.has(id) == db.people.has((viewer.memoir_id, id)) }
+  }
+
+  claim if succeeds {
+    every id, person in result { db.people.row((viewer.memoir_id, id)) == person }
   }
 
   viewer.permit(:read_everything)

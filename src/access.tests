@@ -140,7 +140,8 @@ fn change_everything(story: Story, name: Str, rosa: Relative) {
   story.cora.send(Server.progress.remind(story.id, rosa.id))
   story.reply(rosa, song, :agreed)
 
-  spare = story.wren.send(Server.memoirs.start("Spare {name}", "cora-{name}", address("cora-{name}")))
+  spare =
+    story.wren.send(Server.memoirs.start("Spare {name}", "cora-{name}", address("cora-{name}")))
   story.cora.send(Server.invitations.accept(spare))
   story.wren.send(Server.memoirs.delete(spare, "Spare {name}"))
 }

@@ -25,10 +25,7 @@ export mutation answer(
   // An answer is taken just when it's the client's, and their screen was up to date.
   claim succeeds
     == (db.seats.row((user.id, memoir_id)) == client_id
-      and has_content(old db, memoir_id, id, seen.value.content)
-      and has_addresses(old db, memoir_id, seen.value)
-      and facts.passage(old db, memoir_id, id)?.is_released == seen.value.is_released
-      and facts.answer(old db, memoir_id, id, client_id) == seen.value.client_answer)
+      and is_up_to_date(old db, memoir_id, id, seen.value))
 
   // It's saved with the verdict that they gave, for the words that they were shown, and it counts.
   claim if succeeds {
@@ -59,6 +56,13 @@ export mutation release(
   seen: Seen<Version>,
   also_agree: Bool,
 ) {
+  // It's taken just when the client's screen was up to date, so mail can't get it refused.
+  claim succeeds
+    == (db.seats.row((user.id, memoir_id)) == client_id
+      and is_up_to_date(old db, memoir_id, id, seen.value)
+      and not seen.value.is_released
+      and not seen.value.content.tagged.is_empty())
+
   // Only the words that the client was shown are released, and only to the people and addresses
   // that they were shown.
   claim if succeeds {
@@ -74,6 +78,8 @@ export mutation release(
       and facts.is_freed_as_promised(old db, db, memoir_id, id, client_id)
       and db.replies.differs_only_at(old db.replies, (memoir_id, id, client_id))
   }
+
+  claim if succeeds { letters.has_only_mailed(old db, db, memoir_id) }
 
   // Releasing isn't agreeing.
   claim also_agree or identical(db.replies, old db.replies)
@@ -128,6 +134,13 @@ fn as_seen(db: State, client: Viewer, id: Str, seen: Seen<Version>) -> Passage {
     "This passage has changed since you saw it. Please read it again.",
   )
   access.passage(db, client, id)
+}
+
+spec fn is_up_to_date(db: State, memoir_id: Str, id: Str, version: Version) -> Bool {
+  has_content(db, memoir_id, id, version.content)
+    and has_addresses(db, memoir_id, version)
+    and facts.passage(db, memoir_id, id)?.is_released == version.is_released
+    and facts.answer(db, memoir_id, id, client_id) == version.client_answer
 }
 
 spec fn has_content(db: State, memoir_id: Str, id: Str, content: Content) -> Bool {

@@ -40,6 +40,32 @@ pub spec fn is_whole(db: State, memoir_id: Str) -> Bool {
   }
 }
 
+// No table has a row about this memoir.
+pub spec fn has_nothing_of(db: State, memoir_id: Str) -> Bool {
+  db.memoirs.row(memoir_id) is none
+    and (every key: (Text, Text) {
+      (key.0 != memoir_id or (db.people.row(key) is none and db.passages.row(key) is none))
+        and (key.1 != memoir_id or db.seats.row(key) is none)
+    })
+    and every key: (Text, Text, Text) { key.0 != memoir_id or db.replies.row(key) is none }
+}
+
+// The accounts, their counts of mail and every other memoir's rows are the same.
+pub spec fn differ_only_in(a: State, b: State, memoir_id: Str) -> Bool {
+  identical(a.accounts, b.accounts)
+    and identical(a.letter_counts, b.letter_counts)
+    and a.memoirs.differs_only_at(b.memoirs, Text(memoir_id))
+    and (every key: (Text, Text) {
+      (key.0 == memoir_id
+          or (identical(a.people.row(key), b.people.row(key))
+            and identical(a.passages.row(key), b.passages.row(key))))
+        and (key.1 == memoir_id or identical(a.seats.row(key), b.seats.row(key)))
+    })
+    and every key: (Text, Text, Text) {
+      key.0 == memoir_id or identical(a.replies.row(key), b.replies.row(key))
+    }
+}
+
 // ## People
 
 pub spec fn is_writer_or_client(db: State, user_id: Str, memoir_id: Str) -> Bool {

@@ -42,13 +42,13 @@ pub fn members(db: State, viewer: Viewer) -> List<Member> {
   }
 
   claim if succeeds {
-    every it in result { is_family(db, viewer, it.id) }
+    every it in result { is_described(db, viewer, it) }
   }
 
   var found = List<Member>()
   everyone = access.people(db, viewer)
   for id, person in everyone {
-    invariant every it in found { is_family(db, viewer, it.id) }
+    invariant every it in found { is_described(db, viewer, it) }
     invariant every done, _ in everyone {
       if done != writer_id and not _rest.has(done) {
         any it in found { it.id == done }
@@ -63,6 +63,11 @@ pub fn members(db: State, viewer: Viewer) -> List<Member> {
 
 spec fn is_family(db: State, viewer: Viewer, id: Str) -> Bool {
   id != writer_id and db.people.has((viewer.memoir_id, id))
+}
+
+spec fn is_described(db: State, viewer: Viewer, member: Member) -> Bool {
+  is_family(db, viewer, member.id)
+    and db.people.row((viewer.memoir_id, member.id))?.has_joined() == (member.status is :joined)
 }
 
 fn describe(viewer: Viewer, id: Str, person: Person) -> Member {

@@ -24,5 +24,9 @@ export mutation accept(user: User, edit db: State, memoir_id: Text) {
 
 export mutation decline(user: User, edit db: State, memoir_id: Text) {
   (person_id, person) = access.invitee(db, user, memoir_id)
-  db.people.put((memoir_id, person_id), persons.Person { ..person, invitation: :declined, waiting_letter: none })
+  db.people.put((memoir_id, person_id), persons.Person {
+    ..person,
+    invitation: :declined,
+    waiting_letter: none,
+  })
 }

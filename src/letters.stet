@@ -69,9 +69,18 @@ fn count_on(db: State, sender_id: Str, day: time.Date) -> Int {
   if db.letter_counts.get(sender_id) is some(last) and last.day == day { last.count } else { 0 }
 }
 
-// Every letter leaves through here.
+// Every letter leaves through here (main.stet), so each is counted.
 fn post(edit db: State, edit tx: Tx, sender_id: Str, letter: Letter) {
   proved require count_on(db, sender_id, time.date(tx.now)) < max_letters_a_day
+  claim db.letter_counts.row(sender_id) is some(now)
+    and now.day == time.date(tx.now)
+    and now.count
+      == 1
+        + if (old db).letter_counts.row(sender_id) is some(was) and was.day == now.day {
+          was.count
+        } else {
+          0
+        }
 
   day = time.date(tx.now)
   resumes_at = db.letter_counts.get(sender_id)?.resumes_at

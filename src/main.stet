@@ -10,13 +10,17 @@ import server/compression
 import server/config
 import server/earlier_pages
 import server/http
+import server/jobs
 import server/private_rows
 import server/saved_state
 import ./access
+import ./account
 import ./decisions
+import ./letters
 import ./people
 import ./privacy  // so that its claims are proved
 import ./reading
+import ./reset
 import ./routes
 import ./state { database }
 
@@ -29,6 +33,14 @@ claim never uses private_rows.read_as except [
 
 // Each of these claims that the reply is to the words that its author was shown.
 claim never uses state.State.put_reply except [decisions.answer, decisions.release, reading.answer]
+
+// The first counts each letter toward its sender's limit. The others queue the mail for accounts.
+claim never uses jobs.Queue.add except [
+  letters.post,
+  account.join,
+  people.Invitation.save,
+  reset.send_link,
+]
 
 fn main() {
   system.private_file_modes()  // so that this machine's other users can't read what it saves

@@ -6,9 +6,11 @@ import server/backend { Tx, User }
 import server/private_rows { Private }
 import ./access { Cover, Viewer }
 import ./account
+import ./facts
 import ./letters
 import ./saved/outline { Memoir, Title }
 import ./saved/persons { Name, Person, Role, client_id, writer_id }
+import ./soundness
 import ./state { State }
 import ./storage
 
@@ -59,6 +61,16 @@ export mutation start(
 
 // A client who has joined can't be replaced, so this is how the writer shuts out the wrong one.
 export mutation delete(user: User, edit db: State, edit tx: Tx, memoir_id: Text, title: Text) {
+  // The writer can always do this, with its title, and nobody else can.
+  claim succeeds
+    == ((old db).seats.row((user.id, memoir_id)) == writer_id
+      and facts.is_whole(old db, memoir_id)
+      and facts.memoir(old db, memoir_id) is some(saved)
+      and as_shown(saved.title) == as_shown(title))
+
+  claim if succeeds and soundness.seats_match_people(old db) { facts.has_nothing_of(db, memoir_id) }
+  claim facts.differ_only_in(db, old db, memoir_id)
+
   writer = access.viewer_for(db, user, memoir_id)
   writer.permit(:delete)
   memoir = access.outline(db, writer)
@@ -66,8 +78,8 @@ export mutation delete(user: User, edit db: State, edit tx: Tx, memoir_id: Text,
     fail calls.invalid("That isn't the memoir's title, so nothing was deleted.", field: "title")
   }
 
-  written = memoir.passage_ids().sum(id => storage.passage_bytes(access.passage(db, writer, id)))
-  storage.charge(edit db, user.id, -(storage.outline_bytes(memoir) + written))
+  sizes = memoir.passage_ids().map(id => storage.passage_bytes(access.passage(db, writer, id)))
+  storage.charge(edit db, user.id, -(storage.outline_bytes(memoir) + sizes.sum()))
   for person in access.people(db, writer).values() {
     storage.refund_person(edit db, user.id, person)
   }

@@ -238,6 +238,27 @@ pub fn other_routes_give_a_fixed_refusal(
   proof_only(false)
 }
 
+// Someone with no seat gets the same refusal whether the memoir is another's, has been deleted or
+// never existed.
+pub fn outsiders_get_a_fixed_refusal(
+  call: Call,
+  user: User,
+  edit db: State,
+  edit tx: Tx,
+  memoir_id: Text,
+) -> ProofOnly<Bool> fails nothing {
+  proved require db.seats.row((user.id, memoir_id)) is none
+  claim result
+
+  make(call, user, edit db, edit tx, memoir_id) catch refusal {
+    return proof_only(
+      refusal is CallError(e) and identical(e, calls.not_found(access.no_such_memoir))
+    )
+  }
+
+  proof_only(false)
+}
+
 // ## What others do
 // The proofs above are about States that look alike. These show that the real mutations leave them
 // so, and don't copy a secret to where a relative could see it. `watcher` is that relative's

@@ -64,6 +64,13 @@ export query overview(user: User, db: State, now: Now, memoir_id: Text) -> Overv
     }
   }
 
+  // `remind` claims that it works for just the same people.
+  claim if succeeds {
+    every id: Text {
+      result.offers_remind(id) == may_be_reminded(db, user.id, memoir_id, id, now)
+    }
+  }
+
   viewer = access.viewer_for(db, user, memoir_id)
   chapters = access.outline(db, viewer).chapters.map(it => chapter_progress(db, viewer, it))
   everyone = tallies(db, viewer, user.id, now)
@@ -71,7 +78,7 @@ export query overview(user: User, db: State, now: Now, memoir_id: Text) -> Overv
     chapters,
     awaited: ranked(everyone),
     missing_client: everyone.first_where(
-      it => it.member.role is :client and it.member.status is not :joined and it.waiting == 0
+      it => it.member.id == client_id and it.member.status is not :joined and it.waiting == 0
     ),
   }
 }
@@ -95,6 +102,15 @@ fn tallies(db: State, viewer: Viewer, user_id: Str, now: Moment) -> List<Awaited
       if id != writer_id and db.people.has((viewer.memoir_id, id)) {
         any it in result { it.member.id == id }
       }
+    }
+  }
+
+  claim if succeeds {
+    every it in result {
+      it.member.id != writer_id
+        and db.people.row((viewer.memoir_id, it.member.id)) is some(person)
+        and it.obstacle == obstacle(db, user_id, person, now)
+        and (it.member.status is :joined) == person.has_joined()
     }
   }
 
@@ -133,6 +149,12 @@ fn clearances(db: State, viewer: Viewer) -> List<Clearance> {
 
 // Mails someone who has passages waiting, or a client who hasn't joined.
 export mutation remind(user: User, edit db: State, edit tx: Tx, memoir_id: Text, id: Text) {
+  claim if facts.is_whole(old db, memoir_id) and tx.user_id == user.id {
+    succeeds
+      == (facts.is_writer_or_client(old db, user.id, memoir_id)
+        and may_be_reminded(old db, user.id, memoir_id, id, tx.now))
+  }
+
   viewer = access.viewer_for(db, user, memoir_id)
   person = access.family_member(db, viewer, id)
   is_missing_client = id == client_id and not person.has_joined()
@@ -172,6 +194,18 @@ pub fn ready_means_printed_whole(user: User, db: State, now: Now, memoir_id: Tex
   in_book = printed.chapters.get(at) else return false
   is_whole = in_book.passages.size == chapter.stages.size and in_book.left_out == 0
   in_book.id == chapter.id and chapter.is_ready == (is_whole and not in_book.passages.is_empty())
+}
+
+// They have passages waiting or are a client who hasn't joined, and nothing is in the way.
+spec fn may_be_reminded(db: State, user_id: Str, memoir_id: Str, id: Str, now: Moment) -> Bool {
+  person = db.people.row((memoir_id, id)) else return false
+  is_needed = waiting_count(db, memoir_id, id) > 0 or (id == client_id and not person.has_joined())
+  id != writer_id and is_needed and obstacle(db, user_id, person, now) is none
+}
+
+spec fn Overview.offers_remind(self, id: Str) -> Bool {
+  (any it in @awaited { it.member.id == id and it.obstacle is none })
+    or (@missing_client is some(client) and client.member.id == id and client.obstacle is none)
 }
 
 // A chapter is ready when it has passages, and all of them are cleared.

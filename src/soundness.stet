@@ -62,6 +62,11 @@ pub spec fn seats_match_people(db: State) -> Bool {
   }
 }
 
+pub proof fn a_seat_has_its_person(db: State, account_id: Text, memoir_id: Text, person_id: Text) {
+  require seats_match_people(db) and db.seats.row((account_id, memoir_id)) == person_id
+  claim db.people.row((memoir_id, person_id))?.invitation == some(:accepted(account_id))
+}
+
 // So no earlier yes of the client's counts for a new revision, and no reply outlives its passage.
 pub spec fn no_reply_is_ahead(db: State) -> Bool {
   every memoir_id: Text, id: Text, person_id: Text {

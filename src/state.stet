@@ -8,6 +8,7 @@ import server/members
 import server/private_rows { Private }
 import server/saved_state { Tx }
 import server/store
+import ./facts
 import ./roles
 import ./soundness
 import ./storage
@@ -85,9 +86,30 @@ pub fn State.remove_replies(edit self, keys: [(Text, Text, Text)]) {
   }
 }
 
-pub fn State.remove_memoir(edit self, id: Str) {
-  for person in @people.all().under(id).values() {
+pub fn State.remove_memoir(edit self, id: Text) {
+  claim if soundness.seats_match_people(old self) { facts.has_nothing_of(self, id) }
+  claim facts.differ_only_in(self, old self, id)
+
+  spec before = @seats
+  people = @people.all().under(id).values()
+  for done, person in people {
+    invariant every key: (Text, Text) {
+      identical(@seats.row(key), before.row(key)) or (key.1 == id and @seats.row(key) is none)
+    }
+
+    invariant every i in 0..done {
+      if people[i].invitation is :accepted(account_id) { @seats.row((account_id, id)) is none }
+    }
+
     if person.invitation is :accepted(account_id) { @seats.remove((account_id, id)) }
+  }
+
+  proof if soundness.seats_match_people(old self) {
+    prove every account_id: Text { @seats.row((account_id, id)) is none } by {
+      if before.row((account_id, id)) is some(person_id) {
+        soundness.a_seat_has_its_person(old self, account_id, id, person_id)
+      }
+    }
   }
 
   @memoirs.remove(id)

@@ -14,5 +14,9 @@ pub view Ago(at: Moment) {
     @is_recent = false
   }
 
-  if @is_recent { <time datetime="{at}">"just now"</time> } else { <RelativeTime at={at} is_past={true}/> }
+  if @is_recent {
+    <time datetime="{at}">"just now"</time>
+  } else {
+    <RelativeTime at={at} is_past={true}/>
+  }
 }

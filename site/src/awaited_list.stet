@@ -8,7 +8,11 @@ import ./ago { Ago }
 import ./names
 
 pub view AwaitedList(memoir: Listed, members: List<Member>, overview: Overview) {
-  live rows = if overview.missing_client is some(client) { overview.awaited + [client] } else { overview.awaited }
+  live rows = if overview.missing_client is some(client) {
+    overview.awaited + [client]
+  } else {
+    overview.awaited
+  }
 
   // An obstacle can end with nothing being saved, and then no live update would come.
   task watch_obstacles {
@@ -55,14 +59,18 @@ view AwaitedRow(memoir: Listed, members: List<Member>, person: Awaited) {
           <span class="badge primary">"Would free {person.frees}"</span>
         }
       </div>
-      if person.waiting > 0 { <p>"{person.waiting.with_noun("passage", "passages")} waiting"</p> }
+      if person.waiting > 0 {
+        <p>"{person.waiting.with_noun("passage", "passages")} waiting"</p>
+      }
       <small>
         match person.member.status {
           :invited => "Hasn't joined yet. "
           :declined => "Declined the invitation. "
           else => ""
         }
-        if person.obstacle != :mail_waiting and person.mailed_at is some(at) { "Emailed " <Ago at={at}/> }
+        if person.obstacle != :mail_waiting and person.mailed_at is some(at) {
+          "Emailed " <Ago at={at}/>
+        }
       </small>
     </div>
     if person.member.role != memoir.role {

@@ -60,7 +60,9 @@ view MemoirMenu(memoir: Listed) {
     view label() { <Icon name={icons.ellipsis}/> }
     <menus.MenuItem on.click={@is_deleting = true}>"Delete memoir"</menus.MenuItem>
   </menus.Menu>
-  if @is_deleting { <DeleteDialog memoir={memoir} on.close={@is_deleting = false}/> }
+  if @is_deleting {
+    <DeleteDialog memoir={memoir} on.close={@is_deleting = false}/>
+  }
 }
 
 view DeleteDialog(memoir: Listed, on.close) {
@@ -76,7 +78,13 @@ view DeleteDialog(memoir: Listed, on.close) {
         "Its chapters, passages, replies, people and invitations will be gone for everyone, and nobody will be emailed. "
         <strong>"This can't be undone."</strong>
       </p>
-      <Field label="Type its title to confirm" name="title" autofocus autocomplete="off" data-never-store=""/>
+      <Field
+        label="Type its title to confirm"
+        name="title"
+        autofocus
+        autocomplete="off"
+        data-never-store=""
+      />
       <FormButtons submit="Delete for good" is_destructive={true} on.cancel={on.close()}/>
     </form>
   </dialog.Dialog>

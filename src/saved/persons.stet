@@ -18,7 +18,9 @@ pub data LetterCount { day: time.Date, count: Int, resumes_at: Moment? = none }
 pub data LetterCountIndexes { resumes: store.Due }
 
 pub LetterCountIndexes is store.Indexes<Text, LetterCount> {
-  fn add_keys(edit self, _account_id: Text, letters: LetterCount) { @resumes.add(letters.resumes_at) }
+  fn add_keys(edit self, _account_id: Text, letters: LetterCount) {
+    @resumes.add(letters.resumes_at)
+  }
 }
 
 // A letter that was over its sender's limit for the day.
@@ -66,12 +68,17 @@ pub fn Person.was_mailed_since(self, start: Moment) -> Bool {
   @mailed_at is some(at) and at > start
 }
 
-pub data PersonIndexes { invited_address: store.Index<Text>, waiting_letter: store.Index<(Text, Moment)> }
+pub data PersonIndexes {
+  invited_address: store.Index<Text>,
+  waiting_letter: store.Index<(Text, Moment)>,
+}
 
 pub PersonIndexes is store.Indexes<(Text, Text), Person> {
   fn add_keys(edit self, _key: (Text, Text), person: Person) {
     if person.invitation is :sent { @invited_address.add(person.email) }
-    if person.waiting_letter is some(letter) { @waiting_letter.add((letter.sender_id, letter.since)) }
+    if person.waiting_letter is some(letter) {
+      @waiting_letter.add((letter.sender_id, letter.since))
+    }
   }
 }
 
