@@ -4,7 +4,7 @@ import tasks
 import test_tabs
 import server/scenarios { kill, start }
 import server/two_worlds
-import ./account { signed_in }
+import ./account { joined, signed_in }
 import ./helpers { Relative, Story, Written, story_with_song }
 import ./main { play }
 import ./passages { Content }
@@ -15,6 +15,7 @@ import ./progress
 import ./book
 import ./family
 import ./chapters
+import ./invitations
 
 with scenarios
 
@@ -91,6 +92,48 @@ test "a relative can't tell that the client has asked for a change" {
       outsiders: [copy rosa.user],
       () => story.cora.post_call(story.answering(song, :wants_change("Rosa never sang."))),
     )
+    try_each_write(story, rosa, song)
+  })
+}
+
+test "no relative can tell that an invitation was declined before it was moved" {
+  set_time_limit(5m)
+  two_worlds.run(play, worlds => {
+    (story, song, rosa, _) = story_with_song()
+    (uma_id, uma, una) = (story.add_relative("Uma"), joined("Uma"), joined("Una"))
+    story.release(story.write(song.chapter_id, "Uma sang.", [copy uma_id]))
+    _ = worlds.secretly(
+      owner: story.cora,
+      outsiders: [copy rosa.user, copy una],
+      () => uma.post_call(Server.invitations.decline(story.id)),
+    )
+
+    _ = story.cora.send(story.readdressing(uma_id, "una"))
+    una.send(Server.invitations.accept(story.id))
+    try_each_write(story, rosa, song)
+  })
+}
+
+test "a relative can't tell that mail is waiting for another" {
+  set_time_limit(20m)
+  two_worlds.run(play, worlds => {
+    (story, song, rosa, _) = story_with_song()
+    [uma, vic] = ["Uma", "Vic"].map(name => story.add_relative(name)) else never
+    story.release(story.write(song.chapter_id, "Uma sang.", [copy uma]))
+
+    // Cora has sent three mails, and each move sends another.
+    for i in 3..100 {
+      _ = story.cora.send(story.readdressing(uma, ["uma", "una"][i % 2]))
+    }
+
+    vics = story.write(song.chapter_id, "Vic sang.", [copy vic])
+    _ = worlds.secretly(
+      owner: story.cora,
+      outsiders: [copy rosa.user],
+      () => story.cora.post_call(story.releasing(vics)),
+    )
+
+    _ = rosa.user.post_call(Server.progress.remind(story.id, vic))
     try_each_write(story, rosa, song)
   })
 }
