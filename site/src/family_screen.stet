@@ -34,7 +34,7 @@ view FamilyScreen(memoir_id: Text) at "/memoirs/{memoir_id}/family" in MemoirLay
   live columns = [
     data_table.column("name", "Name"),
     data_table.column("relation", "Relation"),
-    data_table.column("email", "Address"),
+    data_table.column("email", "Address", width: 400, cell_class: "address"),
     data_table.column("status", "Invitation"),
     data_table.actions_column("Actions", width: 110),
   ]
@@ -68,7 +68,7 @@ view FamilyScreen(memoir_id: Text) at "/memoirs/{memoir_id}/family" in MemoirLay
 }
 
 view Addresses(member: Member) {
-  <div style.white-space="normal" style.overflow-wrap="anywhere">
+  <div>
     <div>"{member.details.email}"</div>
     if member.first_address is some(first) {
       outcome = if first.was_declined { "and declined there" } else { "and didn't decline there" }

@@ -9,7 +9,7 @@ import ../../src/family
 import ../../src/memoirs { Listed }
 import ../../src/progress { ChapterProgress }
 import ./awaited_list { AwaitedList }
-import ./layout { Field, FormButtons }
+import ./layout { FormButtons }
 import ./memoir_layout { MemoirLayout }
 import ./stages { StageLabel, StageStrip }
 
@@ -78,13 +78,10 @@ view DeleteDialog(memoir: Listed, on.close) {
         "Its chapters, passages, replies, people and invitations will be gone for everyone, and nobody will be emailed. "
         <strong>"This can't be undone."</strong>
       </p>
-      <Field
-        label="Type its title to confirm"
-        name="title"
-        autofocus
-        autocomplete="off"
-        data-never-store=""
-      />
+      <label>
+        "Type its title to confirm"
+        <input name="title" autofocus autocomplete="off" data-never-store=""/>
+      </label>
       <FormButtons submit="Delete for good" is_destructive={true} on.cancel={on.close()}/>
     </form>
   </dialog.Dialog>
