@@ -1,0 +1,87 @@
+#!/usr/bin/env python3
+# Fills an account on the built server, releases a passage to a crowd, and deletes the memoir.
+import http.client, json, os, re, subprocess, tempfile, time, uuid
+
+RELATIVES = 1_000
+PORT = int(os.environ["PORT"])
+
+
+class User:
+    def __init__(self):
+        self.cookie = ""
+        self.connection = http.client.HTTPConnection("127.0.0.1", PORT, timeout=60)
+
+    def post(self, route, **arguments):
+        headers = {"content-type": "application/json", "cookie": self.cookie, "idempotency-key": str(uuid.uuid4())}
+        self.connection.request("POST", f"/_calls/{route}", json.dumps(arguments, ensure_ascii=False).encode(), headers)
+        reply = self.connection.getresponse()
+        self.cookie = reply.getheader("set-cookie", self.cookie).split(";")[0]
+        return reply.status, json.loads(reply.read() or "null")
+
+    def call(self, route, **arguments):
+        status, result = self.post(route, **arguments)
+        assert status == 200, (route, status, result)
+        return result
+
+
+def eventually(attempt):
+    for _ in range(300):
+        if result := attempt():
+            return result
+        time.sleep(0.1)
+    raise TimeoutError(attempt)
+
+
+def joined(name, log):
+    user, start = User(), len(log())
+    details = {"name": name, "email": f"{name}@example.com", "password": "a long enough password"}
+    user.post("account/join", **details)
+    code = eventually(lambda: re.search(r"Your code to join.*\n.* (\S+)\n", log()[start:]))
+    user.call("account/join", **details, code=code[1])
+    return user
+
+
+def play(log):
+    wren, cora = joined("wren", log), joined("cora", log)
+    salt = {"title": "Salt", "client_name": "Cora", "client_email": "cora@example.com"}
+    memoir = wren.call("memoirs/start", **salt)
+    cora.call("invitations/accept", memoir_id=memoir)
+    crowd = [
+        wren.call("family/add", memoir_id=memoir, details={"name": "Kin", "relation": "", "email": f"kin{i}@example.com"})
+        for i in range(RELATIVES)
+    ]
+
+    chapter = wren.call("chapters/add", memoir_id=memoir, title="One")
+    place = {"memoir_id": memoir, "chapter_id": chapter}
+    wren.call("passages/add", **place, content={"text": "Everyone came.", "tagged": crowd})
+    [entry] = cora.call("manuscript/chapter", memoir_id=memoir, id=chapter)["entries"]
+    for text in ["😀" * 10_000, "x" * 500]:
+        while wren.post("passages/add", **place, content={"text": text, "tagged": []})[0] == 200:
+            pass
+    assert "has no room" in wren.post("memoirs/start", **salt)[1]["message"]
+
+    cora.call("decisions/release", memoir_id=memoir, id=entry["id"], seen=entry["version"], also_agree=True)
+    awaited = wren.call("progress/overview", memoir_id=memoir)["awaited"]
+    assert sum(it.get("obstacle") == "mail_waiting" for it in awaited) == RELATIVES - 100
+    eventually(lambda: log().count("Dear Kin") == 100)
+
+    wren.call("memoirs/delete", memoir_id=memoir, title="Salt")
+    assert cora.call("memoirs/mine") == []
+    wren.call("memoirs/start", **salt)
+
+
+if __name__ == "__main__":
+    # The day's limit of mail starts afresh at midnight UTC.
+    if (left := -time.time() % 86_400) < 60:
+        time.sleep(left)
+
+    with tempfile.TemporaryDirectory() as folder, open(f"{folder}/log", "w") as output:
+        log = lambda: open(output.name).read()
+        settings = {**os.environ, "DATA": f"{folder}/data", "SMTP": "log"}
+        server = subprocess.Popen([os.environ["PROGRAM"]], env=settings, stdout=output, stderr=output)
+        try:
+            eventually(lambda: "listening" in log())
+            play(log)
+        finally:
+            server.terminate()
+            server.wait()
