@@ -1,6 +1,6 @@
 import test_tabs { css }
 import server/saved_state
-import server/scenarios { Checkpoint, checkpoint, kill, start, wait }
+import server/scenarios { Checkpoint, checkpoint, kill, set_peer, start, wait }
 import ./account { joined }
 import ./helpers { Story, address }
 import ./main { play }
@@ -240,5 +240,23 @@ test "deleting a memoir drops its waiting mail, and neither frees today's limit 
     expect mailed(since).is_empty()
     wait(48h)
     expect mailed(since).sorted() == ["rosa", "tom"]
+  })
+}
+
+test "mail that the relay didn't take by midnight counts toward the day that it goes"
+    with scenarios {
+  set_time_limit(3m)
+  play(() => {
+    story = Story()
+    wait(14h)
+    set_peer("smtp", :down)
+    since = checkpoint()
+    story.release_to_crowd(130)
+    wait(2h)
+    set_peer("smtp", :ok)
+    wait(2h)
+    expect mailed(since).size == 100 and waiting_names(story).size == 30
+    wait(24h)
+    expect mailed(since).sorted() == List.filled_by(130, i => Text("kin{i}")).sorted()
   })
 }
