@@ -41,6 +41,7 @@ Each memoir has one writer, one client and any number of relatives. One account 
 - The client is invited when the memoir is started. A relative hears nothing until the first passage about them is released. An invitation doesn't expire.
 - A release mails each tagged relative, unless they've declined or were mailed in the last hour. A reminder needs a day since the last mail, and reopens a declined invitation. No mail quotes the memoir.
 - Beyond the account's 100, a release's mail waits, and goes by itself on the following days, oldest first, counting toward those days' limits. Reminders and other mail are refused at the limit, and can't take the place of mail that's waiting.
+- Any of these mails that hasn't gone by the end of its day, as when the relay is down, joins the waiting mail and counts again on the day that it goes.
 - A person has at most one mail waiting in a memoir, which keeps its place through later releases. It's dropped if they decline or are removed. Meanwhile they can accept and reply, and can't be reminded. If their address is corrected it goes to the new one, so that correction isn't refused at the limit.
 - The overview offers Remind for anyone who is awaited, and for a client who hasn't joined, even with no passages. If they were mailed within the day, their mail is waiting, or the account is at its limit, it says so in place of the button.
 - One account can store 30 MB of passages, chapters and people, which is over thirty books of 80,000 words. Whatever would add more is refused. Replies and releases don't count. A relative's room goes back to the account that added them, or if that wasn't recorded, to whoever removes them.

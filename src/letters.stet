@@ -17,7 +17,8 @@ const max_letters_a_day = 100
 
 pub const limit_reached = "You've sent as much email as we allow in a day. Try again tomorrow."
 
-data Letter { memoir_id: Text, person_id: Text }
+// Early releases didn't record the sender.
+data Letter { memoir_id: Text, person_id: Text, sender_id: Text? = none }
 Letter is Json { is_saved = true }
 
 data Outbox {}
@@ -45,14 +46,11 @@ pub fn send_or_hold(edit db: State, edit tx: Tx, memoir_id: Str, person_id: Str)
   sender_id = copy tx.user_id
   if person.waiting_letter is none {
     if has_room(db, sender_id, tx.now) {
-      post(edit db, edit tx, sender_id, Letter { memoir_id, person_id })
+      post(edit db, edit tx, sender_id, memoir_id, person_id)
       person.mailed_at = tx.now
     } else {
       person.waiting_letter = WaitingLetter { sender_id, since: tx.now }
-
-      // Today's turn may be still to come, just after midnight or a restart.
-      resumes_at = db.letter_counts.get(sender_id)?.resumes_at else next_midnight(tx.now)
-      set_resumption(edit db, sender_id, resumes_at)
+      set_resumption(edit db, sender_id, tx.now)
     }
   }
 
@@ -70,17 +68,13 @@ fn count_on(db: State, sender_id: Str, day: time.Date) -> Int {
 }
 
 // Every letter leaves through here (main.stet), so each is counted.
-fn post(edit db: State, edit tx: Tx, sender_id: Str, letter: Letter) {
+fn post(edit db: State, edit tx: Tx, sender_id: Str, memoir_id: Str, person_id: Str) {
   proved require count_on(db, sender_id, time.date(tx.now)) < max_letters_a_day
-  claim db.letter_counts.row(sender_id) is some(now)
-    and now.day == time.date(tx.now)
-    and now.count
-      == 1
-        + if (old db).letter_counts.row(sender_id) is some(was) and was.day == now.day {
-          was.count
-        } else {
-          0
-        }
+  spec earlier = (old db).letter_counts.row(sender_id)
+  claim db.letter_counts.row(sender_id) is some(letters)
+    and letters.day == time.date(tx.now)
+    and letters.count
+      == 1 + if earlier is some(it) and it.day == letters.day { it.count } else { 0 }
 
   day = time.date(tx.now)
   resumes_at = db.letter_counts.get(sender_id)?.resumes_at
@@ -90,7 +84,7 @@ fn post(edit db: State, edit tx: Tx, sender_id: Str, letter: Letter) {
     resumes_at,
   })
 
-  Outbox {}.add(edit tx, letter.memoir_id, letter)
+  Outbox {}.add(edit tx, memoir_id, Letter { memoir_id, person_id, sender_id })
 }
 
 // Runs until the server stops.
@@ -109,7 +103,7 @@ fn send_oldest(edit db: State, edit tx: Tx, sender_id: Str) {
 
   person = db.people.get(key) else panic("the index has found them")
   db.people.put(key, Person { ..person, mailed_at: tx.now, waiting_letter: none })
-  post(edit db, edit tx, sender_id, Letter { memoir_id: key.0, person_id: key.1 })
+  post(edit db, edit tx, sender_id, key.0, key.1)
   set_resumption(edit db, sender_id, tx.now + 100ms)
 }
 
@@ -139,7 +133,30 @@ pub spec fn has_only_mailed(before: State, after: State, memoir_id: Str) -> Bool
 
 // Runs until the server stops.
 pub fn deliver_all() {
-  Outbox {}.run_calls(database, :one_peer, job => deliver(job.value))
+  Outbox {}.run(database, :one_peer, deliver_on_its_day, hold_if_late)
+}
+
+type Delivery = done | late(WaitingLetter)
+
+// A letter was counted on the day that it was posted. If the relay or this server was down until a
+// later one, sending it as it is could take that day over the limit.
+fn deliver_on_its_day(job: jobs.Job<Letter>) -> Delivery {
+  if job.value.sender_id is some(sender_id) and time.date(job.added_at) < time.date(Clock.now()) {
+    return :late(WaitingLetter { sender_id, since: job.added_at })
+  }
+
+  deliver(job.value)
+  :done
+}
+
+fn hold_if_late(edit db: State, edit tx: Tx, letter: Letter, delivery: Delivery) {
+  :late(waiting) = delivery else return
+  key = (letter.memoir_id, letter.person_id)
+  person = db.people.get(key) else return
+  if person.invitation is :declined or person.waiting_letter is not none { return }
+
+  set_resumption(edit db, waiting.sender_id, tx.now)
+  db.people.put(key, Person { ..person, waiting_letter: waiting })
 }
 
 fn deliver(letter: Letter) {

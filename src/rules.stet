@@ -36,11 +36,14 @@ fn only_hosts_invite(before: State, after: State, user_id: Str) -> Bool {
       or person == Person { ..earlier, invitation: :declined, waiting_letter: none }
     if is_addressee and is_answer { return true }
 
-    // A letter that's waiting goes by itself.
-    if earlier.waiting_letter is not none
-        and person == Person { ..earlier, mailed_at: person.mailed_at, waiting_letter: none } {
-      return true
+    // A letter that's waiting goes by itself, and one that missed its day waits again.
+    is_mail_moving = if earlier.waiting_letter is none {
+      person == Person { ..earlier, waiting_letter: person.waiting_letter }
+    } else {
+      person == Person { ..earlier, mailed_at: person.mailed_at, waiting_letter: none }
     }
+
+    if is_mail_moving and user_id == "" { return true }
 
     is_host
       and if earlier.has_joined() {

@@ -89,6 +89,19 @@ test "only the writer and the client invite someone, and only that person answer
   ) == (user_id == "tom")
 }
 
+test "a change with no caller can hold a letter or send it, and can't invite anyone" {
+  (before, user_id) = (sample_state(), each("", "mal"))
+  var held_up = copy before
+  letter = persons.WaitingLetter { sender_id: "cora", since: Moment.epoch() }
+  _ = held_up.people.update(("m", "tom"), tom => { tom.waiting_letter = letter })
+  expect keeps_rules(before, held_up, user_id) == (user_id == "")
+  expect keeps_rules(held_up, before, user_id) == (user_id == "")
+
+  var invited = copy before
+  redirect(edit invited, "uma", "uma")
+  expect not keeps_rules(before, invited, user_id)
+}
+
 // Either would be a first step toward handing their part to someone else.
 test "an invitation isn't unsent, and someone who has joined keeps their account and address" {
   user_id = each("wren", "cora")
