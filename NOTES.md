@@ -52,5 +52,5 @@ Each memoir has one writer, one client and any number of relatives. One account 
 - The writer can edit or remove a relative until they're invited, and edit the client until they join. After that only the client can. Nobody is removed while they're tagged.
 - A passage or a request that's been typed but not saved is kept on that device, until it's saved or canceled, or its author signs out or their session ends.
 - A chapter can only be deleted once it's empty. Deleting a passage deletes its replies.
-- To delete a memoir, the writer types its title, and is told that this can't be undone. Case matters, and space at either end doesn't. Its chapters, passages, replies, people, invitations and unsent mail go, and their room is free again. Everyone then gets what they would for a memoir that never existed. Accounts stay, with their count of the day's mail, and nobody is mailed.
+- To delete a memoir, the writer types its title, and is told that this can't be undone. Case matters, and extra spaces don't. Its chapters, passages, replies, people, invitations and unsent mail go, and their room is free again. Everyone then gets what they would for a memoir that never existed. Accounts stay, with their count of the day's mail, and nobody is mailed.
 - The writer and the client are warned when a passage has, as a word of its own, the first name of a relative who isn't tagged. That stops nothing.

@@ -9,6 +9,12 @@ It's written in Stet, and starts with no settings. Create an account and start a
     stet accept         # records the stored types, before the first release and after they change
     stet release        # writes a release of the server, with the page in it, to out/
 
+## Limits
+- **Whoever reads an address is taken to be that person.** A stranger who accepts at the client's address reads everything until the writer deletes the memoir. The client can move a relative's invitation to an address of their own, which the Family page then shows.
+- **An untagged or retyped passage escapes an objection.** The client is shown the objection after an untagging, but not after a retyping. The relative is told of neither.
+- **Several accounts can fill the server.** Anyone may join, the limits on storage and mail are for each account, and replies aren't limited.
+- **Deleting a memoir doesn't reach copies.** It can stay in the store's files for a day, and it stays in backups and downloads. Unsaved writing stays on its author's device until they sign out.
+
 ## What's proved, and what's tested
 These are proved of the server. Each says where its proof stops.
 
@@ -17,32 +23,40 @@ These are proved of the server. Each says where its proof stops.
 - A chapter is called ready just when it has passages and the book prints them all. For a passage that isn't cleared, which stage it's said to be at is only tested.
 - The ranking lists everyone who is awaited, in order, with the right counts of the saved passages. An awaited yes clears a passage just when it was counted as one that it would free.
 - For as long as a memoir exists, its writer and client get the book and the overview, and nobody else does. The cover, and the names in the ranking, are only tested.
+- The overview marks someone as free to remind just when a reminder to them would be taken. Both ask one function what's in the way, and that function and the button are only tested.
 
 **What a relative is sent**
-- Their screen has just the released passages that they're tagged in, in order, each with their own reply.
+- Their screen has just the released passages that they're tagged in, in order, each with their own reply. None of those is cleared without their yes.
 - Their screen, and whether and why a reply of theirs is refused, are the same whatever is in any other passage, anyone else's reply, the chapters or another relative's details. Their lists of memoirs and invitations are the same whatever the saved passages and replies are.
-- The memoir's other 19 routes each give them a fixed refusal. src/privacy.stet lists those by hand, so a new route is only tested until it's added there.
+- The memoir's other 20 routes each give them a fixed refusal. src/privacy.stet lists those by hand, so a new route is only tested until it's added there.
 - Someone else's reply, a new passage, a release to others, or revising or deleting a passage that's hidden from them changes nothing on their screen. It's only tested that the routes for accounts, starting a memoir and answering an invitation give nothing away, and that one memoir gives away nothing of another.
 
 **Replies and changes**
-- A reply is saved as its author's own, with their verdict, and only if the words that their browser says it showed are the passage's. A release also needs the tags and addresses to be the ones that the browser says it had. A reply from a screen that's up to date is always taken, but that such a release is taken is only tested. So is that the page sends what it really showed.
+- A reply is saved as its author's own, with their verdict, and only if the words that their browser says it showed are the passage's. A release also needs the tags and addresses to be the ones that the browser says it had. A reply or a release from a screen that's up to date is always taken, however much mail has been sent. That the page sends what it really showed is only tested.
 - A passage is saved with just the words and tags that the writer sent, less any space at its ends. Deleting one changes no other passage or its replies.
 - Rewording or retagging a passage changes no reply and no other passage, and leaves that one uncleared and unreleased.
 - No mutation lets someone reply for another, or to a passage that isn't open to them. Only the writer changes the manuscript, and only the client releases.
 - Nobody enters another's memoir without an invitation to their account's address. Only its writer and its client can invite, and only the client can redirect or remove an invited relative. Nobody who has joined is replaced by another account. That the address is really theirs, and that a release invites everyone who is tagged, are only tested.
+- No change erases where someone was first invited, or that they declined there, while they're in the memoir. That the Family page shows it is only tested.
 - Each saved passage is in just one place in the chapters, and only the memoir's relatives are tagged. Each person has at most one account, and each account at most one part in a memoir.
 
 That last point, and that no saved reply is to a revision that its passage hasn't reached, are proved of a new server and of every change. The proofs above rely on them to cover every saved passage. They aren't checked at run time, so they'd say nothing of rows that an upgrade had converted wrongly.
 
+**Deleting, and mail**
+- Only the writer can delete a memoir, and they always can with its title. How titles are compared is only tested. Afterward none of its chapters, passages, replies, people or seats is left, and no other memoir, account or count of mail has changed. That its room is freed is checked on every change, and that its outbox is emptied is only tested.
+- Each of those 20 routes gives someone who has no part in a memoir one fixed refusal, whether it's another's, deleted or made up.
+- Each letter that enters the outbox adds one to its sender's count for that day, which never falls or passes 100. That waiting mail goes, in order, and that a letter leaves the outbox only on the day that it was counted, are only tested.
+
 The proofs trust Stet's store, and its sign-in to say who is calling. They say nothing of how long a call takes, or of one that panics.
 
-**Checked at run time, on every change:** only staff can change someone else's account, and whatever is added to the passages, chapters or people counts toward its author's limit. The proved rules about who may enter, write, release and reply are checked then too.
+**Checked at run time, on every change:** only staff can change someone else's account, and whatever is added to the passages, chapters or people counts toward its author's limit. The proved rules about who may enter, write, release, reply and delete, first invitations and the count of mail are checked then too.
 
-**Only tested:** the page, the mail and its limits, accounts, and the writer's and the client's view of a chapter. Besides scenes of each screen:
+**Only tested:** the page, the rest of the mail, accounts, and the writer's and the client's view of a chapter. Besides scenes of each screen:
 - src/access.tests tries every route from another memoir, and as each role that may not use it, apart from a release, which src/privacy.tests tries as each role. It also searches for a request that panics.
-- src/privacy.tests plays scenes with and without a hidden passage or reply, and compares what each route sends a relative, apart from the one that sets a password. It also has people act at once.
+- src/privacy.tests plays scenes with and without a hidden passage, reply, refusal or waiting mail, and compares what each route sends a relative, apart from the one that sets a password. It also has people act at once.
 - src/writing.tests leaves each form for long text in each way, and checks that the writing comes back.
-- src/facts.tests compares the server with a plain model of the rules, over generated steps and restarts.
+- src/facts.tests compares the server with a plain model of the rules, over generated steps and restarts. src/letters.tests does that for waiting mail, and src/family.tests for moved invitations.
+- test/largest.py, which needs Python 3.8, fills an account on the built server, releases to 1,000 relatives and deletes the memoir.
 
 The page uses Stet's data table, diff view, dialogs, menus, toasts, drafts and MultiSelect. It leaves out tabs, since each screen has an address, and extra/sortable, since chapters and passages can't be reordered yet.
 
