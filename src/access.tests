@@ -122,6 +122,11 @@ fn set_up_users(name: Str) -> Customer {
 
 // Most of these only work once, so the test has the others try each before it's sent.
 fn change_everything(story: Story, name: Str, rosa: Relative) {
+  spare =
+    story.wren.send(Server.memoirs.start("Spare {name}", "cora-{name}", address("cora-{name}")))
+  story.cora.send(Server.invitations.accept(spare))
+  story.wren.send(Server.memoirs.delete(spare, "Spare {name}"))
+
   vic_id = story.add_relative("vic-{name}")
   _ = story.wren.send(story.readdressing(vic_id, "victor-{name}"))
   story.wren.send(story.removing(vic_id))
@@ -139,9 +144,4 @@ fn change_everything(story: Story, name: Str, rosa: Relative) {
   wait(25h)
   story.cora.send(Server.progress.remind(story.id, rosa.id))
   story.reply(rosa, song, :agreed)
-
-  spare =
-    story.wren.send(Server.memoirs.start("Spare {name}", "cora-{name}", address("cora-{name}")))
-  story.cora.send(Server.invitations.accept(spare))
-  story.wren.send(Server.memoirs.delete(spare, "Spare {name}"))
 }
