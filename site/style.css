@@ -17,6 +17,10 @@ form.card { max-width: none }
 main.flow { max-width: 76rem }
 main.flow.narrow { max-width: 46rem }
 
+/* The look pulls a refusal up to cross a form's gap, which is wider than this one. */
+.field { gap: 0.35rem }
+.field > .field-error { margin-block: 0 }
+
 .eyebrow {
   color: var(--muted-foreground);
   font-size: 0.78rem;

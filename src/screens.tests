@@ -1,5 +1,5 @@
 // Every screen, with a lifelike memoir in it. `lifelike` is also for screenshots, in `stet eval`.
-import test_tabs { css }
+import test_tabs { BrowserTab, css, role }
 import server/scenarios
 import ./helpers { Relative, Story }
 import ./main { play }
@@ -75,4 +75,34 @@ test "every screen fits a phone" with scenarios, test_tabs {
     expect tab.is_visible("You've replied to 2 of 3.")
       and not tab.overflows_horizontally(css("html"))
   })
+}
+
+test "a form's refusal is clear of its field" with scenarios, test_tabs {
+  set_time_limit(3m)
+  play(() => {
+    story = Story()
+    tab = story.wren.open_tab("/memoirs/{story.id}/family")
+    tab.click("Add a relative")
+    tab.type(role(:field, "Name"), "Abi")
+    tab.type("Email", "cora@example.com")
+    tab.click("Add")
+    expect is_above_refusal(tab, "Email")
+
+    tab.click("Cancel")
+    tab.click("Overview")
+    tab.type("New chapter's title", " ")
+    tab.click("Add chapter")
+    expect is_above_refusal(tab, "New chapter's title")
+
+    tab.type("New chapter's title", "One")
+    tab.click("Add chapter")
+    tab.type("New passage", " ")
+    tab.click("Add passage")
+    expect is_above_refusal(tab, "New passage")
+  })
+}
+
+fn is_above_refusal(tab: BrowserTab, label: Str) -> Bool {
+  field = tab.bounding_box(role(:field, label))
+  field.y + field.height + 2.0 <= tab.bounding_box(css(".field-error")).y
 }

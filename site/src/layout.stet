@@ -62,7 +62,7 @@ pub view Frame(name: Str, navigation: view(), children: view()) {
 // An input and its label. If what's typed is refused, Stet puts the reason after the label, inside
 // the div.
 pub view Field(label: Str, hint: Str = "", ...input) {
-  <div class="stack" style.gap="0.35rem">
+  <div class="stack field">
     <label>{label} <input .../></label>
     if not hint.is_empty() { <small class="muted">{hint}</small> }
   </div>
