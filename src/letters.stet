@@ -113,7 +113,7 @@ fn set_resumption(edit db: State, sender_id: Str, at: Moment?) {
   db.letter_counts.put(sender_id, LetterCount { ..letters, resumes_at: at })
 }
 
-fn next_midnight(now: Moment) -> Moment { time.date(now).start_of_day() + 24h }
+pub fn next_midnight(now: Moment) -> Moment { time.date(now).start_of_day() + 24h }
 
 // A letter that the relay is already taking may still arrive.
 pub fn cancel_all(edit tx: Tx, memoir_id: Str) { Outbox {}.remove_for(edit tx, memoir_id) }

@@ -18,12 +18,16 @@ pub data ChapterProgress { key id: Text, title: Text, stages: List<Stage>, is_re
 // Why a reminder would be refused just now.
 pub type Obstacle = mail_waiting | mailed_recently | daily_limit
 
-// `waiting` passages need this person, and `frees` of those need nobody else.
+const time_between_reminders = 24h
+
+// `waiting` passages need this person, and `frees` of those need nobody else. `remind_from` is when
+// their last mail stops being in the way of a reminder.
 pub data Awaited {
   member: Member,
   frees: Int,
   waiting: Int,
   mailed_at: Moment?,
+  remind_from: Moment?,
   obstacle: Obstacle?,
 }
 
@@ -115,6 +119,7 @@ fn tallies(db: State, viewer: Viewer, user_id: Str, now: Moment) -> List<Awaited
   }
 
   all = clearances(db, viewer)
+  earliest = if letters.has_room(db, user_id, now) { now } else { letters.next_midnight(now) }
   family.members(db, viewer).map(member => {
     person = access.family_member(db, viewer, member.id)
     Awaited {
@@ -122,6 +127,7 @@ fn tallies(db: State, viewer: Viewer, user_id: Str, now: Moment) -> List<Awaited
       frees: all.count(it => it.is_freed_by(member.id)),
       waiting: all.count(it => it.awaits(member.id)),
       mailed_at: person.mailed_at,
+      remind_from: person.mailed_at.map(at => max(at + time_between_reminders, earliest)),
       obstacle: obstacle(db, user_id, person, now),
     }
   })
@@ -176,7 +182,7 @@ export mutation remind(user: User, edit db: State, edit tx: Tx, memoir_id: Text,
 
 fn obstacle(db: State, sender_id: Str, person: Person, now: Moment) -> Obstacle? {
   if person.waiting_letter is not none { return :mail_waiting }
-  if person.was_mailed_since(now - 24h) { return :mailed_recently }
+  if person.was_mailed_since(now - time_between_reminders) { return :mailed_recently }
   if letters.has_room(db, sender_id, now) { none } else { :daily_limit }
 }
 

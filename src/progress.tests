@@ -1,4 +1,5 @@
 import test_tabs { css }
+import time
 import server/scenarios { checkpoint, wait }
 import ./account { joined }
 import ./helpers { Story, address, letters_to, story_with_song }
@@ -81,7 +82,7 @@ test "with no passages, a client who has declined can be invited again after a d
     cora.send(Server.invitations.decline(id))
     first_tab = wren.open_tab("/memoirs/{id}")
     expect first_tab.has_text(css(".awaited"), "Declined the invitation.")
-    expect first_tab.is_visible("Emailed too recently to be reminded")
+    expect first_tab.has_text(css(".obstacle"), "Can be reminded after Mar 2, 2027, 9:00")
     expect not first_tab.is_visible("Remind Cora")
     first_tab.close()
 
@@ -100,6 +101,29 @@ test "someone who has just been mailed has no Remind button" with test_tabs {
     (story, _, _, _) = story_with_song()
     tab = story.wren.open_tab("/memoirs/{story.id}")
     expect not tab.is_visible("Remind Rosa") and tab.is_visible("Emailed just now")
+  })
+}
+
+test "the overview says once when someone was mailed, and when they can be reminded"
+    with test_tabs {
+  play(() => {
+    story = Story()
+    wait(2h + 30m)
+    story.release(story.write(story.add_chapter("One"), "Rosa sang.", [story.add_relative("Rosa")]))
+    tab = story.wren.open_tab("/memoirs/{story.id}")
+    expect tab.texts(css(".awaited small")).map(it => it.replace("\u{202f}", " "))
+      == ["Hasn't joined yet. Emailed just now", "Can be reminded after Mar 2, 2027, 11:30 AM"]
+  })
+}
+
+test "an account that's at its limit isn't told that it can remind someone later today" {
+  set_time_limit(3m)
+  play(() => {
+    (story, _, _, _) = story_with_song()
+    wait(20h)
+    story.sequel("Pepper").release_to_crowd(100)
+    awaited = story.cora.send(Server.progress.overview(story.id)).awaited
+    expect awaited.map(it => it.remind_from) == List.filled(2, time.parse("2027-03-03T00:00:00Z"))
   })
 }
 

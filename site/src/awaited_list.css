@@ -12,4 +12,4 @@ li {
 
 li + li { border-top: 1px solid var(--border) }
 li p { margin: 0 }
-.obstacle { max-width: 7.5rem; text-align: end }
+.obstacle { display: block }

@@ -1,9 +1,10 @@
 // Whose reply would free the most passages.
 import avatar { Avatar }
+import locale
 import widgets/toasts
 import ../../src/family { Member }
 import ../../src/memoirs { Listed }
-import ../../src/progress { Awaited, Obstacle, Overview }
+import ../../src/progress { Awaited, Overview }
 import ./ago { Ago }
 import ./names
 
@@ -49,6 +50,7 @@ fn headline(memoir: Listed, members: [Member], awaited: [Awaited]) -> Text {
 
 view AwaitedRow(memoir: Listed, members: List<Member>, person: Awaited) {
   live name = names.of(person.member, members)
+  live is_someone_else = person.member.role != memoir.role
 
   <li>
     <Avatar name={person.member.details.name}/>
@@ -72,27 +74,29 @@ view AwaitedRow(memoir: Listed, members: List<Member>, person: Awaited) {
           "Emailed " <Ago at={at}/>
         }
       </small>
-    </div>
-    if person.member.role != memoir.role {
-      if person.obstacle is some(obstacle) {
-        <small class="obstacle muted">{explanation(obstacle)}</small>
-      } else {
-        <button
-          class="small"
-          aria-label="Remind {@name}"
-          on.click={await remind(memoir.id, person.member.id, @name)}
-        >
-          "Remind"
-        </button>
+      if @is_someone_else and explanation(person) is some(words) {
+        <small class="obstacle muted">{words}</small>
       }
+    </div>
+    if @is_someone_else and person.obstacle is none {
+      <button
+        class="small"
+        aria-label="Remind {@name}"
+        on.click={await remind(memoir.id, person.member.id, @name)}
+      >
+        "Remind"
+      </button>
     }
   </li>
 }
 
-table explanation(obstacle: Obstacle) -> Str {
-  :mail_waiting    => "Their email is waiting to be sent"
-  :mailed_recently => "Emailed too recently to be reminded"
-  :daily_limit     => "You can't send more email today"
+// Why there's no Remind button.
+fn explanation(person: Awaited) -> Text? {
+  match try person.obstacle {
+    :mail_waiting => "Their email is waiting to be sent"
+    :mailed_recently => "Can be reminded after {locale.date_time(try person.remind_from)}"
+    :daily_limit => "You can't send more email today"
+  }
 }
 
 pub fn remind(memoir_id: Str, person_id: Str, name: Str) {
