@@ -129,11 +129,26 @@ export mutation take_back(user: User, edit db: State, memoir_id: Text, id: Text)
 }
 
 fn as_seen(db: State, client: Viewer, id: Str, seen: Seen<Version>) -> Passage {
-  seen.check_unchanged(
-    manuscript.version(db, client, id),
-    "This passage has changed since you saw it. Please read it again.",
-  )
+  current = manuscript.version(db, client, id)
+  seen.check_unchanged(current, what_changed(db, client, seen.value, current))
   access.passage(db, client, id)
+}
+
+fn what_changed(db: State, client: Viewer, seen: Version, current: Version) -> Text {
+  var news = ""
+  addresses: [Text] = if seen.content == current.content { current.addresses } else { [] }
+  for i, address in addresses {
+    if seen.addresses.get(i) == address { continue }
+    name = db.people.get((client.memoir_id, current.content.tagged[i]))?.name
+      else panic("that's where the address came from")
+    news.add("{name}'s address has changed to {address}. ")
+  }
+
+  if news.is_empty() {
+    return "This passage has changed since you saw it. Please read it again."
+  }
+
+  "{news}If that's right, press again."
 }
 
 spec fn is_up_to_date(db: State, memoir_id: Str, id: Str, version: Version) -> Bool {

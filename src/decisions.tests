@@ -248,3 +248,52 @@ test "a press is stopped if the words or an address are changed and then changed
     expect story.entry(passage).stage is :with_relatives
   })
 }
+
+test "if only an address has changed, the client is told whose and to what" with test_tabs {
+  is_press_first = each(false, true)
+  play(() => {
+    story = Story()
+    [davi, rosa] = ["Davi", "Rosa"].map(name => story.add_relative(name)) else never
+    passage = story.write(story.add_chapter("One"), "Davi sang.", [copy davi, rosa])
+    tab = story.cora.open_tab("/memoirs/{story.id}/chapters/{passage.chapter_id}")
+    if is_press_first {
+      tab.set_network(:late_request(2s))
+      tab.click("Agree and release 1.1")
+    }
+
+    _ = story.wren.send(story.readdressing(davi, "davi2"))
+    wait(5s)
+    if not is_press_first { tab.click("Agree and release 1.1") }
+    expect tab.is_visible(
+      "Davi's address has changed to davi2@example.com. If that's right, press again."
+    )
+    expect story.entry(passage).stage is :with_client
+    wait(5s)
+    tab.click("Agree and release 1.1")
+    expect story.entry(passage).stage is :with_relatives
+  })
+}
+
+test "a change of address doesn't hide an earlier change from the client" with test_tabs {
+  is_reworded = each(true, false)
+  play(() => {
+    story = Story()
+    [davi, rosa] = ["Davi", "Rosa"].map(name => story.add_relative(name)) else never
+    passage = story.write(story.add_chapter("One"), "We sang.", [copy davi, copy rosa])
+    tab = story.cora.open_tab("/memoirs/{story.id}/chapters/{passage.chapter_id}")
+    if is_reworded {
+      story.reword(passage, "We stole.")
+    } else {
+      _ = story.wren.send(story.readdressing(rosa, "rosa2"))
+    }
+
+    wait(5s)
+    _ = story.wren.send(story.readdressing(davi, "davi2"))
+    wait(5s)
+    tab.click("Agree and release 1.1")
+    expect tab.has_text(css("body"), "Please read it again.") == is_reworded
+    for news in ["Rosa's address has changed to rosa2@", "Davi's address has changed to davi2@"] {
+      expect tab.has_text(css("body"), news) == not is_reworded
+    }
+  })
+}

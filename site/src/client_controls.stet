@@ -21,21 +21,28 @@ pub view ClientControls(memoir: Listed, members: List<Member>, entry: Entry) {
   var latest = entry.version
   var superseded: Version? = none
 
+  // A refusal can name a new address before the screen has it, and once is enough.
+  var last_refusal = ""
+
   // allow(unchecked-edit): `superseded` catches a refresh
   live seen = Seen.of(@superseded else @version)
 
   task watch_for_changes {
     restart on @version
 
-    if @latest.content != @version.content or @latest.addresses != @version.addresses {
-      @superseded = @latest
+    has_new_address = @version.addresses != @latest.addresses
+      and not names_new_addresses(@last_refusal, @latest, @version)
+    if @latest.content != @version.content or has_new_address {
+      @superseded = with_unmentioned(@latest, @superseded, @version)
     }
 
-    @latest = @version
+    (@latest, @last_refusal) = (@version, "")
   }
 
   fn take_note(refusal: CallError) {
-    if refusal.code == "changed_elsewhere" { @superseded = none }
+    if refusal.code == "changed_elsewhere" {
+      (@superseded, @last_refusal) = (none, refusal.message)
+    }
   }
 
   fn answer(verdict: Verdict) {
@@ -101,6 +108,32 @@ pub view ClientControls(memoir: Listed, members: List<Member>, entry: Entry) {
       <FirstInvitations members={members} tagged={@version.content.tagged}/>
     }
   }
+}
+
+fn names_new_addresses(message: Str, latest: Version, current: Version) -> Bool {
+  for i, address in current.addresses {
+    if latest.addresses.get(i) != address and not message.contains(" {address}. ") { return false }
+  }
+
+  true
+}
+
+// The refusal says how this differs from `current`. So a change mustn't hide an earlier one that
+// the client hasn't been told of.
+fn with_unmentioned(latest: Version, superseded: Version?, current: Version) -> Version {
+  earlier = superseded else return latest
+  if earlier.content != current.content { return earlier }
+  if latest.content != current.content { return latest }
+
+  addresses = List.filled_by(current.addresses.size, i => {
+    if earlier.addresses[i] == current.addresses[i] {
+      latest.addresses[i]
+    } else {
+      earlier.addresses[i]
+    }
+  })
+
+  Version { ..latest, addresses }
 }
 
 // This is the client's chance to notice a wrong address.
