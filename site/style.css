@@ -13,6 +13,7 @@ h1 { font-size: 2.1rem; font-weight: 500; letter-spacing: -0.01em }
 h2 { font-family: var(--font-book); font-size: 1.5rem; font-weight: 500 }
 h1, h2, h3 { overflow-wrap: anywhere }
 article :where(p, h2) { margin-block: 0 }
+article { scroll-margin-top: 4.5rem }  /* to clear the bar along the top */
 form.card { max-width: none }
 main.flow { max-width: 76rem }
 main.flow.narrow { max-width: 46rem }

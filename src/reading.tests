@@ -1,4 +1,4 @@
-import test_tabs { css, open_tab }
+import test_tabs { BrowserTab, css, open_tab }
 import server/scenarios { wait }
 import ./account { joined }
 import ./helpers { Story, story_with_song }
@@ -209,4 +209,47 @@ test "the welcome page promises a relative no more than their own page does" wit
 
 fn printed(story: Story) -> List<Text> {
   story.cora.send(Server.book.today(story.id)).chapters.flat_map(chapter => chapter.passages)
+}
+
+test "one press reaches the next unanswered passage, from the top or from another" with test_tabs {
+  set_time_limit(3m)
+  play(() => {
+    (story, song, rosa, _) = story_with_song()
+    passages = [copy song]
+      + List.filled_by(29, i => story.write(song.chapter_id, "Day {i + 2}.", [copy rosa.id]))
+    for i, passage in passages {
+      if i > 0 { story.release(passage) }
+      if i != 24 { story.reply(rosa, passage, :agreed) }
+    }
+
+    tab = rosa.user.open_tab("/reading/{story.id}")
+    tab.resize(360, 740)
+    expect is_in_view(tab, "Next unanswered passage")
+      and not is_in_view(tab, css("p", text: "Day 25."))
+    tab.click("Next unanswered passage")
+    expect is_in_view(tab, css("p", text: "Day 25."))
+      and tab.is_focused(css("#passage-{passages[24].id}"))
+
+    for i in [2, 27] {
+      story.reword(passages[i], "Another day.")
+      story.release(passages[i])
+    }
+
+    wait(5s)
+    for (from, to) in [(25, 28), (28, 3), (3, 25)] {
+      tab.click("Next unanswered after passage {from}")
+      expect tab.is_focused(css("#passage-{passages[to - 1].id}"))
+    }
+
+    for i in [2, 24, 27] { story.reply(rosa, passages[i], :agreed) }
+
+    wait(5s)
+    expect not tab.screen().contains("Next unanswered")
+  })
+}
+
+// On a phone, and clear of the bar along its top.
+fn is_in_view(tab: BrowserTab, target: Str) -> Bool {
+  (box, bar) = (tab.bounding_box(target), tab.bounding_box(css(".shell > header")))
+  box.y >= max(bar.y + bar.height, 0.0) and box.y + box.height <= 740.0
 }

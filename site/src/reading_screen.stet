@@ -37,17 +37,41 @@ view ReadingScreen(memoir_id: Text) at "/reading/{memoir_id}" in MemberLayout {
       </span>
       <progress value="{@answered}" max="{@total}"></progress>
     </label>
+    if next_unanswered(@mine.excerpts, -1) is some(id) {
+      <div>
+        <button class="primary" on.click={go_to(id)}>
+          <Icon name={icons.arrow_down}/>"Next unanswered passage"
+        </button>
+      </div>
+    }
   }
   for i, excerpt in @mine.excerpts {
-    <ExcerptCard memoir_id={memoir_id} cover={@cover} number="{i + 1}" excerpt={excerpt}/>
+    <ExcerptCard
+      memoir_id={memoir_id}
+      cover={@cover}
+      number="{i + 1}"
+      excerpt={excerpt}
+      next_id={next_unanswered(@mine.excerpts, i)}
+    />
   }
   <small class="muted">
     "A passage leaves this page when it's reworded, and may not come back."
   </small>
 }
 
+// The id of the first after this position, or else the first before it.
+fn next_unanswered(excerpts: [Excerpt], after: Int) -> Text? {
+  later = excerpts[after + 1..].first_where(it => it.answer is :awaited)
+  (later else try excerpts[..max(after, 0)].first_where(it => it.answer is :awaited)).id
+}
+
+fn go_to(id: Str) {
+  Window.focus("passage-{id}")
+  Window.scroll_to("passage-{id}")
+}
+
 // `number` is its place on this screen, since its place in the book would show how much is hidden.
-view ExcerptCard(memoir_id: Text, cover: Cover, number: Str, excerpt: Excerpt) {
+view ExcerptCard(memoir_id: Text, cover: Cover, number: Str, excerpt: Excerpt, next_id: Text?) {
   live decision = calls.deciding_on(excerpt)
   var is_asking = drafts.exists(request_draft(excerpt.id))
 
@@ -55,7 +79,7 @@ view ExcerptCard(memoir_id: Text, cover: Cover, number: Str, excerpt: Excerpt) {
     await Server.reading.answer(memoir_id, @decision.seen, verdict)
   }
 
-  <article class="card stack" aria-label="Passage {number}" tabindex="-1">
+  <article id="passage-{excerpt.id}" class="card stack" aria-label="Passage {number}" tabindex="-1">
     <p class="wording">{excerpt.text}</p>
     <ChangesSince reply={excerpt.last_reply} text={excerpt.text}/>
     <OwnReply excerpt={excerpt}/>
@@ -80,6 +104,15 @@ view ExcerptCard(memoir_id: Text, cover: Cover, number: Str, excerpt: Excerpt) {
         <button aria-label="Ask for a change to passage {number}" on.click={@is_asking = true}>
           "Ask for a change"
         </button>
+        if next_id is some(id) {
+          <button
+            class="small ghost end"
+            aria-label="Next unanswered after passage {number}"
+            on.click={go_to(id)}
+          >
+            "Next unanswered"
+          </button>
+        }
       </div>
     }
   </article>
