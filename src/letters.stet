@@ -92,8 +92,21 @@ pub fn send_waiting_each_day() {
   jobs.when_due(database, db => db.letter_counts.times(it => it.resumes), send_oldest)
 }
 
+// Their invitations stay open, and they can be reminded.
+pub fn drop_waiting(edit db: State, sender_id: Str) {
+  for key in db.people.all_by(it => it.waiting_letter).under(sender_id).keys() {
+    _ = db.people.update(key, person => { person.waiting_letter = none })
+  }
+}
+
 // This sends one at a time, since the outbox takes a batch in any order.
 fn send_oldest(edit db: State, edit tx: Tx, sender_id: Str) {
+  // A letter that missed its day can begin to wait after its sender was disabled.
+  if tx.members.get(sender_id)?.disabled == true {
+    drop_waiting(edit db, sender_id)
+    return set_resumption(edit db, sender_id, none)
+  }
+
   [key] = db.people.all_by(it => it.waiting_letter).under(sender_id).limit(1).keys()
     else return set_resumption(edit db, sender_id, none)
 

@@ -1,11 +1,12 @@
 import test_tabs { css }
 import server/saved_state
 import server/scenarios { Checkpoint, checkpoint, kill, set_peer, start, wait }
-import ./account { joined }
+import ./account { joined, signed_in }
 import ./helpers { Story, address }
 import ./main { play }
 import ./invitations
 import ./memoirs
+import ./people { id_of }
 import ./progress
 
 test "an account can send 100 letters a day, whatever others have sent" {
@@ -258,5 +259,47 @@ test "mail that the relay didn't take by midnight counts toward the day that it 
     expect mailed(since).size == 100 and waiting_names(story).size == 30
     wait(24h)
     expect mailed(since).sorted() == List.filled_by(130, i => Text("kin{i}")).sorted()
+  })
+}
+
+test "disabling an account drops its waiting mail for good, and nobody else's" with scenarios {
+  set_time_limit(3m)
+  play(() => {
+    (story, admin) = (Story(), signed_in("admin"))
+    id = story.cora.send(Server.memoirs.start("Wren's Own", "Wren", address("wren")))
+    story.wren.send(Server.invitations.accept(id))
+    wrens = Story { id, wren: story.cora, cora: story.wren }
+    story.release_to_crowd(100)
+    wrens.release_to_crowd(100)
+    expect waiting_names(story).size == 1
+    wrens_waiting = waiting_names(wrens)
+
+    wait(1m)
+    since = checkpoint()
+    admin.send(Server.people.set_disabled(id_of(admin, "Cora"), true))
+    awaited = story.wren.send(Server.progress.overview(story.id)).awaited
+    expect awaited.filter(it => it.mailed_at is none).map(it => it.obstacle) == [some(:daily_limit)]
+    expect not awaited.any(it => it.obstacle == :mail_waiting)
+
+    admin.send(Server.people.set_disabled(id_of(admin, "Cora"), false))
+    wait(72h)
+    expect wrens_waiting.size == 1 and mailed(since) == wrens_waiting
+  })
+}
+
+test "a disabled account's mail that misses its day is dropped too" with scenarios {
+  set_time_limit(3m)
+  play(() => {
+    (story, admin) = (Story(), signed_in("admin"))
+    wait(14h)
+    set_peer("smtp", :down)
+    since = checkpoint()
+    story.release_to_crowd(2)
+    admin.send(Server.people.set_disabled(id_of(admin, "Cora"), true))
+    wait(2h)
+    set_peer("smtp", :ok)
+    admin.send(Server.people.set_disabled(id_of(admin, "Cora"), false))
+    wait(48h)
+    expect mailed(since).is_empty()
   })
 }

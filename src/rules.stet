@@ -21,7 +21,7 @@ fn only_invited_enter(before: State, after: State, user_id: Str) -> Bool {
 }
 
 // Otherwise an outsider could invite themselves, or be given the part of someone who has joined.
-fn only_hosts_invite(before: State, after: State, user_id: Str) -> Bool {
+fn only_hosts_invite(before: State, after: State, user_id: Str, is_staff: Bool) -> Bool {
   after.people.all_changes(before.people, ((memoir_id, person_id), old_person, new_person) => {
     is_host = before.is_seated_as(user_id, memoir_id, writer_id)
       or before.is_seated_as(user_id, memoir_id, client_id)
@@ -44,6 +44,9 @@ fn only_hosts_invite(before: State, after: State, user_id: Str) -> Bool {
     }
 
     if is_mail_moving and user_id == "" { return true }
+
+    // Disabling an account drops its waiting mail.
+    if is_staff and person == Person { ..earlier, waiting_letter: none } { return true }
 
     is_host
       and if earlier.has_joined() {

@@ -153,13 +153,10 @@ pub State is saved_state.Stored {
       replies: _,
     } = after
 
-    user_id = copy tx.user_id
+    (user_id, is_staff) = (copy tx.user_id, tx.role >= roles.Role.staff.rank())
 
     is_own_account = accounts.all_changes(before.accounts, (id, _, _) => id == user_id)
-    tx.guard_rule(
-      "only staff can change someone else's account",
-      is_own_account or tx.role >= roles.Role.staff.rank(),
-    )
+    tx.guard_rule("only staff can change someone else's account", is_own_account or is_staff)
 
     kept_seats = tx.keeps_rule(
       "nobody gets into a memoir without an invitation",
@@ -169,7 +166,7 @@ pub State is saved_state.Stored {
 
     kept_invitations = tx.keeps_rule(
       "only the writer and the client invite someone, and only that person answers",
-      only_hosts_invite(before, after, user_id),
+      only_hosts_invite(before, after, user_id, is_staff),
     )
     proved require kept_invitations
 

@@ -102,6 +102,16 @@ test "a change with no caller can hold a letter or send it, and can't invite any
   expect not keeps_rules(before, invited, user_id)
 }
 
+test "staff can drop a waiting letter, and do nothing else to a memoir's people" {
+  (plain, staff) = (sample_state(), roles.Role.staff.rank())
+  var held_up = copy plain, invited = copy plain
+  letter = persons.WaitingLetter { sender_id: "cora", since: Moment.epoch() }
+  _ = held_up.people.update(("m", "tom"), tom => { tom.waiting_letter = letter })
+  redirect(edit invited, "uma", "uma")
+  expect keeps_rules(held_up, plain, "mal", staff)
+  expect not keeps_rules(plain, each(held_up, invited), "mal", staff)
+}
+
 // Either would be a first step toward handing their part to someone else.
 test "an invitation isn't unsent, and someone who has joined keeps their account and address" {
   user_id = each("wren", "cora")
