@@ -4,7 +4,7 @@ import calls
 import server/backend { User }
 import server/private_rows { Private, Reader }
 import ./account
-import ./saved/outline { Memoir }
+import ./saved/outline { Memoir, Title }
 import ./saved/persons { Person, Role, client_id, writer_id }
 import ./saved/wording { Passage, Reply }
 import ./state { State }
@@ -65,7 +65,7 @@ pub fn memoir_ids(db: State, user: User) -> List<Text> {
 }
 
 // What everyone in a memoir may know of it.
-pub data Cover { title: Text, writer: Text, client: Text }
+pub data Cover { title: Title, writer: Text, client: Text }
 
 pub fn cover(db: State, viewer: Viewer) -> Cover { read_cover(db, viewer.reader) }
 

@@ -66,7 +66,7 @@ const not_for_writers = "/_calls/decisions/* /_calls/reading/answer"
 
 const not_for_clients = """
   /_calls/passages/* /_calls/chapters/* /_calls/reading/answer /_calls/memoirs/delete
-  except /_calls/chapters/list
+  /_calls/memoirs/rename except /_calls/chapters/list
   """
 
 // This is called for each of two memoirs, on one server. If the test can't make an export work, it
@@ -126,6 +126,10 @@ fn change_everything(story: Story, name: Str, rosa: Relative) {
     story.wren.send(Server.memoirs.start("Spare {name}", "cora-{name}", address("cora-{name}")))
   story.cora.send(Server.invitations.accept(spare))
   story.wren.send(Server.memoirs.delete(spare, "Spare {name}"))
+
+  _ = story.wren.send(
+    Server.memoirs.rename(story.id, Edit<Title>.of("Salt {name}", "Oranges {name}"))
+  )
 
   vic_id = story.add_relative("vic-{name}")
   _ = story.wren.send(story.readdressing(vic_id, "victor-{name}"))

@@ -1,5 +1,5 @@
-// Starting and deleting a memoir, and listing one's own.
-import calls
+// Starting, renaming and deleting a memoir, and listing one's own.
+import calls { Edit }
 import email { Email }
 import unicode
 import server/backend { Tx, User }
@@ -57,6 +57,23 @@ export mutation start(
   db.seats.insert((user.id, id), writer_id)
   letters.send(edit db, edit tx, id, client_id)
   id
+}
+
+export mutation rename(user: User, edit db: State, memoir_id: Text, change: Edit<Title>) -> Title {
+  claim identical(db.passages, old db.passages) and identical(db.replies, old db.replies)
+  claim if succeeds {
+    facts.memoir(old db, memoir_id) is some(before)
+      and facts.memoir(db, memoir_id) is some(after)
+      and after.title == result
+      and identical(after.chapters, before.chapters)
+      and db.memoirs.differs_only_at(old db.memoirs, memoir_id)
+  }
+
+  memoir = access.outline(db, access.writer(db, user, memoir_id))
+  title = change.over(memoir.title)
+  if unicode.trim(title).is_empty() { fail calls.invalid("Enter a title.") }
+  db.put_memoir(memoir_id, Memoir { ..memoir, title })
+  title
 }
 
 // A client who has joined can't be replaced, so this is how the writer shuts out the wrong one.

@@ -1,3 +1,4 @@
+import calls { Edit }
 import tasks
 import test_tabs { css, open_tab }
 import server/scenarios { checkpoint, kill, set_peer, start, stored_rows, wait }
@@ -189,5 +190,38 @@ test "whatever races a deletion, nothing of the memoir is left" {
     start([])
     expect not saved_rows().any(row => row.contains(story.id))
     expect stored_rows("bytes_stored").all(row => row.value == "0")
+  })
+}
+
+// ## Renaming
+
+test "the writer renames a memoir for everyone, and no agreement is lost" with test_tabs {
+  play(() => {
+    (story, song, rosa, tom) = story_with_song()
+    for relative in [copy rosa, tom] { story.reply(relative, song, :agreed) }
+
+    late = Server.memoirs.rename(story.id, Edit<Title>.of("Salt and Oranges", "Pepper"))
+    tab = story.wren.open_tab("/memoirs/{story.id}")
+    tab.click("Memoir options")
+    tab.click("Rename memoir")
+    for blank in [" ", "\u{a0}"] {
+      tab.type("Memoir's title", blank)
+      tab.click("Rename")
+      expect tab.has_text(css("dialog"), "Enter a title")
+    }
+
+    tab.type("Memoir's title", "Oranges")
+    tab.click("Rename")
+    expect tab.texts(css("h1")) == ["Oranges"]
+    expect story.cora.open_tab("/memoirs/{story.id}").texts(css("h1")) == ["Oranges"]
+    expect rosa.user.open_tab("/reading/{story.id}").texts(css(".eyebrow")) == ["Oranges"]
+    printed = story.cora.send(Server.book.today(story.id))
+    expect printed.cover.title == "Oranges"
+      and printed.chapters[0].passages == ["Rosa and Tom sang."]
+
+    expect story.wren.send(late) fails e and e.code == "changed_elsewhere"
+    expect story.wren.send(Server.memoirs.delete(story.id, "Salt and Oranges")) fails e
+      and e.field == "title"
+    story.wren.send(Server.memoirs.delete(story.id, "Oranges"))
   })
 }

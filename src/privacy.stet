@@ -169,6 +169,7 @@ pub type Call =
   | family_remove(Text, Seen<Details>)
   | manuscript_chapter(Text)
   | memoirs_one
+  | memoirs_rename(Edit<Title>)
   | memoirs_delete(Text)
   | passages_add(Text, Content)
   | passages_revise(Text, Edit<Content>)
@@ -194,6 +195,7 @@ fn make(call: Call, user: User, edit db: State, edit tx: Tx, memoir_id: Text) {
     :family_remove(id, seen) => family.remove(user, edit db, memoir_id, id, seen)
     :manuscript_chapter(id) => _ = manuscript.chapter(user, db, memoir_id, id)
     :memoirs_one => _ = memoirs.one(user, db, memoir_id)
+    :memoirs_rename(change) => _ = memoirs.rename(user, edit db, memoir_id, change)
     :memoirs_delete(title) => memoirs.delete(user, edit db, edit tx, memoir_id, title)
     :passages_add(id, content) => _ = passages.add(user, edit db, memoir_id, id, content)
     :passages_revise(id, change) => _ = passages.revise(user, edit db, memoir_id, id, change)
@@ -208,6 +210,7 @@ fn Call.action(self) -> Action {
     :chapters_add(_)
       | :chapters_rename(_, _)
       | :chapters_delete(_)
+      | :memoirs_rename(_)
       | :passages_add(_, _)
       | :passages_revise(_, _)
       | :passages_delete(_, _) => :write

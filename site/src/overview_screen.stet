@@ -1,4 +1,5 @@
 // How near a memoir is to being printed.
+import editing { Draft }
 import icons { Icon }
 import router
 import widgets/dialog
@@ -54,15 +55,40 @@ view OverviewScreen(memoir_id: Text) at "/memoirs/{memoir_id}" in MemoirLayout {
 }
 
 view MemoirMenu(memoir: Listed) {
+  var is_renaming = false
   var is_deleting = false
 
   <menus.Menu class="ghost icon" aria-label="Memoir options">
     view label() { <Icon name={icons.ellipsis}/> }
+    <menus.MenuItem on.click={@is_renaming = true}>"Rename memoir"</menus.MenuItem>
     <menus.MenuItem on.click={@is_deleting = true}>"Delete memoir"</menus.MenuItem>
   </menus.Menu>
+  if @is_renaming {
+    <RenameDialog memoir={memoir} on.close={@is_renaming = false}/>
+  }
   if @is_deleting {
     <DeleteDialog memoir={memoir} on.close={@is_deleting = false}/>
   }
+}
+
+view RenameDialog(memoir: Listed, on.close) {
+  var draft = Draft.of(memoir.cover.title)
+
+  <dialog.Dialog aria-label="Rename this memoir" on.close={on.close()}>
+    <form
+      edits={edit @draft}
+      key={memoir.id}
+      on.submit={
+        await Server.memoirs.rename(memoir.id, form)
+        on.close()
+      }
+    >
+      <h2>"Rename this memoir"</h2>
+      <label>"Memoir's title" <input value={edit @draft} required autofocus/></label>
+      <small class="muted">"Everyone in the memoir sees its title. No agreement is lost."</small>
+      <FormButtons submit="Rename" on.cancel={on.close()}/>
+    </form>
+  </dialog.Dialog>
 }
 
 view DeleteDialog(memoir: Listed, on.close) {
