@@ -2,7 +2,7 @@
 import calls { Edit }
 import server/backend { User }
 import ./access
-import ./saved/outline { Chapter, Memoir, Title }
+import ./saved/outline { Chapter, Memoir, Place, Title }
 import ./state { State }
 import ./storage
 
@@ -52,4 +52,12 @@ export mutation delete(user: User, edit db: State, memoir_id: Text, id: Text) {
 pub fn position(memoir: Memoir, id: Str) -> Size {
   memoir.chapters.find_where(chapter => chapter.id == id)
     else fail calls.not_found("That chapter has been deleted.")
+}
+
+pub fn put_at(edit memoir: Memoir, passage_ids: [Text], id: Str, place: Place) {
+  if not memoir.add_passages(passage_ids, position(memoir, id), place) {
+    fail calls.invalid(
+      "The passage that this was to follow is no longer there. Choose another place."
+    )
+  }
 }

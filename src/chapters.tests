@@ -87,6 +87,26 @@ test "a relative who is named but not tagged is pointed out, and one press tags 
   })
 }
 
+test "the writer inserts a passage at the start and between two others, by keyboard" {
+  play(() => {
+    (story, song, _, _) = story_with_song()
+    _ = story.write(song.chapter_id, "We left.", [])
+    tab = story.wren.open_tab("/memoirs/{story.id}/chapters/{song.chapter_id}")
+    for (words, text) in [("after 1.1", "We bowed."), ("at the start", "We came.")] {
+      tab.press_in("Insert a passage {words}", "enter")
+      expect tab.is_focused("New passage {words}")
+      tab.type("New passage {words}", text)
+      tab.press_in("Insert passage", "enter")
+      expect tab.has_text(css("article:focus"), text)
+    }
+
+    expect tab.texts(css("p.wording"))
+      == ["We came.", "Rosa and Tom sang.", "We bowed.", "We left."]
+    expect story.entry(song).stage is :with_relatives
+    expect not story.cora.open_tab(tab.address()).screen().contains("Insert")
+  })
+}
+
 // ## Unsaved writing
 
 test "a passage that the writer hadn't added is still there after the weekend" {

@@ -72,6 +72,11 @@ pub fn Story.entries(self, chapter_id: Str) -> List<Entry> {
   @wren.send(Server.manuscript.chapter(@id, chapter_id)).entries
 }
 
+// Each passage's number and words.
+pub fn Story.listing(self, chapter_id: Str) -> List<Text> {
+  @entries(chapter_id).map(it => "{it.number} {it.version.content.text}")
+}
+
 pub fn Story.entry(self, passage: Written) -> Entry {
   @entries(passage.chapter_id).first_where(it => it.id == passage.id) else panic("not listed")
 }

@@ -5,6 +5,7 @@ import server/backend { User }
 import ./access { Viewer }
 import ./chapters
 import ./facts
+import ./saved/outline { Place }
 import ./saved/persons
 import ./saved/wording { Passage, PassageText }
 import ./soundness
@@ -18,13 +19,14 @@ pub fn content_of(passage: Passage) -> Content {
   Content { text: passage.text, tagged: passage.tagged }
 }
 
-// Adds a passage at the end of a chapter, and returns its id.
+// Returns its id.
 export mutation add(
   user: User,
   edit db: State,
   memoir_id: Text,
   chapter_id: Text,
   content: Content,
+  place: Place = :end,
 ) -> Text {
   claim if succeeds {
     facts.passage(old db, memoir_id, result) is none
@@ -41,7 +43,7 @@ export mutation add(
   claim if succeeds {
     facts.memoir(old db, memoir_id) is some(before)
       and facts.memoir(db, memoir_id) is some(after)
-      and after.has_only_added(before, result)
+      and after.has_only_added(before, [result], chapter_id, place)
       and db.memoirs.differs_only_at(old db.memoirs, memoir_id)
       and every id: Text {
         after.times_listed(id) == before.times_listed(id) + if id == result { 1 } else { 0 }
@@ -54,7 +56,7 @@ export mutation add(
   if db.passages.has((memoir_id, id)) { panic("random ids don't repeat") }
 
   var memoir = access.outline(db, writer)
-  memoir.add_passage(chapters.position(memoir, chapter_id), id)
+  chapters.put_at(edit memoir, [copy id], chapter_id, place)
   db.put_memoir(memoir_id, memoir)
   passage = Passage { text, tagged }
   storage.charge(edit db, user.id, passage_bytes(passage))

@@ -54,3 +54,26 @@ test "a chapter can only be deleted once it's empty" {
       and e.message == "That chapter has been deleted."
   })
 }
+
+test "a new passage goes where the writer chose, or is refused" {
+  play(() => {
+    story = Story()
+    (chapter, other) = (story.add_chapter("One"), story.add_chapter("Two"))
+    [a, b] = ["A.", "B."].map(text => story.write(chapter, text, [])) else never
+    for (text, place) in [
+      ("First.", Place.start),
+      ("Between.", :after(a.id)),
+      ("Last.", :after(b.id)),
+    ] {
+      _ = story.wren.send(Server.passages.add(story.id, chapter, Content { text }, place: place))
+    }
+
+    expect story.listing(chapter) == ["1.1 First.", "1.2 A.", "1.3 Between.", "1.4 B.", "1.5 Last."]
+    story.wren.send(story.deleting(a))
+    for (chapter_id, id) in [(chapter, a.id), (other, b.id)] {
+      adding =
+        Server.passages.add(story.id, chapter_id, Content { text: "Late." }, place: :after(id))
+      expect story.wren.send(adding) fails e and e.message.contains("is no longer there")
+    }
+  })
+}

@@ -15,7 +15,7 @@ import ./memoirs
 import ./passages { Content }
 import ./progress
 import ./reading { Excerpt }
-import ./saved/outline { Chapter, Title }
+import ./saved/outline { Chapter, Place, Title }
 import ./saved/persons { client_id, writer_id }
 import ./saved/wording { Reply, Verdict }
 import ./state { State }
@@ -171,7 +171,7 @@ pub type Call =
   | memoirs_one
   | memoirs_rename(Edit<Title>)
   | memoirs_delete(Text)
-  | passages_add(Text, Content)
+  | passages_add(Text, Content, Place)
   | passages_revise(Text, Edit<Content>)
   | passages_delete(Text, Seen<Content>)
   | progress_overview
@@ -197,7 +197,8 @@ fn make(call: Call, user: User, edit db: State, edit tx: Tx, memoir_id: Text) {
     :memoirs_one => _ = memoirs.one(user, db, memoir_id)
     :memoirs_rename(change) => _ = memoirs.rename(user, edit db, memoir_id, change)
     :memoirs_delete(title) => memoirs.delete(user, edit db, edit tx, memoir_id, title)
-    :passages_add(id, content) => _ = passages.add(user, edit db, memoir_id, id, content)
+    :passages_add(id, content, place) =>
+      _ = passages.add(user, edit db, memoir_id, id, content, place: place)
     :passages_revise(id, change) => _ = passages.revise(user, edit db, memoir_id, id, change)
     :passages_delete(id, seen) => passages.delete(user, edit db, memoir_id, id, seen)
     :progress_overview => _ = progress.overview(user, db, tx.now, memoir_id)
@@ -211,7 +212,7 @@ fn Call.action(self) -> Action {
       | :chapters_rename(_, _)
       | :chapters_delete(_)
       | :memoirs_rename(_)
-      | :passages_add(_, _)
+      | :passages_add(_, _, _)
       | :passages_revise(_, _)
       | :passages_delete(_, _) => :write
     :decisions_answer(_, _, _) | :decisions_release(_, _, _) | :decisions_take_back(_) => :decide
@@ -326,12 +327,13 @@ pub fn a_new_passage_leaves_no_trace(
   memoir_id: Text,
   chapter_id: Text,
   content: Content,
+  place: Place,
 ) {
   proved require look_alike(db, db, watcher, memoir_id)
   claim if succeeds { look_alike(old db, db, watcher, memoir_id) }
 
   spec before = db
-  _ = passages.add(user, edit db, memoir_id, chapter_id, content)
+  _ = passages.add(user, edit db, memoir_id, chapter_id, content, place: place)
   proof if db.seats.row((watcher, memoir_id)) is some(person_id) {
     same_released_ids(before, db, memoir_id, person_id)
   }

@@ -8,17 +8,19 @@ import ./saved/wording
 
 with scenarios, test_tabs
 
-type Form = new_passage | rewording | clients_request | relatives_request
+type Form = new_passage | insertion | rewording | clients_request | relatives_request
 type Leaving = reload | link | weekend
 
 table Form.field(self) -> Str {
   :new_passage                           => "New passage"
+  :insertion                             => "New passage at the start"
   :rewording                             => "Wording of 1.1"
   :clients_request or :relatives_request => "What would you like changed?"
 }
 
 table Form.submit(self) -> Str {
   :new_passage                           => "Add passage"
+  :insertion                             => "Insert passage"
   :rewording                             => "Save"
   :clients_request or :relatives_request => "Send request"
 }
@@ -31,7 +33,7 @@ data Desk { story: Story, song: Written, user: TestClient, tab: BrowserTab }
 fn Desk.new(form: Form) -> Desk {
   (story, song, rosa, _) = story_with_song()
   user = match form {
-    :new_passage | :rewording => copy story.wren
+    :new_passage | :insertion | :rewording => copy story.wren
     :clients_request => copy story.cora
     :relatives_request => copy rosa.user
   }
@@ -45,13 +47,14 @@ fn Desk.new(form: Form) -> Desk {
   )
   match form {
     :new_passage => {}
+    :insertion => tab.click("Insert a passage at the start")
     :rewording => tab.click("Edit 1.1")
     :clients_request => tab.click("Ask for a change to 1.1")
     :relatives_request => tab.click("Ask for a change to passage 1")
   }
 
   tab.type(form.field(), typed)
-  if form is :new_passage { tab.click("Tag Rosa") }
+  if form is :new_passage | :insertion { tab.click("Tag Rosa") }
   Desk { story, song, user, tab }
 }
 
@@ -81,10 +84,11 @@ test "each form has its writing back, and saves it once" {
     expect tab.value(form.field()) == typed
 
     tab.click(form.submit())
-    entry = copy (desk.story.entries(desk.song.chapter_id).last() else panic("there's a passage"))
+    entries = desk.story.entries(desk.song.chapter_id)
+    entry = entries[if form is :insertion { 0 } else { entries.size - 1 }]
     request = some(wording.Verdict.wants_change(typed))
     match form {
-      :new_passage => expect entry.version.content.text == typed
+      :new_passage | :insertion => expect entry.version.content.text == typed
         and entry.relatives.map(it => it.name) == ["Rosa"]
       :rewording => expect entry.version.content.text == typed and entry.relatives.size == 2
       :clients_request => expect entry.client.last_reply?.verdict == request
@@ -97,7 +101,7 @@ test "each form has its writing back, and saves it once" {
 }
 
 test "Cancel throws the writing away" {
-  form = each(Form.rewording, :clients_request, :relatives_request)
+  form = each(Form.insertion, :rewording, :clients_request, :relatives_request)
   play(() => {
     tab = Desk(form).tab
     tab.click("Cancel")
@@ -116,7 +120,7 @@ test "signing out takes the writing off the device" {
     desk.tab.click("Your account")
     desk.tab.click("Sign out")
     name = match form {
-      :new_passage | :rewording => "wren"
+      :new_passage | :insertion | :rewording => "wren"
       :clients_request => "cora"
       :relatives_request => "rosa"
     }

@@ -7,6 +7,7 @@ import ../../src/chapters { Heading }
 import ../../src/family
 import ../../src/manuscript { Section }
 import ../../src/memoirs
+import ./gap { Gap }
 import ./layout { FormButtons }
 import ./memoir_layout { MemoirLayout }
 import ./passage_card { PassageCard }
@@ -21,7 +22,11 @@ view ChapterScreen(
   live chapter = await Server.manuscript.chapter(memoir_id, id)
   live headings = await Server.chapters.list(memoir_id)
   live members = await Server.family.list(memoir_id)
+  live is_writer = @memoir.role is :writer
   var is_renaming = false
+
+  // The passage that the writer has just made or moved, which gets the focus.
+  var newest = ""
 
   <title>{@chapter.title}</title>
   <header>
@@ -29,7 +34,7 @@ view ChapterScreen(
       <p class="eyebrow">"Chapter {@chapter.number} of {@memoir.cover.title}"</p>
       <h1>{@chapter.title}</h1>
     </hgroup>
-    if @memoir.role is :writer {
+    if @is_writer {
       <ChapterMenu memoir_id={memoir_id} id={id} on.rename={@is_renaming = true}/>
     }
   </header>
@@ -41,10 +46,33 @@ view ChapterScreen(
   } else {
     <StageStrip stages={@chapter.entries.map(entry => entry.stage)}/>
   }
-  for entry in @chapter.entries {
-    <PassageCard memoir={@memoir} members={@members} entry={entry}/>
+  if @is_writer {
+    <Gap
+      memoir_id={memoir_id}
+      chapter_id={id}
+      place={:start}
+      words="at the start"
+      is_last={@chapter.entries.is_empty()}
+      members={@members}
+      on.add={@newest = value}
+    />
   }
-  if @memoir.role is :writer {
+  for i, entry in @chapter.entries {
+    next = @chapter.entries.get(i + 1)
+    <PassageCard memoir={@memoir} members={@members} entry={entry} is_newest={entry.id == @newest}/>
+    if @is_writer {
+      <Gap
+        memoir_id={memoir_id}
+        chapter_id={id}
+        place={:after(entry.id)}
+        words="after {entry.number}"
+        is_last={next is none}
+        members={@members}
+        on.add={@newest = value}
+      />
+    }
+  }
+  if @is_writer {
     <NewPassageForm memoir_id={memoir_id} chapter_id={id} members={@members}/>
   }
   <Neighbors memoir_id={memoir_id} headings={@headings} number={@chapter.number}/>

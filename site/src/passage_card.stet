@@ -14,10 +14,15 @@ import ./passage_forms { PassageEditor, revision_draft }
 import ./signoffs { Signoffs }
 import ./stages { StageLabel }
 
-pub view PassageCard(memoir: Listed, members: List<Member>, entry: Entry) {
+pub view PassageCard(memoir: Listed, members: List<Member>, entry: Entry, is_newest: Bool) {
   var is_editing = drafts.exists(revision_draft(entry.id))
 
-  <article class="card passage" aria-label="Passage {entry.number}" tabindex="-1">
+  <article
+    class="card passage"
+    aria-label="Passage {entry.number}"
+    tabindex="-1"
+    autofocus={is_newest}
+  >
     <div class="stack body">
       <div class="row eyebrow">
         <span class="place">{entry.number}</span><StageLabel stage={entry.stage}/>

@@ -6,6 +6,7 @@ import widgets/combobox { MultiSelect, Option }
 import ../../src/family { Member }
 import ../../src/manuscript { Entry }
 import ../../src/passages { Content }
+import ../../src/saved/outline { Place }
 import ./layout { FormButtons }
 import ./mentions
 import ./names
@@ -25,6 +26,39 @@ pub view NewPassageForm(memoir_id: Text, chapter_id: Text, members: List<Member>
     <ContentFields label="New passage" content={edit @draft} members={members}/>
     <drafts.Autosave name="new passage"/>
     <footer><button class="primary">"Add passage"</button></footer>
+  </form>
+}
+
+pub fn insertion_draft(place: Place) -> Text {
+  if place is :after(id) { "new passage after {id}" } else { "new first passage" }
+}
+
+// `on.add` is given the new passage's id.
+pub view InsertionForm(
+  memoir_id: Text,
+  chapter_id: Text,
+  place: Place,
+  label: Str,
+  members: List<Member>,
+  on.add: Text,
+  on.close,
+) {
+  var draft = Draft<Content>.blank()
+
+  <form
+    class="card"
+    edits={edit @draft}
+    key={chapter_id}
+    on.submit={
+      id = await Server.passages.add(memoir_id, chapter_id, form, place: place)
+      form.reset()
+      await on.add(id)
+      await on.close()
+    }
+  >
+    <ContentFields label={label} content={edit @draft} members={members} has_focus={true}/>
+    <drafts.Autosave name={insertion_draft(place)}/>
+    <FormButtons submit="Insert passage" on.cancel={on.close()}/>
   </form>
 }
 
@@ -50,13 +84,24 @@ pub view PassageEditor(memoir_id: Text, members: List<Member>, entry: Entry, on.
   </form>
 }
 
-view ContentFields(label: Str, edit content: Draft<Content>, members: List<Member>) {
+view ContentFields(
+  label: Str,
+  edit content: Draft<Content>,
+  members: List<Member>,
+  has_focus: Bool = false,
+) {
   live relatives = members.filter(member => member.role is :relative)
   live tagged = @content.tagged.value() else []
   var search = ""
 
   <label>
-    {label} <textarea class="wording" rows="4" value={edit @content.text} required></textarea>
+    {label} <textarea
+      class="wording"
+      rows="4"
+      value={edit @content.text}
+      required
+      autofocus={has_focus}
+    ></textarea>
   </label>
   <MultiSelect
     aria-label="{label}: relatives mentioned"

@@ -13,23 +13,61 @@ pub spec fn Memoir.times_listed(self, id: Str) -> Int {
   @chapters.sum(chapter => chapter.passage_ids.count(it => it == id))
 }
 
-// Whether this has `other`'s title and passages, except that a chapter may also end with `id`.
-pub spec fn Memoir.has_only_added(self, other: Memoir, id: Str) -> Bool {
+// Where in a chapter a passage goes. It isn't a number, since the screen may be out of date.
+pub type Place = start | after(passage_id: Text) | end
+
+// Returns none if the place is after a passage that isn't in this chapter.
+pub fn Chapter.position(self, place: Place) -> Size? {
+  match place {
+    :start => 0
+    :after(id) => (try @passage_ids.find(id)) + 1
+    :end => @passage_ids.size
+  }
+}
+
+// Whether this has `other`'s title and passages, except that one chapter may have `ids` at `place`.
+pub spec fn Memoir.has_only_added(
+  self,
+  other: Memoir,
+  ids: [Text],
+  chapter_id: Str,
+  place: Place,
+) -> Bool {
   @title == other.title
     and @chapters.size == other.chapters.size
     and every i, chapter in @chapters {
-      chapter.passage_ids == other.chapters[i].passage_ids
-        or chapter.passage_ids == other.chapters[i].passage_ids + [Text(id)]
+      was = other.chapters[i].passage_ids
+      chapter.passage_ids == was
+        or (chapter.id == chapter_id and any at in 0..=was.size {
+          is_at(was, place, at) and chapter.passage_ids == was[..at] + ids + was[at..]
+        })
     }
 }
 
-pub fn Memoir.add_passage(edit self, chapter_at: Size, id: Str) {
-  claim @has_only_added(old self, id)
-  claim every other: Text {
-    @times_listed(other) == old @times_listed(other) + if other == id { 1 } else { 0 }
+spec fn is_at(ids: [Text], place: Place, at: Int) -> Bool {
+  match place {
+    :start => at == 0
+    :after(id) => ids.get(at - 1) == id
+    :end => at == ids.size
+  }
+}
+
+// Returns false, and changes nothing, if that chapter has no such place.
+pub fn Memoir.add_passages(edit self, ids: [Text], chapter_at: Size, place: Place) -> Bool {
+  claim if result {
+    @has_only_added(old self, ids, old @chapters[chapter_at].id, place)
   }
 
-  @chapters[chapter_at].passage_ids.push(id)
+  claim if result {
+    every other: Text {
+      @times_listed(other) == old @times_listed(other) + ids.count(it => it == other)
+    }
+  }
+
+  at = @chapters[chapter_at].position(place) else return false
+  was = @chapters[chapter_at].passage_ids
+  @chapters[chapter_at].passage_ids = was[..at] + ids + was[at..]
+  true
 }
 
 // Whether this has `other`'s title and passages, apart from `id`.
