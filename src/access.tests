@@ -139,6 +139,8 @@ fn change_everything(story: Story, name: Str, rosa: Relative) {
   renaming = Edit<Title>.of("Port {name}", "Harbor {name}")
   _ = story.wren.send(Server.chapters.rename(story.id, chapter, renaming))
 
+  _ = story.wren.send(story.pasting(chapter, :start, "We rowed {name}.\nWe swam {name}."))
+
   song = story.write(chapter, "We hummed {name}.", [rosa.id])
   story.reword(song, "We sang {name}.")
   story.cora.send(story.releasing(song, also_agree: false))

@@ -2,6 +2,7 @@
 import calls { Edit, ExportCall, Seen }
 import email { Email }
 import server/scenarios { Checkpoint, TestClient, wait }
+import ../share/pasting
 import ./account { joined }
 import ./chapters
 import ./decisions
@@ -9,8 +10,9 @@ import ./family { Details, Member }
 import ./invitations
 import ./manuscript { Entry }
 import ./memoirs
-import ./passages { Content }
+import ./passages { Content, Paste }
 import ./reading { Excerpt }
+import ./saved/outline { Place }
 import ./saved/wording { Verdict }
 
 pub fn address(name: Str) -> Email {
@@ -66,6 +68,18 @@ pub fn Story.add_chapter(self, title: Str) -> Text { @wren.send(Server.chapters.
 pub fn Story.write(self, chapter_id: Str, text: Str, tagged: List<Text>) -> Written {
   id = @wren.send(Server.passages.add(@id, chapter_id, Content { text, tagged }))
   Written { chapter_id, id }
+}
+
+// Each piece gets these tags.
+pub fn Story.pasting(
+  self,
+  chapter_id: Str,
+  place: Place,
+  text: Str,
+  tagged: List<Text> = [],
+) -> ExportCall<List<Text>> {
+  tags = pasting.pieces(text).map(_ => copy tagged)
+  Server.passages.paste(@id, chapter_id, place, Paste { text, tags })
 }
 
 pub fn Story.entries(self, chapter_id: Str) -> List<Entry> {

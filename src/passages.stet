@@ -2,6 +2,7 @@
 import calls { Edit, Seen }
 import unicode
 import server/backend { User }
+import ../share/pasting
 import ./access { Viewer }
 import ./chapters
 import ./facts
@@ -51,17 +52,62 @@ export mutation add(
   }
 
   writer = access.writer(db, user, memoir_id)
-  Content { text, tagged } = tidied(db, writer, content)
-  id = state.random_id()
-  if db.passages.has((memoir_id, id)) { panic("random ids don't repeat") }
+  add_all(edit db, user, writer, [content], chapter_id, place)[0]
+}
 
-  var memoir = access.outline(db, writer)
-  chapters.put_at(edit memoir, [copy id], chapter_id, place)
-  db.put_memoir(memoir_id, memoir)
-  passage = Passage { text, tagged }
-  storage.charge(edit db, user.id, passage_bytes(passage))
-  db.put_passage(memoir_id, id, passage)
-  id
+// `tags` has a list of relatives' ids for each of the text's pieces.
+pub data Paste { text: Text, tags: List<List<Text>> = [] }
+
+// Saves every piece or none, and returns their ids.
+export mutation paste(
+  user: User,
+  edit db: State,
+  memoir_id: Text,
+  chapter_id: Text,
+  place: Place,
+  pasted: Paste,
+) -> List<Text> {
+  writer = access.writer(db, user, memoir_id)
+  if pasting.problem(pasted.text) is some(problem) { fail calls.invalid(problem, field: "text") }
+
+  pieces = pasting.pieces(pasted.text)
+  if pieces.size != pasted.tags.size {
+    fail calls.invalid("Each piece needs its own list of tags.")
+  }
+
+  contents = List.filled_by(pieces.size, i => Content {
+    text: PassageText.of(pieces[i]) else panic("the paste has no problem"),
+    tagged: pasted.tags[i],
+  })
+
+  add_all(edit db, user, writer, contents, chapter_id, place)
+}
+
+// Saves these as new passages, in order, and returns their ids.
+pub fn add_all(
+  edit db: State,
+  user: User,
+  writer: Viewer,
+  contents: [Content],
+  chapter_id: Str,
+  place: Place,
+) -> List<Text> {
+  relative_ids = relatives(db, writer)
+  var memoir = access.outline(db, writer), ids = List<Text>()
+  for content in contents {
+    Content { text, tagged } = tidied(content, relative_ids)
+    id = state.random_id()
+    if db.passages.has((writer.memoir_id, id)) { panic("random ids don't repeat") }
+
+    passage = Passage { text, tagged }
+    storage.charge(edit db, user.id, passage_bytes(passage))
+    db.put_passage(writer.memoir_id, id, passage)
+    ids.push(id)
+  }
+
+  chapters.put_at(edit memoir, ids, chapter_id, place)
+  db.put_memoir(writer.memoir_id, memoir)
+  ids
 }
 
 // A revised passage goes back to the client, so saving the form as it was mustn't count as one.
@@ -100,7 +146,7 @@ export mutation revise(
 
   writer = access.writer(db, user, memoir_id)
   passage = access.passage(db, writer, id)
-  content = tidied(db, writer, change.over(content_of(passage)))
+  content = tidied(change.over(content_of(passage)), relatives(db, writer))
   if content != content_of(passage) {
     revised = Passage { text: content.text, tagged: content.tagged, revision: passage.revision + 1 }
     storage.charge(edit db, user.id, passage_bytes(revised) - passage_bytes(passage))
@@ -143,16 +189,23 @@ export mutation delete(user: User, edit db: State, memoir_id: Text, id: Text, se
   db.remove_replies(db.replies.all().under((memoir_id, id)).keys())
 }
 
-// A stray space or another order of tags shouldn't cost anyone's agreement.
-fn tidied(db: State, writer: Viewer, content: Content) -> Content {
-  claim if succeeds { is_as_entered(result, content) }
+fn relatives(db: State, writer: Viewer) -> List<Text> {
   claim if succeeds {
-    every id in result.tagged {
+    every id in result {
       persons.role_of(id) is :relative and db.people.has((writer.memoir_id, id))
     }
   }
 
-  relative_ids = access.people(db, writer).keys().filter(id => persons.role_of(id) is :relative)
+  access.people(db, writer).keys().filter(id => persons.role_of(id) is :relative)
+}
+
+// A stray space or another order of tags shouldn't cost anyone's agreement.
+fn tidied(content: Content, relative_ids: [Text]) -> Content {
+  claim if succeeds { is_as_entered(result, content) }
+  claim if succeeds {
+    every id in result.tagged { relative_ids.has(id) }
+  }
+
   if not content.tagged.all(id => relative_ids.has(id)) {
     fail calls.invalid("Only the relatives on the Family page can be tagged.")
   }

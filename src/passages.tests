@@ -1,4 +1,4 @@
-import server/scenarios
+import server/scenarios { stored_rows }
 import ./helpers { Story }
 import ./main { play }
 
@@ -75,5 +75,47 @@ test "a new passage goes where the writer chose, or is refused" {
         Server.passages.add(story.id, chapter_id, Content { text: "Late." }, place: :after(id))
       expect story.wren.send(adding) fails e and e.message.contains("is no longer there")
     }
+  })
+}
+
+test "the largest paste is saved in order" {
+  set_time_limit(3m)
+  play(() => {
+    story = Story()
+    chapter = story.add_chapter("One")
+    lines = List.filled_by(500, i => Text("{i} ".pad_end(399, fill: '.')))
+    ids = story.wren.send(story.pasting(chapter, :end, lines.join("\n")))
+    entries = story.entries(chapter)
+    expect entries.map(it => Text(it.version.content.text)) == lines
+    expect entries.map(it => copy it.id) == ids and entries.all(it => it.stage is :with_client)
+  })
+}
+
+test "a paste that's refused saves nothing" {
+  play(() => {
+    story = Story()
+    (chapter, too_long) = (story.add_chapter("One"), "x".repeat(10_001))
+    before = (stored_rows("passages"), stored_rows("memoirs"), stored_rows("bytes_stored"))
+    for (call, reason) in [
+      (story.pasting(chapter, :end, "a\n".repeat(501)), "up to 500"),
+      (story.pasting(chapter, :end, "   "), "some words"),
+      (story.pasting(chapter, :end, "a\nb\n{too_long}"), "Piece 3 is too long"),
+      (story.pasting(chapter, :after("gone"), "a\nb"), "no longer there"),
+      (
+        Server.passages.paste(story.id, chapter, :end, Paste { text: "a\nb", tags: [[]] }),
+        "its own list",
+      ),
+      (
+        Server.passages.paste(story.id, chapter, :end, Paste {
+          text: "a\nb",
+          tags: [[], ["client"]],
+        }),
+        "Only the relatives",
+      ),
+    ] {
+      expect story.wren.send(call) fails e and e.message.contains(reason)
+    }
+
+    expect (stored_rows("passages"), stored_rows("memoirs"), stored_rows("bytes_stored")) == before
   })
 }

@@ -12,7 +12,7 @@ import ./family { Details }
 import ./invitations
 import ./manuscript { Version }
 import ./memoirs
-import ./passages { Content }
+import ./passages { Content, Paste }
 import ./progress
 import ./reading { Excerpt }
 import ./saved/outline { Chapter, Place, Title }
@@ -172,6 +172,7 @@ pub type Call =
   | memoirs_rename(Edit<Title>)
   | memoirs_delete(Text)
   | passages_add(Text, Content, Place)
+  | passages_paste(Text, Place, Paste)
   | passages_revise(Text, Edit<Content>)
   | passages_delete(Text, Seen<Content>)
   | progress_overview
@@ -199,6 +200,8 @@ fn make(call: Call, user: User, edit db: State, edit tx: Tx, memoir_id: Text) {
     :memoirs_delete(title) => memoirs.delete(user, edit db, edit tx, memoir_id, title)
     :passages_add(id, content, place) =>
       _ = passages.add(user, edit db, memoir_id, id, content, place: place)
+    :passages_paste(id, place, pasted) =>
+      _ = passages.paste(user, edit db, memoir_id, id, place, pasted)
     :passages_revise(id, change) => _ = passages.revise(user, edit db, memoir_id, id, change)
     :passages_delete(id, seen) => passages.delete(user, edit db, memoir_id, id, seen)
     :progress_overview => _ = progress.overview(user, db, tx.now, memoir_id)
@@ -213,6 +216,7 @@ fn Call.action(self) -> Action {
       | :chapters_delete(_)
       | :memoirs_rename(_)
       | :passages_add(_, _, _)
+      | :passages_paste(_, _, _)
       | :passages_revise(_, _)
       | :passages_delete(_, _) => :write
     :decisions_answer(_, _, _) | :decisions_release(_, _, _) | :decisions_take_back(_) => :decide

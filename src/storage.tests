@@ -1,5 +1,5 @@
 import server/scenarios { stored_rows }
-import ./helpers { Story, story_with_song }
+import ./helpers { Story, Written, story_with_song }
 import ./main { play }
 import ./memoirs
 import ./passages { Content }
@@ -30,7 +30,16 @@ test "one account can't fill the server, and a full one holds up no reply or del
     story.reword(song, "Rosa sang.")
     story.release(song)
 
+    // There's now room for two of these three.
     story.wren.send(story.deleting(first))
+    (half, count) = ("😀".repeat(4_900), story.entries(song.chapter_id).size)
+    expect story.wren.send(story.pasting(song.chapter_id, :end, "{half}\n".repeat(3))) fails e
+      and e.message.contains("has no room")
+    expect story.entries(song.chapter_id).size == count
+    for id in story.wren.send(story.pasting(song.chapter_id, :end, "{half}\n".repeat(2))) {
+      story.wren.send(story.deleting(Written { chapter_id: song.chapter_id, id }))
+    }
+
     _ = story.write(more, largest, [])
 
     expect story.sequel("Pepper") fails e and e.message.contains("has no room")

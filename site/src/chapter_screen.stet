@@ -58,7 +58,6 @@ view ChapterScreen(
     />
   }
   for i, entry in @chapter.entries {
-    next = @chapter.entries.get(i + 1)
     <PassageCard memoir={@memoir} members={@members} entry={entry} is_newest={entry.id == @newest}/>
     if @is_writer {
       <Gap
@@ -66,7 +65,7 @@ view ChapterScreen(
         chapter_id={id}
         place={:after(entry.id)}
         words="after {entry.number}"
-        is_last={next is none}
+        is_last={i + 1 == @chapter.entries.size}
         members={@members}
         on.add={@newest = value}
       />
