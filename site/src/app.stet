@@ -9,6 +9,7 @@ import ./chapter_screen
 import ./family_screen
 import ./home_screen
 import ./overview_screen
+import ./paste_screen
 import ./people_screen
 import ./reading_screen
 import ./reset_screens

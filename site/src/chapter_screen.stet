@@ -1,4 +1,5 @@
 // One chapter, for the writer to write and the client to read.
+import drafts
 import editing { Draft }
 import icons { Icon }
 import router
@@ -40,6 +41,14 @@ view ChapterScreen(
   </header>
   if @is_renaming {
     <RenameForm memoir_id={memoir_id} chapter={@chapter} on.close={@is_renaming = false}/>
+  }
+  if drafts.on_other_screens()
+      .any(draft => draft.path == "/memoirs/{memoir_id}/chapters/{id}/paste") {
+    <p class="alert">
+      <a href="/memoirs/{memoir_id}/chapters/{id}/paste">
+        "Go back to the text that you pasted and haven't saved"
+      </a>
+    </p>
   }
   if @chapter.entries.is_empty() {
     <p class="empty">"This chapter has no passages yet."</p>

@@ -4,6 +4,7 @@ import icons { Icon }
 import ../../src/family { Member }
 import ../../src/saved/outline { Place }
 import ./passage_forms { InsertionForm, insertion_draft }
+import ./places
 
 // `words` names the place, as in "after 1.2". The last gap has the chapter's own form below it.
 pub view Gap(
@@ -39,6 +40,13 @@ pub view Gap(
             <Icon name={icons.plus}/>"Insert a passage"
           </button>
         }
+        <a
+          class="button small ghost"
+          aria-label="Paste text {words}"
+          href="/memoirs/{memoir_id}/chapters/{chapter_id}/paste?place={places.choice_of(place)}"
+        >
+          <Icon name={icons.clipboard_paste}/>"Paste text"
+        </a>
       </div>
     }
   </div>

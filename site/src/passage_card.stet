@@ -18,6 +18,7 @@ pub view PassageCard(memoir: Listed, members: List<Member>, entry: Entry, is_new
   var is_editing = drafts.exists(revision_draft(entry.id))
 
   <article
+    id="passage-{entry.id}"
     class="card passage"
     aria-label="Passage {entry.number}"
     tabindex="-1"

@@ -90,12 +90,9 @@ view ContentFields(
   members: List<Member>,
   has_focus: Bool = false,
 ) {
-  live relatives = members.filter(member => member.role is :relative)
-  live tagged = @content.tagged.value() else []
-  var search = ""
-
   <label>
-    {label} <textarea
+    {label}
+    <textarea
       class="wording"
       rows="4"
       value={edit @content.text}
@@ -103,22 +100,45 @@ view ContentFields(
       autofocus={has_focus}
     ></textarea>
   </label>
+  <TagField
+    label={label}
+    text={@content.text.text()}
+    tagged={@content.tagged.value() else []}
+    members={members}
+    on.change={@content.tagged.set(value)}
+  />
+}
+
+pub view TagField(
+  label: Str,
+  text: Str,
+  tagged: List<Text>,
+  members: List<Member>,
+  on.change: List<Text>,
+) {
+  var search = ""
+
+  // A paste has hundreds of these, so each lists the relatives only once it's used.
+  var is_used = false
+  live relatives = members.filter(member => @is_used and member.role is :relative)
+
   <MultiSelect
     aria-label="{label}: relatives mentioned"
     placeholder="Tag the relatives that it mentions"
     no_options="Add relatives on the Family page."
-    chosen={@tagged.map(id => option_for(members, id))}
+    chosen={tagged.map(id => option_for(members, id))}
     options={@relatives
       .map(it => option_for(members, it.id))
       .filter(it => text_search.contains(it.label, @search))}
+    on.focus={@is_used = true}
     on.search={@search = value}
-    on.change={@content.tagged.set(value.map(option => option.value))}
+    on.change={on.change(value.map(option => option.value))}
   />
-  for member in mentions.untagged(@content.text.text(), @tagged, members) {
+  for member in mentions.untagged(text, tagged, members) {
     name = names.of(member, members)
     <div class="row muted">
       "This seems to mention {name}."
-      <button type="button" class="small" on.click={@content.tagged.add().set(member.id)}>
+      <button type="button" class="small" on.click={on.change(tagged + [member.id])}>
         "Tag {name}"
       </button>
     </div>
