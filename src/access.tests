@@ -142,6 +142,7 @@ fn change_everything(story: Story, name: Str, rosa: Relative) {
   _ = story.wren.send(story.pasting(chapter, :start, "We rowed {name}.\nWe swam {name}."))
 
   song = story.write(chapter, "We hummed {name}.", [rosa.id])
+  story.wren.send(story.moving(song, chapter, :start))
   story.reword(song, "We sang {name}.")
   story.cora.send(story.releasing(song, also_agree: false))
   story.cora.send(Server.decisions.take_back(story.id, song.id))

@@ -109,6 +109,10 @@ pub fn Story.reword(self, passage: Written, text: Str) {
   _ = @wren.send(@revising(passage, text, @entry(passage).version.content.tagged))
 }
 
+pub fn Story.moving(self, passage: Written, chapter_id: Str, place: Place) -> ExportCall<()> {
+  Server.passages.move(@id, passage.id, chapter_id, place)
+}
+
 pub fn Story.deleting(self, passage: Written) -> ExportCall<()> {
   Server.passages.delete(@id, passage.id, Seen.of(@entry(passage).version.content))
 }

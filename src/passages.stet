@@ -156,6 +156,22 @@ export mutation revise(
   content
 }
 
+export mutation move(
+  user: User,
+  edit db: State,
+  memoir_id: Text,
+  id: Text,
+  chapter_id: Text,
+  place: Place,
+) {
+  writer = access.writer(db, user, memoir_id)
+  _ = access.passage(db, writer, id)
+  var memoir = access.outline(db, writer)
+  memoir.drop_passage(id)
+  chapters.put_at(edit memoir, [copy id], chapter_id, place)
+  db.put_memoir(memoir_id, memoir)
+}
+
 export mutation delete(user: User, edit db: State, memoir_id: Text, id: Text, seen: Seen<Content>) {
   claim if succeeds {
     facts.passage(db, memoir_id, id) is none

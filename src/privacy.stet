@@ -174,6 +174,7 @@ pub type Call =
   | passages_add(Text, Content, Place)
   | passages_paste(Text, Place, Paste)
   | passages_revise(Text, Edit<Content>)
+  | passages_move(Text, Text, Place)
   | passages_delete(Text, Seen<Content>)
   | progress_overview
   | progress_remind(Text)
@@ -203,6 +204,8 @@ fn make(call: Call, user: User, edit db: State, edit tx: Tx, memoir_id: Text) {
     :passages_paste(id, place, pasted) =>
       _ = passages.paste(user, edit db, memoir_id, id, place, pasted)
     :passages_revise(id, change) => _ = passages.revise(user, edit db, memoir_id, id, change)
+    :passages_move(id, chapter_id, place) =>
+      passages.move(user, edit db, memoir_id, id, chapter_id, place)
     :passages_delete(id, seen) => passages.delete(user, edit db, memoir_id, id, seen)
     :progress_overview => _ = progress.overview(user, db, tx.now, memoir_id)
     :progress_remind(id) => progress.remind(user, edit db, edit tx, memoir_id, id)
@@ -218,6 +221,7 @@ fn Call.action(self) -> Action {
       | :passages_add(_, _, _)
       | :passages_paste(_, _, _)
       | :passages_revise(_, _)
+      | :passages_move(_, _, _)
       | :passages_delete(_, _) => :write
     :decisions_answer(_, _, _) | :decisions_release(_, _, _) | :decisions_take_back(_) => :decide
     :memoirs_delete(_) => :delete

@@ -67,7 +67,14 @@ view ChapterScreen(
     />
   }
   for i, entry in @chapter.entries {
-    <PassageCard memoir={@memoir} members={@members} entry={entry} is_newest={entry.id == @newest}/>
+    <PassageCard
+      memoir={@memoir}
+      members={@members}
+      chapter_id={id}
+      entry={entry}
+      is_newest={entry.id == @newest}
+      on.reshape={@newest = value}
+    />
     if @is_writer {
       <Gap
         memoir_id={memoir_id}

@@ -9,12 +9,21 @@ import ../../src/memoirs { Listed }
 import ../../src/passages
 import ./client_controls { ClientControls }
 import ./mentions
+import ./move_dialog { MoveDialog }
 import ./names
 import ./passage_forms { PassageEditor, revision_draft }
 import ./signoffs { Signoffs }
 import ./stages { StageLabel }
 
-pub view PassageCard(memoir: Listed, members: List<Member>, entry: Entry, is_newest: Bool) {
+// `on.reshape` is given the id of a passage that the writer has just moved or made.
+pub view PassageCard(
+  memoir: Listed,
+  members: List<Member>,
+  chapter_id: Text,
+  entry: Entry,
+  is_newest: Bool,
+  on.reshape: Text,
+) {
   var is_editing = drafts.exists(revision_draft(entry.id))
 
   <article
@@ -45,7 +54,13 @@ pub view PassageCard(memoir: Listed, members: List<Member>, entry: Entry, is_new
           </p>
         }
         if memoir.role is :writer {
-          <WriterButtons memoir_id={memoir.id} entry={entry} on.revise={@is_editing = true}/>
+          <WriterButtons
+            memoir_id={memoir.id}
+            chapter_id={chapter_id}
+            entry={entry}
+            on.revise={@is_editing = true}
+            on.reshape={await on.reshape(value)}
+          />
         } else {
           <ClientControls memoir={memoir} members={members} entry={entry}/>
         }
@@ -55,7 +70,10 @@ pub view PassageCard(memoir: Listed, members: List<Member>, entry: Entry, is_new
   </article>
 }
 
-view WriterButtons(memoir_id: Text, entry: Entry, on.revise) {
+type Reshaping = move
+
+view WriterButtons(memoir_id: Text, chapter_id: Text, entry: Entry, on.revise, on.reshape: Text) {
+  var reshaping: Reshaping? = none
   live decision = calls.deciding_on(entry.version.content)
 
   fn delete() {
@@ -74,8 +92,20 @@ view WriterButtons(memoir_id: Text, entry: Entry, on.revise) {
     <button class="small" aria-label="Edit {entry.number}" on.click={on.revise()}>
       <Icon name={icons.pencil}/>"Edit"
     </button>
+    <button class="small ghost" aria-label="Move {entry.number}" on.click={@reshaping = :move}>
+      "Move"
+    </button>
     <button class="small ghost" aria-label="Delete {entry.number}" on.click={await delete()}>
       "Delete"
     </button>
   </div>
+  if @reshaping is some(:move) {
+    <MoveDialog
+      memoir_id={memoir_id}
+      chapter_id={chapter_id}
+      entry={entry}
+      on.move={await on.reshape(entry.id)}
+      on.close={@reshaping = none}
+    />
+  }
 }
