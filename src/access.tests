@@ -138,6 +138,7 @@ fn change_everything(story: Story, name: Str, rosa: Relative) {
   chapter = story.add_chapter("Port {name}")
   renaming = Edit<Title>.of("Port {name}", "Harbor {name}")
   _ = story.wren.send(Server.chapters.rename(story.id, chapter, renaming))
+  story.wren.send(Server.chapters.move(story.id, chapter, none))
 
   _ = story.wren.send(story.pasting(chapter, :start, "We rowed {name}.\nWe swam {name}."))
 

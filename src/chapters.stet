@@ -38,6 +38,15 @@ export mutation rename(
   title
 }
 
+// Puts it just before another chapter, or last.
+export mutation move(user: User, edit db: State, memoir_id: Text, id: Text, before_id: Text?) {
+  var memoir = access.outline(db, access.writer(db, user, memoir_id))
+  chapter = memoir.chapters.remove(position(memoir, id))
+  at = if before_id is some(next_id) { position(memoir, next_id) } else { memoir.chapters.size }
+  memoir.chapters.insert(at, chapter)
+  db.put_memoir(memoir_id, memoir)
+}
+
 export mutation delete(user: User, edit db: State, memoir_id: Text, id: Text) {
   var memoir = access.outline(db, access.writer(db, user, memoir_id))
   chapter = memoir.chapters.remove(position(memoir, id))

@@ -4,6 +4,7 @@ import server/scenarios { checkpoint, kill, start, stored_rows, wait }
 import ./helpers { Story, story_with_song }
 import ./main { play }
 import ./book
+import ./chapters
 import ./progress
 
 with scenarios, test_tabs
@@ -39,10 +40,20 @@ test "a move changes the numbers, the overview and the book, and nobody is asked
     toms.click("I agree to passage 1")
     expect toms.is_visible("You agreed to this.")
 
+    tab.click("Overview")
+    tab.press_in("Move Two", "space")
+    for key in ["up", "space"] { tab.press(key) }
+
+    wait(1s)
+    expect tab.texts(css(".chapters h3")) == ["Two", "One"]
+      and tab.texts(css(".numeral")) == ["1", "2"]
+    expect story.listing(two) == ["1.1 B.", "1.2 C."]
     kill()
     start([])
     printed = story.cora.send(Server.book.today(story.id))
-    expect printed.chapters.flat_map(it => it.passages) == ["A.", "B.", "C."]
+    expect printed.chapters.flat_map(it => it.passages) == ["B.", "C.", "A."]
+    expect story.excerpts(rosa).map(it => "{it.text} {it.answer.name}")
+      == ["C. agreed", "A. agreed"]
     wait(1m)
     expect since.outgoing_calls("MAIL").is_empty()
   })
@@ -87,5 +98,42 @@ test "a move to a place that isn't there is refused, and changes nothing" {
     }
 
     expect stored_rows("memoirs") == before
+  })
+}
+
+test "a chapter lands before the one that was chosen, or last, or is refused" {
+  play(() => {
+    story = Story()
+    [a, b, c, gone] = ["A", "B", "C", "Gone"].map(title => story.add_chapter(title)) else never
+    story.wren.send(Server.chapters.delete(story.id, gone))
+    moves: List<(Text, Text?, Text)> = [(a, c, "BAC"), (c, b, "CBA"), (c, none, "BAC")]
+    for (id, before, order) in moves {
+      story.wren.send(Server.chapters.move(story.id, id, before))
+      expect story.wren.send(Server.chapters.list(story.id)).map(it => Text(it.title)).join("")
+        == order
+    }
+
+    for (id, before) in [(a, gone), (gone, a), (a, story.sequel("Pepper").add_chapter("One"))] {
+      expect story.wren.send(Server.chapters.move(story.id, id, before)) fails e
+        and e.kind is :not_found
+    }
+
+    expect story.wren.send(Server.chapters.list(story.id)).map(it => copy it.id) == [b, a, c]
+  })
+}
+
+test "on a phone, a chapter is moved by two taps" {
+  play(() => {
+    story = Story()
+    for title in ["One", "Two", "Three"] { _ = story.add_chapter(title) }
+
+    tab = story.wren.open_tab("/memoirs/{story.id}")
+    tab.resize(360, 740)
+    tab.tap("Move One")
+    tab.tap("Move Three")
+    wait(1s)
+    expect story.wren.send(Server.chapters.list(story.id)).map(it => Text(it.title))
+      == ["Two", "Three", "One"]
+    expect not story.cora.open_tab(tab.address()).is_visible("Move One")
   })
 }

@@ -159,6 +159,7 @@ pub type Call =
   | chapters_list
   | chapters_add(Title)
   | chapters_rename(Text, Edit<Title>)
+  | chapters_move(Text, Text?)
   | chapters_delete(Text)
   | decisions_answer(Text, Seen<Version>, Verdict)
   | decisions_release(Text, Seen<Version>, Bool)
@@ -185,6 +186,7 @@ fn make(call: Call, user: User, edit db: State, edit tx: Tx, memoir_id: Text) {
     :chapters_list => _ = chapters.list(user, db, memoir_id)
     :chapters_add(title) => _ = chapters.add(user, edit db, memoir_id, title)
     :chapters_rename(id, change) => _ = chapters.rename(user, edit db, memoir_id, id, change)
+    :chapters_move(id, before_id) => chapters.move(user, edit db, memoir_id, id, before_id)
     :chapters_delete(id) => chapters.delete(user, edit db, memoir_id, id)
     :decisions_answer(id, seen, verdict) =>
       decisions.answer(user, edit db, edit tx, memoir_id, id, seen, verdict)
@@ -216,6 +218,7 @@ fn Call.action(self) -> Action {
   match self {
     :chapters_add(_)
       | :chapters_rename(_, _)
+      | :chapters_move(_, _)
       | :chapters_delete(_)
       | :memoirs_rename(_)
       | :passages_add(_, _, _)

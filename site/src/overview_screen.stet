@@ -2,6 +2,7 @@
 import editing { Draft }
 import icons { Icon }
 import router
+import extra/sortable { Sortable }
 import widgets/dialog
 import widgets/menus
 import ../../src/chapters
@@ -41,12 +42,16 @@ view OverviewScreen(memoir_id: Text) at "/memoirs/{memoir_id}" in MemoirLayout {
         <h2>"Chapters"</h2>
         <p>{readiness(@overview.chapters)}</p>
       </hgroup>
-      <ol class="chapters">
-        for i, chapter in @overview.chapters {
-          <ChapterRow memoir_id={memoir_id} number={i + 1} chapter={chapter}/>
-        }
-      </ol>
-      if @memoir.role is :writer { <NewChapterForm memoir_id={memoir_id}/> }
+      if @memoir.role is :writer {
+        <SortableChapters memoir_id={memoir_id} saved={@overview.chapters}/>
+        <NewChapterForm memoir_id={memoir_id}/>
+      } else {
+        <ol class="chapters">
+          for i, chapter in @overview.chapters {
+            <li><ChapterLink memoir_id={memoir_id} number={i + 1} chapter={chapter}/></li>
+          }
+        </ol>
+      }
     </section>
     <section class="stack">
       <AwaitedList memoir={@memoir} members={@members} overview={@overview}/>
@@ -118,23 +123,55 @@ fn readiness(all: [ChapterProgress]) -> Text {
   "{all.count(chapter => chapter.is_ready)} of {all.size} ready to print"
 }
 
-view ChapterRow(memoir_id: Text, number: Int, chapter: ChapterProgress) {
-  <li>
-    <a href="/memoirs/{memoir_id}/chapters/{chapter.id}" aria-label="Open {chapter.title}">
-      <span class="numeral">"{number}"</span>
-      <h3>{chapter.title}</h3>
-      <span class="tally">
-        if chapter.is_ready {
-          <span class="badge success"><Icon name={icons.check}/>"Ready"</span>
-        } else if chapter.stages.is_empty() {
-          "No passages yet"
-        } else {
-          "{chapter.stages.count(stage => stage is :printable)} of {chapter.stages.size} cleared"
-        }
-      </span>
-      <div class="progress"><StageStrip stages={chapter.stages}/></div>
-    </a>
-  </li>
+view SortableChapters(memoir_id: Text, saved: List<ChapterProgress>) {
+  // A chapter stays where it was dropped while that's being saved.
+  live shown = {
+    var rows = copy saved
+    for call in Server.chapters.move.pending {
+      from = rows.find_where(it => it.id == call.args.id) else continue
+      row = rows.remove(from)
+      rows.insert(rows.find_where(it => it.id == call.args.before_id) else rows.size, row)
+    }
+
+    rows
+  }
+
+  live numbers = Map.of(List.filled_by(@shown.size, i => i), i => (@shown[i].id, i + 1))
+
+  <Sortable
+    class="chapters"
+    items={@shown}
+    id={chapter => chapter.id}
+    name={chapter => chapter.title}
+    label="Chapters"
+    by_handle_only={true}
+    on.move={Server.chapters.move(memoir_id, value.id, value.before)}
+  >
+    view row(chapter) {
+      <ChapterLink
+        memoir_id={memoir_id}
+        number={@numbers.get(chapter.id) else 0}
+        chapter={chapter}
+      />
+    }
+  </Sortable>
+}
+
+view ChapterLink(memoir_id: Text, number: Int, chapter: ChapterProgress) {
+  <a href="/memoirs/{memoir_id}/chapters/{chapter.id}" aria-label="Open {chapter.title}">
+    <span class="numeral">"{number}"</span>
+    <h3>{chapter.title}</h3>
+    <span class="tally">
+      if chapter.is_ready {
+        <span class="badge success"><Icon name={icons.check}/>"Ready"</span>
+      } else if chapter.stages.is_empty() {
+        "No passages yet"
+      } else {
+        "{chapter.stages.count(stage => stage is :printable)} of {chapter.stages.size} cleared"
+      }
+    </span>
+    <div class="progress"><StageStrip stages={chapter.stages}/></div>
+  </a>
 }
 
 view NewChapterForm(memoir_id: Text) {
