@@ -6,7 +6,7 @@ import server/private_rows { Private, Reader }
 import ./account
 import ./saved/outline { Memoir, Title }
 import ./saved/persons { Person, Role, client_id, writer_id }
-import ./saved/wording { Passage, Reply }
+import ./saved/wording { Carried, Passage, Reply }
 import ./state { State }
 
 // A user who has a seat in one memoir. Only this module can make one, or use its Reader.
@@ -137,6 +137,17 @@ pub fn reply(db: State, viewer: Viewer, passage_id: Str, person_id: Str) -> Repl
 pub fn objectors(db: State, viewer: Viewer, passage_id: Str) -> List<Text> {
   authors = db.replies.all().under((viewer.memoir_id, passage_id)).keys().map(key => key.2)
   authors.filter(id => reply(db, viewer, passage_id, id)?.verdict is some(:wants_change(_)))
+}
+
+// A relative gets only their own, which is for removing it. They're never sent it.
+pub fn carried(db: State, viewer: Viewer, passage_id: Str, person_id: Str) -> Carried? {
+  claim if result is not none {
+    viewer.person_id == person_id or viewer.person_id == writer_id or viewer.person_id == client_id
+  }
+
+  if viewer.role() is :relative and person_id != viewer.person_id { return none }
+  stored = try db.carried.get((viewer.memoir_id, passage_id, person_id))
+  stored.read(viewer.reader)
 }
 
 // ## People

@@ -66,7 +66,7 @@ const not_for_writers = "/_calls/decisions/* /_calls/reading/answer"
 
 const not_for_clients = """
   /_calls/passages/* /_calls/chapters/* /_calls/reading/answer /_calls/memoirs/delete
-  /_calls/memoirs/rename except /_calls/chapters/list
+  /_calls/memoirs/rename /_calls/reshaping/* except /_calls/chapters/list
   """
 
 // This is called for each of two memoirs, on one server. If the test can't make an export work, it
@@ -141,6 +141,8 @@ fn change_everything(story: Story, name: Str, rosa: Relative) {
   story.wren.send(Server.chapters.move(story.id, chapter, none))
 
   _ = story.wren.send(story.pasting(chapter, :start, "We rowed {name}.\nWe swam {name}."))
+
+  _ = story.split(story.write(chapter, "We dived {name}. We rose {name}.", []), "We dived {name}.")
 
   song = story.write(chapter, "We hummed {name}.", [rosa.id])
   story.wren.send(story.moving(song, chapter, :start))

@@ -6,6 +6,7 @@ import ./facts
 import ./letters
 import ./manuscript { Version }
 import ./passages { Content }
+import ./requests
 import ./saved/persons { client_id, writer_id }
 import ./saved/wording { Passage, Reply, Verdict }
 import ./state { State }
@@ -44,6 +45,7 @@ export mutation answer(
   client = access.client(db, user, memoir_id)
   passage = as_seen(db, client, id, seen)
   db.put_reply(memoir_id, id, client.person_id, Reply(passage, verdict, tx.now))
+  requests.drop(edit db, client, id, client.person_id)
 }
 
 // The client can agree in the same step, or wait to hear what the relatives say.
@@ -97,6 +99,7 @@ export mutation release(
   db.put_passage(memoir_id, id, Passage { ..passage, is_released: true })
   if also_agree {
     db.put_reply(memoir_id, id, client.person_id, Reply(passage, :agreed, tx.now))
+    requests.drop(edit db, client, id, client.person_id)
   }
 
   spec before = db

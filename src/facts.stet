@@ -47,7 +47,9 @@ pub spec fn has_nothing_of(db: State, memoir_id: Str) -> Bool {
       (key.0 != memoir_id or (db.people.row(key) is none and db.passages.row(key) is none))
         and (key.1 != memoir_id or db.seats.row(key) is none)
     })
-    and every key: (Text, Text, Text) { key.0 != memoir_id or db.replies.row(key) is none }
+    and every key: (Text, Text, Text) {
+      key.0 != memoir_id or (db.replies.row(key) is none and db.carried.row(key) is none)
+    }
 }
 
 // The accounts, their counts of mail and every other memoir's rows are the same.
@@ -62,7 +64,9 @@ pub spec fn differ_only_in(a: State, b: State, memoir_id: Str) -> Bool {
         and (key.1 == memoir_id or identical(a.seats.row(key), b.seats.row(key)))
     })
     and every key: (Text, Text, Text) {
-      key.0 == memoir_id or identical(a.replies.row(key), b.replies.row(key))
+      key.0 == memoir_id
+        or (identical(a.replies.row(key), b.replies.row(key))
+          and identical(a.carried.row(key), b.carried.row(key)))
     }
 }
 

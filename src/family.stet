@@ -5,6 +5,7 @@ import server/backend { Tx, User }
 import ./access { Viewer }
 import ./facts
 import ./letters
+import ./requests
 import ./saved/persons { Name, Person, Relation, Role, writer_id }
 import ./soundness
 import ./state { State }
@@ -167,6 +168,11 @@ export mutation remove(user: User, edit db: State, memoir_id: Text, id: Text, se
   db.people.remove((memoir_id, id))
   if person.invitation is :accepted(account_id) { db.seats.remove((account_id, memoir_id)) }
   db.remove_replies(db.replies.all().under(memoir_id).keys().filter(key => key.2 == id))
+  requests.drop_all(
+    edit db,
+    viewer,
+    db.carried.all().under(memoir_id).keys().filter(key => key.2 == id),
+  )
   storage.refund_person(edit db, user.id, person)
 }
 

@@ -12,6 +12,7 @@ import ./manuscript { Entry }
 import ./memoirs
 import ./passages { Content, Paste }
 import ./reading { Excerpt }
+import ./reshaping
 import ./saved/outline { Place }
 import ./saved/wording { Verdict }
 
@@ -111,6 +112,15 @@ pub fn Story.reword(self, passage: Written, text: Str) {
 
 pub fn Story.moving(self, passage: Written, chapter_id: Str, place: Place) -> ExportCall<()> {
   Server.passages.move(@id, passage.id, chapter_id, place)
+}
+
+pub fn Story.splitting(self, passage: Written, start: Str) -> ExportCall<List<Text>> {
+  Server.reshaping.split(@id, passage.id, Seen.of(@entry(passage).version.content), start)
+}
+
+pub fn Story.split(self, passage: Written, start: Str) -> (Written, Written) {
+  ids = @wren.send(@splitting(passage, start))
+  (Written { ..passage, id: ids[0] }, Written { ..passage, id: ids[1] })
 }
 
 pub fn Story.deleting(self, passage: Written) -> ExportCall<()> {

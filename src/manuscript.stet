@@ -5,9 +5,10 @@ import ./chapters
 import ./clearance { Answer, Clearance, Stage, Tagged }
 import ./facts
 import ./passages { Content }
+import ./requests
 import ./saved/outline { Title }
 import ./saved/persons { client_id }
-import ./saved/wording { Passage, Reply, Verdict }
+import ./saved/wording { Passage, Reply, Request, Verdict }
 import ./state { State }
 
 // `earlier_text` is what they replied to, if the passage has been reworded since.
@@ -23,6 +24,9 @@ pub data Version {
   client_answer: Answer,
 }
 
+// Someone's requests about the passages that this one was split or joined from.
+pub data EarlierRequests { key person_id: Text, name: Text, requests: List<Request> }
+
 // `untagged` has those who asked for a change, and whose tags have since been removed.
 pub data Entry {
   key id: Text,
@@ -32,6 +36,7 @@ pub data Entry {
   client: Signoff,
   relatives: List<Signoff>,
   untagged: List<Signoff>,
+  earlier: List<EarlierRequests>,
 }
 
 pub data Section { key id: Text, number: Int, title: Title, entries: List<Entry> }
@@ -64,6 +69,12 @@ fn entry(db: State, viewer: Viewer, id: Str, number: Str) -> Entry {
       .map(it => signoff(db, viewer, id, it))
       .sorted_by(it => it.name.lower_ascii()),
     untagged: untagged.map(it => signoff(db, viewer, id, it)),
+    earlier: requests.carried_authors(db, viewer, id).map(person_id => EarlierRequests {
+      person_id,
+      name: access.family_member(db, viewer, person_id).name,
+      requests: access.carried(db, viewer, id, person_id)?.requests
+        else panic("it was just listed"),
+    }),
   }
 }
 

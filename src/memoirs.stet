@@ -8,6 +8,7 @@ import ./access { Cover, Viewer }
 import ./account
 import ./facts
 import ./letters
+import ./requests
 import ./saved/outline { Memoir, Title }
 import ./saved/persons { Name, Person, Role, client_id, writer_id }
 import ./soundness
@@ -101,6 +102,7 @@ export mutation delete(user: User, edit db: State, edit tx: Tx, memoir_id: Text,
     storage.refund_person(edit db, user.id, person)
   }
 
+  requests.drop_all(edit db, writer, db.carried.all().under(memoir_id).keys())
   db.remove_memoir(memoir_id)
   letters.cancel_all(edit tx, memoir_id)
 }

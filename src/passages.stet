@@ -6,6 +6,7 @@ import ../share/pasting
 import ./access { Viewer }
 import ./chapters
 import ./facts
+import ./requests
 import ./saved/outline { Place }
 import ./saved/persons
 import ./saved/wording { Passage, PassageText }
@@ -194,15 +195,21 @@ export mutation delete(user: User, edit db: State, memoir_id: Text, id: Text, se
   }
 
   writer = access.writer(db, user, memoir_id)
-  passage = access.passage(db, writer, id)
-  seen.check_unchanged(content_of(passage))
-  storage.charge(edit db, user.id, -passage_bytes(passage))
+  seen.check_unchanged(content_of(access.passage(db, writer, id)))
+  discard(edit db, user, writer, id)
+}
+
+// Removes a passage and all that's beside it.
+pub fn discard(edit db: State, user: User, writer: Viewer, id: Text) {
+  memoir_id = writer.memoir_id
+  storage.charge(edit db, user.id, -passage_bytes(access.passage(db, writer, id)))
 
   var memoir = access.outline(db, writer)
   memoir.drop_passage(id)
   db.put_memoir(memoir_id, memoir)
   db.passages.remove((memoir_id, id))
   db.remove_replies(db.replies.all().under((memoir_id, id)).keys())
+  requests.drop_all(edit db, writer, db.carried.all().under((memoir_id, id)).keys())
 }
 
 fn relatives(db: State, writer: Viewer) -> List<Text> {

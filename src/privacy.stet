@@ -15,6 +15,7 @@ import ./memoirs
 import ./passages { Content, Paste }
 import ./progress
 import ./reading { Excerpt }
+import ./reshaping
 import ./saved/outline { Chapter, Place, Title }
 import ./saved/persons { client_id, writer_id }
 import ./saved/wording { Reply, Verdict }
@@ -179,6 +180,7 @@ pub type Call =
   | passages_delete(Text, Seen<Content>)
   | progress_overview
   | progress_remind(Text)
+  | reshaping_split(Text, Seen<Content>, Text)
 
 fn make(call: Call, user: User, edit db: State, edit tx: Tx, memoir_id: Text) {
   match call {
@@ -211,6 +213,8 @@ fn make(call: Call, user: User, edit db: State, edit tx: Tx, memoir_id: Text) {
     :passages_delete(id, seen) => passages.delete(user, edit db, memoir_id, id, seen)
     :progress_overview => _ = progress.overview(user, db, tx.now, memoir_id)
     :progress_remind(id) => progress.remind(user, edit db, edit tx, memoir_id, id)
+    :reshaping_split(id, seen, start) =>
+      _ = reshaping.split(user, edit db, memoir_id, id, seen, start)
   }
 }
 
@@ -225,7 +229,8 @@ fn Call.action(self) -> Action {
       | :passages_paste(_, _, _)
       | :passages_revise(_, _)
       | :passages_move(_, _, _)
-      | :passages_delete(_, _) => :write
+      | :passages_delete(_, _)
+      | :reshaping_split(_, _, _) => :write
     :decisions_answer(_, _, _) | :decisions_release(_, _, _) | :decisions_take_back(_) => :decide
     :memoirs_delete(_) => :delete
     else => :read_everything

@@ -5,6 +5,7 @@ import ./access { Cover, Viewer }
 import ./clearance { Answer }
 import ./facts
 import ./manuscript { LastReply }
+import ./requests
 import ./saved/wording { Reply, Verdict }
 import ./state { State }
 
@@ -112,6 +113,7 @@ export mutation answer(
 
   seen.check_unchanged(current, "This passage has changed since you saw it. Please read it again.")
   db.put_reply(memoir_id, id, viewer.person_id, Reply(passage, verdict, tx.now))
+  requests.drop(edit db, viewer, id, viewer.person_id)
 }
 
 // ## What the claims mean

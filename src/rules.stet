@@ -92,7 +92,8 @@ fn is_deleted_whole(before: State, after: State) -> Bool {
     new_memoir is not none
       or (after.people.count_under(memoir_id) == 0
         and after.passages.count_under(memoir_id) == 0
-        and after.replies.count_under(memoir_id) == 0)
+        and after.replies.count_under(memoir_id) == 0
+        and after.carried.count_under(memoir_id) == 0)
   })
 }
 
@@ -124,6 +125,22 @@ fn replies_are_their_own(before: State, after: State, user_id: Str) -> Bool {
   })
 }
 
+// Otherwise the writer could get an objection out of the client's sight by splitting its passage.
+fn carried_requests_stay(before: State, after: State, user_id: Str) -> Bool {
+  after.carried.all_changes(before.carried, ((memoir_id, passage_id, person_id), _, new_row) => {
+    if new_row is not none {
+      return before.is_seated_as(user_id, memoir_id, writer_id)
+        and not before.passages.has((memoir_id, passage_id))
+    }
+
+    has_replied = before.is_seated_as(user_id, memoir_id, person_id)
+      and after.replies.has((memoir_id, passage_id, person_id))
+    has_replied
+      or not after.passages.has((memoir_id, passage_id))
+      or not after.people.has((memoir_id, person_id))
+  })
+}
+
 fn letters_are_within_limit(before: State, after: State, today: time.Date) -> Bool {
   after.letter_counts.all_changes(before.letter_counts, (_, old_letters, new_letters) => {
     letters = new_letters else return false
@@ -142,12 +159,20 @@ fn growth_is_within_limit(before: State, after: State, user_id: Str) -> Bool {
     (earlier, total) = (old_total else 0, new_total else 0)
     if id == user_id { return total <= max(storage.max_bytes, earlier) }
 
-    // Anyone else only gets back the room of the relatives that they added.
-    freed = -after.people.total_change(before.people, it => if it.added_by == id {
+    // Anyone else only gets back the room of the relatives that they added, and of the requests
+    // that they carried.
+    of_people = after.people.total_change(before.people, it => if it.added_by == id {
       storage.person_bytes
     } else {
       0
     })
+
+    of_requests = after.carried.total_change(before.carried, row => {
+      carried = contents(row)
+      if carried.paid_by == id { storage.carried_bytes(carried) } else { 0 }
+    })
+
+    freed = -(of_people + of_requests)
 
     freed >= 0 and i128(total) == i128(earlier) - freed
   })
@@ -157,6 +182,7 @@ fn growth(before: State, after: State) -> i128 {
   after.memoirs.total_change(before.memoirs, row => storage.outline_bytes(contents(row)))
     + after.passages.total_change(before.passages, row => storage.passage_bytes(contents(row)))
     + after.people.total_change(before.people, _ => storage.person_bytes)
+    + after.carried.total_change(before.carried, row => storage.carried_bytes(contents(row)))
 }
 
 fn contents<T: Copy + Owned>(row: Private<T>) -> T {

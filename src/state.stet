@@ -16,7 +16,7 @@ import ./saved/outline { Memoir }
 import ./saved/persons {
   Account, LetterCount, LetterCountIndexes, Person, PersonIndexes, client_id, writer_id,
 }
-import ./saved/wording { Passage, Reply }
+import ./saved/wording { Carried, Passage, Reply }
 
 pub type State {
   pub accounts: store.Table<Text, Account> = store.Table(),
@@ -42,6 +42,9 @@ pub type State {
 
   // By memoir, passage and person. It's readonly so that main.stet can list the ways to reply.
   pub readonly replies: store.Table<(Text, Text, Text), Private<Reply>> = store.Table(),
+
+  // By memoir, passage and author. These aren't replies, so they count for nothing in the book.
+  pub carried: store.Table<(Text, Text, Text), Private<Carried>> = store.Table(),
 }
 
 pub State is store.Tables
@@ -116,6 +119,7 @@ pub fn State.remove_memoir(edit self, id: Text) {
   _ = @people.remove_range(:under(id))
   _ = @passages.remove_range(:under(id))
   _ = @replies.remove_range(:under(id))
+  _ = @carried.remove_range(:under(id))
 }
 
 pub const database = saved_state.Database<State>.new()
@@ -151,6 +155,7 @@ pub State is saved_state.Stored {
       seats: _,
       passages: _,
       replies: _,
+      carried: _,
     } = after
 
     (user_id, is_staff) = (copy tx.user_id, tx.role >= roles.Role.staff.rank())
@@ -202,6 +207,12 @@ pub State is saved_state.Stored {
       replies_are_their_own(before, after, user_id),
     )
     proved require kept_replies
+
+    kept_requests = tx.keeps_rule(
+      "a request is only carried to a new passage, and stays until its author replies or leaves",
+      carried_requests_stay(before, after, user_id),
+    )
+    proved require kept_requests
 
     kept_mail = tx.keeps_rule(
       "an account's count of letters for a day never falls, or passes 100",

@@ -166,12 +166,13 @@ test "only the writer deletes a memoir, and only whole" {
   user_id = each("wren", "cora", "rosa", "mal")
   expect is_allowed(user_id, db => db.remove_memoir("m")) == (user_id == "wren")
 
-  left = each(0..3)
+  left = each(0..4)
   expect not is_allowed(user_id, db => {
     db.remove_memoir("m")
     match left {
       0 => put_person(edit db, "tom", "tom", :sent)
       1 => put_passage(edit db, "held", held)
+      2 => put_request(edit db, "new", "rosa")
       else => put_agreement(edit db, "released", client_id)
     }
   })
@@ -226,15 +227,39 @@ test "a reply stays for as long as its passage does" {
   })
 }
 
+fn put_request(edit db: State, id: Str, person_id: Str) {
+  requests: List<wording.Request> = [wording.Request { note: "No.", at: Moment.epoch() }]
+  db.carried.put(("m", id, person_id), Private("m", Carried { requests, paid_by: "wren" }))
+}
+
+test "a request is only carried to a new passage, and only by the writer" {
+  (user_id, id) = (each("wren", "cora", "rosa"), each("new", "held"))
+  expect is_allowed(user_id, db => put_request(edit db, id, "rosa"))
+    == (user_id == "wren" and id == "new")
+}
+
+test "a carried request stays until its author replies, and its room goes back to the writer" {
+  var before = sample_state()
+  put_request(edit before, "released", "rosa")
+  var after = copy before
+  after.carried.remove(("m", "released", "rosa"))
+  (user_id, has_replied, refunded) = (each("wren", "rosa"), each(true, false), each("wren", "cora"))
+  if has_replied { put_agreement(edit after, "released", "rosa") }
+  after.bytes_stored.put(refunded, Int(growth(before, after)))
+  expect keeps_rules(before, after, user_id)
+    == (user_id == "rosa" and has_replied and refunded == "wren")
+}
+
 test "whatever is added counts toward its author's limit" {
   var before = sample_state()
   earlier = each(0, storage.max_bytes)
   before.bytes_stored.put("wren", earlier)
   var after = copy before
-  match each(0..4) {
+  match each(0..5) {
     0 => put_passage(edit after, "new", held)
     1 => put_passage(edit after, "held", Passage { ..held, text: "Rosa sang on.", revision: 2 })
     2 => put_person(edit after, "vic", "vic", :unsent)
+    3 => put_request(edit after, "new", "rosa")
     else => after.put_memoir("m", Memoir {
       title: "Salt",
       chapters: [outline.Chapter { id: "c", title: "One" }],

@@ -25,6 +25,12 @@ pub fn Chapter.position(self, place: Place) -> Size? {
   }
 }
 
+// The place that a passage has, if it's in this chapter.
+pub fn Chapter.place_of(self, id: Str) -> Place? {
+  at = try @passage_ids.find(id)
+  if at == 0 { :start } else { :after(@passage_ids[at - 1]) }
+}
+
 // Whether this has `other`'s title and passages, except that one chapter may have `ids` at `place`.
 pub spec fn Memoir.has_only_added(
   self,

@@ -26,3 +26,10 @@ pub data Reply { verdict: Verdict, text: Text, revision: Int, at: Moment }
 pub fn Reply.new(passage: Passage, verdict: Verdict, at: Moment) -> Reply {
   Reply { verdict, text: passage.text, revision: passage.revision, at }
 }
+
+// A request for a change, as it's carried from a passage that was split or joined.
+pub data Request { note: Note, at: Moment }
+
+// One person's requests beside one passage. `paid_by` is the writer's account, whose room they
+// take.
+pub data Carried { requests: List<Request>, paid_by: Text }
