@@ -142,7 +142,9 @@ fn change_everything(story: Story, name: Str, rosa: Relative) {
 
   _ = story.wren.send(story.pasting(chapter, :start, "We rowed {name}.\nWe swam {name}."))
 
-  _ = story.split(story.write(chapter, "We dived {name}. We rose {name}.", []), "We dived {name}.")
+  dive = story.write(chapter, "We dived {name}. We rose {name}.", [])
+  (down, up) = story.split(dive, "We dived {name}.")
+  _ = story.join(down, up)
 
   song = story.write(chapter, "We hummed {name}.", [rosa.id])
   story.wren.send(story.moving(song, chapter, :start))

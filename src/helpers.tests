@@ -12,7 +12,7 @@ import ./manuscript { Entry }
 import ./memoirs
 import ./passages { Content, Paste }
 import ./reading { Excerpt }
-import ./reshaping
+import ./reshaping { Pair }
 import ./saved/outline { Place }
 import ./saved/wording { Verdict }
 
@@ -121,6 +121,21 @@ pub fn Story.splitting(self, passage: Written, start: Str) -> ExportCall<List<Te
 pub fn Story.split(self, passage: Written, start: Str) -> (Written, Written) {
   ids = @wren.send(@splitting(passage, start))
   (Written { ..passage, id: ids[0] }, Written { ..passage, id: ids[1] })
+}
+
+pub fn Story.joining(self, first: Written, second: Written) -> ExportCall<Text> {
+  pair = Pair {
+    first_id: first.id,
+    first: @entry(first).version.content,
+    second_id: second.id,
+    second: @entry(second).version.content,
+  }
+
+  Server.reshaping.join(@id, Seen.of(pair))
+}
+
+pub fn Story.join(self, first: Written, second: Written) -> Written {
+  Written { ..first, id: @wren.send(@joining(first, second)) }
 }
 
 pub fn Story.deleting(self, passage: Written) -> ExportCall<()> {

@@ -15,7 +15,7 @@ import ./memoirs
 import ./passages { Content, Paste }
 import ./progress
 import ./reading { Excerpt }
-import ./reshaping
+import ./reshaping { Pair }
 import ./saved/outline { Chapter, Place, Title }
 import ./saved/persons { client_id, writer_id }
 import ./saved/wording { Reply, Verdict }
@@ -181,6 +181,7 @@ pub type Call =
   | progress_overview
   | progress_remind(Text)
   | reshaping_split(Text, Seen<Content>, Text)
+  | reshaping_join(Seen<Pair>)
 
 fn make(call: Call, user: User, edit db: State, edit tx: Tx, memoir_id: Text) {
   match call {
@@ -215,6 +216,7 @@ fn make(call: Call, user: User, edit db: State, edit tx: Tx, memoir_id: Text) {
     :progress_remind(id) => progress.remind(user, edit db, edit tx, memoir_id, id)
     :reshaping_split(id, seen, start) =>
       _ = reshaping.split(user, edit db, memoir_id, id, seen, start)
+    :reshaping_join(seen) => _ = reshaping.join(user, edit db, memoir_id, seen)
   }
 }
 
@@ -230,7 +232,8 @@ fn Call.action(self) -> Action {
       | :passages_revise(_, _)
       | :passages_move(_, _, _)
       | :passages_delete(_, _)
-      | :reshaping_split(_, _, _) => :write
+      | :reshaping_split(_, _, _)
+      | :reshaping_join(_) => :write
     :decisions_answer(_, _, _) | :decisions_release(_, _, _) | :decisions_take_back(_) => :decide
     :memoirs_delete(_) => :delete
     else => :read_everything

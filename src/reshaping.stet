@@ -34,6 +34,28 @@ export mutation split(
   replace_with(edit db, user, writer, [id], halves)
 }
 
+// Two neighbors, as the writer saw them.
+pub data Pair { first_id: Text, first: Content, second_id: Text, second: Content }
+
+// Returns the new passage's id.
+export mutation join(user: User, edit db: State, memoir_id: Text, seen: Seen<Pair>) -> Text {
+  writer = access.writer(db, user, memoir_id)
+  (first_id, second_id) = (seen.value.first_id, seen.value.second_id)
+  first = passages.content_of(access.passage(db, writer, first_id))
+  second = passages.content_of(access.passage(db, writer, second_id))
+  seen.check_unchanged(Pair { first_id, first, second_id, second }, changed)
+  if chapter_with(db, writer, first_id).place_of(second_id) != some(:after(first_id)) {
+    fail calls.invalid("A passage can only be joined to the next in its chapter.")
+  }
+
+  text = PassageText.of("{first.text}\n\n{second.text}") else fail calls.invalid(
+    "Together they're too long. A passage can have up to 10,000 characters."
+  )
+
+  joined = Content { text, tagged: first.tagged + second.tagged }
+  replace_with(edit db, user, writer, [first_id, second_id], [joined])[0]
+}
+
 // Puts new passages where the old ones were, each with all of their requests for a change.
 fn replace_with(
   edit db: State,

@@ -99,3 +99,71 @@ test "a split is refused if it leaves no words on a side, or the words or tags h
     expect story.entries(song.chapter_id).size == 1
   })
 }
+
+test "a join has the tags of both, and no earlier yes counts even for the same words" {
+  play(() => {
+    (story, sang, rosa, tom) = story_with_song()
+    _ = story.wren.send(story.revising(sang, "Rosa sang.", [rosa.id]))
+    story.release(sang)
+    story.reply(rosa, sang, :agreed)
+    expect printed(story) == ["Rosa sang."]
+
+    both = story.join(sang, story.write(sang.chapter_id, "Tom drank.", [tom.id]))
+    expect story.listing(sang.chapter_id) == ["1.1 Rosa sang.\n\nTom drank."]
+    expect tags(story, both) == ["Rosa", "Tom"] and printed(story).is_empty()
+    expect story.excerpts(rosa).is_empty() and story.excerpts(tom).is_empty()
+
+    (again, _) = story.split(both, "Rosa sang.\n")
+    _ = story.wren.send(story.revising(again, "Rosa sang.", [rosa.id]))
+    story.release(again)
+    expect printed(story).is_empty()
+    story.reply(rosa, again, :agreed)
+    expect printed(story) == ["Rosa sang."]
+  })
+}
+
+test "a join keeps the requests beside both passages, and shows each once" {
+  play(() => {
+    (story, song, _, tom) = story_with_song()
+    story.reply(tom, song, :wants_change("No."))
+    (first, second) = story.split(song, "Rosa")
+    third = story.write(song.chapter_id, "Tom left.", [tom.id])
+    story.release(third)
+    story.reply(tom, third, :wants_change("I stayed."))
+    whole = story.join(story.join(first, second), third)
+    expect earlier(story, whole) == ["Tom: I stayed.", "Tom: No."]
+      and tags(story, whole) == ["Rosa", "Tom"]
+  })
+}
+
+test "a join can reach the limit on length, and can't pass it" {
+  size = each(4_999, 5_000)
+  play(() => {
+    story = Story()
+    chapter = story.add_chapter("One")
+    [a, b] = [size, 4_999].map(it => story.write(chapter, "é".repeat(it), [])) else never
+    reply = story.wren.post_call(story.joining(a, b))
+    expect reply.status() == if size == 4_999 { 200 } else { 400 }
+    expect story.entries(chapter).map(it => it.version.content.text.char_count())
+      == if size == 4_999 { [10_000] } else { [5_000, 4_999] }
+  })
+}
+
+test "only a passage and the next in its chapter are joined, as the writer saw them" {
+  play(() => {
+    story = Story()
+    (one, two) = (story.add_chapter("One"), story.add_chapter("Two"))
+    [a, b, c] = ["A.", "B.", "C."].map(text => story.write(one, text, [])) else never
+    d = story.write(two, "D.", [])
+    (late_ab, late_bc) = (story.joining(a, b), story.joining(b, c))
+    story.wren.send(story.moving(c, one, :after(a.id)))
+    for call in [late_ab, late_bc, story.joining(b, d), story.joining(a, a)] {
+      expect story.wren.send(call) fails e and e.message.contains("the next in its chapter")
+    }
+
+    late = story.joining(a, c)
+    story.reword(each(a, c), "New.")
+    expect story.wren.send(late) fails e and e.code == "changed_elsewhere"
+    expect story.entries(one).size == 3
+  })
+}

@@ -20,6 +20,7 @@ test "one account can't fill the server, and a full one holds up no reply or del
     (story, song, rosa, _) = story_with_song()
     (more, largest) = (story.add_chapter("More"), "😀".repeat(10_000))
     first = story.write(song.chapter_id, largest, [])
+    ends = story.write(song.chapter_id, "The end.", [])
     fill(story, more, largest)
     fill(story, more, "x".repeat(500))
     expect story.write(more, largest, []) fails e and e.message.contains("has no room")
@@ -29,6 +30,12 @@ test "one account can't fill the server, and a full one holds up no reply or del
     story.reply(rosa, song, :wants_change("No."))
     story.reword(song, "Rosa sang.")
     story.release(song)
+
+    // A split needs more room, and a join frees some.
+    fill(story, more, "x")
+    expect story.split(song, "Rosa") fails e and e.message.contains("has no room")
+    story.wren.send(story.moving(ends, song.chapter_id, :after(song.id)))
+    _ = story.join(song, ends)
 
     // There's now room for two of these three.
     story.wren.send(story.deleting(first))
