@@ -1,4 +1,5 @@
-import server/scenarios { stored_rows }
+import test_tabs { css }
+import server/scenarios { stored_rows, wait }
 import ./helpers { Story, Written, story_with_song }
 import ./main { play }
 import ./book
@@ -165,5 +166,86 @@ test "only a passage and the next in its chapter are joined, as the writer saw t
     story.reword(each(a, c), "New.")
     expect story.wren.send(late) fails e and e.code == "changed_elsewhere"
     expect story.entries(one).size == 3
+  })
+}
+
+// ## Through the page
+
+const cursor_field = "Put the cursor where the second half begins"
+
+test "the writer splits by keyboard, is warned first, and the request shows beside both halves"
+    with test_tabs {
+  set_time_limit(3m)
+  play(() => {
+    (story, boat, _, tom) = story_with_song()
+    story.reword(boat, "Tom é 😀. Rosa wept.")
+    story.release(boat)
+    story.reply(tom, boat, :wants_change("Father told me to."))
+    tab = story.wren.open_tab("/memoirs/{story.id}/chapters/{boat.chapter_id}")
+    tab.press_in("Split 1.1", "enter")
+    expect tab.is_focused(cursor_field)
+      and tab.has_text(css("dialog"), "everyone has to agree again")
+    tab.press_in("Split passage", "enter")
+    expect tab.has_text(css(".form-error"), "Pick a point that has words on both sides.")
+
+    tab.focus(cursor_field)
+    for _ in 0..9 { tab.press("right") }
+
+    for key in ["x", "backspace"] { tab.press(key) }
+
+    expect tab.value(cursor_field) == "Tom é 😀. Rosa wept."
+    expect tab.texts(css(".half")) == ["Tom é 😀.", "Rosa wept."]
+    tab.press_in("Split passage", "enter")
+    expect tab.texts(css("p.wording")) == ["Tom é 😀.", "Rosa wept."]
+    expect tab.has_text(css("article:focus"), "Tom é")
+
+    for reader in [tab, story.cora.open_tab(tab.address())] {
+      expect reader.texts(css(".earlier .signoff"))
+        == List.filled(2, Text("Tom asked for a change to earlier words"))
+      expect reader.texts(css(".earlier .note")) == List.filled(2, Text("Father told me to."))
+      expect reader.texts(css(".stage")) == ["With the client", "With the client"]
+    }
+
+    story.release(Written { ..boat, id: story.entries(boat.chapter_id)[0].id })
+    toms = tom.user.open_tab("/reading/{story.id}")
+    expect toms.is_visible("You've replied to 0 of 1.")
+      and not toms.received_text().contains("Father")
+  })
+}
+
+test "on a phone, a tap picks where to split" with test_tabs {
+  set_time_limit(3m)
+  play(() => {
+    story = Story()
+    passage = story.write(story.add_chapter("One"), "One.\nTwo.", [])
+    tab = story.wren.open_tab("/memoirs/{story.id}/chapters/{passage.chapter_id}")
+    tab.resize(360, 740)
+    tab.tap("Split 1.1")
+    tab.finger_down(cursor_field, 200.0, 20.0)
+    tab.finger_up()
+    expect tab.texts(css(".half")) == ["One.", "Two."]
+      and not tab.overflows_horizontally(css("dialog"))
+    tab.tap("Split passage")
+    expect story.listing(passage.chapter_id) == ["1.1 One.", "1.2 Two."]
+  })
+}
+
+test "the writer is warned before a join, which is stopped if a passage changes under their eyes"
+    with test_tabs {
+  play(() => {
+    (story, song, _, _) = story_with_song()
+    next = story.write(song.chapter_id, "We left.", [])
+    tab = story.wren.open_tab("/memoirs/{story.id}/chapters/{song.chapter_id}")
+    expect not tab.is_visible("Join 1.2 to the next")
+    tab.click("Join 1.1 to the next")
+    expect tab.has_text(css("dialog"), "everyone has to agree again")
+    story.reword(next, "We stayed.")
+    wait(5s)
+    tab.click("Join passages")
+    expect story.entries(song.chapter_id).size == 2
+    wait(1s)
+    tab.click("Join passages")
+    expect story.listing(song.chapter_id) == ["1.1 Rosa and Tom sang.\n\nWe stayed."]
+    expect tab.count(css("dialog")) == 0 and tab.has_text(css("article:focus"), "We stayed.")
   })
 }

@@ -72,6 +72,7 @@ view ChapterScreen(
       members={@members}
       chapter_id={id}
       entry={entry}
+      next={if @is_writer { @chapter.entries.get(i + 1) } else { none }}
       is_newest={entry.id == @newest}
       on.reshape={@newest = value}
     />

@@ -12,6 +12,7 @@ import ./mentions
 import ./move_dialog { MoveDialog }
 import ./names
 import ./passage_forms { PassageEditor, revision_draft }
+import ./reshaping_dialogs { JoinDialog, SplitDialog }
 import ./signoffs { Signoffs }
 import ./stages { StageLabel }
 
@@ -21,6 +22,7 @@ pub view PassageCard(
   members: List<Member>,
   chapter_id: Text,
   entry: Entry,
+  next: Entry?,
   is_newest: Bool,
   on.reshape: Text,
 ) {
@@ -58,6 +60,7 @@ pub view PassageCard(
             memoir_id={memoir.id}
             chapter_id={chapter_id}
             entry={entry}
+            next={next}
             on.revise={@is_editing = true}
             on.reshape={await on.reshape(value)}
           />
@@ -70,9 +73,16 @@ pub view PassageCard(
   </article>
 }
 
-type Reshaping = move
+type Reshaping = move | split | join
 
-view WriterButtons(memoir_id: Text, chapter_id: Text, entry: Entry, on.revise, on.reshape: Text) {
+view WriterButtons(
+  memoir_id: Text,
+  chapter_id: Text,
+  entry: Entry,
+  next: Entry?,
+  on.revise,
+  on.reshape: Text,
+) {
   var reshaping: Reshaping? = none
   live decision = calls.deciding_on(entry.version.content)
 
@@ -95,6 +105,18 @@ view WriterButtons(memoir_id: Text, chapter_id: Text, entry: Entry, on.revise, o
     <button class="small ghost" aria-label="Move {entry.number}" on.click={@reshaping = :move}>
       "Move"
     </button>
+    <button class="small ghost" aria-label="Split {entry.number}" on.click={@reshaping = :split}>
+      "Split"
+    </button>
+    if next is not none {
+      <button
+        class="small ghost"
+        aria-label="Join {entry.number} to the next"
+        on.click={@reshaping = :join}
+      >
+        "Join to next"
+      </button>
+    }
     <button class="small ghost" aria-label="Delete {entry.number}" on.click={await delete()}>
       "Delete"
     </button>
@@ -105,6 +127,21 @@ view WriterButtons(memoir_id: Text, chapter_id: Text, entry: Entry, on.revise, o
       chapter_id={chapter_id}
       entry={entry}
       on.move={await on.reshape(entry.id)}
+      on.close={@reshaping = none}
+    />
+  } else if @reshaping is some(:split) {
+    <SplitDialog
+      memoir_id={memoir_id}
+      entry={entry}
+      on.split={await on.reshape(value)}
+      on.close={@reshaping = none}
+    />
+  } else if @reshaping is some(:join) and next is some(second) {
+    <JoinDialog
+      memoir_id={memoir_id}
+      entry={entry}
+      next={second}
+      on.join={await on.reshape(value)}
       on.close={@reshaping = none}
     />
   }

@@ -37,7 +37,7 @@ pub view PlaceField(entries: List<Entry>, edit choice: Text) {
   </label>
 }
 
-fn opening(text: Str) -> Text {
+pub fn opening(text: Str) -> Text {
   start = unicode.first_graphemes(text, 40)
   if start.size < text.size { "{start}…" } else { start }
 }

@@ -1,7 +1,7 @@
 // Where each person stands on a passage.
 import icons { Icon }
 import ../../src/family { Member }
-import ../../src/manuscript { Entry, Signoff }
+import ../../src/manuscript { EarlierRequests, Entry, Signoff }
 import ./ago { Ago }
 import ./names
 
@@ -22,6 +22,7 @@ pub view Signoffs(members: List<Member>, entry: Entry) {
     for relative in entry.untagged {
       <SignoffRow members={members} signoff={relative} words="objected, and is no longer tagged"/>
     }
+    for author in entry.earlier { <EarlierRow members={members} author={author}/> }
   </ul>
   <small class="row muted">
     if entry.relatives.is_empty() {
@@ -63,6 +64,22 @@ view SignoffRow(members: List<Member>, signoff: Signoff, words: Str) {
         if signoff.answer is not :awaited {
           <small class="muted"><Ago at={reply.at}/></small>
         }
+      }
+    </div>
+  </li>
+}
+
+view EarlierRow(members: List<Member>, author: EarlierRequests) {
+  <li class="earlier">
+    <span class="muted"><Icon name={icons.message_circle_warning}/></span>
+    <div>
+      <p class="signoff">
+        <strong>{names.told_apart(author.person_id, author.name, members)}</strong>
+        " asked for a change to earlier words"
+      </p>
+      for i, request in author.requests key i {
+        <blockquote class="note">{request.note}</blockquote>
+        <small class="muted"><Ago at={request.at}/></small>
       }
     </div>
   </li>
