@@ -132,3 +132,21 @@ test "a paste is saved once, even if its answer is lost and the page is reloaded
     expect story.listing(chapter) == ["1.1 One.", "1.2 Two."] and tab.value("Text to paste") == ""
   })
 }
+
+test "500 lines are previewed, kept through a reload and saved, on a phone" {
+  set_time_limit(5m)
+  play(() => {
+    (story, song, _, _) = story_with_song()
+    lines = List.filled_by(500, i => Text("Rosa {i} ".pad_end(399, fill: '.')))
+    tab = story.wren.open_tab("/memoirs/{story.id}/chapters/{song.chapter_id}/paste")
+    tab.resize(360, 740)
+    tab.paste("Text to paste", lines.join("\n"))
+    tab.reload()
+    expect tab.count(css(".piece .chip")) == 500 and not tab.overflows_horizontally(css("html"))
+    tab.click("Skip to the last of 500 pieces")
+    expect tab.has_text(css(".piece:focus"), "Rosa 499")
+    tab.click("Add 500 passages")
+    expect tab.count(css("article")) == 501 and not tab.overflows_horizontally(css("html"))
+    expect story.entries(song.chapter_id)[1..].map(it => Text(it.version.content.text)) == lines
+  })
+}

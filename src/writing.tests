@@ -144,6 +144,19 @@ test "a request can still be read after its passage has been taken away" {
   })
 }
 
+test "a new passage can still be read after the one that it was to follow has gone" {
+  play(() => {
+    (story, song, _, _) = story_with_song()
+    _ = story.write(song.chapter_id, "We left.", [])
+    tab = story.wren.open_tab("/memoirs/{story.id}/chapters/{song.chapter_id}")
+    tab.click("Insert a passage after 1.1")
+    tab.type("New passage after 1.1", typed)
+    story.wren.send(story.deleting(song))
+    wait(5s)
+    expect not tab.is_visible("Insert passage") and tab.has_text(css("body"), typed)
+  })
+}
+
 fn has_no_writing(tab: BrowserTab, form: Form) -> Bool {
   if form is :new_passage {
     tab.value(form.field()) == ""

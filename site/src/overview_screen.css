@@ -18,6 +18,9 @@
 
 .chapters a:hover { background: var(--muted) }
 .chapters h3 { margin: 0; font: 1.2rem var(--font-book) }
+/* In the writer's list, a link shares its row with a handle. */
+.sortable-chapters a { flex: 1; min-width: 0; margin-inline: 0; padding: 0.4rem 0.5rem }
+
 .numeral { grid-row: span 2; color: var(--muted-foreground); font: 1.7rem var(--font-book) }
 .tally { color: var(--muted-foreground); font-size: 0.875rem }
 .progress { grid-column: 2 / -1 }

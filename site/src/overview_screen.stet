@@ -139,7 +139,7 @@ view SortableChapters(memoir_id: Text, saved: List<ChapterProgress>) {
   live numbers = Map.of(List.filled_by(@shown.size, i => i), i => (@shown[i].id, i + 1))
 
   <Sortable
-    class="chapters"
+    class="chapters sortable-chapters"
     items={@shown}
     id={chapter => chapter.id}
     name={chapter => chapter.title}

@@ -1,3 +1,6 @@
 .pasted { max-height: 45dvh }
 .piece { --gap: 0.5rem; padding-top: 1rem; border-top: 1px solid var(--border) }
 .piece p { margin: 0 }
+
+/* A refusal at the field says the same. */
+form:has(:global(.field-error)) .alert { display: none }

@@ -95,6 +95,13 @@ view PasteForm(memoir_id: Text, chapter: Section, members: List<Member>, edit pl
     if @problem is some(words) and not @draft.text.text().is_empty() {
       <p class="alert warning">{words}</p>
     }
+    if @pieces.size > 5 {
+      <div>
+        <button type="button" class="link" on.click={Window.focus("piece-{@pieces.size}")}>
+          "Skip to the last of {@pieces.size} pieces"
+        </button>
+      </div>
+    }
     for i, piece in @pieces key i {
       <Piece
         number={i + 1}
@@ -124,7 +131,13 @@ view Piece(
   members: List<Member>,
   on.change: List<Text>,
 ) {
-  <div class="stack piece" role="group" aria-label="Piece {number}">
+  <div
+    id="piece-{number}"
+    tabindex="-1"
+    class="stack piece"
+    role="group"
+    aria-label="Piece {number}"
+  >
     <span class="eyebrow">"Piece {number}"</span>
     <p class="wording">{text}</p>
     <TagField

@@ -21,7 +21,9 @@ pub view SplitDialog(memoir_id: Text, entry: Entry, on.split: Text, on.close) {
   fn follow_cursor(element: HTMLElement) {
     field = element.as<HTMLTextAreaElement>() else panic("it's mounted on one")
     field.set_selection_range(0, 0)
-    document.on_selectionchange(_ => @start = String.slice(@text, 0, field.selection_start))
+    document.on_selectionchange(
+      _ => @start = between_words(@text, String.slice(@text, 0, field.selection_start))
+    )
   }
 
   fn split() {
@@ -71,6 +73,21 @@ pub view SplitDialog(memoir_id: Text, entry: Entry, on.split: Text, on.close) {
     </form>
   </dialog.Dialog>
 }
+
+// A finger seldom lands just between two words, so a point inside one goes back to its start.
+fn between_words(text: Str, start: Str) -> Text {
+  (rest_of_word, _) = unicode.split_prefix_where(text.strip_prefix(start) else "", is_in_word)
+  if rest_of_word.is_empty() { start } else { unicode.split_suffix_where(start, is_in_word).0 }
+}
+
+// Scripts with wide letters have no spaces to go by.
+fn is_in_word(c: Char) -> Bool {
+  (unicode.is_word_char(c) and unicode.char_width(c) < 2) or c is '\'' | '’'
+}
+
+expect between_words("He didn't go.", each("He ", "He di", "He didn'")) == "He "
+expect between_words("He didn't go.", "He didn't") == "He didn't"
+expect between_words("海が見えた", "海が") == "海が"
 
 fn ending(text: Str) -> Text {
   end = text[unicode.first_graphemes(text, max(unicode.grapheme_count(text) - 40, 0)).size..]

@@ -9,3 +9,4 @@
 .strip { display: flex; height: 0.6rem; border-radius: 3px; overflow: hidden; background: var(--muted) }
 .strip span { flex: 1; background: var(--stage) }
 .strip span + span { border-inline-start: 2px solid var(--background) }
+.strip.crowded span { border: 0 }

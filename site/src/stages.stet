@@ -15,7 +15,7 @@ pub view StageLabel(stage: Stage) {
 
 // A block for each passage, in order.
 pub view StageStrip(stages: List<Stage>) {
-  <div class="strip" aria-hidden="true">
+  <div class="strip" class.crowded={stages.size > 60} aria-hidden="true">
     for i, stage in stages key i {
       <span data-stage={stage.name} title={label(stage)}></span>
     }
