@@ -4,8 +4,11 @@ import server/scenarios { kill, start }
 import ./helpers { Relative, Story, Written, story_with_song }
 import ./main { play }
 import ./book
+import ./chapters
 import ./decisions
 import ./progress
+import ./saved/outline { Place }
+import ./saved/wording { Note }
 
 type Who = rosa | tom
 type Tags = nobody | rosa | both
@@ -21,6 +24,12 @@ type Step =
   | take_back(Slot)
   | reply(Slot, Who, agrees: Bool)
   | all_agree(Slot)
+  | paste(after: Slot, Tags)
+  | move(Slot, to_chapter: Slot, to_end: Slot)
+  | move_after(Slot, Slot)
+  | swap_chapters
+  | split(Slot)
+  | join(Slot)
   | restart
 
 type Steps = List<Step> where it.size <= 20
@@ -33,7 +42,9 @@ table Tags.people(self) -> List<Who> {
 
 data Said { text: Text, agrees: Bool }
 
-// `client_agrees` is none while the client is awaited.
+// `client_agrees` is none while the client is awaited. `requests` has the note in each person's
+// latest reply, if that asks for a change, and `carried` has the names and notes from before a
+// split or a join.
 data Plain {
   saved: Written,
   text: Text,
@@ -41,6 +52,18 @@ data Plain {
   is_released: Bool = false,
   client_agrees: Bool? = none,
   said: Map<Who, Said> = Map(),
+  requests: Map<Text, Text> = Map(),
+  carried: List<(Text, Text)> = [],
+}
+
+fn Plain.hear(edit self, name: Str, verdict: Verdict) {
+  @carried.retain(it => it.0 != name)
+  _ = @requests.swap_remove(name)
+  if verdict is :wants_change(note) { @requests[name] = note }
+}
+
+fn Plain.all_requests(self) -> List<(Text, Text)> {
+  @carried + @requests.map((name, note) => (copy name, copy note))
 }
 
 fn Plain.agrees(self, who: Who) -> Bool? {
@@ -69,7 +92,14 @@ fn Plain.after_yes(self, relative: Who?) -> Plain? {
   after
 }
 
-data Scene { story: Story, chapter_id: Text, relatives: List<Relative>, passages: List<Plain> }
+// `passages` are in the order of the book, after each step.
+data Scene {
+  story: Story,
+  chapter_ids: List<Text>,
+  relatives: List<Relative>,
+  passages: List<Plain>,
+  notes: Int = 0,
+}
 
 fn Scene.new() -> Scene {
   (story, song, rosa, tom) = story_with_song()
@@ -81,15 +111,21 @@ fn Scene.new() -> Scene {
     client_agrees: true,
   }
 
-  Scene { story, chapter_id: song.chapter_id, relatives: [rosa, tom], passages: [plain] }
+  Scene {
+    story,
+    chapter_ids: [song.chapter_id, story.add_chapter("Two")],
+    relatives: [rosa, tom],
+    passages: [plain],
+  }
 }
 
 fn Scene.ids(self, tags: Tags) -> List<Text> {
   tags.people().map(who => copy @relatives[Int(who)].id)
 }
 
-fn verdict(agrees: Bool) -> Verdict {
-  if agrees { :agreed } else { :wants_change("No.") }
+fn Scene.verdict(edit self, agrees: Bool) -> Verdict {
+  @notes += 1
+  if agrees { :agreed } else { :wants_change(Note.of("No {@notes}.") else never) }
 }
 
 // Takes the step on the server and in the model. One that doesn't apply is skipped.
@@ -98,14 +134,14 @@ fn Scene.take_step(edit self, step: Step) {
   match step {
     :write(tags) => {
       text: Text = "Passage {@passages.size}."
-      @passages.push(Plain { saved: story.write(@chapter_id, text, @ids(tags)), text, tags })
+      @passages.push(Plain { saved: story.write(@chapter_ids[0], text, @ids(tags)), text, tags })
     }
     :revise(slot, words, tags) => {
       at = @position(slot) else return
       (plain, text) = (copy @passages[at], Text("We {words.name}."))
       _ = story.wren.send(story.revising(plain.saved, text, @ids(tags)))
       if (text, tags) != (plain.text, plain.tags) {
-        @passages[at] = Plain { saved: plain.saved, text, tags, said: plain.said }
+        @passages[at] = Plain { ..plain, text, tags, is_released: false, client_agrees: none }
       }
     }
     :delete(slot) => {
@@ -114,7 +150,9 @@ fn Scene.take_step(edit self, step: Step) {
     }
     :client_answers(slot, agrees) => {
       at = @position(slot) else return
-      story.cora.send(story.answering(@passages[at].saved, verdict(agrees)))
+      verdict = @verdict(agrees)
+      story.cora.send(story.answering(@passages[at].saved, verdict))
+      @passages[at].hear("Cora", verdict)
       @passages[at].client_agrees = agrees
     }
     :release(slot, also_agree) => {
@@ -123,7 +161,10 @@ fn Scene.take_step(edit self, step: Step) {
       status = story.cora.post_call(story.releasing(plain.saved, also_agree: also_agree)).status()
       expect status == if plain.is_released or plain.tags is :nobody { 400 } else { 200 }
       if status == 200 { plain.is_released = true }
-      if status == 200 and also_agree { plain.client_agrees = true }
+      if status == 200 and also_agree {
+        plain.client_agrees = true
+        plain.hear("Cora", :agreed)
+      }
     }
     :take_back(slot) => {
       at = @position(slot) else return
@@ -132,9 +173,11 @@ fn Scene.take_step(edit self, step: Step) {
     }
     :reply(slot, who, agrees) => {
       at = @position(slot) else return
+      verdict = @verdict(agrees)
       edit plain = @passages[at]
       if not plain.is_open_to(who) { return }
-      story.reply(@relatives[Int(who)], plain.saved, verdict(agrees))
+      story.reply(@relatives[Int(who)], plain.saved, verdict)
+      plain.hear(["Rosa", "Tom"][Int(who)], verdict)
       plain.said[who] = Said { text: plain.text, agrees }
     }
     :all_agree(slot) => {
@@ -142,11 +185,76 @@ fn Scene.take_step(edit self, step: Step) {
       @take_step(:client_answers(slot, true))
       for who in Who.all { @take_step(:reply(slot, who, true)) }
     }
+    :paste(slot, tags) => {
+      at = @position(slot) else return
+      before = copy @passages[at].saved
+      ids = story.wren.send(
+        story.pasting(before.chapter_id, :after(before.id), "We came.\nWe left.", @ids(tags))
+      )
+      for i, text in ["We came.", "We left."] {
+        @passages.insert(at + 1 + i, Plain { saved: Written { ..before, id: ids[i] }, text, tags })
+      }
+    }
+    :move(slot, chapter, end) => {
+      at = @position(slot) else return
+      var plain = @passages.remove(at)
+      plain.saved.chapter_id = @chapter_ids[Int(chapter)]
+      place: Place = if end is :first { :start } else { :end }
+      story.wren.send(story.moving(plain.saved, plain.saved.chapter_id, place))
+      @passages.insert(if end is :first { 0 } else { @passages.size }, plain)
+    }
+    :move_after(slot, other) => {
+      if @passages.size < 2 { return }
+      var plain = @passages.remove(@position(slot) else never)
+      at = @position(other) else never
+      plain.saved.chapter_id = @passages[at].saved.chapter_id
+      story.wren.send(
+        story.moving(plain.saved, plain.saved.chapter_id, :after(@passages[at].saved.id))
+      )
+      @passages.insert(at + 1, plain)
+    }
+    :swap_chapters => {
+      story.wren.send(Server.chapters.move(story.id, @chapter_ids[1], @chapter_ids[0]))
+      @chapter_ids.reverse()
+    }
+    :split(slot) => {
+      at = @position(slot) else return
+      whole = copy @passages[at]
+      (start, some(rest)) = whole.text.cut(' ') else return
+      (first, second) = story.split(whole.saved, start)
+      @passages[at] = Plain {
+        saved: first,
+        text: start,
+        tags: whole.tags,
+        carried: whole.all_requests(),
+      }
+
+      @passages.insert(at + 1, Plain { ..@passages[at], saved: second, text: rest })
+    }
+    :join(slot) => {
+      if @passages.size < 2 { return }
+      at = if slot is :first { 0 } else { @passages.size - 2 }
+      (a, b) = (copy @passages[at], copy @passages[at + 1])
+      if a.saved.chapter_id != b.saved.chapter_id {
+        expect story.join(a.saved, b.saved) fails _
+        return
+      }
+
+      _ = @passages.remove(at + 1)
+      @passages[at] = Plain {
+        saved: story.join(a.saved, b.saved),
+        text: "{a.text}\n\n{b.text}",
+        tags: Tags.all[max(Int(a.tags), Int(b.tags))],
+        carried: a.all_requests() + b.all_requests().filter(it => not a.all_requests().has(it)),
+      }
+    }
     :restart => {
       kill()
       start([])
     }
   }
+
+  @passages = @chapter_ids.flat_map(id => @passages.filter(it => it.saved.chapter_id == id))
 }
 
 fn Scene.position(self, slot: Slot) -> Size? {
@@ -155,12 +263,25 @@ fn Scene.position(self, slot: Slot) -> Size? {
 }
 
 fn Scene.compare(self) {
-  cleared = @passages.filter(it => it.is_cleared()).map(it => copy it.text)
-  printed = copy @story.cora.send(Server.book.today(@story.id)).chapters[0]
-  expect printed.passages == cleared and printed.left_out == @passages.size - cleared.size
-
+  today = @story.cora.send(Server.book.today(@story.id))
   overview = @story.cora.send(Server.progress.overview(@story.id))
-  expect overview.chapters[0].is_ready == (0 < cleared.size == @passages.size)
+  for i, id in @chapter_ids {
+    all = @passages.filter(it => it.saved.chapter_id == id)
+    cleared = all.filter(it => it.is_cleared()).map(it => copy it.text)
+    printed = today.chapters[i]
+    expect printed.passages == cleared and printed.left_out == all.size - cleared.size
+    expect overview.chapters[i].is_ready == (0 < cleared.size == all.size)
+
+    entries = @story.entries(id)
+    expect entries.map(it => (Text(it.version.content.text), it.relatives.size))
+      == all.map(it => (copy it.text, it.tags.people().size))
+    for at, entry in entries {
+      carried =
+        entry.earlier.flat_map(it => it.requests.map(request => (copy it.name, Text(request.note))))
+      expect carried.sorted() == all[at].carried.sorted()
+    }
+  }
+
   everyone: List<(Text, Who?)> = [("Cora", none), ("Rosa", some(:rosa)), ("Tom", some(:tom))]
   tallies = everyone.map(((name, who)) => {
     after = @passages.filter_map(it => it.after_yes(who))
@@ -188,5 +309,25 @@ test "the book, the overview and each relative's screen agree with a plain model
       scene.take_step(step)
       scene.compare()
     }
+  })
+}
+
+// Random steps seldom get this far.
+test "a request that's carried through splits and joins agrees with the model" with scenarios {
+  play(() => {
+    var scene = Scene()
+    steps: List<Step> = [
+      :reply(:first, :tom, false), :client_answers(:first, false), :split(:first),
+      :release(:last, false), :reply(:last, :rosa, false), :join(:first), :split(:first),
+      :all_agree(:last), :restart, :move(:last, :last, :first), :swap_chapters,
+      :move_after(:first, :last), :join(:first),
+    ]
+
+    for step in steps {
+      scene.take_step(step)
+      scene.compare()
+    }
+
+    expect scene.passages.map(it => it.carried.size) == [3]
   })
 }
