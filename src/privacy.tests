@@ -1,5 +1,5 @@
 // What's hidden from a relative, calls that the page never offers, and people who act at once.
-import calls { Seen }
+import calls { Edit, Seen }
 import tasks
 import test_tabs
 import server/scenarios { kill, start }
@@ -9,13 +9,16 @@ import ./helpers { Relative, Story, Written, story_with_song }
 import ./main { play }
 import ./passages { Content }
 import ./reading { Excerpt }
-import ./saved/wording { Verdict }
+import ./reshaping { Pair }
+import ./saved/wording { Note, Verdict }
 import ./manuscript
 import ./progress
 import ./book
 import ./family
 import ./chapters
 import ./invitations
+import ./memoirs
+import ./saved/outline { Title }
 
 with scenarios
 
@@ -67,6 +70,46 @@ test "a relative can't tell what's done to a passage about someone else" {
 }
 
 type Deed = release | reword | delete
+
+type Reshaping = paste | move | move_chapter | split | join
+
+test "a relative can't tell that what's hidden from them has been reshaped" {
+  set_time_limit(5m)
+  deed = each(Reshaping.all)
+  two_worlds.run(play, worlds => {
+    (story, song, rosa, tom) = story_with_song()
+    two = story.add_chapter("Two")
+    (held, toms) =
+      (story.write(two, "Rosa eloped.", [rosa.id]), story.write(two, "Tom stayed.", [tom.id]))
+    story.release(toms)
+    _ = worlds.secretly(owner: story.cora, outsiders: [copy rosa.user], () => match deed {
+      :paste =>
+        story.wren.post_call(story.pasting(song.chapter_id, :start, "A.\nB.", tagged: [rosa.id]))
+      :move => story.wren.post_call(story.moving(toms, song.chapter_id, :start))
+      :move_chapter => story.wren.post_call(Server.chapters.move(story.id, two, song.chapter_id))
+      :split => story.wren.post_call(story.splitting(held, "Rosa"))
+      :join => story.wren.post_call(story.joining(held, toms))
+    })
+
+    try_each_write(story, rosa, song)
+  })
+}
+
+test "a relative can't tell that another's request has been carried to their passage" {
+  set_time_limit(5m)
+  two_worlds.run(play, worlds => {
+    (story, song, rosa, tom) = story_with_song()
+    _ = worlds.secretly(
+      owner: story.cora,
+      outsiders: [copy rosa.user],
+      () => tom.user.post_call(story.replying(tom, song, :wants_change("I never sang."))),
+    )
+
+    (half, _) = story.split(song, "Rosa and")
+    story.release(half)
+    try_each_write(story, rosa, half)
+  })
+}
 
 test "a relative can't tell whether another has replied, or how" {
   set_time_limit(5m)
@@ -143,6 +186,8 @@ fn try_each_write(story: Story, rosa: Relative, song: Written) {
   _ = rosa.user.post_call(story.answering(song, :agreed))
   _ = rosa.user.post_call(story.revising(song, "Mine.", []))
   _ = rosa.user.post_call(story.deleting(song))
+  _ = rosa.user.post_call(story.splitting(song, "Rosa"))
+  _ = rosa.user.post_call(story.joining(song, song))
   _ = rosa.user.post_call(story.replying(rosa, song, :agreed))
 }
 
@@ -168,6 +213,41 @@ test "neither a relative nor the site's admin can read or change the whole memoi
 
     expect story.wren.send(story.answering(song, :agreed)) fails e and e.kind is :forbidden
     expect story.cora.send(story.deleting(song)) fails e and e.kind is :forbidden
+  })
+}
+
+test "only the writer reshapes a draft, and a refusal is the same for a made-up passage" {
+  play(() => {
+    (story, song, rosa, tom) = story_with_song()
+    hidden = story.write(song.chapter_id, "Tom left.", [tom.id])
+    (chapter, content) = (copy song.chapter_id, copy story.entry(hidden).version.content)
+    renaming = Edit<Title>.of("Salt and Oranges", "Mine")
+    for (user, status) in [(copy story.cora, 403), (copy rosa.user, 403), (joined("Mal"), 404)] {
+      var messages = Set<Text>()
+      for id in [copy hidden.id, "made-up"] {
+        pair = Pair {
+          first_id: song.id,
+          first: story.entry(song).version.content,
+          second_id: id,
+          second: content,
+        }
+
+        for reply in [
+          user.post_call(Server.passages.add(story.id, chapter, content, place: :after(id))),
+          user.post_call(story.pasting(chapter, :after(id), "A.\nB.")),
+          user.post_call(Server.passages.move(story.id, id, chapter, :start)),
+          user.post_call(Server.chapters.move(story.id, chapter, none)),
+          user.post_call(Server.reshaping.split(story.id, id, Seen.of(content), "Tom")),
+          user.post_call(Server.reshaping.join(story.id, Seen.of(pair))),
+          user.post_call(Server.memoirs.rename(story.id, renaming)),
+        ] {
+          expect reply.status() == status
+          _ = messages.add(reply.text_at("message"))
+        }
+      }
+
+      expect messages.size == 1
+    }
   })
 }
 
@@ -227,6 +307,32 @@ test "agreements that race a rewording never count for the new words" {
     expect entry.relatives.map(it => it.answer) == [:awaited, :awaited]
     expect entry.relatives.count(it => it.last_reply?.earlier_text == "Rosa and Tom sang.")
       == statuses.count(it => it == 200) - 1
+  })
+}
+
+test "a request that races a split is carried or refused, and a move never stops one" {
+  play(() => {
+    (story, song, rosa, tom) = story_with_song()
+    (is_split, writers_turn) = (each(true, false), each(0..3))
+    requests = [(rosa, "Not me."), (tom, "Nor me.")].map(((who, note)) => {
+      story.replying(who, song, :wants_change(Note.of(note) else never))
+    })
+
+    (splitting, two) = (story.splitting(song, "Rosa"), story.add_chapter("Two"))
+    statuses = tasks.map_index(3, i => match (i + 3 - writers_turn) % 3 {
+      0 if is_split => story.wren.post_call(splitting).status()
+      0 => story.wren.post_call(story.moving(song, two, :end)).status()
+      1 => rosa.user.post_call(requests[0]).status()
+      else => tom.user.post_call(requests[1]).status()
+    })
+
+    taken = statuses.count(it => it == 200) - 1
+    expect statuses[writers_turn] == 200 and statuses.all(it => it is 200 | 404)
+    if is_split {
+      expect story.entries(song.chapter_id).map(it => it.earlier.size) == [taken, taken]
+    } else {
+      expect story.entries(two)[0].relatives.map(it => it.answer) == [:wants_change, :wants_change]
+    }
   })
 }
 

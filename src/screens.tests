@@ -64,7 +64,13 @@ test "every screen fits a phone" with scenarios, test_tabs {
     for user in [copy story.wren, copy story.cora] {
       tab = user.open_tab("/")
       tab.resize(360, 740)
-      for screen in ["", "/chapters/{chapter_id}", "/family", "/book"] {
+      for screen in [
+        "",
+        "/chapters/{chapter_id}",
+        "/chapters/{chapter_id}/paste",
+        "/family",
+        "/book",
+      ] {
         tab.visit("/memoirs/{story.id}{screen}")
         expect tab.is_visible("Overview") and not tab.overflows_horizontally(css("html"))
       }
