@@ -1,5 +1,5 @@
 #!/usr/bin/env python3
-# Fills an account on the built server, releases a passage to a crowd, and deletes the memoir.
+# Fills an account on the built server, reshapes its draft, releases a passage to a crowd, and deletes the memoir.
 import http.client, json, os, re, subprocess, tempfile, time, uuid
 
 RELATIVES = 1_000
@@ -41,6 +41,29 @@ def joined(name, log):
     return user
 
 
+def reshape(wren, cora, memoir, crowd):
+    chapter = wren.call("chapters/add", memoir_id=memoir, title="Pasted")
+    entries = lambda: cora.call("manuscript/chapter", memoir_id=memoir, id=chapter)["entries"]
+    lines = [f"Day {i} ".ljust(399, "😀") for i in range(500)]
+    pasted = {"text": "\r\n".join(lines) + "\r\n", "tags": [crowd[:40]] * 500}
+    ids = wren.call("passages/paste", memoir_id=memoir, chapter_id=chapter, place="start", pasted=pasted)
+    wren.call("passages/move", memoir_id=memoir, id=ids[0], chapter_id=chapter, place="end")
+    assert [it["version"]["content"]["text"] for it in entries()] == lines[1:] + lines[:1]
+
+    half = "a" + "😀" * 4_998
+    content = {"text": f"{half}\n\n{half}", "tagged": crowd}
+    whole = wren.call("passages/add", memoir_id=memoir, chapter_id=chapter, content=content, place="start")
+    version = entries()[0]["version"]
+    cora.call("decisions/answer", memoir_id=memoir, id=whole, seen=version, verdict={"wants_change": "😀" * 2_000})
+    wren.call("reshaping/split", memoir_id=memoir, id=whole, seen=version["content"], start=half)
+    a, b = entries()[:2]
+    pair = {"first_id": a["id"], "first": a["version"]["content"], "second_id": b["id"], "second": b["version"]["content"]}
+    wren.call("reshaping/join", memoir_id=memoir, seen=pair)
+    joined = entries()[0]
+    assert joined["version"]["content"] == version["content"] and len(joined["earlier"][0]["requests"]) == 1
+    wren.call("chapters/move", memoir_id=memoir, id=chapter)
+
+
 def play(log):
     wren, cora = joined("wren", log), joined("cora", log)
     salt = {"title": "Salt", "client_name": "Cora", "client_email": "cora@example.com"}
@@ -55,6 +78,7 @@ def play(log):
     place = {"memoir_id": memoir, "chapter_id": chapter}
     wren.call("passages/add", **place, content={"text": "Everyone came.", "tagged": crowd})
     [entry] = cora.call("manuscript/chapter", memoir_id=memoir, id=chapter)["entries"]
+    reshape(wren, cora, memoir, crowd)
     for text in ["😀" * 10_000, "x" * 500]:
         while wren.post("passages/add", **place, content={"text": text, "tagged": []})[0] == 200:
             pass
