@@ -3,7 +3,7 @@ import unicode
 
 const max_characters = 200_000
 pub const max_pieces = 500
-pub const max_passage_characters = 10_000
+const max_passage_characters = 10_000
 
 // It's divided at blank lines, or at each line break if it has no blank line between words.
 pub fn pieces(pasted: Str) -> List<Text> {

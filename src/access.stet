@@ -135,7 +135,15 @@ pub fn reply(db: State, viewer: Viewer, passage_id: Str, person_id: Str) -> Repl
 
 // The ids of the people whose latest reply to a passage asks for a change.
 pub fn objectors(db: State, viewer: Viewer, passage_id: Str) -> List<Text> {
+  claim every id: Text {
+    if reply(db, viewer, passage_id, id)?.verdict is some(:wants_change(_)) { result.has(id) }
+  }
+
   authors = db.replies.all().under((viewer.memoir_id, passage_id)).keys().map(key => key.2)
+  prove every id: Text {
+    if db.replies.row((viewer.memoir_id, passage_id, id)) is not none { authors.has(id) }
+  }
+
   authors.filter(id => reply(db, viewer, passage_id, id)?.verdict is some(:wants_change(_)))
 }
 

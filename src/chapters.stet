@@ -2,6 +2,7 @@
 import calls { Edit }
 import server/backend { User }
 import ./access
+import ./facts
 import ./saved/outline { Chapter, Memoir, Place, Title }
 import ./state { State }
 import ./storage
@@ -40,10 +41,17 @@ export mutation rename(
 
 // Puts it just before another chapter, or last.
 export mutation move(user: User, edit db: State, memoir_id: Text, id: Text, before_id: Text?) {
+  claim if succeeds { facts.differ_only_in_order(db, old db, memoir_id) }
+  claim if succeeds {
+    facts.memoir(old db, memoir_id) is some(before)
+      and facts.memoir(db, memoir_id) is some(after)
+      and is_permutation(after.chapters, before.chapters)
+  }
+
   var memoir = access.outline(db, access.writer(db, user, memoir_id))
-  chapter = memoir.chapters.remove(position(memoir, id))
-  at = if before_id is some(next_id) { position(memoir, next_id) } else { memoir.chapters.size }
-  memoir.chapters.insert(at, chapter)
+  from = position(memoir, id)
+  gap = if before_id is some(next_id) { position(memoir, next_id) } else { memoir.chapters.size }
+  memoir.move_chapter(from, if gap > from { gap - 1 } else { gap })
   db.put_memoir(memoir_id, memoir)
 }
 
@@ -64,6 +72,14 @@ pub fn position(memoir: Memoir, id: Str) -> Size {
 }
 
 pub fn put_at(edit memoir: Memoir, passage_ids: [Text], id: Str, place: Place) {
+  claim if succeeds { memoir.has_only_added(old memoir, passage_ids, id, place) }
+  claim if succeeds {
+    every other: Text {
+      memoir.times_listed(other)
+        == old memoir.times_listed(other) + passage_ids.count(it => it == other)
+    }
+  }
+
   if not memoir.add_passages(passage_ids, position(memoir, id), place) {
     fail calls.invalid(
       "The passage that this was to follow is no longer there. Choose another place."

@@ -5,7 +5,7 @@ import server/private_rows { Private }
 import ./clearance { Answer }
 import ./saved/outline { Memoir }
 import ./saved/persons { client_id, writer_id }
-import ./saved/wording { Passage, Reply, Verdict }
+import ./saved/wording { Passage, Reply, Request, Verdict }
 import ./state { State }
 
 // ## Rows
@@ -25,6 +25,31 @@ pub spec fn passage(db: State, memoir_id: Str, id: Str) -> Passage? {
 
 pub spec fn reply(db: State, memoir_id: Str, id: Str, person_id: Str) -> Reply? {
   opened(db.replies.row((memoir_id, id, person_id)), memoir_id)
+}
+
+pub spec fn is_carried(
+  db: State,
+  memoir_id: Str,
+  id: Str,
+  person_id: Str,
+  request: Request,
+) -> Bool {
+  opened(db.carried.row((memoir_id, id, person_id)), memoir_id) is some(row)
+    and row.requests.has(request)
+}
+
+// The margin shows each reply that asks for a change, whatever it was to, and each carried request.
+pub spec fn is_beside(
+  db: State,
+  memoir_id: Str,
+  id: Str,
+  person_id: Str,
+  request: Request,
+) -> Bool {
+  is_carried(db, memoir_id, id, person_id, request)
+    or (reply(db, memoir_id, id, person_id) is some(latest)
+      and latest.verdict is :wants_change(note)
+      and request == Request { note, at: latest.at })
 }
 
 // In the order of the book.
@@ -68,6 +93,29 @@ pub spec fn differ_only_in(a: State, b: State, memoir_id: Str) -> Bool {
         or (identical(a.replies.row(key), b.replies.row(key))
           and identical(a.carried.row(key), b.carried.row(key)))
     }
+}
+
+// Every other passage is the same, with the same replies.
+pub spec fn differ_only_in_passages(a: State, b: State, memoir_id: Str, ids: [Text]) -> Bool {
+  (every key: (Text, Text) {
+    (key.0 == memoir_id and ids.has(key.1)) or identical(a.passages.row(key), b.passages.row(key))
+  })
+    and every key: (Text, Text, Text) {
+      (key.0 == memoir_id and ids.has(key.1)) or identical(a.replies.row(key), b.replies.row(key))
+    }
+}
+
+// Nothing differs but the order of one memoir, which lists each passage as often as it did.
+pub spec fn differ_only_in_order(a: State, b: State, memoir_id: Text) -> Bool {
+  identical(a.passages, b.passages)
+    and identical(a.replies, b.replies)
+    and identical(a.carried, b.carried)
+    and identical(a.people, b.people)
+    and a.memoirs.differs_only_at(b.memoirs, memoir_id)
+    and memoir(a, memoir_id) is some(in_a)
+    and memoir(b, memoir_id) is some(in_b)
+    and in_a.title == in_b.title
+    and every id: Text { in_a.times_listed(id) == in_b.times_listed(id) }
 }
 
 // ## People

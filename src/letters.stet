@@ -94,8 +94,21 @@ pub fn send_waiting_each_day() {
 
 // Their invitations stay open, and they can be reminded.
 pub fn drop_waiting(edit db: State, sender_id: Str) {
+  claim has_only_dropped_mail(old db, db)
+
+  spec before = db
   for key in db.people.all_by(it => it.waiting_letter).under(sender_id).keys() {
+    invariant has_only_dropped_mail(before, db)
+
     _ = db.people.update(key, person => { person.waiting_letter = none })
+  }
+}
+
+spec fn has_only_dropped_mail(before: State, after: State) -> Bool {
+  every key: (Text, Text) {
+    identical(after.people.row(key), before.people.row(key))
+      or (before.people.row(key) is some(earlier)
+        and after.people.row(key) == Person { ..earlier, waiting_letter: none })
   }
 }
 

@@ -12,11 +12,12 @@ import ./family { Details }
 import ./invitations
 import ./manuscript { Version }
 import ./memoirs
+import ./order
 import ./passages { Content, Paste }
 import ./progress
 import ./reading { Excerpt }
 import ./reshaping { Pair }
-import ./saved/outline { Chapter, Place, Title }
+import ./saved/outline { Place, Title }
 import ./saved/persons { client_id, writer_id }
 import ./saved/wording { Reply, Verdict }
 import ./state { State }
@@ -335,7 +336,7 @@ pub fn revising_a_hidden_passage_leaves_no_trace(
   spec before = db
   _ = passages.revise(user, edit db, memoir_id, id, change)
   proof if db.seats.row((watcher, memoir_id)) is some(person_id) {
-    same_released_ids(before, db, memoir_id, person_id)
+    order.same_released_ids(before, db, memoir_id, person_id)
   }
 }
 
@@ -351,11 +352,7 @@ pub fn a_new_passage_leaves_no_trace(
   proved require look_alike(db, db, watcher, memoir_id)
   claim if succeeds { look_alike(old db, db, watcher, memoir_id) }
 
-  spec before = db
   _ = passages.add(user, edit db, memoir_id, chapter_id, content, place: place)
-  proof if db.seats.row((watcher, memoir_id)) is some(person_id) {
-    same_released_ids(before, db, memoir_id, person_id)
-  }
 }
 
 pub fn releasing_to_others_leaves_no_trace(
@@ -376,7 +373,7 @@ pub fn releasing_to_others_leaves_no_trace(
   spec before = db
   decisions.release(user, edit db, edit tx, memoir_id, id, seen, also_agree)
   proof if db.seats.row((watcher, memoir_id)) is some(person_id) {
-    same_released_ids(before, db, memoir_id, person_id)
+    order.same_released_ids(before, db, memoir_id, person_id)
   }
 }
 
@@ -393,66 +390,70 @@ pub fn deleting_a_hidden_passage_leaves_no_trace(
     and not facts.is_released_to(db, memoir_id, id, person_id)
   claim if succeeds { look_alike(old db, db, watcher, memoir_id) }
 
-  spec before = db
   passages.delete(user, edit db, memoir_id, id, seen)
-  proof if db.seats.row((watcher, memoir_id)) is some(person_id) {
-    prove every ids: List<Text> {
-      ids
-          .filter(it => it != id)
-          .filter(it => facts.is_released_to(before, memoir_id, it, person_id))
-        == ids.filter(it => facts.is_released_to(before, memoir_id, it, person_id))
-    } by {
-      dropping_what_is_filtered_out(
-        ids,
-        id,
-        it => facts.is_released_to(before, memoir_id, it, person_id),
-      )
-    }
-
-    same_released_ids(before, db, memoir_id, person_id)
-  }
 }
 
-proof fn same_released_ids(a: State, b: State, memoir_id: Str, person_id: Str) {
-  spec (in_a, in_b) =
-    (facts.memoir(a, memoir_id)?.chapters else [], facts.memoir(b, memoir_id)?.chapters else [])
+pub fn a_paste_leaves_no_trace(
+  watcher: Text,
+  user: User,
+  edit db: State,
+  memoir_id: Text,
+  chapter_id: Text,
+  place: Place,
+  pasted: Paste,
+) {
+  proved require look_alike(db, db, watcher, memoir_id)
+  claim if succeeds { look_alike(old db, db, watcher, memoir_id) }
 
-  require every id: Text {
-    facts.is_released_to(a, memoir_id, id, person_id)
-      == facts.is_released_to(b, memoir_id, id, person_id)
-  }
-
-  require in_a.size == in_b.size
-  require every i in 0..in_a.size {
-    in_a[i].passage_ids.filter(id => facts.is_released_to(a, memoir_id, id, person_id))
-      == in_b[i].passage_ids.filter(id => facts.is_released_to(a, memoir_id, id, person_id))
-  }
-
-  claim facts.released_ids(a, memoir_id, person_id) == facts.released_ids(b, memoir_id, person_id)
-
-  filters_agree(in_a, in_b, id => facts.is_released_to(a, memoir_id, id, person_id))
-  filter_same(
-    facts.passage_ids(b, memoir_id),
-    id => facts.is_released_to(a, memoir_id, id, person_id),
-    id => facts.is_released_to(b, memoir_id, id, person_id),
-  )
+  _ = passages.paste(user, edit db, memoir_id, chapter_id, place, pasted)
 }
 
-proof fn filters_agree(a: [Chapter], b: [Chapter], keep: fn(Text) -> Bool) {
-  require a.size == b.size
-  require every i in 0..a.size {
-    a[i].passage_ids.filter(keep) == b[i].passage_ids.filter(keep)
-  }
+pub fn moving_a_hidden_passage_leaves_no_trace(
+  watcher: Text,
+  user: User,
+  edit db: State,
+  memoir_id: Text,
+  id: Text,
+  chapter_id: Text,
+  place: Place,
+) {
+  proved require look_alike(db, db, watcher, memoir_id) and is_hidden(db, watcher, memoir_id, id)
+  claim if succeeds { look_alike(old db, db, watcher, memoir_id) }
 
-  claim a.flat_map(chapter => chapter.passage_ids).filter(keep)
-    == b.flat_map(chapter => chapter.passage_ids).filter(keep)
-
-  if a.size > 0 { filters_agree(a[1..], b[1..], keep) }
+  passages.move(user, edit db, memoir_id, id, chapter_id, place)
 }
 
-proof fn dropping_what_is_filtered_out(ids: [Text], id: Text, keep: fn(Text) -> Bool) {
-  require not keep(id)
-  claim ids.filter(it => it != id).filter(keep) == ids.filter(keep)
+pub fn splitting_a_hidden_passage_leaves_no_trace(
+  watcher: Text,
+  user: User,
+  edit db: State,
+  memoir_id: Text,
+  id: Text,
+  seen: Seen<Content>,
+  start: Text,
+) {
+  proved require look_alike(db, db, watcher, memoir_id) and is_hidden(db, watcher, memoir_id, id)
+  claim if succeeds { look_alike(old db, db, watcher, memoir_id) }
 
-  if ids.size > 0 { dropping_what_is_filtered_out(ids[1..], id, keep) }
+  _ = reshaping.split(user, edit db, memoir_id, id, seen, start)
+}
+
+pub fn joining_hidden_passages_leaves_no_trace(
+  watcher: Text,
+  user: User,
+  edit db: State,
+  memoir_id: Text,
+  seen: Seen<Pair>,
+) {
+  proved require look_alike(db, db, watcher, memoir_id)
+  proved require is_hidden(db, watcher, memoir_id, seen.value.first_id)
+  proved require is_hidden(db, watcher, memoir_id, seen.value.second_id)
+  claim if succeeds { look_alike(old db, db, watcher, memoir_id) }
+
+  _ = reshaping.join(user, edit db, memoir_id, seen)
+}
+
+spec fn is_hidden(db: State, watcher: Str, memoir_id: Str, id: Str) -> Bool {
+  db.seats.row((watcher, memoir_id)) is some(person_id)
+    and not facts.is_released_to(db, memoir_id, id, person_id)
 }

@@ -10,6 +10,13 @@ pub proof fn a_new_server_is_sound() {
   claim seats_match_people(state.empty()) and no_reply_is_ahead(state.empty())
 }
 
+// For a change that leaves the people alone.
+pub spec fn is_kept(before: State, after: State) -> Bool {
+  (if lists_each_passage_once(before) { lists_each_passage_once(after) })
+    and (if tags_only_relatives(before) { tags_only_relatives(after) })
+    and (if no_reply_is_ahead(before) { no_reply_is_ahead(after) })
+}
+
 pub spec fn lists_each_passage_once(db: State) -> Bool {
   every memoir_id: Text, id: Text {
     times_listed(db, memoir_id, id) == if facts.passage(db, memoir_id, id) is none { 0 } else { 1 }

@@ -76,6 +76,15 @@ pub fn Memoir.add_passages(edit self, ids: [Text], chapter_at: Size, place: Plac
   true
 }
 
+// `to` is its position once it's there.
+pub fn Memoir.move_chapter(edit self, from: Size, to: Size) {
+  claim @title == old @title and is_permutation(@chapters, old @chapters)
+  claim every id: Text { @times_listed(id) == old @times_listed(id) }
+
+  chapter = @chapters.remove(from)
+  @chapters.insert(to, chapter)
+}
+
 // Whether this has `other`'s title and passages, apart from `id`.
 pub spec fn Memoir.has_only_dropped(self, other: Memoir, id: Str) -> Bool {
   @title == other.title
