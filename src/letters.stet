@@ -96,10 +96,7 @@ pub fn send_waiting_each_day() {
 pub fn drop_waiting(edit db: State, sender_id: Str) {
   claim has_only_dropped_mail(old db, db)
 
-  spec before = db
   for key in db.people.all_by(it => it.waiting_letter).under(sender_id).keys() {
-    invariant has_only_dropped_mail(before, db)
-
     _ = db.people.update(key, person => { person.waiting_letter = none })
   }
 }

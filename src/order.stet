@@ -129,17 +129,6 @@ proof fn adding_hidden(
   claim every i in 0..after.chapters.size {
     after.chapters[i].passage_ids.filter(keep) == before.chapters[i].passage_ids.filter(keep)
   }
-
-  prove every was: List<Text> {
-    every at in 0..=was.size {
-      (was[..at] + ids + was[at..]).filter(keep) == was.filter(keep)
-    }
-  } by {
-    filter_none(ids, keep)
-    filter_join(was[..at], ids, keep)
-    filter_join(was[..at] + ids, was[at..], keep)
-    filter_join(was[..at], was[at..], keep)
-  }
 }
 
 proof fn dropping_hidden(before: Memoir, after: Memoir, id: Text, keep: fn(Text) -> Bool) {

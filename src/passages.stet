@@ -297,6 +297,7 @@ pub fn discard(edit db: State, user: User, writer: Viewer, id: Text) {
   db.passages.remove((memoir_id, id))
   db.remove_replies(db.replies.all().under((memoir_id, id)).keys())
   requests.drop_all(edit db, writer, db.carried.all().under((memoir_id, id)).keys())
+  prove has_unlisted(before, db, memoir_id, id)  // This makes the next step quicker.
   proof order.dropping_is_hidden(before, db, memoir_id, id)
 }
 

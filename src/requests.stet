@@ -18,9 +18,6 @@ pub fn beside(db: State, writer: Viewer, passage_ids: [Text]) -> Map<Text, List<
   }
 
   author_ids = passage_ids.flat_map(id => authors(db, writer, id))
-  prove every id in passage_ids {
-    every person_id in authors(db, writer, id) { author_ids.has(person_id) }
-  }
 
   Map.of(author_ids, author_id => (author_id, all_made_by(db, writer, passage_ids, author_id)))
 }
@@ -95,9 +92,8 @@ fn without_repeats(requests: [Request]) -> List<Request> {
   claim every request in requests { result.has(request) }
 
   var seen = Set<Request>(), kept = List<Request>()
-  for done, request in requests {
+  for request in requests {
     invariant every it: Request { seen.has(it) == kept.has(it) }
-    invariant every it in requests[..done] { kept.has(it) }
 
     if seen.add(request) { kept.push(request) }
   }
