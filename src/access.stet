@@ -99,7 +99,8 @@ pub fn passage(db: State, viewer: Viewer, id: Str) -> Passage {
   }
 
   viewer.permit(:read_everything)
-  read_passage(db, viewer, id) else fail calls.not_found("That passage has been deleted.")
+  read_passage(db, viewer, id)
+    else fail calls.not_found("That passage has been deleted, split or joined.")
 }
 
 // In the order of the book. These are for looking passages up, and mustn't be sent to a relative.

@@ -92,7 +92,7 @@ test "a move to a place that isn't there is refused, and changes nothing" {
       (story.moving(song, song.chapter_id, :after(left.id)), "no longer there"),
       (story.moving(song, song.chapter_id, :after(song.id)), "no longer there"),
       (story.moving(song, elsewhere, :start), "That chapter has been deleted."),
-      (story.moving(gone, two, :start), "That passage has been deleted."),
+      (story.moving(gone, two, :start), "That passage has been deleted, split or joined."),
     ] {
       expect story.wren.send(call) fails e and e.message.contains(reason)
     }
