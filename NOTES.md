@@ -43,7 +43,7 @@ Each memoir has one writer, one client and any number of relatives. One account 
 - The client is invited when the memoir is started. A relative hears nothing until the first passage about them is released. An invitation doesn't expire.
 - A release mails each tagged relative, unless they've declined or were mailed in the last hour. A reminder needs a day since the last mail, and reopens a declined invitation. No mail quotes the memoir.
 - Beyond the account's 100, a release's mail waits, and goes by itself on the following days, oldest first, counting toward those days' limits. Reminders and other mail are refused at the limit, and can't take the place of mail that's waiting.
-- Any of these mails that hasn't gone by the end of its day, as when the relay is down, joins the waiting mail and counts again on the day that it goes.
+- Any of these mails that hasn't gone by the end of its day, as when the relay is down, joins the waiting mail and counts again on the day that it goes. If its sender is disabled by then, it's dropped.
 - A person has at most one mail waiting in a memoir, which keeps its place through later releases. It's dropped if they decline or are removed, or if its sender's account is disabled, and enabling that again doesn't bring it back. Otherwise it goes, even if it's no longer needed. Meanwhile they can accept and reply, and can't be reminded. If their address is corrected it goes to the new one, so that correction isn't refused at the limit.
 - The overview offers Remind for anyone who is awaited, and for a client who hasn't joined, even with no passages. If they were mailed within the day, their mail is waiting, or the account is at its limit, it says so in place of the button. It says once when they were mailed, and if that's too recent, when they can be reminded.
 - One account can store 30 MB of passages, chapters, people and carried requests, which is over thirty books of 80,000 words. Whatever would add more is refused. Replies and releases don't count. A carried request counts toward the writer's room, beside each passage, until it goes. A relative's room goes back to the account that added them, or if that wasn't recorded, to whoever removes them.
@@ -52,7 +52,7 @@ Each memoir has one writer, one client and any number of relatives. One account 
 - Whenever a relative's address isn't the one first invited, the Family page shows that one too, and whether the invitation was declined there, even if a reminder has reopened it since. For someone who was invited before this was recorded, the address and the answer that they had then count as the first.
 - If two people in a memoir have the same name, the writer and the client see each one's address after it.
 - The writer can edit or remove a relative until they're invited, and edit the client until they join. After that only the client can. Nobody is removed while they're tagged.
-- A passage, a paste or a request that's been typed but not saved is kept on that device, until it's saved or canceled, or its author signs out or their session ends.
+- A passage, a paste or a request that's been typed but not saved is kept on that device, until it's saved or canceled, or its author signs out or their session ends. If its passage, or the one that it was to follow, has left the chapter, it's listed there to copy. A paste can be given another place.
 - A chapter can only be deleted once it's empty. Deleting a passage deletes its replies.
 - To delete a memoir, the writer types its title, and is told that this can't be undone. Case matters, and extra spaces don't. Its chapters, passages, replies, people, invitations and unsent mail go, and their room is free again. Everyone then gets what they would for a memoir that never existed. Accounts stay, with their count of the day's mail, and nobody is mailed.
 - The writer and the client are warned when a passage has, as a word of its own, the first name of a relative who isn't tagged. That stops nothing.
@@ -60,6 +60,6 @@ Each memoir has one writer, one client and any number of relatives. One account 
 - A new, pasted or moved passage goes at a chapter's start, at its end, or just after one of its passages. That's refused if the passage is no longer in that chapter. A chapter moves to just before another, or to the end. None of this mails anyone, and nor does a split, a join or a new title.
 - A paste has up to 200,000 characters, counting any line ending as one, and becomes up to 500 passages. It's divided at blank lines, or at each line break if it has no blank line between words. A line of spaces is blank. All of it is saved or none, and a refusal names each piece that's too long.
 - A paste's preview tags each piece with the relatives whom the warning finds in it. The writer's changes to those tags last until that piece's words are changed.
-- A split has to leave a letter or a digit on each side, and both halves keep all the tags. A join takes a passage and the next in its chapter, puts a blank line between them, and has the tags of both. Either is refused if the words or tags have changed since the writer saw them.
+- A split has to leave a letter or a digit on each side, and both halves keep all the tags. On the page, a point inside a word goes back to that word's start. A join takes a passage and the next in its chapter, puts a blank line between them, and has the tags of both. Either is refused if the words or tags have changed since the writer saw them.
 - What a split or a join makes is new and unreleased, and no earlier reply counts for it. The writer is told so first. A relative gets it as unanswered, with no earlier words or notes.
 - Every request for a change beside the old passages, the client's too, is carried to each new one. The writer and the client see it there, marked as about earlier words, until its author replies to that passage or leaves the memoir. It holds nothing up. If both halves have one request and are joined again, it's shown once.

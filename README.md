@@ -1,6 +1,6 @@
 # Am I in Your Memoir
 
-A portal for a memoir's writer, their client and the client's relatives. The writer enters passages and tags the relatives in each. The client reads everything and releases passages for checking. Each relative reads only those about them, and agrees or asks for a change. The app assembles the book that could be printed today, and shows whose reply would free the most. NOTES.md has the rules, and the open questions.
+A portal for a memoir's writer, their client and the client's relatives. The writer types or pastes passages, tags the relatives in each, and can move, split and join them. The client reads everything and releases passages for checking. Each relative reads only those about them, and agrees or asks for a change. The app assembles the book that could be printed today, and shows whose reply would free the most. NOTES.md has the rules, and the open questions.
 
 It's written in Stet, and starts with no settings. Create an account and start a memoir: `stet run` prints the codes and invitations that it would mail. The tests and `--watch` need Node 22.15 or later.
 
@@ -11,7 +11,8 @@ It's written in Stet, and starts with no settings. Create an account and start a
 
 ## Limits
 - **Whoever reads an address is taken to be that person.** A stranger who accepts at the client's address reads everything until the writer deletes the memoir. The client can move a relative's invitation to an address of their own, which the Family page then shows.
-- **An untagged or retyped passage escapes an objection.** The client is shown the objection after an untagging, but not after a retyping. The relative is told of neither.
+- **An untagged or retyped passage escapes an objection.** The client is shown the objection after an untagging, a split or a join, but not after a retyping. The relative is told of none of these.
+- **A paste has to fit in a request of 2 MB with its tags.** The longest text leaves room for about 80 tags on each of 500 pieces.
 - **Several accounts can fill the server.** Anyone may join, the limits on storage and mail are for each account, and replies aren't limited.
 - **Deleting a memoir doesn't reach copies.** It can stay in the store's files for a day, and it stays in backups and downloads. Unsaved writing stays on its author's device until they sign out.
 
@@ -27,9 +28,9 @@ These are proved of the server. Each says where its proof stops.
 
 **What a relative is sent**
 - Their screen has just the released passages that they're tagged in, in order, each with their own reply. None of those is cleared without their yes.
-- Their screen, and whether and why a reply of theirs is refused, are the same whatever is in any other passage, anyone else's reply, the chapters or another relative's details. Their lists of memoirs and invitations are the same whatever the saved passages and replies are.
-- The memoir's other 20 routes each give them a fixed refusal. src/privacy.stet lists those by hand, so a new route is only tested until it's added there.
-- Someone else's reply, a new passage, a release to others, or revising or deleting a passage that's hidden from them changes nothing on their screen. It's only tested that the routes for accounts, starting a memoir and answering an invitation give nothing away, and that one memoir gives away nothing of another.
+- Their screen, and whether and why a reply of theirs is refused, are the same whatever is in any other passage, anyone else's reply, the carried requests, the chapters or another relative's details. Their lists of memoirs and invitations are the same whatever the saved passages and replies are.
+- The memoir's other 26 routes each give them a fixed refusal. src/privacy.stet lists those by hand, so a new route is only tested until it's added there.
+- Someone else's reply, a new passage, a paste, a release to others, or revising, moving, splitting, joining or deleting passages that are hidden from them changes nothing on their screen. It's only tested that moving a chapter, the routes for accounts, starting a memoir and answering an invitation give nothing away, and that one memoir gives away nothing of another.
 
 **Replies and changes**
 - A reply is saved as its author's own, with their verdict, and only if the words that their browser says it showed are the passage's. A release also needs the tags and addresses to be the ones that the browser says it had. A reply or a release from a screen that's up to date is always taken, however much mail has been sent. That the page sends what it really showed is only tested.
@@ -42,27 +43,34 @@ These are proved of the server. Each says where its proof stops.
 
 That last point, and that no saved reply is to a revision that its passage hasn't reached, are proved of a new server and of every change. The proofs above rely on them to cover every saved passage. They aren't checked at run time, so they'd say nothing of rows that an upgrade had converted wrongly.
 
+**Reshaping a draft**
+- A new passage or a paste goes just where the writer said, unreleased and with just the tags that they sent, and changes no other passage or reply. How a paste is divided into words for each passage, and its limits, are only tested.
+- Moving a passage or a chapter loses and doubles no passage, and changes no words, tags, release, reply or carried request. Renaming the memoir changes no passage, reply or chapter. Where a moved thing lands is only tested.
+- A split or a join is only taken for the words and tags that the writer's browser says it showed. What it makes has all those words, less any space at the split, and just those tags. It's unreleased and has no replies, and no other passage or reply changes. Where it lands, that a split leaves words on both sides and that only neighbors are joined are only tested.
+- Every request for a change beside the old passages is saved beside each new one. No change removes one while its passage and its author are there, unless it's made by that author and they have replied to that passage. That it does go then, and that the margin shows it, are only tested.
+- That any of these is taken when it should be is only tested.
+
 **Deleting, and mail**
-- Only the writer can delete a memoir, and they always can with its title. How titles are compared is only tested. Afterward none of its chapters, passages, replies, people or seats is left, and no other memoir, account or count of mail has changed. That its room is freed is checked on every change, and that its outbox is emptied is only tested.
-- Each of those 20 routes gives someone who has no part in a memoir one fixed refusal, whether it's another's, deleted or made up.
-- Each letter that enters the outbox adds one to its sender's count for that day, which never falls or passes 100. That waiting mail goes, in order, and that a letter leaves the outbox only on the day that it was counted, are only tested.
+- Only the writer can delete a memoir, and they always can with its title. How titles are compared is only tested. Afterward none of its chapters, passages, replies, carried requests, people or seats is left, and no other memoir, account or count of mail has changed. That its room is freed is checked on every change, and that its outbox is emptied is only tested.
+- Each of those 26 routes gives someone who has no part in a memoir one fixed refusal, whether it's another's, deleted or made up.
+- Each letter that enters the outbox adds one to its sender's count for that day, which never falls or passes 100. That waiting mail goes, in order, or is dropped with a disabled account, and that a letter leaves the outbox only on the day that it was counted, are only tested.
 
 The proofs trust Stet's store, and its sign-in to say who is calling. They say nothing of how long a call takes, or of one that panics.
 
-**Checked at run time, on every change:** only staff can change someone else's account, and whatever is added to the passages, chapters or people counts toward its author's limit. The proved rules about who may enter, write, release, reply and delete, first invitations and the count of mail are checked then too.
+**Checked at run time, on every change:** only staff can change someone else's account, and whatever is added to the passages, chapters, people or carried requests counts toward its author's limit. The proved rules about who may enter, write, release, reply and delete, first invitations, carried requests and the count of mail are checked then too.
 
 **Only tested:** the page, the rest of the mail, accounts, and the writer's and the client's view of a chapter. Besides scenes of each screen:
 - src/access.tests tries every route from another memoir, and as each role that may not use it, apart from a release, which src/privacy.tests tries as each role. It also searches for a request that panics.
-- src/privacy.tests plays scenes with and without a hidden passage, reply, refusal or waiting mail, and compares what each route sends a relative, apart from the one that sets a password. It also has people act at once.
-- src/writing.tests leaves each form for long text in each way, and checks that the writing comes back.
-- src/facts.tests compares the server with a plain model of the rules, over generated steps and restarts. src/letters.tests does that for waiting mail, and src/family.tests for moved invitations.
-- test/largest.py, which needs Python 3.8, fills an account on the built server, releases to 1,000 relatives and deletes the memoir.
+- src/privacy.tests plays scenes with and without a hidden passage, reply, carried request, reshaping, refusal or waiting mail, and compares what each route sends a relative, apart from the one that sets a password. It also has people act at once.
+- src/writing.tests leaves each form for long text in each way, and checks that the writing comes back. src/pasting.tests does that for a paste.
+- src/facts.tests compares the server with a plain model of the rules, over generated steps and restarts. src/letters.tests does that for waiting mail, src/family.tests for moved invitations, and share/pasting.tests for dividing a paste.
+- test/largest.py, which needs Python 3.8, fills an account on the built server, makes the largest paste, split and join, releases to 1,000 relatives and deletes the memoir.
 
-The page uses Stet's data table, diff view, dialogs, menus, toasts, drafts and MultiSelect. It leaves out tabs, since each screen has an address, and extra/sortable, since chapters and passages can't be reordered yet.
+The page uses Stet's data table, diff view, dialogs, menus, toasts, drafts and MultiSelect, and extra/sortable for the chapters. It leaves out tabs, since each screen has an address. Passages move by a dialog and not by extra/sortable, which doesn't suit a list of hundreds, and can't reach a chapter that's on another screen.
 
 ## Where things are
-- src/ is the server. Start with src/saved/ for the data, rules.stet for how it may change, access.stet for who may see it, and clearance.stet for what may be printed. facts.stet, soundness.stet and privacy.stet are only for the proofs.
-- site/ is the page, which starts in site/src/app.stet.
+- src/ is the server. Start with src/saved/ for the data, rules.stet for how it may change, access.stet for who may see it, and clearance.stet for what may be printed. facts.stet, soundness.stet, order.stet and privacy.stet are only for the proofs.
+- site/ is the page, which starts in site/src/app.stet. share/ has the rules that both use, such as how a paste is divided.
 - Anyone can join, with a code that's mailed to their address. An admin is optional. Admins and staff can disable accounts, and admins can demote or disable each other, but neither role opens any memoir.
 
 ## Putting it online
