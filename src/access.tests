@@ -6,8 +6,9 @@ import server/two_worlds
 import ./account { joined, signed_in }
 import ./helpers { Relative, Story, address }
 import ./main { play }
+import ./passages { Content }
 import ./people { invited }
-import ./saved/outline { Title }
+import ./saved/outline { Place, Title }
 import ./chapters
 import ./decisions
 import ./invitations
@@ -41,7 +42,7 @@ test "only staff can tell what a member's email address is" with scenarios {
 }
 
 // The proofs say nothing of a call that panics. This looks for one, with the same set-up. Each
-// seed takes most of a minute, so it tries six of the 128. The first four never save a
+// seed takes about a minute, so it tries six of the 128. The first four never save a
 // relative's reply.
 test "no request panics or breaks a rule" with scenarios {
   set_time_limit(10m)
@@ -140,14 +141,16 @@ fn change_everything(story: Story, name: Str, rosa: Relative) {
   _ = story.wren.send(Server.chapters.rename(story.id, chapter, renaming))
   story.wren.send(Server.chapters.move(story.id, chapter, none))
 
-  _ = story.wren.send(story.pasting(chapter, :start, "We rowed {name}.\nWe swam {name}."))
-
-  dive = story.write(chapter, "We dived {name}. We rose {name}.", [])
-  (down, up) = story.split(dive, "We dived {name}.")
-  _ = story.join(down, up)
-
   song = story.write(chapter, "We hummed {name}.", [rosa.id])
-  story.wren.send(story.moving(song, chapter, :start))
+  anchor = story.write(chapter, "We met {name}.", [])
+  for place in [Place.start, :after(anchor.id), :end] {
+    _ = story.wren.send(story.pasting(chapter, place, "We rowed {name}.\nWe swam {name}."))
+    _ = story.wren.send(
+      Server.passages.add(story.id, chapter, Content { text: "We slept {name}." }, place: place)
+    )
+    story.wren.send(story.moving(song, chapter, place))
+  }
+
   story.reword(song, "We sang {name}.")
   story.cora.send(story.releasing(song, also_agree: false))
   story.cora.send(Server.decisions.take_back(story.id, song.id))
@@ -156,4 +159,8 @@ fn change_everything(story: Story, name: Str, rosa: Relative) {
   wait(25h)
   story.cora.send(Server.progress.remind(story.id, rosa.id))
   story.reply(rosa, song, :agreed)
+
+  dive = story.write(chapter, "We dived {name}. We rose {name}.", [])
+  (down, up) = story.split(dive, "We dived {name}.")
+  _ = story.join(down, up)
 }
