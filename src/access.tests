@@ -42,11 +42,10 @@ test "only staff can tell what a member's email address is" with scenarios {
 }
 
 // The proofs say nothing of a call that panics. This looks for one, with the same set-up. Each
-// seed takes about a minute, so it tries six of the 128. The first four never save a
-// relative's reply.
+// seed takes about a minute, so it tries eight of the 128. Fewer may never save a relative's reply.
 test "no request panics or breaks a rule" with scenarios {
   set_time_limit(10m)
-  request_search.run(play, each(0, 1, 2, 3, 6, 7), set_up_users)
+  request_search.run(play, each(0, 1, 2, 3, 4, 5, 6, 7), set_up_users)
 }
 
 // List what a lower role may use after `except`, so that a route that's added later is refused too.
@@ -90,7 +89,8 @@ fn set_up_users(name: Str) -> Customer {
   story.release(story.write(home, "We ate {name}.", [rosa_id, uma_id, left_id]))
   toms = story.write(home, "Tom came {name}.", [tom_id])
   story.release(toms)
-  (rosa, tom, uma) = (story.bring_in(rosa_id), story.bring_in(tom_id), joined("uma-{name}"))
+  joined("uma-{name}").send(Server.account.change_password("a-password", "a-password"))
+  (rosa, tom, uma) = (story.bring_in(rosa_id), story.bring_in(tom_id), signed_in("uma-{name}"))
   leaver.send(Server.invitations.accept(id))
   _ = uma.send(Server.memoirs.start("Pepper {name}", "wren-{name}", address("wren-{name}")))
 
@@ -140,6 +140,7 @@ fn change_everything(story: Story, name: Str, rosa: Relative) {
   renaming = Edit<Title>.of("Port {name}", "Harbor {name}")
   _ = story.wren.send(Server.chapters.rename(story.id, chapter, renaming))
   story.wren.send(Server.chapters.move(story.id, chapter, none))
+  story.wren.send(Server.chapters.delete(story.id, story.add_chapter("Empty {name}")))
 
   song = story.write(chapter, "We hummed {name}.", [rosa.id])
   anchor = story.write(chapter, "We met {name}.", [])
