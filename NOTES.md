@@ -1,7 +1,7 @@
 # Notes
 
 ## Open questions
-- **Should a relative be told when a passage that they objected to is split?** Today it just leaves their page. If they're then untagged from one half, it can be printed without them, though the client still sees their request beside it.
+None.
 
 ## Rules that always hold
 Each memoir has one writer, one client and any number of relatives. One account can have a different part in each memoir, but only one part in any of them.
@@ -9,7 +9,7 @@ Each memoir has one writer, one client and any number of relatives. One account 
 | | Sees | Does |
 |-|-|-|
 | The writer | Everything in the memoir | Writes, pastes, tags, moves, splits, joins and deletes passages, and arranges chapters. Adds relatives and reminds people. Renames and deletes the memoir |
-| The client | Everything in the memoir | Agrees or asks for a change. Releases passages and takes them back. Adds relatives and reminds them |
+| The client | Everything in the memoir | Agrees or asks for a change. Releases passages and takes them back. Agrees to and releases the rest of a chapter with one press. Adds relatives and reminds them |
 | A relative | The memoir's title, the writer's and the client's names, the released passages that they're tagged in, and their own replies | Agrees or asks for a change |
 | Anyone else, even the site's admin | Nothing | Can start a memoir of their own, as its writer |
 
@@ -27,6 +27,8 @@ Each memoir has one writer, one client and any number of relatives. One account 
 12. Moving never loses or doubles a passage, or changes its words, tags, release or replies.
 13. Splitting and joining lose no words, tag or request for a change, and nothing that they make is printed without fresh agreement.
 14. Inserting, pasting, moving, splitting and joining tell a relative nothing of a hidden passage, the chapters or anyone else's reply.
+15. "Agree and release the rest" leaves each passage that it covers just as that passage's own button would have, and changes no other.
+16. That press never replaces an answer that the client has given, or agrees to a passage with a request for a change beside it.
 
 ## Other rules
 - Releasing and agreeing are separate, though the client can do both with one press. A passage with no tags needs only the client's agreement.
@@ -62,4 +64,9 @@ Each memoir has one writer, one client and any number of relatives. One account 
 - A paste's preview tags each piece with the relatives whom the warning finds in it. The writer's changes to those tags last until that piece's words are changed.
 - A split has to leave a letter or a digit on each side, and both halves keep all the tags. On the page, a point inside a word goes back to that word's start. A join takes a passage and the next in its chapter, puts a blank line between them, and has the tags of both. Either is refused if the words or tags have changed since the writer saw them.
 - What a split or a join makes is new and unreleased, and no earlier reply counts for it. The writer is told so first. A relative gets it as unanswered, with no earlier words or notes.
-- Every request for a change beside the old passages, the client's too, is carried to each new one. The writer and the client see it there, marked as about earlier words, until its author replies to that passage or leaves the memoir. It holds nothing up. If both halves have one request and are joined again, it's shown once.
+- Every request for a change beside the old passages, the client's too, is carried to each new one. The writer and the client see it there, marked as about earlier words, until its author replies to that passage or leaves the memoir. It doesn't stop the passage from being printed. If both halves have one request and are joined again, it's shown once.
+- A relative isn't told when a passage that they objected to is split or joined. It just leaves their page.
+- "Agree and release the rest" is at the foot of a chapter, for the client alone, whenever it would cover a passage. It covers those that the client hasn't answered as they now stand, so one that has been reworded or retagged since they agreed is covered again. It agrees to them, and releases those that have tags and aren't released, even one that was released to decide later and taken back. Relatives are mailed as for separate releases.
+- That press leaves a passage with anyone's request for a change beside it, the client's too, even about earlier words or from someone who is no longer tagged. It also leaves one whose form for a request is open, or for which an unsent request is kept on that device.
+- Beside the button are how many passages it covers, how many unanswered ones it leaves, and the name and address of anyone whom it would invite for the first time. Afterward the client is told how many they agreed to.
+- That press takes all that it was said to cover, or nothing. It's refused if one of those has since been changed, answered, released, taken back, moved away or given a request. It's also refused once if, while the chapter was on the client's screen, a passage was changed or came to be covered, or a tagged address changed. The refusal names those passages and addresses, and they can look and press again. The first passages to arrive in an empty chapter stop nothing.
