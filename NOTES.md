@@ -69,4 +69,4 @@ Each memoir has one writer, one client and any number of relatives. One account 
 - "Agree and release the rest" is at the foot of a chapter, for the client alone, whenever it would cover a passage. It covers those that the client hasn't answered as they now stand, so one that has been reworded or retagged since they agreed is covered again. It agrees to them, and releases those that have tags and aren't released, even one that was released to decide later and taken back. Relatives are mailed as for separate releases.
 - That press leaves a passage with anyone's request for a change beside it, the client's too, even about earlier words or from someone who is no longer tagged. It also leaves one whose form for a request is open, or for which an unsent request is kept on that device.
 - Beside the button are how many passages it covers, how many unanswered ones it leaves, and the name and address of anyone whom it would invite for the first time. Afterward the client is told how many they agreed to.
-- That press takes all that it was said to cover, or nothing. It's refused if one of those has since been changed, answered, released, taken back, moved away or given a request. It's also refused once if, while the chapter was on the client's screen, a passage was changed or came to be covered, or a tagged address changed. The refusal names those passages and addresses, and they can look and press again. The first passages to arrive in an empty chapter stop nothing.
+- That press takes all that it was said to cover, or nothing. It's refused if one of those has since been changed, answered, released, taken back, moved or given a request, and the screen doesn't show that yet. It's also refused once if, while the chapter was on the client's screen, a passage was changed or came to be covered, or a tagged address changed. The refusal names those passages and addresses, and they can look and press again. The first passages to arrive in an empty chapter stop nothing.

@@ -62,7 +62,7 @@ const open_to_all = """
 
 const not_for_relatives = "/_calls/* except /_calls/reading/* {open_to_all}"
 const not_for_staff = "/_calls/* except /_calls/people/* {open_to_all}"
-const not_for_writers = "/_calls/decisions/* /_calls/reading/answer"
+const not_for_writers = "/_calls/decisions/* /_calls/rest/* /_calls/reading/answer"
 
 const not_for_clients = """
   /_calls/passages/* /_calls/chapters/* /_calls/reading/answer /_calls/memoirs/delete
@@ -164,4 +164,7 @@ fn change_everything(story: Story, name: Str, rosa: Relative) {
   dive = story.write(chapter, "We dived {name}. We rose {name}.", [])
   (down, up) = story.split(dive, "We dived {name}.")
   _ = story.join(down, up)
+
+  rest = [story.write(chapter, "We ran {name}.", [rosa.id]), story.write(chapter, "I sat {name}.", [])]
+  _ = story.cora.send(story.agreeing_to(chapter, rest))
 }

@@ -13,6 +13,7 @@ import ./memoirs
 import ./passages { Content, Paste }
 import ./reading { Excerpt }
 import ./reshaping { Pair }
+import ./rest { Covered, Rest }
 import ./saved/outline { Place }
 import ./saved/wording { Verdict }
 
@@ -153,6 +154,22 @@ pub fn Story.releasing(self, passage: Written, also_agree: Bool = true) -> Expor
 }
 
 pub fn Story.release(self, passage: Written) { @cora.send(@releasing(passage)) }
+
+// The press at the foot of a chapter, from a screen which says that it covers these passages.
+pub fn Story.agreeing_to(self, chapter_id: Str, passages: [Written]) -> ExportCall<Int> {
+  var rest = Rest { passages: [], addresses: Map() }
+  for passage in passages {
+    Entry { id, revision, version, .. } = @entry(passage)
+    rest.passages.push(Covered { id, revision, is_released: version.is_released })
+    for i, person_id in version.content.tagged { rest.addresses[person_id] = version.addresses[i] }
+  }
+
+  Server.rest.agree(@id, chapter_id, Seen.of(rest))
+}
+
+pub fn Story.take_back(self, passage: Written) {
+  @cora.send(Server.decisions.take_back(@id, passage.id))
+}
 
 // Adds this many relatives, and releases a passage that tags them all.
 pub fn Story.release_to_crowd(self, size: Int) -> ignorable Written {

@@ -32,7 +32,9 @@ pub data Entry {
   key id: Text,
   number: Text,
   version: Version,
+  revision: Int,
   stage: Stage,
+  has_request: Bool,
   client: Signoff,
   relatives: List<Signoff>,
   untagged: List<Signoff>,
@@ -63,7 +65,9 @@ fn entry(db: State, viewer: Viewer, id: Str, number: Str) -> Entry {
     id,
     number,
     version: version(db, viewer, id),
+    revision: passage.revision,
     stage: clearance_of(db, viewer, id).stage(),
+    has_request: requests.has_any(db, viewer, id),
     client: signoff(db, viewer, id, client_id),
     relatives: passage.tagged
       .map(it => signoff(db, viewer, id, it))

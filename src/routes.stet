@@ -17,6 +17,7 @@ import ./progress
 import ./reading
 import ./reset
 import ./reshaping
+import ./rest
 import ./state { database }
 
 // To keep one user from filling the server, add `calls_per_tenant` (`stet doc OVERLOAD`).
@@ -42,6 +43,7 @@ pub fn add(edit router: backend.Router) {
   reading.add_routes(edit router)
   reset.add_routes(edit router)
   reshaping.add_routes(edit router)
+  rest.add_routes(edit router)
   backend.add_sign_out(edit router, database)
   router.background(() => account_mail.send_codes(database))
   router.background(() => account_mail.send_links(database))
