@@ -165,6 +165,9 @@ fn change_everything(story: Story, name: Str, rosa: Relative) {
   (down, up) = story.split(dive, "We dived {name}.")
   _ = story.join(down, up)
 
-  rest = [story.write(chapter, "We ran {name}.", [rosa.id]), story.write(chapter, "I sat {name}.", [])]
+  rest = [
+    story.write(chapter, "We ran {name}.", [rosa.id]),
+    story.write(chapter, "I sat {name}.", []),
+  ]
   _ = story.cora.send(story.agreeing_to(chapter, rest))
 }

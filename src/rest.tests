@@ -4,7 +4,6 @@ import ./account { joined }
 import ./helpers { Story, letters_to, story_with_song }
 import ./main { play }
 import ./invitations
-import ./progress
 
 with scenarios
 

@@ -13,6 +13,7 @@ import ./layout { FormButtons }
 import ./memoir_layout { MemoirLayout }
 import ./passage_card { PassageCard }
 import ./passage_forms { NewPassageForm }
+import ./rest_button { RestButton }
 import ./stages { StageStrip }
 
 view ChapterScreen(
@@ -28,6 +29,9 @@ view ChapterScreen(
 
   // The passage that the writer has just made or moved, which gets the focus.
   var newest = ""
+
+  // The passages under which the client has opened the form for a request.
+  var asking = Set<Text>()
 
   <title>{@chapter.title}</title>
   <header>
@@ -75,6 +79,7 @@ view ChapterScreen(
       next={if @is_writer { @chapter.entries.get(i + 1) } else { none }}
       is_newest={entry.id == @newest}
       on.reshape={@newest = value}
+      on.asking={_ = if value { @asking.add(entry.id) } else { @asking.swap_remove(entry.id) }}
     />
     if @is_writer {
       <Gap
@@ -90,6 +95,8 @@ view ChapterScreen(
   }
   if @is_writer {
     <NewPassageForm memoir_id={memoir_id} chapter_id={id} members={@members}/>
+  } else {
+    <RestButton memoir_id={memoir_id} chapter={@chapter} members={@members} asking={@asking}/>
   }
   <Neighbors memoir_id={memoir_id} headings={@headings} number={@chapter.number}/>
 }

@@ -9,7 +9,8 @@ import ../../src/memoirs { Listed }
 import ../../src/saved/wording { Verdict }
 import ./reply_parts { ChangeRequestForm, ChangesSince, request_draft }
 
-pub view ClientControls(memoir: Listed, members: List<Member>, entry: Entry) {
+// `on.asking` is told whether the form for a request is open.
+pub view ClientControls(memoir: Listed, members: List<Member>, entry: Entry, on.asking: Bool) {
   live version = entry.version
   live is_held = not @version.is_released and not entry.relatives.is_empty()
   live has_agreed = @version.client_answer is :agreed
@@ -37,6 +38,12 @@ pub view ClientControls(memoir: Listed, members: List<Member>, entry: Entry) {
     }
 
     (@latest, @last_refusal) = (@version, "")
+  }
+
+  task report_asking {
+    restart on @is_asking
+
+    on.asking(@is_asking)
   }
 
   fn take_note(refusal: CallError) {

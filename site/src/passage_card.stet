@@ -25,6 +25,7 @@ pub view PassageCard(
   next: Entry?,
   is_newest: Bool,
   on.reshape: Text,
+  on.asking: Bool,
 ) {
   var is_editing = drafts.exists(revision_draft(entry.id))
 
@@ -65,7 +66,12 @@ pub view PassageCard(
             on.reshape={await on.reshape(value)}
           />
         } else {
-          <ClientControls memoir={memoir} members={members} entry={entry}/>
+          <ClientControls
+            memoir={memoir}
+            members={members}
+            entry={entry}
+            on.asking={on.asking(value)}
+          />
         }
       }
     </div>
