@@ -238,3 +238,156 @@ test "a press is saved once, even if it's doubled or the network loses a message
     expect printed(story) == ["I read."] and letters_to("rosa", since).size == 1
   })
 }
+
+// ## Changes under the client's eyes
+
+fn please_read(numbers: Str) -> Text {
+  "This chapter has changed since you saw it. Please read {numbers}, and press again."
+}
+
+type Change =
+  | reworded
+  | reworded_and_back
+  | retagged
+  | pasted
+  | moved_in
+  | split
+  | request_withdrawn
+  | readdressed
+  | readdressed_and_back
+  | reworded_and_readdressed
+
+test "a change stops the next press, which says where to look, and the one after is taken" {
+  set_time_limit(3m)
+  (change, is_press_first) = (each(Change.all), each(false, true))
+
+  // A press that's already on its way doesn't cover what arrives, or mind what's undone.
+  if is_press_first and change is :pasted | :moved_in | :request_withdrawn | :readdressed_and_back {
+    return
+  }
+
+  play(() => {
+    (story, one, rosa, _) = settled_story()
+    davi = story.add_relative("Davi")
+    (_, second) = (story.write(one, "Davi came.", [copy davi]), story.write(one, "I read.", []))
+    (third, elsewhere) = (
+      story.write(one, "Rosa left.", [rosa.id]),
+      story.write(story.add_chapter("Two"), "I sat.", []),
+    )
+    story.cora.send(story.releasing(third, also_agree: false))
+    story.reply(rosa, third, :wants_change("Not so."))
+    tab = reading(story, one)
+    if is_press_first {
+      tab.set_network(:late_request(2s))
+      tab.click(button)
+    }
+
+    match change {
+      :reworded | :reworded_and_back | :reworded_and_readdressed => story.reword(second, "I stole.")
+      :retagged => _ = story.wren.send(story.revising(second, "I read.", [rosa.id]))
+      :pasted => {
+        _ = story.wren.send(story.pasting(one, :start, "A.\nB.\nC."))
+        _ = story.write(one, "D.", [story.add_relative("Uma")])
+      }
+      :moved_in => story.wren.send(story.moving(elsewhere, one, :after(second.id)))
+      :split => _ = story.split(second, "I")
+      :request_withdrawn => story.reply(rosa, third, :agreed)
+      :readdressed | :readdressed_and_back => _ = story.wren.send(story.readdressing(davi, "mal"))
+    }
+
+    // The screen gets each change by itself, or else the press gets there after both.
+    if not is_press_first { wait(5s) }
+    match change {
+      :reworded_and_back => story.reword(second, "I read.")
+      :readdressed_and_back => _ = story.wren.send(story.readdressing(davi, "davi"))
+      :reworded_and_readdressed => _ = story.wren.send(story.readdressing(davi, "mal"))
+      else => {}
+    }
+
+    before = story.entries(one)
+    wait(5s)
+    if not is_press_first { tab.double_click(button) }
+    expect story.entries(one) == before
+    expect tab.is_visible(match change {
+      :reworded | :reworded_and_back | :retagged => please_read("1.2")
+      :pasted => please_read("1.1 to 1.3, 1.7")
+      :moved_in | :request_withdrawn => please_read("1.3")
+      :split => please_read("1.2 to 1.3")
+      :readdressed => "Davi's address has changed to mal@example.com. If that's right, press again."
+      :readdressed_and_back =>
+        "Davi's address has changed to davi@example.com. If that's right, press again."
+      :reworded_and_readdressed =>
+        "Davi's address has changed to mal@example.com. {please_read("1.2")}"
+    })
+
+    tab.click(button)
+    expect story.entries(one).all(it => (it.client.answer is :agreed) != it.has_request)
+  })
+}
+
+test "a press from a screen that was offline for a change is stopped just once too" {
+  play(() => {
+    (story, one, _, _) = settled_story()
+    passage = story.write(one, "I read.", [])
+    tab = reading(story, one)
+    tab.set_network(:offline)
+    story.reword(passage, "I stole.")
+    tab.click(button)
+    tab.set_network(:ok)
+    wait(20s)
+    expect tab.is_visible(please_read("1.1")) and tab.is_visible("I stole.")
+    expect printed(story).is_empty()
+    tab.click(button)
+    expect printed(story) == ["I stole."]
+  })
+}
+
+test "the client's own answers, and changes to what it doesn't cover, don't stop a press" {
+  play(() => {
+    (story, one, rosa, _) = settled_story()
+    [kept, _, doubted, dropped, checked] =
+      ["A.", "B.", "C.", "D.", "E."].map(text => story.write(one, text, [rosa.id])) else never
+    uma = story.add_relative("Uma")
+    tab = reading(story, one)
+    tab.click("Release 1.1, and decide later")
+    tab.click("Agree and release 1.2")
+    tab.click("Ask for a change to 1.3")
+    tab.type(request_field, "Not so.")
+    tab.click("Send request")
+    tab.click("Release 1.5, and decide later")
+
+    story.reply(rosa, kept, :agreed)
+    story.reply(rosa, checked, :wants_change("Not so."))
+    story.reword(doubted, "C, then.")
+    story.wren.send(story.deleting(dropped))
+    story.wren.send(story.moving(kept, one, :end))
+    _ = story.wren.send(story.readdressing(uma, "una"))
+    wait(5s)
+    expect terms(tab) == ["This covers 1 passage, and leaves 2 unanswered passages for you."]
+    tab.click(button)
+    expect printed(story) == ["A."]
+  })
+}
+
+test "a button that a change has brought is stopped, unless the chapter had always been empty" {
+  play(() => {
+    (story, one, _, _) = settled_story()
+    tab = reading(story, one)
+    passage = story.write(one, "I read.", [])
+    wait(5s)
+    tab.click(button)
+    expect printed(story) == ["I read."]
+
+    if each(true, false) {
+      story.reword(passage, "I stole.")
+    } else {
+      story.wren.send(story.deleting(passage))
+      wait(5s)
+      _ = story.write(one, "I stole.", [])
+    }
+
+    wait(5s)
+    tab.click(button)
+    expect tab.is_visible(please_read("1.1")) and printed(story).is_empty()
+  })
+}

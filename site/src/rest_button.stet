@@ -1,33 +1,51 @@
 // The client's button at the foot of a chapter.
-import calls { Seen }
+import calls { CallError, Seen }
 import drafts
 import icons { Icon }
 import widgets/toasts
 import ../../src/family { Member }
 import ../../src/manuscript { Entry, Section }
-import ../../src/rest { Covered, Rest }
+import ../../src/rest
+import ./noticed { Noticed, tagged_in }
 import ./reply_parts { request_draft }
 
 // `asking` has the passages whose form for a request is open.
 pub view RestButton(memoir_id: Text, chapter: Section, members: List<Member>, asking: Set<Text>) {
-  live covered = chapter.entries.filter(it => is_open(it) and not is_typing(it.id, asking))
+  live open = open_entries(chapter)
+  live covered = @open.filter(it => not is_typing(it.id, asking))
   live left = chapter.entries.count(it => it.version.client_answer is :awaited) - @covered.size
-  live tagged = Set.of(@covered.flat_map(it => it.version.content.tagged))
+  var noticed = Noticed(open_entries(chapter), members)
+
+  // Until the first passages come, the client can't have read anything else in their place.
+  var has_had_passages = not chapter.entries.is_empty()
+
+  task watch_for_changes {
+    restart on chapter, members
+
+    if @has_had_passages {
+      @noticed.forget_changes(@open, members)
+    } else {
+      (@noticed, @has_had_passages) = (Noticed(@open, members), not chapter.entries.is_empty())
+    }
+  }
+
+  // The refusal can come before the screen has the change, so this asks for the chapter itself.
+  fn explain(refusal: CallError) -> CallError {
+    if refusal.code != "changed_elsewhere" { return refusal }
+    latest = await Server.manuscript.chapter(memoir_id, chapter.id)
+    family = await Server.family.list(memoir_id)
+    to_cover = open_entries(latest).filter(it => not is_typing(it.id, asking))
+    message = @noticed.catch_up(latest.entries, to_cover, family) else return refusal
+    CallError { ..refusal, message }
+  }
 
   fn agree() {
-    shown = Rest {
-      passages: @covered.map(it => Covered {
-        id: it.id,
-        revision: it.revision,
-        is_released: it.version.is_released,
-      }),
-      addresses: Map.of(
-        members.filter(it => @tagged.has(it.id)),
-        it => (copy it.id, Text("{it.details.email}")),
-      ),
+    // allow(unchecked-edit): `noticed` catches a refresh
+    seen = Seen.of(@noticed.rest(@covered, members))
+    count = await Server.rest.agree(memoir_id, chapter.id, seen) catch refusal {
+      fail await explain(refusal)
     }
 
-    count = await Server.rest.agree(memoir_id, chapter.id, Seen.of(shown))
     toasts.show("You agreed to {count.with_noun("passage", "passages")}.", kind: :success)
   }
 
@@ -40,7 +58,7 @@ pub view RestButton(memoir_id: Text, chapter: Section, members: List<Member>, as
             "This covers {@covered.size.with_noun("passage", "passages")}, and leaves "
             "{@left.with_noun("unanswered passage", "unanswered passages")} for you."
           </p>
-          for member in members if member.status is :not_invited and @tagged.has(member.id) {
+          for member in tagged_in(@covered, members) if member.status is :not_invited {
             <p class="muted">"It will invite {member.details.name} at {member.details.email}."</p>
           }
         </div>
@@ -54,8 +72,9 @@ pub view RestButton(memoir_id: Text, chapter: Section, members: List<Member>, as
   </div>
 }
 
-fn is_open(entry: Entry) -> Bool {
-  entry.version.client_answer is :awaited and not entry.has_request
+// Those that the press covers, unless the client is typing a request.
+fn open_entries(chapter: Section) -> List<Entry> {
+  chapter.entries.filter(it => it.version.client_answer is :awaited and not it.has_request)
 }
 
 // A draft stays on the screen where it was typed, even if its passage moves to another chapter.
