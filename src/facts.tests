@@ -22,6 +22,7 @@ type Step =
   | client_answers(Slot, agrees: Bool)
   | release(Slot, also_agree: Bool)
   | take_back(Slot)
+  | agree_to_rest(chapter: Slot)
   | reply(Slot, Who, agrees: Bool)
   | all_agree(Slot)
   | paste(after: Slot, Tags)
@@ -65,6 +66,8 @@ fn Plain.hear(edit self, name: Str, verdict: Verdict) {
 fn Plain.all_requests(self) -> List<(Text, Text)> {
   @carried + @requests.map((name, note) => (copy name, copy note))
 }
+
+fn Plain.is_in_the_rest(self) -> Bool { @client_agrees is none and @all_requests().is_empty() }
 
 fn Plain.agrees(self, who: Who) -> Bool? {
   last = try @said.get(who)
@@ -171,6 +174,23 @@ fn Scene.take_step(edit self, step: Step) {
       story.cora.send(Server.decisions.take_back(story.id, @passages[at].saved.id))
       @passages[at].is_released = false
     }
+    :agree_to_rest(chapter) => {
+      id = copy @chapter_ids[Int(chapter)]
+      (all, covered) = (@in_chapter(id), @in_chapter(id).filter(it => it.is_in_the_rest()))
+      for plain in all {
+        if plain.is_in_the_rest() { continue }
+        expect story.cora.send(story.agreeing_to(id, [copy plain.saved])) fails e
+          and e.code == "changed_elsewhere"
+      }
+
+      expect story.cora.send(story.agreeing_to(id, covered.map(it => copy it.saved)))
+        == covered.size
+      for edit plain in @passages {
+        if plain.saved.chapter_id == id and plain.is_in_the_rest() {
+          (plain.client_agrees, plain.is_released) = (true, plain.tags is not :nobody)
+        }
+      }
+    }
     :reply(slot, who, agrees) => {
       at = @position(slot) else return
       verdict = @verdict(agrees)
@@ -254,7 +274,11 @@ fn Scene.take_step(edit self, step: Step) {
     }
   }
 
-  @passages = @chapter_ids.flat_map(id => @passages.filter(it => it.saved.chapter_id == id))
+  @passages = @chapter_ids.flat_map(id => @in_chapter(id))
+}
+
+fn Scene.in_chapter(self, id: Str) -> List<Plain> {
+  @passages.filter(it => it.saved.chapter_id == id)
 }
 
 fn Scene.position(self, slot: Slot) -> Size? {
@@ -266,7 +290,7 @@ fn Scene.compare(self) {
   today = @story.cora.send(Server.book.today(@story.id))
   overview = @story.cora.send(Server.progress.overview(@story.id))
   for i, id in @chapter_ids {
-    all = @passages.filter(it => it.saved.chapter_id == id)
+    all = @in_chapter(id)
     cleared = all.filter(it => it.is_cleared()).map(it => copy it.text)
     printed = today.chapters[i]
     expect printed.passages == cleared and printed.left_out == all.size - cleared.size
@@ -279,6 +303,9 @@ fn Scene.compare(self) {
       carried =
         entry.earlier.flat_map(it => it.requests.map(request => (copy it.name, Text(request.note))))
       expect carried.sorted() == all[at].carried.sorted()
+      expect entry.has_request == not all[at].all_requests().is_empty()
+      expect (entry.version.client_answer is :awaited) == (all[at].client_agrees is none)
+      expect entry.version.is_released == all[at].is_released
     }
   }
 
@@ -329,5 +356,25 @@ test "a request that's carried through splits and joins agrees with the model" w
     }
 
     expect scene.passages.map(it => it.carried.size) == [3]
+  })
+}
+
+test "the rest of a chapter agrees with the model, as requests come and go" with scenarios {
+  play(() => {
+    var scene = Scene()
+    steps: List<Step> = [
+      :reply(:first, :tom, false), :revise(:first, :hummed, :rosa), :write(:both),
+      :agree_to_rest(:first), :split(:first), :revise(:last, :sang, :nobody),
+      :agree_to_rest(:first), :revise(:first, :sang, :both), :release(:first, false),
+      :reply(:first, :tom, true), :take_back(:first), :agree_to_rest(:last), :agree_to_rest(:first),
+      :restart,
+    ]
+
+    for step in steps {
+      scene.take_step(step)
+      scene.compare()
+    }
+
+    expect scene.passages.map(it => it.client_agrees) == [some(true), none, some(true)]
   })
 }

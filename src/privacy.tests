@@ -59,6 +59,7 @@ test "a relative can't tell what's done to a passage about someone else" {
     toms = story.write(song.chapter_id, "Tom stayed.", [tom.id])
     _ = worlds.secretly(owner: story.cora, outsiders: [copy rosa.user], () => match deed {
       :release => story.cora.post_call(story.releasing(toms))
+      :agree_to_rest => story.cora.post_call(story.agreeing_to(song.chapter_id, [toms]))
       :reword => story.wren.post_call(story.revising(toms, "Tom left.", [tom.id]))
       :delete => story.wren.post_call(story.deleting(toms))
     })
@@ -69,7 +70,7 @@ test "a relative can't tell what's done to a passage about someone else" {
   })
 }
 
-type Deed = release | reword | delete
+type Deed = release | agree_to_rest | reword | delete
 
 type Reshaping = paste | move | move_chapter | split | join
 
@@ -184,6 +185,7 @@ test "a relative can't tell that mail is waiting for another" {
 // These need arguments that agree with one another, which the test can't always make up.
 fn try_each_write(story: Story, rosa: Relative, song: Written) {
   _ = rosa.user.post_call(story.answering(song, :agreed))
+  _ = rosa.user.post_call(story.agreeing_to(song.chapter_id, [song]))
   _ = rosa.user.post_call(story.revising(song, "Mine.", []))
   _ = rosa.user.post_call(story.deleting(song))
   _ = rosa.user.post_call(story.splitting(song, "Rosa"))

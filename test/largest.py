@@ -1,5 +1,6 @@
 #!/usr/bin/env python3
-# Fills an account on the built server, reshapes its draft, releases a passage to a crowd, and deletes the memoir.
+# Fills an account on the built server, reshapes its draft, releases a passage to a crowd, agrees to whole chapters,
+# and deletes the memoir.
 import http.client, json, os, re, subprocess, tempfile, time, uuid
 
 RELATIVES = 1_000
@@ -62,6 +63,22 @@ def reshape(wren, cora, memoir, crowd):
     joined = entries()[0]
     assert joined["version"]["content"] == version["content"] and len(joined["earlier"][0]["requests"]) == 1
     wren.call("chapters/move", memoir_id=memoir, id=chapter)
+    return chapter
+
+
+def agree_to_rest(cora, memoir, chapter):
+    entries = lambda: cora.call("manuscript/chapter", memoir_id=memoir, id=chapter)["entries"]
+    covered = [it for it in entries() if it["version"]["client_answer"] == "awaited" and not it["has_request"]]
+    versions = [it["version"] for it in covered]
+    seen = {
+        "passages": [{"id": it["id"], "revision": it["revision"], "is_released": False} for it in covered],
+        "addresses": {id: address for it in versions for id, address in zip(it["content"]["tagged"], it["addresses"])},
+    }
+
+    count = cora.call("rest/agree", memoir_id=memoir, chapter_id=chapter, seen=seen)
+    assert count == len(covered)
+    assert all((it["version"]["client_answer"] == "agreed") != it["has_request"] for it in entries())
+    return count
 
 
 def play(log):
@@ -78,7 +95,7 @@ def play(log):
     place = {"memoir_id": memoir, "chapter_id": chapter}
     wren.call("passages/add", **place, content={"text": "Everyone came.", "tagged": crowd})
     [entry] = cora.call("manuscript/chapter", memoir_id=memoir, id=chapter)["entries"]
-    reshape(wren, cora, memoir, crowd)
+    pasted = reshape(wren, cora, memoir, crowd)
     for text in ["😀" * 10_000, "x" * 500]:
         while wren.post("passages/add", **place, content={"text": text, "tagged": []})[0] == 200:
             pass
@@ -88,6 +105,10 @@ def play(log):
     awaited = wren.call("progress/overview", memoir_id=memoir)["awaited"]
     assert sum(it.get("obstacle") == "mail_waiting" for it in awaited) == RELATIVES - 100
     eventually(lambda: log().count("Dear Kin") == 100)
+
+    assert agree_to_rest(cora, memoir, pasted) == 500
+    assert agree_to_rest(cora, memoir, chapter) > 600
+    assert log().count("Dear Kin") == 100
 
     wren.call("memoirs/delete", memoir_id=memoir, title="Salt")
     assert cora.call("memoirs/mine") == []
