@@ -17,6 +17,7 @@ import ./passages { Content, Paste }
 import ./progress
 import ./reading { Excerpt }
 import ./reshaping { Pair }
+import ./rest { Rest }
 import ./saved/outline { Place, Title }
 import ./saved/persons { client_id, writer_id }
 import ./saved/wording { Reply, Verdict }
@@ -183,6 +184,7 @@ pub type Call =
   | progress_remind(Text)
   | reshaping_split(Text, Seen<Content>, Text)
   | reshaping_join(Seen<Pair>)
+  | rest_agree(Text, Seen<Rest>)
 
 fn make(call: Call, user: User, edit db: State, edit tx: Tx, memoir_id: Text) {
   match call {
@@ -218,6 +220,7 @@ fn make(call: Call, user: User, edit db: State, edit tx: Tx, memoir_id: Text) {
     :reshaping_split(id, seen, start) =>
       _ = reshaping.split(user, edit db, memoir_id, id, seen, start)
     :reshaping_join(seen) => _ = reshaping.join(user, edit db, memoir_id, seen)
+    :rest_agree(id, seen) => _ = rest.agree(user, edit db, edit tx, memoir_id, id, seen)
   }
 }
 
@@ -235,7 +238,10 @@ fn Call.action(self) -> Action {
       | :passages_delete(_, _)
       | :reshaping_split(_, _, _)
       | :reshaping_join(_) => :write
-    :decisions_answer(_, _, _) | :decisions_release(_, _, _) | :decisions_take_back(_) => :decide
+    :decisions_answer(_, _, _)
+      | :decisions_release(_, _, _)
+      | :decisions_take_back(_)
+      | :rest_agree(_, _) => :decide
     :memoirs_delete(_) => :delete
     else => :read_everything
   }
@@ -372,6 +378,32 @@ pub fn releasing_to_others_leaves_no_trace(
 
   spec before = db
   decisions.release(user, edit db, edit tx, memoir_id, id, seen, also_agree)
+  proof if db.seats.row((watcher, memoir_id)) is some(person_id) {
+    order.same_released_ids(before, db, memoir_id, person_id)
+  }
+}
+
+pub fn agreeing_to_the_rest_for_others_leaves_no_trace(
+  watcher: Text,
+  user: User,
+  edit db: State,
+  edit tx: Tx,
+  memoir_id: Text,
+  chapter_id: Text,
+  seen: Seen<Rest>,
+) {
+  proved require look_alike(db, db, watcher, memoir_id)
+
+  // Each passage either isn't about them, or is one that they already have.
+  proved require db.seats.row((watcher, memoir_id)) is some(person_id)
+    and every it in seen.value.passages {
+      it.is_released or facts.passage(db, memoir_id, it.id)?.tagged.has(person_id) != true
+    }
+
+  claim if succeeds { look_alike(old db, db, watcher, memoir_id) }
+
+  spec before = db
+  _ = rest.agree(user, edit db, edit tx, memoir_id, chapter_id, seen)
   proof if db.seats.row((watcher, memoir_id)) is some(person_id) {
     order.same_released_ids(before, db, memoir_id, person_id)
   }

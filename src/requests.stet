@@ -24,19 +24,28 @@ pub fn beside(db: State, writer: Viewer, passage_ids: [Text]) -> Map<Text, List<
 
 // Whether anyone's request is shown beside this passage, whatever words it was about.
 pub fn has_any(db: State, viewer: Viewer, passage_id: Str) -> Bool {
-  not authors(db, viewer, passage_id).is_empty()
+  claim if viewer.role() is not :relative and not result {
+    every person_id: Text {
+      db.carried.row((viewer.memoir_id, passage_id, person_id)) is none
+        and facts.reply(db, viewer.memoir_id, passage_id, person_id)?.verdict
+          is not some(:wants_change(_))
+    }
+  }
+
+  not access.objectors(db, viewer, passage_id).is_empty()
+    or not carried_authors(db, viewer, passage_id).is_empty()
 }
 
-fn authors(db: State, viewer: Viewer, passage_id: Str) -> List<Text> {
-  claim if viewer.role() is not :relative {
+fn authors(db: State, writer: Viewer, passage_id: Str) -> List<Text> {
+  claim if writer.role() is :writer {
     every person_id: Text, request: Request {
-      if facts.is_beside(db, viewer.memoir_id, passage_id, person_id, request) {
+      if facts.is_beside(db, writer.memoir_id, passage_id, person_id, request) {
         result.has(person_id)
       }
     }
   }
 
-  access.objectors(db, viewer, passage_id) + carried_authors(db, viewer, passage_id)
+  access.objectors(db, writer, passage_id) + carried_authors(db, writer, passage_id)
 }
 
 fn all_made_by(db: State, writer: Viewer, passage_ids: [Text], author_id: Str) -> List<Request> {

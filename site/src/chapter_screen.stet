@@ -96,7 +96,13 @@ view ChapterScreen(
   if @is_writer {
     <NewPassageForm memoir_id={memoir_id} chapter_id={id} members={@members}/>
   } else {
-    <RestButton key={id} memoir_id={memoir_id} chapter={@chapter} members={@members} asking={@asking}/>
+    <RestButton
+      key={id}
+      memoir_id={memoir_id}
+      chapter={@chapter}
+      members={@members}
+      asking={@asking}
+    />
   }
   <Neighbors memoir_id={memoir_id} headings={@headings} number={@chapter.number}/>
 }
