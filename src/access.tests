@@ -86,7 +86,8 @@ fn set_up_users(name: Str) -> Customer {
   [rosa_id, tom_id, uma_id, left_id] =
     ["rosa", "tom", "uma", "left"].map(it => story.add_relative("{it}-{name}")) else never
   home = story.add_chapter("Home {name}")
-  story.release(story.write(home, "We ate {name}.", [rosa_id, uma_id, left_id]))
+  meal = story.write(home, "We ate {name}.", [rosa_id, uma_id, left_id])
+  story.release(meal)
   toms = story.write(home, "Tom came {name}.", [tom_id])
   story.release(toms)
   joined("uma-{name}").send(Server.account.change_password("a-password", "a-password"))
@@ -101,6 +102,9 @@ fn set_up_users(name: Str) -> Customer {
   removing_tom = cora.new_call(story.removing(tom_id))
   wren.send(story.deleting(toms))
   change_everything(story, name, rosa)
+
+  // The search seldom manages to replay a reply that many earlier steps lead up to.
+  story.reply(rosa, meal, :agreed)
   Customer {
     people: [wren, cora, rosa.user, uma],
     staff: [copy admin, copy clerk],
@@ -127,6 +131,9 @@ fn change_everything(story: Story, name: Str, rosa: Relative) {
     story.wren.send(Server.memoirs.start("Spare {name}", "cora-{name}", address("cora-{name}")))
   story.cora.send(Server.invitations.accept(spare))
   story.wren.send(Server.memoirs.delete(spare, "Spare {name}"))
+  unwanted =
+    story.wren.send(Server.memoirs.start("Stray {name}", "cora-{name}", address("cora-{name}")))
+  story.cora.send(Server.invitations.decline(unwanted))
 
   _ = story.wren.send(
     Server.memoirs.rename(story.id, Edit<Title>.of("Salt {name}", "Oranges {name}"))
@@ -152,6 +159,7 @@ fn change_everything(story: Story, name: Str, rosa: Relative) {
     story.wren.send(story.moving(song, chapter, place))
   }
 
+  _ = story.cora.send(story.agreeing_to(chapter, [anchor]))
   story.reword(song, "We sang {name}.")
   story.cora.send(story.releasing(song, also_agree: false))
   story.cora.send(Server.decisions.take_back(story.id, song.id))
@@ -164,10 +172,4 @@ fn change_everything(story: Story, name: Str, rosa: Relative) {
   dive = story.write(chapter, "We dived {name}. We rose {name}.", [])
   (down, up) = story.split(dive, "We dived {name}.")
   _ = story.join(down, up)
-
-  rest = [
-    story.write(chapter, "We ran {name}.", [rosa.id]),
-    story.write(chapter, "I sat {name}.", []),
-  ]
-  _ = story.cora.send(story.agreeing_to(chapter, rest))
 }
