@@ -1,6 +1,6 @@
 # Am I in Your Memoir
 
-A portal for a memoir's writer, their client and the client's relatives. The writer types or pastes passages, tags the relatives in each, and can move, split and join them. The client reads everything and releases passages for checking. Each relative reads only those about them, and agrees or asks for a change. The app assembles the book that could be printed today, and shows whose reply would free the most. NOTES.md has the rules, and the open questions.
+A portal for a memoir's writer, their client and the client's relatives. The writer types or pastes passages, tags the relatives in each, and can move, split and join them. The client reads everything and releases passages for checking, one at a time or the rest of a chapter with one press. Each relative reads only those about them, and agrees or asks for a change. The app assembles the book that could be printed today, and shows whose reply would free the most. NOTES.md has the rules, and the open questions.
 
 It's written in Stet, and starts with no settings. Create an account and start a memoir: `stet run` prints the codes and invitations that it would mail. The tests and `--watch` need Node 22.15 or later.
 
@@ -13,6 +13,7 @@ It's written in Stet, and starts with no settings. Create an account and start a
 - **Whoever reads an address is taken to be that person.** A stranger who accepts at the client's address reads everything until the writer deletes the memoir. The client can move a relative's invitation to an address of their own, which the Family page then shows.
 - **An untagged or retyped passage escapes an objection.** The client is shown the objection after an untagging, a split or a join, but not after a retyping. The relative is told of none of these.
 - **A paste has to fit in a request of 2 MB with its tags.** The longest text leaves room for about 80 tags on each of 500 pieces.
+- **"Agree and release the rest" has to fit in such a request too,** which leaves room for about 25,000 passages in a chapter. It can't know of a request that's being typed on another device.
 - **Several accounts can fill the server.** Anyone may join, the limits on storage and mail are for each account, and replies aren't limited.
 - **Deleting a memoir doesn't reach copies.** It can stay in the store's files for a day, and it stays in backups and downloads. Unsaved writing stays on its author's device until they sign out.
 
@@ -29,11 +30,11 @@ These are proved of the server. Each says where its proof stops.
 **What a relative is sent**
 - Their screen has just the released passages that they're tagged in, in order, each with their own reply. None of those is cleared without their yes.
 - Their screen, and whether and why a reply of theirs is refused, are the same whatever is in any other passage, anyone else's reply, the carried requests, the chapters or another relative's details. Their lists of memoirs and invitations are the same whatever the saved passages and replies are.
-- The memoir's other 26 routes each give them a fixed refusal. src/privacy.stet lists those by hand, so a new route is only tested until it's added there.
-- Someone else's reply, a new passage, a paste, a release to others, or revising, moving, splitting, joining or deleting passages that are hidden from them changes nothing on their screen. It's only tested that moving a chapter, the routes for accounts, starting a memoir and answering an invitation give nothing away, and that one memoir gives away nothing of another.
+- The memoir's other 27 routes each give them a fixed refusal. src/privacy.stet lists those by hand, so a new route is only tested until it's added there.
+- Someone else's reply, a new passage, a paste, a release to others (singly or with the rest of a chapter), or revising, moving, splitting, joining or deleting passages that are hidden from them changes nothing on their screen. It's only tested that moving a chapter, the routes for accounts, starting a memoir and answering an invitation give nothing away, and that one memoir gives away nothing of another.
 
 **Replies and changes**
-- A reply is saved as its author's own, with their verdict, and only if the words that their browser says it showed are the passage's. A release also needs the tags and addresses to be the ones that the browser says it had. A reply or a release from a screen that's up to date is always taken, however much mail has been sent. That the page sends what it really showed is only tested.
+- A reply is saved as its author's own, with their verdict, and only if the words that their browser says it showed are the passage's. A release also needs the tags and addresses to be the ones that the browser says it had. One passage's reply or release from a screen that's up to date is always taken, however much mail has been sent. That the page sends what it really showed is only tested.
 - A passage is saved with just the words and tags that the writer sent, less any space at its ends. Deleting one changes no other passage or its replies.
 - Rewording or retagging a passage changes no reply and no other passage, and leaves that one uncleared and unreleased.
 - No mutation lets someone reply for another, or to a passage that isn't open to them. Only the writer changes the manuscript, and only the client releases.
@@ -42,6 +43,12 @@ These are proved of the server. Each says where its proof stops.
 - Each saved passage is in just one place in the chapters, and only the memoir's relatives are tagged. Each person has at most one account, and each account at most one part in a memoir.
 
 That last point, and that no saved reply is to a revision that its passage hasn't reached, are proved of a new server and of every change. The proofs above rely on them to cover every saved passage. They aren't checked at run time, so they'd say nothing of rows that an upgrade had converted wrongly.
+
+**Agreeing to the rest of a chapter**
+- The press is only taken from the client, for passages in that chapter, and only if their revisions, releases and tagged addresses are the ones that the browser says it had.
+- Each of those passages gets the client's yes to its present words, and is released if it has tags. Nothing else about it changes, and nor does any other passage, reply or carried request. The count that comes back is of the passages that were sent.
+- Whatever is sent, it leaves alone a passage that the client has answered as it now stands, and one with anyone's request for a change beside it.
+- It's only tested that the press is taken when it should be, that a refused one saves nothing, and whom it mails. So is all that the page does: choosing the passages, leaving one for which a request is being typed, its counts and names, and stopping the press after a change.
 
 **Reshaping a draft**
 - A new passage or a paste goes just where the writer said, unreleased and with just the tags that they sent, and changes no other passage or reply. How a paste is divided into words for each passage, and its limits, are only tested.
@@ -52,7 +59,7 @@ That last point, and that no saved reply is to a revision that its passage hasn'
 
 **Deleting, and mail**
 - Only the writer can delete a memoir, and they always can with its title. How titles are compared is only tested. Afterward none of its chapters, passages, replies, carried requests, people or seats is left, and no other memoir, account or count of mail has changed. That its room is freed is checked on every change, and that its outbox is emptied is only tested.
-- Each of those 26 routes gives someone who has no part in a memoir one fixed refusal, whether it's another's, deleted or made up.
+- Each of those 27 routes gives someone who has no part in a memoir one fixed refusal, whether it's another's, deleted or made up.
 - Each letter that enters the outbox adds one to its sender's count for that day, which never falls or passes 100. That waiting mail goes, in order, or is dropped with a disabled account, and that a letter leaves the outbox only on the day that it was counted, are only tested.
 
 The proofs trust Stet's store, and its sign-in to say who is calling. They say nothing of how long a call takes, or of one that panics.
@@ -60,11 +67,11 @@ The proofs trust Stet's store, and its sign-in to say who is calling. They say n
 **Checked at run time, on every change:** only staff can change someone else's account, and whatever is added to the passages, chapters, people or carried requests counts toward its author's limit. The proved rules about who may enter, write, release, reply and delete, first invitations, carried requests and the count of mail are checked then too.
 
 **Only tested:** the page, the rest of the mail, accounts, and the writer's and the client's view of a chapter. Besides scenes of each screen:
-- src/access.tests tries every route from another memoir, and as each role that may not use it, apart from a release, which src/privacy.tests tries as each role. It also searches for a request that panics.
-- src/privacy.tests plays scenes with and without a hidden passage, reply, carried request, reshaping, refusal or waiting mail, and compares what each route sends a relative, apart from the one that sets a password. It also has people act at once.
+- src/access.tests tries every route from another memoir, and as each role that may not use it, apart from a release and the rest of a chapter, which src/privacy.tests and src/rest.tests try as each role. It also searches for a request that panics.
+- src/privacy.tests plays scenes with and without a hidden passage, reply, carried request, reshaping, refusal or waiting mail, and compares what each route sends a relative, apart from the one that sets a password. It also has people act at once, as src/rest.tests does.
 - src/writing.tests leaves each form for long text in each way, and checks that the writing comes back. src/pasting.tests does that for a paste.
 - src/facts.tests compares the server with a plain model of the rules, over generated steps and restarts. src/letters.tests does that for waiting mail, src/family.tests for moved invitations, and share/pasting.tests for dividing a paste.
-- test/largest.py, which needs Python 3.8, fills an account on the built server, makes the largest paste, split and join, releases to 1,000 relatives and deletes the memoir.
+- test/largest.py, which needs Python 3.8, fills an account on the built server, makes the largest paste, split and join, releases to 1,000 relatives, agrees to the rest of two long chapters and deletes the memoir.
 
 The page uses Stet's data table, diff view, dialogs, menus, toasts, drafts and MultiSelect, and extra/sortable for the chapters. It leaves out tabs, since each screen has an address. Passages move by a dialog and not by extra/sortable, which doesn't suit a list of hundreds, and can't reach a chapter that's on another screen.
 
