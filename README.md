@@ -18,49 +18,51 @@ It's written in Stet, and starts with no settings. Create an account and start a
 - **Deleting a memoir doesn't reach copies.** It can stay in the store's files for a day, and it stays in backups and downloads. Unsaved writing stays on its author's device until they sign out.
 
 ## What's proved, and what's tested
-These are proved of the server. Each says where its proof stops.
+These are proved of the server. Each says where its proof stops, and three gaps apply to them all:
+- **They go by the tags.** Nothing proves that a passage's tags are the people whom it mentions. The search for names, which tags a paste and warns of a missing tag, is only tested, and it can miss a relative or pick the wrong one (REVIEWS.md).
+- **They go by what the browser sends.** It's only tested that the page shows what the server gave it, and sends what was really shown or chosen. That includes the printout and the download.
+- **Most don't promise that a change is taken.** That's only tested, unless the rule says "always" or "just when". Even then, a full server or a failed check at run time can stop it.
 
 **The book and the overview**
-- The book has every cleared passage, in order, and no other. A cleared passage has a yes to just those words from the client and everyone tagged. The client's yes is from since the last change of words or tags, and if anyone is tagged, the passage is still released.
+- The book has every cleared passage, in order, and no other. A cleared passage has a yes to just those words from the client and everyone tagged. The client said yes after the last change of words or tags. If anyone is tagged, the passage is still released.
 - A chapter is called ready just when it has passages and the book prints them all. For a passage that isn't cleared, which stage it's said to be at is only tested.
-- The ranking lists everyone who is awaited, in order, with the right counts of the saved passages. An awaited yes clears a passage just when it was counted as one that it would free.
+- The ranking lists everyone who is awaited, in order, with the right counts of the saved passages. A yes from someone who is awaited clears a passage just when the ranking counted it as one that they would free.
 - For as long as a memoir exists, its writer and client get the book and the overview, and nobody else does. The cover, and the names in the ranking, are only tested.
-- The overview marks someone as free to remind just when a reminder to them would be taken. Both ask one function what's in the way, and that function and the button are only tested.
+- The overview marks someone as free to remind just when a reminder to them would be taken. What holds a reminder back, such as a mail in the last day, is only tested.
 
 **What a relative is sent**
 - Their screen has just the released passages that they're tagged in, in order, each with their own reply. None of those is cleared without their yes.
 - Their screen, and whether and why a reply of theirs is refused, are the same whatever is in any other passage, anyone else's reply, the carried requests, the chapters or another relative's details. Their lists of memoirs and invitations are the same whatever the saved passages and replies are.
 - The memoir's other 27 routes each give them a fixed refusal. src/privacy.stet lists those by hand, so a new route is only tested until it's added there.
-- Someone else's reply, a new passage, a paste, a release to others (singly or with the rest of a chapter), or revising, moving, splitting, joining or deleting passages that are hidden from them changes nothing on their screen. It's only tested that moving a chapter, the routes for accounts, starting a memoir and answering an invitation give nothing away, and that one memoir gives away nothing of another.
+- Someone else's reply, a new passage, a paste, a release to others (singly or with the rest of a chapter), or revising, moving, splitting, joining or deleting passages that are hidden from them changes nothing on their screen. That isn't proved of any other change, such as taking back a passage, moving a chapter or editing the family. It's only tested that the routes for accounts, starting a memoir and answering an invitation give nothing away, and that one memoir gives away nothing of another.
 
 **Replies and changes**
-- A reply is saved as its author's own, with their verdict, and only if the words that their browser says it showed are the passage's. A release also needs the tags and addresses to be the ones that the browser says it had. One passage's reply or release from a screen that's up to date is always taken, however much mail has been sent. That the page sends what it really showed is only tested.
+- A reply is saved as its author's own, with their verdict, and only if the words that their browser says it showed are the passage's. A release also needs the tags and addresses to be the ones that the browser says it had. One passage's reply or release from a screen that's up to date is always taken, however much mail has been sent.
 - A passage is saved with just the words and tags that the writer sent, less any space at its ends. Deleting one changes no other passage or its replies.
 - Rewording or retagging a passage changes no reply and no other passage, and leaves that one uncleared and unreleased.
 - No mutation lets someone reply for another, or to a passage that isn't open to them. Only the writer changes the manuscript, and only the client releases.
-- Nobody enters another's memoir without an invitation to their account's address. Only its writer and its client can invite, and only the client can redirect or remove an invited relative. Nobody who has joined is replaced by another account. That the address is really theirs, and that a release invites everyone who is tagged, are only tested.
-- No change erases where someone was first invited, or that they declined there, while they're in the memoir. That the Family page shows it is only tested.
+- Nobody enters another's memoir without an invitation to their account's address. Only its writer and its client can invite, and only the client can redirect or remove an invited relative. Nobody who has joined is replaced by another account, though the client can remove a relative who isn't tagged anywhere and add them afresh. That the address is really theirs, and that a release invites everyone who is tagged, are only tested.
+- No change erases where someone was first invited, or that they declined there, while they're in the memoir. An address that's changed before the first invitation leaves no record.
 - Each saved passage is in just one place in the chapters, and only the memoir's relatives are tagged. Each person has at most one account, and each account at most one part in a memoir.
 
-That last point, and that no saved reply is to a revision that its passage hasn't reached, are proved of a new server and of every change. The proofs above rely on them to cover every saved passage. They aren't checked at run time, so they'd say nothing of rows that an upgrade had converted wrongly.
+The other proofs rely on that last point, and on every saved reply being to a present or earlier version of its passage. Both are proved of a new server and of every change. They aren't checked at run time, so data that an upgrade had converted wrongly could break them unnoticed.
 
 **Agreeing to the rest of a chapter**
-- The press is only taken from the client, for passages in that chapter, and only if their revisions, releases and tagged addresses are the ones that the browser says it had.
+- The press is only taken from the client, for passages in that chapter, and only if their words, tags, releases and tagged addresses haven't changed from the version that the browser says it had.
 - Each of those passages gets the client's yes to its present words, and is released if it has tags. Nothing else about it changes, and nor does any other passage, reply or carried request. The count that comes back is of the passages that were sent.
 - Whatever is sent, it leaves alone a passage that the client has answered as it now stands, and one with anyone's request for a change beside it.
-- It's only tested that the press is taken when it should be, that a refused one saves nothing, and whom it mails. So is all that the page does: choosing the passages, leaving one for which a request is being typed, its counts and names, and stopping the press after a change.
+- It's only tested that a refused press saves nothing, and whom a press mails. So is the page's part: choosing the passages, leaving one for which a request is being typed, the counts and names, and stopping the press after a change.
 
 **Reshaping a draft**
-- A new passage or a paste goes just where the writer said, unreleased and with just the tags that they sent, and changes no other passage or reply. How a paste is divided into words for each passage, and its limits, are only tested.
+- A new passage or a paste is saved unreleased, at the place and with just the tags that the browser sent, and changes no other passage or reply. That a paste keeps all its words, how it's divided and its limits are only tested.
 - Moving a passage or a chapter loses and doubles no passage, and changes no words, tags, release, reply or carried request. Renaming the memoir changes no passage, reply or chapter. Where a moved thing lands is only tested.
 - A split or a join is only taken for the words and tags that the writer's browser says it showed. What it makes has all those words, less any space at the split, and just those tags. It's unreleased and has no replies, and no other passage or reply changes. Where it lands, that a split leaves words on both sides and that only neighbors are joined are only tested.
-- Every request for a change beside the old passages is saved beside each new one. No change removes one while its passage and its author are there, unless it's made by that author and they have replied to that passage. That it does go then, and that the margin shows it, are only tested.
-- That any of these is taken when it should be is only tested.
+- Every request for a change beside the old passages is saved beside each new one. While that passage and the request's author are there, only the author can remove it, and only once they've replied to the passage. That their reply does remove it is only tested.
 
 **Deleting, and mail**
-- Only the writer can delete a memoir, and they always can with its title. How titles are compared is only tested. Afterward none of its chapters, passages, replies, carried requests, people or seats is left, and no other memoir, account or count of mail has changed. That its room is freed is checked on every change, and that its outbox is emptied is only tested.
+- Only the writer can delete a memoir, and they always can with its title. How titles are compared is only tested. Afterward none of its chapters, passages, replies, carried requests or people is left, nobody has a part in it, and no other memoir, account or count of mail has changed. That its room is freed is checked on every change, and that its unsent mail is dropped is only tested.
 - Each of those 27 routes gives someone who has no part in a memoir one fixed refusal, whether it's another's, deleted or made up.
-- Each letter that enters the outbox adds one to its sender's count for that day, which never falls or passes 100. That waiting mail goes, in order, or is dropped with a disabled account, and that a letter leaves the outbox only on the day that it was counted, are only tested.
+- An account's count of invitations, notices and reminders for a day never falls or passes 100, and none is queued without adding to it. Codes to join and password links aren't counted. It's only tested that each mail is queued once and goes on the day that it was counted, and that waiting mail goes in order, or is dropped if its sender is disabled.
 
 The proofs trust Stet's store, and its sign-in to say who is calling. They say nothing of how long a call takes, or of one that panics.
 
