@@ -1,0 +1,105 @@
+// What the writer puts in a tag field is saved, or else she's told.
+import test_tabs { BrowserTab, css, role }
+import server/scenarios
+import ./helpers { Story }
+import ./main { play }
+import ./book
+
+with scenarios, test_tabs
+
+// Wren has an empty chapter open.
+data Desk { story: Story, chapter_id: Text, tab: BrowserTab }
+
+fn Desk.new() -> Desk {
+  story = Story()
+  _ = (story.add_relative("Rosa"), story.add_relative("Tom"))
+  chapter_id = story.add_chapter("One")
+  tab = story.wren.open_tab("/memoirs/{story.id}/chapters/{chapter_id}")
+  Desk { story, chapter_id, tab }
+}
+
+// The names that each passage is saved with.
+fn Desk.saved_tags(self) -> List<List<Text>> {
+  @story.entries(@chapter_id).map(entry => entry.relatives.map(it => Text(it.name)))
+}
+
+fn Desk.refusals(self) -> List<Text> { @tab.texts(css(".field-error")) }
+
+fn Desk.leave_typed(self, field: Str, typed: Str) {
+  @tab.type(field, typed)
+  @tab.press("tab")
+}
+
+fn Desk.pick(self, field: Str, name: Str) {
+  @tab.type(field, name)
+  @tab.click(role(:option, name))
+}
+
+const new_tags = "New passage: relatives mentioned"
+
+test "a name that's typed and not picked stops a new passage" {
+  play(() => {
+    desk = Desk()
+    tab = desk.tab
+    tab.type("New passage", "My sister lied.")
+    desk.leave_typed(new_tags, "Rosa")
+    tab.click("Add passage")
+    expect desk.saved_tags().is_empty()
+    expect desk.refusals() == ["“Rosa” isn't a tag yet. Pick a relative or clear the field."]
+    expect tab.value("New passage") == "My sister lied." and tab.value(new_tags) == "Rosa"
+
+    desk.pick(new_tags, "Rosa")
+    tab.click("Add passage")
+    expect desk.saved_tags() == [["Rosa"]] and desk.refusals().is_empty()
+  })
+}
+
+test "Enter after a stranger's name is refused, until the field is empty or has only spaces" {
+  left = each("", "  ", "\u{a0}\u{3000}")
+  play(() => {
+    desk = Desk()
+    desk.tab.type("New passage", "My sister lied.")
+    desk.tab.type(new_tags, "Zoe")
+    desk.tab.press("enter")
+    expect desk.saved_tags().is_empty() and desk.tab.has_text(css(".field-error"), "“Zoe”")
+
+    desk.leave_typed(new_tags, left)
+    desk.tab.click("Add passage")
+    expect desk.saved_tags() == [[]]
+  })
+}
+
+test "a name that's typed and not picked keeps the editor open" {
+  play(() => {
+    desk = Desk()
+    (story, tab) = (desk.story, desk.tab)
+    story.cora.send(story.answering(story.write(desk.chapter_id, "My sister lied.", []), :agreed))
+    tab.reload()
+    tab.click("Edit 1.1")
+    desk.leave_typed("Wording of 1.1: relatives mentioned", "Rosa")
+    tab.click("Save")
+    expect tab.is_visible("Wording of 1.1") and tab.has_text(css(".field-error"), "“Rosa”")
+
+    desk.pick("Wording of 1.1: relatives mentioned", "Rosa")
+    tab.click("Save")
+    expect desk.saved_tags() == [["Rosa"]]
+    expect story.cora.send(Server.book.today(story.id)).chapters[0].passages.is_empty()
+  })
+}
+
+test "a name that's left in one piece's field stops the whole paste, and the piece is named" {
+  play(() => {
+    desk = Desk()
+    desk.tab.click("Paste text at the start")
+    desk.tab.paste("Text to paste", "One.\nTwo.\nThree.")
+    desk.leave_typed("Piece 2: relatives mentioned", "Rosa")
+    desk.tab.click("Add 3 passages")
+    expect desk.saved_tags().is_empty()
+    expect desk.refusals()
+      == ["Piece 2: “Rosa” isn't a tag yet. Pick a relative or clear the field."]
+
+    desk.pick("Piece 2: relatives mentioned", "Rosa")
+    desk.tab.click("Add 3 passages")
+    expect desk.saved_tags() == [[], ["Rosa"], []]
+  })
+}
