@@ -103,3 +103,56 @@ test "a name that's left in one piece's field stops the whole paste, and the pie
     expect desk.saved_tags() == [[], ["Rosa"], []]
   })
 }
+
+table Form  | label: Str                 | submit: Str {
+  new       | "New passage"              | "Add passage"
+  insertion | "New passage at the start" | "Insert passage"
+  editor    | "Wording of 1.1"           | "Save"
+  paste     | "Piece 1"                  | "Add 1 passage"
+}
+
+type Step = type_name | type_spaces | pick | backspace | escape | leave | reword
+type Steps = List<Step> where it.size <= 5
+
+test "whatever is done in a tag field, a save has all that it shows or quotes what's left over" (
+  form: Form,
+  steps: Steps,
+) {
+  set_time_limit(2m)
+  play(() => {
+    desk = Desk()
+    (tab, field) = (desk.tab, "{form.label}: relatives mentioned")
+    _ = desk.story.write(desk.chapter_id, "Earlier.", [])
+    tab.reload()
+    match form {
+      :new => {}
+      :insertion => tab.click("Insert a passage at the start")
+      :editor => tab.click("Edit 1.1")
+      :paste => tab.click("Paste text at the start")
+    }
+
+    words = if form is :paste { "Text to paste" } else { form.label }
+    tab.type(words, "Lies")
+    for step in steps {
+      match step {
+        :type_name => tab.type(field, "Rosa")
+        :type_spaces => tab.type(field, "  ")
+        :pick => if tab.count(css(".chip")) == 0 { desk.pick(field, "Tom") }
+        :backspace => tab.press_in(field, "backspace")
+        :escape => tab.press_in(field, "escape")
+        :leave => tab.press_in(field, "tab")
+        :reword => tab.press_in(words, "s")
+      }
+    }
+
+    (left, chips) = (tab.value(field), tab.count(css(".chip")))
+    tab.press_in(form.submit, "enter")
+    saved = desk.story.entries(desk.chapter_id).filter(it => it.version.content.text != "Earlier.")
+    if left.is_blank() {
+      expect saved.map(it => it.relatives.size) == [chips]
+    } else {
+      expect saved.is_empty() and tab.value(field) == left
+      expect tab.has_text(css(".field-error"), "“{left.trim()}”")
+    }
+  })
+}
