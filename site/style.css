@@ -22,6 +22,9 @@ main.flow.narrow { max-width: 46rem }
 .field { gap: 0.35rem }
 .field > .field-error { margin-block: 0 }
 
+/* A tag field's refusal is put inside its box, where it needs a line to itself. */
+[role=combobox] ~ .field-error { flex-basis: 100%; padding-inline: 0.5rem; overflow-wrap: anywhere }
+
 .eyebrow {
   color: var(--muted-foreground);
   font-size: 0.78rem;

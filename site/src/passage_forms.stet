@@ -1,7 +1,9 @@
 // The writer's forms, which add a passage and revise one.
+import browser
 import drafts
 import editing { Draft }
 import text_search
+import unicode
 import widgets/combobox { MultiSelect, Option }
 import ../../src/family { Member }
 import ../../src/manuscript { Entry }
@@ -109,14 +111,28 @@ view ContentFields(
   />
 }
 
+// While it holds a name that hasn't been picked, the form that it's in can't be sent.
 pub view TagField(
   label: Str,
   text: Str,
   tagged: List<Text>,
   members: List<Member>,
+  refusal_prefix: Str = "",
   on.change: List<Text>,
 ) {
   var search = ""
+  var input: HTMLInputElement? = none
+  live refusal = if unicode.trim(@search).is_empty() {
+    ""
+  } else {
+    "{refusal_prefix}“{unicode.trim(@search)}” isn't a tag yet. Pick a relative or clear the field."
+  }
+
+  task hold_form {
+    restart on @refusal
+
+    if @input is some(field) { field.set_custom_validity(@refusal) }
+  }
 
   // A paste has hundreds of these, so each lists the relatives only once it's used.
   var is_used = false
@@ -130,6 +146,7 @@ pub view TagField(
     options={@relatives
       .map(it => option_for(members, it.id))
       .filter(it => text_search.contains(it.label, @search))}
+    on.mount={@input = element.as<HTMLInputElement>()}
     on.focus={@is_used = true}
     on.search={@search = value}
     on.change={on.change(value.map(option => option.value))}

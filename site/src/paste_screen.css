@@ -2,5 +2,5 @@
 .piece { --gap: 0.5rem; padding-top: 1rem; border-top: 1px solid var(--border) }
 .piece p { margin: 0 }
 
-/* A refusal at the field says the same. */
-form:has(:global(.field-error)) .alert { display: none }
+/* A refusal at the text's field says the same. */
+form:has(> :global(.field-error)) .alert { display: none }

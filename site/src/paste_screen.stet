@@ -145,6 +145,7 @@ view Piece(
       text={text}
       tagged={tagged}
       members={members}
+      refusal_prefix="Piece {number}: "
       on.change={on.change(value)}
     />
   </div>
