@@ -1,6 +1,6 @@
 // What the writer puts in a tag field is saved, or else she's told.
 import test_tabs { BrowserTab, css, role }
-import server/scenarios
+import server/scenarios { wait }
 import ./helpers { Story }
 import ./main { play }
 import ./book
@@ -111,6 +111,26 @@ table Form  | label: Str                 | submit: Str {
   paste     | "Piece 1"                  | "Add 1 passage"
 }
 
+fn Form.words_field(self) -> Str {
+  if self is :paste { "Text to paste" } else { @label }
+}
+
+fn Form.tag_field(self) -> Text { "{@label}: relatives mentioned" }
+
+// Types some words in this form, in a chapter that has one passage.
+fn Desk.begin(self, form: Form) {
+  _ = @story.write(@chapter_id, "Earlier.", [])
+  @tab.reload()
+  match form {
+    :new => {}
+    :insertion => @tab.click("Insert a passage at the start")
+    :editor => @tab.click("Edit 1.1")
+    :paste => @tab.click("Paste text at the start")
+  }
+
+  @tab.type(form.words_field(), "Lies")
+}
+
 type Step = type_name | type_spaces | pick | backspace | escape | leave | reword
 type Steps = List<Step> where it.size <= 5
 
@@ -121,18 +141,8 @@ test "whatever is done in a tag field, a save has all that it shows or quotes wh
   set_time_limit(2m)
   play(() => {
     desk = Desk()
-    (tab, field) = (desk.tab, "{form.label}: relatives mentioned")
-    _ = desk.story.write(desk.chapter_id, "Earlier.", [])
-    tab.reload()
-    match form {
-      :new => {}
-      :insertion => tab.click("Insert a passage at the start")
-      :editor => tab.click("Edit 1.1")
-      :paste => tab.click("Paste text at the start")
-    }
-
-    words = if form is :paste { "Text to paste" } else { form.label }
-    tab.type(words, "Lies")
+    (tab, words, field) = (desk.tab, form.words_field(), form.tag_field())
+    desk.begin(form)
     for step in steps {
       match step {
         :type_name => tab.type(field, "Rosa")
@@ -153,6 +163,27 @@ test "whatever is done in a tag field, a save has all that it shows or quotes wh
     } else {
       expect saved.is_empty() and tab.value(field) == left
       expect tab.has_text(css(".field-error"), "“{left.trim()}”")
+    }
+  })
+}
+
+test "when a form comes back without the name that was left in it, the writer is told" {
+  (form, is_reloaded) = (each(Form.all), each(true, false))
+  play(() => {
+    desk = Desk()
+    desk.begin(form)
+    desk.leave_typed(form.tag_field(), "Zoe")
+    reminder = "A name that was typed in a tag field and not picked isn't kept, so check the tags."
+    expect not desk.tab.is_visible(reminder)
+    if is_reloaded {
+      desk.tab.reload()
+      expect desk.tab.screen().contains("“Zoe”")
+    } else {
+      address = desk.tab.address()
+      desk.tab.close()
+      wait(60h)
+      tab = desk.story.wren.open_tab(address)
+      expect tab.value(form.words_field()) == "Lies" and tab.texts(css(".reminder")) == [reminder]
     }
   })
 }
