@@ -58,7 +58,7 @@ Each memoir has one writer, one client and any number of relatives. One account 
 - A passage, a paste or a request that's been typed but not saved is kept on that device, until it's saved or canceled, or its author signs out or their session ends. If its passage, or the one that it was to follow, has left the chapter, it's listed there to copy. A paste can be given another place.
 - A chapter can only be deleted once it's empty. Deleting a passage deletes its replies.
 - To delete a memoir, the writer types its title, and is told that this can't be undone. Case matters, and extra spaces don't. Its chapters, passages, replies, people, invitations and unsent mail go, and their room is free again. Everyone then gets what they would for a memoir that never existed. Accounts stay, with their count of the day's mail, and nobody is mailed.
-- While a tag field holds anything but spaces, saving is refused. The refusal quotes that text, names the piece in a paste, and says to pick a relative or clear the field. All that was typed stays.
+- While a tag field holds anything but spaces, saving is refused. The refusal quotes that text, names the piece in a paste, and says to pick a relative or clear the field. All that was typed stays. That text isn't part of the unsaved writing that's kept on the device, and a form that comes back says so.
 - The writer and the client are warned when a passage has, as a word of its own, the first name of a relative who isn't tagged. That stops nothing.
 - On a relative's screen, one press from the top reaches their first unanswered passage, and one from any passage reaches the next, going round to the start.
 - A new, pasted or moved passage goes at a chapter's start, at its end, or just after one of its passages. That's refused if the passage is no longer in that chapter. A chapter moves to just before another, or to the end. None of this mails anyone, and nor does a split, a join or a new title.

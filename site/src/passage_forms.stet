@@ -27,6 +27,7 @@ pub view NewPassageForm(memoir_id: Text, chapter_id: Text, members: List<Member>
   >
     <ContentFields label="New passage" content={edit @draft} members={members}/>
     <drafts.Autosave name="new passage"/>
+    <TagReminder draft="new passage"/>
     <footer><button class="primary">"Add passage"</button></footer>
   </form>
 }
@@ -60,6 +61,7 @@ pub view InsertionForm(
   >
     <ContentFields label={label} content={edit @draft} members={members} has_focus={true}/>
     <drafts.Autosave name={insertion_draft(place)}/>
+    <TagReminder draft={insertion_draft(place)}/>
     <FormButtons submit="Insert passage" on.cancel={on.close()}/>
   </form>
 }
@@ -82,6 +84,7 @@ pub view PassageEditor(memoir_id: Text, members: List<Member>, entry: Entry, on.
       "Any change sends this passage back to {entry.client.name}. New words need each relative's agreement again too."
     </small>
     <drafts.Autosave name={revision_draft(entry.id)}/>
+    <TagReminder draft={revision_draft(entry.id)}/>
     <FormButtons submit="Save" on.cancel={on.close()}/>
   </form>
 }
@@ -159,6 +162,15 @@ pub view TagField(
         "Tag {name}"
       </button>
     </div>
+  }
+}
+
+// A kept draft has its tags, but not a tag field's text, which the page only quotes for a day.
+pub view TagReminder(draft: Str) {
+  if drafts.exists(draft) and drafts.all.any(it => it.has_form and it.status is :restored) {
+    <small class="muted reminder">
+      "A name that was typed in a tag field and not picked isn't kept, so check the tags."
+    </small>
   }
 }
 

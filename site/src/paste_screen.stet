@@ -10,7 +10,7 @@ import ../../src/passages { Paste }
 import ./layout { FormButtons }
 import ./memoir_layout { MemoirLayout }
 import ./mentions
-import ./passage_forms { TagField }
+import ./passage_forms { TagField, TagReminder }
 import ./places { PlaceField }
 
 view PasteScreen(
@@ -92,6 +92,7 @@ view PasteForm(memoir_id: Text, chapter: Section, members: List<Member>, edit pl
       "It's divided at blank lines, or at each line break if it has none. If you change a piece's words here, its tags are found afresh."
     </small>
     <drafts.Autosave name="paste"/>
+    <TagReminder draft="paste"/>
     if @problem is some(words) and not @draft.text.text().is_empty() {
       <p class="alert warning">{words}</p>
     }
