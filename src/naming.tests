@@ -1,0 +1,56 @@
+// Whom the page finds named in a passage. The paste's preview and the warning have to agree.
+import test_tabs { css }
+import server/scenarios
+import ./family { Details }
+import ./helpers { Story, address }
+import ./main { play }
+
+with scenarios, test_tabs
+
+fn story_with(names: [Text]) -> Story {
+  story = Story()
+  for i, name in names {
+    details = Details { name, relation: "", email: address("kin{i}") }
+    _ = story.wren.send(Server.family.add(story.id, details))
+  }
+
+  story
+}
+
+// Each line is paired with the one relative whom it names, or with "". A paste of the lines tags
+// just those, and if they're saved untagged, they stay so and get just those warnings.
+fn expect_named(story: Story, lines: [(Text, Text)]) {
+  (pasted, untagged) = (story.add_chapter("Pasted"), story.add_chapter("Untagged"))
+  (text, names) = (lines.map(it => copy it.0).join("\n"), lines.map(it => copy it.1))
+  tab = story.wren.open_tab("/memoirs/{story.id}/chapters/{pasted}/paste")
+  tab.paste("Text to paste", text)
+  tab.click("Add {lines.size.with_noun("passage", "passages")}")
+  expect story.entries(pasted).map(entry => entry.relatives.map(it => it.name).join(", ")) == names
+
+  _ = story.wren.send(story.pasting(untagged, :end, text))
+  tab.visit("/memoirs/{story.id}/chapters/{untagged}")
+  for i, entry in story.entries(untagged) {
+    warnings = tab.texts(css("#passage-{entry.id} .alert")).join(" ")
+    warning = "{names[i]} is named here but not tagged, so won't be asked."
+    expect entry.relatives.is_empty() and warnings == if names[i] == "" { "" } else { warning }
+  }
+}
+
+test "a first name is found after a title or an initial" {
+  play(() => {
+    story = story_with([
+      "Great-aunt Edith", "Grandmother Ruth", "Rev. John Hale", "Tía Carmen", "J. Robert Hale",
+      "Grandma",
+    ])
+    expect_named(story, [
+      ("Edith drank.", "Great-aunt Edith"),
+      ("Ruth lied.", "Grandmother Ruth"),
+      ("John left.", "Rev. John Hale"),
+      ("Carmen sang.", "Tía Carmen"),
+      ("Robert ran.", "J. Robert Hale"),
+      ("Grandma wept.", "Grandma"),
+      ("It was a great day.", ""),
+      ("Great ships came.", ""),
+    ])
+  })
+}
