@@ -33,3 +33,27 @@ test "a name is noticed between any two spaces or marks" {
     }
   }
 }
+
+// What may come before a first name, written out from README.md and not from the code's list.
+const prefixes: List<Text> = [
+  "Aunt", "Auntie", "Uncle", "Cousin", "Grandma", "Grandpa", "Dr.", "Mr", "Mrs.", "Ms.", "Great",
+  "Great-aunt", "great-great-uncle", "Grandmother", "GRANDFATHER", "Granny", "Rev.", "Prof.", "Tía",
+  "Tio", "J.", "É", "E\u{301}.", "J.R.", "k.", "Ж.", "م.",
+]
+
+const first_names: List<Text> = ["Edith", "Inês", "Jo", "Greta", "Иван", "أحمد", "李"]
+
+type Prefixes = List<u8> where it.size <= 3  // More could be too long for a name.
+
+test "whatever titles and initials come before a first name, that name alone is looked for" (
+  before: Prefixes,
+  choice: u8,
+  has_surname: Bool,
+) {
+  titled = before.map(i => copy prefixes[Int(i) % prefixes.size])
+  first = first_names[Int(choice) % first_names.size]
+  surname = if has_surname { "Hale" } else { "" }
+  name = "{titled.join(" ")} {first} {surname}"
+  expect is_named(name, "Then {first} left.")
+  expect not is_named(name, "{prefixes.join(" ")} Hale left.")
+}
