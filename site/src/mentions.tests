@@ -20,6 +20,9 @@ expect is_named("Aunt Inês", "Then—Ines!") and is_named("Grandma", "Grandma w
 expect not is_named("Tom Almeida", "The Almeida tomatoes ripen tomorrow.")
 expect not is_named("Aunt Inês", "My aunt wept.")
 expect is_named("Rosa", "«Rosa», he said.") and is_named("Rosa", "My sister [Rosa] left.")
+expect is_named("Rosa", each("Ro\u{ad}sa left.", "\u{200f}Rosa\u{200e} left.", "Rosaʼs coat."))
+expect first_name(each("Great Grandma", "Great J."))?.written == "Great"
+expect first_name("J. R.")?.written == "J" and not is_named("??", "So \u{301} ??")
 
 // These are ASCII's marks, Latin-1's, the general spaces and marks, and the CJK ones.
 test "a name is noticed between any two spaces or marks" {
