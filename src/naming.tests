@@ -1,5 +1,5 @@
 // Whom the page finds named in a passage. The paste's preview and the warning have to agree.
-import test_tabs { css }
+import test_tabs { BrowserTab, css, role }
 import server/scenarios
 import ./family { Details }
 import ./helpers { Story, address }
@@ -36,12 +36,19 @@ fn expect_named(story: Story, lines: [(Text, Text)]) {
   }
 }
 
+// The words that the Family page shows, sorted.
+fn looked_for(tab: BrowserTab) -> List<Text> {
+  tab.texts(css(".sought")).filter(it => not it.is_empty()).sorted()
+}
+
 test "a first name is found after a title or an initial" {
   play(() => {
     story = story_with([
       "Great-aunt Edith", "Grandmother Ruth", "Rev. John Hale", "Tía Carmen", "J. Robert Hale",
       "Grandma",
     ])
+    expect looked_for(story.wren.open_tab("/memoirs/{story.id}/family"))
+      == ["Carmen", "Edith", "Grandma", "John", "Robert", "Ruth"]
     expect_named(story, [
       ("Edith drank.", "Great-aunt Edith"),
       ("Ruth lied.", "Grandmother Ruth"),
@@ -52,5 +59,20 @@ test "a first name is found after a title or an initial" {
       ("It was a great day.", ""),
       ("Great ships came.", ""),
     ])
+  })
+}
+
+test "the Family page shows a title that's taken for a first name, until that's corrected" {
+  play(() => {
+    story = story_with(["Commodore Ana Reis"])
+    expect_named(story, [("Ana sailed.", "")])
+    tab = story.wren.open_tab("/memoirs/{story.id}/family")
+    expect looked_for(tab) == ["Commodore"]
+
+    tab.click("Edit Commodore Ana Reis")
+    tab.type(role(:field, "Name"), "Ana Reis")
+    tab.click("Save")
+    expect looked_for(tab) == ["Ana"]
+    expect_named(story, [("Ana sailed.", "Ana Reis")])
   })
 }

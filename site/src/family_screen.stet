@@ -8,8 +8,9 @@ import widgets/dialog
 import ../../src/family { Member, Status }
 import ./family_forms { CorrectionDialog, NewRelativeDialog }
 import ./memoir_layout { MemoirLayout }
+import ./mentions
 
-data Row { id: Text, name: Text, relation: Text, email: Text, status: Text }
+data Row { id: Text, name: Text, sought: Text, relation: Text, email: Text, status: Text }
 Row is fields.Fields
 
 table status_label(status: Status) -> Str {
@@ -20,9 +21,11 @@ table status_label(status: Status) -> Str {
 }
 
 fn row_for(member: Member) -> Row {
+  first_name = mentions.first_name(member.details.name)?.written else ""
   Row {
     id: member.id,
     name: member.details.name,
+    sought: if member.role is :relative { first_name } else { "" },
     relation: if member.role is :client { "The client" } else { member.details.relation },
     email: "{member.details.email}",
     status: status_label(member.status),
@@ -33,9 +36,10 @@ view FamilyScreen(memoir_id: Text) at "/memoirs/{memoir_id}/family" in MemoirLay
   live members = await Server.family.list(memoir_id)
   live columns = [
     data_table.column("name", "Name"),
+    data_table.column("sought", "Looked for as", width: 130, cell_class: "sought"),
     data_table.column("relation", "Relation"),
-    data_table.column("email", "Address", width: 400, cell_class: "address"),
-    data_table.column("status", "Invitation"),
+    data_table.column("email", "Address", width: 260, cell_class: "address"),
+    data_table.column("status", "Invitation", width: 130),
     data_table.actions_column("Actions", width: 110),
   ]
   live table = data_table.table(@members.map(row_for), row => row.id, @columns, is_paged: false)
