@@ -76,3 +76,19 @@ test "the Family page shows a title that's taken for a first name, until that's 
     expect_named(story, [("Ana sailed.", "Ana Reis")])
   })
 }
+
+test "an ordinary word isn't taken for a name" {
+  play(() => {
+    expect_named(story_with(["Don Almeida", "Will Almeida", "Aunt Inês"]), [
+      ("I don't know who the father was.", ""),
+      ("Don't go.", ""),
+      ("Don’t go.", ""),
+      ("I will never tell.", ""),
+      ("Don's hat fell.", "Don Almeida"),
+      ("DON LEFT.", "Don Almeida"),
+      ("I don't blame Don.", "Don Almeida"),
+      ("Will you come?", "Will Almeida"),
+      ("Then—Ines!", "Aunt Inês"),
+    ])
+  })
+}
