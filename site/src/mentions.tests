@@ -60,3 +60,34 @@ test "whatever titles and initials come before a first name, that name alone is 
   expect is_named(name, "Then {first} left.")
   expect not is_named(name, "{prefixes.join(" ")} Hale left.")
 }
+
+// Ways to write "don", and whether each names a relative who was entered as Don, or as don.
+table Spelling | text: Str     | is_capital_don: Bool | is_small_don: Bool {
+  capital      | "Don"         | true                 | true
+  shouted      | "DON"         | true                 | true
+  accented     | "Dón"         | true                 | true
+  owner        | "Don's"       | true                 | true
+  elided       | "d’Don"       | true                 | true
+  small        | "don"         | false                | true
+  small_start  | "dON"         | false                | true
+  after_a_mark | "\u{200e}don" | false                | true
+  small_elided | "L'don"       | false                | true
+  negative     | "Don't"       | false                | false
+  curly        | "don’t"       | false                | false
+  shouted_no   | "DON'T"       | false                | false
+  longer       | "Donkey"      | false                | false
+}
+
+table Surround | before: Str | after: Str {
+  spaces       | ""          | " "
+  stop         | ""          | ".\n"
+  dash         | "so—"       | "—"
+  straight     | "'"         | "' "
+  curly        | "‘"         | "’ "
+}
+
+test "a text names someone just when one of its words does" (parts: List<(Spelling, Surround)>) {
+  text = parts.map(((word, around)) => "{around.before}{word.text}{around.after}").join("")
+  expect is_named("Don Almeida", text) == parts.any(it => it.0.is_capital_don)
+  expect is_named("Uncle don", text) == parts.any(it => it.0.is_small_don)
+}
