@@ -59,7 +59,7 @@ Each memoir has one writer, one client and any number of relatives. One account 
 - A chapter can only be deleted once it's empty. Deleting a passage deletes its replies.
 - To delete a memoir, the writer types its title, and is told that this can't be undone. Case matters, and extra spaces don't. Its chapters, passages, replies, people, invitations and unsent mail go, and their room is free again. Everyone then gets what they would for a memoir that never existed. Accounts stay, with their count of the day's mail, and nobody is mailed.
 - While a tag field holds anything but spaces, saving is refused. The refusal quotes that text, names the piece in a paste, and says to pick a relative or clear the field. All that was typed stays. That text isn't part of the unsaved writing that's kept on the device, and a form that comes back says so.
-- The writer and the client are warned when a passage has, as a word of its own, the first name of a relative who isn't tagged. That stops nothing.
+- The writer and the client are warned when a passage has, as a word of its own, the first name of a relative who isn't tagged. That stops nothing. A word that ends in n't is never a name, and one that begins with a small letter doesn't match a first name that was entered with a capital. Accents and other capitals don't matter.
 - A relative's first name is the first word of their name that's neither an initial nor one of the titles in README.md, or else its first word. An initial is one letter, unless that's a wide one such as 李. The Family page shows that word beside each relative. A change to it changes no saved tag.
 - On a relative's screen, one press from the top reaches their first unanswered passage, and one from any passage reaches the next, going round to the start.
 - A new, pasted or moved passage goes at a chapter's start, at its end, or just after one of its passages. That's refused if the passage is no longer in that chapter. A chapter moves to just before another, or to the end. None of this mails anyone, and nor does a split, a join or a new title.

@@ -4,12 +4,14 @@ import unicode
 import ../../src/family { Member }
 
 pub fn untagged(text: Str, tagged: [Text], members: [Member]) -> List<Member> {
-  found = Set.of(words(text).map(word => word.plain))
+  all = words(text)
+  found = Set.of(all.map(word => word.plain))
+  found_not_small = Set.of(all.filter(word => not word.is_small()).map(word => word.plain))
   members.filter(it => {
     it.role is :relative
       and not tagged.has(it.id)
       and first_name(it.details.name) is some(name)
-      and found.has(name.plain)
+      and if name.is_small() { found.has(name.plain) } else { found_not_small.has(name.plain) }
   })
 }
 
@@ -34,22 +36,29 @@ fn is_title_or_initial(word: Word) -> Bool {
 // `plain` has no capitals or accents.
 pub data Word { written: Text, plain: Text }
 
-fn words(text: Str) -> List<Word> {
-  unicode
-    .split_where(text, c => is_apostrophe(c) or not is_in_word(c))
-    .map(part => Word {
-      written: unicode.trim_where(part, is_ignored),
-      plain: text_search.fold(part),
-    })
-    .filter(word => not word.plain.is_empty())
+fn Word.is_small(self) -> Bool {
+  not unicode.split_prefix_where(@written, unicode.is_lower).0.is_empty()
 }
 
-fn is_in_word(c: Char) -> Bool { unicode.is_word_char(c) or is_ignored(c) }
+// An apostrophe divides words, as in "Rosa's" and "d'Inês". But one that ends in n't is left out.
+fn words(text: Str) -> List<Word> {
+  var found = List<Word>()
+  for run in unicode.split_where(text, c => not is_in_word(c)) {
+    if text_search.fold(unicode.trim_where(run, is_apostrophe)).ends_with("n't") { continue }
+    for part in unicode.split_where(run, is_apostrophe) {
+      word = Word { written: unicode.trim_where(part, is_ignored), plain: text_search.fold(part) }
+      if not word.plain.is_empty() { found.push(word) }
+    }
+  }
+
+  found
+}
+
+fn is_in_word(c: Char) -> Bool { unicode.is_word_char(c) or is_apostrophe(c) or is_ignored(c) }
 
 // Such as a soft hyphen, or a mark that sets the direction.
 fn is_ignored(c: Char) -> Bool {
   unicode.is_default_ignorable(c) and text_search.fold("{c}").is_empty()
 }
 
-// Unicode counts the last two as letters.
 fn is_apostrophe(c: Char) -> Bool { c is '\'' | '’' | 'ʼ' | 'ʻ' }
