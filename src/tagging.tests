@@ -187,3 +187,74 @@ test "when a form comes back without the name that was left in it, the writer is
     }
   })
 }
+
+// ## Identical pieces
+
+const paste_field = "Text to paste"
+const four = "Rosa came.\nIt was a lie.\nTom came.\nIt was a lie."
+
+// Wren has pasted this, and tagged these two pieces with Rosa and with Tom.
+fn Desk.with_twins(text: Str, rosas: Int, toms: Int) -> Desk {
+  desk = Desk()
+  desk.tab.click("Paste text at the start")
+  desk.tab.paste(paste_field, text)
+  desk.pick("Piece {rosas}: relatives mentioned", "Rosa")
+  desk.pick("Piece {toms}: relatives mentioned", "Tom")
+  desk
+}
+
+fn Desk.press_keys(self, keys: [Text]) {
+  for key in keys { @tab.press_in(paste_field, key) }
+}
+
+fn Desk.replace_text(self, text: Str) {
+  @press_keys(["ctrl+a"])
+  @tab.paste(paste_field, text)
+}
+
+fn Desk.unclear_notice(self) -> Text { @tab.texts(css(".unclear")).join(" ") }
+
+type Entering = by_key | by_paste | whole_text | retyped
+
+test "rewording a piece leaves its twin's tags alone" {
+  way = each(Entering.all)
+  play(() => {
+    desk = Desk.with_twins(four, 2, 4)
+    reworded = "Rosa came.\nIt was a big lie.\nTom came.\nIt was a lie."
+    desk.press_keys(["ctrl+home", "down", "end", "left", "left", "left", "left"])
+    match way {
+      :by_key => desk.press_keys(["b", "i", "g", "space"])
+      :by_paste => desk.tab.paste(paste_field, "big ")
+      :whole_text => desk.replace_text(reworded)
+      :retyped => desk.tab.type(paste_field, reworded)
+    }
+
+    expect desk.tab.value(paste_field) == reworded and desk.unclear_notice() == ""
+    desk.tab.click("Add 4 passages")
+    expect desk.saved_tags() == [["Rosa"], [], ["Tom"], ["Tom"]]
+  })
+}
+
+test "deleting a piece leaves its twin's tags alone" {
+  is_at_once = each(true, false)
+  play(() => {
+    desk = Desk.with_twins(four, 2, 4)
+    desk.press_keys(["ctrl+home", "down"])
+    desk.press_keys(if is_at_once { ["shift+down", "delete"] } else { List.filled(14, "delete") })
+    expect desk.unclear_notice() == ""
+    desk.tab.click("Add 3 passages")
+    expect desk.saved_tags() == [["Rosa"], ["Tom"], ["Tom"]]
+  })
+}
+
+test "if it's unclear which twin is left, its tags are found afresh and the preview says so" {
+  play(() => {
+    desk = Desk.with_twins("It was a lie.\nIt was a lie.", 1, 2)
+    desk.replace_text("It was a lie.")
+    expect desk.tab.count(css(".chip")) == 0
+    expect desk.unclear_notice()
+      == "The tags of piece 1 were found afresh, since your edit left it unclear which of some identical pieces is which."
+    desk.tab.click("Add 1 passage")
+    expect desk.saved_tags() == [[]]
+  })
+}
