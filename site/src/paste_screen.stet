@@ -12,6 +12,7 @@ import ./memoir_layout { MemoirLayout }
 import ./mentions
 import ./passage_forms { TagField, TagReminder }
 import ./places { PlaceField }
+import ./preview { Preview }
 
 view PasteScreen(
   memoir_id: Text,
@@ -42,28 +43,23 @@ view PasteForm(memoir_id: Text, chapter: Section, members: List<Member>, edit pl
   live problem = pasting.problem(@draft.text.text())
   live tags = @draft.tags.value() else []
 
-  // The pieces that the draft's tags are for. A draft that comes back brings its own tags.
-  var tagged_pieces = List<Text>()
+  var preview = Preview()
 
-  // So that one slip in the text, such as a stray blank line, doesn't undo the writer's tagging.
-  var known_tags = Map<(Text, Int), List<Text>>()
+  // A draft that comes back brings its own tags, and no handler runs.
+  task follow_draft {
+    restart on @pieces, @tags
 
-  task follow_pieces {
-    restart on @pieces
-
-    @tagged_pieces = @pieces
+    if @preview.words() != @pieces or @preview.tags() != @tags { @preview.restore(@pieces, @tags) }
   }
 
-  fn retag() {
-    for i, key in keys_of(@tagged_pieces) {
-      if @tags.get(i) is some(tagged) { @known_tags[key] = tagged }
-    }
+  fn follow_edit() {
+    @preview.follow(@pieces, text => mentions.untagged(text, [], members).map(member => member.id))
+    @draft.tags.set(@preview.tags())
+  }
 
-    @draft.tags.set(keys_of(@pieces).map(key => {
-      @known_tags.get(key) else mentions.untagged(key.0, [], members).map(member => member.id)
-    }))
-
-    @tagged_pieces = @pieces
+  fn set_tags(at: Int, tagged: List<Text>) {
+    @preview.set_tags(at, tagged)
+    @draft.tags[at].set(tagged)
   }
 
   <form
@@ -83,7 +79,7 @@ view PasteForm(memoir_id: Text, chapter: Section, members: List<Member>, edit pl
         class="wording pasted"
         rows="6"
         value={edit @draft.text}
-        on.input={retag()}
+        on.input={follow_edit()}
         required
         autofocus
       ></textarea>
@@ -103,13 +99,13 @@ view PasteForm(memoir_id: Text, chapter: Section, members: List<Member>, edit pl
         </button>
       </div>
     }
-    for i, piece in @pieces key i {
+    for i, piece in @preview.pieces key i {
       <Piece
         number={i + 1}
-        text={piece}
-        tagged={@tags.get(i) else []}
+        text={piece.words}
+        tagged={piece.tags}
         members={members}
-        on.change={@draft.tags[i].set(value)}
+        on.change={set_tags(i, value)}
       />
     }
     <FormButtons
@@ -156,16 +152,4 @@ view Piece(
 fn previewed(text: Str) -> List<Text> {
   pieces = pasting.pieces(text)
   if pieces.size > pasting.max_pieces { [] } else { pieces }
-}
-
-// Each piece's words, and how many pieces with the same words come before it.
-fn keys_of(pieces: [Text]) -> List<(Text, Int)> {
-  var counts = Map<Text, Int>(), keys = List<(Text, Int)>()
-  for piece in pieces {
-    edit count = counts.get_or_insert(piece, 0)
-    keys.push((piece, count))
-    count += 1
-  }
-
-  keys
 }
