@@ -28,10 +28,8 @@ pub fn Preview.set_tags(edit self, at: Int, tags: List<Text>) { @pieces[at].tags
 pub fn Preview.follow(edit self, words: [Text], find: fn(Str) -> List<Text>) {
   for i, key in keys_of(@words()) { @known_tags[key] = @pieces[i].tags }
 
-  @pieces = keys_of(words).map(key => Piece {
-    words: key.0,
-    tags: @known_tags.get(key) else find(key.0),
-  })
+  @pieces =
+    keys_of(words).map(key => Piece { words: key.0, tags: @known_tags.get(key) else find(key.0) })
 }
 
 // Each piece's words, and how many pieces with the same words come before it.
