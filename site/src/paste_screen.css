@@ -3,4 +3,4 @@
 .piece p { margin: 0 }
 
 /* A refusal at the text's field says the same. */
-form:has(> :global(.field-error)) .alert { display: none }
+form:has(> :global(.field-error)) .problem { display: none }

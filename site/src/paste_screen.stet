@@ -12,7 +12,7 @@ import ./memoir_layout { MemoirLayout }
 import ./mentions
 import ./passage_forms { TagField, TagReminder }
 import ./places { PlaceField }
-import ./preview { Preview }
+import ./preview { Piece, Preview }
 
 view PasteScreen(
   memoir_id: Text,
@@ -90,8 +90,9 @@ view PasteForm(memoir_id: Text, chapter: Section, members: List<Member>, edit pl
     <drafts.Autosave name="paste"/>
     <TagReminder draft="paste"/>
     if @problem is some(words) and not @draft.text.text().is_empty() {
-      <p class="alert warning">{words}</p>
+      <p class="alert warning problem">{words}</p>
     }
+    <UnclearNotice pieces={@preview.pieces}/>
     if @pieces.size > 5 {
       <div>
         <button type="button" class="link" on.click={Window.focus("piece-{@pieces.size}")}>
@@ -99,14 +100,8 @@ view PasteForm(memoir_id: Text, chapter: Section, members: List<Member>, edit pl
         </button>
       </div>
     }
-    for i, piece in @preview.pieces key i {
-      <Piece
-        number={i + 1}
-        text={piece.words}
-        tagged={piece.tags}
-        members={members}
-        on.change={set_tags(i, value)}
-      />
+    for i, piece in @preview.pieces {
+      <PieceCard number={i + 1} piece={piece} members={members} on.change={set_tags(i, value)}/>
     }
     <FormButtons
       submit={
@@ -121,10 +116,20 @@ view PasteForm(memoir_id: Text, chapter: Section, members: List<Member>, edit pl
   </form>
 }
 
-view Piece(
+// This is beside the text, since the pieces that it names may be out of sight.
+view UnclearNotice(pieces: List<Piece>) {
+  numbers = List.filled_by(pieces.size, i => i + 1).filter(n => pieces[n - 1].is_unclear)
+  if numbers.is_empty() { return }
+  which = (if numbers.size == 1 { "piece " } else { "pieces " }) + numbers.map(n => "{n}").join(", ")
+
+  <p class="alert warning unclear" role="status">
+    "The tags of {which} were found afresh, since your edit left it unclear which of some identical pieces is which."
+  </p>
+}
+
+view PieceCard(
   number: Int,
-  text: Text,
-  tagged: List<Text>,
+  piece: Piece,
   members: List<Member>,
   on.change: List<Text>,
 ) {
@@ -136,11 +141,12 @@ view Piece(
     aria-label="Piece {number}"
   >
     <span class="eyebrow">"Piece {number}"</span>
-    <p class="wording">{text}</p>
+    <p class="wording">{piece.words}</p>
+    if piece.is_unclear { <small class="warning">"Its tags were found afresh, so check them."</small> }
     <TagField
       label="Piece {number}"
-      text={text}
-      tagged={tagged}
+      text={piece.words}
+      tagged={piece.tags}
       members={members}
       refusal_prefix="Piece {number}: "
       on.change={on.change(value)}

@@ -10,11 +10,32 @@ fn found(words: Str) -> List<Text> {
 // undone.
 type Step = tag(u8) | untag(u8) | change(at: u8, removed: u8, added: Few) | slip
 
-// The test knows which pieces each edit left alone, and the preview is only given the new words.
 test "whatever the edits, a tag stays with its own piece or the preview says that it's unclear" (
   pasted: List<Words>,
   steps: List<Step>,
 ) {
+  try_steps(pasted, steps)
+}
+
+test "a reworded piece's tags aren't lost when its earlier words come back" {
+  try_steps(
+    [:rosa, :lie, :lie, :rosa, :rosa],
+    [:tag(1), :change(2, 1, [:rosa]), :untag(2), :change(4, 0, [:lie, :rosa])],
+  )
+}
+
+test "a slip keeps the tags of a piece whose row once had other words" {
+  try_steps(
+    [:lie, :snow, :rosa],
+    [
+      :tag(1), :tag(2), :change(1, 2, [:snow, :snow]), :change(1, 2, []),
+      :change(1, 0, [:rosa, :snow]), :change(0, 1, [:snow]), :slip,
+    ],
+  )
+}
+
+// This knows which pieces each edit left alone, and the preview is only given the new words.
+fn try_steps(pasted: [Words], steps: [Step]) {
   var preview = Preview()
   preview.follow(pasted.map(it => Text(it.name)), found)
   for number, step in steps {
@@ -59,7 +80,7 @@ test "whatever the edits, a tag stays with its own piece or the preview says tha
 
 // `stayed` has what each piece was before the edit, or none if the edit wrote it.
 fn expect_own_tags(before: [Piece], stayed: [Piece?], after: [Piece]) {
-  expect after.size == stayed.size
+  expect after.size == stayed.size == Set.of(after.map(it => it.row)).size
   for i, piece in after {
     if piece.is_unclear { expect piece.tags == found(piece.words) }
     if stayed[i] is some(earlier) and not earlier.is_unclear {
@@ -74,3 +95,34 @@ fn expect_own_tags(before: [Piece], stayed: [Piece?], after: [Piece]) {
     }
   }
 }
+
+// Each piece's tags, after a paste whose pieces are tagged with their numbers has become each of
+// these texts in turn. A letter stands for a piece, and "?" follows one that's unclear.
+fn tags_after(pasted: Str, edits: [Text]) -> Text {
+  var preview = Preview()
+  preview.follow(pasted.words().list().map(it => Text(it)), found)
+  for i in 0..preview.pieces.size { preview.set_tags(i, ["{i + 1}"]) }
+
+  for text in edits {
+    preview.follow(text.words().list().map(it => Text(it)), found)
+  }
+
+  preview.pieces
+    .map(it => (it.tags.first() else "-") + if it.is_unclear { "?" } else { "" })
+    .join(" ")
+}
+
+// Twins keep their tags through changes on both sides, and when an edit is undone.
+expect tags_after("a x b x", ["c a x b x d"]) == "- 1 2 3 4 -"
+expect tags_after("a x b x", [each("", "a b x", "a y b x"), "a x b x"]) == "1 2 3 4"
+expect tags_after("x x", ["y x"]) == "- 2" and tags_after("x x", ["y x", "x"]) == "2"
+
+// A piece that's cut and pasted takes its tags along, unless it has a twin.
+expect tags_after("a b c", ["b c", "b c a"]) == "2 3 1"
+expect tags_after("x a x", ["a x", "a x x"]) == "2 -? -?"
+expect tags_after("x a x b", ["a x b", "a x b x"]) == "2 3 4 -?"
+expect tags_after("a x b x", ["b x a x"]) == "3 -? 1 -?"
+
+// A new piece doesn't get the tags of one that's still there.
+expect tags_after("x a", ["x a x"]) == "1 2 -" and tags_after("x a", ["y a", "y a x"]) == "- 2 -"
+expect tags_after("x x", ["x", "x x"]) == "-? -?"
