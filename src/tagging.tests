@@ -258,3 +258,27 @@ test "if it's unclear which twin is left, its tags are found afresh and the prev
     expect desk.saved_tags() == [[]]
   })
 }
+
+test "a name that's left in a piece's field moves with it, and is quoted if the piece goes" {
+  play(() => {
+    desk = Desk()
+    tab = desk.tab
+    tab.click("Paste text at the start")
+    tab.paste(paste_field, "One.\nTwo.\nThree.")
+    desk.leave_typed("Piece 2: relatives mentioned", "Rosa")
+    desk.replace_text("Zero.\nOne.\nTwo.\nThree.")
+    desk.replace_text("Zero.\nOne.\nTwo!\nThree.")
+    expect List.filled_by(4, i => tab.value("Piece {i + 1}: relatives mentioned"))
+      == ["", "", "Rosa", ""]
+    tab.click("Add 4 passages")
+    expect tab.has_text(css(".field-error"), "Piece 3: “Rosa”") and tab.count(css(".dropped")) == 0
+
+    // A stray blank line runs it into its neighbors, and is then taken out.
+    desk.replace_text("Zero.\n\nOne.\nTwo!\nThree.")
+    desk.replace_text("Zero.\nOne.\nTwo!\nThree.")
+    expect tab.has_text(css(".dropped"), "“Rosa” was typed in the tag field of a piece")
+    expect tab.value("Piece 3: relatives mentioned") == "" and desk.refusals().is_empty()
+    tab.click("Dismiss")
+    expect tab.count(css(".dropped")) == 0
+  })
+}
