@@ -59,7 +59,7 @@ Each memoir has one writer, one client and any number of relatives. One account 
 - A passage, a paste or a request that's been typed but not saved is kept on that device, until it's saved or canceled, or its author signs out or their session ends. If its passage, or the one that it was to follow, has left the chapter, it's listed there to copy. A paste can be given another place.
 - A chapter can only be deleted once it's empty. Deleting a passage deletes its replies.
 - To delete a memoir, the writer types its title, and is told that this can't be undone. Case matters, and extra spaces don't. Its chapters, passages, replies, people, invitations and unsent mail go, and their room is free again. Everyone then gets what they would for a memoir that never existed. Accounts stay, with their count of the day's mail, and nobody is mailed.
-- While a tag field holds anything but spaces, saving is refused. The refusal quotes that text, names the piece in a paste, and says to pick a relative or clear the field. All that was typed stays. That text isn't part of the unsaved writing that's kept on the device, and a form that comes back says so.
+- While a tag field holds anything but spaces, saving is refused. The refusal quotes that text, names the piece in a paste, and says to pick a relative or clear the field. All that was typed stays. That text isn't part of the unsaved writing that's kept on the device, and a form that comes back says so. In a paste it stays with its piece, even a reworded one, and is quoted if an edit takes the piece away.
 - The writer and the client are warned when a passage has, as a word of its own, the first name of a relative who isn't tagged. That stops nothing. A word that ends in n't is never a name, and one that begins with a small letter doesn't match a first name that was entered with a capital. Accents and other capitals don't matter.
 - A relative's first name is the first word of their name that's neither an initial nor one of the titles in README.md, or else its first word. An initial is one letter, unless that's a wide one such as 李. The Family page shows that word beside each relative. A change to it changes no saved tag.
 - On a relative's screen, one press from the top reaches their first unanswered passage, and one from any passage reaches the next, going round to the start.

@@ -276,7 +276,7 @@ test "a name that's left in a piece's field moves with it, and is quoted if the 
     // A stray blank line runs it into its neighbors, and is then taken out.
     desk.replace_text("Zero.\n\nOne.\nTwo!\nThree.")
     desk.replace_text("Zero.\nOne.\nTwo!\nThree.")
-    expect tab.has_text(css(".dropped"), "“Rosa” was typed in the tag field of a piece")
+    expect tab.has_text(css(".dropped"), "You had typed “Rosa”.")
     expect tab.value("Piece 3: relatives mentioned") == "" and desk.refusals().is_empty()
     tab.click("Dismiss")
     expect tab.count(css(".dropped")) == 0

@@ -122,6 +122,7 @@ pub view TagField(
   members: List<Member>,
   refusal_prefix: Str = "",
   on.change: List<Text>,
+  on.search: Text,
 ) {
   var search = ""
   var input: HTMLInputElement? = none
@@ -151,7 +152,10 @@ pub view TagField(
       .filter(it => text_search.contains(it.label, @search))}
     on.mount={@input = element.as<HTMLInputElement>()}
     on.focus={@is_used = true}
-    on.search={@search = value}
+    on.search={
+      @search = value
+      on.search(unicode.trim(value))
+    }
     on.change={on.change(value.map(option => option.value))}
   />
   for member in mentions.untagged(text, tagged, members) {

@@ -45,16 +45,32 @@ view PasteForm(memoir_id: Text, chapter: Section, members: List<Member>, edit pl
 
   var preview = Preview()
 
+  // What's typed and not picked in each row's tag field, and what was in the rows that have gone.
+  var unpicked = Map<Int, Text>()
+  var dropped = List<Text>()
+
   // A draft that comes back brings its own tags, and no handler runs.
   task follow_draft {
     restart on @pieces, @tags
 
-    if @preview.words() != @pieces or @preview.tags() != @tags { @preview.restore(@pieces, @tags) }
+    if @preview.words() != @pieces or @preview.tags() != @tags {
+      @preview.restore(@pieces, @tags)
+      notice_dropped()
+    }
   }
 
   fn follow_edit() {
     @preview.follow(@pieces, text => mentions.untagged(text, [], members).map(member => member.id))
     @draft.tags.set(@preview.tags())
+    notice_dropped()
+  }
+
+  fn notice_dropped() {
+    for row, typed in copy @unpicked {
+      if @preview.pieces.any(piece => piece.row == row) { continue }
+      if not typed.is_empty() { @dropped.push("“{typed}”") }
+      _ = @unpicked.swap_remove(row)
+    }
   }
 
   fn set_tags(at: Int, tagged: List<Text>) {
@@ -92,6 +108,14 @@ view PasteForm(memoir_id: Text, chapter: Section, members: List<Member>, edit pl
     if @problem is some(words) and not @draft.text.text().is_empty() {
       <p class="alert warning problem">{words}</p>
     }
+    if not @dropped.is_empty() {
+      <div class="row alert warning dropped" role="alert">
+        <span>
+          "An edit took away a tag field before you picked a relative in it. You had typed {@dropped.join(", ")}."
+        </span>
+        <button type="button" class="small" on.click={@dropped.clear()}>"Dismiss"</button>
+      </div>
+    }
     <UnclearNotice pieces={@preview.pieces}/>
     if @pieces.size > 5 {
       <div>
@@ -101,7 +125,13 @@ view PasteForm(memoir_id: Text, chapter: Section, members: List<Member>, edit pl
       </div>
     }
     for i, piece in @preview.pieces {
-      <PieceCard number={i + 1} piece={piece} members={members} on.change={set_tags(i, value)}/>
+      <PieceCard
+        number={i + 1}
+        piece={piece}
+        members={members}
+        on.change={set_tags(i, value)}
+        on.search={@unpicked[piece.row] = value}
+      />
     }
     <FormButtons
       submit={
@@ -119,8 +149,11 @@ view PasteForm(memoir_id: Text, chapter: Section, members: List<Member>, edit pl
 // This is beside the text, since the pieces that it names may be out of sight.
 view UnclearNotice(pieces: List<Piece>) {
   numbers = List.filled_by(pieces.size, i => i + 1).filter(n => pieces[n - 1].is_unclear)
+
   if numbers.is_empty() { return }
-  which = (if numbers.size == 1 { "piece " } else { "pieces " }) + numbers.map(n => "{n}").join(", ")
+
+  which =
+    (if numbers.size == 1 { "piece " } else { "pieces " }) + numbers.map(n => "{n}").join(", ")
 
   <p class="alert warning unclear" role="status">
     "The tags of {which} were found afresh, since your edit left it unclear which of some identical pieces is which."
@@ -132,6 +165,7 @@ view PieceCard(
   piece: Piece,
   members: List<Member>,
   on.change: List<Text>,
+  on.search: Text,
 ) {
   <div
     id="piece-{number}"
@@ -142,7 +176,9 @@ view PieceCard(
   >
     <span class="eyebrow">"Piece {number}"</span>
     <p class="wording">{piece.words}</p>
-    if piece.is_unclear { <small class="warning">"Its tags were found afresh, so check them."</small> }
+    if piece.is_unclear {
+      <small class="warning">"Its tags were found afresh, so check them."</small>
+    }
     <TagField
       label="Piece {number}"
       text={piece.words}
@@ -150,6 +186,7 @@ view PieceCard(
       members={members}
       refusal_prefix="Piece {number}: "
       on.change={on.change(value)}
+      on.search={on.search(value)}
     />
   </div>
 }
