@@ -92,3 +92,21 @@ test "an ordinary word isn't taken for a name" {
     ])
   })
 }
+
+test "a paste that's emptied and made again finds a relative whose name has been corrected" {
+  play(() => {
+    story = story_with(["Commodore Ana Reis"])
+    tab = story.wren.open_tab("/memoirs/{story.id}/chapters/{story.add_chapter("One")}/paste")
+    tab.paste("Text to paste", "Ana sailed.")
+    tab.click("Family")
+    tab.click("Edit Commodore Ana Reis")
+    tab.type(role(:field, "Name"), "Ana Reis")
+    tab.click("Save")
+    tab.back()
+    expect tab.value("Text to paste") == "Ana sailed." and tab.count(css(".chip")) == 0
+
+    tab.type("Text to paste", "")
+    tab.paste("Text to paste", "Ana sailed.")
+    expect tab.texts(css(".chip")) == ["Ana Reis ×"]
+  })
+}
