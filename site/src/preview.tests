@@ -96,6 +96,25 @@ fn expect_own_tags(before: [Piece], stayed: [Piece?], after: [Piece]) {
   }
 }
 
+test "after the box is emptied, the writer's tags come back and all others are found afresh" (
+  pasted: List<Words>,
+  hers: Words,
+  was_kept: Bool,
+) {
+  words = pasted.map(it => Text(it.name))
+  var preview = Preview()
+  preview.follow(words, found)
+  if was_kept { preview.restore(words, preview.tags()) }
+  for i, it in pasted {
+    if it == hers { preview.set_tags(i, []) }
+  }
+
+  // Meanwhile the family has gained someone who is in every piece.
+  for text in [[], copy words] { preview.follow(text, it => found(it) + ["Davi"]) }
+
+  expect preview.tags() == pasted.map(it => if it == hers { [] } else { found(it.name) + ["Davi"] })
+}
+
 // Each piece's tags, after a paste whose pieces are tagged with their numbers has become each of
 // these texts in turn. A letter stands for a piece, and "?" follows one that's unclear.
 fn tags_after(pasted: Str, edits: [Text]) -> Text {
