@@ -4,7 +4,14 @@
 
 // A piece that's reworded gets a new `id`, and keeps its `row` on the screen. `is_unclear` says
 // that its tags were found afresh, since it can't be told from a twin.
-pub data Piece { id: Int, key row: Int, words: Text, tags: List<Text>, is_unclear: Bool = false }
+pub data Piece {
+  id: Int,
+  key row: Int,
+  words: Text,
+  tags: List<Text>,
+  is_unclear: Bool = false,
+  is_retagged: Bool = false,
+}
 
 pub type Preview {
   pub readonly pieces: List<Piece> = [],
@@ -34,6 +41,7 @@ pub fn Preview.restore(edit self, words: [Text], tags: [List<Text>]) {
 pub fn Preview.set_tags(edit self, at: Int, tags: List<Text>) {
   @pieces[at].tags = tags
   @pieces[at].is_unclear = false
+  @pieces[at].is_retagged = true
 }
 
 // Follows an edit, after which the pieces have these words. `find` gives a new piece its tags.
@@ -67,6 +75,15 @@ pub fn Preview.follow(edit self, words: [Text], find: fn(Str) -> List<Text>) {
       _ = @last_seen.swap_remove(text)
     }
   }
+
+  if words.is_empty() {
+    @last_seen.retain((text, earlier) => has_her_tags(earlier, text, find(text)))
+  }
+}
+
+// A tag that's merely missing isn't her doing if the family has changed since the piece was pasted.
+fn has_her_tags(pieces: [Piece], text: Str, found: [Text]) -> Bool {
+  pieces.any(it => it.words == text and (it.is_retagged or it.tags.any(tag => not found.has(tag))))
 }
 
 fn Preview.new_id(edit self) -> Int {
