@@ -73,7 +73,8 @@ view PasteForm(memoir_id: Text, chapter: Section, members: List<Member>, edit pl
     }
   }
 
-  fn set_tags(at: Int, tagged: List<Text>) {
+  fn set_tags(row: Int, tagged: List<Text>) {
+    at = @preview.pieces.find_where(piece => piece.row == row) else return
     @preview.set_tags(at, tagged)
     @draft.tags[at].set(tagged)
   }
@@ -126,10 +127,10 @@ view PasteForm(memoir_id: Text, chapter: Section, members: List<Member>, edit pl
     }
     for i, piece in @preview.pieces {
       <PieceCard
-        number={i + 1}
+        number="{i + 1}"
         piece={piece}
         members={members}
-        on.change={set_tags(i, value)}
+        on.change={set_tags(piece.row, value)}
         on.search={@unpicked[piece.row] = value}
       />
     }
@@ -161,7 +162,7 @@ view UnclearNotice(pieces: List<Piece>) {
 }
 
 view PieceCard(
-  number: Int,
+  number: Str,
   piece: Piece,
   members: List<Member>,
   on.change: List<Text>,
