@@ -1,6 +1,6 @@
 // A passage reads in the order that it was written. These need Chromium, to lay the words out.
 import test_tabs { BrowserTab, css }
-import server/scenarios
+import server/scenarios { wait }
 import ./helpers { Relative, Story, Written }
 import ./main { play }
 
@@ -82,5 +82,106 @@ test "a chapter has a drop cap just when it begins from the left" {
       book.set_printing(is_printing)
       expect scene.word_at(book, css(".chapter p + p"), side, inset: 48.0) == word
     }
+  })
+}
+
+// ## Every place that has a passage's words
+
+table Script | sentence: Str               | first_word: Str {
+  arabic     | "قرأ أبي Le Monde ثم خرج."  | "قرأ"
+  hebrew     | "אבי קרא Le Monde ואז יצא." | "אבי"
+}
+
+// `inset` is the element's padding.
+table Place | selector: Str        | inset: F64 {
+  chapter   | "article p.wording"  | 0.0
+  new       | "form.card textarea" | 16.0
+  editor    | "article textarea"   | 16.0
+  paste_box | "textarea"           | 16.0
+  piece     | ".piece .wording"    | 0.0
+  split     | "dialog textarea"    | 16.0
+  join      | "dialog .wording"    | 0.0
+}
+
+// Opens a screen that has the passage's words in this place.
+fn Scene.show(self, place: Place, text: Str) -> BrowserTab {
+  if place is :join { _ = @story.write(@passage.chapter_id, "Next.", []) }
+  tab = @open("chapters/{@passage.chapter_id}")
+  match place {
+    :chapter => {}
+    :new => tab.paste("New passage", text)
+    :editor => tab.click("Edit 1.1")
+    :paste_box | :piece => {
+      tab.click("Paste text at the start")
+      tab.paste("Text to paste", "{text}\n\nNext.")
+    }
+    :split => tab.click("Split 1.1")
+    :join => tab.click("Join 1.1 to the next")
+  }
+
+  tab
+}
+
+test "wherever a passage is typed or shown, each paragraph goes by its own first letter" {
+  set_time_limit(3m)
+  place = each(Place.all)
+  (script, is_first) = each((Script.arabic, true), (Script.hebrew, false))
+  play(() => {
+    latin = "Rosa said {script.first_word}"
+    text = if is_first { "{script.sentence}\n{latin}" } else { "{latin}\n{script.sentence}" }
+    scene = Scene(text)
+    tab = scene.show(place, text)
+    target = css(place.selector, showing: if place is :piece { "Monde" } else { "" })
+    (own, other) = if is_first { (0.0, 1.0) } else { (1.0, 0.0) }
+    expect scene.word_at(tab, target, :right, line: own, inset: place.inset) == script.first_word
+    expect scene.word_at(tab, target, :left, line: other, inset: place.inset) == "Rosa"
+  })
+}
+
+test "a change since a reply, and writing whose passage has gone, are shown in order" {
+  set_time_limit(3m)
+  play(() => {
+    scene = Scene("قرأ أبي Le Figaro ثم خرج.")
+    scene.story.reword(scene.passage, arabic)
+    scene.story.release(scene.passage)
+    rosas = scene.rosa.user.open_tab("/reading/{scene.story.id}")
+    rosas.click("See what's changed since you replied")
+    expect scene.word_at(rosas, css("details p", showing: "Monde"), :right) == "قرأ"
+
+    tab = scene.show(:editor, arabic)
+    tab.type("Wording of 1.1", "{arabic}..")
+    scene.story.wren.send(scene.story.deleting(scene.passage))
+    wait(5s)
+    expect scene.word_at(tab, css("dd"), :right) == "قرأ"
+  })
+}
+
+// Among other words, as in a menu, only Unicode's marks can have a part run from the right.
+fn from_right(text: Str) -> Text { "\u{2067}{text}\u{2069}" }
+
+test "a passage that's quoted among other words keeps its paragraphs' directions" {
+  set_time_limit(3m)
+  play(() => {
+    // The last 40 letters of its first line begin with Latin ones.
+    long = "قرأ أبي Le Monde diplomatique et Le Figaro ثم خرج."
+    scene = Scene("{long}\nRosa laughed.")
+    tab = scene.show(:split, long)
+    for key in ["ctrl+end", "home"] { tab.press(key) }
+
+    expect tab.texts(css(".half"))
+      == [from_right("…Monde diplomatique et Le Figaro ثم خرج."), "Rosa laughed."]
+
+    scene.story.reword(scene.passage, "{arabic}\nRosa laughed.")
+    expect scene.open("chapters/{scene.passage.chapter_id}/paste").texts(css("option"))[1]
+      == "After 1.1: {from_right(arabic)} Rosa laughed."
+
+    editor = scene.show(:editor, arabic)
+    editor.type("Wording of 1.1", "Mine.")
+    scene.story.reword(scene.passage, arabic)
+    wait(5s)
+    editor.click("Save")
+    expect editor.has_text(css(".field-error"), "“{from_right(arabic)}”")
+    editor.click("Use theirs")
+    expect editor.value("Wording of 1.1") == arabic
   })
 }
