@@ -31,6 +31,7 @@ Each memoir has one writer, one client and any number of relatives. One account 
 16. That press never replaces an answer that the client has given, or agrees to a passage with a request for a change beside it.
 17. A name that the writer has put in a tag field is never dropped without her being told.
 18. A tag that the writer gave one piece of a paste never passes to another.
+19. A passage reads in the order that it was written.
 
 ## Other rules
 - Releasing and agreeing are separate, though the client can do both with one press. A passage with no tags needs only the client's agreement.
@@ -43,6 +44,7 @@ Each memoir has one writer, one client and any number of relatives. One account 
 - A relative's reply is to the words, so it still counts after a change of tags, or if the same words are put back. The client is asked again after every change.
 - Saving a passage with the same words and tags changes nothing. Space at either end of it is ignored.
 - A chapter is ready when it has passages and all of them are cleared. The book has every cleared passage, and leaves out a chapter that has none. A printout doesn't show that anything was left out.
+- Wherever a passage is typed, shown, quoted or printed, each of its lines is a paragraph that runs in the direction of its first letter. A chapter has no drop cap if its first paragraph runs from the right. The download has the words just as they were typed.
 - Someone's reply would free a passage if they can see it, haven't answered it, and theirs is the only yes that's missing. The client's yes includes a release. In the ranking, a tie goes to whoever has more waiting.
 - The client is invited when the memoir is started. A relative hears nothing until the first passage about them is released. An invitation doesn't expire.
 - A release mails each tagged relative, unless they've declined or were mailed in the last hour. A reminder needs a day since the last mail, and reopens a declined invitation. No mail quotes the memoir.

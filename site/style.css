@@ -36,6 +36,9 @@ main.flow.narrow { max-width: 46rem }
 /* A passage's words, wherever they appear. */
 .wording { font: 1.2rem/1.6 var(--font-book); white-space: pre-line; overflow-wrap: anywhere }
 
+/* Each line runs in the direction of its first letter. Unsaved writing is listed in a dd. */
+.wording, .unsaved dd { unicode-bidi: plaintext }
+
 /* What someone would like changed. */
 .note {
   margin: 0.3rem 0;

@@ -37,7 +37,13 @@ fn Scene.word_at(
   inset: F64 = 0.0,
 ) -> Text {
   x = if side is :left { inset + 6.0 } else { tab.bounding_box(target).width - inset - 6.0 }
-  tab.point_at(target, x, 18.0 + line * 30.0)
+  y = 18.0 + line * 30.0
+
+  // The split dialog grows at the first click in its text.
+  tab.point_at(target, x, y)
+  tab.pointer_down()
+  tab.pointer_up()
+  tab.point_at(target, x, y)
   tab.double_click(target)
   tab.press("ctrl+c")
   @notepad.type("New chapter's title", "")

@@ -8,7 +8,7 @@
 .chapter h3 { margin-bottom: 1.75rem; font: italic 1.75rem var(--font-book); text-align: center }
 .chapter p { margin: 0 }
 .chapter p + p { text-indent: 1.6em }
-.chapter h3 + p::first-letter { initial-letter: 2; margin-inline-end: 0.4rem; color: var(--primary-text) }
+.chapter h3 + p:dir(ltr)::first-letter { initial-letter: 2; margin-inline-end: 0.4rem; color: var(--primary-text) }
 .left-out { display: block; margin-top: 1.5rem; font: 0.85rem var(--font-sans); text-align: center }
 
 @media screen {

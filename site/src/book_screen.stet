@@ -42,7 +42,7 @@ view BookScreen(memoir_id: Text) at "/memoirs/{memoir_id}/book" in MemoirLayout 
 view ChapterPages(memoir_id: Text, chapter: PrintedChapter) {
   <div class="chapter">
     <h3>{chapter.title}</h3>
-    for i, paragraph in paragraphs(chapter) key i { <p>{paragraph}</p> }
+    for i, paragraph in paragraphs(chapter) key i { <p dir="auto">{paragraph}</p> }
     if chapter.left_out > 0 {
       <a class="left-out screen-only" href="/memoirs/{memoir_id}/chapters/{chapter.id}">
         "{chapter.left_out.with_noun("passage is", "passages are")} left out of this chapter"

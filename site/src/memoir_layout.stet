@@ -28,7 +28,7 @@ pub view MemoirLayout(memoir_id: Text, children: view()) at "/memoirs/{memoir_id
     }
     <main class="flow">
       children()
-      <div class="screen-only"><drafts.UnsavedDrafts/></div>
+      <div class="screen-only unsaved"><drafts.UnsavedDrafts/></div>
     </main>
   </Frame>
 }

@@ -2,6 +2,7 @@
 import browser
 import drafts
 import editing { Draft }
+import notices { Notices }
 import text_search
 import unicode
 import widgets/combobox { MultiSelect, Option }
@@ -9,6 +10,7 @@ import ../../src/family { Member }
 import ../../src/manuscript { Entry }
 import ../../src/passages { Content }
 import ../../src/saved/outline { Place }
+import ./direction
 import ./layout { FormButtons }
 import ./mentions
 import ./names
@@ -105,6 +107,17 @@ view ContentFields(
       autofocus={has_focus}
     ></textarea>
   </label>
+
+  // The page's own question about newer words would quote them from the left.
+  <Notices field="text" class="field-error">
+    view show(notice) {
+      message = direction.with_quote_marked(notice.text)
+      if message != notice.text {
+        "{message} "
+        <notices.Buttons notice={notice}/>
+      }
+    }
+  </Notices>
   <TagField
     label={label}
     text={@content.text.text()}

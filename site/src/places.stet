@@ -2,6 +2,7 @@
 import unicode
 import ../../src/manuscript { Entry }
 import ../../src/saved/outline { Place }
+import ./direction
 
 pub fn of(choice: Str) -> Place {
   match choice {
@@ -39,5 +40,5 @@ pub view PlaceField(entries: List<Entry>, edit choice: Text) {
 
 pub fn opening(text: Str) -> Text {
   start = unicode.first_graphemes(text, 40)
-  if start.size < text.size { "{start}…" } else { start }
+  direction.quoted(if start.size < text.size { "{start}…" } else { Text(start) })
 }

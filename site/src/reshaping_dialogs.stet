@@ -7,6 +7,7 @@ import widgets/dialog
 import ../../share/splitting
 import ../../src/manuscript { Entry }
 import ../../src/reshaping { Pair }
+import ./direction
 import ./layout { FormButtons }
 import ./places
 
@@ -90,8 +91,9 @@ expect between_words("He didn't go.", "He didn't") == "He didn't"
 expect between_words("海が見えた", "海が") == "海が"
 
 fn ending(text: Str) -> Text {
-  end = text[unicode.first_graphemes(text, max(unicode.grapheme_count(text) - 40, 0)).size..]
-  if end.size < text.size { "…{end.utf8_lossy()}" } else { text }
+  start = unicode.first_graphemes(text, max(unicode.grapheme_count(text) - 40, 0))
+  ellipsis = if start.is_empty() { "" } else { "…" }
+  direction.quoted("{ellipsis}{text[start.size..].utf8_lossy()}", before: start)
 }
 
 // `on.join` is given the new passage's id.
