@@ -145,3 +145,15 @@ expect tags_after("a x b x", ["b x a x"]) == "3 -? 1 -?"
 // A new piece doesn't get the tags of one that's still there.
 expect tags_after("x a", ["x a x"]) == "1 2 -" and tags_after("x a", ["y a", "y a x"]) == "- 2 -"
 expect tags_after("x x", ["x", "x x"]) == "-? -?"
+
+test "the most pieces, all of them twins with their own tags, come through a slip" {
+  kinds = each(1, 250)
+  words = List.filled_by(500, i => Text("{i % kinds}".pad_start(399, fill: '.')))
+  var preview = Preview()
+  preview.follow(words, found)
+  for i in 0..500 { preview.set_tags(i, ["{i}"]) }
+
+  for text in [[words.join("\n")], copy words] { preview.follow(text, found) }
+
+  for i, piece in preview.pieces { expect piece.tags == ["{i}"] }
+}
