@@ -9,6 +9,14 @@ It's written in Stet, and starts with no settings. Create an account and start a
     stet accept         # records the stored types, before the first release and after they change
     stet release        # writes a release of the server, with the page in it, to out/
 
+## How names are found
+A paste's preview tags, and the warning about a missing tag names, each relative whose first name is a word of the passage. The first name is the first word of their name that's neither an initial nor a title, or else its first word. The Family page shows it. Hyphens and apostrophes divide words, and the titles are aunt, auntie, uncle, cousin, grandma, grandpa, grandmother, grandfather, granny, great, tía, tío, dr, mr, mrs, ms, prof and rev.
+
+A word that ends in n't is never a name, and one that begins with a small letter doesn't match a name that was entered with a capital. Accents and other capitals don't matter. The writer still has to check the tags:
+- **It misses** a nickname, a surname alone, "my sister", a name with an ending or a prefix joined to it, one in text with no spaces such as `李明哭了。`, and one that's typed in small letters, as in `my grandma wept`.
+- **It looks for the wrong word** after a title that isn't listed, so Commodore Ana Reis is looked for as Commodore, and if a first name is also a title, so Tia Reis is looked for as Reis. For the first, correct the name on the Family page.
+- **It mistakes** a name that's also a word at a sentence's start, as in `Will you come?`, and anyone else who has the same first name.
+
 ## Limits
 - **Whoever reads an address is taken to be that person.** A stranger who accepts at the client's address reads everything until the writer deletes the memoir. The client can move a relative's invitation to an address of their own, which the Family page then shows.
 - **An untagged or retyped passage escapes an objection.** The client is shown the objection after an untagging, a split or a join, but not after a retyping. The relative is told of none of these.
@@ -19,8 +27,8 @@ It's written in Stet, and starts with no settings. Create an account and start a
 
 ## What's proved, and what's tested
 These are proved of the server. Each says where its proof stops, and three gaps apply to them all:
-- **They go by the tags.** Nothing proves that a passage's tags are the people whom it mentions. The search for names, which tags a paste and warns of a missing tag, is only tested, and it can miss a relative or pick the wrong one (REVIEWS.md).
-- **They go by what the browser sends.** It's only tested that the page shows what the server gave it, and sends what was really shown or chosen. That includes the printout and the download.
+- **They go by the tags.** Nothing proves that a passage's tags are the people whom it mentions. The search for names, which tags a paste and warns of a missing tag, is only tested, and it can miss a relative or pick the wrong one (see above). It's also only tested that a name left in a tag field stops the save, and that a paste's tags stay with their pieces as it's edited.
+- **They go by what the browser sends.** It's only tested that the page shows what the server gave it, and sends what was really shown or chosen. That includes the direction of each paragraph, the printout and the download.
 - **Most don't promise that a change is taken.** That's only tested, unless the rule says "always" or "just when". Even then, a full server or a failed check at run time can stop it.
 
 **The book and the overview**
@@ -72,6 +80,8 @@ The proofs trust Stet's store, and its sign-in to say who is calling. They say n
 - src/access.tests tries every route from another memoir, and as each role that may not use it, apart from a release and the rest of a chapter, which src/privacy.tests and src/rest.tests try as each role. It also searches for a request that panics.
 - src/privacy.tests plays scenes with and without a hidden passage, reply, carried request, reshaping, refusal or waiting mail, and compares what each route sends a relative, apart from the one that sets a password. It also has people act at once, as src/rest.tests does.
 - src/writing.tests leaves each form for long text in each way, and checks that the writing comes back. src/pasting.tests does that for a paste.
+- src/tagging.tests takes generated steps in each form's tag field, site/src/preview.tests makes generated edits to a paste with identical pieces, and site/src/mentions.tests tries generated names and texts.
+- src/direction.tests has Chromium say which word is drawn at each end of a line, wherever a passage is typed, shown or printed. Where one is only quoted, as in a menu, it checks the marks that set the direction.
 - src/facts.tests compares the server with a plain model of the rules, over generated steps and restarts. src/letters.tests does that for waiting mail, src/family.tests for moved invitations, and share/pasting.tests for dividing a paste.
 - test/largest.py, which needs Python 3.8, fills an account on the built server, makes the largest paste, split and join, releases to 1,000 relatives, agrees to the rest of two long chapters and deletes the memoir.
 
