@@ -67,7 +67,7 @@ Each memoir has one writer, one client and any number of relatives. One account 
 - On a relative's screen, one press from the top reaches their first unanswered passage, and one from any passage reaches the next, going round to the start.
 - A new, pasted or moved passage goes at a chapter's start, at its end, or just after one of its passages. That's refused if the passage is no longer in that chapter. A chapter moves to just before another, or to the end. None of this mails anyone, and nor does a split, a join or a new title.
 - A paste has up to 200,000 characters, counting any line ending as one, and becomes up to 500 passages. It's divided at blank lines, or at each line break if it has no blank line between words. A line of spaces is blank. All of it is saved or none, and a refusal names each piece that's too long.
-- A paste's preview tags each piece with the relatives whom the warning finds in it. The writer's changes to those tags last until that piece's words are changed. They come back if that edit is undone at once, or if a piece with no twin is cut and then pasted or typed again. Once the box has been emptied, other pieces are tagged for the family as it is then, and so is one whose tags she only removed, before a reload or leaving the screen.
+- A paste's preview tags each piece with the relatives whom the warning finds in it. The writer's changes to those tags last until that piece's words are changed. They come back if that edit is undone at once, or if a piece with no twin is cut and then pasted or typed again. After the box is emptied, any other piece is tagged for the family as it is then. So is one from which she only removed tags, if she has reloaded or left the screen since.
 - Identical pieces of a paste are told apart by what's around them, and not by where the cursor was. If an edit leaves it unclear which is which, as when one is added or deleted right beside another, and their tags differed, their tags are found afresh. The preview says so until she retags or rewords them.
 - A split has to leave a letter or a digit on each side, and both halves keep all the tags. On the page, a point inside a word goes back to that word's start. A join takes a passage and the next in its chapter, puts a blank line between them, and has the tags of both. Either is refused if the words or tags have changed since the writer saw them.
 - What a split or a join makes is new and unreleased, and no earlier reply counts for it. The writer is told so first. A relative gets it as unanswered, with no earlier words or notes.
