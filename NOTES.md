@@ -1,8 +1,5 @@
 # Notes
 
-## Open questions
-None.
-
 ## Rules that always hold
 Each memoir has one writer, one client and any number of relatives. One account can have a different part in each memoir, but only one part in any of them.
 
@@ -34,46 +31,39 @@ Each memoir has one writer, one client and any number of relatives. One account 
 19. A passage reads in the order that it was written.
 
 ## Other rules
-- Releasing and agreeing are separate, though the client can do both with one press. A passage with no tags needs only the client's agreement.
-- A release covers no later rewording. A passage that's taken back isn't printable.
-- The memoir's title, the chapters' titles and the order of everything need nobody's agreement. A title can't be blank.
-- Nobody can answer for a relative who has died or never replies. Their passages stay out until they're untagged.
-- Anyone may join, and whoever can read an address's mail is taken to be that person.
-- Anyone can change their reply for as long as they can see the passage. Only their latest counts.
-- An objection doesn't outlast its tag, since a wrong tag must be removable. The client is still shown it, unless the passage was deleted and typed again. Every relative is told, in the same words, that a passage needs their agreement for as long as it's on their page, that the writer and the client choose what's there, and that one which leaves may be printed without them.
-- A relative's reply is to the words, so it still counts after a change of tags, or if the same words are put back. The client is asked again after every change.
-- Saving a passage with the same words and tags changes nothing. Space at either end of it is ignored.
-- A chapter is ready when it has passages and all of them are cleared. The book has every cleared passage, and leaves out a chapter that has none. A printout doesn't show that anything was left out.
-- Wherever a passage is typed, shown, quoted or printed, each of its lines is a paragraph that runs in the direction of its first letter. A chapter has no drop cap if its first paragraph runs from the right. The download has the words just as they were typed.
+### Agreement
+- Releasing and agreeing are separate, though the client can do both with one press. A passage with no tags needs only the client's agreement, and one that's taken back isn't printable. Titles and the order of everything need nobody's agreement.
+- Anyone can change their reply for as long as they can see the passage, and only their latest counts. A relative's reply is to the words, so it still counts after a change of tags, or if the same words are put back. The client is asked again after every change. Saving the same words and tags isn't one, and space at either end is ignored.
+- Nobody can answer for a relative who has died or never replies, so their passages stay out until they're untagged. An objection doesn't outlast its tag, since a wrong tag must be removable. Every relative is told, in the same words, that a passage needs their agreement for as long as it's on their page, that the writer and the client choose what's there, and that one which leaves may be printed without them.
+- On a relative's screen, one press from the top reaches their first unanswered passage, and one from any passage reaches the next, going round to the start.
+- "Agree and release the rest" is at the foot of a chapter whenever it would cover a passage. It covers those that the client hasn't answered as they now stand, and releases any that has tags and isn't released, even one that was released to decide later and taken back. It leaves a passage with anyone's request for a change beside it, even about earlier words or from someone who is no longer tagged. It also leaves one whose form for a request is open, or whose unsent request is kept on that device.
+- Beside that button are how many passages it covers, how many unanswered ones it leaves, and the name and address of anyone whom it would invite for the first time. It takes all that it was said to cover or nothing, and then says how many.
+- If a passage's words, tags or tagged addresses change while the client has it on their screen, their next answer or release is refused, and they can look and press again. The press for the rest is also refused once, by itself, for such a change or for a passage that has come to be covered, apart from the first to arrive in an empty chapter. It's refused too if a covered passage has been changed, answered, released, taken back, moved or given a request, and the screen doesn't show that yet. Its refusal names the passages to read and the new addresses. A passage's own refusal names the new addresses if nothing else has changed.
+
+### The book and the overview
+- A chapter is ready when it has passages and all of them are cleared. The book leaves out a chapter that has no cleared passage, and a printout doesn't show that anything was left out.
+- Wherever a passage is typed, shown, quoted or printed, each of its lines is a paragraph that runs in the direction of its first letter, which adds no mark to the download. A chapter has no drop cap if its first paragraph runs from the right.
 - Someone's reply would free a passage if they can see it, haven't answered it, and theirs is the only yes that's missing. The client's yes includes a release. In the ranking, a tie goes to whoever has more waiting.
-- The client is invited when the memoir is started. A relative hears nothing until the first passage about them is released. An invitation doesn't expire.
-- A release mails each tagged relative, unless they've declined or were mailed in the last hour. A reminder needs a day since the last mail, and reopens a declined invitation. No mail quotes the memoir.
-- Beyond the account's 100, a release's mail waits, and goes by itself on the following days, oldest first, counting toward those days' limits. Reminders and other mail are refused at the limit, and can't take the place of mail that's waiting.
-- Any of these mails that hasn't gone by the end of its day, as when the relay is down, joins the waiting mail and counts again on the day that it goes. If its sender is disabled by then, it's dropped.
-- A person has at most one mail waiting in a memoir, which keeps its place through later releases. It's dropped if they decline or are removed, or if its sender's account is disabled, and enabling that again doesn't bring it back. Otherwise it goes, even if it's no longer needed. Meanwhile they can accept and reply, and can't be reminded. If their address is corrected it goes to the new one, so that correction isn't refused at the limit.
-- The overview offers Remind for anyone who is awaited, and for a client who hasn't joined, even with no passages. If they were mailed within the day, their mail is waiting, or the account is at its limit, it says so in place of the button. It says once when they were mailed, and if that's too recent, when they can be reminded.
-- One account can store 30 MB of passages, chapters, people and carried requests, which is over thirty books of 80,000 words. Whatever would add more is refused. Replies and releases don't count. A carried request counts toward the writer's room, beside each passage, until it goes. A relative's room goes back to the account that added them, or if that wasn't recorded, to whoever removes them.
-- If a passage's words, tags or tagged addresses change while the client has it on their screen, their next answer or release is refused. If only addresses changed, the refusal says whose, and to what. They can look, and press again.
-- Each person in a memoir needs their own address, which can be corrected until they join.
+
+### People and mail
+- Each person in a memoir needs their own address, which can be corrected until they join. The writer can edit or remove a relative until they're invited, and edit the client until they join. After that only the client can. Nobody is removed while they're tagged.
 - Whenever a relative's address isn't the one first invited, the Family page shows that one too, and whether the invitation was declined there, even if a reminder has reopened it since. For someone who was invited before this was recorded, the address and the answer that they had then count as the first.
 - If two people in a memoir have the same name, the writer and the client see each one's address after it.
-- The writer can edit or remove a relative until they're invited, and edit the client until they join. After that only the client can. Nobody is removed while they're tagged.
-- A passage, a paste or a request that's been typed but not saved is kept on that device, until it's saved or canceled, or its author signs out or their session ends. If its passage, or the one that it was to follow, has left the chapter, it's listed there to copy. A paste can be given another place.
-- A chapter can only be deleted once it's empty. Deleting a passage deletes its replies.
-- To delete a memoir, the writer types its title, and is told that this can't be undone. Case matters, and extra spaces don't. Its chapters, passages, replies, people, invitations and unsent mail go, and their room is free again. Everyone then gets what they would for a memoir that never existed. Accounts stay, with their count of the day's mail, and nobody is mailed.
-- While a tag field holds anything but spaces, saving is refused. The refusal quotes that text, names the piece in a paste, and says to pick a relative or clear the field. All that was typed stays. That text isn't part of the unsaved writing that's kept on the device, and a form that comes back says so. In a paste it stays with its piece, even a reworded one, and is quoted if an edit takes the piece away.
-- The writer and the client are warned when a passage has, as a word of its own, the first name of a relative who isn't tagged. That stops nothing. A word that ends in n't is never a name, and one that begins with a small letter doesn't match a first name that was entered with a capital. Accents and other capitals don't matter.
-- A relative's first name is the first word of their name that's neither an initial nor one of the titles in README.md, or else its first word. An initial is one letter, unless that's a wide one such as 李. The Family page shows that word beside each relative. A change to it changes no saved tag.
-- On a relative's screen, one press from the top reaches their first unanswered passage, and one from any passage reaches the next, going round to the start.
-- A new, pasted or moved passage goes at a chapter's start, at its end, or just after one of its passages. That's refused if the passage is no longer in that chapter. A chapter moves to just before another, or to the end. None of this mails anyone, and nor does a split, a join or a new title.
+- The client is invited when the memoir is started, and a relative when the first passage about them is released. An invitation doesn't expire. Each release mails the tagged relatives, unless they've declined or were mailed in the last hour. Changing or deleting the manuscript mails nobody, and no mail quotes it.
+- The overview offers Remind for anyone who is awaited, and for a client who hasn't joined, even with no passages. A reminder reopens a declined invitation. It's refused within a day of their last mail, while their mail is waiting or when the account is at its limit, and the overview says so in place of the button. It says once when they were mailed, and if that's too recent, when they can be reminded.
+- Beyond the account's 100, a release's mail waits and other mail is refused. Mail that hasn't gone by the end of its day, as when the relay is down, waits too. Waiting mail goes by itself on the following days, oldest first and ahead of any other, and counts on the day that it goes.
+- A person has at most one mail waiting in a memoir, which keeps its place through later releases. Meanwhile they can accept and reply, and their address can be corrected even at the limit, so that it goes to the new one. It's dropped for good if they decline or are removed, or if its sender is disabled. Otherwise it goes, even if it's no longer needed.
+
+### Writing
+- A new, pasted or moved passage goes at a chapter's start, at its end, or just after one of its passages. That's refused if the passage is no longer in that chapter, and a paste can then be given another place. A chapter moves to just before another, or to the end. A title can't be blank.
+- A passage, a paste or a request that's been typed but not saved is kept on that device, until it's saved or canceled, or its author signs out or their session ends. If its passage, or the one that it was to follow, has left the chapter, it's listed there to copy. A name that's typed in a tag field and not picked isn't kept, and a form that comes back says so.
+- While a tag field holds anything but spaces, saving is refused and all that was typed stays. The refusal quotes that text, names the piece in a paste, and says to pick a relative or clear the field. In a paste the text stays with its piece, even a reworded one, and is quoted if an edit takes the piece away.
 - A paste has up to 200,000 characters, counting any line ending as one, and becomes up to 500 passages. It's divided at blank lines, or at each line break if it has no blank line between words. A line of spaces is blank. All of it is saved or none, and a refusal names each piece that's too long.
-- A paste's preview tags each piece with the relatives whom the warning finds in it. The writer's changes to those tags last until that piece's words are changed. They come back if that edit is undone at once, or if a piece with no twin is cut and then pasted or typed again. After the box is emptied, any other piece is tagged for the family as it is then. So is one from which she only removed tags, if she has reloaded or left the screen since.
-- Identical pieces of a paste are told apart by what's around them, and not by where the cursor was. If an edit leaves it unclear which is which, as when one is added or deleted right beside another, and their tags differed, their tags are found afresh. The preview says so until she retags or rewords them.
-- A split has to leave a letter or a digit on each side, and both halves keep all the tags. On the page, a point inside a word goes back to that word's start. A join takes a passage and the next in its chapter, puts a blank line between them, and has the tags of both. Either is refused if the words or tags have changed since the writer saw them.
-- What a split or a join makes is new and unreleased, and no earlier reply counts for it. The writer is told so first. A relative gets it as unanswered, with no earlier words or notes.
-- Every request for a change beside the old passages, the client's too, is carried to each new one. The writer and the client see it there, marked as about earlier words, until its author replies to that passage or leaves the memoir. It doesn't stop the passage from being printed. If both halves have one request and are joined again, it's shown once.
-- A relative isn't told when a passage that they objected to is split or joined. It just leaves their page.
-- "Agree and release the rest" is at the foot of a chapter, for the client alone, whenever it would cover a passage. It covers those that the client hasn't answered as they now stand, so one that has been reworded or retagged since they agreed is covered again. It agrees to them, and releases those that have tags and aren't released, even one that was released to decide later and taken back. Relatives are mailed as for separate releases.
-- That press leaves a passage with anyone's request for a change beside it, the client's too, even about earlier words or from someone who is no longer tagged. It also leaves one whose form for a request is open, or for which an unsent request is kept on that device.
-- Beside the button are how many passages it covers, how many unanswered ones it leaves, and the name and address of anyone whom it would invite for the first time. Afterward the client is told how many they agreed to.
-- That press takes all that it was said to cover, or nothing. It's refused if one of those has since been changed, answered, released, taken back, moved or given a request, and the screen doesn't show that yet. It's also refused once if, while the chapter was on the client's screen, a passage was changed or came to be covered, or a tagged address changed. The refusal names those passages and addresses, and they can look and press again. The first passages to arrive in an empty chapter stop nothing.
+- The writer's changes to a piece's tags last until its words are changed. They come back if that edit is undone at once, or if a piece with no twin is cut and then pasted or typed again. After the box is emptied, any other piece is tagged for the family as it is then. So is one from which she only removed tags, if she has reloaded or left the screen since. Twins, which are identical pieces, are told apart by what's around them and not by the cursor. If an edit leaves it unclear which is which, as when one is added or deleted right beside another, and their tags differed, their tags are found afresh. The preview says so until she retags or rewords them.
+- A split has to leave a letter or a digit on each side, and both halves keep all the tags. On the page, a point inside a word goes back to that word's start. A join takes a passage and the next in its chapter, puts a blank line between them, and has the tags of both. Either is refused if the words or tags have changed since the writer saw them. She's told first that what it makes is new and unreleased, and a relative gets that as unanswered, with no earlier words or notes.
+- A split or a join carries every request for a change, the client's too, to each new passage. The writer and the client see it there, marked as about earlier words, until its author replies to that passage or leaves the memoir. It doesn't stop the passage from being printed. If both halves have one request and are joined again, it's shown once.
+
+### Room and deleting
+- One account can store 30 MB of passages, chapters, people and carried requests, which is over thirty books of 80,000 words. Whatever would add more is refused. Replies and releases don't count. A carried request counts toward the writer's room, beside each passage, until it goes. A relative's room goes back to the account that added them, or if that wasn't recorded, to whoever removes them.
+- A chapter can only be deleted once it's empty. Deleting a passage deletes its replies.
+- To delete a memoir, the writer types its title, and is told that this can't be undone. Case matters, and extra spaces don't. Its invitations and unsent mail go with it, its room is free again, and everyone gets what they would for a memoir that never existed. Accounts stay, with their count of the day's mail.

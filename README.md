@@ -1,6 +1,6 @@
 # Am I in Your Memoir
 
-A portal for a memoir's writer, their client and the client's relatives. The writer types or pastes passages, tags the relatives in each, and can move, split and join them. The client reads everything and releases passages for checking, one at a time or the rest of a chapter with one press. Each relative reads only those about them, and agrees or asks for a change. The app assembles the book that could be printed today, and shows whose reply would free the most. NOTES.md has the rules, and the open questions.
+A portal for a memoir's writer, their client and the client's relatives. The writer types or pastes passages, tags the relatives in each, and can move, split and join them. The client reads everything and releases passages for checking, one at a time or the rest of a chapter with one press. Each relative reads only those about them, and agrees or asks for a change. The app assembles the book that could be printed today, and shows whose reply would free the most. NOTES.md has the rules.
 
 It's written in Stet, and starts with no settings. Create an account and start a memoir: `stet run` prints the codes and invitations that it would mail. The tests and `--watch` need Node 22.15 or later.
 
@@ -10,7 +10,9 @@ It's written in Stet, and starts with no settings. Create an account and start a
     stet release        # writes a release of the server, with the page in it, to out/
 
 ## How names are found
-A paste's preview tags, and the warning about a missing tag names, each relative whose first name is a word of the passage. The first name is the first word of their name that's neither an initial nor a title, or else its first word. The Family page shows it. Hyphens and apostrophes divide words, and the titles are aunt, auntie, uncle, cousin, grandma, grandpa, grandmother, grandfather, granny, great, tía, tío, dr, mr, mrs, ms, prof and rev.
+The app looks for each relative's first name as a word of the passage. A paste's preview tags whomever it finds. If one of them isn't tagged, the writer and the client get a warning, which stops nothing.
+
+The first name is the first word of their name that's neither an initial nor a title, or else its first word. The Family page shows it. An initial is one letter, unless that's a wide one such as 李. Hyphens and apostrophes divide words, and the titles are aunt, auntie, uncle, cousin, grandma, grandpa, grandmother, grandfather, granny, great, tía, tío, dr, mr, mrs, ms, prof and rev.
 
 A word that ends in n't is never a name, and one that begins with a small letter doesn't match a name that was entered with a capital. Accents and other capitals don't matter. The writer still has to check the tags:
 - **It misses** a nickname, a surname alone, "my sister", a name with an ending or a prefix joined to it, one in text with no spaces such as `李明哭了。`, and one that's typed in small letters, as in `my grandma wept`.
