@@ -38,7 +38,7 @@ test "the margin has everyone's reply, and keeps a request in view after a rewor
     (story, song, rosa, tom) = story_with_song()
     story.reply(rosa, song, :agreed)
     story.reply(tom, song, :wants_change("I never sang."))
-    tab = story.wren.open_tab("/memoirs/{story.id}/chapters/{song.chapter_id}")
+    tab = story.wren.open_tab(story.chapter_address(song.chapter_id))
     expect tab.texts(css(".signoff")) == ["Cora agreed", "Rosa agreed", "Tom asked for a change"]
     expect tab.texts(css(".stage")) == ["Change asked for"]
       and tab.is_visible("Released for checking")
@@ -56,7 +56,7 @@ test "the writer turns to the next chapter, renames it and deletes it" {
   play(() => {
     story = Story()
     (first, _) = (story.add_chapter("The Harbor"), story.add_chapter("Shcool"))
-    tab = story.wren.open_tab("/memoirs/{story.id}/chapters/{first}")
+    tab = story.wren.open_tab(story.chapter_address(first))
     tab.click("Shcool →")
     tab.click("Chapter options")
     tab.click("Rename chapter")
@@ -76,7 +76,7 @@ test "a relative who is named but not tagged is pointed out, and one press tags 
     (chapter, tom, _) =
       (story.add_chapter("One"), story.add_relative("Tom"), story.add_relative("Rosa"))
     song = story.write(chapter, "Rosa and Tom sang to Cora.", [tom])
-    tab = story.wren.open_tab("/memoirs/{story.id}/chapters/{chapter}")
+    tab = story.wren.open_tab(story.chapter_address(chapter))
     expect tab.texts(css("article .alert"))
       == ["Rosa is named here but not tagged, so won't be asked."]
     tab.click("Edit 1.1")
@@ -91,7 +91,7 @@ test "the writer inserts a passage at the start and between two others, by keybo
   play(() => {
     (story, song, _, _) = story_with_song()
     _ = story.write(song.chapter_id, "We left.", [])
-    tab = story.wren.open_tab("/memoirs/{story.id}/chapters/{song.chapter_id}")
+    tab = story.wren.open_tab(story.chapter_address(song.chapter_id))
     for (words, text) in [("after 1.1", "We bowed."), ("at the start", "We came.")] {
       tab.press_in("Insert a passage {words}", "enter")
       expect tab.is_focused("New passage {words}")
@@ -112,7 +112,7 @@ test "the writer inserts a passage at the start and between two others, by keybo
 test "a passage that the writer hadn't added is still there after the weekend" {
   play(() => {
     story = Story()
-    address: Text = "/memoirs/{story.id}/chapters/{story.add_chapter("One")}"
+    address = story.chapter_address(story.add_chapter("One"))
     friday = story.wren.open_tab(address)
     friday.type("New passage", "An hour's work.")
     friday.close()

@@ -101,7 +101,7 @@ test "the client agrees, releases, takes back and asks for a change" with test_t
     story = Story()
     (chapter, rosa) = (story.add_chapter("One"), story.add_relative("Rosa"))
     _ = (story.write(chapter, "I read.", []), story.write(chapter, "Rosa sang.", [rosa]))
-    tab = story.cora.open_tab("/memoirs/{story.id}/chapters/{chapter}")
+    tab = story.cora.open_tab(story.chapter_address(chapter))
     expect tab.is_visible("Releasing this will invite Rosa at rosa@example.com.")
     expect not tab.is_visible("Edit 1.1") and not tab.is_visible("Add passage")
 
@@ -126,7 +126,7 @@ test "if a passage changes under the client's eyes, their next press is stopped"
   play(() => {
     story = Story()
     passage = story.write(story.add_chapter("One"), "I read.", [])
-    tab = story.cora.open_tab("/memoirs/{story.id}/chapters/{passage.chapter_id}")
+    tab = story.cora.open_tab(story.chapter_address(passage.chapter_id))
     story.reword(passage, "I never read.")
     wait(5s)
     tab.click("Agree to 1.1")
@@ -141,7 +141,7 @@ test "a press is stopped even if the change has replaced its button" with test_t
   play(() => {
     story = Story()
     passage = story.write(story.add_chapter("One"), "Rosa sang.", [story.add_relative("Rosa")])
-    tab = story.cora.open_tab("/memoirs/{story.id}/chapters/{passage.chapter_id}")
+    tab = story.cora.open_tab(story.chapter_address(passage.chapter_id))
     expect tab.is_visible("Agree and release 1.1")
     _ = story.wren.send(story.revising(passage, "My sister stole.", []))
     wait(5s)
@@ -179,7 +179,7 @@ test "whatever the writer changes, the client's next press neither agrees nor re
       story.cora.send(Server.decisions.take_back(story.id, passage.id))
     }
 
-    tab = story.cora.open_tab("/memoirs/{story.id}/chapters/{passage.chapter_id}")
+    tab = story.cora.open_tab(story.chapter_address(passage.chapter_id))
     text = if change is :tags { "We sang." } else { "We stole." }
     _ = story.wren.send(story.revising(passage, text, if ends_tagged { [rosa] } else { [] }))
     wait(5s)
@@ -207,7 +207,7 @@ test "a double click doesn't get past the stop, and a request for a change survi
   play(() => {
     story = Story()
     passage = story.write(story.add_chapter("One"), "I read.", [])
-    tab = story.cora.open_tab("/memoirs/{story.id}/chapters/{passage.chapter_id}")
+    tab = story.cora.open_tab(story.chapter_address(passage.chapter_id))
     story.reword(passage, "I never read.")
     wait(5s)
     tab.double_click("Agree to 1.1")
@@ -231,7 +231,7 @@ test "a press is stopped if the words or an address are changed and then changed
     story = Story()
     rosa = story.add_relative("Rosa")
     passage = story.write(story.add_chapter("One"), "Rosa stole.", [copy rosa])
-    tab = story.cora.open_tab("/memoirs/{story.id}/chapters/{passage.chapter_id}")
+    tab = story.cora.open_tab(story.chapter_address(passage.chapter_id))
     for (text, mailbox) in [("Rosa sang.", "rose"), ("Rosa stole.", "rosa")] {
       if is_address {
         _ = story.wren.send(story.readdressing(rosa, mailbox))
@@ -255,7 +255,7 @@ test "if only an address has changed, the client is told whose and to what" with
     story = Story()
     [davi, rosa] = ["Davi", "Rosa"].map(name => story.add_relative(name)) else never
     passage = story.write(story.add_chapter("One"), "Davi sang.", [copy davi, rosa])
-    tab = story.cora.open_tab("/memoirs/{story.id}/chapters/{passage.chapter_id}")
+    tab = story.cora.open_tab(story.chapter_address(passage.chapter_id))
     if is_press_first {
       tab.set_network(:late_request(2s))
       tab.click("Agree and release 1.1")
@@ -280,7 +280,7 @@ test "a change of address doesn't hide an earlier change from the client" with t
     story = Story()
     [davi, rosa] = ["Davi", "Rosa"].map(name => story.add_relative(name)) else never
     passage = story.write(story.add_chapter("One"), "We sang.", [copy davi, copy rosa])
-    tab = story.cora.open_tab("/memoirs/{story.id}/chapters/{passage.chapter_id}")
+    tab = story.cora.open_tab(story.chapter_address(passage.chapter_id))
     if is_reworded {
       story.reword(passage, "We stole.")
     } else {

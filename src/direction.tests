@@ -20,9 +20,7 @@ fn Scene.new(text: Str) -> Scene {
   Scene { story, passage, rosa, notepad }
 }
 
-fn Scene.open(self, screen: Str) -> BrowserTab {
-  @story.wren.open_tab("/memoirs/{@story.id}/{screen}")
-}
+fn Scene.open_book(self) -> BrowserTab { @story.wren.open_tab("/memoirs/{@story.id}/book") }
 
 type Side = left | right
 
@@ -61,7 +59,7 @@ test "each paragraph runs from its first letter's side, on a relative's screen a
     expect scene.word_at(rosas, css("p.wording"), :right) == "قرأ"
     expect scene.word_at(rosas, css("p.wording"), :left, line: 1.0) == "Rosa"
 
-    book = scene.open("book")
+    book = scene.open_book()
     book.click("Download as text")
     expect book.downloads()[0].text().ends_with("\nOne\n\n{arabic}\nRosa laughed.\n")
     for is_printing in [false, true] {
@@ -83,7 +81,7 @@ test "a chapter has a drop cap just when it begins from the left" {
 
   play(() => {
     scene = Scene(text)
-    book = scene.open("book")
+    book = scene.open_book()
     for is_printing in [false, true] {
       book.set_printing(is_printing)
       expect scene.word_at(book, css(".chapter p + p"), side, inset: 48.0) == word
@@ -112,7 +110,7 @@ table Place | selector: Str        | inset: F64 {
 // Opens a screen that has the passage's words in this place.
 fn Scene.show(self, place: Place, text: Str) -> BrowserTab {
   if place is :join { _ = @story.write(@passage.chapter_id, "Next.", []) }
-  tab = @open("chapters/{@passage.chapter_id}")
+  tab = @story.wren.open_tab(@story.chapter_address(@passage.chapter_id))
   match place {
     :chapter => {}
     :new => tab.paste("New passage", text)
@@ -178,8 +176,8 @@ test "a passage that's quoted among other words keeps its paragraphs' directions
       == [from_right("…Monde diplomatique et Le Figaro ثم خرج."), "Rosa laughed."]
 
     scene.story.reword(scene.passage, "{arabic}\nRosa laughed.")
-    expect scene.open("chapters/{scene.passage.chapter_id}/paste").texts(css("option"))[1]
-      == "After 1.1: {from_right(arabic)} Rosa laughed."
+    pasting = scene.story.wren.open_tab(scene.story.paste_address(scene.passage.chapter_id))
+    expect pasting.texts(css("option"))[1] == "After 1.1: {from_right(arabic)} Rosa laughed."
 
     editor = scene.show(:editor, arabic)
     editor.type("Wording of 1.1", "Mine.")

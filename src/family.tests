@@ -189,7 +189,7 @@ test "the client can see which John a release would go to" with test_tabs {
     story.release(story.write(story.add_chapter("One"), "We ate.", [brother, copy son]))
     chapter = story.add_chapter("Two")
     _ = story.write(chapter, "John went to prison, and my son never knew.", [son])
-    tab = story.cora.open_tab("/memoirs/{story.id}/chapters/{chapter}")
+    tab = story.cora.open_tab(story.chapter_address(chapter))
     expect tab.has_text(css(".margin"), "son@example.com")
   })
 }

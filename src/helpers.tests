@@ -4,6 +4,7 @@ import email { Email }
 import server/scenarios { Checkpoint, TestClient, wait }
 import ../share/pasting
 import ./account { joined }
+import ./book
 import ./chapters
 import ./decisions
 import ./family { Details, Member }
@@ -67,6 +68,12 @@ pub data Written { chapter_id: Text, id: Text }
 
 pub fn Story.add_chapter(self, title: Str) -> Text { @wren.send(Server.chapters.add(@id, title)) }
 
+pub fn Story.chapter_address(self, chapter_id: Str) -> Text {
+  "/memoirs/{@id}/chapters/{chapter_id}"
+}
+
+pub fn Story.paste_address(self, chapter_id: Str) -> Text { "{@chapter_address(chapter_id)}/paste" }
+
 pub fn Story.write(self, chapter_id: Str, text: Str, tagged: List<Text>) -> Written {
   id = @wren.send(Server.passages.add(@id, chapter_id, Content { text, tagged }))
   Written { chapter_id, id }
@@ -91,6 +98,11 @@ pub fn Story.entries(self, chapter_id: Str) -> List<Entry> {
 // Each passage's number and words.
 pub fn Story.listing(self, chapter_id: Str) -> List<Text> {
   @entries(chapter_id).map(it => "{it.number} {it.version.content.text}")
+}
+
+// The passages that are in the book today.
+pub fn Story.printed(self) -> List<Text> {
+  @cora.send(Server.book.today(@id)).chapters.flat_map(it => it.passages)
 }
 
 pub fn Story.entry(self, passage: Written) -> Entry {

@@ -90,7 +90,7 @@ test "the writer shuts out a stranger who accepted as the client" with test_tabs
     expect story.cora.send(Server.memoirs.mine()).is_empty()
 
     other_id = "0123456789abcdef01234567"
-    other = story.cora.open_tab("/memoirs/{other_id}/chapters/{chapter}")
+    other = story.cora.open_tab(Story { ..story, id: other_id }.chapter_address(chapter))
     made_up = other.screen().replace(other_id, id)  // It begins with the address.
     expect made_up.contains("That memoir doesn't exist") and theirs.screen() == made_up
     kill()

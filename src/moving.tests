@@ -25,7 +25,7 @@ test "a move changes the numbers, the overview and the book, and nobody is asked
     (since, screens) = (checkpoint(), [rosa, tom].map(it => story.excerpts(it)))
     toms = tom.user.open_tab("/reading/{story.id}")
 
-    tab = story.wren.open_tab("/memoirs/{story.id}/chapters/{one}")
+    tab = story.wren.open_tab(story.chapter_address(one))
     tab.click("Move 1.2")
     tab.type("Chapter", "2. Two")
     expect tab.texts(css("dialog option"))[2..] == ["At the start", "After 2.1: C.", "At the end"]
@@ -64,9 +64,8 @@ test "a passage is moved within its chapter by keyboard, and the client's answer
     story = Story()
     chapter = story.add_chapter("One")
     [a, _, _] = ["A.", "B.", "C."].map(text => story.write(chapter, text, [])) else never
-    [tab, coras] = [story.wren, story.cora].map(
-      it => it.open_tab("/memoirs/{story.id}/chapters/{chapter}")
-    ) else never
+    [tab, coras] =
+      [story.wren, story.cora].map(it => it.open_tab(story.chapter_address(chapter))) else never
     tab.press_in("Move 1.1", "enter")
     expect tab.is_focused("Chapter")
     tab.type("Place", "After 1.2: B.")

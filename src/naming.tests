@@ -22,13 +22,13 @@ fn story_with(names: [Text]) -> Story {
 fn expect_named(story: Story, lines: [(Text, Text)]) {
   (pasted, untagged) = (story.add_chapter("Pasted"), story.add_chapter("Untagged"))
   (text, names) = (lines.map(it => copy it.0).join("\n"), lines.map(it => copy it.1))
-  tab = story.wren.open_tab("/memoirs/{story.id}/chapters/{pasted}/paste")
+  tab = story.wren.open_tab(story.paste_address(pasted))
   tab.paste("Text to paste", text)
   tab.click("Add {lines.size.with_noun("passage", "passages")}")
   expect story.entries(pasted).map(entry => entry.relatives.map(it => it.name).join(", ")) == names
 
   _ = story.wren.send(story.pasting(untagged, :end, text))
-  tab.visit("/memoirs/{story.id}/chapters/{untagged}")
+  tab.visit(story.chapter_address(untagged))
   for i, entry in story.entries(untagged) {
     warnings = tab.texts(css("#passage-{entry.id} .alert")).join(" ")
     warning = "{names[i]} is named here but not tagged, so won't be asked."
@@ -96,7 +96,7 @@ test "an ordinary word isn't taken for a name" {
 test "a paste that's emptied and made again finds a relative whose name has been corrected" {
   play(() => {
     story = story_with(["Commodore Ana Reis"])
-    tab = story.wren.open_tab("/memoirs/{story.id}/chapters/{story.add_chapter("One")}/paste")
+    tab = story.wren.open_tab(story.paste_address(story.add_chapter("One")))
     tab.paste("Text to paste", "Ana sailed.")
     tab.click("Family")
     tab.click("Edit Commodore Ana Reis")

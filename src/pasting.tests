@@ -3,7 +3,6 @@ import test_tabs { BrowserTab, css, role }
 import server/scenarios { checkpoint, wait }
 import ./helpers { Story, story_with_song }
 import ./main { play }
-import ./book
 import ./progress
 
 with scenarios, test_tabs
@@ -26,7 +25,7 @@ test "the writer pastes between two cleared passages, and changes a piece's tags
     wait(2h)
     (rosas, since) = (story.excerpts(rosa), checkpoint())
 
-    tab = story.wren.open_tab("/memoirs/{story.id}/chapters/{a.chapter_id}")
+    tab = story.wren.open_tab(story.chapter_address(a.chapter_id))
     tab.click("Paste text after 1.1")
     tab.type("Text to paste", three)
     expect tab.texts(css(".piece .wording"))
@@ -46,8 +45,7 @@ test "the writer pastes between two cleared passages, and changes a piece's tags
     expect pasted.map(it => it.relatives.map(relative => Text(relative.name)))
       == [["Rosa"], [], ["Tom"]]
     expect pasted.all(it => it.stage is :with_client)
-    expect story.cora.send(Server.book.today(story.id)).chapters[0].passages
-      == ["Rosa and Tom sang.", "B."]
+    expect story.printed() == ["Rosa and Tom sang.", "B."]
     expect not story.cora.send(Server.progress.overview(story.id)).chapters[0].is_ready
     wait(1m)
     expect story.excerpts(rosa) == rosas and since.outgoing_calls("MAIL").is_empty()
@@ -59,7 +57,7 @@ test "an unsaved paste comes back with its tags, which last until their piece is
   is_reloaded = each(true, false)
   play(() => {
     (story, song, _, _) = story_with_song()
-    address: Text = "/memoirs/{story.id}/chapters/{song.chapter_id}"
+    address = story.chapter_address(song.chapter_id)
     var tab = story.wren.open_tab(address)
     tab.click("Paste text at the start")
     tab.type("Text to paste", "We sang.\nWe sang.\nRosa left.")
@@ -89,7 +87,7 @@ test "a refusal names the piece that's too long, and the text outlasts a reload"
   play(() => {
     story = Story()
     (chapter, text) = (story.add_chapter("One"), "One.\nTwo.\n" + "x".repeat(10_001))
-    tab = story.wren.open_tab("/memoirs/{story.id}/chapters/{chapter}/paste")
+    tab = story.wren.open_tab(story.paste_address(chapter))
     tab.paste("Text to paste", text)
     tab.click("Add 3 passages")
     expect tab.has_text(css(".field-error"), "Piece 3 is too long.")
@@ -106,7 +104,7 @@ test "a refusal names the piece that's too long, and the text outlasts a reload"
 test "if its place has gone, a paste is refused and can be given another" {
   play(() => {
     (story, song, _, _) = story_with_song()
-    tab = story.wren.open_tab("/memoirs/{story.id}/chapters/{song.chapter_id}")
+    tab = story.wren.open_tab(story.chapter_address(song.chapter_id))
     tab.click("Paste text after 1.1")
     tab.type("Text to paste", "One.\r\nTwo.\r\n\r\n")
     story.wren.send(story.deleting(song))
@@ -123,7 +121,7 @@ test "a paste is saved once, even if its answer is lost and the page is reloaded
   play(() => {
     story = Story()
     chapter = story.add_chapter("One")
-    tab = story.wren.open_tab("/memoirs/{story.id}/chapters/{chapter}/paste")
+    tab = story.wren.open_tab(story.paste_address(chapter))
     tab.type("Text to paste", "One.\nTwo.")
     tab.set_network(:lost_reply(1))
     tab.click("Add 2 passages")
@@ -138,7 +136,7 @@ test "500 lines are previewed, kept through a reload and saved, on a phone" {
   play(() => {
     (story, song, _, _) = story_with_song()
     lines = List.filled_by(500, i => Text("Rosa {i} ".pad_end(399, fill: '.')))
-    tab = story.wren.open_tab("/memoirs/{story.id}/chapters/{song.chapter_id}/paste")
+    tab = story.wren.open_tab(story.paste_address(song.chapter_id))
     tab.resize(360, 740)
     tab.paste("Text to paste", lines.join("\n"))
     tab.reload()

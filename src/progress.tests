@@ -185,8 +185,8 @@ test "Remind is offered for a relative just when it would work" with test_tabs {
 test "no screen says that something happened \"now\"" with test_tabs {
   play(() => {
     (story, song, _, _) = story_with_song()
-    pages = ["", "/chapters/{song.chapter_id}"]
-    tabs = pages.map(page => story.wren.open_tab("/memoirs/{story.id}{page}"))
+    addresses = ["/memoirs/{story.id}", story.chapter_address(song.chapter_id)]
+    tabs = addresses.map(address => story.wren.open_tab(address))
     var seen = Set<Text>()
     for _ in 0..50 {
       for tab in tabs {

@@ -3,7 +3,6 @@ import server/scenarios { wait }
 import ./account { joined }
 import ./helpers { Story, story_with_song }
 import ./main { play }
-import ./book
 import ./decisions
 
 with scenarios
@@ -154,10 +153,10 @@ test "a relative has been told that a passage which leaves their page may be pri
     expect tab.is_visible(explanation)
 
     _ = story.wren.send(story.revising(ring, "Rosa sold the ring.", []))
-    coras = story.cora.open_tab("/memoirs/{story.id}/chapters/{song.chapter_id}")
+    coras = story.cora.open_tab(story.chapter_address(song.chapter_id))
     expect coras.is_visible("Rosa objected, and is no longer tagged")
     coras.click("Agree to 1.2")
-    expect printed(story) == ["Rosa sold the ring."]
+    expect story.printed() == ["Rosa sold the ring."]
     wait(5s)
     expect tab.is_visible(explanation) and not tab.is_visible("Rosa sold the ring.")
     expect tom.user.open_tab("/reading/{story.id}").is_visible(explanation)
@@ -175,7 +174,7 @@ test "however a passage leaves a relative's page, what they were told comes true
     story.reply(tom, song, :agreed)
     if has_objected { story.reply(rosa, song, :wants_change("No.")) }
     tab = rosa.user.open_tab("/reading/{story.id}")
-    expect tab.texts(css("main .muted")) == told and printed(story).is_empty()
+    expect tab.texts(css("main .muted")) == told and story.printed().is_empty()
 
     var latest = copy song
     match leaving {
@@ -190,7 +189,7 @@ test "however a passage leaves a relative's page, what they were told comes true
 
     story.cora.send(story.answering(latest, :agreed))
     wait(5s)
-    expect printed(story).is_empty() == (leaving is :taken_back)
+    expect story.printed().is_empty() == (leaving is :taken_back)
     expect tab.texts(css("main .muted")) == told and tab.count(css("article")) == 0
   })
 }
@@ -205,10 +204,6 @@ test "the welcome page promises a relative no more than their own page does" wit
       "Each relative reads only the passages that the writer and the client put on their page. A passage needs their agreement for as long as it's there.",
     ]
   })
-}
-
-fn printed(story: Story) -> List<Text> {
-  story.cora.send(Server.book.today(story.id)).chapters.flat_map(chapter => chapter.passages)
 }
 
 test "one press reaches the next unanswered passage, from the top or from another" with test_tabs {

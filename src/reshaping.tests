@@ -2,7 +2,6 @@ import test_tabs { css }
 import server/scenarios { stored_rows, wait }
 import ./helpers { Story, Written, story_with_song }
 import ./main { play }
-import ./book
 import ./memoirs
 
 with scenarios
@@ -14,10 +13,6 @@ fn earlier(story: Story, passage: Written) -> List<Text> {
 
 fn tags(story: Story, passage: Written) -> List<Text> {
   story.entry(passage).relatives.map(it => copy it.name)
-}
-
-fn printed(story: Story) -> List<Text> {
-  story.cora.send(Server.book.today(story.id)).chapters.flat_map(it => it.passages)
 }
 
 test "the halves of a split start afresh, and keep a request until its author replies" {
@@ -45,9 +40,9 @@ test "the halves of a split start afresh, and keep a request until its author re
     expect story.excerpts(rosa).map(it => (it.answer, it.last_reply is none))
       == [(:awaited, true), (:awaited, true)]
     expect story.excerpts(tom).map(it => (it.answer, it.last_reply is none)) == [(:awaited, true)]
-    expect printed(story).is_empty()
+    expect story.printed().is_empty()
     story.reply(rosa, wept, :agreed)
-    expect printed(story) == ["Rosa wept."]
+    expect story.printed() == ["Rosa wept."]
     story.reply(tom, sold, :agreed)
     expect earlier(story, sold).is_empty() and earlier(story, wept) == ["Tom: Father told me to."]
   })
@@ -107,19 +102,19 @@ test "a join has the tags of both, and no earlier yes counts even for the same w
     _ = story.wren.send(story.revising(sang, "Rosa sang.", [rosa.id]))
     story.release(sang)
     story.reply(rosa, sang, :agreed)
-    expect printed(story) == ["Rosa sang."]
+    expect story.printed() == ["Rosa sang."]
 
     both = story.join(sang, story.write(sang.chapter_id, "Tom drank.", [tom.id]))
     expect story.listing(sang.chapter_id) == ["1.1 Rosa sang.\n\nTom drank."]
-    expect tags(story, both) == ["Rosa", "Tom"] and printed(story).is_empty()
+    expect tags(story, both) == ["Rosa", "Tom"] and story.printed().is_empty()
     expect story.excerpts(rosa).is_empty() and story.excerpts(tom).is_empty()
 
     (again, _) = story.split(both, "Rosa sang.\n")
     _ = story.wren.send(story.revising(again, "Rosa sang.", [rosa.id]))
     story.release(again)
-    expect printed(story).is_empty()
+    expect story.printed().is_empty()
     story.reply(rosa, again, :agreed)
-    expect printed(story) == ["Rosa sang."]
+    expect story.printed() == ["Rosa sang."]
   })
 }
 
@@ -181,7 +176,7 @@ test "the writer splits by keyboard, is warned first, and the request shows besi
     story.reword(boat, "Tom é 😀. Rosa wept.")
     story.release(boat)
     story.reply(tom, boat, :wants_change("Father told me to."))
-    tab = story.wren.open_tab("/memoirs/{story.id}/chapters/{boat.chapter_id}")
+    tab = story.wren.open_tab(story.chapter_address(boat.chapter_id))
     tab.press_in("Split 1.1", "enter")
     expect tab.is_focused(cursor_field)
       and tab.has_text(css("dialog"), "everyone has to agree again")
@@ -218,7 +213,7 @@ test "on a phone, a tap picks where to split" with test_tabs {
   play(() => {
     story = Story()
     passage = story.write(story.add_chapter("One"), "One.\nTwo.", [])
-    tab = story.wren.open_tab("/memoirs/{story.id}/chapters/{passage.chapter_id}")
+    tab = story.wren.open_tab(story.chapter_address(passage.chapter_id))
     tab.resize(360, 740)
     tab.tap("Split 1.1")
     tab.finger_down(cursor_field, 200.0, 20.0)
@@ -235,7 +230,7 @@ test "the writer is warned before a join, which is stopped if a passage changes 
   play(() => {
     (story, song, _, _) = story_with_song()
     next = story.write(song.chapter_id, "We left.", [])
-    tab = story.wren.open_tab("/memoirs/{story.id}/chapters/{song.chapter_id}")
+    tab = story.wren.open_tab(story.chapter_address(song.chapter_id))
     expect not tab.is_visible("Join 1.2 to the next")
     tab.click("Join 1.1 to the next")
     expect tab.has_text(css("dialog"), "everyone has to agree again")

@@ -3,7 +3,6 @@ import test_tabs { BrowserTab, css }
 import server/scenarios { checkpoint, kill, start, wait }
 import ./helpers { Relative, Story, letters_to }
 import ./main { play }
-import ./book
 import ./progress
 
 with scenarios, test_tabs
@@ -20,14 +19,10 @@ fn settled_story() -> (Story, Text, Relative, Relative) {
 }
 
 fn reading(story: Story, chapter_id: Str) -> BrowserTab {
-  story.cora.open_tab("/memoirs/{story.id}/chapters/{chapter_id}")
+  story.cora.open_tab(story.chapter_address(chapter_id))
 }
 
 fn terms(tab: BrowserTab) -> List<Text> { tab.texts(css("#rest p")) }
-
-fn printed(story: Story) -> List<Text> {
-  story.cora.send(Server.book.today(story.id)).chapters.flat_map(it => it.passages)
-}
 
 fn shown_to(story: Story, relative: Relative) -> List<Text> {
   story.excerpts(relative).map(it => copy it.text)
@@ -44,7 +39,7 @@ test "one press agrees to a chapter, releases it, and mails each relative once" 
 
     tab.click(button)
     expect tab.is_visible("You agreed to 3 passages.") and not tab.is_visible(button)
-    expect printed(story) == ["A."] and story.entry(d).stage is :with_client
+    expect story.printed() == ["A."] and story.entry(d).stage is :with_client
     expect shown_to(story, rosa) == ["B.", "C."] and shown_to(story, tom) == ["C."]
     expect letters_to("rosa", since).size == 1 and letters_to("tom", since).size == 1
 
@@ -75,7 +70,7 @@ test "it covers what was released to decide later, and nothing that has been ans
     (tab, answered) = (reading(story, one), [story.entry(f), story.entry(g)])
     expect terms(tab) == ["This covers 2 passages, and leaves 0 unanswered passages for you."]
     tab.click(button)
-    expect printed(story) == ["E."] and shown_to(story, tom) == ["H."]
+    expect story.printed() == ["E."] and shown_to(story, tom) == ["H."]
     expect [story.entry(f), story.entry(g)] == answered and tab.texts(css(".note")) == ["Not so."]
   })
 }
@@ -97,10 +92,10 @@ test "it leaves a passage with a request beside it, or one being typed" {
     expect terms(tab) == ["This covers 1 passage, and leaves 4 unanswered passages for you."]
 
     tab.click(button)
-    expect tab.is_visible("You agreed to 1 passage.") and printed(story) == ["N."]
+    expect tab.is_visible("You agreed to 1 passage.") and story.printed() == ["N."]
     expect story.entries(one)[..4] == before[..4] and tab.value(request_field) == "Say when."
     tab.click("Agree to 1.1")
-    expect printed(story) == ["J.", "N."]
+    expect story.printed() == ["J.", "N."]
   })
 }
 
@@ -115,7 +110,7 @@ test "a rewording is covered again after the client's yes, but not after their r
     tab = reading(story, one)
     expect terms(tab) == ["This covers 1 passage, and leaves 1 unanswered passage for you."]
     tab.click(button)
-    expect printed(story) == ["I wrote."] and tab.texts(css(".note")) == ["Not so."]
+    expect story.printed() == ["I wrote."] and tab.texts(css(".note")) == ["Not so."]
   })
 }
 
@@ -139,13 +134,14 @@ test "an unsent request keeps its passage out, wherever it was typed, until it's
       :reloaded => tab.reload()
       :before_a_move => {
         story.wren.send(story.moving(doubted, one, :end))
-        tab.visit("/memoirs/{story.id}/chapters/{one}")
+        tab.visit(story.chapter_address(one))
       }
       :canceled => tab.click("Cancel")
     }
 
     tab.click(button)
-    expect printed(story) == if typing is :canceled { ["I read.", "I stole."] } else { ["I read."] }
+    expect story.printed()
+      == if typing is :canceled { ["I read.", "I stole."] } else { ["I read."] }
   })
 }
 
@@ -188,7 +184,7 @@ test "on a phone, each passage's own buttons still work after the press" {
     expect shown_to(story, rosa) == ["Second.", "Third."] and not tab.is_visible(button)
     for passage in passages[1..] { story.reply(rosa, passage, :agreed) }
 
-    expect printed(story) == ["Third."]
+    expect story.printed() == ["Third."]
   })
 }
 
@@ -201,7 +197,7 @@ test "it works by keyboard, and the focus stays at the foot of the chapter" {
     tab.press_in("Ask for a change to 1.1", "tab")
     expect tab.is_focused(button)
     tab.press(key)
-    expect printed(story) == ["I read."] and tab.is_focused(css("#rest"))
+    expect story.printed() == ["I read."] and tab.is_focused(css("#rest"))
     tab.press("tab")
     expect tab.is_focused("Two →")
   })
@@ -235,7 +231,7 @@ test "a press is saved once, even if it's doubled or the network loses a message
     tab.set_network(each(:ok, :lost_request(1), :lost_reply(1)))
     tab.double_click(button)
     expect test_tabs.becomes_true(45s, () => tab.is_visible("You agreed to 2 passages."))
-    expect printed(story) == ["I read."] and letters_to("rosa", since).size == 1
+    expect story.printed() == ["I read."] and letters_to("rosa", since).size == 1
   })
 }
 
@@ -336,9 +332,9 @@ test "a press from a screen that was offline for a change is stopped just once t
     tab.set_network(:ok)
     wait(20s)
     expect tab.is_visible(please_read("1.1")) and tab.is_visible("I stole.")
-    expect printed(story).is_empty()
+    expect story.printed().is_empty()
     tab.click(button)
-    expect printed(story) == ["I stole."]
+    expect story.printed() == ["I stole."]
   })
 }
 
@@ -365,7 +361,7 @@ test "the client's own answers, and changes to what it doesn't cover, don't stop
     wait(5s)
     expect terms(tab) == ["This covers 1 passage, and leaves 2 unanswered passages for you."]
     tab.click(button)
-    expect printed(story) == ["A."]
+    expect story.printed() == ["A."]
   })
 }
 
@@ -376,7 +372,7 @@ test "a button that a change has brought is stopped, unless the chapter had alwa
     passage = story.write(one, "I read.", [])
     wait(5s)
     tab.click(button)
-    expect printed(story) == ["I read."]
+    expect story.printed() == ["I read."]
 
     if each(true, false) {
       story.reword(passage, "I stole.")
@@ -388,6 +384,6 @@ test "a button that a change has brought is stopped, unless the chapter had alwa
 
     wait(5s)
     tab.click(button)
-    expect tab.is_visible(please_read("1.1")) and printed(story).is_empty()
+    expect tab.is_visible(please_read("1.1")) and story.printed().is_empty()
   })
 }

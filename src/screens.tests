@@ -64,14 +64,14 @@ test "every screen fits a phone" with scenarios, test_tabs {
     for user in [copy story.wren, copy story.cora] {
       tab = user.open_tab("/")
       tab.resize(360, 740)
-      for screen in [
-        "",
-        "/chapters/{chapter_id}",
-        "/chapters/{chapter_id}/paste",
-        "/family",
-        "/book",
+      for address in [
+        "/memoirs/{story.id}",
+        story.chapter_address(chapter_id),
+        story.paste_address(chapter_id),
+        "/memoirs/{story.id}/family",
+        "/memoirs/{story.id}/book",
       ] {
-        tab.visit("/memoirs/{story.id}{screen}")
+        tab.visit(address)
         expect tab.is_visible("Overview") and not tab.overflows_horizontally(css("html"))
       }
     }

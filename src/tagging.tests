@@ -3,7 +3,6 @@ import test_tabs { BrowserTab, css, role }
 import server/scenarios { wait }
 import ./helpers { Story }
 import ./main { play }
-import ./book
 
 with scenarios, test_tabs
 
@@ -14,7 +13,7 @@ fn Desk.new() -> Desk {
   story = Story()
   _ = (story.add_relative("Rosa"), story.add_relative("Tom"))
   chapter_id = story.add_chapter("One")
-  tab = story.wren.open_tab("/memoirs/{story.id}/chapters/{chapter_id}")
+  tab = story.wren.open_tab(story.chapter_address(chapter_id))
   Desk { story, chapter_id, tab }
 }
 
@@ -83,7 +82,7 @@ test "a name that's typed and not picked keeps the editor open" {
     desk.pick("Wording of 1.1: relatives mentioned", "Rosa")
     tab.click("Save")
     expect desk.saved_tags() == [["Rosa"]]
-    expect story.cora.send(Server.book.today(story.id)).chapters[0].passages.is_empty()
+    expect story.printed().is_empty()
   })
 }
 

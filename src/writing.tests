@@ -42,7 +42,7 @@ fn Desk.new(form: Form) -> Desk {
     if form is :relatives_request {
       "/reading/{story.id}"
     } else {
-      "/memoirs/{story.id}/chapters/{song.chapter_id}"
+      story.chapter_address(song.chapter_id)
     }
   )
   match form {
@@ -148,7 +148,7 @@ test "a new passage can still be read after the one that it was to follow has go
   play(() => {
     (story, song, _, _) = story_with_song()
     _ = story.write(song.chapter_id, "We left.", [])
-    tab = story.wren.open_tab("/memoirs/{story.id}/chapters/{song.chapter_id}")
+    tab = story.wren.open_tab(story.chapter_address(song.chapter_id))
     tab.click("Insert a passage after 1.1")
     tab.type("New passage after 1.1", typed)
     story.wren.send(story.deleting(song))
