@@ -1,6 +1,7 @@
 // A passage reads in the order that it was written. These need Chromium, to lay the words out.
 import test_tabs { BrowserTab, css }
 import server/scenarios { wait }
+import ./desk { Desk, Form }
 import ./helpers { Relative, Story, Written }
 import ./main { play }
 
@@ -97,7 +98,7 @@ table Script | sentence: Str               | first_word: Str {
 }
 
 // `inset` is the element's padding.
-table Place | selector: Str        | inset: F64 {
+table Spot  | selector: Str        | inset: F64 {
   chapter   | "article p.wording"  | 0.0
   new       | "form.card textarea" | 16.0
   editor    | "article textarea"   | 16.0
@@ -107,38 +108,35 @@ table Place | selector: Str        | inset: F64 {
   join      | "dialog .wording"    | 0.0
 }
 
-// Opens a screen that has the passage's words in this place.
-fn Scene.show(self, place: Place, text: Str) -> BrowserTab {
-  if place is :join { _ = @story.write(@passage.chapter_id, "Next.", []) }
-  tab = @story.wren.open_tab(@story.chapter_address(@passage.chapter_id))
-  match place {
+// Opens a screen that has the passage's words at this spot.
+fn Scene.show(self, spot: Spot, text: Str) -> BrowserTab {
+  if spot is :join { _ = @story.write(@passage.chapter_id, "Next.", []) }
+  desk = Desk(@story, @passage.chapter_id)
+  match spot {
     :chapter => {}
-    :new => tab.paste("New passage", text)
-    :editor => tab.click("Edit 1.1")
-    :paste_box | :piece => {
-      tab.click("Paste text at the start")
-      tab.paste("Text to paste", "{text}\n\nNext.")
-    }
-    :split => tab.click("Split 1.1")
-    :join => tab.click("Join 1.1 to the next")
+    :new => desk.tab.paste(Form.new_passage.field, text)
+    :editor => desk.open(:editor)
+    :paste_box | :piece => desk.begin_paste("{text}\n\nNext.")
+    :split => desk.tab.click("Split 1.1")
+    :join => desk.tab.click("Join 1.1 to the next")
   }
 
-  tab
+  desk.tab
 }
 
 test "wherever a passage is typed or shown, each paragraph goes by its own first letter" {
   set_time_limit(3m)
-  place = each(Place.all)
+  spot = each(Spot.all)
   (script, is_first) = each((Script.arabic, true), (Script.hebrew, false))
   play(() => {
     latin = "Rosa said {script.first_word}"
     text = if is_first { "{script.sentence}\n{latin}" } else { "{latin}\n{script.sentence}" }
     scene = Scene(text)
-    tab = scene.show(place, text)
-    target = css(place.selector, showing: if place is :piece { "Monde" } else { "" })
+    tab = scene.show(spot, text)
+    target = css(spot.selector, showing: if spot is :piece { "Monde" } else { "" })
     (own, other) = if is_first { (0.0, 1.0) } else { (1.0, 0.0) }
-    expect scene.word_at(tab, target, :right, line: own, inset: place.inset) == script.first_word
-    expect scene.word_at(tab, target, :left, line: other, inset: place.inset) == "Rosa"
+    expect scene.word_at(tab, target, :right, line: own, inset: spot.inset) == script.first_word
+    expect scene.word_at(tab, target, :left, line: other, inset: spot.inset) == "Rosa"
   })
 }
 
@@ -153,7 +151,7 @@ test "a change since a reply, and writing whose passage has gone, are shown in o
     expect scene.word_at(rosas, css("details p", showing: "Monde"), :right) == "قرأ"
 
     tab = scene.show(:editor, arabic)
-    tab.type("Wording of 1.1", "{arabic}..")
+    tab.type(Form.editor.field, "{arabic}..")
     scene.story.wren.send(scene.story.deleting(scene.passage))
     wait(5s)
     expect scene.word_at(tab, css("dd"), :right) == "قرأ"
@@ -180,12 +178,12 @@ test "a passage that's quoted among other words keeps its paragraphs' directions
     expect pasting.texts(css("option"))[1] == "After 1.1: {from_right(arabic)} Rosa laughed."
 
     editor = scene.show(:editor, arabic)
-    editor.type("Wording of 1.1", "Mine.")
+    editor.type(Form.editor.field, "Mine.")
     scene.story.reword(scene.passage, arabic)
     wait(5s)
     editor.click("Save")
     expect editor.has_text(css(".field-error"), "“{from_right(arabic)}”")
     editor.click("Use theirs")
-    expect editor.value("Wording of 1.1") == arabic
+    expect editor.value(Form.editor.field) == arabic
   })
 }

@@ -194,22 +194,22 @@ test "the client can see which John a release would go to" with test_tabs {
   })
 }
 
-type Place = margin | warning | tag_button | picker | ranking
+type Naming = margin | warning | tag_button | picker | ranking
 
 test "wherever one of two namesakes is named, it's clear which" with test_tabs {
-  (place, is_son) = (each(Place.all), each(true, false))
+  (naming, is_son) = (each(Naming.all), each(true, false))
   play(() => {
     (story, brother, son) = story_with_two_johns()
     (meant, other) = if is_son { ("son", "brother") } else { ("brother", "son") }
     (meant_id, other_id) = if is_son { (son, brother) } else { (brother, son) }
     chapter = story.add_chapter("One")
-    is_tagged = place is not :warning | :tag_button
+    is_tagged = naming is not :warning | :tag_button
     story.release(story.write(chapter, "John sang.", [if is_tagged { meant_id } else { other_id }]))
 
     tab = story.wren.open_tab("/memoirs/{story.id}")
-    if place is not :ranking { tab.click("Open One") }
-    if place is :tag_button | :picker { tab.click("Edit 1.1") }
-    shown = tab.texts(css(match place {
+    if naming is not :ranking { tab.click("Open One") }
+    if naming is :tag_button | :picker { tab.click("Edit 1.1") }
+    shown = tab.texts(css(match naming {
       :margin => ".signoff"
       :warning => "article .alert"
       :tag_button => "article form .muted button"

@@ -33,13 +33,13 @@ table Book | sender: Str {
   other    | "mal"
 }
 
-type Place = Int where 0 <= it < 120
+type KinNumber = Int where 0 <= it < 120
 
 // The server may be slow to take its turn, so time can pass without `catch_up`.
 type Step =
-  | release(Book, from: Place)
-  | remind(Book, Place)
-  | drop(Book, Place)
+  | release(Book, from: KinNumber)
+  | remind(Book, KinNumber)
+  | drop(Book, KinNumber)
   | next_day
   | catch_up
 
@@ -59,7 +59,7 @@ fn Post.catch_up(edit self) {
   }
 }
 
-fn key_of(book: Book, place: Int) -> (Text, Text) { (book.name, place.zero_pad(3)) }
+fn key_of(book: Book, kin: Int) -> (Text, Text) { (book.name, kin.zero_pad(3)) }
 
 test "letters go and wait as a plain model says, even if the server's turn comes late" (
   steps: Steps,
@@ -68,39 +68,39 @@ test "letters go and wait as a plain model says, even if the server's turn comes
   var db = state.empty_state(), model = Post {}, now = Moment.epoch()
   relative = Person { name: "Kin", email: "kin@example.com" }
   for book in Book.all {
-    for place in 0..120 { db.people.put(key_of(book, place), relative) }
+    for kin in 0..120 { db.people.put(key_of(book, kin), relative) }
   }
 
   for step in steps + [:next_day, :catch_up] {
     now += 1m
     match step {
-      :release(book, from) => for place in from..120 {
+      :release(book, from) => for kin in from..120 {
         var tx = saved_state.fake_tx(book.sender, now)
-        send_or_hold(edit db, edit tx, book.name, key_of(book, place).1)
-        if model.queue.has((book, place)) { continue }
+        send_or_hold(edit db, edit tx, book.name, key_of(book, kin).1)
+        if model.queue.has((book, kin)) { continue }
         if model.has_room(book) {
-          model.sent.push((book, place))
+          model.sent.push((book, kin))
         } else {
-          model.queue.push((book, place))
+          model.queue.push((book, kin))
         }
       }
-      :remind(book, place) => {
-        if model.queue.has((book, place)) { continue }
+      :remind(book, kin) => {
+        if model.queue.has((book, kin)) { continue }
         var tx = saved_state.fake_tx(book.sender, now)
         if model.has_room(book) {
-          send(edit db, edit tx, book.name, key_of(book, place).1)
-          model.sent.push((book, place))
+          send(edit db, edit tx, book.name, key_of(book, kin).1)
+          model.sent.push((book, kin))
         } else {
-          expect send(edit db, edit tx, book.name, key_of(book, place).1) fails _
+          expect send(edit db, edit tx, book.name, key_of(book, kin).1) fails _
         }
       }
-      :drop(book, place) => {
-        db.people.put(key_of(book, place), Person {
+      :drop(book, kin) => {
+        db.people.put(key_of(book, kin), Person {
           ..relative,
-          mailed_at: db.people.get(key_of(book, place))?.mailed_at,
+          mailed_at: db.people.get(key_of(book, kin))?.mailed_at,
         })
 
-        model.queue.retain(it => it != (book, place))
+        model.queue.retain(it => it != (book, kin))
       }
       :next_day => (now, model.sent) = (next_midnight(now), [])
       :catch_up => {
