@@ -321,6 +321,49 @@ test "a change stops the next press, which says where to look, and the one after
   })
 }
 
+test "a passage's own button and the press are each stopped once, in either order" {
+  is_press_first = each(false, true)
+  play(() => {
+    story = Story()
+    passage = story.write(story.add_chapter("One"), "I read.", [])
+    tab = reading(story, passage.chapter_id)
+    story.reword(passage, "I stole.")
+    wait(5s)
+    stops = [
+      ("Agree to 1.1", "This passage has changed since you saw it. Please read it again."),
+      (button, please_read("1.1")),
+    ]
+    for (label, refusal) in if is_press_first { stops.reversed() } else { stops.list() } {
+      tab.click(label)
+      expect tab.is_visible(refusal) and story.printed().is_empty()
+    }
+
+    tab.click(if is_press_first { "Agree to 1.1" } else { button })
+    expect story.printed() == ["I stole."]
+  })
+}
+
+test "one refusal names every address that has changed" {
+  play(() => {
+    story = Story()
+    (rosa, tom) = (story.add_relative("Rosa"), story.add_relative("Tom"))
+    passage = story.write(story.add_chapter("One"), "We sang.", [copy rosa, copy tom])
+    tab = reading(story, passage.chapter_id)
+    for (id, mailbox) in [(tom, "tom2"), (rosa, "rosa2")] {
+      _ = story.wren.send(story.readdressing(id, mailbox))
+      wait(5s)
+    }
+
+    tab.click(button)
+    expect tab.is_visible(
+      "Rosa's address has changed to rosa2@example.com. Tom's address has changed to tom2@example.com. If that's right, press again."
+    )
+    expect story.entry(passage).stage is :with_client
+    tab.click(button)
+    expect story.entry(passage).stage is :with_relatives
+  })
+}
+
 test "a press from a screen that was offline for a change is stopped just once too" {
   play(() => {
     (story, one, _, _) = settled_story()

@@ -199,6 +199,24 @@ test "if it's unclear which twin is left, its tags are found afresh and the prev
   })
 }
 
+test "the notice about unclear twins stops naming one when it's retagged" {
+  play(() => {
+    desk = Desk.blank()
+    desk.begin_paste("Rosa lied.\n".repeat(3))
+    desk.pick(piece_tags(1), "Tom")
+    desk.replace_text("Rosa lied.\n".repeat(2))
+    expect desk.tab.texts(css(".chip")) == ["Rosa ×", "Rosa ×"]
+    expect desk.unclear_notice().starts_with("The tags of pieces 1, 2 were found afresh")
+
+    desk.pick(piece_tags(1), "Tom")
+    expect desk.unclear_notice().starts_with("The tags of piece 2 were found afresh")
+    desk.tab.click("Add 2 passages")
+    expect desk.saved_tags() == [["Rosa", "Tom"], ["Rosa"]]
+  })
+}
+
+// ## Edits that take pieces away
+
 test "a name that's left in a piece's field moves with it, and is quoted if the piece goes" {
   play(() => {
     desk = Desk.blank()
@@ -218,5 +236,58 @@ test "a name that's left in a piece's field moves with it, and is quoted if the 
     expect tab.value(piece_tags(3)) == "" and desk.refusals().is_empty()
     tab.click("Dismiss")
     expect tab.count(css(".dropped")) == 0
+  })
+}
+
+test "all the names that one edit takes away are quoted, and that doesn't stop the save" {
+  play(() => {
+    desk = Desk.blank()
+    desk.begin_paste("One.\nTwo.\nThree.")
+    desk.leave_typed(piece_tags(1), "Zoe")
+    desk.leave_typed(piece_tags(3), "Uma")
+    desk.tab.click("Add 3 passages")
+    expect desk.saved_tags().is_empty()
+      and desk.refusals() == [
+        "Piece 1: “Zoe” isn't a tag yet. Pick a relative or clear the field.",
+        "Piece 3: “Uma” isn't a tag yet. Pick a relative or clear the field.",
+      ]
+
+    desk.replace_text("Two.")
+    expect desk.tab.is_visible(
+      "An edit took away a tag field before you picked a relative in it. You had typed “Zoe”, “Uma”."
+    )
+    desk.tab.click("Add 1 passage")
+    expect desk.story.listing(desk.chapter_id) == ["1.1 Two."]
+  })
+}
+
+test "a piece keeps its tags while the paste has too many pieces to show" {
+  play(() => {
+    desk = Desk.blank()
+    desk.begin_paste("My sister lied.")
+    desk.pick(piece_tags(1), "Rosa")
+    desk.replace_text("My sister lied." + "\nMore.".repeat(500))
+    expect desk.tab.count(css(".piece")) == 0
+    expect desk.tab.is_visible("That makes 501 passages. Paste up to 500 at a time.")
+
+    desk.replace_text("My sister lied.\nMore.")
+    desk.tab.click("Add 2 passages")
+    expect desk.saved_tags() == [["Rosa"], []]
+  })
+}
+
+test "another tab's draft of the same text brings its own tags, which outlast an edit" {
+  play(() => {
+    other = Desk.blank()
+    desk = Desk(other.story, other.chapter_id)
+    other.begin_paste("One.\nTwo.")
+    other.pick(piece_tags(1), "Tom")
+    desk.begin_paste("One.\nTwo.")
+    desk.pick(piece_tags(2), "Rosa")
+    wait(3s)
+    desk.tab.click("Continue here")
+    desk.replace_text("One.\nTwo.\nThree.")
+    desk.tab.click("Add 3 passages")
+    expect desk.saved_tags() == [["Tom"], [], []]
   })
 }

@@ -75,6 +75,26 @@ test "each form has its writing back, and saves it once" {
   })
 }
 
+test "forms that are open together each keep their own writing" {
+  play(() => {
+    desk = Desk.blank()
+    tab = desk.tab
+    for text in ["A.", "B."] { _ = desk.story.write(desk.chapter_id, text, []) }
+
+    tab.reload()
+    desk.open(:insertion)
+    tab.click("Insert a passage after 1.1")
+    fields = [Form.new_passage.field, Form.insertion.field, "New passage after 1.1"]
+    for i, text in ["Last.", "First.", "Middle."] { tab.type(fields[i], text) }
+
+    tab.reload()
+    expect fields.map(it => tab.value(it)) == ["Last.", "First.", "Middle."]
+    tab.click("Add passage")
+    expect desk.story.listing(desk.chapter_id) == ["1.1 A.", "1.2 B.", "1.3 Last."]
+    expect fields.map(it => tab.value(it)) == ["", "First.", "Middle."]
+  })
+}
+
 test "Cancel throws the writing away" {
   form = each(Form.insertion, :editor, :clients_request, :relatives_request)
   play(() => {
