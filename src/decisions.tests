@@ -297,3 +297,58 @@ test "a change of address doesn't hide an earlier change from the client" with t
     }
   })
 }
+
+test "one refusal names an address that the screen had, and one that it hadn't" with test_tabs {
+  play(() => {
+    story = Story()
+    [davi, rosa] = ["Davi", "Rosa"].map(name => story.add_relative(name)) else never
+    passage = story.write(story.add_chapter("One"), "We sang.", [copy davi, copy rosa])
+    tab = story.cora.open_tab(story.chapter_address(passage.chapter_id))
+    _ = story.wren.send(story.readdressing(rosa, "rosa2"))
+    wait(5s)
+    tab.set_network(:late_request(2s))
+    tab.click("Agree and release 1.1")
+    _ = story.wren.send(story.readdressing(davi, "davi2"))
+    wait(5s)
+    for news in ["Rosa's address has changed to rosa2@", "Davi's address has changed to davi2@"] {
+      expect tab.has_text(css("body"), news)
+    }
+
+    tab.click("Agree and release 1.1")
+    expect story.entry(passage).stage is :with_relatives
+  })
+}
+
+test "words that first come with a refusal stop the next press too" with test_tabs {
+  play(() => {
+    story = Story()
+    passage = story.write(story.add_chapter("One"), "I read.", [])
+    tab = story.cora.open_tab(story.chapter_address(passage.chapter_id))
+    tab.set_network(:late_request(2s))
+    tab.click("Agree to 1.1")
+    story.reword(passage, "I stole.")
+    for _ in 0..2 {
+      wait(5s)
+      expect tab.is_visible("This passage has changed since you saw it. Please read it again.")
+      expect story.printed().is_empty()
+      tab.click("Agree to 1.1")
+    }
+
+    expect story.printed() == ["I stole."]
+  })
+}
+
+test "a rewording that was undone before the screen had it stops nothing" with test_tabs {
+  play(() => {
+    story = Story()
+    passage = story.write(story.add_chapter("One"), "I read.", [])
+    tab = story.cora.open_tab(story.chapter_address(passage.chapter_id))
+    tab.set_network(:offline)
+    for text in ["I stole.", "I read."] { story.reword(passage, text) }
+
+    tab.set_network(:ok)
+    wait(40s)
+    tab.click("Agree to 1.1")
+    expect story.printed() == ["I read."]
+  })
+}

@@ -7,6 +7,7 @@ import ../../src/family { Member }
 import ../../src/manuscript { Entry, Version }
 import ../../src/memoirs { Listed }
 import ../../src/saved/wording { Verdict }
+import ./noticed { Noticed }
 import ./reply_parts { ChangeRequestForm, ChangesSince, request_draft }
 
 // `on.asking` is told whether the form for a request is open.
@@ -16,28 +17,18 @@ pub view ClientControls(memoir: Listed, members: List<Member>, entry: Entry, on.
   live has_agreed = @version.client_answer is :agreed
   var is_asking = drafts.exists(request_draft(entry.id))
 
-  // After the writer's change, a decision is sent for the version before it, so that the server
-  // refuses it and says why. `calls.deciding_on` won't do, since it lets through a button that the
-  // change has brought, and a revision swaps these buttons for one another.
-  var latest = entry.version
-  var superseded: Version? = none
+  // `calls.deciding_on` won't do, since it lets through a button that a change has brought, and a
+  // revision swaps these buttons for one another.
+  var noticed = Noticed.of_passage(entry)
 
-  // A refusal can name a new address before the screen has it, and once is enough.
-  var last_refusal = ""
-
-  // allow(unchecked-edit): `superseded` catches a refresh
-  live seen = Seen.of(@superseded else @version)
+  // A handler that waits keeps the `entry` that it began with.
+  var shown = entry
 
   task watch_for_changes {
-    restart on @version
+    restart on entry
 
-    has_new_address = @version.addresses != @latest.addresses
-      and not names_new_addresses(@last_refusal, @latest, @version)
-    if @latest.content != @version.content or has_new_address {
-      @superseded = with_unmentioned(@latest, @superseded, @version)
-    }
-
-    (@latest, @last_refusal) = (@version, "")
+    @shown = entry
+    @noticed.forget_changes(Noticed.of_passage(entry))
   }
 
   task report_asking {
@@ -46,23 +37,26 @@ pub view ClientControls(memoir: Listed, members: List<Member>, entry: Entry, on.
     on.asking(@is_asking)
   }
 
-  fn take_note(refusal: CallError) {
-    if refusal.code == "changed_elsewhere" {
-      (@superseded, @last_refusal) = (none, refusal.message)
-    }
+  // A refusal brings the screen's latest results, which get here at the next draw.
+  fn explain(refusal: CallError) -> CallError {
+    if refusal.code != "changed_elsewhere" { return refusal }
+    await next_draw()
+    message = @noticed.catch_up_on_passage(entry, @shown) else return refusal
+    CallError { ..refusal, message }
   }
 
+  // allow(unchecked-edit): `noticed` catches a refresh
+  fn seen() -> Seen<Version> { Seen.of(@noticed.version(entry)) }
+
   fn answer(verdict: Verdict) {
-    await Server.decisions.answer(memoir.id, entry.id, @seen, verdict) catch refusal {
-      take_note(refusal)
-      fail refusal
+    await Server.decisions.answer(memoir.id, entry.id, seen(), verdict) catch refusal {
+      fail await explain(refusal)
     }
   }
 
   fn release(also_agree: Bool) {
-    await Server.decisions.release(memoir.id, entry.id, @seen, also_agree) catch refusal {
-      take_note(refusal)
-      fail refusal
+    await Server.decisions.release(memoir.id, entry.id, seen(), also_agree) catch refusal {
+      fail await explain(refusal)
     }
   }
 
@@ -115,32 +109,6 @@ pub view ClientControls(memoir: Listed, members: List<Member>, entry: Entry, on.
       <FirstInvitations members={members} tagged={@version.content.tagged}/>
     }
   }
-}
-
-fn names_new_addresses(message: Str, latest: Version, current: Version) -> Bool {
-  for i, address in current.addresses {
-    if latest.addresses.get(i) != address and not message.contains(" {address}. ") { return false }
-  }
-
-  true
-}
-
-// The refusal says how this differs from `current`. So a change mustn't hide an earlier one that
-// the client hasn't been told of.
-fn with_unmentioned(latest: Version, superseded: Version?, current: Version) -> Version {
-  earlier = superseded else return latest
-  if earlier.content != current.content { return earlier }
-  if latest.content != current.content { return latest }
-
-  addresses = List.filled_by(current.addresses.size, i => {
-    if earlier.addresses[i] == current.addresses[i] {
-      latest.addresses[i]
-    } else {
-      earlier.addresses[i]
-    }
-  })
-
-  Version { ..latest, addresses }
 }
 
 // This is the client's chance to notice a wrong address.

@@ -14,7 +14,7 @@ pub view RestButton(memoir_id: Text, chapter: Section, members: List<Member>, as
   live open = open_entries(chapter)
   live covered = @open.filter(it => not is_typing(it.id, asking))
   live left = chapter.entries.count(it => it.version.client_answer is :awaited) - @covered.size
-  var noticed = Noticed(open_entries(chapter), members)
+  var noticed = Noticed.of_chapter(open_entries(chapter), members)
 
   // Until the first passages come, the client can't have read anything else in their place.
   var has_had_passages = not chapter.entries.is_empty()
@@ -22,10 +22,11 @@ pub view RestButton(memoir_id: Text, chapter: Section, members: List<Member>, as
   task watch_for_changes {
     restart on chapter, members
 
+    shown = Noticed.of_chapter(@open, members)
     if @has_had_passages {
-      @noticed.forget_changes(@open, members)
+      @noticed.forget_changes(shown)
     } else {
-      (@noticed, @has_had_passages) = (Noticed(@open, members), not chapter.entries.is_empty())
+      (@noticed, @has_had_passages) = (shown, not chapter.entries.is_empty())
     }
   }
 
@@ -35,7 +36,7 @@ pub view RestButton(memoir_id: Text, chapter: Section, members: List<Member>, as
     latest = await Server.manuscript.chapter(memoir_id, chapter.id)
     family = await Server.family.list(memoir_id)
     to_cover = open_entries(latest).filter(it => not is_typing(it.id, asking))
-    message = @noticed.catch_up(latest.entries, to_cover, family) else return refusal
+    message = @noticed.catch_up_on_chapter(latest.entries, to_cover, family) else return refusal
     CallError { ..refusal, message }
   }
 
