@@ -53,7 +53,7 @@ view PasteForm(memoir_id: Text, chapter: Section, members: List<Member>, edit pl
   task follow_draft {
     restart on @pieces, @tags
 
-    if @preview.words() != @pieces or @preview.tags() != @tags {
+    if @preview.texts() != @pieces or @preview.tags() != @tags {
       @preview.restore(@pieces, @tags)
       notice_dropped()
     }
@@ -176,13 +176,13 @@ view PieceCard(
     aria-label="Piece {number}"
   >
     <span class="eyebrow">"Piece {number}"</span>
-    <p class="wording">{piece.words}</p>
+    <p class="wording">{piece.text}</p>
     if piece.is_unclear {
       <small class="warning">"Its tags were found afresh, so check them."</small>
     }
     <TagField
       label="Piece {number}"
-      text={piece.words}
+      text={piece.text}
       tagged={piece.tags}
       members={members}
       refusal_prefix="Piece {number}: "

@@ -2,8 +2,8 @@
 type Words = lie | rosa | rain | snow
 type Few = List<Words> where it.size <= 2
 
-fn found(words: Str) -> List<Text> {
-  if words == "rosa" { ["Rosa"] } else { [] }
+fn found(text: Str) -> List<Text> {
+  if text == "rosa" { ["Rosa"] } else { [] }
 }
 
 // `change` puts some pieces in place of up to two others. `slip` runs them all together, and is
@@ -34,7 +34,7 @@ test "a slip keeps the tags of a piece whose row once had other words" {
   )
 }
 
-// This knows which pieces each edit left alone, and the preview is only given the new words.
+// This knows which pieces each edit left alone, and the preview is only given the new texts.
 fn try_steps(pasted: [Words], steps: [Step]) {
   var preview = Preview()
   preview.follow(pasted.map(it => Text(it.name)), found)
@@ -44,7 +44,7 @@ fn try_steps(pasted: [Words], steps: [Step]) {
       :tag(at) | :untag(at) => {
         if before.is_empty() { continue }
         i = Int(at) % before.size
-        preview.set_tags(i, if step is :tag(_) { ["{before[i].words} {number}"] } else { [] })
+        preview.set_tags(i, if step is :tag(_) { ["{before[i].text} {number}"] } else { [] })
       }
       :change(at, removed, added) => {
         from = Int(at) % (before.size + 1)
@@ -52,9 +52,9 @@ fn try_steps(pasted: [Words], steps: [Step]) {
         stayed = before[..from].map(it => some(copy it))
           + added.map(_ => none)
           + before[to..].map(it => some(copy it))
-        words = preview.words()
+        texts = preview.texts()
         preview.follow(
-          words[..from].list() + added.map(it => Text(it.name)) + words[to..].list(),
+          texts[..from].list() + added.map(it => Text(it.name)) + texts[to..].list(),
           found,
         )
         expect_own_tags(before, stayed, preview.pieces)
@@ -67,9 +67,9 @@ fn try_steps(pasted: [Words], steps: [Step]) {
         }
       }
       :slip => {
-        words = preview.words()
-        preview.follow(["{words.join("\n")}!"], found)
-        preview.follow(words, found)
+        texts = preview.texts()
+        preview.follow(["{texts.join("\n")}!"], found)
+        preview.follow(texts, found)
         for i, piece in before {
           expect piece.is_unclear or preview.pieces[i].tags == piece.tags
         }
@@ -82,15 +82,15 @@ fn try_steps(pasted: [Words], steps: [Step]) {
 fn expect_own_tags(before: [Piece], stayed: [Piece?], after: [Piece]) {
   expect after.size == stayed.size == Set.of(after.map(it => it.row)).size
   for i, piece in after {
-    if piece.is_unclear { expect piece.tags == found(piece.words) }
+    if piece.is_unclear { expect piece.tags == found(piece.text) }
     if stayed[i] is some(earlier) and not earlier.is_unclear {
       twins =
-        max(before.count(it => it.words == piece.words), after.count(it => it.words == piece.words))
-      expect piece.words == earlier.words
+        max(before.count(it => it.text == piece.text), after.count(it => it.text == piece.text))
+      expect piece.text == earlier.text
       expect if piece.is_unclear { twins > 1 } else { piece.tags == earlier.tags }
     } else if piece.tags.first() is some(tag) and tag != "Rosa" {
       // It may be one that was cut and has been pasted back.
-      expect tag.starts_with(piece.words) and after.count(it => it.tags.has(tag)) == 1
+      expect tag.starts_with(piece.text) and after.count(it => it.tags.has(tag)) == 1
       expect not stayed.any(it => it is some(other) and other.tags.has(tag))
     }
   }
@@ -101,16 +101,16 @@ test "after the box is emptied, the writer's tags come back and all others are f
   hers: Words,
   was_kept: Bool,
 ) {
-  words = pasted.map(it => Text(it.name))
+  texts = pasted.map(it => Text(it.name))
   var preview = Preview()
-  preview.follow(words, found)
-  if was_kept { preview.restore(words, preview.tags()) }
+  preview.follow(texts, found)
+  if was_kept { preview.restore(texts, preview.tags()) }
   for i, it in pasted {
     if it == hers { preview.set_tags(i, []) }
   }
 
   // Meanwhile the family has gained someone who is in every piece.
-  for text in [[], copy words] { preview.follow(text, it => found(it) + ["Davi"]) }
+  for edited in [[], copy texts] { preview.follow(edited, it => found(it) + ["Davi"]) }
 
   expect preview.tags() == pasted.map(it => if it == hers { [] } else { found(it.name) + ["Davi"] })
 }
@@ -148,12 +148,12 @@ expect tags_after("x x", ["x", "x x"]) == "-? -?"
 
 test "the most pieces, all of them twins with their own tags, come through a slip" {
   kinds = each(1, 250)
-  words = List.filled_by(500, i => Text("{i % kinds}".pad_start(399, fill: '.')))
+  texts = List.filled_by(500, i => Text("{i % kinds}".pad_start(399, fill: '.')))
   var preview = Preview()
-  preview.follow(words, found)
+  preview.follow(texts, found)
   for i in 0..500 { preview.set_tags(i, ["{i}"]) }
 
-  for text in [[words.join("\n")], copy words] { preview.follow(text, found) }
+  for edited in [[texts.join("\n")], copy texts] { preview.follow(edited, found) }
 
   for i, piece in preview.pieces { expect piece.tags == ["{i}"] }
 }
