@@ -30,8 +30,7 @@ pub fn Matching.new(before: [Piece], texts: [Text]) -> Matching {
       none
     }
 
-    is_known =
-      earlier is some(it) and it.text == text and not it.is_unclear and not moved.has(text)
+    is_known = earlier is some(it) and it.text == text and not it.is_unclear and not moved.has(text)
     rows.push(earlier?.row)
     known.push(if is_known { earlier } else { none })
   }
@@ -125,4 +124,3 @@ fn only_once(texts: [Text]) -> Set<Text> {
 
   once
 }
-

@@ -13,6 +13,7 @@ import ./mentions
 import ./passage_forms { TagField, TagReminder }
 import ./places { PlaceField }
 import ./preview { Piece, Preview }
+import ./unpicked { DroppedNotice, unpicked_names }
 
 view PasteScreen(
   memoir_id: Text,
@@ -37,47 +38,44 @@ view PasteScreen(
   }
 }
 
+// Holds the pieces and their tags for the form. Only its draft is sent and kept on the device, so
+// `on.retag` gives that a copy after each change. `texts` and `tags` are what the draft has.
+helper previewing(texts: [Text], tags: [List<Text>], on.retag: List<List<Text>>) {
+  var preview = Preview()
+  pub live pieces = @preview.pieces
+
+  // No handler runs when a draft comes back, and another tab's may differ in its tags alone.
+  task follow_draft {
+    restart on texts, tags
+
+    if @preview.texts() != texts or @preview.tags() != tags { @preview.restore(texts, tags) }
+  }
+
+  pub fn follow_edit(edited: [Text], members: [Member]) {
+    @preview.follow(edited, text => mentions.untagged(text, [], members).map(member => member.id))
+    on.retag(@preview.tags())
+  }
+
+  pub fn set_tags(row: Int, tagged: List<Text>) {
+    at = @pieces.find_where(piece => piece.row == row) else return
+    @preview.set_tags(at, tagged)
+    on.retag(@preview.tags())
+  }
+}
+
+// Too many to save would also be too many to draw.
+fn previewed(pasted: Str) -> List<Text> {
+  texts = pasting.pieces(pasted)
+  if texts.size > pasting.max_pieces { [] } else { texts }
+}
+
 view PasteForm(memoir_id: Text, chapter: Section, members: List<Member>, edit place: Text) {
   var draft = Draft<Paste>.blank()
-  live pieces = previewed(@draft.text.text())
+  live texts = previewed(@draft.text.text())
   live problem = pasting.problem(@draft.text.text())
-  live tags = @draft.tags.value() else []
-
-  var preview = Preview()
-
-  // What's typed and not picked in each row's tag field, and what was in the rows that have gone.
-  var unpicked = Map<Int, Text>()
-  var dropped = List<Text>()
-
-  // A draft that comes back brings its own tags, and no handler runs.
-  task follow_draft {
-    restart on @pieces, @tags
-
-    if @preview.texts() != @pieces or @preview.tags() != @tags {
-      @preview.restore(@pieces, @tags)
-      notice_dropped()
-    }
-  }
-
-  fn follow_edit() {
-    @preview.follow(@pieces, text => mentions.untagged(text, [], members).map(member => member.id))
-    @draft.tags.set(@preview.tags())
-    notice_dropped()
-  }
-
-  fn notice_dropped() {
-    for row, typed in copy @unpicked {
-      if @preview.pieces.any(piece => piece.row == row) { continue }
-      if not typed.is_empty() { @dropped.push("“{typed}”") }
-      _ = @unpicked.swap_remove(row)
-    }
-  }
-
-  fn set_tags(row: Int, tagged: List<Text>) {
-    at = @preview.pieces.find_where(piece => piece.row == row) else return
-    @preview.set_tags(at, tagged)
-    @draft.tags[at].set(tagged)
-  }
+  live preview = previewing(@texts, @draft.tags.value() else [], on.retag: @draft.tags.set(value))
+  live pieces = @preview.pieces
+  live unpicked = unpicked_names(@pieces)
 
   <form
     class="card"
@@ -96,7 +94,7 @@ view PasteForm(memoir_id: Text, chapter: Section, members: List<Member>, edit pl
         class="wording pasted"
         rows="6"
         value={edit @draft.text}
-        on.input={follow_edit()}
+        on.input={@preview.follow_edit(@texts, members)}
         required
         autofocus
       ></textarea>
@@ -106,18 +104,11 @@ view PasteForm(memoir_id: Text, chapter: Section, members: List<Member>, edit pl
     </small>
     <drafts.Autosave name="paste"/>
     <TagReminder draft="paste"/>
-    if @problem is some(words) and not @draft.text.text().is_empty() {
-      <p class="alert warning problem">{words}</p>
+    if @problem is some(problem) and not @draft.text.text().is_empty() {
+      <p class="alert warning problem">{problem}</p>
     }
-    if not @dropped.is_empty() {
-      <div class="row alert warning dropped" role="alert">
-        <span>
-          "An edit took away a tag field before you picked a relative in it. You had typed {@dropped.join(", ")}."
-        </span>
-        <button type="button" class="small" on.click={@dropped.clear()}>"Dismiss"</button>
-      </div>
-    }
-    <UnclearNotice pieces={@preview.pieces}/>
+    <DroppedNotice unpicked={@unpicked}/>
+    <UnclearNotice pieces={@pieces}/>
     if @pieces.size > 5 {
       <div>
         <button type="button" class="link" on.click={Window.focus("piece-{@pieces.size}")}>
@@ -125,13 +116,13 @@ view PasteForm(memoir_id: Text, chapter: Section, members: List<Member>, edit pl
         </button>
       </div>
     }
-    for i, piece in @preview.pieces {
+    for i, piece in @pieces {
       <PieceCard
         number="{i + 1}"
         piece={piece}
         members={members}
-        on.change={set_tags(piece.row, value)}
-        on.search={@unpicked[piece.row] = value}
+        on.change={@preview.set_tags(piece.row, value)}
+        on.search={@unpicked.set(piece.row, value)}
       />
     }
     <FormButtons
@@ -190,10 +181,4 @@ view PieceCard(
       on.search={on.search(value)}
     />
   </div>
-}
-
-// Too many to save would also be too many to draw.
-fn previewed(text: Str) -> List<Text> {
-  pieces = pasting.pieces(text)
-  if pieces.size > pasting.max_pieces { [] } else { pieces }
 }
