@@ -2,7 +2,6 @@
 import browser
 import drafts
 import editing { Draft }
-import notices { Notices }
 import text_search
 import unicode
 import widgets/combobox { MultiSelect, Option }
@@ -10,10 +9,10 @@ import ../../src/family { Member }
 import ../../src/manuscript { Entry }
 import ../../src/passages { Content }
 import ../../src/saved/outline { Place }
-import ./direction
 import ./layout { FormButtons }
 import ./mentions
 import ./names
+import ./quoting { NewerWordsQuestion }
 
 pub view NewPassageForm(memoir_id: Text, chapter_id: Text, members: List<Member>) {
   var draft = Draft<Content>.blank()
@@ -107,17 +106,7 @@ view ContentFields(
       autofocus={has_focus}
     ></textarea>
   </label>
-
-  // The page's own question about newer words would quote them from the left.
-  <Notices field="text" class="field-error">
-    view show(notice) {
-      message = direction.with_quote_marked(notice.text)
-      if message != notice.text {
-        "{message} "
-        <notices.Buttons notice={notice}/>
-      }
-    }
-  </Notices>
+  <NewerWordsQuestion field="text"/>
   <TagField
     label={label}
     text={@content.text.text()}

@@ -1,8 +1,7 @@
 // Choosing a place in a chapter. In a field or an address, that's "start", "end" or a passage's id.
-import unicode
 import ../../src/manuscript { Entry }
 import ../../src/saved/outline { Place }
-import ./direction
+import ./quoting
 
 pub fn of(choice: Str) -> Place {
   match choice {
@@ -27,7 +26,7 @@ pub view PlaceField(entries: List<Entry>, edit choice: Text) {
       <option value="start">"At the start"</option>
       for entry in entries {
         <option value={entry.id}>
-          "After {entry.number}: {opening(entry.version.content.text)}"
+          "After {entry.number}: {quoting.opening(entry.version.content.text)}"
         </option>
       }
       <option value="end">"At the end"</option>
@@ -36,9 +35,4 @@ pub view PlaceField(entries: List<Entry>, edit choice: Text) {
       }
     </select>
   </label>
-}
-
-pub fn opening(text: Str) -> Text {
-  start = unicode.first_graphemes(text, 40)
-  direction.quoted(if start.size < text.size { "{start}…" } else { Text(start) })
 }

@@ -7,9 +7,8 @@ import widgets/dialog
 import ../../share/splitting
 import ../../src/manuscript { Entry }
 import ../../src/reshaping { Pair }
-import ./direction
 import ./layout { FormButtons }
-import ./places
+import ./quoting
 
 // `on.split` is given the first half's id.
 pub view SplitDialog(memoir_id: Text, entry: Entry, on.split: Text, on.close) {
@@ -55,11 +54,11 @@ pub view SplitDialog(memoir_id: Text, entry: Entry, on.split: Text, on.close) {
         <div class="stack" role="status">
           <p>
             <small class="muted">"The first will end:"</small>
-            <span class="wording half">{ending(first)}</span>
+            <span class="wording half">{quoting.ending(first)}</span>
           </p>
           <p>
             <small class="muted">"The second will begin:"</small>
-            <span class="wording half">{places.opening(second)}</span>
+            <span class="wording half">{quoting.opening(second)}</span>
           </p>
         </div>
       } else {
@@ -89,12 +88,6 @@ fn is_in_word(c: Char) -> Bool {
 expect between_words("He didn't go.", each("He ", "He di", "He didn'")) == "He "
 expect between_words("He didn't go.", "He didn't") == "He didn't"
 expect between_words("海が見えた", "海が") == "海が"
-
-fn ending(text: Str) -> Text {
-  start = unicode.first_graphemes(text, max(unicode.grapheme_count(text) - 40, 0))
-  ellipsis = if start.is_empty() { "" } else { "…" }
-  direction.quoted("{ellipsis}{text[start.size..].utf8_lossy()}", before: start)
-}
 
 // `on.join` is given the new passage's id.
 pub view JoinDialog(memoir_id: Text, entry: Entry, next: Entry, on.join: Text, on.close) {
