@@ -94,7 +94,13 @@ view ChapterScreen(
     }
   }
   if @is_writer {
-    <NewPassageForm memoir_id={memoir_id} chapter_id={id} members={@members}/>
+    <NewPassageForm
+      memoir_id={memoir_id}
+      chapter_id={id}
+      place={:end}
+      label="New passage"
+      members={@members}
+    />
   } else {
     <RestButton
       key={id}

@@ -3,7 +3,7 @@ import drafts
 import icons { Icon }
 import ../../src/family { Member }
 import ../../src/saved/outline { Place }
-import ./passage_forms { InsertionForm, insertion_draft }
+import ./passage_forms { NewPassageForm, new_passage_draft }
 import ./places
 
 // `words` names the place, as in "after 1.2". The last gap has the chapter's own form below it.
@@ -16,11 +16,11 @@ pub view Gap(
   members: List<Member>,
   on.add: Text,
 ) {
-  var is_writing = drafts.exists(insertion_draft(place))
+  var is_writing = drafts.exists(new_passage_draft(place))
 
   <div tabindex="-1">
     if @is_writing {
-      <InsertionForm
+      <NewPassageForm
         memoir_id={memoir_id}
         chapter_id={chapter_id}
         place={place}

@@ -10,9 +10,9 @@ import ../../src/passages { Paste }
 import ./layout { FormButtons }
 import ./memoir_layout { MemoirLayout }
 import ./mentions
-import ./passage_forms { TagField, TagReminder }
 import ./places { PlaceField }
 import ./preview { Piece, Preview }
+import ./tag_field { TagField, TagReminder }
 import ./unpicked { DroppedNotice, unpicked_names }
 
 view PasteScreen(
@@ -69,6 +69,8 @@ fn previewed(pasted: Str) -> List<Text> {
   if texts.size > pasting.max_pieces { [] } else { texts }
 }
 
+const draft_name = "paste"
+
 view PasteForm(memoir_id: Text, chapter: Section, members: List<Member>, edit place: Text) {
   var draft = Draft<Paste>.blank()
   live texts = previewed(@draft.text.text())
@@ -102,8 +104,8 @@ view PasteForm(memoir_id: Text, chapter: Section, members: List<Member>, edit pl
     <small class="muted">
       "It's divided at blank lines, or at each line break if it has none. If you change a piece's words here, its tags are found afresh."
     </small>
-    <drafts.Autosave name="paste"/>
-    <TagReminder draft="paste"/>
+    <drafts.Autosave name={draft_name}/>
+    <TagReminder draft_name={draft_name}/>
     if @problem is some(problem) and not @draft.text.text().is_empty() {
       <p class="alert warning problem">{problem}</p>
     }
