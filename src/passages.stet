@@ -22,6 +22,8 @@ pub fn content_of(passage: Passage) -> Content {
   Content { text: passage.text, tagged: passage.tagged }
 }
 
+// ## The routes
+
 // Returns its id.
 export mutation add(
   user: User,
@@ -44,13 +46,7 @@ export mutation add(
 
   // Only the new id is added to the outline, and only once.
   claim if succeeds {
-    facts.memoir(old db, memoir_id) is some(before)
-      and facts.memoir(db, memoir_id) is some(after)
-      and after.has_only_added(before, [result], chapter_id, place)
-      and db.memoirs.differs_only_at(old db.memoirs, memoir_id)
-      and every id: Text {
-        after.times_listed(id) == before.times_listed(id) + if id == result { 1 } else { 0 }
-      }
+    has_listed(old db, db, memoir_id, [result], chapter_id, place)
   }
 
   claim if succeeds { order.hides_change(old db, db, memoir_id, []) }
@@ -102,64 +98,6 @@ export mutation paste(
   })
 
   add_all(edit db, user, writer, contents, chapter_id, place)
-}
-
-// Saves these as new passages, in order, and returns their ids.
-pub fn add_all(
-  edit db: State,
-  user: User,
-  writer: Viewer,
-  contents: [Content],
-  chapter_id: Str,
-  place: Place,
-) -> List<Text> {
-  claim if succeeds { has_saved(old db, db, writer.memoir_id, contents, result) }
-  claim if succeeds {
-    has_listed(old db, db, writer.memoir_id, result, chapter_id, place)
-  }
-
-  claim if succeeds { soundness.is_kept(old db, db) }
-  claim if succeeds { order.hides_change(old db, db, writer.memoir_id, []) }
-
-  var memoir = access.outline(db, writer)
-  spec before = db
-  ids = save_all(edit db, user, writer, contents)
-  chapters.put_at(edit memoir, ids, chapter_id, place)
-  db.put_memoir(writer.memoir_id, memoir)
-  proof order.adding_is_hidden(before, db, writer.memoir_id, ids, chapter_id, place)
-
-  ids
-}
-
-fn save_all(edit db: State, user: User, writer: Viewer, contents: [Content]) -> List<Text> {
-  claim if succeeds { has_saved(old db, db, writer.memoir_id, contents, result) }
-
-  relative_ids = relatives(db, writer)
-  var ids = List<Text>()
-  spec before = db
-  for done, content in contents {
-    invariant ids.size == done and has_only_filled(before, db, writer.memoir_id, ids)
-    invariant every i, id in ids { is_new(db, writer.memoir_id, id, contents[i]) }
-
-    Content { text, tagged } = tidied(content, relative_ids)
-    id = state.random_id()
-    if db.passages.has((writer.memoir_id, id)) { panic("random ids don't repeat") }
-
-    passage = Passage { text, tagged }
-    storage.charge(edit db, user.id, passage_bytes(passage))
-    spec earlier = db
-    db.put_passage(writer.memoir_id, id, passage)
-    prove is_new(db, writer.memoir_id, id, content)
-    prove every other in ids {
-      other != id
-        and facts.passage(db, writer.memoir_id, other)
-          == facts.passage(earlier, writer.memoir_id, other)
-    }
-
-    ids.push(id)
-  }
-
-  ids
 }
 
 // A revised passage goes back to the client, so saving the form as it was mustn't count as one.
@@ -261,6 +199,66 @@ export mutation delete(user: User, edit db: State, memoir_id: Text, id: Text, se
   discard(edit db, user, writer, id)
 }
 
+// ## The steps that splitting and joining share with those routes
+
+// Saves these as new passages, in order, and returns their ids.
+pub fn add_all(
+  edit db: State,
+  user: User,
+  writer: Viewer,
+  contents: [Content],
+  chapter_id: Str,
+  place: Place,
+) -> List<Text> {
+  claim if succeeds { has_saved(old db, db, writer.memoir_id, contents, result) }
+  claim if succeeds {
+    has_listed(old db, db, writer.memoir_id, result, chapter_id, place)
+  }
+
+  claim if succeeds { soundness.is_kept(old db, db) }
+  claim if succeeds { order.hides_change(old db, db, writer.memoir_id, []) }
+
+  var memoir = access.outline(db, writer)
+  spec before = db
+  ids = save_all(edit db, user, writer, contents)
+  chapters.put_at(edit memoir, ids, chapter_id, place)
+  db.put_memoir(writer.memoir_id, memoir)
+  proof order.adding_is_hidden(before, db, writer.memoir_id, ids, chapter_id, place)
+
+  ids
+}
+
+fn save_all(edit db: State, user: User, writer: Viewer, contents: [Content]) -> List<Text> {
+  claim if succeeds { has_saved(old db, db, writer.memoir_id, contents, result) }
+
+  relative_ids = relatives(db, writer)
+  var ids = List<Text>()
+  spec before = db
+  for done, content in contents {
+    invariant ids.size == done and has_only_filled(before, db, writer.memoir_id, ids)
+    invariant every i, id in ids { is_new(db, writer.memoir_id, id, contents[i]) }
+
+    Content { text, tagged } = tidied(content, relative_ids)
+    id = state.random_id()
+    if db.passages.has((writer.memoir_id, id)) { panic("random ids don't repeat") }
+
+    passage = Passage { text, tagged }
+    storage.charge(edit db, user.id, passage_bytes(passage))
+    spec earlier = db
+    db.put_passage(writer.memoir_id, id, passage)
+    prove is_new(db, writer.memoir_id, id, content)
+    prove every other in ids {
+      other != id
+        and facts.passage(db, writer.memoir_id, other)
+          == facts.passage(earlier, writer.memoir_id, other)
+    }
+
+    ids.push(id)
+  }
+
+  ids
+}
+
 // Removes a passage and all that's beside it.
 pub fn discard(edit db: State, user: User, writer: Viewer, id: Text) {
   claim if succeeds {
@@ -301,6 +299,8 @@ pub fn discard(edit db: State, user: User, writer: Viewer, id: Text) {
   proof order.dropping_is_hidden(before, db, memoir_id, id)
 }
 
+// ## Checking what was entered
+
 fn relatives(db: State, writer: Viewer) -> List<Text> {
   claim if succeeds {
     every id in result {
@@ -328,6 +328,8 @@ fn tidied(content: Content, relative_ids: [Text]) -> Content {
     tagged: relative_ids.filter(id => content.tagged.has(id)),
   }
 }
+
+// ## What the claims mean
 
 // A tag that went missing would let the passage be printed without that relative being asked.
 spec fn is_as_entered(saved: Content, content: Content) -> Bool {

@@ -82,7 +82,8 @@ pub fn their_screen_is_the_same(a: State, b: State, user: User, memoir_id: Text)
   proof_only(identical(in_a, in_b))
 }
 
-// The simplest case: someone else's reply is added or replaced.
+// Someone else's reply is added or replaced. The proofs around this one don't cover it, since
+// they're only about relatives, and this holds for the writer, the client and an outsider too.
 pub fn others_replies_make_no_difference(
   edit db: State,
   user: User,
@@ -294,6 +295,11 @@ pub fn outsiders_get_a_fixed_refusal(
 // so, and don't copy a secret to where a relative could see it. `watcher` is that relative's
 // account.
 
+spec fn is_hidden(db: State, watcher: Str, memoir_id: Str, id: Str) -> Bool {
+  db.seats.row((watcher, memoir_id)) is some(person_id)
+    and not facts.is_released_to(db, memoir_id, id, person_id)
+}
+
 pub fn another_relatives_reply_leaves_no_trace(
   watcher: Text,
   user: User,
@@ -335,8 +341,7 @@ pub fn revising_a_hidden_passage_leaves_no_trace(
   change: Edit<Content>,
 ) {
   proved require look_alike(db, db, watcher, memoir_id)
-  proved require db.seats.row((watcher, memoir_id)) is some(person_id)
-    and not facts.is_released_to(db, memoir_id, id, person_id)
+  proved require is_hidden(db, watcher, memoir_id, id)
   claim if succeeds { look_alike(old db, db, watcher, memoir_id) }
 
   spec before = db
@@ -418,8 +423,7 @@ pub fn deleting_a_hidden_passage_leaves_no_trace(
   seen: Seen<Content>,
 ) {
   proved require look_alike(db, db, watcher, memoir_id)
-  proved require db.seats.row((watcher, memoir_id)) is some(person_id)
-    and not facts.is_released_to(db, memoir_id, id, person_id)
+  proved require is_hidden(db, watcher, memoir_id, id)
   claim if succeeds { look_alike(old db, db, watcher, memoir_id) }
 
   passages.delete(user, edit db, memoir_id, id, seen)
@@ -483,9 +487,4 @@ pub fn joining_hidden_passages_leaves_no_trace(
   claim if succeeds { look_alike(old db, db, watcher, memoir_id) }
 
   _ = reshaping.join(user, edit db, memoir_id, seen)
-}
-
-spec fn is_hidden(db: State, watcher: Str, memoir_id: Str, id: Str) -> Bool {
-  db.seats.row((watcher, memoir_id)) is some(person_id)
-    and not facts.is_released_to(db, memoir_id, id, person_id)
 }
