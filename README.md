@@ -90,7 +90,7 @@ The proofs trust Stet's store, and its sign-in to say who is calling. They say n
 The page uses Stet's data table, diff view, dialogs, menus, toasts, drafts and MultiSelect, and extra/sortable for the chapters. It leaves out tabs, since each screen has an address. Passages move by a dialog and not by extra/sortable, which doesn't suit a list of hundreds, and can't reach a chapter that's on another screen.
 
 ## Where things are
-- src/ is the server. Start with src/saved/ for the data, rules.stet for how it may change, access.stet for who may see it, and clearance.stet for what may be printed. facts.stet, soundness.stet, order.stet and privacy.stet are only for the proofs.
+- src/ is the server. Start with src/saved/ for the data, rules.stet for how it may change, access.stet for who may see it, and clearance.stet for what may be printed. facts.stet, soundness.stet, hiding.stet and privacy.stet are only for the proofs.
 - site/ is the page, which starts in site/src/app.stet. share/ has the rules that both use, such as how a paste is divided.
 - Anyone can join, with a code that's mailed to their address. An admin is optional. Admins and staff can disable accounts, and admins can demote or disable each other, but neither role opens any memoir.
 

@@ -3,7 +3,6 @@ import unicode
 
 const max_characters = 200_000
 pub const max_pieces = 500
-const max_passage_characters = 10_000
 
 // It's divided at blank lines, or at each line break if it has no blank line between words.
 pub fn pieces(pasted: Str) -> List<Text> {
@@ -18,8 +17,9 @@ pub fn pieces(pasted: Str) -> List<Text> {
   paragraphs.filter(it => not is_blank(it)).map(it => Text(unicode.trim(it)))
 }
 
-// Why this can't be saved, if it can't.
-pub fn problem(pasted: Str) -> Text? {
+// Why this can't be saved, if it can't. `fits` says whether a piece is short enough. That limit is
+// the saved type PassageText's, which a file in share/ can't import.
+pub fn problem(pasted: Str, fits: fn(Str) -> Bool) -> Text? {
   if with_plain_breaks(pasted).char_count() > max_characters {
     return "Paste up to 200,000 characters at a time."
   }
@@ -32,7 +32,7 @@ pub fn problem(pasted: Str) -> Text? {
 
   var numbers = List<Text>()
   for i, piece in found {
-    if piece.char_count() > max_passage_characters { numbers.push("{i + 1}") }
+    if not fits(piece) { numbers.push("{i + 1}") }
   }
 
   if numbers.is_empty() { return none }

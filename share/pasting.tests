@@ -1,20 +1,24 @@
+import ../src/saved/wording { PassageText }
+
+fn refusal(pasted: Str) -> Text? { problem(pasted, it => PassageText.of(it) is not none) }
+
 expect pieces("Rosa sang.\nThen she wept.\n  \nThe tomatoes ripened.\n\n\nTom and Rosa rowed.\n")
   == ["Rosa sang.\nThen she wept.", "The tomatoes ripened.", "Tom and Rosa rowed."]
 
 expect pieces(each("One.\nTwo.\n\n", "One.\r\nTwo.\r\n\r\n", " \n\nOne.\rTwo.")) == ["One.", "Two."]
 expect pieces("One.\r\nTwo.\r\n\u{a0}\t\r\n Three. ") == ["One.\nTwo.", "Three."]
-expect problem(each("", " \n\u{3000}\n")) == "Paste some words first."
+expect refusal(each("", " \n\u{3000}\n")) == "Paste some words first."
 
 test "a paste can reach each limit, and can't pass it" {
   line = "😀".repeat(399)
-  expect problem("{line}\n".repeat(500)) is none and problem("{line}\r\n".repeat(500)) is none
-  expect problem("{line}\n".repeat(500) + " ") == "Paste up to 200,000 characters at a time."
-  expect problem("a\n".repeat(501)) == "That makes 501 passages. Paste up to 500 at a time."
+  expect refusal("{line}\n".repeat(500)) is none and refusal("{line}\r\n".repeat(500)) is none
+  expect refusal("{line}\n".repeat(500) + " ") == "Paste up to 200,000 characters at a time."
+  expect refusal("a\n".repeat(501)) == "That makes 501 passages. Paste up to 500 at a time."
 
   full = "😀".repeat(10_000)
-  expect problem(" {full} \n{full}") is none
-  expect problem("a\nb\n{full}!")?.starts_with("Piece 3 is too long.") == true
-  expect problem("{full}!\nb\n{full}!")?.starts_with("Pieces 1, 3 are too long.") == true
+  expect refusal(" {full} \n{full}") is none
+  expect refusal("a\nb\n{full}!")?.starts_with("Piece 3 is too long.") == true
+  expect refusal("{full}!\nb\n{full}!")?.starts_with("Pieces 1, 3 are too long.") == true
 }
 
 table Part | text: Str {

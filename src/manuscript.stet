@@ -15,8 +15,10 @@ import ./state { State }
 pub data LastReply { verdict: Verdict, at: Moment, earlier_text: Text? }
 pub data Signoff { key person_id: Text, name: Text, answer: Answer, last_reply: LastReply? }
 
-// Everything that the client's decisions about a passage depend on. `addresses` are those of the
-// relatives who are tagged, which the writer can change until a release has invited them.
+// What an answer or a release by a passage's own buttons depends on. The press for the rest of a
+// chapter has `rest.Rest` instead, and also goes by an Entry's `revision` and `has_request`.
+// `addresses` are those of the relatives who are tagged, which the writer can change until a
+// release has invited them.
 pub data Version {
   content: Content,
   addresses: List<Text>,

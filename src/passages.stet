@@ -6,7 +6,7 @@ import ../share/pasting
 import ./access { Viewer }
 import ./chapters
 import ./facts
-import ./order
+import ./hiding
 import ./requests
 import ./saved/outline { Place }
 import ./saved/persons { writer_id }
@@ -49,7 +49,7 @@ export mutation add(
     has_listed(old db, db, memoir_id, [result], chapter_id, place)
   }
 
-  claim if succeeds { order.hides_change(old db, db, memoir_id, []) }
+  claim if succeeds { hiding.hides_change(old db, db, memoir_id, []) }
 
   writer = access.writer(db, user, memoir_id)
   add_all(edit db, user, writer, [content], chapter_id, place)[0]
@@ -82,10 +82,12 @@ export mutation paste(
     db.seats.row((user.id, memoir_id)) == writer_id and soundness.is_kept(old db, db)
   }
 
-  claim if succeeds { order.hides_change(old db, db, memoir_id, []) }
+  claim if succeeds { hiding.hides_change(old db, db, memoir_id, []) }
 
   writer = access.writer(db, user, memoir_id)
-  if pasting.problem(pasted.text) is some(problem) { fail calls.invalid(problem, field: "text") }
+  if pasting.problem(pasted.text, it => PassageText.of(it) is not none) is some(problem) {
+    fail calls.invalid(problem, field: "text")
+  }
 
   pieces = pasting.pieces(pasted.text)
   if pieces.size != pasted.tags.size {
@@ -159,7 +161,7 @@ export mutation move(
     facts.differ_only_in_order(db, old db, memoir_id)
   }
 
-  claim if succeeds { order.hides_change(old db, db, memoir_id, [id]) }
+  claim if succeeds { hiding.hides_change(old db, db, memoir_id, [id]) }
 
   writer = access.writer(db, user, memoir_id)
   _ = access.passage(db, writer, id)
@@ -174,7 +176,7 @@ export mutation move(
   }
 
   db.put_memoir(memoir_id, memoir)
-  proof order.moving_is_hidden(before, db, memoir_id, without, id, chapter_id, place)
+  proof hiding.moving_is_hidden(before, db, memoir_id, without, id, chapter_id, place)
 }
 
 export mutation delete(user: User, edit db: State, memoir_id: Text, id: Text, seen: Seen<Content>) {
@@ -192,7 +194,7 @@ export mutation delete(user: User, edit db: State, memoir_id: Text, id: Text, se
     has_unlisted(old db, db, memoir_id, id) and soundness.is_kept(old db, db)
   }
 
-  claim if succeeds { order.hides_change(old db, db, memoir_id, [id]) }
+  claim if succeeds { hiding.hides_change(old db, db, memoir_id, [id]) }
 
   writer = access.writer(db, user, memoir_id)
   seen.check_unchanged(content_of(access.passage(db, writer, id)))
@@ -216,14 +218,14 @@ pub fn add_all(
   }
 
   claim if succeeds { soundness.is_kept(old db, db) }
-  claim if succeeds { order.hides_change(old db, db, writer.memoir_id, []) }
+  claim if succeeds { hiding.hides_change(old db, db, writer.memoir_id, []) }
 
   var memoir = access.outline(db, writer)
   spec before = db
   ids = save_all(edit db, user, writer, contents)
   chapters.put_at(edit memoir, ids, chapter_id, place)
   db.put_memoir(writer.memoir_id, memoir)
-  proof order.adding_is_hidden(before, db, writer.memoir_id, ids, chapter_id, place)
+  proof hiding.adding_is_hidden(before, db, writer.memoir_id, ids, chapter_id, place)
 
   ids
 }
@@ -283,7 +285,7 @@ pub fn discard(edit db: State, user: User, writer: Viewer, id: Text) {
 
   claim if succeeds { has_unlisted(old db, db, writer.memoir_id, id) }
   claim if succeeds { soundness.is_kept(old db, db) }
-  claim if succeeds { order.hides_change(old db, db, writer.memoir_id, [id]) }
+  claim if succeeds { hiding.hides_change(old db, db, writer.memoir_id, [id]) }
 
   spec before = db
   memoir_id = writer.memoir_id
@@ -296,7 +298,7 @@ pub fn discard(edit db: State, user: User, writer: Viewer, id: Text) {
   db.remove_replies(db.replies.all().under((memoir_id, id)).keys())
   requests.drop_all(edit db, writer, db.carried.all().under((memoir_id, id)).keys())
   prove has_unlisted(before, db, memoir_id, id)  // This makes the next step quicker.
-  proof order.dropping_is_hidden(before, db, memoir_id, id)
+  proof hiding.dropping_is_hidden(before, db, memoir_id, id)
 }
 
 // ## Checking what was entered

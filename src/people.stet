@@ -2,6 +2,9 @@
 // admins can also demote or disable each other. Nobody can change their own, so an admin is always
 // left.
 //
+// None of this is about a memoir's people, who are in `db.people` and family.stet. The file has
+// this name because its routes' addresses, /_calls/people/*, are made from it.
+//
 // Nothing here sets a password or an address, since whoever can do that can sign in as anyone, and
 // read what's private to them. People choose their own passwords, by a link that's mailed to them.
 import server/backend { After, Staff, Tx }
@@ -29,7 +32,7 @@ pub fn add_first_admin() {
   )
 }
 
-pub data Person {
+pub data ListedAccount {
   key id: Text,
   name: Text,
   email: Text,
@@ -39,8 +42,8 @@ pub data Person {
   may_change: Bool,
 }
 
-export query list(staff: Staff) -> List<Person> {
-  database.members().list().items.map(member => Person {
+export query list(staff: Staff) -> List<ListedAccount> {
+  database.members().list().items.map(member => ListedAccount {
     id: member.id,
     name: database.state().accounts.get(member.id)?.name else "",
     email: member.name,

@@ -12,7 +12,7 @@ import ./family { Details }
 import ./invitations
 import ./manuscript { Version }
 import ./memoirs
-import ./order
+import ./hiding
 import ./passages { Content, Paste }
 import ./progress
 import ./reading { Excerpt }
@@ -347,7 +347,7 @@ pub fn revising_a_hidden_passage_leaves_no_trace(
   spec before = db
   _ = passages.revise(user, edit db, memoir_id, id, change)
   proof if db.seats.row((watcher, memoir_id)) is some(person_id) {
-    order.same_released_ids(before, db, memoir_id, person_id)
+    hiding.same_released_ids(before, db, memoir_id, person_id)
   }
 }
 
@@ -384,7 +384,7 @@ pub fn releasing_to_others_leaves_no_trace(
   spec before = db
   decisions.release(user, edit db, edit tx, memoir_id, id, seen, also_agree)
   proof if db.seats.row((watcher, memoir_id)) is some(person_id) {
-    order.same_released_ids(before, db, memoir_id, person_id)
+    hiding.same_released_ids(before, db, memoir_id, person_id)
   }
 }
 
@@ -410,7 +410,7 @@ pub fn agreeing_to_the_rest_for_others_leaves_no_trace(
   spec before = db
   _ = rest.agree(user, edit db, edit tx, memoir_id, chapter_id, seen)
   proof if db.seats.row((watcher, memoir_id)) is some(person_id) {
-    order.same_released_ids(before, db, memoir_id, person_id)
+    hiding.same_released_ids(before, db, memoir_id, person_id)
   }
 }
 

@@ -5,7 +5,7 @@ import server/backend { User }
 import ../share/splitting
 import ./access { Viewer }
 import ./facts
-import ./order
+import ./hiding
 import ./passages { Content }
 import ./requests
 import ./saved/outline { Place }
@@ -36,7 +36,7 @@ export mutation split(
 
   claim if succeeds { has_replaced(old db, db, memoir_id, [id], result) }
   claim if succeeds {
-    order.hides_change(old db, db, memoir_id, [id]) and soundness.is_kept(old db, db)
+    hiding.hides_change(old db, db, memoir_id, [id]) and soundness.is_kept(old db, db)
   }
 
   writer = access.writer(db, user, memoir_id)
@@ -81,7 +81,7 @@ export mutation join(user: User, edit db: State, memoir_id: Text, seen: Seen<Pai
   }
 
   claim if succeeds {
-    order.hides_change(old db, db, memoir_id, [seen.value.first_id, seen.value.second_id])
+    hiding.hides_change(old db, db, memoir_id, [seen.value.first_id, seen.value.second_id])
       and soundness.is_kept(old db, db)
   }
 

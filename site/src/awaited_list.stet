@@ -99,7 +99,7 @@ fn explanation(person: Awaited) -> Text? {
   }
 }
 
-pub fn remind(memoir_id: Str, person_id: Str, name: Str) {
+fn remind(memoir_id: Str, person_id: Str, name: Str) {
   await Server.progress.remind(memoir_id, person_id)
   toasts.show("An email is on its way to {name}.", kind: :success)
 }

@@ -7,6 +7,7 @@ import ../../src/family { Member }
 import ../../src/manuscript { Section }
 import ../../src/memoirs
 import ../../src/passages { Paste }
+import ../../src/saved/wording { PassageText }
 import ./layout { FormButtons }
 import ./memoir_layout { MemoirLayout }
 import ./mentions
@@ -74,7 +75,7 @@ const draft_name = "paste"
 view PasteForm(memoir_id: Text, chapter: Section, members: List<Member>, edit place: Text) {
   var draft = Draft<Paste>.blank()
   live texts = previewed(@draft.text.text())
-  live problem = pasting.problem(@draft.text.text())
+  live problem = pasting.problem(@draft.text.text(), it => PassageText.of(it) is not none)
   live preview = previewing(@texts, @draft.tags.value() else [], on.retag: @draft.tags.set(value))
   live pieces = @preview.pieces
   live unpicked = unpicked_names(@pieces)

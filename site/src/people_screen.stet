@@ -1,6 +1,6 @@
 // The staff's list of accounts. For anyone else the query is refused, and they get the error page.
 import ../../src/account
-import ../../src/people { Person }
+import ../../src/people { ListedAccount }
 import ../../src/roles { Role }
 import ./layout { Field, MemberLayout }
 
@@ -12,7 +12,7 @@ view PeopleScreen() at "/people" in MemberLayout {
   <nav><a href="/account">"Back"</a></nav>
   <h1>"People"</h1>
   <ul class="list">
-    for person in @everyone { <PersonRow person={person} is_admin={@is_admin}/> }
+    for listed in @everyone { <AccountRow listed={listed} is_admin={@is_admin}/> }
   </ul>
   <h2>"Invite someone"</h2>
   <form
@@ -39,35 +39,35 @@ view PeopleScreen() at "/people" in MemberLayout {
   </form>
 }
 
-view PersonRow(person: Person, is_admin: Bool) {
+view AccountRow(listed: ListedAccount, is_admin: Bool) {
   <li tabindex="-1">
     <div>
-      "{person.name} ({person.email})"
+      "{listed.name} ({listed.email})"
       <small>
-        {person.role.name}
-        if person.is_invited { ", invited" }
+        {listed.role.name}
+        if listed.is_invited { ", invited" }
       </small>
     </div>
-    if person.may_change {
-      for role in Role.all.filter(it => is_admin and it != person.role) key role {
+    if listed.may_change {
+      for role in Role.all.filter(it => is_admin and it != listed.role) key role {
         <button
-          aria-label="Make {person.email} {role.name}"
-          on.click={await Server.people.set_role(person.id, role)}
+          aria-label="Make {listed.email} {role.name}"
+          on.click={await Server.people.set_role(listed.id, role)}
         >
           "Make {role.name}"
         </button>
       }
-      verb = if person.is_disabled { "Enable" } else { "Disable" }
+      verb = if listed.is_disabled { "Enable" } else { "Disable" }
       <button
-        aria-label="{verb} {person.email}"
-        on.click={await Server.people.set_disabled(person.id, not person.is_disabled)}
+        aria-label="{verb} {listed.email}"
+        on.click={await Server.people.set_disabled(listed.id, not listed.is_disabled)}
       >
         {verb}
       </button>
-      if person.is_invited {
+      if listed.is_invited {
         <button
-          aria-label="Delete {person.email}"
-          on.click={await Server.people.withdraw(person.id)}
+          aria-label="Delete {listed.email}"
+          on.click={await Server.people.withdraw(listed.id)}
         >
           "Delete"
         </button>
