@@ -54,6 +54,9 @@ main.flow.narrow { max-width: 46rem }
 /* An address is never cut short, and on a phone it has a line to itself. */
 td.address { flex-basis: 100%; order: 1; white-space: normal; overflow-wrap: anywhere }
 
+/* On a phone the table pulls in each action's sides, which would lay one button over the next. */
+td > .icon + .icon { margin-inline-start: 0.5rem }
+
 /* This has to outrank an element's own display, whichever style sheet gives it. */
 @media print { .screen-only { display: none !important } }
 @page { margin: 2.5cm }

@@ -83,6 +83,25 @@ test "every screen fits a phone" with scenarios, test_tabs {
   })
 }
 
+test "on the Family page no heading is cut short, and no button covers anything"
+    with scenarios, test_tabs {
+  set_time_limit(3m)
+  play(() => {
+    story = Story()
+    name = "Maximiliana-Leopoldina-Bartholomea"
+    _ = story.add_relative(name)
+    tab = story.wren.open_tab("/memoirs/{story.id}/family")
+    tab.resize(1280, 740)
+    expect not tab.overflows_horizontally(css("th span:not(:has(*))", text: "Looked for as"))
+    for width in [1280, 360] {
+      tab.resize(width, 740)
+      editing = tab.bounding_box("Edit {name}")
+      expect not editing.overlaps(tab.bounding_box("Remove {name}"))
+      expect not editing.overlaps(tab.bounding_box(css("td:has(strong)", showing: name)))
+    }
+  })
+}
+
 test "a form's refusal is clear of its field" with scenarios, test_tabs {
   set_time_limit(3m)
   play(() => {

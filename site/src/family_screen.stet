@@ -36,7 +36,7 @@ view FamilyScreen(memoir_id: Text) at "/memoirs/{memoir_id}/family" in MemoirLay
   live members = await Server.family.list(memoir_id)
   live columns = [
     data_table.column("name", "Name"),
-    data_table.column("sought", "Looked for as", width: 130, cell_class: "sought"),
+    data_table.column("sought", "Looked for as", width: 160, cell_class: "sought"),
     data_table.column("relation", "Relation"),
     data_table.column("email", "Address", width: 260, cell_class: "address"),
     data_table.column("status", "Invitation", width: 130),
