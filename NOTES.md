@@ -38,7 +38,7 @@ Each memoir has one writer, one client and any number of relatives. One account 
 - On a relative's screen, one press from the top reaches their first unanswered passage, and one from any passage reaches the next, going round to the start.
 - "Agree and release the rest" is at the foot of a chapter whenever it would cover a passage. It covers those that the client hasn't answered as they now stand, and releases any that has tags and isn't released, even one that was released to decide later and taken back. It leaves a passage with anyone's request for a change beside it, even about earlier words or from someone who is no longer tagged. It also leaves one whose form for a request is open, or whose unsent request is kept on that device.
 - Beside that button are how many passages it covers, how many unanswered ones it leaves, and the name and address of anyone whom it would invite for the first time. It takes all that it was said to cover or nothing, and then says how many.
-- If a passage's words, tags or tagged addresses change while the client has it on their screen, their next answer or release is refused, and they can look and press again. The press for the rest is also refused once, by itself, for such a change or for a passage that has come to be covered, apart from the first to arrive in an empty chapter. It's refused too if a covered passage has been changed, answered, released, taken back, moved or given a request, and the screen doesn't show that yet. Its refusal names the passages to read and the new addresses. A passage's own refusal names the new addresses if nothing else has changed.
+- If a passage's words, tags or tagged addresses change while the client has it on their screen, their next answer or release is refused, and they can look and press again. The press for the rest has a stop of its own, and is refused once for such a change or for a passage that has come to be covered, apart from the first to arrive in an empty chapter. It's refused too if a covered passage has been changed, answered, released, taken back, moved or given a request, and the screen doesn't show that yet. Its refusal names the passages to read and the new addresses. A passage's own refusal names the new addresses if nothing else has changed.
 
 ### The book and the overview
 - A chapter is ready when it has passages and all of them are cleared. The book leaves out a chapter that has no cleared passage, and a printout doesn't show that anything was left out.
@@ -49,7 +49,7 @@ Each memoir has one writer, one client and any number of relatives. One account 
 - Each person in a memoir needs their own address, which can be corrected until they join. The writer can edit or remove a relative until they're invited, and edit the client until they join. After that only the client can. Nobody is removed while they're tagged.
 - Whenever a relative's address isn't the one first invited, the Family page shows that one too, and whether the invitation was declined there, even if a reminder has reopened it since. For someone who was invited before this was recorded, the address and the answer that they had then count as the first.
 - If two people in a memoir have the same name, the writer and the client see each one's address after it.
-- The client is invited when the memoir is started, and a relative when the first passage about them is released. An invitation doesn't expire. Each release mails the tagged relatives, unless they've declined or were mailed in the last hour. Changing or deleting the manuscript mails nobody, and no mail quotes it.
+- The client is invited when the memoir is started, and a relative when the first passage about them is released. An invitation doesn't expire. Each release mails the tagged relatives, unless they've declined or were mailed in the last hour. Changing the manuscript mails nobody, and no mail quotes it.
 - The overview offers Remind for anyone who is awaited, and for a client who hasn't joined, even with no passages. A reminder reopens a declined invitation. It's refused within a day of their last mail, while their mail is waiting or when the account is at its limit, and the overview says so in place of the button. It says once when they were mailed, and if that's too recent, when they can be reminded.
 - Beyond the account's 100, a release's mail waits and other mail is refused. Mail that hasn't gone by the end of its day, as when the relay is down, waits too. Waiting mail goes by itself on the following days, oldest first and ahead of any other, and counts on the day that it goes.
 - A person has at most one mail waiting in a memoir, which keeps its place through later releases. Meanwhile they can accept and reply, and their address can be corrected even at the limit, so that it goes to the new one. It's dropped for good if they decline or are removed, or if its sender is disabled. Otherwise it goes, even if it's no longer needed.
@@ -66,4 +66,4 @@ Each memoir has one writer, one client and any number of relatives. One account 
 ### Room and deleting
 - One account can store 30 MB of passages, chapters, people and carried requests, which is over thirty books of 80,000 words. Whatever would add more is refused. Replies and releases don't count. A carried request counts toward the writer's room, beside each passage, until it goes. A relative's room goes back to the account that added them, or if that wasn't recorded, to whoever removes them.
 - A chapter can only be deleted once it's empty. Deleting a passage deletes its replies.
-- To delete a memoir, the writer types its title, and is told that this can't be undone. Case matters, and extra spaces don't. Its invitations and unsent mail go with it, its room is free again, and everyone gets what they would for a memoir that never existed. Accounts stay, with their count of the day's mail.
+- To delete a memoir, the writer types its title, and is told that this can't be undone. Case matters, and extra spaces don't. Its invitations and unsent mail go with it, its room is free again, and everyone gets what they would for a memoir that never existed. Accounts stay, with their count of the day's mail, and nobody is mailed.

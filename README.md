@@ -48,11 +48,11 @@ A word that ends in n't is never a name, and one that begins with a small letter
 - **Nobody is told when the mail relay refuses an invitation,** so that person still counts as invited.
 
 ## What's proved, and what's tested
-These rules are proved of the server:
+These are the main rules that are proved of the server:
 - **The book has every cleared passage, in order, and no other.** A cleared passage has a yes to its present words from the client and everyone tagged. A chapter is called ready just when it has passages and the book prints them all, and the ranking has the right counts of what each reply would free.
-- **A relative's screen has just the released passages that they're tagged in,** with their own replies. It's the same whatever is in any other passage or anyone else's reply. The 27 other routes about a memoir, which src/privacy.stet lists by hand, give a relative or an outsider a fixed refusal.
+- **A relative's screen has just the released passages that they're tagged in,** with their own replies. It's the same whatever is in any other passage or anyone else's reply. The memoir's other 27 routes give a relative or an outsider a fixed refusal. src/privacy.stet lists those by hand, so a new one is only tested until it's added there.
 - **Nobody replies for someone else,** or to words other than those that their browser says it showed. Rewording or retagging a passage leaves it uncleared and unreleased, and changes no other passage and no reply.
-- **Only the writer changes the manuscript, and only the client releases.** Nobody enters another's memoir without an invitation to their account's address. Nobody who has joined is replaced, and no change erases where someone in the memoir was first invited.
+- **Only the writer changes the manuscript, and only the client releases.** Nobody enters another's memoir without an invitation to their account's address. Nobody who has joined is replaced by another account, though the client can remove an untagged relative and add them afresh. No change erases where someone in the memoir was first invited.
 - **The one press for the rest of a chapter** agrees to the passages that were sent and releases those with tags, and changes no other. It leaves alone one that the client has answered as it now stands, or that has a request for a change beside it.
 - **Moving loses and doubles no passage.** Splitting and joining lose no words, tag or request for a change, and what they make is unreleased and has no replies.
 - **Only the writer can delete a memoir,** which leaves none of its chapters, passages, replies or people, and changes no other memoir.
@@ -62,7 +62,7 @@ The proofs go by the tags, and by what the browser sends. Most say what an accep
 
 Two more rules are checked at run time, on every change. Only staff can change someone else's account, and whatever is added to the passages, chapters, people or carried requests counts toward its author's limit.
 
-Everything else is only tested. That includes:
+Take anything else to be only tested. That includes:
 - the whole page, with the search for names, a paste's tags, unsaved writing, the direction of text, the printout, and stopping a press after a change;
 - how a paste is divided, and where a moved, split or joined passage lands;
 - accounts, who is mailed and when, and the writer's and the client's view of a chapter;
@@ -79,8 +79,10 @@ The tests and `--watch` need Node 22.15 or later. Some tests need Chromium, and 
     stet accept         # records the stored types, before the first release and after they change
     stet release        # writes a release of the server, with the page in it, to out/
 
+The code is in three folders:
 - src/ is the server. Start with src/saved/ for the data, rules.stet for how it may change, access.stet for who may see it, and clearance.stet for what may be printed. facts.stet, soundness.stet, hiding.stet and privacy.stet are only for the proofs.
-- site/ is the page, which starts in site/src/app.stet. share/ has the rules that both use, such as how a paste is divided.
+- site/ is the page, which starts in site/src/app.stet.
+- share/ has the rules that both use, such as how a paste is divided.
 
 The page uses Stet's data table, diff view, dialogs, menus, toasts, drafts and MultiSelect, and extra/sortable for the chapters. It leaves out tabs, since each screen has an address. Passages move by a dialog and not by extra/sortable, which doesn't suit a list of hundreds, and can't reach a chapter that's on another screen.
 

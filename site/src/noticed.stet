@@ -11,7 +11,7 @@ import ../../src/manuscript { Entry, Version }
 import ../../src/passages { Content }
 import ../../src/rest { Covered, Rest }
 
-// What a press sends for a passage's words and tags.
+// What a press sends for a passage's words and tags. A chapter's would be too long to send whole.
 type Wording = content(Content) | revision(Int)
 
 // `wordings` is by passage, and `addresses` is by person, with none for one that has changed.
@@ -63,9 +63,10 @@ pub fn Noticed.version(self, entry: Entry) -> Version {
   version
 }
 
-// `pressed` was on the screen at the press, and `latest` came with the refusal. This returns none
-// unless only addresses have changed. The server then asks the client to read the passage again,
-// which doesn't cover words that they hadn't yet been shown.
+// `pressed` was on the screen at the press, and `latest` came with the refusal. If only addresses
+// have changed, this names them. Otherwise it returns none, and the server's "read it again"
+// stands. That only counts for `pressed`, so whatever came with the refusal stops the next press
+// too.
 pub fn Noticed.catch_up_on_passage(edit self, pressed: Entry, latest: Entry) -> Text? {
   var news = ""
   if @has_content(latest) {
